@@ -1,0 +1,20 @@
+// Builds the program's own values from the model's.
+import ./marks { CodeTable, Marks }
+import ./mask { Mask }
+import ./model { Slot }
+
+pub fn code_table() -> CodeTable {
+  var codes = CodeTable.new()
+  for mark in marks.Mark.all { _ = codes.define("/IN-"[Int(mark)], mark) }
+  codes
+}
+
+pub fn open_sessions(slots: [Slot]) -> Mask {
+  var open = Mask {}
+  for session, slot in slots { open.set(session, slot.is_open) }
+  open
+}
+
+pub fn marks_of(slots: [Slot]) -> Marks {
+  code_table().classify(slots.map(slot => slot.code), open_sessions(slots))
+}
