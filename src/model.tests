@@ -15,6 +15,44 @@ pub fn meaning(slot: Slot) -> Str {
   }
 }
 
+pub data PlainSpell {
+  first: Int,
+  last: Int,
+  excused: Int,
+  unexplained: Int,
+  unrecorded: Int,
+  returned: Int?,
+}
+
+pub fn total(slots: [Slot], wanted: Str) -> Int { slots.count(slot => meaning(slot) == wanted) }
+
+fn spell_of(slots: [Slot], absences: [Int], returned: Int?) -> PlainSpell {
+  (first, last) = (absences[0], absences[absences.size - 1])
+  during = slots[first..last + 1]
+  PlainSpell {
+    first,
+    last,
+    excused: total(during, "excused"),
+    unexplained: total(during, "unexplained"),
+    unrecorded: total(during, "unrecorded"),
+    returned,
+  }
+}
+
+pub fn plain_spells(slots: [Slot]) -> List<PlainSpell> {
+  var spells = List<PlainSpell>(), absences = List<Int>()
+  for session, slot in slots {
+    if meaning(slot) is "excused" | "unexplained" { absences.push(session) }
+    if meaning(slot) == "present" and not absences.is_empty() {
+      spells.push(spell_of(slots, absences, session))
+      absences.clear()
+    }
+  }
+
+  if not absences.is_empty() { spells.push(spell_of(slots, absences, none)) }
+  spells
+}
+
 // Codes and closures come in runs. The seed decides whether those last a session or two, or months.
 pub fn made_up_year(seed: u64, session_count: Size) -> List<Slot> {
   var rng = random.new(seed), slots = List<Slot>()
