@@ -79,3 +79,19 @@ pub simd fn CodeTable.classify(self, codes: [u8], open: Mask) -> Marks {
 
   marks
 }
+
+pub data Totals {
+  present: SessionCount,
+  excused: SessionCount,
+  unexplained: SessionCount,
+  unrecorded: SessionCount,
+}
+
+pub simd fn Marks.totals(self) -> Totals {
+  Totals {
+    present: @present.count(),
+    excused: @excused.count(),
+    unexplained: @unexplained.count(),
+    unrecorded: @unrecorded.count(),
+  }
+}

@@ -1,0 +1,53 @@
+import system { FakeDisk }
+
+with Fs, Disk, FileInfo, FileControl = FakeDisk.new()
+
+const two_days = """
+  year 2024-09-02 2024-09-03
+  present /
+  unexplained N
+  threshold call 4 unexplained
+  school oak
+  """
+
+// Returns each student's absences. The batches hold one line, a few lines or the whole file.
+fn absences(text: Str) -> Text {
+  Fs.files["registers"] = copy text.bytes
+  students = scan(
+    io.reader("registers"),
+    district.parse(two_days),
+    marks => marks.unexplained.count(),
+    batch_bytes: each(1, 24, 4096),
+  )
+
+  students.map((student, count) => "{student}={count}").join(" ")
+}
+
+test "students keep the file's order" {
+  expect absences("c,oak,NN\na,oak,\nb,oak,N/ N\nd,oak,/N\n") == "c=2 a=0 b=2 d=1"
+  expect absences("") == ""
+}
+
+test "blank lines, CR LF and byte-order marks are passed over" {
+  expect absences("\u{feff}a,oak,NNNN\r\n\r\n\n\u{feff}b,oak,N\r\n") == "a=4 b=1"
+}
+
+test "the first wrong line is reported, whichever batch it's in" {
+  (line, problem) = each(
+    ("d,oak", Problem.missing_field),
+    ("=d,oak,N", :bad_name),
+    ("d,elm,N", :unknown_school),
+    ("d,oak,NNNNN", :too_many_codes),
+    ("d,oak,NNé", :unknown_code("2024-09-03 am")),
+    ("a,oak,N", :repeated_student),
+  )
+
+  expect absences("a,oak,N\nb,oak,N\n\nc,oak,N\n{line}\nalso wrong\n") fails Invalid {
+    line: 5,
+    problem,
+  }
+}
+
+test "a file that stops in the middle of a line is refused" {
+  expect absences("a,oak,NNNN\nb,oak,NN") fails Invalid { line: 2, problem: :cut_short }
+}
