@@ -8,10 +8,12 @@ import ./district { District }
 import ./marks { Marks }
 import ./registers
 import ./reports
+import ./spells
 
 // Finds unbroken spells of absence in a district's attendance registers.
 type Command =
   | totals(Inputs)  // count each student's sessions
+  | find(Inputs)    // list the spells that meet a threshold
 
 data Inputs {
   district: cli.File,   // the year, codes, thresholds and calendars
@@ -69,9 +71,20 @@ fn print_totals(inputs: Inputs) {
   print(reports.totals(scan_registers(inputs.registers, district, marks => marks.totals())))
 }
 
+fn find_spells(file: cli.File, district: District) -> Map<Text, List<spells.Spell>> {
+  scan_registers(file, district, marks => spells.find(marks, district.thresholds))
+}
+
+fn print_spells(inputs: Inputs) {
+  district = load_district(inputs.district, last_day_to_count(inputs.as_of))
+  students = find_spells(inputs.registers, district)
+  print(reports.spell_list(students, district.year, district.thresholds))
+}
+
 fn run(command: Command) {
   match command {
     :totals(inputs) => print_totals(inputs)
+    :find(inputs) => print_spells(inputs)
   }
 }
 

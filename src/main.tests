@@ -39,6 +39,18 @@ test "totals follow each school's calendar" with scenarios {
   })
 }
 
+test "spells are listed with their dates and the thresholds that they meet" with scenarios {
+  with_sample(() => {
+    expect run_command("find district registers") == printed("""
+      student,first,last,excused,unexplained,unrecorded,returned,thresholds
+      ada,2024-09-06 am,2024-09-11 pm,0,4,0,2024-09-12 am,call
+      cleo,2024-09-12 am,2024-09-20 pm,0,12,2,,call welfare
+      eli,2024-09-14 am,2024-09-17 pm,0,5,0,2024-09-18 am,call
+      """)
+    expect rows("find district registers --as-of 2024-09-10").is_empty()
+  })
+}
+
 test "absences that were entered in advance don't count yet" with scenarios {
   with_sample(() => {
     write_file(

@@ -1,5 +1,7 @@
 // Writes the reports, as CSV. No cell needs quoting, since each holds names, dates or a number.
 import ./marks { Totals }
+import ./spells { Spell, Threshold }
+import ./year { Year }
 
 pub fn totals(students: Map<Text, Totals>) -> Text {
   var report = "student,possible,present,excused,unexplained,unrecorded\n"
@@ -10,4 +12,26 @@ pub fn totals(students: Map<Text, Totals>) -> Text {
   }
 
   report
+}
+
+pub fn spell_list(students: Map<Text, List<Spell>>, year: Year, thresholds: [Threshold]) -> Text {
+  session_names = year.session_names()
+  var report = "student,{spell_columns}\n"
+  for student, found in students {
+    for spell in found {
+      report.add("{student},")
+      finish_row(edit report, spell, spell.thresholds_met(thresholds), session_names)
+    }
+  }
+
+  report
+}
+
+const spell_columns = "first,last,excused,unexplained,unrecorded,returned,thresholds"
+
+fn finish_row(edit report: Text, spell: Spell, thresholds_met: [Text], session_names: [Text]) {
+  report.add("{session_names[spell.first]},{session_names[spell.last]},")
+  report.add("{spell.excused},{spell.unexplained},{spell.unrecorded},")
+  if spell.returned is some(session) { report.add(session_names[session]) }
+  report.add(",{thresholds_met.join(" ")}\n")
 }

@@ -54,6 +54,14 @@ pub fn Threshold.is_met_by(self, spell: Spell) -> Bool {
   sessions >= @minimum
 }
 
+pub fn Spell.thresholds_met(self, thresholds: [Threshold]) -> List<Text> {
+  thresholds.filter_map(threshold => if threshold.is_met_by(self) {
+    some(threshold.name)
+  } else {
+    none
+  })
+}
+
 // Returns the spells that meet at least one of the thresholds, in order of date.
 pub simd fn find(marks: Marks, thresholds: [Threshold]) -> List<Spell> {
   var found = List<Spell>()
