@@ -1,0 +1,108 @@
+#!/usr/bin/env python3
+"""Runs the built program, $PROGRAM, on a large made-up district's whole year, and compares its
+reports with a plain day-by-day count. Unlike the other tests, this uses real vector instructions.
+
+It writes its files in the current folder. An argument sets the number of students.
+"""
+import os
+import random
+import subprocess
+import sys
+import time
+from datetime import date, timedelta
+
+STUDENTS = int(sys.argv[1]) if len(sys.argv) > 1 else 100_000
+DISTINCT_YEARS = 2_000  # Students share these, or counting them here would take minutes.
+DAYS = [date(2023, 8, 28) + timedelta(n) for n in range(53 * 7)]
+SESSIONS = [(day, half) for day in DAYS for half in ("am", "pm")]
+CODES = {"present": "/\\L~", "excused": "IMc,", "unexplained": "NO0", "unrecorded": "-#"}
+MARK_OF = {code: mark for mark, codes in CODES.items() for code in codes}
+
+rng = random.Random(1)
+
+
+def made_up_closures():
+    closed = set(rng.sample(SESSIONS, 8))
+    for start in rng.sample(range(len(SESSIONS)), 8):
+        closed.update(SESSIONS[start:start + rng.randrange(10, 40)])
+    return closed
+
+
+def made_up_codes():
+    codes = ""
+    while len(codes) < len(SESSIONS):
+        mark = rng.choices(list(CODES), [10, 4, 1, 1])[0]
+        mean_length = 30 if mark == "present" else 4
+        codes += "".join(rng.choices(CODES[mark], k=1 + int(rng.expovariate(1 / mean_length))))
+    return codes[:len(SESSIONS)]
+
+
+def open_marks(school, codes):
+    return [
+        (f"{day} {half}", MARK_OF[code])
+        for (day, half), code in zip(SESSIONS, codes)
+        if day.weekday() < 5 and (day, half) not in closures[school]
+    ]
+
+
+def totals_rows(marked):
+    marks = [mark for _, mark in marked]
+    return [",".join(map(str, [len(marks), *map(marks.count, CODES)]))]
+
+
+def spell_rows(marked):
+    absences = []
+    for index, (session, mark) in enumerate(marked + [("", "present")]):
+        if mark in ("excused", "unexplained"):
+            absences.append(index)
+        elif mark == "present" and absences:
+            sessions, marks = zip(*marked[absences[0]:absences[-1] + 1])
+            counts = ",".join(str(marks.count(m)) for m in ("excused", "unexplained", "unrecorded"))
+            met = ["call"] * (marks.count("unexplained") >= 6) + ["welfare"] * (len(absences) >= 20)
+            if met:
+                yield f"{sessions[0]},{sessions[-1]},{counts},{session},{' '.join(met)}"
+            absences = []
+
+
+def for_every_student(rows_by_year):
+    return (f"s{n},{row}" for n in range(STUDENTS) for row in rows_by_year[n % DISTINCT_YEARS])
+
+
+def write_lines(path, lines):
+    with open(path, "w") as file:
+        file.writelines(line + "\n" for line in lines)
+
+
+def district_lines():
+    yield f"year {DAYS[0]} {DAYS[-1]}"
+    yield from (f"{mark} {' '.join(codes)}" for mark, codes in CODES.items())
+    yield from ("threshold call 6 unexplained", "threshold welfare 20 absent")
+    yield from ("closed sat", "closed sun")
+    for school, closed in closures.items():
+        yield f"school {school}"
+        yield from (f"closed {day} {half}" for day, half in sorted(closed))
+
+
+def expect_rows(command, expected):
+    start = time.monotonic()
+    output = subprocess.check_output([os.environ["PROGRAM"], *command.split()])
+    seconds = time.monotonic() - start
+    rows = output.decode().splitlines()[1:]
+    print(f"{command}: {len(rows)} rows in {seconds:.2f} s")
+    expected = list(expected)
+    for row, expected_row in zip(rows, expected):
+        assert row == expected_row, f"got {row}, but expected {expected_row}"
+    assert len(rows) == len(expected), f"expected {len(expected)} rows"
+
+
+closures = {f"school{n}": made_up_closures() for n in range(200)}
+years = [(rng.choice(list(closures)), made_up_codes()) for _ in range(DISTINCT_YEARS)]
+write_lines("district", district_lines())
+write_lines("registers", for_every_student([[f"{school},{codes}"] for school, codes in years]))
+
+marked_years = [open_marks(school, codes) for school, codes in years]
+spells = list(for_every_student([list(spell_rows(marked)) for marked in marked_years]))
+assert spells
+
+expect_rows("totals district registers", for_every_student(list(map(totals_rows, marked_years))))
+expect_rows("find district registers", spells)
