@@ -1,0 +1,81 @@
+// Brings one student's cases into line with the spells that their register now shows.
+//
+// A case isn't tied to the date when its spell began, since a late or corrected register can move
+// that. It belongs to whichever spell now overlaps the one that it last recorded.
+import ./spells { Spell, Threshold }
+
+// A case that no longer stands is kept, so that it can be reopened if the correction is undone.
+pub data Case { number: Int, spell: Spell, thresholds_met: List<Text>, is_standing: Bool }
+
+pub type Event = new | reopened | escalated | withdrawn | merged(into: Int)
+
+// Something that an officer has to be told. A spell that has only grown or ended isn't one.
+pub data Change { event: Event, case: Case }
+
+// `found` is the student's spells that meet a threshold, in order of date. `case_count` is the
+// whole district's, and numbers the new cases.
+pub fn reconcile(
+  edit cases: List<Case>,
+  found: [Spell],
+  thresholds: [Threshold],
+  edit case_count: Int,
+) -> List<Change> {
+  pairs = pair_up(cases, found)
+  var changes = List<Change>(), numbers = List<Int>()
+  for index, spell in found {
+    thresholds_met = spell.thresholds_met(thresholds)
+    if pairs[index] is some(position) {
+      edit case = cases[position]
+      news = case.event_on_meeting(thresholds_met)
+      case = Case { number: case.number, spell, thresholds_met, is_standing: true }
+      if news is some(event) { changes.push(Change { event, case }) }
+      numbers.push(case.number)
+    } else {
+      case_count += 1
+      case = Case { number: case_count, spell, thresholds_met, is_standing: true }
+      cases.push(case)
+      changes.push(Change { event: :new, case })
+      numbers.push(case.number)
+    }
+  }
+
+  for edit case in cases {
+    if not case.is_standing or numbers.has(case.number) { continue }
+    case.is_standing = false
+    joined = found.find_where(spell => overlap(spell, case.spell))
+    event = if joined is some(index) { Event.merged(numbers[index]) } else { Event.withdrawn }
+    changes.push(Change { event, case })
+  }
+
+  changes
+}
+
+fn Case.event_on_meeting(self, thresholds_met: [Text]) -> Event? {
+  if not @is_standing { return :reopened }
+  if thresholds_met.all(name => @thresholds_met.has(name)) { none } else { :escalated }
+}
+
+fn overlap(a: Spell, b: Spell) -> Bool { a.first <= b.last and b.first <= a.last }
+
+// Returns the position of each spell's case, or none if it needs a new one. The latest spell
+// chooses first, so when a correction splits a spell, the part that may still be running keeps the
+// case.
+fn pair_up(cases: [Case], found: [Spell]) -> List<Size?> {
+  var pairs = List<Size?>.filled(found.size, none)
+  for index in reverse 0..found.size { pairs[index] = best_free_case(cases, found[index], pairs) }
+  pairs
+}
+
+// Of the cases that overlap a spell and aren't taken, prefers one that stands, and then the latest.
+fn best_free_case(cases: [Case], spell: Spell, taken: [Size?]) -> Size? {
+  var best: Size? = none
+  for position, case in cases {
+    if not overlap(case.spell, spell) or taken.has(position) { continue }
+    if best is some(other) and cases[other].rank() >= case.rank() { continue }
+    best = position
+  }
+
+  best
+}
+
+fn Case.rank(self) -> (Bool, Int) { (@is_standing, @spell.last) }

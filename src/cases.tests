@@ -1,0 +1,86 @@
+import random
+import ./fixtures
+import ./model { Slot }
+
+const thresholds = [
+  Threshold { name: "call", minimum: 2, measure: :unexplained },
+  Threshold { name: "welfare", minimum: 6, measure: :absent },
+]
+
+type Student { cases: List<Case> = [], case_count: Int = 0 }
+
+fn Student.update(edit self, slots: [Slot]) -> List<Change> {
+  found = spells.find(fixtures.marks_of(slots), thresholds)
+  reconcile(edit @cases, found, thresholds, edit @case_count)
+}
+
+// Updates a student's cases with each version of their register, and says what each run reported.
+fn history(versions: Str) -> Text {
+  var student = Student {}, runs = List<Text>()
+  for codes in versions.words() {
+    changes = student.update(codes.bytes.map(code => Slot { code, is_open: true }))
+    runs.push(changes.map(change => "{change.case.number} {change.event}").join(", "))
+  }
+
+  runs.join(" | ")
+}
+
+test history {
+  // A spell continues and ends, and then there's another.
+  "N NN NN-N NN-N/NN"     => " | 1 new |  | 2 new"
+  "NN NNIIII NNIIIII"     => "1 new | 1 escalated | "
+  // A correction moves the start.
+  "--NN NNNN /NNN"        => "1 new |  | "
+  "NN /NN"                => "1 new | "
+  // The absence is explained, or was a mistake.
+  "NN II II NN"           => "1 new | 1 withdrawn |  | 1 reopened"
+  "NN N-"                 => "1 new | 1 withdrawn"
+  "NN/// ///NN"           => "1 new | 2 new, 1 withdrawn"
+  // Two spells turn out to be one, or one to be two.
+  "NN/NN NNNNN NN/NN"     => "1 new, 2 new | 1 merged(2) | 1 reopened"
+  "NNNNN NN/NN NN/NNIIII" => "1 new | 2 new | 1 escalated"
+  "NNNN/NN NN/NNNN"       => "1 new, 2 new | "
+  "NN/NNNN NNNN/NN"       => "1 new, 2 new | "
+}
+
+test "however often it's run, each spell opens one case" (seed: u64, gap: u8) {
+  slots = model.made_up_year(seed, 120)
+  var student = Student {}, changes = List<Change>()
+  for end in 0..slots.size by 1 + Int(gap % 16) { changes.append(student.update(slots[..end])) }
+  changes.append(student.update(slots))
+
+  opened = changes.filter(change => change.event is :new)
+  expect opened.map(change => Int(change.case.spell.first))
+    == due_spells(slots).map(dates => dates.0)
+  expect changes.all(change => change.event is :new | :escalated)
+}
+
+// The first and last sessions of the model's spells that meet the thresholds above.
+fn due_spells(slots: [Slot]) -> List<(Int, Int)> {
+  model.plain_spells(slots)
+    .filter(spell => spell.unexplained >= 2 or spell.unexplained + spell.excused >= 6)
+    .map(spell => (spell.first, spell.last))
+}
+
+test "after any corrections, the reports add up to one case for each spell" (seed: u64) {
+  var rng = random.new(seed), slots = model.made_up_year(seed, 20)
+  var student = Student {}, officers_list = Set<Int>()
+  for _ in 0..30 {
+    for _ in 0..=rng.below(4) { slots[rng.below(slots.size)].code = "//NNNI-"[rng.below(7)] }
+    for change in student.update(slots) {
+      number = change.case.number
+      expect officers_list.has(number) == (change.event is not :new | :reopened)
+      if change.event is :withdrawn | :merged(_) {
+        officers_list.swap_remove(number)
+      } else {
+        officers_list.add(number)
+      }
+    }
+
+    standing = student.cases.filter(case => case.is_standing)
+    expect officers_list.keys().sorted() == standing.map(case => case.number)
+    expect standing.map(case => (Int(case.spell.first), Int(case.spell.last))).sorted()
+      == due_spells(slots)
+    expect student.update(slots).is_empty()
+  }
+}
