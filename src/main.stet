@@ -1,9 +1,11 @@
 // The command line. README.md describes the commands and their files.
+import bytes
 import cli
 import io
 import system
 import time { Date }
 import zone
+import ./casebook { Casebook }
 import ./district { District }
 import ./marks { Marks }
 import ./registers
@@ -14,6 +16,7 @@ import ./spells
 type Command =
   | totals(Inputs)  // count each student's sessions
   | find(Inputs)    // list the spells that meet a threshold
+  | update(Update)  // list the cases that are new or withdrawn, and save them
 
 data Inputs {
   district: cli.File,   // the year, codes, thresholds and calendars
@@ -21,10 +24,24 @@ data Inputs {
   as_of: Date?,         // the last day to count, if not today
 }
 
+data Update {
+  district: cli.File,   // the year, codes, thresholds and calendars
+  registers: cli.File,  // a line of STUDENT,SCHOOL,CODES for each student
+  casebook: cli.File,   // the folder that keeps the year's cases
+  as_of: Date?,         // the last day to count, if not today
+}
+
 Command is cli.Cli
 
 Inputs is cli.Cli {
   district as "DISTRICT", registers as "REGISTERS", as_of as "--as-of DATE"
+}
+
+Update is cli.Cli {
+  district as "DISTRICT",
+  registers as "REGISTERS",
+  casebook as "--casebook FOLDER",
+  as_of as "--as-of DATE"
 }
 
 data Failure { exit_code: u8, message: Text }
@@ -78,13 +95,59 @@ fn find_spells(file: cli.File, district: District) -> Map<Text, List<spells.Spel
 fn print_spells(inputs: Inputs) {
   district = load_district(inputs.district, last_day_to_count(inputs.as_of))
   students = find_spells(inputs.registers, district)
-  print(reports.spell_list(students, district.year, district.thresholds))
+  print(reports.spell_list(students, district.year.first_day, district.thresholds))
+}
+
+// Returns none if nothing has been saved in the folder.
+fn load_casebook(folder: cli.File) -> Casebook? {
+  saved = io.read("{folder.path()}/cases") catch e {
+    if e.reason is :missing { return none }
+    fail read_failure(e.unquoted())
+  }
+
+  some(
+    bytes.try_decode<Casebook>(saved) else fail refusal("{folder.text()}: the casebook is damaged")
+  )
+}
+
+fn save_casebook(folder: cli.File, book: Casebook) {
+  io.save("{folder.path()}/cases", bytes.encode(book)) catch e { fail write_failure(e.unquoted()) }
+}
+
+// Waits until no other update is using the casebook.
+fn lock_casebook(folder: cli.File) -> io.Lock {
+  io.make_folders(folder.path()) catch e { fail write_failure(e.unquoted()) }
+  io.lock("{folder.path()}/") catch e { fail write_failure(e.unquoted()) }
+}
+
+fn update_cases(options: Update) {
+  // If it's interrupted, the next run may list a case again, but none goes unlisted.
+  claim before io.save(_, _) { io.write_stdout returned _ }
+
+  as_of = last_day_to_count(options.as_of)
+  district = load_district(options.district, as_of)
+
+  // The registers are read under the lock, so that a slow run can't undo a later correction.
+  _lock = lock_casebook(options.casebook)
+  var book = load_casebook(options.casebook)
+    else Casebook { first_day: district.year.first_day, as_of }
+  book.advance(district.year, as_of) catch e { fail refusal("{options.casebook.text()}: {e}") }
+  found = find_spells(options.registers, district)
+  changes = book.update(found, district.thresholds)
+
+  print(reports.change_list(changes, book.first_day))
+  for student in book.unchecked_students(found) {
+    io.print_error("spells: {student} isn't in the registers, so their cases stay as they were")
+  }
+
+  save_casebook(options.casebook, book)
 }
 
 fn run(command: Command) {
   match command {
     :totals(inputs) => print_totals(inputs)
     :find(inputs) => print_spells(inputs)
+    :update(options) => update_cases(options)
   }
 }
 

@@ -1,5 +1,5 @@
 // These tests run the real main on a simulated machine, whose date is 2027-03-01.
-import server/scenarios { CommandResult, run_command, write_file }
+import server/scenarios { CommandResult, read_file_bytes, run_command, write_file }
 
 const sample_district: Str = embed "../sample/district.txt"
 const sample_registers: Str = embed "../sample/registers.csv"
@@ -73,5 +73,83 @@ test "a file that's wrong or missing is named, and nothing is printed" with scen
       == failed(1, "registers: line 1: the file has to start with: year FIRST-DAY LAST-DAY")
     expect run_command(each("totals district gone", "totals gone registers"))
       == failed(2, "gone: no such file or folder")
+  })
+}
+
+const update = "update district registers --casebook book"
+
+// Ada's absence on the Friday turns out to have been an illness.
+const corrected_registers = sample_registers.replace("NN########NN", "II########NN")
+
+test "a case is listed when it opens, escalates, is withdrawn or reopens" with scenarios {
+  with_sample(() => {
+    expect run_command("{update} --as-of 2024-09-13") == printed("""
+      change,case,student,first,last,excused,unexplained,unrecorded,returned,thresholds
+      new,1,ada,2024-09-06 am,2024-09-11 pm,0,4,0,2024-09-12 am,call
+      new,2,cleo,2024-09-12 am,2024-09-13 pm,0,4,0,,call
+      """)
+    expect rows("{update} --as-of 2024-09-16").is_empty()
+
+    write_file("registers", corrected_registers)
+    expect rows("{update} --as-of 2024-09-20") == [
+      "withdrawn,1,ada,2024-09-06 am,2024-09-11 pm,0,4,0,2024-09-12 am,call",
+      "escalated,2,cleo,2024-09-12 am,2024-09-20 pm,0,12,2,,call welfare",
+      "new,3,eli,2024-09-14 am,2024-09-17 pm,0,5,0,2024-09-18 am,call",
+    ]
+
+    write_file("registers", sample_registers)
+    expect rows(update) == ["reopened,1,ada,2024-09-06 am,2024-09-11 pm,0,4,0,2024-09-12 am,call"]
+  })
+}
+
+test "two cases merge when the mark between them is corrected" with scenarios {
+  with_sample(() => {
+    write_file("registers", "ada,oakfield,NNNN/NNNNN\n")
+    expect rows(update).size == 2
+    write_file("registers", "ada,oakfield,NNNN-NNNNN\n")
+    expect rows(update)
+      == ["merged into 2,1,ada,2024-09-02 am,2024-09-03 pm,0,4,0,2024-09-04 am,call"]
+  })
+}
+
+test "a student who is left out of the registers keeps their case" with scenarios {
+  with_sample(() => {
+    expect rows(update).size == 3
+    write_file("fewer", sample_registers.cut('\n').1 else "")
+    outcome = run_command("update district fewer --casebook book")
+    expect outcome.exit_code == 0 and outcome.stdout.lines().size == 1
+    expect outcome.stderr
+      == "spells: ada isn't in the registers, so their cases stay as they were\n"
+    expect rows(update).is_empty()
+  })
+}
+
+test "a case from after the end of a shortened year is withdrawn with its dates" with scenarios {
+  with_sample(() => {
+    write_file("registers", "ada,oakfield,//NNNN\n")
+    expect rows(update).size == 1
+    write_file("district", "year 2024-09-02 2024-09-02\nthreshold call 4 absent\nschool oakfield")
+    write_file("registers", "ada,oakfield,\n")
+    expect rows(update) == ["withdrawn,1,ada,2024-09-03 am,2024-09-04 pm,0,4,0,,call"]
+  })
+}
+
+test "an update that's refused leaves the casebook alone" with scenarios {
+  with_sample(() => {
+    expect rows(update).size == 3
+    saved = read_file_bytes("book/cases") else panic("the update saved nothing")
+    expect run_command("{update} --as-of 2024-09-05")
+      == failed(1, "book: the casebook already runs to 2027-03-01, and can't go back")
+
+    write_file("next", "year 2025-09-01 2026-07-17\nthreshold call 4 absent")
+    expect run_command("update next registers --casebook book")
+      == failed(1, "book: the casebook is for the year that began on 2024-09-02")
+
+    write_file("registers", corrected_registers + "fay\n")
+    expect run_command(update) == failed(1, "registers: line 6: expected STUDENT,SCHOOL,CODES")
+    expect read_file_bytes("book/cases") == saved
+
+    write_file("book/cases", saved[..each(0, saved.size / 2, saved.size - 1)])
+    expect run_command(update) == failed(1, "book: the casebook is damaged")
   })
 }

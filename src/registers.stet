@@ -7,6 +7,7 @@ import system
 import ./district { District }
 import ./marks { Marks }
 import ./names
+import ./year
 
 pub type Problem =
   | cut_short
@@ -110,7 +111,7 @@ fn read_line(line: [u8], district: District) -> (Str, Marks) {
   if codes.size > district.year.session_count() { fail Problem.too_many_codes }
 
   marks = district.codes.classify(codes, calendar) catch unknown {
-    fail Problem.unknown_code(district.year.session_names()[unknown.session])
+    fail Problem.unknown_code(year.session_names(district.year.first_day)[unknown.session])
   }
 
   (student, marks)

@@ -1,7 +1,9 @@
 // Writes the reports, as CSV. No cell needs quoting, since each holds names, dates or a number.
+import time { Date }
+import ./cases { Change }
 import ./marks { Totals }
 import ./spells { Spell, Threshold }
-import ./year { Year }
+import ./year
 
 pub fn totals(students: Map<Text, Totals>) -> Text {
   var report = "student,possible,present,excused,unexplained,unrecorded\n"
@@ -14,8 +16,12 @@ pub fn totals(students: Map<Text, Totals>) -> Text {
   report
 }
 
-pub fn spell_list(students: Map<Text, List<Spell>>, year: Year, thresholds: [Threshold]) -> Text {
-  session_names = year.session_names()
+pub fn spell_list(
+  students: Map<Text, List<Spell>>,
+  first_day: Date,
+  thresholds: [Threshold],
+) -> Text {
+  session_names = year.session_names(first_day)
   var report = "student,{spell_columns}\n"
   for student, found in students {
     for spell in found {
@@ -25,6 +31,27 @@ pub fn spell_list(students: Map<Text, List<Spell>>, year: Year, thresholds: [Thr
   }
 
   report
+}
+
+pub fn change_list(changes: [(Text, Change)], first_day: Date) -> Text {
+  session_names = year.session_names(first_day)
+  var report = "change,case,student,{spell_columns}\n"
+  for (student, change) in changes {
+    report.add("{describe(change.event)},{change.case.number},{student},")
+    finish_row(edit report, change.case.spell, change.case.thresholds_met, session_names)
+  }
+
+  report
+}
+
+fn describe(event: cases.Event) -> Text {
+  match event {
+    :new => "new"
+    :reopened => "reopened"
+    :escalated => "escalated"
+    :withdrawn => "withdrawn"
+    :merged(number) => "merged into {number}"
+  }
 }
 
 const spell_columns = "first,last,excused,unexplained,unrecorded,returned,thresholds"

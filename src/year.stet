@@ -37,7 +37,14 @@ pub fn Year.session(self, day: Date, half: Half) -> Session? {
   2 * time.days_between(@first_day, day) + Int(half)
 }
 
-// Names each session in order, as in "2024-09-02 am".
-pub fn Year.session_names(self) -> List<Text> {
-  @first_day.through(@last_day).flat_map(day => Half.all.map(half => "{day} {half.name}"))
+// Names each session in order, as in "2024-09-02 am". It covers the longest year that could begin
+// on that day, since a saved case may date from before its year was shortened.
+pub fn session_names(first_day: Date) -> List<Text> {
+  var names = List<Text>()
+  for offset in 0..max_days {
+    day = first_day.plus_days(offset) else break
+    for half in Half.all { names.push("{day} {half.name}") }
+  }
+
+  names
 }

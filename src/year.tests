@@ -5,7 +5,7 @@ test "sessions are numbered through a leap day" {
   expect year.session_count() == 6
   expect year.session(date("2024-03-01"), :pm) == 5
   expect year.session(date(each("2024-02-27", "2024-03-02")), :am) is none
-  expect year.session_names()[1..4] == ["2024-02-28 pm", "2024-02-29 am", "2024-02-29 pm"]
+  expect session_names(year.first_day)[1..4] == ["2024-02-28 pm", "2024-02-29 am", "2024-02-29 pm"]
 }
 
 test "no session has passed before the year, and all have after it" {
