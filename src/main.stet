@@ -17,6 +17,7 @@ type Command =
   | totals(Inputs)  // count each student's sessions
   | find(Inputs)    // list the spells that meet a threshold
   | update(Update)  // list the cases that are new or withdrawn, and save them
+  | cases(Listing)  // list the cases that stood after the last update
 
 data Inputs {
   district: cli.File,   // the year, codes, thresholds and calendars
@@ -31,6 +32,10 @@ data Update {
   as_of: Date?,         // the last day to count, if not today
 }
 
+data Listing {
+  casebook: cli.File,  // the folder that keeps the year's cases
+}
+
 Command is cli.Cli
 
 Inputs is cli.Cli {
@@ -43,6 +48,8 @@ Update is cli.Cli {
   casebook as "--casebook FOLDER",
   as_of as "--as-of DATE"
 }
+
+Listing is cli.Cli { casebook as "--casebook FOLDER" }
 
 data Failure { exit_code: u8, message: Text }
 
@@ -143,11 +150,17 @@ fn update_cases(options: Update) {
   save_casebook(options.casebook, book)
 }
 
+fn print_cases(folder: cli.File) {
+  book = load_casebook(folder) else fail read_failure("{folder.text()}: there's no casebook here")
+  print(reports.standing_cases(book))
+}
+
 fn run(command: Command) {
   match command {
     :totals(inputs) => print_totals(inputs)
     :find(inputs) => print_spells(inputs)
     :update(options) => update_cases(options)
+    :cases(listing) => print_cases(listing.casebook)
   }
 }
 

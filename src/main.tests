@@ -153,3 +153,43 @@ test "an update that's refused leaves the casebook alone" with scenarios {
     expect run_command(update) == failed(1, "book: the casebook is damaged")
   })
 }
+
+const list_cases = "cases --casebook book"
+
+test "the standing cases are listed as the last update left them" with scenarios {
+  with_sample(() => {
+    expect run_command(list_cases) == failed(2, "book: there's no casebook here")
+    expect rows("{update} --as-of 2024-09-13").size == 2
+    write_file("registers", corrected_registers)
+    expect rows("{update} --as-of 2024-09-16").size == 1
+    expect run_command(list_cases) == printed("""
+      case,student,first,last,excused,unexplained,unrecorded,returned,thresholds
+      2,cleo,2024-09-12 am,2024-09-16 pm,0,6,0,,call
+      """)
+  })
+}
+
+test "cases that couldn't be listed are still new next time" with scenarios {
+  with_sample(() => {
+    process = scenarios.start_command(update)
+    process.close_output()
+    expect process.wait_for_exit(1m) == 3
+    expect rows(update).size == 3
+  })
+}
+
+test "two commands at once act as if one ran after the other" with scenarios {
+  with_sample(() => {
+    write_file("corrected", corrected_registers)
+    other = each(update, "update district corrected --casebook book", list_cases)
+    scenarios.check_concurrent(update, other, reads: [list_cases])
+  })
+}
+
+test "whatever fails, the casebook is the old one or the new one" with scenarios {
+  with_sample(() => {
+    expect rows("{update} --as-of 2024-09-13").size == 2
+    write_file("registers", corrected_registers)
+    scenarios.check_all_or_nothing(update, reads: [list_cases])
+  })
+}

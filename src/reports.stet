@@ -1,5 +1,6 @@
 // Writes the reports, as CSV. No cell needs quoting, since each holds names, dates or a number.
 import time { Date }
+import ./casebook { Casebook }
 import ./cases { Change }
 import ./marks { Totals }
 import ./spells { Spell, Threshold }
@@ -39,6 +40,20 @@ pub fn change_list(changes: [(Text, Change)], first_day: Date) -> Text {
   for (student, change) in changes {
     report.add("{describe(change.event)},{change.case.number},{student},")
     finish_row(edit report, change.case.spell, change.case.thresholds_met, session_names)
+  }
+
+  report
+}
+
+pub fn standing_cases(book: Casebook) -> Text {
+  session_names = year.session_names(book.first_day)
+  var report = "case,student,{spell_columns}\n"
+  for student, known in book.students {
+    for case in known {
+      if not case.is_standing { continue }
+      report.add("{case.number},{student},")
+      finish_row(edit report, case.spell, case.thresholds_met, session_names)
+    }
   }
 
   report

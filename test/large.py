@@ -106,3 +106,12 @@ assert spells
 
 expect_rows("totals district registers", for_every_student(list(map(totals_rows, marked_years))))
 expect_rows("find district registers", spells)
+
+cases = [f"{number},{spell}" for number, spell in enumerate(spells, start=1)]
+expect_rows("update district registers --casebook book", (f"new,{case}" for case in cases))
+expect_rows("update district registers --casebook book", [])
+expect_rows("cases --casebook book", cases)
+
+all_present = "/" * len(SESSIONS)
+write_lines("corrected", for_every_student([[f"{school},{all_present}"] for school, _ in years]))
+expect_rows("update district corrected --casebook book", (f"withdrawn,{case}" for case in cases))
