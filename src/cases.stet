@@ -55,12 +55,39 @@ fn Case.event_on_meeting(self, thresholds_met: [Text]) -> Event? {
   if thresholds_met.all(name => @thresholds_met.has(name)) { none } else { :escalated }
 }
 
-fn overlap(a: Spell, b: Spell) -> Bool { a.first <= b.last and b.first <= a.last }
+fn overlap(a: Spell, b: Spell) -> Bool {
+  // Two spells overlap exactly when some session is within both.
+  claim if a.first <= a.last and b.first <= b.last {
+    result == any session in a.first..=a.last { b.first <= session <= b.last }
+  }
+
+  a.first <= b.last and b.first <= a.last
+}
 
 // Returns the position of each spell's case, or none if it needs a new one. The latest spell
 // chooses first, so when a correction splits a spell, the part that may still be running keeps the
 // case.
 fn pair_up(cases: [Case], found: [Spell]) -> List<Size?> {
+  claim result.size == found.size
+
+  // A spell is only given a case that it overlaps, and no two spells share one.
+  claim every i in 0..found.size {
+    if result[i] is some(position) {
+      position < cases.size and overlap(cases[position].spell, found[i])
+    }
+  }
+
+  claim every i in 0..found.size {
+    every j in 0..i { result[i] is none or result[i] != result[j] }
+  }
+
+  // A spell needs a new case only if every case that it overlaps went to another spell.
+  claim every i in 0..found.size {
+    every position in 0..cases.size {
+      if result[i] is none and overlap(cases[position].spell, found[i]) { result.has(position) }
+    }
+  }
+
   var pairs = List<Size?>.filled(found.size, none)
   for index in reverse 0..found.size { pairs[index] = best_free_case(cases, found[index], pairs) }
   pairs
@@ -68,6 +95,14 @@ fn pair_up(cases: [Case], found: [Spell]) -> List<Size?> {
 
 // Of the cases that overlap a spell and aren't taken, prefers one that stands, and then the latest.
 fn best_free_case(cases: [Case], spell: Spell, taken: [Size?]) -> Size? {
+  claim if result is some(position) {
+    position < cases.size and overlap(cases[position].spell, spell) and not taken.has(position)
+  } else {
+    every position in 0..cases.size {
+      if overlap(cases[position].spell, spell) { taken.has(position) }
+    }
+  }
+
   var best: Size? = none
   for position, case in cases {
     if not overlap(case.spell, spell) or taken.has(position) { continue }
