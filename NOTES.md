@@ -6,6 +6,9 @@
   register is never taken could be away for weeks without a case, and one missing register in a long
   absence would open a second case. The cost is that absences on either side of a long run of
   missing registers make one spell. Each spell shows how many unrecorded sessions it crosses.
+- **What if a correction splits a spell, or joins two?** The latest part keeps its case, since it may
+  still be running. An earlier part that's split off is a spell of its own, and gets a new case if
+  it meets a threshold.
 - **What about a student who changes school?** A student has one line, and so one calendar for the
   whole year. Their cases follow them, but are judged again by the new school's calendar.
 
@@ -18,3 +21,22 @@
    having been listed.
 6. A case is withdrawn when the registers no longer support it, and never just because its student
    was left out of the file.
+
+## Other rules
+- The calendar overrules the register: any mark in a closed session is ignored, even a present one.
+- One wrong line refuses the whole register file. That includes an unknown code, even in a closed
+  session, a student's second line, and a last line with no line break, which may have been cut short.
+- Blank lines, CR LF and byte-order marks are accepted.
+- A name starts with a letter or a digit, and capitals make a different name.
+- `--as-of` can't be in the future. Today is taken from the machine's time zone.
+- A spell that only grows, shrinks or ends isn't listed as a change. Its case goes on standing, with
+  the new dates, after the student returns.
+- A mark that's cleared, or dropped from the end of a line, is a correction like any other. So is a
+  change to a calendar, a code or a threshold.
+- A student with a standing case who isn't in the registers is named on standard error. The update
+  still succeeds.
+- `update` makes the casebook's folder if it's missing. A casebook refuses a year that begins on
+  another day, and an earlier `--as-of` than its last.
+- Updates of one casebook wait for each other. After one is interrupted, the next may list its
+  changes again, and its numbers replace the unsaved ones.
+- Rows follow the register file's order, except that `cases` orders students by their first case.
