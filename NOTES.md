@@ -6,9 +6,9 @@
   register is never taken could be away for weeks without a case, and one missing register in a long
   absence would open a second case. The cost is that absences on either side of a long run of
   missing registers make one spell. Each spell shows how many unrecorded sessions it crosses.
-- **What if a correction splits a spell, or joins two?** The latest part keeps its case, since it may
-  still be running. An earlier part that's split off is a spell of its own, and gets a new case if
-  it meets a threshold.
+- **What if a correction splits a spell, or joins two?** The latest part that meets a threshold
+  keeps its case, since it may still be running. Any other part that's split off is a spell of its
+  own, and gets its own case if it meets a threshold.
 - **What about a student who changes school?** A student has one line, and so one calendar for the
   whole year. Their cases follow them, but are judged again by the new school's calendar.
 
