@@ -1,5 +1,7 @@
 // These tests run the real main on a simulated machine, whose date is 2027-03-01.
+import random
 import server/scenarios { CommandResult, read_file_bytes, run_command, write_file }
+import ./plain
 
 const sample_district: Str = embed "../sample/district.txt"
 const sample_registers: Str = embed "../sample/registers.csv"
@@ -191,5 +193,25 @@ test "whatever fails, the casebook is the old one or the new one" with scenarios
     expect rows("{update} --as-of 2024-09-13").size == 2
     write_file("registers", corrected_registers)
     scenarios.check_all_or_nothing(update, reads: [list_cases])
+  })
+}
+
+test "night after night, the reports are the plain version's" (seed: u64) with scenarios {
+  with_sample(() => {
+    var rng = random.new(seed), book = plain.Casebook.new()
+    var made_up = plain.made_up_district(edit rng, student_count: 6, days: 1 + rng.below(40))
+    for _ in 0..4 {
+      tonight = made_up.next_night(edit rng)
+      write_file("district", tonight.file())
+      write_file("registers", tonight.registers())
+
+      stdout = book.update(tonight)
+      warnings = book.unchecked(tonight)
+        .map(name => "spells: {name} isn't in the registers, so their cases stay as they were\n")
+      expect run_command(update) == CommandResult { stdout, stderr: warnings.join("") }
+      expect run_command(list_cases) == CommandResult { stdout: book.cases() }
+      expect run_command("find district registers") == CommandResult { stdout: tonight.find() }
+      expect run_command("totals district registers") == CommandResult { stdout: tonight.totals() }
+    }
   })
 }

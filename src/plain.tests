@@ -1,0 +1,222 @@
+// The four commands, done the plain way, and made-up districts to try them on. The program has to
+// print just what these do. They call none of its code.
+import random
+import time { Date }
+import ./model { PlainSpell, Slot }
+
+pub data Threshold { name: Text, minimum: Int, measure: Text }
+pub data Student { name: Text, school: Size, codes: List<u8> }
+
+pub data District {
+  calendars: List<List<Bool>>,
+  thresholds: List<Threshold>,
+  students: List<Student>,
+}
+
+const first_day = Date { year: 2024, month: 9, day: 2 }
+
+fn day_of(session: Int) -> Date { first_day.plus_days(session / 2) else panic("no such day") }
+fn session_name(session: Int) -> Text { "{day_of(session)} {["am", "pm"][session % 2]}" }
+
+fn made_up_thresholds(edit rng: random.Rng) -> List<Threshold> {
+  List.filled_by(1 + rng.below(3), index => Threshold {
+    name: "t".repeat([1, 15, 40][rng.below(3)]) + "{index}",
+    minimum: 1 + rng.below(5),
+    measure: ["absent", "excused", "unexplained"][rng.below(3)],
+  })
+}
+
+pub fn made_up_district(edit rng: random.Rng, student_count: Size, days: Size) -> District {
+  District {
+    calendars: List.filled_by(3, _ => List.filled_by(2 * days, _ => rng.below(5) > 0)),
+    thresholds: made_up_thresholds(edit rng),
+    students: List.filled_by(student_count, index => Student {
+      name: "{index}" + "x".repeat([0, 6, 12, 15, 31, 130][rng.below(6)]),
+      school: rng.below(3),
+      codes: model.made_up_year(u64(rng.below(1 << 30)), 2 * days).map(slot => slot.code),
+    }),
+  }
+}
+
+// Returns the district as it is on some night. Marks are corrected for good, and now and then a
+// threshold changes or students swap places. Some students and last marks are missing tonight.
+pub fn District.next_night(edit self, edit rng: random.Rng) -> District {
+  for edit student in @students {
+    for _ in 0..[0, 0, 1, 6][rng.below(4)] {
+      student.codes[rng.below(student.codes.size)] = "//NNI-"[rng.below(6)]
+    }
+  }
+
+  if rng.below(4) == 0 { @thresholds = made_up_thresholds(edit rng) }
+  if rng.below(4) == 0 { rng.shuffle(edit @students) }
+
+  var students = @students.filter(_ => rng.below(8) > 0)
+  for edit student in students {
+    if rng.below(8) == 0 { student.codes.truncate(rng.below(student.codes.size)) }
+  }
+
+  District { ..self, students }
+}
+
+pub fn District.file(self) -> Text {
+  var file = "year {first_day} {day_of(@calendars[0].size - 1)}\n"
+  file.add("present /\nexcused I\nunexplained N\nunrecorded -\n")
+  for rule in @thresholds {
+    file.add("threshold {rule.name} {rule.minimum} {rule.measure}\n")
+  }
+
+  for school, calendar in @calendars {
+    file.add("school s{school}\n")
+    for session, is_open in calendar {
+      if not is_open { file.add("closed {session_name(session)}\n") }
+    }
+  }
+
+  file
+}
+
+pub fn District.registers(self) -> Text {
+  @students
+    .map(student => "{student.name},s{student.school},{student.codes.utf8_lossy()}\n")
+    .join("")
+}
+
+fn District.slots(self, student: Student) -> List<Slot> {
+  calendar = @calendars[student.school]
+  List.filled_by(calendar.size, session => Slot {
+    code: student.codes.get(session) else ' ',
+    is_open: calendar[session],
+  })
+}
+
+pub fn District.totals(self) -> Text {
+  var report = "student,possible,present,excused,unexplained,unrecorded\n"
+  for student in @students {
+    slots = @slots(student)
+    report.add("{student.name},{slots.count(slot => slot.is_open)}")
+    for mark in ["present", "excused", "unexplained", "unrecorded"] {
+      report.add(",{model.total(slots, mark)}")
+    }
+
+    report.add("\n")
+  }
+
+  report
+}
+
+data Finding { spell: PlainSpell, thresholds_met: List<Text> }
+
+fn District.findings(self, student: Student) -> List<Finding> {
+  var findings = List<Finding>()
+  for spell in model.plain_spells(@slots(student)) {
+    met = @thresholds.filter(
+      rule => rule.minimum <= match rule.measure {
+        "excused" => spell.excused
+        "unexplained" => spell.unexplained
+        else => spell.excused + spell.unexplained
+      }
+    )
+
+    if not met.is_empty() {
+      findings.push(Finding { spell, thresholds_met: met.map(rule => rule.name) })
+    }
+  }
+
+  findings
+}
+
+const spell_columns = "student,first,last,excused,unexplained,unrecorded,returned,thresholds"
+
+fn Finding.row(self, student: Str) -> Text {
+  PlainSpell { first, last, excused, unexplained, unrecorded, returned } = @spell
+  dates = "{session_name(first)},{session_name(last)}"
+  back = returned.map(session => session_name(session)) else ""
+  "{student},{dates},{excused},{unexplained},{unrecorded},{back},{@thresholds_met.join(" ")}\n"
+}
+
+fn Finding.overlaps(self, other: Finding) -> Bool {
+  @spell.first <= other.spell.last and other.spell.first <= @spell.last
+}
+
+pub fn District.find(self) -> Text {
+  var report = "{spell_columns}\n"
+  for student in @students {
+    for finding in @findings(student) { report.add(finding.row(student.name)) }
+  }
+
+  report
+}
+
+data Case { number: Int, finding: Finding, is_standing: Bool = true }
+
+pub type Casebook { students: Map<Text, List<Case>>, case_count: Int }
+
+pub fn Casebook.new() -> Casebook { Casebook { students: Map(), case_count: 0 } }
+
+pub fn Casebook.update(edit self, district: District) -> Text {
+  var report = "change,case,{spell_columns}\n"
+  for student in district.students {
+    found = district.findings(student)
+    if found.is_empty() and not @students.has(student.name) { continue }
+    edit cases = @students.get_or_insert(student.name, [])
+    for (event, case) in reconcile(edit cases, found, edit @case_count) {
+      report.add("{event},{case.number},{case.finding.row(student.name)}")
+    }
+  }
+
+  report
+}
+
+fn reconcile(edit cases: List<Case>, found: [Finding], edit case_count: Int) -> List<(Text, Case)> {
+  var numbers = List.filled(found.size, 0), changes = List<(Text, Case)>()
+  for index in reverse 0..found.size {
+    free =
+      cases.filter(case => case.finding.overlaps(found[index]) and not numbers.has(case.number))
+    best = free.min_by(case => (not case.is_standing, -case.finding.spell.last, case.number))
+    numbers[index] = best?.number else 0
+  }
+
+  for index, finding in found {
+    if edit cases.first_where(case => case.number == numbers[index]) is some(case) {
+      was_standing = case.is_standing
+      meets_more = finding.thresholds_met.any(name => not case.finding.thresholds_met.has(name))
+      case = Case { number: case.number, finding }
+      if not was_standing { changes.push(("reopened", case)) }
+      if was_standing and meets_more { changes.push(("escalated", case)) }
+    } else {
+      case_count += 1
+      numbers[index] = case_count
+      cases.push(Case { number: case_count, finding })
+      changes.push(("new", Case { number: case_count, finding }))
+    }
+  }
+
+  for edit case in cases {
+    if not case.is_standing or numbers.has(case.number) { continue }
+    case.is_standing = false
+    joined = found.find_where(finding => finding.overlaps(case.finding))
+    changes.push((joined.map(index => "merged into {numbers[index]}") else "withdrawn", case))
+  }
+
+  changes
+}
+
+// The students who have a standing case, but aren't in the registers.
+pub fn Casebook.unchecked(self, district: District) -> List<Text> {
+  @students
+    .filter((name, cases) => {
+      cases.any(case => case.is_standing) and not district.students.any(other => other.name == name)
+    })
+    .keys()
+}
+
+pub fn Casebook.cases(self) -> Text {
+  var report = "case,{spell_columns}\n"
+  for student, cases in @students {
+    for case in cases {
+      if case.is_standing { report.add("{case.number},{case.finding.row(student)}") }
+    }
+  }
+
+  report
+}
