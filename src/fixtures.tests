@@ -10,11 +10,14 @@ pub fn code_table() -> CodeTable {
 }
 
 pub fn open_sessions(slots: [Slot]) -> Mask {
-  var open = Mask {}
+  var open = Mask.new()
   for session, slot in slots { open.set(session, slot.is_open) }
   open
 }
 
 pub fn marks_of(slots: [Slot]) -> Marks {
-  code_table().classify(slots.map(slot => slot.code), open_sessions(slots))
+  var marks = Marks {}
+  codes = slots.map(slot => slot.code)
+  expect code_table().classify(codes, open_sessions(slots), edit marks) == codes.size
+  marks
 }

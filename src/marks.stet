@@ -1,7 +1,8 @@
 // Turns a student's string of codes into one mask for each kind of mark, 64 sessions at a time.
+import hint
 import masks
-import ./mask { Mask, word_count }
-import ./year { Session, SessionCount, max_sessions }
+import ./mask { Mask, WordIndex, word_count }
+import ./year { SessionCount }
 
 pub type Mark = present | excused | unexplained | unrecorded
 
@@ -22,18 +23,19 @@ inline fn CodeSet.has(self, byte: u8) -> Bool { @rows[byte & 15] & row_bits[byte
 inline fn CodeSet.matches(self, block: [u8; 64]) -> u64 { masks.bitmask_x64(k => @has(block[k])) }
 
 // What each of a district's codes means.
-pub type CodeTable { by_mark: [CodeSet; 4] }
+pub type CodeTable { all: CodeSet, by_mark: [CodeSet; 4] }
 
 // Starts with just a space, which means that nothing was recorded.
 pub fn CodeTable.new() -> CodeTable {
-  var by_mark = [CodeSet {}; 4]
-  by_mark[Int(Mark.unrecorded)].add(' ')
-  CodeTable { by_mark }
+  var codes = CodeTable { all: CodeSet {}, by_mark: [CodeSet {}; 4] }
+  _ = codes.define(' ', :unrecorded)
+  codes
 }
 
 // Returns false if the code already has a meaning.
 pub fn CodeTable.define(edit self, code: Code, mark: Mark) -> Bool {
-  if @by_mark.any(set => set.has(code)) { return false }
+  if @all.has(code) { return false }
+  @all.add(code)
   @by_mark[Int(mark)].add(code)
   true
 }
@@ -41,43 +43,71 @@ pub fn CodeTable.define(edit self, code: Code, mark: Mark) -> Bool {
 // A student's year. Each session when their school was open is in exactly one of these masks, and
 // the other sessions are in none.
 pub data Marks {
-  present: Mask = Mask {},
-  excused: Mask = Mask {},
-  unexplained: Mask = Mask {},
-  unrecorded: Mask = Mask {},
+  present: Mask = Mask.new(),
+  excused: Mask = Mask.new(),
+  unexplained: Mask = Mask.new(),
+  unrecorded: Mask = Mask.new(),
 }
 
-pub data UnknownCode { session: Session }
+// Returns the 64 bytes from `at` on. Any that are past the end are 0, which isn't a code.
+inline fn block_at(bytes: [u8], at: Size) -> [u8; 64] {
+  var block = [u8(0); 64]
+  if at + 64 <= bytes.size {
+    for k in 0..64 { block[k] = bytes[at + k] }
+  } else {
+    hint.cold_path()
+    rest = padded_block(bytes[at..])
+    for k in 0..64 { block[k] = rest[k] }
+  }
 
-// The calendar decides what's closed, whatever the codes say. Sessions past the end of `codes` are
+  block
+}
+
+fn padded_block(rest: [u8]) -> [u8; 64] {
+  hint.no_inline()
+  var block = [u8(0); 64]
+  block[..rest.size].copy_from(rest)
+  block
+}
+
+// Sets `marks` from the codes that `bytes` starts with, and returns how many there are. So it finds
+// the end of a line as it goes. It stops counting soon after the end of the longest year.
+//
+// The calendar decides what's closed, whatever the codes say. Sessions after the last code are
 // unrecorded.
-pub simd fn CodeTable.classify(self, codes: [u8], open: Mask) -> Marks {
-  require codes.size <= max_sessions
-
-  var padded = [u8(' '); 64 * word_count]
-  padded[..codes.size].copy_from(codes)
-
-  var marks = Marks {}
+pub inline fn CodeTable.classify(self, bytes: [u8], open: Mask, edit marks: Marks) -> Size {
   for i in 0..word_count {
-    var block = [u8(0); 64]
-    for k in 0..64 { block[k] = padded[64 * i + k] }
-
+    block = block_at(bytes, 64 * i)
     present = @by_mark[Int(Mark.present)].matches(block)
     excused = @by_mark[Int(Mark.excused)].matches(block)
     unexplained = @by_mark[Int(Mark.unexplained)].matches(block)
-    unrecorded = @by_mark[Int(Mark.unrecorded)].matches(block)
-    unknown = ~(present | excused | unexplained | unrecorded)
-    if unknown != 0 {
-      fail UnknownCode { session: 64 * i + unknown.trailing_zeros() }
+    others = ~@all.matches(block)
+    if others == 0 {
+      marks.set_word(i, open.word(i), present, excused, unexplained)
+      continue
     }
 
-    marks.present.words[i] = present & open.words[i]
-    marks.excused.words[i] = excused & open.words[i]
-    marks.unexplained.words[i] = unexplained & open.words[i]
-    marks.unrecorded.words[i] = unrecorded & open.words[i]
+    coded = (others - 1) & ~others
+    marks.set_word(i, open.word(i), present & coded, excused & coded, unexplained & coded)
+    for later in i + 1..word_count { marks.set_word(later, open.word(later), 0, 0, 0) }
+    return 64 * i + others.trailing_zeros()
   }
 
-  marks
+  64 * word_count
+}
+
+inline fn Marks.set_word(
+  edit self,
+  i: WordIndex,
+  open: u64,
+  present: u64,
+  excused: u64,
+  unexplained: u64,
+) {
+  @present.set_word(i, open & present)
+  @excused.set_word(i, open & excused)
+  @unexplained.set_word(i, open & unexplained)
+  @unrecorded.set_word(i, open & ~(present | excused | unexplained))
 }
 
 pub data Totals {
@@ -87,7 +117,7 @@ pub data Totals {
   unrecorded: SessionCount,
 }
 
-pub simd fn Marks.totals(self) -> Totals {
+pub inline fn Marks.totals(self) -> Totals {
   Totals {
     present: @present.count(),
     excused: @excused.count(),

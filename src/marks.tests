@@ -1,6 +1,6 @@
 import ./fixtures
 import ./model
-import ./year { SessionCount }
+import ./year { SessionCount, max_sessions }
 
 test "every session gets the mark that the model gives it" (seed: u64, size: SessionCount) {
   slots = model.made_up_year(seed, each(size, max_sessions))
@@ -14,22 +14,21 @@ test "every session gets the mark that the model gives it" (seed: u64, size: Ses
   }
 }
 
-test "open sessions past the end of the codes are unrecorded" {
-  open = fixtures.open_sessions(List.filled(100, model.Slot { code: '/', is_open: true }))
-  marks = fixtures.code_table().classify("NNN", open)
-  expect marks.unexplained.count() == 3 and marks.unrecorded.count() == 97
+test "open sessions past the end of the codes are unrecorded, whatever was there before" {
+  slots = List.filled(100, model.Slot { code: 'N', is_open: true })
+  var marks = fixtures.marks_of(slots)
+  line = each("NNN", "NNN\n" + "/IN".repeat(50))
+  expect fixtures.code_table().classify(line, fixtures.open_sessions(slots), edit marks) == 3
+  expect marks.totals() == Totals { present: 0, excused: 0, unexplained: 3, unrecorded: 97 }
 }
 
 test "defining a code lets in that byte and no other" {
   for code in u8('!')..=u8('~') {
-    var codes = CodeTable.new()
+    var codes = CodeTable.new(), marks = Marks {}
     expect codes.define(code, Mark.all[code % 4])
     for byte in u8(0)..=u8(255) {
-      if byte == code or byte == ' ' {
-        expect codes.classify([byte], Mask {}) == Marks {}
-      } else {
-        expect codes.classify([byte], Mask {}) fails UnknownCode { session: 0 }
-      }
+      expect codes.classify([byte], Mask.new(), edit marks) == Int(byte == code or byte == ' ')
+      expect marks == Marks {}
     }
   }
 }
@@ -39,7 +38,7 @@ test "a code has one meaning" {
   expect not codes.define(each('N', ' '), each(Mark.all))
 }
 
-test "the first unknown code is the one reported" {
-  codes = "/".repeat(700) + "??"
-  expect fixtures.code_table().classify(codes, Mask {}) fails UnknownCode { session: 700 }
+test "the codes end at the first unknown byte" {
+  var marks = Marks {}
+  expect fixtures.code_table().classify("/".repeat(700) + "??/", Mask.new(), edit marks) == 700
 }

@@ -102,7 +102,7 @@ fn without_decoration(line: [u8]) -> [u8] {
   unmarked.strip_suffix("\r") else unmarked
 }
 
-fn read_line(line: [u8], district: District) -> (Str, Marks) {
+simd fn read_line(line: [u8], district: District) -> (Str, Marks) {
   (name, some(rest)) = line.cut(',') else fail Problem.missing_field
   (school, some(codes)) = rest.cut(',') else fail Problem.missing_field
   student = names.parse(name) else fail Problem.bad_name
@@ -110,8 +110,10 @@ fn read_line(line: [u8], district: District) -> (Str, Marks) {
   calendar = district.calendars.get(school_name) else fail Problem.unknown_school
   if codes.size > district.year.session_count() { fail Problem.too_many_codes }
 
-  marks = district.codes.classify(codes, calendar) catch unknown {
-    fail Problem.unknown_code(year.session_names(district.year.first_day)[unknown.session])
+  var marks = Marks {}
+  known = district.codes.classify(codes, calendar, edit marks)
+  if known < codes.size {
+    fail Problem.unknown_code(year.session_names(district.year.first_day)[known])
   }
 
   (student, marks)
