@@ -78,7 +78,7 @@ inline fn scan_registers<R: Copy + Owned>(
   district: District,
   summarize: concurrent fn(Marks) -> R,
 ) -> Map<Text, R> {
-  registers.scan(io.reader(file.path()), district, summarize) catch e {
+  registers.scan(io.open(file.path()), district, summarize) catch e {
     fail match e {
       registers.Invalid(invalid) => refusal("{file.text()}: {invalid}")
       io.Error(error) => read_failure(error.unquoted())

@@ -1,9 +1,7 @@
 // Reads the register file, which has a line of STUDENT,SCHOOL,CODES for each student. Batches of
 // lines are worked on by all cores as they arrive, and their codes aren't kept.
-import cores
 import io
-import streams
-import system
+import ./batches
 import ./district { District }
 import ./marks { Marks }
 import ./names
@@ -39,31 +37,18 @@ pub Invalid is Shown {
 // Returns what `summarize` makes of each student's marks, by name and in the file's order. Fails
 // for the first line that's wrong.
 pub inline fn scan<R: Copy + Owned>(
-  take file: io.Reader,
+  take file: io.File,
   district: District,
   summarize: concurrent fn(Marks) -> R,
   batch_bytes: Size = 1 << 18,
 ) -> Map<Text, R> {
-  (gathered, _) = cores.fold_stream(
-    Source { file, lines: streams.LineReader.new_batching(system.no_limit, batch_bytes) },
-    Source.next_batch,
-    :in_order,
+  batches.fold(
+    file,
+    batch_bytes,
     Gathered<R> {},
     bytes => read_batch(bytes, district, summarize),
     (edit so_far, take batch) => so_far.add(batch),
-  )
-
-  gathered.students
-}
-
-type Source { file: io.Reader, lines: streams.LineReader }
-
-fn Source.next_batch(edit self) -> List<u8>? {
-  has_more = @lines.next(() => @file.next()) catch streams.LineTooLong(_) {
-    panic("lines have no limit")
-  }
-
-  if has_more { @lines.take_line_with_ending() } else { none }
+  ).students
 }
 
 // A batch doesn't know where in the file it is, so its line numbers count from its own start. It

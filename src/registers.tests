@@ -14,7 +14,7 @@ const two_days = """
 fn absences(text: Str) -> Text {
   Fs.files["registers"] = copy text.bytes
   students = scan(
-    io.reader("registers"),
+    io.open("registers"),
     district.parse(two_days),
     marks => marks.unexplained.count(),
     batch_bytes: each(1, 24, 4096),
