@@ -2,7 +2,8 @@
 import bytes { Bytes }
 import time { Date }
 import ./cases { Case, Change }
-import ./spells { Spell, Threshold }
+import ./roll { Roll }
+import ./spells { Threshold }
 import ./year { Year }
 
 pub data Casebook {
@@ -34,31 +35,31 @@ pub fn Casebook.advance(edit self, year: Year, as_of: Date) {
 
 // `found` has every student in the registers, with their spells that meet a threshold. Other
 // students' cases are left as they are.
-pub fn Casebook.update(
-  edit self,
-  found: Map<Text, List<Spell>>,
-  thresholds: [Threshold],
-) -> List<(Text, Change)> {
+pub fn Casebook.update(edit self, found: Roll, thresholds: [Threshold]) -> List<(Text, Change)> {
   var case_count = 0
   for _, known in @students { case_count += known.size }
 
   var changes = List<(Text, Change)>()
-  for student, spells in found {
-    if spells.is_empty() and not @students.has(student) { continue }
+  found.for_each(0, found.count, (_, record) => {
+    student = record.name.utf8_lossy()
+    if record.summary.is_empty() and not @students.has(student) { return }
     edit known = @students.get_or_insert(student, [])
-    for change in cases.reconcile(edit known, spells, thresholds, edit case_count) {
+    now = spells.list_found(record.summary)
+    for change in cases.reconcile(edit known, now, thresholds, edit case_count) {
       changes.push((student, change))
     }
-  }
+  })
 
   changes
 }
 
 // Returns the students who have a standing case but aren't in the registers.
-pub fn Casebook.unchecked_students(self, found: Map<Text, List<Spell>>) -> List<Text> {
+pub fn Casebook.unchecked_students(self, found: Roll) -> List<Text> {
   var unchecked = List<Text>()
   for student, known in @students {
-    if not found.has(student) and known.any(case => case.is_standing) { unchecked.push(student) }
+    if found.find(student) is none and known.any(case => case.is_standing) {
+      unchecked.push(student)
+    }
   }
 
   unchecked

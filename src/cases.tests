@@ -10,7 +10,7 @@ const thresholds = [
 type Student { cases: List<Case> = [], case_count: Int = 0 }
 
 fn Student.update(edit self, slots: [Slot]) -> List<Change> {
-  found = spells.find(fixtures.marks_of(slots), thresholds)
+  found = fixtures.spells_in(slots, thresholds)
   reconcile(edit @cases, found, thresholds, edit @case_count)
 }
 

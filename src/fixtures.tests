@@ -2,6 +2,7 @@
 import ./marks { CodeTable, Marks }
 import ./mask { Mask }
 import ./model { Slot }
+import ./spells
 
 pub fn code_table() -> CodeTable {
   var codes = CodeTable.new()
@@ -20,4 +21,10 @@ pub fn marks_of(slots: [Slot]) -> Marks {
   codes = slots.map(slot => slot.code)
   expect code_table().classify(codes, open_sessions(slots), edit marks) == codes.size
   marks
+}
+
+pub fn spells_in(slots: [Slot], thresholds: [spells.Threshold]) -> List<spells.Spell> {
+  var found = List<u8>()
+  spells.put_found(marks_of(slots), spells.Lowest.of(thresholds), edit found)
+  spells.list_found(found)
 }

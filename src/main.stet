@@ -10,6 +10,7 @@ import ./district { District }
 import ./marks { Marks }
 import ./registers
 import ./reports
+import ./roll { Roll }
 import ./spells
 
 // Finds unbroken spells of absence in a district's attendance registers.
@@ -73,11 +74,11 @@ fn load_district(file: cli.File, as_of: Date) -> District {
   loaded
 }
 
-inline fn scan_registers<R: Copy + Owned>(
+inline fn scan_registers(
   file: cli.File,
   district: District,
-  summarize: concurrent fn(Marks) -> R,
-) -> Map<Text, R> {
+  summarize: concurrent fn(Marks, edit List<u8>),
+) -> Roll {
   registers.scan(io.open(file.path()), district, summarize) catch e {
     fail match e {
       registers.Invalid(invalid) => refusal("{file.text()}: {invalid}")
@@ -92,11 +93,14 @@ fn print(report: Str) {
 
 fn print_totals(inputs: Inputs) {
   district = load_district(inputs.district, last_day_to_count(inputs.as_of))
-  print(reports.totals(scan_registers(inputs.registers, district, marks => marks.totals())))
+  students =
+    scan_registers(inputs.registers, district, (marks, edit out) => marks.totals().put(edit out))
+  print(reports.totals(students))
 }
 
-fn find_spells(file: cli.File, district: District) -> Map<Text, List<spells.Spell>> {
-  scan_registers(file, district, marks => spells.find(marks, district.thresholds))
+fn find_spells(file: cli.File, district: District) -> Roll {
+  lowest = spells.Lowest.of(district.thresholds)
+  scan_registers(file, district, (marks, edit out) => spells.put_found(marks, lowest, edit out))
 }
 
 fn print_spells(inputs: Inputs) {

@@ -125,3 +125,19 @@ pub inline fn Marks.totals(self) -> Totals {
     unrecorded: @unrecorded.count(),
   }
 }
+
+// Appends five bytes, which hold ten bits for each count.
+pub inline fn Totals.put(self, edit out: List<u8>) {
+  out.put_le64(u64(@present | (@excused << 10) | (@unexplained << 20) | (@unrecorded << 30)))
+  out.truncate(out.size - 3)
+}
+
+pub inline fn Totals.read(bytes: [u8]) -> Totals {
+  bits = Int(bytes.load_le32(0)) | (Int(bytes[4]) << 32)
+  Totals {
+    present: bits & 1023,
+    excused: (bits >> 10) & 1023,
+    unexplained: (bits >> 20) & 1023,
+    unrecorded: bits >> 30,
+  }
+}

@@ -16,11 +16,16 @@ fn absences(text: Str) -> Text {
   students = scan(
     io.open("registers"),
     district.parse(two_days),
-    marks => marks.unexplained.count(),
+    (marks, edit out) => out.extend_number(marks.unexplained.count(), 10),
     batch_bytes: each(1, 24, 4096),
   )
 
-  students.map((student, count) => "{student}={count}").join(" ")
+  var found = List<Text>()
+  students.for_each(0, students.count, (_, record) => {
+    found.push("{record.name.utf8_lossy()}={record.summary.utf8_lossy()}")
+  })
+
+  found.join(" ")
 }
 
 test "students keep the file's order" {
@@ -36,7 +41,15 @@ test "the first wrong line is reported, whichever batch it's in" {
   (line, problem) = each(
     ("d,oak", Problem.missing_field),
     ("=d,oak,N", :bad_name),
+    (",oak,N", :bad_name),
+    ("d e,oak,N", :bad_name),
+    ("\u{feff}\u{feff}d,oak,N", :bad_name),
+    ("\r\r", :missing_field),
     ("d,elm,N", :unknown_school),
+    ("d,oakley,N", :unknown_school),
+    ("d,,N", :unknown_school),
+    ("d,oak,N\rN", :unknown_code("2024-09-02 pm")),
+    ("d,oak," + "N".repeat(800), Problem.too_many_codes),
     ("d,oak,NNNNN", :too_many_codes),
     ("d,oak,NNé", :unknown_code("2024-09-03 am")),
     ("a,oak,N", :repeated_student),

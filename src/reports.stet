@@ -3,33 +3,31 @@ import time { Date }
 import ./casebook { Casebook }
 import ./cases { Change }
 import ./marks { Totals }
+import ./roll { Roll }
 import ./spells { Spell, Threshold }
 import ./year
 
-pub fn totals(students: Map<Text, Totals>) -> Text {
+pub fn totals(students: Roll) -> Text {
   var report = "student,possible,present,excused,unexplained,unrecorded\n"
-  for student, counts in students {
-    Totals { present, excused, unexplained, unrecorded } = counts
+  students.for_each(0, students.count, (_, record) => {
+    Totals { present, excused, unexplained, unrecorded } = Totals.read(record.summary)
     possible = present + excused + unexplained + unrecorded
+    student = record.name.utf8_lossy()
     report.add("{student},{possible},{present},{excused},{unexplained},{unrecorded}\n")
-  }
+  })
 
   report
 }
 
-pub fn spell_list(
-  students: Map<Text, List<Spell>>,
-  first_day: Date,
-  thresholds: [Threshold],
-) -> Text {
+pub fn spell_list(students: Roll, first_day: Date, thresholds: [Threshold]) -> Text {
   session_names = year.session_names(first_day)
   var report = "student,{spell_columns}\n"
-  for student, found in students {
-    for spell in found {
-      report.add("{student},")
+  students.for_each(0, students.count, (_, record) => {
+    spells.for_each_found(record.summary, spell => {
+      report.add("{record.name.utf8_lossy()},")
       finish_row(edit report, spell, spell.thresholds_met(thresholds), session_names)
-    }
-  }
+    })
+  })
 
   report
 }

@@ -18,6 +18,28 @@ pub data Spell {
   returned: Session? = none,  // when the student was next marked present
 }
 
+// A packed spell's `returned` is this if the student hasn't.
+const still_away = 1023
+
+// Gives each field ten bits.
+pub inline fn Spell.pack(self) -> u64 {
+  counts = @excused | (@unexplained << 10) | (@unrecorded << 20)
+  u64(@first | (@last << 10) | ((@returned else still_away) << 20) | (counts << 30))
+}
+
+// Returns none if a field is out of range.
+pub inline fn Spell.unpack(bits: u64) -> Spell? {
+  returned = Int((bits >> 20) & 1023)
+  Spell {
+    first: try Session.of(Int(bits & 1023)),
+    last: try Session.of(Int((bits >> 10) & 1023)),
+    excused: try SessionCount.of(Int((bits >> 30) & 1023)),
+    unexplained: try SessionCount.of(Int((bits >> 40) & 1023)),
+    unrecorded: try SessionCount.of(Int(bits >> 50)),
+    returned: if returned == still_away { none } else { some(try Session.of(returned)) },
+  }
+}
+
 // Visits the spells in order of date. It's inlined so that a `simd` caller counts bits in hardware.
 //
 // Nothing predicts where a student is absent, so this has one branch that depends on that, which is
@@ -114,12 +136,47 @@ pub fn Spell.thresholds_met(self, thresholds: [Threshold]) -> List<Text> {
   })
 }
 
-// Returns the spells that meet at least one of the thresholds, in order of date.
-pub simd fn find(marks: Marks, thresholds: [Threshold]) -> List<Spell> {
-  var found = List<Spell>()
-  for_each_spell(marks, spell => {
-    if thresholds.any(threshold => threshold.is_met_by(spell)) { found.push(spell) }
-  })
+// The lowest threshold for each measure, which is enough to tell whether a spell meets any.
+pub type Lowest { absent: Int, excused: Int, unexplained: Int }
 
-  found
+pub fn Lowest.of(thresholds: [Threshold]) -> Lowest {
+  var lowest = [Int.max_value(); 3]
+  for threshold in thresholds {
+    lowest[Int(threshold.measure)] = min(lowest[Int(threshold.measure)], threshold.minimum)
+  }
+
+  Lowest {
+    absent: lowest[Int(Measure.absent)],
+    excused: lowest[Int(Measure.excused)],
+    unexplained: lowest[Int(Measure.unexplained)],
+  }
+}
+
+inline fn Lowest.is_met_by(self, spell: Spell) -> Bool {
+  (spell.excused + spell.unexplained >= @absent)
+    | (spell.excused >= @excused)
+    | (spell.unexplained >= @unexplained)
+}
+
+// Appends the spells that meet at least one threshold, in order of date, as eight bytes each.
+pub inline fn put_found(marks: Marks, lowest: Lowest, edit out: List<u8>) {
+  for_each_spell(marks, spell => {
+    // Taking a spell back is quicker than a branch that can't be predicted.
+    size = out.size + 8 * Int(lowest.is_met_by(spell))
+    out.put_le64(spell.pack())
+    out.truncate(size)
+  })
+}
+
+// Visits the spells that `put_found` appended.
+pub inline fn for_each_found<E>(found: [u8], visit: fn(Spell) fails E) {
+  for at in 0..found.size by 8 {
+    visit(Spell.unpack(found.load_le64(at)) else panic("the spell was packed by this run"))
+  }
+}
+
+pub fn list_found(found: [u8]) -> List<Spell> {
+  var list = List<Spell>()
+  for_each_found(found, spell => list.push(spell))
+  list
 }

@@ -3,7 +3,7 @@ import ./model { PlainSpell, Slot }
 
 const any_absence = Threshold { name: "any", minimum: 1, measure: :absent }
 
-fn all_spells(slots: [Slot]) -> List<Spell> { find(fixtures.marks_of(slots), [any_absence]) }
+fn all_spells(slots: [Slot]) -> List<Spell> { fixtures.spells_in(slots, [any_absence]) }
 
 // In these pictures, # is a closure that the register wrongly has as an absence.
 fn drawn(picture: Str) -> List<Slot> {
@@ -33,9 +33,9 @@ test "a spell can last the whole of the longest year" {
 }
 
 test "a threshold is met at exactly its number of sessions" {
-  marks = fixtures.marks_of(drawn("NN-#/NNN/III/NIN/II"))
+  slots = drawn("NN-#/NNN/III/NIN/II")
   (measure, firsts) = each((Measure.unexplained, "5"), (:excused, "9"), (:absent, "5 9 13"))
-  found = find(marks, [Threshold { name: "three", minimum: 3, measure }])
+  found = fixtures.spells_in(slots, [Threshold { name: "three", minimum: 3, measure }])
   expect found.map(spell => "{spell.first}").join(" ") == firsts
 }
 

@@ -1,0 +1,86 @@
+// A hash table that says where to look for a name. It holds only a few bits of each name's hash,
+// with the number of a group of rows, so the caller has to compare the names themselves.
+import masks
+
+// A bucket fills one cache line, and is searched by one vector comparison. It fills from the front,
+// and spills into the next. A slot is 0 if it's free.
+type Bucket = [u32; 16]
+
+const names_per_bucket = 13
+
+pub type NameIndex { buckets: List<Bucket>, group_bits: u32 }
+
+// Makes room for at least `names` names, in groups that are numbered up to `last_group`.
+pub fn NameIndex.new(names: Size, last_group: u32) -> NameIndex {
+  NameIndex {
+    buckets: List.filled(names / names_per_bucket + 1, [u32(0); 16]),
+    group_bits: u32((u64(1) << (last_group + 1).bit_width()) - 1),
+  }
+}
+
+inline fn NameIndex.home(self, hash: u64) -> Int { Int(hash.mul_high(u64(@buckets.size))) }
+
+pub inline fn NameIndex.prefetch(self, hash: u64) { @buckets.prefetch(@home(hash)) }
+
+// Offers `is_here` each group that may have the name. Returns none once it accepts one, and
+// otherwise the free slot where the name belongs, as a bucket and a position in it.
+inline fn NameIndex.search(self, hash: u64, is_here: fn(Size) -> Bool) -> (Int, Int)? {
+  var at = @home(hash)
+  tag = u32.wrap(hash) & ~@group_bits
+  loop {
+    bucket = @buckets[at]
+    free = masks.bitmask_x16(k => bucket[k] == 0)
+    var candidates = u64(masks.bitmask_x16(k => bucket[k] & ~@group_bits == tag) & ~free)
+    while candidates != 0 {
+      if is_here(Int(@buckets[at][masks.first_set_bit(candidates)] & @group_bits) - 1) {
+        return none
+      }
+
+      candidates = masks.clear_first_set_bit(candidates)
+    }
+
+    if free != 0 { return (at, free.trailing_zeros()) }
+    at = if at + 1 == @buckets.size { 0 } else { at + 1 }
+  }
+}
+
+// Offers `is_here` each group that may have the name, until it accepts one.
+pub inline fn NameIndex.has(self, hash: u64, is_here: fn(Size) -> Bool) -> Bool {
+  @search(hash, is_here) is none
+}
+
+// Adds a name to a group, unless `is_here` finds it in one already.
+pub inline fn NameIndex.add(edit self, hash: u64, group: Size, is_here: fn(Size) -> Bool) -> Bool {
+  (at, position) = @search(hash, is_here) else return false
+  @buckets[at][position] = (u32.wrap(hash) & ~@group_bits) | u32(group + 1)
+  true
+}
+
+// Multiplies, and folds the high half of the product into the low.
+inline fn mix(a: u64, b: u64) -> u64 { (a *% b) ^ a.mul_high(b) }
+
+// The seed should be random, so that nobody can choose names that collide.
+pub inline fn hash_of(name: [u8], seed: u64) -> u64 {
+  var state = seed +% u64(name.size), at = 0
+  while at + 8 < name.size {
+    state = mix(name.load_le64(at) ^ seed, state)
+    at += 8
+  }
+
+  last = if name.size >= 8 { name.load_le64(name.size - 8) } else { name.load_le64_padded() }
+  mix(mix(last ^ seed, state), 0x9e37_79b9_7f4a_7c15)
+}
+
+test "an index that's full finds what was added, however the hashes collide" (hashes: List<u64>) {
+  mask = each(u64.max_value(), 0, 0xf000_0000_f000_0000)
+  var index = NameIndex.new(hashes.size, u32(hashes.size))
+  for group, hash in hashes {
+    expect not index.has(hash & mask, found => found == group)
+    expect index.add(hash & mask, group, found => found == group)
+  }
+
+  for group, hash in hashes {
+    expect index.has(hash & mask, found => found == group)
+    expect not index.add(hash & mask, group, found => found == group)
+  }
+}
