@@ -74,7 +74,7 @@ type Draft {
 fn Draft.new(words: [Str]) -> Draft {
   ["year", first, last] = words else fail Problem.no_year
   year = Year.between(parse_date(first), parse_date(last)) else fail Problem.bad_year
-  var common_calendar = Mask.new()
+  var common_calendar = Mask {}
   for session in 0..year.session_count() { common_calendar.set(session, true) }
   Draft { district: District { year, codes: CodeTable.new() }, common_calendar }
 }

@@ -2,7 +2,9 @@
 import ./marks { CodeTable, Marks }
 import ./mask { Mask }
 import ./model { Slot }
-import ./spells
+import ./sifting
+import ./spells { Spell, Threshold }
+import ./summaries { Summaries }
 
 pub fn code_table() -> CodeTable {
   var codes = CodeTable.new()
@@ -11,20 +13,28 @@ pub fn code_table() -> CodeTable {
 }
 
 pub fn open_sessions(slots: [Slot]) -> Mask {
-  var open = Mask.new()
+  var open = Mask {}
   for session, slot in slots { open.set(session, slot.is_open) }
   open
 }
 
 pub fn marks_of(slots: [Slot]) -> Marks {
-  var marks = Marks {}
-  codes = slots.map(slot => slot.code)
-  expect code_table().classify(codes, open_sessions(slots), edit marks) == codes.size
+  var marks = Marks.new()
+  expect code_table().classify(slots.map(slot => slot.code), open_sessions(slots), edit marks)
   marks
 }
 
-pub fn spells_in(slots: [Slot], thresholds: [spells.Threshold]) -> List<spells.Spell> {
-  var found = List<u8>()
-  spells.put_found(marks_of(slots), spells.Lowest.of(thresholds), edit found)
-  spells.list_found(found)
+// Returns each student's spells that meet a threshold.
+pub fn sifted(students: [Marks], thresholds: [Threshold]) -> List<List<Spell>> {
+  var summaries = Summaries.new(), found = List<List<Spell>>()
+  sifting.put_found(students, spells.Lowest.of(thresholds), edit summaries)
+  summaries.for_each(
+    students.size,
+    (_, size, bytes) => found.push(spells.list_found(bytes[..size])),
+  )
+  found
+}
+
+pub fn spells_in(slots: [Slot], thresholds: [Threshold]) -> List<Spell> {
+  sifted([marks_of(slots)], thresholds)[0]
 }

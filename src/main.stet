@@ -11,7 +11,9 @@ import ./marks { Marks }
 import ./registers
 import ./reports
 import ./roll { Roll }
+import ./sifting
 import ./spells
+import ./summaries { Summaries }
 
 // Finds unbroken spells of absence in a district's attendance registers.
 type Command =
@@ -77,7 +79,7 @@ fn load_district(file: cli.File, as_of: Date) -> District {
 inline fn scan_registers(
   file: cli.File,
   district: District,
-  summarize: concurrent fn(Marks, edit List<u8>),
+  summarize: concurrent fn([Marks], edit Summaries),
 ) -> Roll {
   registers.scan(io.open(file.path()), district, summarize) catch e {
     fail match e {
@@ -93,14 +95,17 @@ fn print(report: Str) {
 
 fn print_totals(inputs: Inputs) {
   district = load_district(inputs.district, last_day_to_count(inputs.as_of))
-  students =
-    scan_registers(inputs.registers, district, (marks, edit out) => marks.totals().put(edit out))
+  students = scan_registers(inputs.registers, district, marks.put_totals)
   print(reports.totals(students))
 }
 
 fn find_spells(file: cli.File, district: District) -> Roll {
   lowest = spells.Lowest.of(district.thresholds)
-  scan_registers(file, district, (marks, edit out) => spells.put_found(marks, lowest, edit out))
+  scan_registers(
+    file,
+    district,
+    (students, edit out) => sifting.put_found(students, lowest, edit out),
+  )
 }
 
 fn print_spells(inputs: Inputs) {

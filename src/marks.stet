@@ -1,113 +1,129 @@
 // Turns a student's string of codes into one mask for each kind of mark, 64 sessions at a time.
-import hint
 import masks
-import ./mask { Mask, WordIndex, word_count }
-import ./year { SessionCount }
+import cpu/simd512
+import ./mask { Mask, word_count }
+import ./summaries { Summaries }
+import ./year { SessionCount, max_sessions }
 
 pub type Mark = present | excused | unexplained | unrecorded
 
 // A printable ASCII character.
 pub type Code = u8 where ' ' <= it <= '~'
 
-// A set of codes, laid out for a vector shuffle, which looks up 16 entries: a code's low four bits
-// choose a row, and its high four choose a bit of that row.
-type CodeSet { rows: [u8; 16] = [0; 16] }
+// What each of a district's codes means, laid out for a vector shuffle, which looks up 64 entries.
+// A code's low six bits choose an entry, and its seventh chooses a half of that, which has a bit
+// for each kind of mark.
+pub type CodeTable { entries: [u8; 64] }
 
-// A byte outside ASCII gets no bit, so it's in no set.
-const row_bits: [u8; 16] = [1, 2, 4, 8, 16, 32, 64, 128, 0, 0, 0, 0, 0, 0, 0, 0]
+// By a byte's high four bits. One that's outside ASCII gets neither half, so it has no meaning.
+const halves: [u8; 16] = [0x0f, 0x0f, 0x0f, 0x0f, 0xf0, 0xf0, 0xf0, 0xf0, 0, 0, 0, 0, 0, 0, 0, 0]
 
-fn CodeSet.add(edit self, code: Code) { @rows[code & 15] |= row_bits[code >> 4] }
+// The mark's bit in both halves.
+inline fn Mark.bits(self) -> u8 { u8(0x11) << Int(self) }
 
-inline fn CodeSet.has(self, byte: u8) -> Bool { @rows[byte & 15] & row_bits[byte >> 4] != 0 }
+inline fn CodeTable.meaning(self, byte: u8) -> u8 { @entries[byte & 63] & halves[byte >> 4] }
 
-inline fn CodeSet.matches(self, block: [u8; 64]) -> u64 { masks.bitmask_x64(k => @has(block[k])) }
-
-// What each of a district's codes means.
-pub type CodeTable { all: CodeSet, by_mark: [CodeSet; 4] }
+pub fn CodeTable.has(self, byte: u8) -> Bool { @meaning(byte) != 0 }
 
 // Starts with just a space, which means that nothing was recorded.
 pub fn CodeTable.new() -> CodeTable {
-  var codes = CodeTable { all: CodeSet {}, by_mark: [CodeSet {}; 4] }
+  var codes = CodeTable { entries: [0; 64] }
   _ = codes.define(' ', :unrecorded)
   codes
 }
 
 // Returns false if the code already has a meaning.
 pub fn CodeTable.define(edit self, code: Code, mark: Mark) -> Bool {
-  if @all.has(code) { return false }
-  @all.add(code)
-  @by_mark[Int(mark)].add(code)
+  if @has(code) { return false }
+  @entries[code & 63] |= mark.bits() & halves[code >> 4]
   true
 }
 
-// A student's year. Each session when their school was open is in exactly one of these masks, and
-// the other sessions are in none.
-pub data Marks {
-  present: Mask = Mask.new(),
-  excused: Mask = Mask.new(),
-  unexplained: Mask = Mask.new(),
-  unrecorded: Mask = Mask.new(),
+// A student's year. Each session when their school was open is in exactly one of its four masks,
+// and the other sessions are in none. The calendar decides what's closed, whatever the codes say,
+// so the fields are what the codes say, and the methods apply the calendar.
+pub type Marks { open: Mask, coded_present: Mask, coded_excused: Mask, coded_unexplained: Mask }
+
+pub fn Marks.new() -> Marks {
+  Marks {
+    open: Mask {},
+    coded_present: Mask {},
+    coded_excused: Mask {},
+    coded_unexplained: Mask {},
+  }
 }
 
-// Returns the 64 bytes from `at` on. Any that are past the end are 0, which isn't a code.
-inline fn block_at(bytes: [u8], at: Size) -> [u8; 64] {
-  var block = [u8(0); 64]
-  if at + 64 <= bytes.size {
-    for k in 0..64 { block[k] = bytes[at + k] }
-  } else {
-    hint.cold_path()
-    rest = padded_block(bytes[at..])
-    for k in 0..64 { block[k] = rest[k] }
+pub inline fn Marks.present(self) -> Mask { @open.intersection(@coded_present) }
+pub inline fn Marks.excused(self) -> Mask { @open.intersection(@coded_excused) }
+pub inline fn Marks.unexplained(self) -> Mask { @open.intersection(@coded_unexplained) }
+
+pub inline fn Marks.unrecorded(self) -> Mask {
+  @open.difference(@coded_present.union(@coded_excused).union(@coded_unexplained))
+}
+
+// The masks of 64 sessions in a row, with the latest in the highest bit.
+pub data Window { present: u64, excused: u64, unexplained: u64, unrecorded: u64 }
+
+pub inline fn Marks.window_before(self, end: SessionCount) -> Window {
+  open = @open.window_before(end)
+  present = open & @coded_present.window_before(end)
+  excused = open & @coded_excused.window_before(end)
+  unexplained = open & @coded_unexplained.window_before(end)
+  Window { present, excused, unexplained, unrecorded: open & ~(present | excused | unexplained) }
+}
+
+// Returns false if any code is unknown. Sessions past the end of `codes` are unrecorded.
+pub inline fn CodeTable.classify(self, codes: [u8], open: Mask, edit marks: Marks) -> Bool {
+  require codes.size <= max_sessions
+
+  marks.open = open
+  (marks.coded_present, marks.coded_excused, marks.coded_unexplained) = (Mask {}, Mask {}, Mask {})
+
+  // An unknown code's meaning is 0, so the least in each lane shows whether there has been one.
+  var least = [u8.max_value(); 64]
+  whole_words = codes.size / 64
+  for i in 0..whole_words {
+    @classify_block(codes[64 * i..], i, 0, edit marks, edit least)
   }
 
+  // The last few codes are read along with those before them, if there are enough.
+  skipped = 64 - codes.size % 64
+  if whole_words == 0 {
+    @classify_block(padded(codes), 0, 0, edit marks, edit least)
+  } else if skipped < 64 {
+    @classify_block(codes[codes.size - 64..], whole_words, skipped, edit marks, edit least)
+  }
+
+  masks.bitmask_x64(k => least[k] == 0) == 0
+}
+
+fn padded(codes: [u8]) -> [u8; 64] {
+  var block = [u8(' '); 64]
+  block[..codes.size].copy_from(codes)
   block
 }
 
-fn padded_block(rest: [u8]) -> [u8; 64] {
-  hint.no_inline()
-  var block = [u8(0); 64]
-  block[..rest.size].copy_from(rest)
-  block
-}
-
-// Sets `marks` from the codes that `bytes` starts with, and returns how many there are. So it finds
-// the end of a line as it goes. It stops counting soon after the end of the longest year.
-//
-// The calendar decides what's closed, whatever the codes say. Sessions after the last code are
-// unrecorded.
-pub inline fn CodeTable.classify(self, bytes: [u8], open: Mask, edit marks: Marks) -> Size {
-  for i in 0..word_count {
-    block = block_at(bytes, 64 * i)
-    present = @by_mark[Int(Mark.present)].matches(block)
-    excused = @by_mark[Int(Mark.excused)].matches(block)
-    unexplained = @by_mark[Int(Mark.unexplained)].matches(block)
-    others = ~@all.matches(block)
-    if others == 0 {
-      marks.set_word(i, open.word(i), present, excused, unexplained)
-      continue
-    }
-
-    coded = (others - 1) & ~others
-    marks.set_word(i, open.word(i), present & coded, excused & coded, unexplained & coded)
-    for later in i + 1..word_count { marks.set_word(later, open.word(later), 0, 0, 0) }
-    return 64 * i + others.trailing_zeros()
-  }
-
-  64 * word_count
-}
-
-inline fn Marks.set_word(
-  edit self,
-  i: WordIndex,
-  open: u64,
-  present: u64,
-  excused: u64,
-  unexplained: u64,
+// Sets a word of each mask from the first 64 codes, less the first `skipped` of them.
+inline fn CodeTable.classify_block(
+  self,
+  codes: [u8],
+  word: Size,
+  skipped: masks.Lane64,
+  edit marks: Marks,
+  edit least: [u8; 64],
 ) {
-  @present.set_word(i, open & present)
-  @excused.set_word(i, open & excused)
-  @unexplained.set_word(i, open & unexplained)
-  @unrecorded.set_word(i, open & ~(present | excused | unexplained))
+  require codes.size >= 64, word < word_count
+
+  var meanings = [u8(0); 64]
+  for k in 0..64 { meanings[k] = @meaning(codes[k]) }
+  for k in 0..64 { least[k] = min(least[k], meanings[k]) }
+  marks.coded_present.words[word] = lanes_with(meanings, :present) >> skipped
+  marks.coded_excused.words[word] = lanes_with(meanings, :excused) >> skipped
+  marks.coded_unexplained.words[word] = lanes_with(meanings, :unexplained) >> skipped
+}
+
+inline fn lanes_with(meanings: [u8; 64], mark: Mark) -> u64 {
+  masks.bitmask_x64(k => meanings[k] & mark.bits() != 0)
 }
 
 pub data Totals {
@@ -117,19 +133,22 @@ pub data Totals {
   unrecorded: SessionCount,
 }
 
-pub inline fn Marks.totals(self) -> Totals {
-  Totals {
-    present: @present.count(),
-    excused: @excused.count(),
-    unexplained: @unexplained.count(),
-    unrecorded: @unrecorded.count(),
-  }
-}
+// Summarizes each student by their totals, as five bytes that hold ten bits for each count.
+pub simd fn put_totals(students: [Marks], edit summaries: Summaries) {
+  simd512.enable()
+  for student, marks in students {
+    (present, excused) = (marks.present(), marks.excused())
+    (unexplained, unrecorded) = (marks.unexplained(), marks.unrecorded())
+    var totals: u64 = 0
+    for i in 0..word_count {
+      totals += u64(present.words[i].count_ones())
+        | (u64(excused.words[i].count_ones()) << 10)
+        | (u64(unexplained.words[i].count_ones()) << 20)
+        | (u64(unrecorded.words[i].count_ones()) << 30)
+    }
 
-// Appends five bytes, which hold ten bits for each count.
-pub inline fn Totals.put(self, edit out: List<u8>) {
-  out.put_le64(u64(@present | (@excused << 10) | (@unexplained << 20) | (@unrecorded << 30)))
-  out.truncate(out.size - 3)
+    summaries.put_word(student, totals, 5)
+  }
 }
 
 pub inline fn Totals.read(bytes: [u8]) -> Totals {

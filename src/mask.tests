@@ -1,5 +1,5 @@
 fn expect_agreement(members: [Session], start: SessionCount, end: SessionCount) {
-  var mask = Mask.new()
+  var mask = Mask {}
   for member in members { mask.set(member, true) }
 
   distinct_members = Set.of(members)
@@ -7,13 +7,13 @@ fn expect_agreement(members: [Session], start: SessionCount, end: SessionCount) 
   expect mask.count_in(start, end) == distinct_members.count(member => start <= member < end)
   expect mask.first_from(start) == members.filter(member => member >= start).min()
   expect mask.last_before(end) == members.filter(member => member < end).max()
-  expect (mask.window_before(end) >> 8).count_ones()
-    == distinct_members.count(member => end - 56 <= member < end)
+  expect mask.window_before(end).count_ones()
+    == distinct_members.count(member => end - 64 <= member < end)
 
   mask.truncate(end)
   expect members.all(member => mask.has(member) == (member < end))
   for member in members { mask.set(member, false) }
-  expect mask == Mask.new()
+  expect mask == Mask {}
 }
 
 test "a mask agrees with a plain list" (members: List<Session>, a: SessionCount, b: SessionCount) {

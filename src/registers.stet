@@ -7,6 +7,7 @@ import ./marks { Marks }
 import ./mask { Mask }
 import ./names
 import ./roll { Roll }
+import ./summaries { Summaries, students_at_once }
 import ./year
 
 pub type Problem =
@@ -36,12 +37,12 @@ pub Invalid is Shown {
   }
 }
 
-// Returns the students in the file's order, each with the bytes that `summarize` appends for their
+// Returns the students in the file's order, each with what `summarize` makes of their
 // marks. Fails for the first line that's wrong.
 pub inline fn scan(
   take file: io.File,
   district: District,
-  summarize: concurrent fn(Marks, edit List<u8>),
+  summarize: concurrent fn([Marks], edit Summaries),
   batch_bytes: Size = 1 << 19,
 ) -> Roll {
   seed = Random.bytes(8).load_le64(0)
@@ -71,74 +72,125 @@ fn Batch.line_of(self, position: Size) -> Int {
 // Any line may have one, since the file may be several schools' exports joined.
 const byte_order_mark = "\u{feff}"
 
-// Only tells right lines from wrong ones, and leaves it to `problem_in` to say what's wrong.
-simd fn read_batch(
+fn read_batch(
   bytes: [u8],
   district: District,
   seed: u64,
-  summarize: fn(Marks, edit List<u8>),
+  summarize: fn([Marks], edit Summaries),
 ) -> Batch {
-  session_count = district.year.session_count()
-  var students = roll.Batch.new(seed, bytes.size / (session_count + 16) + 1)
-  var blank_lines = List<Size>(), marks = Marks {}, start: Size = 0
+  var students = roll.Batch.new(seed, bytes.size / (district.year.session_count() + 16) + 1)
+  var reader = Reader { school_field: "" }, summaries = Summaries.new()
+  var marks = List.filled(students_at_once, Marks.new())
+  loop {
+    count = reader.read(bytes, district, students.count(), edit marks)
+    summaries.clear()
+    summarize(marks[..count], edit summaries)
+    add_students(bytes, reader.names[..count], summaries, edit students)
+    if count < students_at_once { break }
+  }
 
-  // A line is usually for the same school as the one before. `school_field` includes both commas.
-  var school_field = bytes[..0], calendar = Mask.new()
-  while start < bytes.size {
-    var line = bytes[start..]
-    if line[0] == byte_order_mark[0] { line = line.strip_prefix(byte_order_mark) else break }
-    name_size = names.size_at_start(line)
-    var rest = line[name_size..]
-    if name_size == 0 {
-      start = bytes.size - (after_line_break(rest) else break).size
-      blank_lines.push(students.count())
+  rest = bytes[reader.start..]
+  problem = if rest.is_empty() { none } else { some(problem_in(rest, district)) }
+  Batch { students, size: bytes.size, blank_lines: reader.blank_lines, problem }
+}
+
+type Span { start: Size = 0, size: Size = 0 }
+
+simd fn add_students(bytes: [u8], spans: [Span], summaries: Summaries, edit students: roll.Batch) {
+  summaries.for_each(spans.size, (student, size, summary) => {
+    span = spans[student]
+    students.add(bytes[span.start..span.start + span.size], size, summary)
+  })
+}
+
+// A line is usually laid out like the one before, so the reader remembers that and tries it first.
+type Reader {
+  start: Size = 0,  // where the next line begins
+  blank_lines: List<Size> = [],
+  names: [Span; students_at_once] = [Span {}; students_at_once],  // those that were last read
+  name_size: Size = 0,
+  school_field: Text,  // with the commas on either side
+  calendar: Mask = Mask {},
+  rest_size: Size = 0,  // what's between that and the LF
+}
+
+// Reads the next `students_at_once` students. Returns how many there were, which is fewer at the
+// end or at a line that's wrong.
+simd fn Reader.read(
+  edit self,
+  bytes: [u8],
+  district: District,
+  students_before: Size,
+  edit marks: [Marks],
+) -> Size {
+  session_count = district.year.session_count()
+  table = district.codes
+  var count: Size = 0, start = @start
+  while count < students_at_once and start < bytes.size {
+    if not names.has_size(bytes[start..], @name_size) {
+      unmarked = without_mark(bytes[start..])
+      if (unmarked.strip_prefix("\n") else unmarked.strip_prefix("\r\n")) is some(after) {
+        @blank_lines.push(students_before + count)
+        start = bytes.size - after.size
+        @start = start
+        continue
+      }
+
+      @name_size = names.size_at_start(unmarked)
+      if @name_size == 0 { break }
+      start = bytes.size - unmarked.size
+    }
+
+    after_name = bytes[start + @name_size..]
+    if @school_field.is_empty() or not after_name.starts_with(@school_field) {
+      if not @find_school(after_name, district) { break }
+    }
+
+    rest = after_name[@school_field.size..]
+    if rest.get(@rest_size) != '\n' { @rest_size = rest.find('\n') else break }
+    codes = rest[..@rest_size].strip_suffix("\r") else rest[..@rest_size]
+    if codes.size > session_count or not table.classify(codes, @calendar, edit marks[count]) {
+      // If the guess took in the next line too, this one is tried again.
+      @rest_size = rest[..@rest_size].find('\n') else break
       continue
     }
 
-    if school_field.is_empty() or not rest.starts_with(school_field) {
-      (school_field, calendar) = find_school(rest, district) else break
-    }
-
-    rest = rest[school_field.size..]
-    code_count = district.codes.classify(rest, calendar, edit marks)
-    if code_count > session_count { break }
-    start = bytes.size - (after_line_break(rest[code_count..]) else break).size
-    students.add(line[..name_size], (edit out) => summarize(marks, edit out))
+    @names[count] = Span { start, size: @name_size }
+    count += 1
+    start = bytes.size - rest.size + @rest_size + 1
+    @start = start
   }
 
-  problem = if start < bytes.size { some(problem_in(bytes[start..], district)) } else { none }
-  Batch { students, size: bytes.size, blank_lines, problem }
+  count
 }
 
-inline fn after_line_break(bytes: [u8]) -> [u8]? {
-  if bytes.first() == '\n' { bytes[1..] } else { bytes.strip_prefix("\r\n") }
-}
+fn without_mark(line: [u8]) -> [u8] { line.strip_prefix(byte_order_mark) else line }
 
-// Reads the ",SCHOOL," that `bytes` starts with. Returns that much of it, and the school's
-// calendar.
-fn find_school(bytes: [u8], district: District) -> ([u8], Mask)? {
-  rest = try bytes.strip_prefix(",")
+// Reads the ",SCHOOL," that `bytes` starts with. Returns false if there's no such school.
+fn Reader.find_school(edit self, bytes: [u8], district: District) -> Bool {
+  rest = bytes.strip_prefix(",") else return false
   size = names.size_at_start(rest)
-  if rest.get(size) != ',' { return none }
-  (bytes[..size + 2], try district.calendars.get(try rest[..size].utf8()))
+  if rest.get(size) != ',' { return false }
+  field = bytes[..size + 2].utf8() else panic("a name is ASCII")
+  @calendar = district.calendars.get(field[1..size + 1]) else return false
+  @school_field.clear()
+  @school_field.add(field)
+  true
 }
 
 // Says what's wrong with the line that `bytes` starts with.
 fn problem_in(bytes: [u8], district: District) -> Problem {
   (whole_line, some(_)) = bytes.cut('\n') else return :cut_short
-  unmarked = whole_line.strip_prefix(byte_order_mark) else whole_line
+  unmarked = without_mark(whole_line)
   line = unmarked.strip_suffix("\r") else unmarked
   (name, some(rest)) = line.cut(',') else return :missing_field
   (school, some(codes)) = rest.cut(',') else return :missing_field
   if names.parse(name) is none { return :bad_name }
   school_name = school.utf8() else return :unknown_school
-  calendar = district.calendars.get(school_name) else return :unknown_school
+  if not district.calendars.has(school_name) { return :unknown_school }
   if codes.size > district.year.session_count() { return :too_many_codes }
-
-  var marks = Marks {}
-  known = district.codes.classify(codes, calendar, edit marks)
-  if known == codes.size { panic("a line that's right was refused") }
-  :unknown_code(year.session_names(district.year.first_day)[known])
+  session = codes.find_where(code => not district.codes.has(code)) else panic("the line is right")
+  :unknown_code(year.session_names(district.year.first_day)[session])
 }
 
 type Gathered { roll: Roll, file_size: Size, bytes_read: Size = 0, line_count: Int = 0 }

@@ -11,18 +11,18 @@ const two_days = """
   """
 
 // Returns each student's absences. The batches hold one line, a few lines or the whole file.
-fn absences(text: Str) -> Text {
+fn absences(text: Str, district_text: Str = two_days) -> Text {
   Fs.files["registers"] = copy text.bytes
   students = scan(
     io.open("registers"),
-    district.parse(two_days),
-    (marks, edit out) => out.extend_number(marks.unexplained.count(), 10),
+    district.parse(district_text),
+    marks.put_totals,
     batch_bytes: each(1, 24, 4096),
   )
 
   var found = List<Text>()
   students.for_each(0, students.count, (_, record) => {
-    found.push("{record.name.utf8_lossy()}={record.summary.utf8_lossy()}")
+    found.push("{record.name.utf8_lossy()}={marks.Totals.read(record.summary).unexplained}")
   })
 
   found.join(" ")
@@ -63,4 +63,26 @@ test "the first wrong line is reported, whichever batch it's in" {
 
 test "a file that stops in the middle of a line is refused" {
   expect absences("a,oak,NNNN\nb,oak,NN") fails Invalid { line: 2, problem: :cut_short }
+}
+
+test "a short line isn't joined to the next, though they end where the one before would" {
+  district_text = two_days.replace("2024-09-03", "2024-09-30")
+  expect absences("a,oak,NNNNNNNNN\nb,oak,N\nc,oak,N\n", district_text) == "a=9 b=1 c=1"
+}
+
+test "lines are read in runs, with blank lines counted among them" {
+  lines = List.filled_by(2 * students_at_once, n => "s{n},oak,N\n\n").join("")
+  expect absences(lines).words().count() == 2 * students_at_once
+  expect absences(lines + "s0,oak,\n") fails Invalid {
+    line: 4 * students_at_once + 1,
+    problem: :repeated_student,
+  }
+}
+
+test "the first unknown code is the one reported" {
+  whole_year = two_days.replace("2024-09-03", "2025-09-07")
+  expect absences("a,oak," + "/".repeat(700) + "??\n", whole_year) fails Invalid {
+    line: 1,
+    problem: :unknown_code("2025-08-18 am"),
+  }
 }

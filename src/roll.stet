@@ -4,10 +4,10 @@
 // A record is two bytes of sizes, the name and the summary. The low four bits hold the name's size,
 // or 0 if that's too large and comes next as a LEB128. The other twelve hold the summary's.
 import leb128
+import ./buffer { Buffer }
 import ./name_index { NameIndex }
 import ./names
-
-pub const max_summary_size = 4095
+import ./summaries { max_summary_size }
 
 const max_short_name = 15
 
@@ -27,11 +27,11 @@ inline fn record_at(records: [u8], start: Size) -> Record {
 }
 
 // Some students in a row, whom one core has read.
-pub type Batch { records: List<u8>, starts: List<Size>, hashes: List<u64>, seed: u64 }
+pub type Batch { records: Buffer, starts: List<Size>, hashes: List<u64>, seed: u64 }
 
 pub fn Batch.new(seed: u64, likely_count: Size) -> Batch {
-  var batch = Batch { records: [], starts: [], hashes: [], seed }
-  batch.records.reserve(32 * likely_count)
+  records = Buffer.new(32 * likely_count)
+  var batch = Batch { records, starts: [], hashes: [], seed }
   batch.starts.reserve(likely_count)
   batch.hashes.reserve(likely_count)
   batch
@@ -39,21 +39,22 @@ pub fn Batch.new(seed: u64, likely_count: Size) -> Batch {
 
 pub fn Batch.count(self) -> Size { @starts.size }
 
-// `summarize` appends the summary to the list that it's given.
-pub inline fn Batch.add(edit self, name: [u8], summarize: fn(edit List<u8>)) {
-  require not name.is_empty()
+// The student's summary is the first `summary_size` of `summary`.
+pub inline fn Batch.add(edit self, name: [u8], summary_size: Size, summary: [u8]) {
+  require not name.is_empty(), summary_size <= max_summary_size
 
-  start = @records.size
-  @starts.push(start)
+  @starts.push(@records.size)
   @hashes.push(name_index.hash_of(name, @seed))
-  @records.put_le16(0)
-  short_size = if name.size <= max_short_name { name.size } else { 0 }
-  if short_size == 0 { leb128.put(edit @records, u64(name.size)) }
-  names.append(edit @records, name)
+  @records.make_room(2 + buffer.max_leb128_size + name.size + summary_size + buffer.wide_copy_size)
+  if name.size <= max_short_name {
+    @records.put_word(u64(16 * summary_size + name.size), 2)
+  } else {
+    @records.put_word(u64(16 * summary_size), 2)
+    @records.put_leb128(name.size)
+  }
 
-  name_end = @records.size
-  summarize(edit @records)
-  @records.store_le16(start, u16(16 * (@records.size - name_end) + short_size))
+  @records.put(name)
+  @records.put_first(summary, summary_size)
 }
 
 // The index leads to a group of this many rows, which are then searched in turn.
@@ -134,12 +135,12 @@ pub simd fn Roll.add(edit self, batch: Batch, likely_total: Size) {
 
   for hash in batch.hashes { @index.prefetch(hash) }
   (first, offset) = (@count, @records.size)
-  @records.extend(batch.records)
+  @records.extend(batch.records.written())
   for position, hash in batch.hashes {
     row = first + position
     if row % group_size == 0 { @group_starts.push(offset + batch.starts[position]) }
     is_new = @index.add(hash, row / group_size, group => {
-      name = record_at(batch.records, batch.starts[position]).name
+      name = record_at(batch.records.written(), batch.starts[position]).name
       find_in_group(@records, @group_starts, group, row, name) is not none
     })
 

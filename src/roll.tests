@@ -4,9 +4,7 @@ fn roll_of(students: [Text], batch_size: Size, seed: u64) -> Roll {
   likely_total = each(0, 1 << 40)
   for some_students in students.chunks(batch_size) {
     var batch = Batch.new(seed, 0)
-    for name in some_students {
-      batch.add(name, (edit out) => out.extend(name.bytes.reversed()))
-    }
+    for name in some_students { batch.add(name, name.size, name.bytes.reversed()) }
 
     roll.add(batch, likely_total)
   }
@@ -49,7 +47,7 @@ test "a name can't be added twice, in the same batch or another" {
 test "a summary can be empty, or as long as the limit" {
   size = each(0, max_summary_size)
   var batch = Batch.new(1, 0), roll = Roll.new(1)
-  batch.add("x".repeat(max_short_name), (edit out) => out.grow_by(size, 7))
+  batch.add("x".repeat(max_short_name), size, List.filled(size + 1, u8(7)))
   roll.add(batch, 1)
   expect roll.record(Place { row: 0, start: 0 }).summary == List.filled(size, u8(7))
 }

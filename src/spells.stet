@@ -2,10 +2,7 @@
 //
 // Only a present mark ends a spell. Closed sessions are in no mask, so they need no handling here:
 // they can neither end a spell nor be counted in one.
-import hint
-import masks
 import ./marks { Marks }
-import ./mask { word_count }
 import ./year { Session, SessionCount, max_sessions }
 
 // `first` and `last` are absences, and the counts are of the sessions from one to the other.
@@ -40,70 +37,33 @@ pub inline fn Spell.unpack(bits: u64) -> Spell? {
   }
 }
 
-// Visits the spells in order of date. It's inlined so that a `simd` caller counts bits in hardware.
-//
-// Nothing predicts where a student is absent, so this has one branch that depends on that, which is
-// for the number of spells.
-pub inline fn for_each_spell(marks: Marks, visit: fn(Spell)) {
-  // Subtracting a spell's first absence borrows from the next present mark, and so clears it.
-  var returns = [u64(0); word_count], words_with_returns: u64 = 0, is_away: u64 = 0
-  for i in 0..word_count {
-    present = marks.present.word(i)
-    absent = marks.excused.word(i) | marks.unexplained.word(i)
-    difference = present -% absent -% is_away
-    returns[i] = present & ~difference
-    words_with_returns |= u64(returns[i] != 0) << i
-    is_away = ((difference | absent) & ~present) >> 63
+// Returns all the spells, in order of date. `sifting` is the quick way to those that matter.
+pub simd fn all_in(marks: Marks) -> List<Spell> {
+  (present, absent) = (marks.present(), marks.excused().union(marks.unexplained()))
+  var spells = List<Spell>(), searched_to: SessionCount = 0
+  while absent.first_from(searched_to) is some(first) {
+    returned = present.first_from(first)
+    spells.push(ending_at(marks, returned))
+    searched_to = returned else max_sessions
   }
 
-  while words_with_returns != 0 {
-    i = words_with_returns.trailing_zeros()
-    returned = 64 * i + returns[i].trailing_zeros()
-    returns[i] = masks.clear_first_set_bit(returns[i])
-    words_with_returns &= words_with_returns - u64(returns[i] == 0)
-    visit(spell_before(marks, returned))
-  }
-
-  if is_away != 0 { visit(long_spell_before(marks, none)) }
+  spells
 }
 
-// Returns the spell that a present mark ended.
-inline fn spell_before(marks: Marks, returned: Session) -> Spell {
-  present = marks.present.window_before(returned)
-  if present == 0 {
-    hint.cold_path()
-    return long_spell_before(marks, returned)
-  }
-
-  away = ~(u64.max_value() >> present.leading_zeros())
-  excused = marks.excused.window_before(returned) & away
-  unexplained = marks.unexplained.window_before(returned) & away
-  absent = excused | unexplained
-  (skipped, trailing) = (absent.trailing_zeros(), absent.leading_zeros())
-  unrecorded = (marks.unrecorded.window_before(returned) >> skipped) <<% (skipped + trailing)
-  Spell {
-    first: returned - 64 + skipped,
-    last: returned - 1 - trailing,
-    excused: excused.count_ones(),
-    unexplained: unexplained.count_ones(),
-    unrecorded: unrecorded.count_ones(),
-    returned,
-  }
-}
-
-// Does the same for a spell of any length, or for the one that's still running.
-simd fn long_spell_before(marks: Marks, returned: Session?) -> Spell {
-  absent = marks.excused.union(marks.unexplained)
+// Returns the spell that a present mark ended, or for none, the one that's still running.
+pub simd fn ending_at(marks: Marks, returned: Session?) -> Spell {
+  (excused, unexplained) = (marks.excused(), marks.unexplained())
+  absent = excused.union(unexplained)
   end = returned else max_sessions
-  start = marks.present.last_before(end) else 0
+  start = marks.present().last_before(end) else 0
   first = absent.first_from(start) else panic("a spell has an absence")
   last = absent.last_before(end) else panic("a spell has an absence")
   Spell {
     first,
     last,
-    excused: marks.excused.count_in(first, last + 1),
-    unexplained: marks.unexplained.count_in(first, last + 1),
-    unrecorded: marks.unrecorded.count_in(first, last + 1),
+    excused: excused.count_in(first, last + 1),
+    unexplained: unexplained.count_in(first, last + 1),
+    unrecorded: marks.unrecorded().count_in(first, last + 1),
     returned,
   }
 }
@@ -152,23 +112,11 @@ pub fn Lowest.of(thresholds: [Threshold]) -> Lowest {
   }
 }
 
-inline fn Lowest.is_met_by(self, spell: Spell) -> Bool {
-  (spell.excused + spell.unexplained >= @absent)
-    | (spell.excused >= @excused)
-    | (spell.unexplained >= @unexplained)
+pub inline fn Lowest.is_met_by(self, excused: Int, unexplained: Int) -> Bool {
+  (excused + unexplained >= @absent) | (excused >= @excused) | (unexplained >= @unexplained)
 }
 
-// Appends the spells that meet at least one threshold, in order of date, as eight bytes each.
-pub inline fn put_found(marks: Marks, lowest: Lowest, edit out: List<u8>) {
-  for_each_spell(marks, spell => {
-    // Taking a spell back is quicker than a branch that can't be predicted.
-    size = out.size + 8 * Int(lowest.is_met_by(spell))
-    out.put_le64(spell.pack())
-    out.truncate(size)
-  })
-}
-
-// Visits the spells that `put_found` appended.
+// Visits the spells in a summary from `sifting.put_found`.
 pub inline fn for_each_found<E>(found: [u8], visit: fn(Spell) fails E) {
   for at in 0..found.size by 8 {
     visit(Spell.unpack(found.load_le64(at)) else panic("the spell was packed by this run"))

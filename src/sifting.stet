@@ -1,0 +1,124 @@
+// Finds the spells that meet a threshold, with almost no branch that depends on a student's marks.
+// Most spells are too short, so vectors first rule those out, a word of sessions in each lane.
+import hint
+import masks
+import cpu/simd512
+import ./marks { Marks }
+import ./mask { Mask, word_count }
+import ./spells { Lowest, Spell }
+import ./summaries { Summaries, students_at_once }
+import ./year { Session }
+
+// No session is in a mask's last word, so its place in a list of words stands for whatever else
+// has to be done for the student.
+const the_rest = word_count - 1
+
+const students_per_list = 64 / word_count
+
+// Summarizes each student by their spells that meet a threshold, packed and in order of date.
+pub simd fn put_found(students: [Marks], lowest: Lowest, edit summaries: Summaries) {
+  require students.size <= students_at_once
+
+  simd512.enable()
+
+  // The present marks that may have ended such a spell, and lists of the words that have any.
+  var returns = [Mask {}; students_at_once], lists = [u64(0); students_at_once / students_per_list]
+  for student, marks in students {
+    words = sift(marks, lowest, edit returns[student])
+    lists[student / students_per_list] |= u64(words) << (student % students_per_list * word_count)
+  }
+
+  for index, list in lists {
+    var words = list
+    while words != 0 {
+      position = masks.first_set_bit(words)
+      student = index * students_per_list + position / word_count
+      word = position % word_count
+      bits = returns[student].words[word]
+      later_bits = masks.clear_first_set_bit(bits)
+      returns[student].words[word] = later_bits
+      words &= words - u64(later_bits == 0)
+      if word == the_rest {
+        hint.cold_path()
+        put_the_rest(students[student], student, lowest, edit summaries)
+      } else {
+        spell = ending_at(students[student], 64 * word + bits.trailing_zeros())
+        put_if_met(spell, student, lowest, edit summaries)
+      }
+    }
+  }
+}
+
+inline fn put_if_met(spell: Spell, student: Size, lowest: Lowest, edit summaries: Summaries) {
+  is_met = lowest.is_met_by(spell.excused, spell.unexplained)
+  summaries.put_word(student, spell.pack(), 8 * Int(is_met))
+}
+
+// Sets `returns` to the present marks that may have ended a spell that meets a threshold. Returns a
+// bit for each word that has one, and for `the_rest` if that's needed.
+//
+// A word's counts, with those of the word before if a spell runs on from it, are at least those of
+// any spell that ends there.
+inline fn sift(marks: Marks, lowest: Lowest, edit returns: Mask) -> u16 {
+  (present, excused, unexplained) = (marks.present(), marks.excused(), marks.unexplained())
+  absent = excused.union(unexplained)
+  var counts = [u64(0); word_count], carried = [u64(0); word_count]
+  for i in 0..word_count {
+    counts[i] = u64(excused.words[i].count_ones()) | (u64(unexplained.words[i].count_ones()) << 32)
+    carried[i] = if absent.words[i] > present.words[i] { counts[i] } else { 0 }
+  }
+
+  var carried_in = [u64(0); word_count], likely = [u64(0); word_count]
+  for i in 0..word_count {
+    carried_in[i] = if i == 0 { 0 } else { carried[i - 1] }
+  }
+
+  for i in 0..word_count {
+    // Subtracting a spell's first absence borrows from the next present mark, and so clears it.
+    cleared = present.words[i] & ~(present.words[i] -% absent.words[i] -% min(carried_in[i], 1))
+    most = counts[i] + carried_in[i]
+    is_likely = lowest.is_met_by(excused: Int(most & 0xffff_ffff), unexplained: Int(most >> 32))
+    likely[i] = if is_likely { cleared } else { 0 }
+  }
+
+  for i in 0..word_count { returns.words[i] = likely[i] }
+  attended = present.occupied_words()
+  if has_gap(attended) { return 1 << the_rest }
+  is_still_away = masks.bitmask_x16(i => carried[i] != 0) > attended / 2
+  masks.bitmask_x16(i => likely[i] != 0) | (u16(is_still_away) << the_rest)
+}
+
+// Says whether a word with no present mark comes before one that has some. A spell may then cross
+// it, which `sift` doesn't allow for.
+inline fn has_gap(attended: u16) -> Bool { attended & (attended + 1) != 0 }
+
+// Adds the spell that's still running, or all of them if they couldn't be sifted.
+simd fn put_the_rest(marks: Marks, student: Size, lowest: Lowest, edit summaries: Summaries) {
+  if has_gap(marks.present().occupied_words()) {
+    for spell in spells.all_in(marks) { put_if_met(spell, student, lowest, edit summaries) }
+  } else {
+    put_if_met(spells.ending_at(marks, none), student, lowest, edit summaries)
+  }
+}
+
+// Does what `spells.ending_at` does, but with no loop if the spell is short.
+inline fn ending_at(marks: Marks, returned: Session) -> Spell {
+  window = marks.window_before(returned)
+  if window.present == 0 {
+    hint.cold_path()
+    return spells.ending_at(marks, returned)
+  }
+
+  away = ~(u64.max_value() >> window.present.leading_zeros())
+  (excused, unexplained) = (window.excused & away, window.unexplained & away)
+  absent = excused | unexplained
+  (before, after) = (absent.trailing_zeros(), absent.leading_zeros())
+  Spell {
+    first: returned - 64 + before,
+    last: returned - 1 - after,
+    excused: excused.count_ones(),
+    unexplained: unexplained.count_ones(),
+    unrecorded: ((window.unrecorded >> before) <<% (before + after)).count_ones(),
+    returned,
+  }
+}
