@@ -29,6 +29,16 @@ pub inline fn Buffer.put_word(edit self, word: u64, kept: Size) {
   @size += kept
 }
 
+// Does the same with two words.
+pub inline fn Buffer.put_words(edit self, low: u64, high: u64, kept: Size) {
+  edit room = @bytes[@size..@size + 16]
+  room.store_le64(0, low)
+  room.store_le64(8, high)
+  @size += kept
+}
+
+pub inline fn Buffer.replace_last(edit self, byte: u8) { @bytes[@size - 1] = byte }
+
 pub inline fn Buffer.put(edit self, bytes: [u8]) {
   at = @size
   if 8 <= bytes.size <= 16 {

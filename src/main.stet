@@ -5,9 +5,12 @@ import io
 import system
 import time { Date }
 import zone
+import ./buffer { Buffer }
 import ./casebook { Casebook }
+import ./cells { Dates, Labels }
 import ./district { District }
 import ./marks { Marks }
+import ./parts
 import ./registers
 import ./reports
 import ./roll { Roll }
@@ -89,14 +92,21 @@ inline fn scan_registers(
   }
 }
 
-fn print(report: Str) {
+fn print(report: [u8]) {
   io.write_stdout(report) catch e { fail write_failure("the report is incomplete: {e}") }
+}
+
+// Some cores write the next parts while one prints.
+inline fn print_parts(header: Str, count: Size, write: concurrent fn(Size) -> Buffer) {
+  print(header)
+  _ = parts.fold(count, 0, part => write(part), (edit _, take rows) => print(rows.written()))
 }
 
 fn print_totals(inputs: Inputs) {
   district = load_district(inputs.district, last_day_to_count(inputs.as_of))
-  students = scan_registers(inputs.registers, district, marks.put_totals)
-  print(reports.totals(students))
+  var students = scan_registers(inputs.registers, district, marks.put_totals)
+  students.drop_index()
+  print_parts(reports.totals_header, students.part_count(), part => reports.totals(students, part))
 }
 
 fn find_spells(file: cli.File, district: District) -> Roll {
@@ -110,8 +120,12 @@ fn find_spells(file: cli.File, district: District) -> Roll {
 
 fn print_spells(inputs: Inputs) {
   district = load_district(inputs.district, last_day_to_count(inputs.as_of))
-  students = find_spells(inputs.registers, district)
-  print(reports.spell_list(students, district.year.first_day, district.thresholds))
+  var students = find_spells(inputs.registers, district)
+  students.drop_index()
+  (dates, labels) = (Dates.new(district.year.first_day), Labels.new(district.thresholds))
+  print_parts(reports.spells_header, students.part_count(), part => {
+    reports.spell_list(students, part, dates, labels)
+  })
 }
 
 // Returns none if nothing has been saved in the folder.

@@ -23,8 +23,8 @@ inline fn NameIndex.home(self, hash: u64) -> Int { Int(hash.mul_high(u64(@bucket
 pub inline fn NameIndex.prefetch(self, hash: u64) { @buckets.prefetch(@home(hash)) }
 
 // Offers `is_here` each group that may have the name. Returns none once it accepts one, and
-// otherwise the free slot where the name belongs, as a bucket and a position in it.
-inline fn NameIndex.search(self, hash: u64, is_here: fn(Size) -> Bool) -> (Int, Int)? {
+// otherwise the bucket that has room for the name.
+inline fn NameIndex.search(self, hash: u64, is_here: fn(Size) -> Bool) -> Int? {
   var at = @home(hash)
   tag = u32.wrap(hash) & ~@group_bits
   loop {
@@ -32,14 +32,12 @@ inline fn NameIndex.search(self, hash: u64, is_here: fn(Size) -> Bool) -> (Int, 
     free = masks.bitmask_x16(k => bucket[k] == 0)
     var candidates = u64(masks.bitmask_x16(k => bucket[k] & ~@group_bits == tag) & ~free)
     while candidates != 0 {
-      if is_here(Int(@buckets[at][masks.first_set_bit(candidates)] & @group_bits) - 1) {
-        return none
-      }
-
+      slot = @buckets[at][masks.first_set_bit(candidates)]
+      if is_here(Int(slot & @group_bits) - 1) { return none }
       candidates = masks.clear_first_set_bit(candidates)
     }
 
-    if free != 0 { return (at, free.trailing_zeros()) }
+    if free != 0 { return at }
     at = if at + 1 == @buckets.size { 0 } else { at + 1 }
   }
 }
@@ -51,8 +49,16 @@ pub inline fn NameIndex.has(self, hash: u64, is_here: fn(Size) -> Bool) -> Bool 
 
 // Adds a name to a group, unless `is_here` finds it in one already.
 pub inline fn NameIndex.add(edit self, hash: u64, group: Size, is_here: fn(Size) -> Bool) -> Bool {
-  (at, position) = @search(hash, is_here) else return false
-  @buckets[at][position] = (u32.wrap(hash) & ~@group_bits) | u32(group + 1)
+  edit bucket = @buckets[@search(hash, is_here) else return false]
+  slot = (u32.wrap(hash) & ~@group_bits) | u32(group + 1)
+
+  // Moving the other slots up means that where the store goes doesn't wait for the bucket's load.
+  var moved = [u32(0); 16]
+  for k in 0..16 {
+    moved[k] = if k == 0 { slot } else { bucket[k - 1] }
+  }
+
+  for k in 0..16 { bucket[k] = moved[k] }
   true
 }
 

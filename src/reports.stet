@@ -1,5 +1,7 @@
 // Writes the reports, as CSV. No cell needs quoting, since each holds names, dates or a number.
 import time { Date }
+import ./buffer { Buffer }
+import ./cells { Dates, Labels }
 import ./casebook { Casebook }
 import ./cases { Change }
 import ./marks { Totals }
@@ -7,29 +9,48 @@ import ./roll { Roll }
 import ./spells { Spell, Threshold }
 import ./year
 
-pub fn totals(students: Roll) -> Text {
-  var report = "student,possible,present,excused,unexplained,unrecorded\n"
-  students.for_each(0, students.count, (_, record) => {
+pub const totals_header = "student,possible,present,excused,unexplained,unrecorded\n"
+
+pub fn totals(students: Roll, part: Size) -> Buffer {
+  var out = Buffer.new(room_for(students, bytes_each: 36))
+  students.for_each_in_part(part, (_, record) => {
     Totals { present, excused, unexplained, unrecorded } = Totals.read(record.summary)
-    possible = present + excused + unexplained + unrecorded
-    student = record.name.utf8_lossy()
-    report.add("{student},{possible},{present},{excused},{unexplained},{unrecorded}\n")
+    out.make_room(record.name.size + 32)
+    cells.put_name(edit out, record.name)
+    for count in [
+      present + excused + unexplained + unrecorded,
+      present,
+      excused,
+      unexplained,
+      unrecorded,
+    ] {
+      cells.put_count(edit out, count)
+    }
+
+    out.replace_last('\n')
   })
 
-  report
+  out
 }
 
-pub fn spell_list(students: Roll, first_day: Date, thresholds: [Threshold]) -> Text {
-  session_names = year.session_names(first_day)
-  var report = "student,{spell_columns}\n"
-  students.for_each(0, students.count, (_, record) => {
+pub const spells_header = "student,{spell_columns}\n"
+
+pub fn spell_list(students: Roll, part: Size, dates: Dates, labels: Labels) -> Buffer {
+  var out = Buffer.new(room_for(students, bytes_each: 96))
+  students.for_each_in_part(part, (_, record) => {
     spells.for_each_found(record.summary, spell => {
-      report.add("{record.name.utf8_lossy()},")
-      finish_row(edit report, spell, spell.thresholds_met(thresholds), session_names)
+      out.make_room(record.name.size + 1 + labels.spell_room())
+      cells.put_name(edit out, record.name)
+      cells.put_spell(edit out, spell, dates, labels)
     })
   })
 
-  report
+  out
+}
+
+// A first guess at the size of one part of a report.
+fn room_for(students: Roll, bytes_each: Size) -> Size {
+  min(students.count, roll.part_size) * bytes_each
 }
 
 pub fn change_list(changes: [(Text, Change)], first_day: Date) -> Text {

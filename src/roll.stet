@@ -92,6 +92,18 @@ pub inline fn Roll.for_each<E>(self, first: Size, end: Size, visit: fn(Size, Rec
   }
 }
 
+// Frees the memory that `find` and `add` need, and so ends their use.
+pub fn Roll.drop_index(edit self) { (@index, @capacity) = (NameIndex.new(0, 0), 0) }
+
+// Work on the roll is shared out in parts of this many rows.
+pub const part_size = 2048
+
+pub fn Roll.part_count(self) -> Size { @count.ceil_div(part_size) }
+
+pub inline fn Roll.for_each_in_part<E>(self, part: Size, visit: fn(Size, Record) fails E) {
+  @for_each(part * part_size, min((part + 1) * part_size, @count), visit)
+}
+
 // Looks for a name among those rows of a group that come before `row_count`.
 fn find_in_group(
   records: [u8],
