@@ -1,66 +1,126 @@
-// The whole district's cases for one year, which are saved from each run to the next.
+// The whole district's cases for one year, which are saved from each run to the next. They're in
+// pages, which stay on disk until a core needs one. Students are in the order of their first case.
+//
+// The file `cases` has `magic`, the pages, the contents with their checksum, and the size of those.
 import bytes { Bytes }
-import time { Date }
-import ./cases { Case, Change }
-import ./roll { Roll }
-import ./spells { Threshold }
-import ./year { Year }
+import crc
+import file_changes
+import io
+import ./buffer { Buffer }
+import ./cover { Cover }
+import ./first_format
+import ./pages { Damaged }
+import ./parts
 
-pub data Casebook {
-  first_day: Date,  // the day that its sessions are numbered from
-  as_of: Date,      // the last day that it has counted
-  students: Map<Text, List<Case>> = Map(),
+// A casebook in the first format starts with a byte that isn't ASCII.
+const magic = "spells 2"
+
+// Students are added to a page until it has this many bytes.
+pub const usual_page_size = 1 << 15
+
+data Contents { cover: Cover, pages: List<Extent> }
+
+Contents is Bytes { is_saved = true }
+
+// Where a page is in the file.
+data Extent { start: Size, size: Size, checksum: u32 }
+
+pub type Casebook {
+  pub cover: Cover,
+  file: io.File?,
+  extents: List<Extent>,
+  unsaved: List<List<u8>>,  // the pages after those in the file
 }
 
-pub Casebook is Bytes { is_saved = true }
+pub fn Casebook.new(take cover: Cover) -> Casebook {
+  Casebook { cover, file: none, extents: [], unsaved: [] }
+}
 
-pub type Mismatch = other_year(first_day: Date) | already_later(as_of: Date)
-
-pub Mismatch is Shown {
-  fn text(self) -> Text {
-    match self {
-      :other_year(first_day) => "the casebook is for the year that began on {first_day}"
-      :already_later(as_of) => "the casebook already runs to {as_of}, and can't go back"
-    }
+// Returns none if nothing has been saved in the folder.
+pub fn open(folder: Path) -> Casebook? {
+  file = io.open("{folder}/cases") catch io.Error { reason: :missing, .. } { return none }
+  if file.read_exact(0, magic.size) != copy magic.bytes {
+    (cover, unsaved) = first_format.read(file.read_all(), usual_page_size)
+    return Casebook { cover, file: none, extents: [], unsaved }
   }
+
+  Contents { cover, pages: extents } = read_contents(file)
+  Casebook { cover, file, extents, unsaved: [] }
 }
 
-// Moves the casebook on to a day. With another year or an earlier day, an update would withdraw
-// cases whose registers nobody had corrected.
-pub fn Casebook.advance(edit self, year: Year, as_of: Date) {
-  if year.first_day != @first_day { fail Mismatch.other_year(@first_day) }
-  if as_of < @as_of { fail Mismatch.already_later(@as_of) }
-  @as_of = as_of
+fn read_contents(file: io.File) -> Contents {
+  end = file.size() - 8
+  trailer = file.read_exact(end, 8) else fail Damaged {}
+  size = Size.of(trailer.load_le64(0)) else fail Damaged {}
+  if size > end - magic.size { fail Damaged {} }
+  sealed = file.read_exact(end - size, size) else fail Damaged {}
+  contents = bytes.try_decode<Contents>(unseal(sealed)) else fail Damaged {}
+  if contents.pages.any(page => page.start + page.size > end) { fail Damaged {} }
+  contents
 }
 
-// `found` has every student in the registers, with their spells that meet a threshold. Other
-// students' cases are left as they are.
-pub fn Casebook.update(edit self, found: Roll, thresholds: [Threshold]) -> List<(Text, Change)> {
-  var case_count = 0
-  for _, known in @students { case_count += known.size }
+// Adds a checksum.
+fn seal(take data: List<u8>) -> List<u8> {
+  data.put_le32(crc.crc32c(0, data))
+  data
+}
 
-  var changes = List<(Text, Change)>()
-  found.for_each(0, found.count, (_, record) => {
-    student = record.name.utf8_lossy()
-    if record.summary.is_empty() and not @students.has(student) { return }
-    edit known = @students.get_or_insert(student, [])
-    now = spells.list_found(record.summary)
-    for change in cases.reconcile(edit known, now, thresholds, edit case_count) {
-      changes.push((student, change))
-    }
+fn unseal(sealed: [u8]) -> [u8] {
+  data = sealed[..max(sealed.size - 4, 0)]
+  if sealed.le32(data.size) != crc.crc32c(0, data) { fail Damaged {} }
+  data
+}
+
+pub fn Casebook.page_count(self) -> Size { @extents.size + @unsaved.size }
+
+pub fn Casebook.read_page(self, page: Size) -> List<u8> {
+  extent = @extents.get(page) else return @unsaved[page - @extents.size]
+  some(file) = @file else panic("extents come from a file")
+  stored = file.read_exact(extent.start, extent.size) else fail Damaged {}
+  if crc.crc32c(0, stored) != extent.checksum { fail Damaged {} }
+  stored
+}
+
+// Fails if any page is damaged.
+pub fn Casebook.check(self) {
+  _ = parts.fold(@page_count(), 0, page => @read_page(page).size, (edit _, take _) => {})
+}
+
+// Saves a whole casebook, whose students `write` gives in `count` parts.
+pub inline fn save(
+  folder: Path,
+  cover: Cover,
+  count: Size,
+  write: concurrent fn(Size) -> Buffer fails io.Error | Damaged,
+  page_size: Size = usual_page_size,
+) {
+  file_changes.save_by_writer("{folder}/cases", (edit out) => {
+    out.add(magic)
+    var binder = parts.fold(
+      count,
+      Binder { out: out.take(), page_size },
+      part => write(part),
+      (edit so_far, take students) => so_far.add(students.written()),
+    )
+
+    out = binder.out.take()
+    sealed = seal(bytes.encode(Contents { cover, pages: binder.extents }))
+    out.add(sealed)
+    out.add(u64(sealed.size).le_bytes())
   })
-
-  changes
 }
 
-// Returns the students who have a standing case but aren't in the registers.
-pub fn Casebook.unchecked_students(self, found: Roll) -> List<Text> {
-  var unchecked = List<Text>()
-  for student, known in @students {
-    if found.find(student) is none and known.any(case => case.is_standing) {
-      unchecked.push(student)
-    }
+// Writes runs of students, and joins those that are short into pages.
+type Binder { out: file_changes.Writer, page_size: Size, extents: List<Extent> = [] }
+
+fn Binder.add(edit self, students: [u8]) {
+  if students.is_empty() { return }
+  if (@extents.last()?.size else @page_size) >= @page_size {
+    @extents.push(Extent { start: @out.position(), size: 0, checksum: 0 })
   }
 
-  unchecked
+  edit extent = @extents[@extents.size - 1]
+  extent.size += students.size
+  extent.checksum = crc.crc32c(extent.checksum, students)
+  @out.add(students)
 }

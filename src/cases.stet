@@ -5,34 +5,35 @@
 import ./spells { Spell, Threshold }
 
 // A case that no longer stands is kept, so that it can be reopened if the correction is undone.
-pub data Case { number: Int, spell: Spell, thresholds_met: List<Text>, is_standing: Bool }
+// `threshold_set` is the position of the thresholds that it was last judged by.
+pub data Case { number: Size, spell: Spell, threshold_set: Size, is_standing: Bool }
 
 pub type Event = new | reopened | escalated | withdrawn | merged(into: Int)
 
 // Something that an officer has to be told. A spell that has only grown or ended isn't one.
 pub data Change { event: Event, case: Case }
 
-// `found` is the student's spells that meet a threshold, in order of date. `case_count` is the
-// whole district's, and numbers the new cases.
+// `found` is the student's spells that meet a threshold of the `current` set, in order of date.
+// `case_count` is the whole district's, and numbers the new cases.
 pub fn reconcile(
   edit cases: List<Case>,
   found: [Spell],
-  thresholds: [Threshold],
-  edit case_count: Int,
+  threshold_sets: [List<Threshold>],
+  current: Size,
+  edit case_count: Size,
 ) -> List<Change> {
   pairs = pair_up(cases, found)
   var changes = List<Change>(), numbers = List<Int>()
   for index, spell in found {
-    thresholds_met = spell.thresholds_met(thresholds)
     if pairs[index] is some(position) {
       edit case = cases[position]
-      news = case.event_on_meeting(thresholds_met)
-      case = Case { number: case.number, spell, thresholds_met, is_standing: true }
+      news = case.event_on_becoming(spell, threshold_sets, current)
+      case = Case { number: case.number, spell, threshold_set: current, is_standing: true }
       if news is some(event) { changes.push(Change { event, case }) }
       numbers.push(case.number)
     } else {
       case_count += 1
-      case = Case { number: case_count, spell, thresholds_met, is_standing: true }
+      case = Case { number: case_count, spell, threshold_set: current, is_standing: true }
       cases.push(case)
       changes.push(Change { event: :new, case })
       numbers.push(case.number)
@@ -50,9 +51,21 @@ pub fn reconcile(
   changes
 }
 
-fn Case.event_on_meeting(self, thresholds_met: [Text]) -> Event? {
+fn Case.event_on_becoming(
+  self,
+  spell: Spell,
+  threshold_sets: [List<Threshold>],
+  current: Size,
+) -> Event? {
   if not @is_standing { return :reopened }
-  if thresholds_met.all(name => @thresholds_met.has(name)) { none } else { :escalated }
+  meets_more = threshold_sets[current].any(now => {
+    now.is_met_by(spell)
+      and not threshold_sets[@threshold_set].any(
+        then => then.name == now.name and then.is_met_by(@spell)
+      )
+  })
+
+  if meets_more { :escalated } else { none }
 }
 
 fn overlap(a: Spell, b: Spell) -> Bool {

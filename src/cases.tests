@@ -7,11 +7,11 @@ const thresholds = [
   Threshold { name: "welfare", minimum: 6, measure: :absent },
 ]
 
-type Student { cases: List<Case> = [], case_count: Int = 0 }
+type Student { cases: List<Case> = [], case_count: Size = 0 }
 
 fn Student.update(edit self, slots: [Slot]) -> List<Change> {
   found = fixtures.spells_in(slots, thresholds)
-  reconcile(edit @cases, found, thresholds, edit @case_count)
+  reconcile(edit @cases, found, [copy thresholds], 0, edit @case_count)
 }
 
 // Updates a student's cases with each version of their register, and says what each run reported.

@@ -1,6 +1,6 @@
 // The command line. README.md describes the commands and their files.
-import bytes
 import cli
+import file_changes
 import io
 import system
 import time { Date }
@@ -8,11 +8,14 @@ import zone
 import ./buffer { Buffer }
 import ./casebook { Casebook }
 import ./cells { Dates, Labels }
+import ./cover { Cover }
 import ./district { District }
 import ./marks { Marks }
+import ./pages { Damaged }
 import ./parts
 import ./registers
 import ./reports
+import ./revision { Revision }
 import ./roll { Roll }
 import ./sifting
 import ./spells
@@ -97,7 +100,11 @@ fn print(report: [u8]) {
 }
 
 // Some cores write the next parts while one prints.
-inline fn print_parts(header: Str, count: Size, write: concurrent fn(Size) -> Buffer) {
+inline fn print_parts(
+  header: Str,
+  count: Size,
+  write: concurrent fn(Size) -> Buffer fails Failure,
+) {
   print(header)
   _ = parts.fold(count, 0, part => write(part), (edit _, take rows) => print(rows.written()))
 }
@@ -128,20 +135,25 @@ fn print_spells(inputs: Inputs) {
   })
 }
 
-// Returns none if nothing has been saved in the folder.
-fn load_casebook(folder: cli.File) -> Casebook? {
-  saved = io.read("{folder.path()}/cases") catch e {
-    if e.reason is :missing { return none }
-    fail read_failure(e.unquoted())
+// Puts a failure to read the casebook in the user's terms.
+inline fn reading<T: Owned>(folder: cli.File, read: fn() -> T fails io.Error | Damaged) -> T {
+  read() catch e {
+    fail match e {
+      Damaged(_) => damage(folder)
+      io.Error(error) => read_failure(error.unquoted())
+    }
   }
-
-  some(
-    bytes.try_decode<Casebook>(saved) else fail refusal("{folder.text()}: the casebook is damaged")
-  )
 }
 
-fn save_casebook(folder: cli.File, book: Casebook) {
-  io.save("{folder.path()}/cases", bytes.encode(book)) catch e { fail write_failure(e.unquoted()) }
+fn damage(folder: cli.File) -> Failure { refusal("{folder.text()}: the casebook is damaged") }
+
+fn save_casebook(folder: cli.File, revised: Revision) {
+  revised.save(folder.path()) catch e {
+    fail match e {
+      Damaged(_) => damage(folder)
+      io.Error(error) => write_failure(error.unquoted())
+    }
+  }
 }
 
 // Waits until no other update is using the casebook.
@@ -152,30 +164,39 @@ fn lock_casebook(folder: cli.File) -> io.Lock {
 
 fn update_cases(options: Update) {
   // If it's interrupted, the next run may list a case again, but none goes unlisted.
-  claim before io.save(_, _) { io.write_stdout returned _ }
+  claim before file_changes.save_by_writer(_, _, _) { io.write_stdout returned _ }
 
   as_of = last_day_to_count(options.as_of)
   district = load_district(options.district, as_of)
 
   // The registers are read under the lock, so that a slow run can't undo a later correction.
-  _lock = lock_casebook(options.casebook)
-  var book = load_casebook(options.casebook)
-    else Casebook { first_day: district.year.first_day, as_of }
-  book.advance(district.year, as_of) catch e { fail refusal("{options.casebook.text()}: {e}") }
+  folder = options.casebook
+  _lock = lock_casebook(folder)
+  var book = reading(folder, () => casebook.open(folder.path()))
+    else Casebook.new(Cover { first_day: district.year.first_day, as_of })
+  book.cover.advance(district.year, as_of) catch e { fail refusal("{folder.text()}: {e}") }
   found = find_spells(options.registers, district)
-  changes = book.update(found, district.thresholds)
+  revised = reading(folder, () => Revision.new(book, found, district.thresholds))
 
-  print(reports.change_list(changes, book.first_day))
-  for student in book.unchecked_students(found) {
+  print(reports.changes_header)
+  print(reports.change_list(revised.changes, reports.Style.new(revised.cover)).written())
+  for student in revised.unchecked {
     io.print_error("spells: {student} isn't in the registers, so their cases stay as they were")
   }
 
-  save_casebook(options.casebook, book)
+  save_casebook(folder, revised)
 }
 
 fn print_cases(folder: cli.File) {
-  book = load_casebook(folder) else fail read_failure("{folder.text()}: there's no casebook here")
-  print(reports.standing_cases(book))
+  book = reading(folder, () => casebook.open(folder.path()))
+    else fail read_failure("{folder.text()}: there's no casebook here")
+
+  // Nothing is printed from a casebook that's damaged further on.
+  reading(folder, () => book.check())
+  style = reports.Style.new(book.cover)
+  print_parts(reports.cases_header, book.page_count(), page => {
+    reading(folder, () => reports.standing_cases(book.read_page(page), style))
+  })
 }
 
 fn run(command: Command) {

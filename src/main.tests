@@ -171,6 +171,47 @@ test "the standing cases are listed as the last update left them" with scenarios
   })
 }
 
+// This is what the first release saved after README.md's two updates.
+const first_format_book: [u8] = embed "../sample/first-format.casebook"
+
+test "a casebook in the first format is listed, and carried on" with scenarios {
+  with_sample(() => {
+    write_file("book/cases", first_format_book)
+    standing: List<Text> = [
+      "2,cleo,2024-09-12 am,2024-09-20 pm,0,12,2,,call welfare",
+      "3,eli,2024-09-14 am,2024-09-17 pm,0,5,0,2024-09-18 am,call",
+    ]
+
+    expect rows(list_cases) == standing
+
+    // Cleo is left out, so hers keeps the thresholds that were saved by name.
+    write_file("registers", sample_registers.replace("cleo", "fay"))
+    expect run_command(update).stdout.lines()[1..] == [
+      "reopened,1,ada,2024-09-06 am,2024-09-11 pm,0,4,0,2024-09-12 am,call",
+      "new,4,fay,2024-09-12 am,2024-09-20 pm,0,12,2,,call welfare",
+    ]
+
+    expect rows(list_cases)[1..3] == standing
+    write_file("book/cases", first_format_book[..first_format_book.size - 1])
+    expect run_command(list_cases) == failed(1, "book: the casebook is damaged")
+  })
+}
+
+test "a casebook with any byte changed is refused, and nothing is printed" with scenarios {
+  with_sample(() => {
+    expect rows(update).size == 3
+    saved = read_file_bytes("book/cases") else panic("the update saved nothing")
+    for at in 0..saved.size by 5 {
+      var damaged = copy saved
+      damaged[at] ^= 1
+      write_file("book/cases", damaged)
+      for command in [list_cases, update] {
+        expect run_command(command) == failed(1, "book: the casebook is damaged")
+      }
+    }
+  })
+}
+
 test "cases that couldn't be listed are still new next time" with scenarios {
   with_sample(() => {
     process = scenarios.start_command(update)

@@ -1,13 +1,12 @@
 // Writes the reports, as CSV. No cell needs quoting, since each holds names, dates or a number.
-import time { Date }
 import ./buffer { Buffer }
+import ./cases { Case, Change }
 import ./cells { Dates, Labels }
-import ./casebook { Casebook }
-import ./cases { Change }
+import ./cover { Cover }
 import ./marks { Totals }
+import ./pages
 import ./roll { Roll }
-import ./spells { Spell, Threshold }
-import ./year
+import ./spells
 
 pub const totals_header = "student,possible,present,excused,unexplained,unrecorded\n"
 
@@ -53,46 +52,58 @@ fn room_for(students: Roll, bytes_each: Size) -> Size {
   min(students.count, roll.part_size) * bytes_each
 }
 
-pub fn change_list(changes: [(Text, Change)], first_day: Date) -> Text {
-  session_names = year.session_names(first_day)
-  var report = "change,case,student,{spell_columns}\n"
-  for (student, change) in changes {
-    report.add("{describe(change.event)},{change.case.number},{student},")
-    finish_row(edit report, change.case.spell, change.case.thresholds_met, session_names)
-  }
+pub const changes_header = "change,case,student,{spell_columns}\n"
 
-  report
+pub fn change_list(changes: [(Text, Change)], style: Style) -> Buffer {
+  var out = Buffer.new()
+  for (student, change) in changes { put_change(edit out, student, change, style) }
+  out
 }
 
-pub fn standing_cases(book: Casebook) -> Text {
-  session_names = year.session_names(book.first_day)
-  var report = "case,student,{spell_columns}\n"
-  for student, known in book.students {
-    for case in known {
-      if not case.is_standing { continue }
-      report.add("{case.number},{student},")
-      finish_row(edit report, case.spell, case.thresholds_met, session_names)
+fn put_change(edit out: Buffer, student: [u8], change: Change, style: Style) {
+  event = match change.event {
+    :new => "new,"
+    :reopened => "reopened,"
+    :escalated => "escalated,"
+    :withdrawn => "withdrawn,"
+    :merged(_) => "merged into "
+  }
+
+  out.make_room(event.size + cells.number_room)
+  out.put(event)
+  if change.event is :merged(number) { cells.put_number(edit out, number) }
+  put_case(edit out, student, change.case, style)
+}
+
+pub const cases_header = "case,student,{spell_columns}\n"
+
+pub fn standing_cases(page: [u8], style: Style) -> Buffer {
+  var out = Buffer.new(4 * page.size)
+  pages.for_each_student(page, student => student.for_each_case(case => {
+    if case.is_standing {
+      put_case(edit out, student.name, case.unpack(style.labels.size), style)
     }
-  }
+  }))
 
-  report
+  out
 }
 
-fn describe(event: cases.Event) -> Text {
-  match event {
-    :new => "new"
-    :reopened => "reopened"
-    :escalated => "escalated"
-    :withdrawn => "withdrawn"
-    :merged(number) => "merged into {number}"
+// What's needed to write a casebook's cases.
+pub type Style { dates: Dates, labels: List<Labels> }
+
+pub fn Style.new(cover: Cover) -> Style {
+  Style {
+    dates: Dates.new(cover.first_day),
+    labels: cover.threshold_sets.map(set => Labels.new(set)),
   }
+}
+
+inline fn put_case(edit out: Buffer, student: [u8], case: Case, style: Style) {
+  labels = style.labels[case.threshold_set]
+  out.make_room(cells.number_room + student.size + 1 + labels.spell_room())
+  cells.put_number(edit out, case.number)
+  cells.put_name(edit out, student)
+  cells.put_spell(edit out, case.spell, style.dates, labels)
 }
 
 const spell_columns = "first,last,excused,unexplained,unrecorded,returned,thresholds"
-
-fn finish_row(edit report: Text, spell: Spell, thresholds_met: [Text], session_names: [Text]) {
-  report.add("{session_names[spell.first]},{session_names[spell.last]},")
-  report.add("{spell.excused},{spell.unexplained},{spell.unrecorded},")
-  if spell.returned is some(session) { report.add(session_names[session]) }
-  report.add(",{thresholds_met.join(" ")}\n")
-}

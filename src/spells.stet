@@ -88,14 +88,6 @@ pub fn Threshold.is_met_by(self, spell: Spell) -> Bool {
   sessions >= @minimum
 }
 
-pub fn Spell.thresholds_met(self, thresholds: [Threshold]) -> List<Text> {
-  thresholds.filter_map(threshold => if threshold.is_met_by(self) {
-    some(threshold.name)
-  } else {
-    none
-  })
-}
-
 // The lowest threshold for each measure, which is enough to tell whether a spell meets any.
 pub type Lowest { absent: Int, excused: Int, unexplained: Int }
 

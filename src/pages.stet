@@ -1,0 +1,113 @@
+// A page holds some students' cases, packed end to end. Sizes and numbers are LEB128s.
+//
+// A student is the size of their name, the name, the size of their cases and the cases. A case is
+// its packed spell, its number, and twice the position of its thresholds, plus one if it stands.
+import hint
+import ./buffer { Buffer, max_leb128_size }
+import ./cases { Case }
+import ./spells { Spell }
+
+pub data Damaged {}
+
+inline fn read_number(bytes: [u8], edit at: Size) -> Size {
+  var number = 0
+  for shift in 0..56 by 7 {
+    byte = bytes.get(at) else break
+    at += 1
+    number |= Int(byte & 127) << shift
+    if byte < 128 { return number }
+  }
+
+  hint.cold_path()
+  fail Damaged {}
+}
+
+inline fn read_sized(bytes: [u8], edit at: Size) -> [u8] {
+  size = read_number(bytes, edit at)
+  if size > bytes.size - at { fail Damaged {} }
+  at += size
+  bytes[at - size..at]
+}
+
+// `bytes` is all that the page has for the student.
+pub data Student { name: [u8], cases: [u8], bytes: [u8] }
+
+pub inline fn student_at(page: [u8], start: Size) -> Student {
+  var at = start
+  name = read_sized(page, edit at)
+  cases = read_sized(page, edit at)
+  Student { name, cases, bytes: page[start..at] }
+}
+
+pub inline fn for_each_student<E>(page: [u8], visit: fn(Student) fails E | Damaged) {
+  var at: Size = 0
+  while at < page.size {
+    student = student_at(page, at)
+    visit(student)
+    at += student.bytes.size
+  }
+}
+
+// A case whose spell hasn't been unpacked, or checked.
+pub data PackedCase { spell: u64, number: Size, threshold_set: Size, is_standing: Bool }
+
+pub inline fn Student.for_each_case<E>(self, visit: fn(PackedCase) fails E | Damaged) {
+  var at: Size = 0
+  while at < @cases.size {
+    if at + 8 > @cases.size { fail Damaged {} }
+    spell = @cases.load_le64(at)
+    at += 8
+    number = read_number(@cases, edit at)
+    status = read_number(@cases, edit at)
+    visit(PackedCase { spell, number, threshold_set: status / 2, is_standing: status % 2 == 1 })
+  }
+}
+
+// `set_count` is how many sets of thresholds the casebook has.
+pub inline fn PackedCase.unpack(self, set_count: Size) -> Case {
+  if @threshold_set >= set_count { fail Damaged {} }
+  spell = Spell.unpack(@spell) else fail Damaged {}
+  Case { number: @number, spell, threshold_set: @threshold_set, is_standing: @is_standing }
+}
+
+pub fn Student.case_list(self, set_count: Size) -> List<Case> {
+  var list = List<Case>()
+  @for_each_case(case => list.push(case.unpack(set_count)))
+  list
+}
+
+inline fn number_size(number: Size) -> Size { (u64(number | 1).bit_width() + 6) / 7 }
+
+inline fn PackedCase.status(self) -> Size { 2 * @threshold_set + Int(@is_standing) }
+
+// Appends a student with `count` cases.
+pub inline fn put_packed(
+  edit page: Buffer,
+  name: [u8],
+  count: Size,
+  case_at: fn(Size) -> PackedCase,
+) {
+  var size = 0
+  for index in 0..count {
+    case = case_at(index)
+    size += 8 + number_size(case.number) + number_size(case.status())
+  }
+
+  page.make_room(2 * max_leb128_size + name.size + size)
+  page.put_leb128(name.size)
+  page.put(name)
+  page.put_leb128(size)
+  for index in 0..count {
+    case = case_at(index)
+    page.put_word(case.spell, 8)
+    page.put_leb128(case.number)
+    page.put_leb128(case.status())
+  }
+}
+
+pub fn put_student(edit page: Buffer, name: [u8], cases: [Case]) {
+  put_packed(edit page, name, cases.size, index => {
+    Case { number, spell, threshold_set, is_standing } = cases[index]
+    PackedCase { spell: spell.pack(), number, threshold_set, is_standing }
+  })
+}
