@@ -51,6 +51,12 @@ pub inline fn Buffer.put(edit self, bytes: [u8]) {
   @size = at + bytes.size
 }
 
+// Makes room for the bytes, and appends them.
+pub inline fn Buffer.add(edit self, bytes: [u8]) {
+  @make_room(bytes.size)
+  @put(bytes)
+}
+
 pub const wide_copy_size = 64
 
 // Appends the first `size` of the bytes. It's quickest if there are `wide_copy_size` in all, and

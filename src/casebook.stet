@@ -29,23 +29,23 @@ pub type Casebook {
   pub cover: Cover,
   file: io.File?,
   extents: List<Extent>,
-  unsaved: List<List<u8>>,  // the pages after those in the file
+  patches: List<List<u8>>,  // one for each page, and the last pages may be nothing else
 }
 
 pub fn Casebook.new(take cover: Cover) -> Casebook {
-  Casebook { cover, file: none, extents: [], unsaved: [] }
+  Casebook { cover, file: none, extents: [], patches: [] }
 }
 
 // Returns none if nothing has been saved in the folder.
 pub fn open(folder: Path) -> Casebook? {
   file = io.open("{folder}/cases") catch io.Error { reason: :missing, .. } { return none }
   if file.read_exact(0, magic.size) != copy magic.bytes {
-    (cover, unsaved) = first_format.read(file.read_all(), usual_page_size)
-    return Casebook { cover, file: none, extents: [], unsaved }
+    (cover, patches) = first_format.read(file.read_all(), usual_page_size)
+    return Casebook { cover, file: none, extents: [], patches }
   }
 
   Contents { cover, pages: extents } = read_contents(file)
-  Casebook { cover, file, extents, unsaved: [] }
+  Casebook { cover, file, patches: List.filled(extents.size, List<u8>()), extents }
 }
 
 fn read_contents(file: io.File) -> Contents {
@@ -71,10 +71,12 @@ fn unseal(sealed: [u8]) -> [u8] {
   data
 }
 
-pub fn Casebook.page_count(self) -> Size { @extents.size + @unsaved.size }
+pub fn Casebook.page_count(self) -> Size { @patches.size }
 
-pub fn Casebook.read_page(self, page: Size) -> List<u8> {
-  extent = @extents.get(page) else return @unsaved[page - @extents.size]
+pub fn Casebook.patch(self, page: Size) -> [u8] { @patches[page] }
+
+pub fn Casebook.stored_page(self, page: Size) -> List<u8> {
+  extent = @extents.get(page) else return []
   some(file) = @file else panic("extents come from a file")
   stored = file.read_exact(extent.start, extent.size) else fail Damaged {}
   if crc.crc32c(0, stored) != extent.checksum { fail Damaged {} }
@@ -83,7 +85,7 @@ pub fn Casebook.read_page(self, page: Size) -> List<u8> {
 
 // Fails if any page is damaged.
 pub fn Casebook.check(self) {
-  _ = parts.fold(@page_count(), 0, page => @read_page(page).size, (edit _, take _) => {})
+  _ = parts.fold(@page_count(), 0, page => @stored_page(page).size, (edit _, take _) => {})
 }
 
 // Saves a whole casebook, whose students `write` gives in `count` parts.

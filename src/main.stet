@@ -11,7 +11,7 @@ import ./cells { Dates, Labels }
 import ./cover { Cover }
 import ./district { District }
 import ./marks { Marks }
-import ./pages { Damaged }
+import ./pages { Damaged, Page }
 import ./parts
 import ./registers
 import ./reports
@@ -147,8 +147,8 @@ inline fn reading<T: Owned>(folder: cli.File, read: fn() -> T fails io.Error | D
 
 fn damage(folder: cli.File) -> Failure { refusal("{folder.text()}: the casebook is damaged") }
 
-fn save_casebook(folder: cli.File, revised: Revision) {
-  revised.save(folder.path()) catch e {
+fn save_casebook(folder: cli.File, book: Casebook, revised: Revision) {
+  revised.save(book, folder.path()) catch e {
     fail match e {
       Damaged(_) => damage(folder)
       io.Error(error) => write_failure(error.unquoted())
@@ -176,15 +176,24 @@ fn update_cases(options: Update) {
     else Casebook.new(Cover { first_day: district.year.first_day, as_of })
   book.cover.advance(district.year, as_of) catch e { fail refusal("{folder.text()}: {e}") }
   found = find_spells(options.registers, district)
-  revised = reading(folder, () => Revision.new(book, found, district.thresholds))
+  revised = Revision.new(book, found, district.thresholds) catch e {
+    fail match e {
+      Damaged(_) => damage(folder)
+      io.Error(error) => read_failure(error.unquoted())
+    }
+  }
 
-  print(reports.changes_header)
-  print(reports.change_list(revised.changes, reports.Style.new(revised.cover)).written())
+  style = reports.Style.new(revised.cover)
+  print_parts(
+    reports.changes_header,
+    revised.part_count(),
+    part => reports.change_list(revised, part, style),
+  )
   for student in revised.unchecked {
     io.print_error("spells: {student} isn't in the registers, so their cases stay as they were")
   }
 
-  save_casebook(folder, revised)
+  save_casebook(folder, book, revised)
 }
 
 fn print_cases(folder: cli.File) {
@@ -195,7 +204,10 @@ fn print_cases(folder: cli.File) {
   reading(folder, () => book.check())
   style = reports.Style.new(book.cover)
   print_parts(reports.cases_header, book.page_count(), page => {
-    reading(folder, () => reports.standing_cases(book.read_page(page), style))
+    reading(folder, () => {
+      stored = book.stored_page(page)
+      reports.standing_cases(Page { stored, patch: book.patch(page) }, book.cover, style)
+    })
   })
 }
 

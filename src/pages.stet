@@ -5,6 +5,8 @@
 import hint
 import ./buffer { Buffer, max_leb128_size }
 import ./cases { Case }
+import ./cover { Cover }
+import ./names
 import ./spells { Spell }
 
 pub data Damaged {}
@@ -39,13 +41,41 @@ pub inline fn student_at(page: [u8], start: Size) -> Student {
   Student { name, cases, bytes: page[start..at] }
 }
 
-pub inline fn for_each_student<E>(page: [u8], visit: fn(Student) fails E | Damaged) {
-  var at: Size = 0
-  while at < page.size {
-    student = student_at(page, at)
-    visit(student)
-    at += student.bytes.size
+// A patch has the students whose cases have changed since the page was stored, in the same order,
+// and then any who have been added.
+pub data Page { stored: [u8], patch: [u8] }
+
+// Visits each student as they are now, and says whether that's from the patch.
+pub inline fn Page.for_each_student<E>(self, visit: fn(Student, Bool) fails E | Damaged) {
+  var stored_at: Size = 0, patch_at: Size = 0, patched = student_or_nobody(@patch, 0)
+  while stored_at < @stored.size or patch_at < @patch.size {
+    var student = student_or_nobody(@stored, stored_at)
+    stored_at += student.bytes.size
+    is_patched = patch_at < @patch.size
+      and (student.bytes.is_empty() or names.are_same(student.name, patched.name))
+    if is_patched {
+      student = patched
+      patch_at += patched.bytes.size
+      patched = student_or_nobody(@patch, patch_at)
+    }
+
+    visit(student, is_patched)
   }
+}
+
+inline fn student_or_nobody(page: [u8], start: Size) -> Student {
+  if start < page.size {
+    student_at(page, start)
+  } else {
+    Student { name: [], cases: [], bytes: [] }
+  }
+}
+
+// Returns the page with its patch applied.
+pub fn Page.merged(self) -> Buffer {
+  var page = Buffer.new(@stored.size + @patch.size)
+  @for_each_student((student, _) => page.put(student.bytes))
+  page
 }
 
 // A case whose spell hasn't been unpacked, or checked.
@@ -63,16 +93,15 @@ pub inline fn Student.for_each_case<E>(self, visit: fn(PackedCase) fails E | Dam
   }
 }
 
-// `set_count` is how many sets of thresholds the casebook has.
-pub inline fn PackedCase.unpack(self, set_count: Size) -> Case {
-  if @threshold_set >= set_count { fail Damaged {} }
+pub inline fn PackedCase.unpack(self, cover: Cover) -> Case {
+  if @threshold_set >= cover.threshold_sets.size or @number > cover.case_count { fail Damaged {} }
   spell = Spell.unpack(@spell) else fail Damaged {}
   Case { number: @number, spell, threshold_set: @threshold_set, is_standing: @is_standing }
 }
 
-pub fn Student.case_list(self, set_count: Size) -> List<Case> {
+pub fn Student.case_list(self, cover: Cover) -> List<Case> {
   var list = List<Case>()
-  @for_each_case(case => list.push(case.unpack(set_count)))
+  @for_each_case(case => list.push(case.unpack(cover)))
   list
 }
 

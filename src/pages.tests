@@ -1,12 +1,18 @@
-fn students_in(page: [u8], set_count: Size) -> List<(List<u8>, List<Case>)> {
+import time { Date }
+
+fn students_in(stored: [u8], set_count: Size) -> List<(List<u8>, List<Case>)> {
+  day = Date { year: 2024, month: 9, day: 2 }
+  threshold_sets = List.filled(set_count, List<spells.Threshold>())
+  cover = Cover { first_day: day, as_of: day, case_count: 1 << 32, threshold_sets }
   var found = List<(List<u8>, List<Case>)>()
-  for_each_student(page, student => found.push((copy student.name, student.case_list(set_count))))
+  Page { stored, patch: [] }.for_each_student((student, _) => {
+    found.push((copy student.name, student.case_list(cover)))
+  })
+
   found
 }
 
-test "a page reads back as it was written" (
-  given: List<(List<u8>, List<(u32, Spell, u16, Bool)>)>,
-) {
+test "a page reads back as it was written" (given: List<(List<u8>, List<(u32, Spell, u8, Bool)>)>) {
   students = given.map(((name, cases)) => {
     (
       name,
@@ -21,7 +27,7 @@ test "a page reads back as it was written" (
 
   var page = Buffer.new()
   for (name, cases) in students { put_student(edit page, name, cases) }
-  expect students_in(page.written(), 1 << 16) == students
+  expect students_in(page.written(), 256) == students
 }
 
 test "any bytes are either read or refused" (bytes: List<u8>) {
@@ -38,4 +44,27 @@ test "a case is refused if it's cut short or out of range" {
   expect students_in(bytes[..each(1..bytes.size)], 2) fails Damaged {}
   bytes.store_le16(5, 1000)
   expect students_in(bytes, 2) fails Damaged {}
+}
+
+// Each student has as many cases as the digit after their name.
+fn page_of(students: Str) -> List<u8> {
+  var page = Buffer.new()
+  case = Case { number: 1, spell: Spell { first: 0, last: 0 }, threshold_set: 0, is_standing: true }
+  for word in students.words() {
+    put_student(edit page, word[..1], List.filled(word[1] - '0', case))
+  }
+
+  copy page.written()
+}
+
+test "a patch replaces some students, and adds others at the end" {
+  (stored, patch, merged) = each(
+    ("a1 b1 c1", "", "a1 b1 c1"),
+    ("a1 b1 c1", "a2 c3", "a2 b1 c3"),
+    ("a1 b1 c1", "b2 d1 e1", "a1 b2 c1 d1 e1"),
+    ("", "a1 b2", "a1 b2"),
+  )
+
+  expect Page { stored: page_of(stored), patch: page_of(patch) }.merged().written()
+    == page_of(merged)
 }

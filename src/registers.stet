@@ -44,13 +44,14 @@ pub inline fn scan(
   district: District,
   summarize: concurrent fn([Marks], edit Summaries),
   batch_bytes: Size = 1 << 19,
+  part_size: Size = roll.usual_part_size,
 ) -> Roll {
   seed = Random.bytes(8).load_le64(0)
   file_size = batches.size_if_regular(file) else 0
   batches.fold(
     file,
     batch_bytes,
-    Gathered { roll: Roll.new(seed), file_size },
+    Gathered { roll: Roll.new(seed, part_size), file_size },
     bytes => read_batch(bytes, district, seed, summarize),
     (edit so_far, take batch) => so_far.add(batch),
   ).roll
@@ -197,7 +198,7 @@ type Gathered { roll: Roll, file_size: Size, bytes_read: Size = 0, line_count: I
 
 fn Gathered.add(edit self, batch: Batch) {
   @bytes_read += batch.size
-  bytes_per_student = @bytes_read / max(@roll.count + batch.students.count(), 1)
+  bytes_per_student = @bytes_read / max(@roll.count() + batch.students.count(), 1)
   @roll.add(batch.students, likely_total: @file_size / max(bytes_per_student, 1)) catch repeated {
     fail Invalid {
       line: @line_count + batch.line_of(repeated.position),

@@ -21,7 +21,7 @@ fn absences(text: Str, district_text: Str = two_days) -> Text {
   )
 
   var found = List<Text>()
-  students.for_each(0, students.count, (_, record) => {
+  students.for_each(0, students.count(), (_, record) => {
     found.push("{record.name.utf8_lossy()}={marks.Totals.read(record.summary).unexplained}")
   })
 

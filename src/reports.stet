@@ -4,7 +4,8 @@ import ./cases { Case, Change }
 import ./cells { Dates, Labels }
 import ./cover { Cover }
 import ./marks { Totals }
-import ./pages
+import ./pages { Page }
+import ./revision { Revision }
 import ./roll { Roll }
 import ./spells
 
@@ -48,19 +49,17 @@ pub fn spell_list(students: Roll, part: Size, dates: Dates, labels: Labels) -> B
 }
 
 // A first guess at the size of one part of a report.
-fn room_for(students: Roll, bytes_each: Size) -> Size {
-  min(students.count, roll.part_size) * bytes_each
-}
+fn room_for(students: Roll, bytes_each: Size) -> Size { students.part_start(1) * bytes_each }
 
 pub const changes_header = "change,case,student,{spell_columns}\n"
 
-pub fn change_list(changes: [(Text, Change)], style: Style) -> Buffer {
+pub fn change_list(revision: Revision, part: Size, style: Style) -> Buffer {
   var out = Buffer.new()
-  for (student, change) in changes { put_change(edit out, student, change, style) }
+  revision.for_each_change(part, (student, change) => put_change(edit out, student, change, style))
   out
 }
 
-fn put_change(edit out: Buffer, student: [u8], change: Change, style: Style) {
+inline fn put_change(edit out: Buffer, student: [u8], change: Change, style: Style) {
   event = match change.event {
     :new => "new,"
     :reopened => "reopened,"
@@ -77,12 +76,10 @@ fn put_change(edit out: Buffer, student: [u8], change: Change, style: Style) {
 
 pub const cases_header = "case,student,{spell_columns}\n"
 
-pub fn standing_cases(page: [u8], style: Style) -> Buffer {
-  var out = Buffer.new(4 * page.size)
-  pages.for_each_student(page, student => student.for_each_case(case => {
-    if case.is_standing {
-      put_case(edit out, student.name, case.unpack(style.labels.size), style)
-    }
+pub fn standing_cases(page: Page, cover: Cover, style: Style) -> Buffer {
+  var out = Buffer.new(4 * (page.stored.size + page.patch.size))
+  page.for_each_student((student, _) => student.for_each_case(case => {
+    if case.is_standing { put_case(edit out, student.name, case.unpack(cover), style) }
   }))
 
   out

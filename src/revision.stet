@@ -1,59 +1,169 @@
-// Brings a casebook into line with the spells in the registers.
+// Brings a casebook into line with the spells in the registers. Its pages are reviewed side by
+// side. The students who have spells but aren't on any page are *newcomers*. There may be a great
+// many, so their cases are made from the roll each time that they're needed.
+import parallel
 import ./buffer { Buffer }
 import ./casebook { Casebook }
 import ./cases { Case, Change }
 import ./cover { Cover }
-import ./pages
-import ./roll { Roll }
+import ./numbering { Numbering }
+import ./pages { PackedCase, Page }
+import ./parts
+import ./review { Notice, Opening, Review }
+import ./roll { Record, Roll }
 import ./spells { Threshold }
 
 pub type Revision {
   pub readonly cover: Cover,
-  pub readonly changes: List<(Text, Change)>,
   pub readonly unchecked: List<Text>,  // those with a standing case who aren't in the registers
-  students: Map<Text, List<Case>>,
+  found: Roll,
+  current: Size,  // the position of the district's thresholds in the cover
+  numbering: Numbering,
+  notices: List<Notice>,    // the changes for everyone but newcomers, in the registers' order
+  patches: List<List<u8>>,  // one for each page
 }
 
 // `found` has every student in the registers, with their spells that meet a threshold. Other
 // students' cases are left as they are.
-pub fn Revision.new(book: Casebook, found: Roll, thresholds: List<Threshold>) -> Revision {
-  var cover = book.cover, students = Map<Text, List<Case>>()
-  for page in 0..book.page_count() {
-    pages.for_each_student(book.read_page(page), student => {
-      students[student.name.utf8_lossy()] = student.case_list(cover.threshold_sets.size)
-    })
-  }
-
+pub fn Revision.new(book: Casebook, take found: Roll, thresholds: List<Threshold>) -> Revision {
+  var cover = book.cover
   current = cover.adopt(thresholds)
-  var changes = List<(Text, Change)>(), case_count = cover.case_count
-  found.for_each(0, found.count, (_, record) => {
-    student = record.name.utf8_lossy()
-    if record.summary.is_empty() and not students.has(student) { return }
-    edit known = students.get_or_insert(student, [])
-    now = spells.list_found(record.summary)
-    for change in cases.reconcile(edit known, now, cover.threshold_sets, current, edit case_count) {
-      changes.push((student, change))
-    }
+  var reviews = parts.fold(
+    book.page_count(),
+    Reviews { newcomer_cases: found.word_counts() },
+    page => review.of_page(
+      Page { stored: book.stored_page(page), patch: book.patch(page) },
+      found,
+      cover,
+      current,
+    ),
+    (edit so_far, take review) => so_far.add(review),
+  )
+
+  found.drop_index()
+  var notices = take reviews.notices
+  notices.sort_by_int(notice => notice.place.row)
+  other_rows = notices.filter_map(notice => if notice.change.event is :new {
+    some(notice.place.row)
+  } else {
+    none
   })
 
-  cover.case_count = case_count
-  var unchecked = List<Text>()
-  for student, known in students {
-    if found.find(student) is none and known.any(case => case.is_standing) {
-      unchecked.push(student)
+  numbering = Numbering.new(cover.case_count, take reviews.newcomer_cases, other_rows)
+  for edit notice in notices {
+    if notice.change.event is :new {
+      notice.change.case.number += numbering.count_before(notice.place.row) - cover.case_count
     }
   }
 
-  Revision { cover, changes, unchecked, students }
+  old_count = cover.case_count
+  cover.case_count = numbering.total()
+  patches = parallel.map(reviews.drafts, draft => draft.renumbered(numbering, old_count, cover))
+  Revision { cover, unchecked: take reviews.unchecked, found, current, numbering, notices, patches }
 }
 
-pub fn Revision.save(self, folder: Path) {
-  casebook.save(folder, @cover, @students.size.ceil_div(256), part => {
-    var page = Buffer.new()
-    for at in 256 * part..min(256 * (part + 1), @students.size) {
-      pages.put_student(edit page, @students.key_at(at), @students.value_at(at))
+type Reviews {
+  newcomer_cases: List<u16>,
+  notices: List<Notice> = [],
+  unchecked: List<Text> = [],
+  drafts: List<Draft> = [],
+}
+
+fn Reviews.add(edit self, take review: Review) {
+  for row in review.rows { @newcomer_cases[row] = 0 }
+  @notices.append(take review.notices)
+  @unchecked.append(take review.unchecked)
+  @drafts.push(Draft { patch: take review.patch, openings: take review.openings })
+}
+
+// A patch whose new cases don't have their numbers yet.
+type Draft { patch: Buffer, openings: List<Opening> }
+
+fn Draft.renumbered(self, numbering: Numbering, old_count: Size, cover: Cover) -> List<u8> {
+  draft = @patch.written()
+  var patch = Buffer.new(draft.size), copied: Size = 0
+  for opening in @openings {
+    student = pages.student_at(draft, opening.start)
+    var known = student.case_list(cover)
+    shift = numbering.count_before(opening.row) - old_count
+    for edit case in known {
+      if case.number > old_count { case.number += shift }
     }
 
-    page
+    patch.add(draft[copied..opening.start])
+    pages.put_student(edit patch, student.name, known)
+    copied = opening.start + student.bytes.size
+  }
+
+  patch.add(draft[copied..])
+  copy patch.written()
+}
+
+pub fn Revision.part_count(self) -> Size { @found.part_count() }
+
+// Visits the newcomers in a part of the roll, each with the number of their first case.
+inline fn Revision.for_each_newcomer(self, part: Size, visit: fn(Size, Record, Size)) {
+  var counter = @numbering.counter_from(@found.part_start(part))
+  @found.for_each_in_part(part, (row, record) => if @numbering.newcomer_cases_at(row) > 0 {
+    visit(row, record, @numbering.advance(edit counter, row) + 1)
   })
+}
+
+// Visits the changes for a part of the roll in order, each with its student's name.
+pub inline fn Revision.for_each_change(self, part: Size, visit: fn([u8], Change)) {
+  var next: Size = @notices.partition_point(notice => notice.place.row < @found.part_start(part))
+  @for_each_newcomer(part, (row, record, first_number) => {
+    @visit_notices(edit next, before: row, visit)
+    var number = first_number
+    spells.for_each_found(record.summary, spell => {
+      case = Case { number, spell, threshold_set: @current, is_standing: true }
+      visit(record.name, Change { event: :new, case })
+      number += 1
+    })
+  })
+
+  @visit_notices(edit next, before: @found.part_start(part + 1), visit)
+}
+
+inline fn Revision.visit_notices(self, edit next: Size, before: Size, visit: fn([u8], Change)) {
+  while @notices.get(next) is some(notice) and notice.place.row < before {
+    visit(@found.record(notice.place).name, notice.change)
+    next += 1
+  }
+}
+
+// Returns the newcomers in a part of the roll, as a page has them.
+simd fn Revision.newcomers(self, part: Size) -> Buffer {
+  var page = Buffer.new()
+  @for_each_newcomer(part, (_, record, first_number) => {
+    pages.put_packed(edit page, record.name, record.summary.size / 8, index => PackedCase {
+      spell: record.summary.load_le64(8 * index),
+      number: first_number + index,
+      threshold_set: @current,
+      is_standing: true,
+    })
+  })
+
+  page
+}
+
+// `book` is the casebook that was revised.
+pub fn Revision.save(
+  self,
+  book: Casebook,
+  folder: Path,
+  page_size: Size = casebook.usual_page_size,
+) {
+  page_count = book.page_count()
+  casebook.save(
+    folder,
+    @cover,
+    page_count + @part_count(),
+    part => if part < page_count {
+      Page { stored: book.stored_page(part), patch: @patches[part] }.merged()
+    } else {
+      @newcomers(part - page_count)
+    },
+    page_size,
+  )
 }

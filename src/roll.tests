@@ -20,7 +20,7 @@ test "a roll keeps its students in order, and finds them by name" (count: u8, si
   students = made_up_names(count % 64)
   roll = roll_of(students, 1 + size % 20, seed)
   var seen = List<Text>()
-  for (first, end) in [(0, roll.count / 3), (roll.count / 3, roll.count)] {
+  for (first, end) in [(0, roll.count() / 3), (roll.count() / 3, roll.count())] {
     roll.for_each(first, end, (row, record) => {
       expect row == seen.size and record.summary == record.name.reversed()
       seen.push(record.name.utf8_lossy())
@@ -50,4 +50,15 @@ test "a summary can be empty, or as long as the limit" {
   batch.add("x".repeat(max_short_name), size, List.filled(size + 1, u8(7)))
   roll.add(batch, 1)
   expect roll.record(Place { row: 0, start: 0 }).summary == List.filled(size, u8(7))
+}
+
+test "a finder agrees with the index, whatever order it's asked in" (steps: List<i8>) {
+  students = made_up_names(40)
+  roll = roll_of(students, 16, 1)
+  var finder = Finder.new(), row = 0
+  for step in steps {
+    row = (row + (if step > 0 { step % 4 } else { step })).floor_mod(42)
+    name = students.get(row) else "nobody"
+    expect finder.find(roll, name) == roll.find(name)
+  }
 }

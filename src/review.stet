@@ -1,0 +1,86 @@
+// Compares one page of the casebook with the spells in the registers.
+import ./buffer { Buffer }
+import ./cases { Change }
+import ./cover { Cover }
+import ./pages { Page, Student }
+import ./roll { Place, Roll }
+import ./spells
+
+pub data Notice { place: Place, change: Change }
+
+// A student who has new cases, by their row and by where they start in the patch.
+pub data Opening { row: Size, start: Size }
+
+// A page can't tell how many new cases come before its own. So for now, each student's are numbered
+// as if they were the first.
+pub data Review {
+  patch: Buffer = Buffer.new(),  // replaces the page's patch
+  notices: List<Notice> = [],
+  openings: List<Opening> = [],
+  rows: List<Size> = [],       // those of its students who are in the registers
+  unchecked: List<Text> = [],  // those who aren't, and have a standing case
+}
+
+// `current` is the position of the district's thresholds in the cover.
+pub simd fn of_page(page: Page, found: Roll, cover: Cover, current: Size) -> Review {
+  var review = Review {}, finder = roll.Finder.new()
+  page.for_each_student((student, is_patched) => {
+    if finder.find(found, student.name) is some(place) {
+      review.rows.push(place.row)
+      summary = found.record(place).summary
+      if not is_up_to_date(student, summary, current)
+          and review.revise(student, place, summary, cover, current) {
+        return
+      }
+    } else {
+      review.note_absence(student, cover)
+    }
+
+    if is_patched { review.patch.add(student.bytes) }
+  })
+
+  review
+}
+
+// Says whether a student's standing cases are just their spells, judged by today's thresholds. Most
+// are, and then `cases.reconcile` would change nothing.
+inline fn is_up_to_date(student: Student, summary: [u8], current: Size) -> Bool {
+  var at: Size = 0, is_same = true
+  student.for_each_case(case => if case.is_standing {
+    is_same = is_same & (summary.le64(at) == case.spell) & (case.threshold_set == current)
+    at += 8
+  })
+
+  is_same and at == summary.size
+}
+
+// Puts the student in the patch, unless their cases turn out not to change. Says whether it did.
+fn Review.revise(
+  edit self,
+  student: Student,
+  place: Place,
+  summary: [u8],
+  cover: Cover,
+  current: Size,
+) -> Bool {
+  before = student.case_list(cover)
+  var known = copy before, case_count = cover.case_count
+  found = spells.list_found(summary)
+  for change in cases.reconcile(edit known, found, cover.threshold_sets, current, edit case_count) {
+    @notices.push(Notice { place, change })
+  }
+
+  if known == before { return false }
+  if case_count > cover.case_count {
+    @openings.push(Opening { row: place.row, start: @patch.size })
+  }
+
+  pages.put_student(edit @patch, student.name, known)
+  true
+}
+
+fn Review.note_absence(edit self, student: Student, cover: Cover) {
+  if student.case_list(cover).any(case => case.is_standing) {
+    @unchecked.push(student.name.utf8_lossy())
+  }
+}

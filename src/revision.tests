@@ -1,0 +1,65 @@
+import io
+import random
+import system { FakeDisk }
+import ./district
+import ./plain
+import ./registers
+import ./reports
+import ./sifting
+
+with Fs, Disk, FileInfo, FileControl = FakeDisk.new()
+
+fn report(
+  header: Str,
+  count: Size,
+  write: fn(Size) -> Buffer fails io.Error | pages.Damaged,
+) -> Text {
+  header + List.filled_by(count, part => write(part).written().utf8_lossy()).join("")
+}
+
+fn run_update(tonight: plain.District, part_size: Size, page_size: Size) -> (Text, List<Text>) {
+  settings = district.parse(tonight.file())
+  lowest = spells.Lowest.of(settings.thresholds)
+  Fs.files["registers"] = copy tonight.registers().bytes
+  found = registers.scan(
+    io.open("registers"),
+    settings,
+    (students, edit out) => sifting.put_found(students, lowest, edit out),
+    part_size: part_size,
+  )
+
+  day = settings.year.first_day
+  book = casebook.open("book") else Casebook.new(Cover { first_day: day, as_of: day })
+  revision = Revision.new(book, found, settings.thresholds)
+  revision.save(book, "book", page_size)
+  style = reports.Style.new(revision.cover)
+  changes = report(
+    reports.changes_header,
+    revision.part_count(),
+    part => reports.change_list(revision, part, style),
+  )
+  (changes, revision.unchecked)
+}
+
+fn standing_cases() -> Text {
+  book = casebook.open("book") else panic("nothing was saved")
+  style = reports.Style.new(book.cover)
+  report(reports.cases_header, book.page_count(), page => {
+    stored = book.stored_page(page)
+    reports.standing_cases(Page { stored, patch: book.patch(page) }, book.cover, style)
+  })
+}
+
+test "small parts and pages give the plain version's reports, night after night" (seed: u64) {
+  var rng = random.new(seed), expected = plain.Casebook.new()
+  var made_up = plain.made_up_district(edit rng, student_count: 20, days: 3 + rng.below(10))
+  io.make_folders("book")
+  for _ in 0..6 {
+    tonight = made_up.next_night(edit rng)
+    (changes, unchecked) =
+      run_update(tonight, part_size: 1 + rng.below(10), page_size: 1 + rng.below(200))
+    expect changes == expected.update(tonight)
+    expect unchecked == expected.unchecked(tonight)
+    expect standing_cases() == expected.cases()
+  }
+}
