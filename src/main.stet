@@ -147,7 +147,7 @@ inline fn reading<T: Owned>(folder: cli.File, read: fn() -> T fails io.Error | D
 
 fn damage(folder: cli.File) -> Failure { refusal("{folder.text()}: the casebook is damaged") }
 
-fn save_casebook(folder: cli.File, book: Casebook, revised: Revision) {
+fn save_casebook(folder: cli.File, book: Casebook, take revised: Revision) {
   revised.save(book, folder.path()) catch e {
     fail match e {
       Damaged(_) => damage(folder)
@@ -164,6 +164,7 @@ fn lock_casebook(folder: cli.File) -> io.Lock {
 
 fn update_cases(options: Update) {
   // If it's interrupted, the next run may list a case again, but none goes unlisted.
+  claim before io.save(_, _) { io.write_stdout returned _ }
   claim before file_changes.save_by_writer(_, _, _) { io.write_stdout returned _ }
 
   as_of = last_day_to_count(options.as_of)

@@ -256,3 +256,51 @@ test "night after night, the reports are the plain version's" (seed: u64) with s
     }
   })
 }
+
+// With this many more cases in the casebook, a correction to the sample's is saved as a patch.
+const many_absent = List.filled_by(40, n => "s{n},oakfield,NNNN/\n").join("")
+
+fn with_patched_book(scene: fn()) {
+  with_sample(() => {
+    write_file("registers", many_absent + sample_registers)
+    expect rows("{update} --as-of 2024-09-13").size == 42
+    expect rows("{update} --as-of 2024-09-20").size == 2
+    expect read_file_bytes("book/patches") is not none
+    scene()
+  })
+}
+
+// Gives each of those students a second case, so that the pages are saved again.
+const many_absent_again = many_absent.replace("NNNN/", "NNNN/NNNNN")
+
+test "whatever fails, a patched casebook is the old one or the new one" with scenarios {
+  with_patched_book(() => {
+    write_file("registers", each(many_absent.bytes, many_absent_again.bytes) + corrected_registers)
+    scenarios.check_all_or_nothing(update, reads: [list_cases])
+  })
+}
+
+test "commands on a patched casebook act as if one ran after the other" with scenarios {
+  with_patched_book(() => {
+    write_file("corrected", each(many_absent.bytes, many_absent_again.bytes) + corrected_registers)
+    scenarios.check_concurrent(
+      "update district corrected --casebook book",
+      each(update, list_cases),
+      reads: [list_cases],
+    )
+  })
+}
+
+test "patches are refused if they're damaged, and ignored if they're for other pages"
+    with scenarios {
+  with_patched_book(() => {
+    patches = read_file_bytes("book/patches") else panic("they were there")
+    write_file("book/patches", patches[..each(0, patches.size - 1)])
+    expect run_command(list_cases) == failed(1, "book: the casebook is damaged")
+
+    write_file("book/patches", patches)
+    write_file("registers", many_absent_again + sample_registers)
+    expect rows(update).size == 40 and read_file_bytes("book/patches") == patches
+    expect rows(list_cases).size == 83
+  })
+}

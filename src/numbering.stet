@@ -39,6 +39,10 @@ pub fn Numbering.count_before(self, row: Size) -> Size {
   @block_totals[block] + sum(@newcomer_cases[block * block_size..row]) + others
 }
 
+pub fn Numbering.newcomer_total(self) -> Size {
+  @block_totals[@block_totals.size - 1] - @block_totals[0]
+}
+
 pub fn Numbering.total(self) -> Size { @count_before(@newcomer_cases.size) }
 
 // Gives `count_before` for newcomers in turn, more quickly.

@@ -147,23 +147,43 @@ simd fn Revision.newcomers(self, part: Size) -> Buffer {
   page
 }
 
+// About how many bytes a newcomer's case takes, with its share of their name.
+const likely_case_size = 20
+
 // `book` is the casebook that was revised.
 pub fn Revision.save(
-  self,
+  take self,
   book: Casebook,
   folder: Path,
   page_size: Size = casebook.usual_page_size,
 ) {
-  page_count = book.page_count()
-  casebook.save(
-    folder,
-    @cover,
-    page_count + @part_count(),
-    part => if part < page_count {
-      Page { stored: book.stored_page(part), patch: @patches[part] }.merged()
-    } else {
-      @newcomers(part - page_count)
-    },
-    page_size,
-  )
+  patch_bytes = @patches.sum(patch => patch.size) + likely_case_size * @numbering.newcomer_total()
+  if book.has_room_for(patch_bytes) {
+    var patches = @patches.take()
+    @add_newcomers(edit patches, page_size)
+    book.save_patches(folder, @cover, patches)
+  } else {
+    casebook.save_whole(
+      folder,
+      @cover,
+      book.page_count() + @part_count(),
+      part => @students(book, part),
+      page_size,
+    )
+  }
+}
+
+// Adds them to the last patch, and to further pages once that's as large as one.
+fn Revision.add_newcomers(self, edit patches: List<List<u8>>, page_size: Size) {
+  for students in parallel.filled_by(@part_count(), part => @newcomers(part)) {
+    if students.size == 0 { continue }
+    if (patches.last()?.size else page_size) >= page_size { patches.push([]) }
+    patches[patches.size - 1].extend(students.written())
+  }
+}
+
+// Returns one part of the revised casebook: each of its pages, and then the newcomers.
+fn Revision.students(self, book: Casebook, part: Size) -> Buffer {
+  if part >= book.page_count() { return @newcomers(part - book.page_count()) }
+  Page { stored: book.stored_page(part), patch: @patches[part] }.merged()
 }

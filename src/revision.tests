@@ -31,14 +31,15 @@ fn run_update(tonight: plain.District, part_size: Size, page_size: Size) -> (Tex
   day = settings.year.first_day
   book = casebook.open("book") else Casebook.new(Cover { first_day: day, as_of: day })
   revision = Revision.new(book, found, settings.thresholds)
-  revision.save(book, "book", page_size)
   style = reports.Style.new(revision.cover)
   changes = report(
     reports.changes_header,
     revision.part_count(),
     part => reports.change_list(revision, part, style),
   )
-  (changes, revision.unchecked)
+  unchecked = copy revision.unchecked
+  revision.save(book, "book", page_size)
+  (changes, unchecked)
 }
 
 fn standing_cases() -> Text {
@@ -62,4 +63,29 @@ test "small parts and pages give the plain version's reports, night after night"
     expect unchecked == expected.unchecked(tonight)
     expect standing_cases() == expected.cases()
   }
+}
+
+test "small changes are saved as patches, until they add up" (seed: u64) {
+  var rng = random.new(seed), expected = plain.Casebook.new(), saves = ""
+  var tonight = plain.made_up_district(edit rng, student_count: 0, days: 4)
+  tonight.calendars[0].fill(true)
+  tonight.thresholds = [plain.Threshold { name: "call", minimum: 2, measure: "absent" }]
+  io.make_folders("book")
+  for night in 0..12 {
+    for n in 0..if night == 0 { 30 } else { 1 } {
+      student = plain.Student { name: "s{night}-{n}", school: 0, codes: copy "NN/NN///".bytes }
+      tonight.students.insert(rng.below(tonight.students.size + 1), student)
+    }
+
+    edit corrected = tonight.students[rng.below(tonight.students.size)]
+    for edit code in corrected.codes { code = "//N"[rng.below(3)] }
+
+    pages_before = Fs.files.get("book/cases").map(file => copy file)
+    (changes, _) = run_update(tonight, part_size: 4, page_size: 1 + rng.below(100))
+    expect changes == expected.update(tonight)
+    expect standing_cases() == expected.cases()
+    saves.add(if pages_before == Fs.files["book/cases"] { "p" } else { "W" })
+  }
+
+  expect saves.starts_with("Wpp") and saves.contains("pW")
 }
