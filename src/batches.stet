@@ -3,40 +3,83 @@ import cores
 import io
 import streams
 import system
+import ./parts
 
-// Passes what `work` makes of each batch to `add`, in the file's order. Only the last batch can end
-// without a line break.
+// A batch of a plain file is read a run at a time, into a buffer that stays in the core's cache.
+pub data Sizes { batch: Size where it > 0 = 1 << 21, run: Size where it > 0 = 1 << 18 }
+
+// Passes what `work` makes of each batch to `add`, in the file's order.
 pub inline fn fold<S: Owned, R: Copy + Owned, E: Copy>(
   take file: io.File,
-  batch_bytes: Size,
+  sizes: Sizes,
   take initial: S,
-  work: concurrent fn([u8]) -> R,
+  work: concurrent fn(Batch) -> R fails io.Error,
   add: concurrent fn(edit S, take R) fails E | io.Error,
 ) -> S {
-  require batch_bytes > 0
+  before = file.stat()
 
-  size = size_if_regular(file) else 0
-  if size <= batch_bytes {
-    lines = streams.LineReader.new_batching(system.no_limit, batch_bytes)
+  // A pipe can only be read in order, and a file that seems small may not know its size.
+  if before.kind is not :file or before.size <= sizes.run {
+    lines = streams.LineReader.new_batching(system.no_limit, sizes.batch)
     stream = Stream { reader: file.into_reader(), lines }
-    return cores.fold_stream(stream, Stream.next, :in_order, initial, batch => work(batch), add).0
+    return cores.fold_stream(
+      stream,
+      Stream.next,
+      :in_order,
+      initial,
+      bytes => work(:in_memory(bytes)),
+      add,
+    ).0
   }
 
-  // Copying from the file is most of the work, so each core does that for itself.
-  starts = List.filled_by(size.ceil_div(batch_bytes), index => index * batch_bytes)
-  result = cores.fold(starts, :in_order, initial, start => {
-    batch = read_lines(file, size, start, min(start + batch_bytes, size))
-    work(batch.bytes[batch.start..])
+  // Copying from the file is much of the work, so each core does that for itself.
+  size = before.size
+  result = parts.fold(size.ceil_div(sizes.batch), initial, part => {
+    limit = min((part + 1) * sizes.batch, size)
+    start = line_start(file, part * sizes.batch, limit)
+    end = if start < limit { line_start(file, limit, size) } else { start }
+    work(:in_file(file, start, end, sizes.run))
   }, add)
 
-  if file.size() != size { fail file.error(:changed) }
+  after = file.stat()
+  if after.size != size or after.modified != before.modified { fail file.error(:changed) }
   result
 }
 
-// Returns none for a pipe or the like, which can only be read in order.
-pub fn size_if_regular(file: io.File) -> Size? {
-  stat = file.stat()
-  if stat.kind is :file { stat.size } else { none }
+pub type Batch = in_memory([u8]) | in_file(read io.File, start: Size, end: Size, run_size: Size)
+
+// Visits the batch in runs of whole lines. Only the file's last line can lack its line break.
+pub inline fn Batch.for_each_run(self, visit: fn([u8])) {
+  match self {
+    :in_memory(bytes) => visit(bytes)
+    :in_file(file, start, end, run_size) => {
+      var buffer = List.filled(min(run_size, end - start), u8(0)), at = start
+      while at < end {
+        size = min(buffer.size, end - at)
+        if file.read_at(at, edit buffer[..size]) < size { fail file.error(:changed) }
+        whole = if at + size == end { size } else { (buffer.find_last('\n') else -1) + 1 }
+        if whole > 0 { visit(buffer[..whole]) } else { buffer.grow_by(size, 0) }
+        at += whole
+      }
+    }
+  }
+}
+
+// How much to read at first, in the hope of finding the end of a line.
+const usual_overhang = 1024
+
+// Returns where the first line in `from..limit` begins, or `limit` if none does.
+fn line_start(file: io.File, from: Size, limit: Size) -> Size {
+  if from == 0 { return 0 }
+  var at = from - 1
+  while at < limit {
+    size = min(usual_overhang + at - (from - 1), limit - at)
+    bytes = file.read_exact(at, size) else fail file.error(:changed)
+    if bytes.find('\n') is some(offset) { return at + offset + 1 }
+    at += size
+  }
+
+  limit
 }
 
 type Stream { reader: io.Reader, lines: streams.LineReader }
@@ -47,35 +90,4 @@ fn Stream.next(edit self) -> List<u8>? {
   }
 
   if has_more { @lines.take_line_with_ending() } else { none }
-}
-
-type Lines { bytes: List<u8>, start: Size }
-
-// How far to read past a batch's end at first, in the hope of finishing its last line.
-const usual_overhang = 1024
-
-// Reads the lines that begin in `start..end` of a file that has `size` bytes.
-fn read_lines(file: io.File, size: Size, start: Size, end: Size) -> Lines {
-  from = max(start - 1, 0)
-  var bytes = read_range(file, from, min(end + usual_overhang, size))
-  var searched = end - from - 1
-  first = if start == 0 { 0 } else { bytes[..searched].find_or_end('\n') + 1 }
-  if first > searched { return Lines { bytes: [], start: 0 } }
-
-  loop {
-    if bytes[searched..].find('\n') is some(offset) {
-      bytes.truncate(searched + offset + 1)
-      break
-    }
-
-    searched = bytes.size
-    if from + searched == size { break }
-    bytes.append(read_range(file, from + searched, min(from + 2 * searched, size)))
-  }
-
-  Lines { bytes, start: first }
-}
-
-fn read_range(file: io.File, start: Size, end: Size) -> List<u8> {
-  file.read_exact(start, end - start) else fail file.error(:changed)
 }

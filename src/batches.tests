@@ -2,25 +2,48 @@ import system { FakeDisk }
 
 with Fs, Disk, FileInfo, FileControl = FakeDisk.new()
 
-fn expect_whole_lines(text: [u8], batch_bytes: Size) {
+fn expect_whole_lines(text: [u8], sizes: Sizes) {
   Fs.files["file"] = copy text
   found = fold(
     io.open("file"),
-    batch_bytes,
+    sizes,
     List<List<u8>>(),
-    batch => copy batch,
-    (edit so_far, take batch) => if not batch.is_empty() { so_far.push(batch) },
+    batch => {
+      var runs = List<List<u8>>()
+      batch.for_each_run(run => runs.push(copy run))
+      runs
+    },
+    (edit so_far, take runs) => so_far.append(runs),
   )
 
   expect found.flatten() == text
   expect found[..max(found.size - 1, 0)].all(batch => batch.ends_with("\n"))
 }
 
-test "the batches are the file's lines, each once" (breaks: List<Bool>, size: u8) {
-  expect_whole_lines(breaks.map(is_break => if is_break { '\n' } else { 'x' }), 1 + size % 16)
+test "the batches are the file's lines, each once" (breaks: List<Bool>, size: u8, run: u8) {
+  expect_whole_lines(breaks.map(is_break => if is_break { '\n' } else { 'x' }), Sizes {
+    batch: 1 + size % 16,
+    run: 1 + run % 8,
+  })
 }
 
 test "a line can be far longer than a batch" {
   long = "x".repeat(5 * usual_overhang)
-  expect_whole_lines(each("{long}\na\n{long}\n", "a\n{long}"), each(100, 3000))
+  expect_whole_lines(each("{long}\na\n{long}\n", "a\n{long}"), Sizes {
+    batch: each(100, 3000),
+    run: 50,
+  })
+}
+
+test "a file that changes while it's read is refused" {
+  Fs.files["file"] = copy "a\nb\nc\n".bytes
+  new_size = each(2, 8)
+  writer = io.open_to_write("file")
+  expect fold(
+    io.open("file"),
+    Sizes { batch: 2, run: 2 },
+    0,
+    _ => 0,
+    (edit _, take _) => { writer.resize(new_size) },
+  ) fails io.Error { reason: :changed, .. }
 }

@@ -86,8 +86,9 @@ inline fn scan_registers(
   file: cli.File,
   district: District,
   summarize: concurrent fn([Marks], edit Summaries),
+  keeps_index: Bool = false,
 ) -> Roll {
-  registers.scan(io.open(file.path()), district, summarize) catch e {
+  registers.scan(io.open(file.path()), district, summarize, keeps_index) catch e {
     fail match e {
       registers.Invalid(invalid) => refusal("{file.text()}: {invalid}")
       io.Error(error) => read_failure(error.unquoted())
@@ -111,24 +112,23 @@ inline fn print_parts(
 
 fn print_totals(inputs: Inputs) {
   district = load_district(inputs.district, last_day_to_count(inputs.as_of))
-  var students = scan_registers(inputs.registers, district, marks.put_totals)
-  students.drop_index()
+  students = scan_registers(inputs.registers, district, marks.put_totals)
   print_parts(reports.totals_header, students.part_count(), part => reports.totals(students, part))
 }
 
-fn find_spells(file: cli.File, district: District) -> Roll {
+fn find_spells(file: cli.File, district: District, keeps_index: Bool = false) -> Roll {
   lowest = spells.Lowest.of(district.thresholds)
   scan_registers(
     file,
     district,
     (students, edit out) => sifting.put_found(students, lowest, edit out),
+    keeps_index,
   )
 }
 
 fn print_spells(inputs: Inputs) {
   district = load_district(inputs.district, last_day_to_count(inputs.as_of))
-  var students = find_spells(inputs.registers, district)
-  students.drop_index()
+  students = find_spells(inputs.registers, district)
   (dates, labels) = (Dates.new(district.year.first_day), Labels.new(district.thresholds))
   print_parts(reports.spells_header, students.part_count(), part => {
     reports.spell_list(students, part, dates, labels)
@@ -176,7 +176,7 @@ fn update_cases(options: Update) {
   var book = reading(folder, () => casebook.open(folder.path()))
     else Casebook.new(Cover { first_day: district.year.first_day, as_of })
   book.cover.advance(district.year, as_of) catch e { fail refusal("{folder.text()}: {e}") }
-  found = find_spells(options.registers, district)
+  found = find_spells(options.registers, district, keeps_index: true)
   revised = Revision.new(book, found, district.thresholds) catch e {
     fail match e {
       Damaged(_) => damage(folder)

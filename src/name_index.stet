@@ -8,32 +8,40 @@ type Bucket = [u32; 16]
 
 const names_per_bucket = 13
 
-pub type NameIndex { buckets: List<Bucket>, group_bits: u32 }
+// The high bits of a hash choose a bucket, and the low ones are the slot's tag.
+pub const hash_bits = 29
 
-// Makes room for at least `names` names, in groups that are numbered up to `last_group`.
-pub fn NameIndex.new(names: Size, last_group: u32) -> NameIndex {
+pub type Hash = u32 where it < 1 << hash_bits
+
+// A slot has a tag above `group_width` bits that hold one more than its group.
+pub type NameIndex { buckets: List<Bucket>, group_width: Int where 0 <= it <= 32 }
+
+// Makes room for at least `names` names, in groups that are numbered below `group_count`.
+pub fn NameIndex.new(names: Size, group_count: u32) -> NameIndex {
   NameIndex {
     buckets: List.filled(names / names_per_bucket + 1, [u32(0); 16]),
-    group_bits: u32((u64(1) << (last_group + 1).bit_width()) - 1),
+    group_width: group_count.bit_width(),
   }
 }
 
-inline fn NameIndex.home(self, hash: u64) -> Int { Int(hash.mul_high(u64(@buckets.size))) }
+inline fn NameIndex.home(self, hash: Hash) -> Int { (Int(hash) * @buckets.size) >> hash_bits }
 
-pub inline fn NameIndex.prefetch(self, hash: u64) { @buckets.prefetch(@home(hash)) }
+inline fn NameIndex.tag(self, hash: Hash) -> u32 { u32.wrap(u64(hash) << @group_width) }
+
+inline fn NameIndex.group_bits(self) -> u32 { u32((u64(1) << @group_width) - 1) }
 
 // Offers `is_here` each group that may have the name. Returns none once it accepts one, and
 // otherwise the bucket that has room for the name.
-inline fn NameIndex.search(self, hash: u64, is_here: fn(Size) -> Bool) -> Int? {
+inline fn NameIndex.search(self, hash: Hash, is_here: fn(Size) -> Bool) -> Int? {
   var at = @home(hash)
-  tag = u32.wrap(hash) & ~@group_bits
+  (tag, group_bits) = (@tag(hash), @group_bits())
   loop {
     bucket = @buckets[at]
     free = masks.bitmask_x16(k => bucket[k] == 0)
-    var candidates = u64(masks.bitmask_x16(k => bucket[k] & ~@group_bits == tag) & ~free)
+    var candidates = u64(masks.bitmask_x16(k => bucket[k] & ~group_bits == tag) & ~free)
     while candidates != 0 {
       slot = @buckets[at][masks.first_set_bit(candidates)]
-      if is_here(Int(slot & @group_bits) - 1) { return none }
+      if is_here(Int(slot & group_bits) - 1) { return none }
       candidates = masks.clear_first_set_bit(candidates)
     }
 
@@ -43,14 +51,14 @@ inline fn NameIndex.search(self, hash: u64, is_here: fn(Size) -> Bool) -> Int? {
 }
 
 // Offers `is_here` each group that may have the name, until it accepts one.
-pub inline fn NameIndex.has(self, hash: u64, is_here: fn(Size) -> Bool) -> Bool {
+pub inline fn NameIndex.has(self, hash: Hash, is_here: fn(Size) -> Bool) -> Bool {
   @search(hash, is_here) is none
 }
 
 // Adds a name to a group, unless `is_here` finds it in one already.
-pub inline fn NameIndex.add(edit self, hash: u64, group: Size, is_here: fn(Size) -> Bool) -> Bool {
+pub inline fn NameIndex.add(edit self, hash: Hash, group: Size, is_here: fn(Size) -> Bool) -> Bool {
+  slot = @tag(hash) | u32(group + 1)
   edit bucket = @buckets[@search(hash, is_here) else return false]
-  slot = (u32.wrap(hash) & ~@group_bits) | u32(group + 1)
 
   // Moving the other slots up means that where the store goes doesn't wait for the bucket's load.
   var moved = [u32(0); 16]
@@ -66,7 +74,7 @@ pub inline fn NameIndex.add(edit self, hash: u64, group: Size, is_here: fn(Size)
 inline fn mix(a: u64, b: u64) -> u64 { (a *% b) ^ a.mul_high(b) }
 
 // The seed should be random, so that nobody can choose names that collide.
-pub inline fn hash_of(name: [u8], seed: u64) -> u64 {
+pub inline fn hash_of(name: [u8], seed: u64) -> u32 {
   var state = seed +% u64(name.size), at = 0
   while at + 8 < name.size {
     state = mix(name.load_le64(at) ^ seed, state)
@@ -74,11 +82,11 @@ pub inline fn hash_of(name: [u8], seed: u64) -> u64 {
   }
 
   last = if name.size >= 8 { name.load_le64(name.size - 8) } else { name.load_le64_padded() }
-  mix(mix(last ^ seed, state), 0x9e37_79b9_7f4a_7c15)
+  u32.wrap(mix(mix(last ^ seed, state), 0x9e37_79b9_7f4a_7c15))
 }
 
-test "an index that's full finds what was added, however the hashes collide" (hashes: List<u64>) {
-  mask = each(u64.max_value(), 0, 0xf000_0000_f000_0000)
+test "an index that's full finds what was added, however the hashes collide" (hashes: List<Hash>) {
+  mask = each(u32.max_value(), 0, 0x1800_0003)
   var index = NameIndex.new(hashes.size, u32(hashes.size))
   for group, hash in hashes {
     expect not index.has(hash & mask, found => found == group)

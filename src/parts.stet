@@ -10,3 +10,10 @@ pub inline fn fold<S: Owned, R: Copy + Owned, E: Copy>(
 ) -> S {
   cores.fold(List.filled_by(count, part => part), :in_order, initial, part => work(part), add)
 }
+
+pub inline fn map<R: Copy + Owned, E: Copy>(
+  count: Size,
+  work: concurrent fn(Size) -> R fails E,
+) -> List<R> {
+  cores.map(List.filled_by(count, part => part), part => work(part))
+}

@@ -37,67 +37,102 @@ pub Invalid is Shown {
   }
 }
 
-// Returns the students in the file's order, each with what `summarize` makes of their
-// marks. Fails for the first line that's wrong.
+// Returns the students in the file's order, each with what `summarize` makes of their marks. Fails
+// for the first line that's wrong.
 pub inline fn scan(
   take file: io.File,
   district: District,
   summarize: concurrent fn([Marks], edit Summaries),
-  batch_bytes: Size = 1 << 19,
-  part_size: Size = roll.usual_part_size,
+  keeps_index: Bool = false,
+  sizes: batches.Sizes = batches.Sizes {},
 ) -> Roll {
   seed = Random.bytes(8).load_le64(0)
-  file_size = batches.size_if_regular(file) else 0
-  batches.fold(
+  var all = batches.fold(
     file,
-    batch_bytes,
-    Gathered { roll: Roll.new(seed, part_size), file_size },
-    bytes => read_batch(bytes, district, seed, summarize),
-    (edit so_far, take batch) => so_far.add(batch),
-  ).roll
+    sizes,
+    Lines {},
+    batch => read_batch(batch, district, seed, summarize),
+    (edit so_far, take lines) => {
+      so_far.append(lines)
+      if so_far.problem is not none { fail replace(edit so_far, Lines {}) }
+    },
+  ) catch Lines(until_problem) {
+    until_problem
+  }
+
+  students = Roll.new(take all.students, seed, keeps_index) catch repeated {
+    fail Invalid {
+      line: line_number(all.blanks, repeated.students_before),
+      problem: :repeated_student,
+    }
+  }
+
+  if all.problem is some(problem) {
+    fail Invalid { line: line_number(all.blanks, all.count), problem }
+  }
+
+  students
 }
 
-// A batch doesn't know where in the file it is, so its line numbers count from its own start. It
-// ends at its first invalid line.
-type Batch {
-  students: roll.Batch,
-  size: Size,
-  blank_lines: List<Size> = [],  // how many students come before each
+// Some of the file's lines, which end at the first that's wrong. Repeated names aren't known yet.
+type Lines {
+  students: List<roll.Part> = [],
+  count: Size = 0,
+  blanks: List<Blanks> = [],
   problem: Problem? = none,
 }
 
-fn Batch.line_of(self, position: Size) -> Int {
-  position + @blank_lines.count(students_before => students_before <= position) + 1
+// Blank lines in a row.
+type Blanks { students_before: Size, count: Size }
+
+fn Lines.append(edit self, take later: Lines) {
+  for run in later.blanks {
+    @blanks.push(Blanks { ..run, students_before: @count + run.students_before })
+  }
+
+  @students.append(take later.students)
+  @count += later.count
+  @problem = later.problem
+}
+
+fn line_number(blanks: [Blanks], students_before: Size) -> Int {
+  students_before
+    + blanks.sum(run => if run.students_before <= students_before { run.count } else { 0 })
+    + 1
 }
 
 // Any line may have one, since the file may be several schools' exports joined.
 const byte_order_mark = "\u{feff}"
 
 fn read_batch(
-  bytes: [u8],
+  batch: batches.Batch,
   district: District,
   seed: u64,
   summarize: fn([Marks], edit Summaries),
-) -> Batch {
-  var students = roll.Batch.new(seed, bytes.size / (district.year.session_count() + 16) + 1)
-  var reader = Reader { school_field: "" }, summaries = Summaries.new()
-  var marks = List.filled(students_at_once, Marks.new())
-  loop {
-    count = reader.read(bytes, district, students.count(), edit marks)
-    summaries.clear()
-    summarize(marks[..count], edit summaries)
-    add_students(bytes, reader.names[..count], summaries, edit students)
-    if count < students_at_once { break }
-  }
+) -> Lines {
+  var reader = Reader { school_field: "" }, writer = roll.Writer.new(seed)
+  var marks = List.filled(students_at_once, Marks.new()), summaries = Summaries.new()
+  var problem: Problem? = none
+  batch.for_each_run(bytes => if problem is none {
+    reader.start = 0
+    loop {
+      count = reader.read(bytes, district, writer.count(), edit marks)
+      summaries.clear()
+      summarize(marks[..count], edit summaries)
+      add_students(bytes, reader.names[..count], summaries, edit writer)
+      if count < students_at_once { break }
+    }
 
-  rest = bytes[reader.start..]
-  problem = if rest.is_empty() { none } else { some(problem_in(rest, district)) }
-  Batch { students, size: bytes.size, blank_lines: reader.blank_lines, problem }
+    if reader.start < bytes.size { problem = problem_in(bytes[reader.start..], district) }
+  })
+
+  count = writer.count()
+  Lines { students: writer.finish(), count, blanks: take reader.blanks, problem }
 }
 
 type Span { start: Size = 0, size: Size = 0 }
 
-simd fn add_students(bytes: [u8], spans: [Span], summaries: Summaries, edit students: roll.Batch) {
+simd fn add_students(bytes: [u8], spans: [Span], summaries: Summaries, edit students: roll.Writer) {
   summaries.for_each(spans.size, (student, size, summary) => {
     span = spans[student]
     students.add(bytes[span.start..span.start + span.size], size, summary)
@@ -107,7 +142,7 @@ simd fn add_students(bytes: [u8], spans: [Span], summaries: Summaries, edit stud
 // A line is usually laid out like the one before, so the reader remembers that and tries it first.
 type Reader {
   start: Size = 0,  // where the next line begins
-  blank_lines: List<Size> = [],
+  blanks: List<Blanks> = [],
   names: [Span; students_at_once] = [Span {}; students_at_once],  // those that were last read
   name_size: Size = 0,
   school_field: Text,  // with the commas on either side
@@ -131,7 +166,7 @@ simd fn Reader.read(
     if not names.has_size(bytes[start..], @name_size) {
       unmarked = without_mark(bytes[start..])
       if (unmarked.strip_prefix("\n") else unmarked.strip_prefix("\r\n")) is some(after) {
-        @blank_lines.push(students_before + count)
+        @add_blank(students_before + count)
         start = bytes.size - after.size
         @start = start
         continue
@@ -165,6 +200,14 @@ simd fn Reader.read(
   count
 }
 
+fn Reader.add_blank(edit self, students_before: Size) {
+  if edit @blanks.last() is some(run) and run.students_before == students_before {
+    run.count += 1
+  } else {
+    @blanks.push(Blanks { students_before, count: 1 })
+  }
+}
+
 fn without_mark(line: [u8]) -> [u8] { line.strip_prefix(byte_order_mark) else line }
 
 // Reads the ",SCHOOL," that `bytes` starts with. Returns false if there's no such school.
@@ -192,20 +235,4 @@ fn problem_in(bytes: [u8], district: District) -> Problem {
   if codes.size > district.year.session_count() { return :too_many_codes }
   session = codes.find_where(code => not district.codes.has(code)) else panic("the line is right")
   :unknown_code(year.session_names(district.year.first_day)[session])
-}
-
-type Gathered { roll: Roll, file_size: Size, bytes_read: Size = 0, line_count: Int = 0 }
-
-fn Gathered.add(edit self, batch: Batch) {
-  @bytes_read += batch.size
-  bytes_per_student = @bytes_read / max(@roll.count() + batch.students.count(), 1)
-  @roll.add(batch.students, likely_total: @file_size / max(bytes_per_student, 1)) catch repeated {
-    fail Invalid {
-      line: @line_count + batch.line_of(repeated.position),
-      problem: :repeated_student,
-    }
-  }
-
-  @line_count += batch.students.count() + batch.blank_lines.size
-  if batch.problem is some(problem) { fail Invalid { line: @line_count + 1, problem } }
 }

@@ -17,13 +17,15 @@ fn absences(text: Str, district_text: Str = two_days) -> Text {
     io.open("registers"),
     district.parse(district_text),
     marks.put_totals,
-    batch_bytes: each(1, 24, 4096),
+    sizes: batches.Sizes { batch: each(1, 24, 4096), run: each(12, 4096) },
   )
 
   var found = List<Text>()
-  students.for_each(0, students.count(), (_, record) => {
-    found.push("{record.name.utf8_lossy()}={marks.Totals.read(record.summary).unexplained}")
-  })
+  for part in 0..students.part_count() {
+    students.for_each_in_part(part, (_, record) => {
+      found.push("{record.name.utf8_lossy()}={marks.Totals.read(record.summary).unexplained}")
+    })
+  }
 
   found.join(" ")
 }

@@ -12,7 +12,7 @@ import ./spells
 pub const totals_header = "student,possible,present,excused,unexplained,unrecorded\n"
 
 pub fn totals(students: Roll, part: Size) -> Buffer {
-  var out = Buffer.new(room_for(students, bytes_each: 36))
+  var out = Buffer.new(36 * students.part_size(part))
   students.for_each_in_part(part, (_, record) => {
     Totals { present, excused, unexplained, unrecorded } = Totals.read(record.summary)
     out.make_room(record.name.size + 32)
@@ -36,7 +36,7 @@ pub fn totals(students: Roll, part: Size) -> Buffer {
 pub const spells_header = "student,{spell_columns}\n"
 
 pub fn spell_list(students: Roll, part: Size, dates: Dates, labels: Labels) -> Buffer {
-  var out = Buffer.new(room_for(students, bytes_each: 96))
+  var out = Buffer.new(96 * students.part_size(part))
   students.for_each_in_part(part, (_, record) => {
     spells.for_each_found(record.summary, spell => {
       out.make_room(record.name.size + 1 + labels.spell_room())
@@ -47,9 +47,6 @@ pub fn spell_list(students: Roll, part: Size, dates: Dates, labels: Labels) -> B
 
   out
 }
-
-// A first guess at the size of one part of a report.
-fn room_for(students: Roll, bytes_each: Size) -> Size { students.part_start(1) * bytes_each }
 
 pub const changes_header = "change,case,student,{spell_columns}\n"
 

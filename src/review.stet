@@ -25,9 +25,8 @@ pub data Review {
 pub simd fn of_page(page: Page, found: Roll, cover: Cover, current: Size) -> Review {
   var review = Review {}, finder = roll.Finder.new()
   page.for_each_student((student, is_patched) => {
-    if finder.find(found, student.name) is some(place) {
+    if finder.find(found, student.name) is some((place, summary)) {
       review.rows.push(place.row)
-      summary = found.record(place).summary
       if not is_up_to_date(student, summary, current)
           and review.revise(student, place, summary, cover, current) {
         return

@@ -1,7 +1,6 @@
 // Brings a casebook into line with the spells in the registers. Its pages are reviewed side by
 // side. The students who have spells but aren't on any page are *newcomers*. There may be a great
 // many, so their cases are made from the roll each time that they're needed.
-import parallel
 import ./buffer { Buffer }
 import ./casebook { Casebook }
 import ./cases { Case, Change }
@@ -58,7 +57,10 @@ pub fn Revision.new(book: Casebook, take found: Roll, thresholds: List<Threshold
 
   old_count = cover.case_count
   cover.case_count = numbering.total()
-  patches = parallel.map(reviews.drafts, draft => draft.renumbered(numbering, old_count, cover))
+  patches = parts.map(
+    reviews.drafts.size,
+    page => reviews.drafts[page].renumbered(numbering, old_count, cover),
+  )
   Revision { cover, unchecked: take reviews.unchecked, found, current, numbering, notices, patches }
 }
 
@@ -103,7 +105,7 @@ pub fn Revision.part_count(self) -> Size { @found.part_count() }
 
 // Visits the newcomers in a part of the roll, each with the number of their first case.
 inline fn Revision.for_each_newcomer(self, part: Size, visit: fn(Size, Record, Size)) {
-  var counter = @numbering.counter_from(@found.part_start(part))
+  var counter = @numbering.counter_from(roll.first_row(part))
   @found.for_each_in_part(part, (row, record) => if @numbering.newcomer_cases_at(row) > 0 {
     visit(row, record, @numbering.advance(edit counter, row) + 1)
   })
@@ -111,7 +113,7 @@ inline fn Revision.for_each_newcomer(self, part: Size, visit: fn(Size, Record, S
 
 // Visits the changes for a part of the roll in order, each with its student's name.
 pub inline fn Revision.for_each_change(self, part: Size, visit: fn([u8], Change)) {
-  var next: Size = @notices.partition_point(notice => notice.place.row < @found.part_start(part))
+  var next: Size = @notices.partition_point(notice => notice.place.row < roll.first_row(part))
   @for_each_newcomer(part, (row, record, first_number) => {
     @visit_notices(edit next, before: row, visit)
     var number = first_number
@@ -122,7 +124,7 @@ pub inline fn Revision.for_each_change(self, part: Size, visit: fn([u8], Change)
     })
   })
 
-  @visit_notices(edit next, before: @found.part_start(part + 1), visit)
+  @visit_notices(edit next, before: roll.first_row(part + 1), visit)
 }
 
 inline fn Revision.visit_notices(self, edit next: Size, before: Size, visit: fn([u8], Change)) {
@@ -175,7 +177,7 @@ pub fn Revision.save(
 
 // Adds them to the last patch, and to further pages once that's as large as one.
 fn Revision.add_newcomers(self, edit patches: List<List<u8>>, page_size: Size) {
-  for students in parallel.filled_by(@part_count(), part => @newcomers(part)) {
+  for students in parts.map(@part_count(), part => @newcomers(part)) {
     if students.size == 0 { continue }
     if (patches.last()?.size else page_size) >= page_size { patches.push([]) }
     patches[patches.size - 1].extend(students.written())

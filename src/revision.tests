@@ -1,6 +1,7 @@
 import io
 import random
 import system { FakeDisk }
+import ./batches
 import ./district
 import ./plain
 import ./registers
@@ -17,7 +18,7 @@ fn report(
   header + List.filled_by(count, part => write(part).written().utf8_lossy()).join("")
 }
 
-fn run_update(tonight: plain.District, part_size: Size, page_size: Size) -> (Text, List<Text>) {
+fn run_update(tonight: plain.District, batch_size: Size, page_size: Size) -> (Text, List<Text>) {
   settings = district.parse(tonight.file())
   lowest = spells.Lowest.of(settings.thresholds)
   Fs.files["registers"] = copy tonight.registers().bytes
@@ -25,7 +26,8 @@ fn run_update(tonight: plain.District, part_size: Size, page_size: Size) -> (Tex
     io.open("registers"),
     settings,
     (students, edit out) => sifting.put_found(students, lowest, edit out),
-    part_size: part_size,
+    keeps_index: true,
+    sizes: batches.Sizes { batch: batch_size, run: 100 },
   )
 
   day = settings.year.first_day
@@ -58,7 +60,7 @@ test "small parts and pages give the plain version's reports, night after night"
   for _ in 0..6 {
     tonight = made_up.next_night(edit rng)
     (changes, unchecked) =
-      run_update(tonight, part_size: 1 + rng.below(10), page_size: 1 + rng.below(200))
+      run_update(tonight, batch_size: 100 + rng.below(600), page_size: 1 + rng.below(200))
     expect changes == expected.update(tonight)
     expect unchecked == expected.unchecked(tonight)
     expect standing_cases() == expected.cases()
@@ -81,7 +83,7 @@ test "small changes are saved as patches, until they add up" (seed: u64) {
     for edit code in corrected.codes { code = "//N"[rng.below(3)] }
 
     pages_before = Fs.files.get("book/cases").map(file => copy file)
-    (changes, _) = run_update(tonight, part_size: 4, page_size: 1 + rng.below(100))
+    (changes, _) = run_update(tonight, batch_size: 100, page_size: 1 + rng.below(100))
     expect changes == expected.update(tonight)
     expect standing_cases() == expected.cases()
     saves.add(if pages_before == Fs.files["book/cases"] { "p" } else { "W" })

@@ -5,9 +5,11 @@
 // bits hold the name's, or 0 if that's too large and starts the record as a LEB128. The other
 // twelve hold the summary's.
 import leb128
+import masks
 import ./buffer { Buffer }
 import ./name_index { NameIndex }
 import ./names
+import ./parts
 import ./summaries { max_summary_size }
 
 const max_short_name = 15
@@ -30,114 +32,228 @@ fn long_name_at(records: [u8], start: Size) -> (Size, Size) {
   (Int(size), at)
 }
 
-// Some students in a row, whom one core has read.
-pub type Batch { records: Buffer, sizes: List<u16>, hashes: List<u64>, seed: u64 }
+// The roll is in parts, each written by one core. A student's row is their position in their part,
+// plus this many for each part before, so rows are in order but may have gaps.
+const max_part_size = 4096
 
-pub fn Batch.new(seed: u64, likely_count: Size) -> Batch {
-  var batch = Batch { records: Buffer.new(28 * likely_count), sizes: [], hashes: [], seed }
-  batch.sizes.reserve(likely_count)
-  batch.hashes.reserve(likely_count)
-  batch
+// The index leads to a group of this many rows, which are then searched in turn.
+const group_size = 8
+
+pub type Part { records: List<u8>, sizes: List<u16>, group_starts: List<Size>, hashes: List<u32> }
+
+pub fn Part.count(self) -> Size { @sizes.size }
+
+// Makes parts from some students in a row.
+pub type Writer {
+  parts: List<Part>,
+  records: Buffer,
+  sizes: [u16; max_part_size],
+  hashes: [u32; max_part_size],
+  group_starts: [Size; max_part_size / group_size],
+  position: Size,
+  seed: u64,
 }
 
-pub fn Batch.count(self) -> Size { @sizes.size }
+pub fn Writer.new(seed: u64) -> Writer {
+  Writer {
+    parts: [],
+    records: Buffer.new(),
+    sizes: [0; max_part_size],
+    hashes: [0; max_part_size],
+    group_starts: [0; max_part_size / group_size],
+    position: 0,
+    seed,
+  }
+}
+
+pub fn Writer.count(self) -> Size { @parts.size * max_part_size + @position }
 
 // The student's summary is the first `summary_size` of `summary`.
-pub inline fn Batch.add(edit self, name: [u8], summary_size: Size, summary: [u8]) {
+pub inline fn Writer.add(edit self, name: [u8], summary_size: Size, summary: [u8]) {
   require not name.is_empty(), summary_size <= max_summary_size
 
-  is_short = name.size <= max_short_name
-  @hashes.push(name_index.hash_of(name, @seed))
-  @sizes.push(u16(16 * summary_size + (if is_short { name.size } else { 0 })))
+  if @position == max_part_size { @end_part() }
+  (position, is_short) = (@position, name.size <= max_short_name)
+  @position += 1
+  @hashes[position] = name_index.hash_of(name, @seed)
+  @sizes[position] = u16(16 * summary_size + (if is_short { name.size } else { 0 }))
+  if position % group_size == 0 { @group_starts[position / group_size] = @records.size }
   @records.make_room(buffer.max_leb128_size + name.size + summary_size + buffer.wide_copy_size)
   if not is_short { @records.put_leb128(name.size) }
   @records.put(name)
   @records.put_first(summary, summary_size)
 }
 
-// The index leads to a group of this many rows, which are then searched in turn.
-const group_size = 8
+// A part is copied out, so that it takes no more memory than it needs.
+fn Writer.end_part(edit self) {
+  @parts.push(Part {
+    records: copy @records.written(),
+    sizes: copy @sizes[..@position],
+    group_starts: copy @group_starts[..@position.ceil_div(group_size)],
+    hashes: copy @hashes[..@position],
+  })
 
-// Work on the roll is shared out in parts of this many rows.
-pub const usual_part_size = 2048
-
-pub type Roll {
-  rows: Rows,
-  index: NameIndex,
-  capacity: Size,  // how many students the index has room for
-  seed: u64,
-  part_size: Size where it > 0,
+  @records.clear()
+  @position = 0
 }
 
-type Rows { records: List<u8> = [], sizes: List<u16> = [], group_starts: List<Size> = [] }
-
-pub fn Roll.new(seed: u64, part_size: Size = usual_part_size) -> Roll {
-  Roll { rows: Rows {}, index: NameIndex.new(0, 0), capacity: 0, seed, part_size }
+pub fn Writer.finish(edit self) -> List<Part> {
+  if @position > 0 { @end_part() }
+  @parts.take()
 }
 
-pub inline fn Roll.count(self) -> Size { @rows.sizes.size }
+// The index is in shards, which are built side by side and each fit in a core's cache. A hash's
+// lowest bits choose one.
+const shard_count = 1 << (32 - name_index.hash_bits)
 
-// Returns the size of each student's summary, in words of eight bytes.
-pub simd fn Roll.word_counts(self) -> List<u16> { @rows.sizes.map(sizes => sizes / (16 * 8)) }
+pub type Roll { parts: List<Part>, shards: List<NameIndex>, seed: u64 }
 
-// A student's position in the roll, and where their record starts.
+// The first student whose name is an earlier one's, by how many students come before them.
+pub data Repeated { students_before: Size }
+
+// The parts have to have been written with the same seed. `find` needs `keeps_index`.
+pub fn Roll.new(take all_parts: List<Part>, seed: u64, keeps_index: Bool) -> Roll {
+  var roll = Roll { parts: all_parts, shards: [], seed }
+  built = parts.map(shard_count, shard => {
+    (index, repeated) = roll.build_shard(u32(shard))
+    (if keeps_index { some(index) } else { none }, repeated)
+  })
+
+  if built.filter_map(((_, repeated)) => repeated).min() is some(row) {
+    earlier = roll.parts[..row / max_part_size].sum(part => part.count())
+    fail Repeated { students_before: earlier + row % max_part_size }
+  }
+
+  for (index, _) in take built {
+    if take index is some(shard) { roll.shards.push(shard) }
+  }
+
+  for edit part in roll.parts { part.hashes = [] }
+  roll
+}
+
+// Stops at the first row whose name is repeated, and returns that too.
+simd fn Roll.build_shard(self, shard: u32) -> (NameIndex, Size?) {
+  var count = 0
+  for part in @parts { count += count_in_shard(part.hashes, shard) }
+
+  var index = NameIndex.new(count, u32(@row_limit() / group_size))
+  for number, part in @parts {
+    for start in 0..part.hashes.size by 64 {
+      var members = members_of_shard(part.hashes[start..], shard)
+      while members != 0 {
+        position = start + masks.first_set_bit(members)
+        members = masks.clear_first_set_bit(members)
+        row = number * max_part_size + position
+        hash = part.hashes[position] / shard_count
+        if not index.add(hash, row / group_size, group => @has_earlier(row, group)) {
+          return (index, row)
+        }
+      }
+    }
+  }
+
+  (index, none)
+}
+
+inline fn count_in_shard(hashes: [u32], shard: u32) -> Size {
+  var count: u32 = 0
+  for hash in hashes { count +%= u32(hash % shard_count == shard) }
+  Int(count)
+}
+
+// Returns a bit for each of the first 64 hashes.
+inline fn members_of_shard(hashes: [u32], shard: u32) -> u64 {
+  if hashes.size >= 64 {
+    return masks.bitmask_x64(k => hashes[k] % shard_count == shard)
+  }
+
+  var members: u64 = 0
+  for k, hash in hashes { members |= u64(hash % shard_count == shard) << k }
+  members
+}
+
+// Says whether a row's name is also that of an earlier row in a group.
+fn Roll.has_earlier(self, row: Size, group: Size) -> Bool {
+  var place = @group_place(row / group_size)
+  while place.row < row {
+    place = Place { row: place.row + 1, start: @record(place).end }
+  }
+
+  first = @group_place(group)
+  @search(first, min(first.row + group_size, row), @record(place).name) is not none
+}
+
+// Frees the memory that `find` needs, and so ends its use.
+pub fn Roll.drop_index(edit self) { @shards = [] }
+
+pub fn Roll.part_count(self) -> Size { @parts.size }
+
+pub fn Roll.part_size(self, part: Size) -> Size { @parts[part].count() }
+
+// The rows of earlier parts are below this, and no others are.
+pub fn first_row(part: Size) -> Size { part * max_part_size }
+
+pub fn Roll.row_limit(self) -> Size { first_row(@parts.size) }
+
+// Returns the size of each row's summary, in words of eight bytes.
+pub simd fn Roll.word_counts(self) -> List<u16> {
+  var counts = List.filled(@row_limit(), u16(0))
+  for number, part in @parts {
+    edit in_part = counts[first_row(number)..first_row(number) + part.sizes.size]
+    for position, sizes in part.sizes { in_part[position] = sizes / (16 * 8) }
+  }
+
+  counts
+}
+
+// A student's row, and where their record starts in its part.
 pub data Place { row: Size, start: Size }
 
-inline fn Rows.record(self, place: Place) -> Record {
-  record_at(@records, place.start, @sizes[place.row])
+pub inline fn Roll.record(self, place: Place) -> Record {
+  part = @parts[place.row / max_part_size]
+  record_at(part.records, place.start, part.sizes[place.row % max_part_size])
 }
 
-pub inline fn Roll.record(self, place: Place) -> Record { @rows.record(place) }
-
-fn Rows.place_of(self, row: Size) -> Place {
-  var start = @group_starts[row / group_size]
-  for earlier in row - row % group_size..row { start = @record(Place { row: earlier, start }).end }
-  Place { row, start }
-}
-
-// Visits the rows from `first` up to `end`.
-pub inline fn Roll.for_each<E>(self, first: Size, end: Size, visit: fn(Size, Record) fails E) {
-  require first <= end <= @count()
-
-  if first == end { return }
-  var start = @rows.place_of(first).start
-  for row in first..end {
-    record = @record(Place { row, start })
-    visit(row, record)
+// Visits each student in a part, with their row.
+pub inline fn Roll.for_each_in_part<E>(self, number: Size, visit: fn(Size, Record) fails E) {
+  part = @parts[number]
+  var start: Size = 0
+  for position, sizes in part.sizes {
+    record = record_at(part.records, start, sizes)
+    visit(first_row(number) + position, record)
     start = record.end
   }
 }
 
-pub fn Roll.part_count(self) -> Size { @count().ceil_div(@part_size) }
-
-pub fn Roll.part_start(self, part: Size) -> Size { min(part * @part_size, @count()) }
-
-pub inline fn Roll.for_each_in_part<E>(self, part: Size, visit: fn(Size, Record) fails E) {
-  @for_each(@part_start(part), @part_start(part + 1), visit)
+inline fn Roll.group_place(self, group: Size) -> Place {
+  row = group * group_size
+  Place { row, start: @parts[row / max_part_size].group_starts[row % max_part_size / group_size] }
 }
 
-// Looks for a name from one place on, in the rows before `end`.
-inline fn Rows.search(self, from: Place, end: Size, name: [u8]) -> Place? {
+// Looks for a name from one place on, in the rows of its part that come before `end`.
+inline fn Roll.search(self, from: Place, end: Size, name: [u8]) -> Place? {
+  number = from.row / max_part_size
+  part = @parts[number]
   var start = from.start
-  for row in from.row..end {
-    record = @record(Place { row, start })
-    if names.are_same(record.name, name) { return Place { row, start } }
+  for position in from.row % max_part_size..min(end - first_row(number), part.sizes.size) {
+    record = record_at(part.records, start, part.sizes[position])
+    if names.are_same(record.name, name) {
+      return Place { row: first_row(number) + position, start }
+    }
+
     start = record.end
   }
 
   none
 }
 
-// Looks for a name among those rows of a group that come before `end`.
-fn Rows.search_group(self, group: Size, end: Size, name: [u8]) -> Place? {
-  first = Place { row: group * group_size, start: @group_starts[group] }
-  @search(first, min(first.row + group_size, end), name)
-}
-
 pub simd fn Roll.find(self, name: [u8]) -> Place? {
+  hash = name_index.hash_of(name, @seed)
   var found: Place? = none
-  _ = @index.has(name_index.hash_of(name, @seed), group => {
-    found = @rows.search_group(group, @count(), name)
+  _ = @shards[hash % shard_count].has(hash / shard_count, group => {
+    first = @group_place(group)
+    found = @search(first, first.row + group_size, name)
     found is not none
   })
 
@@ -146,73 +262,23 @@ pub simd fn Roll.find(self, name: [u8]) -> Place? {
 
 // Finds one name after another. While they come in the roll's order with few rows between them, it
 // reads on from the last, which is quicker than the index.
-pub type Finder { last: Place, is_in_step: Bool }
+pub type Finder { next: Place, is_in_step: Bool }
 
 const max_step = 16
 
 pub fn Finder.new() -> Finder {
-  Finder { last: Place { row: 0, start: 0 }, is_in_step: false }
+  Finder { next: Place { row: 0, start: 0 }, is_in_step: false }
 }
 
-pub inline fn Finder.find(edit self, roll: Roll, name: [u8]) -> Place? {
-  end = min(@last.row + max_step, roll.count())
-  if @is_in_step {
-    next = Place { row: @last.row + 1, start: roll.record(@last).end }
-    if roll.rows.search(next, end, name) is some(place) {
-      @last = place
-      return place
-    }
-  }
+// Returns the student's place and their summary.
+pub inline fn Finder.find(edit self, roll: Roll, name: [u8]) -> (Place, [u8])? {
+  end = @next.row + max_step
+  nearby = if @is_in_step { roll.search(@next, end, name) } else { none }
+  place = try (nearby else roll.find(name))
+  record = roll.record(place)
 
-  place = try roll.find(name)
-  (@last, @is_in_step) = (place, @last.row < place.row < end)
-  place
-}
-
-// Frees the memory that `find` and `add` need, and so ends their use.
-pub fn Roll.drop_index(edit self) { (@index, @capacity) = (NameIndex.new(0, 0), 0) }
-
-// A student whose name is in the roll already, by their position in their batch.
-pub data Repeated { position: Size }
-
-// `likely_total` is a guess at how many students there will be in the end. After a failure, the
-// roll is of no further use.
-pub simd fn Roll.add(edit self, batch: Batch, likely_total: Size) {
-  require batch.seed == @seed
-
-  first = @count()
-  needed = first + batch.count()
-  if needed > @capacity {
-    // An early guess may be far too high, so it's approached in steps.
-    @grow((likely_total + likely_total / 16).clamp(needed + needed / 2, 64 * needed))
-  }
-
-  var start = @rows.records.size
-  @rows.records.extend(batch.records.written())
-  @rows.sizes.extend(batch.sizes)
-  for row in first..needed {
-    if row % group_size == 0 { @rows.group_starts.push(start) }
-    start = @rows.record(Place { row, start }).end
-  }
-
-  for position, hash in batch.hashes {
-    if batch.hashes.get(position + 32) is some(later) { @index.prefetch(later) }
-    row = first + position
-    is_new = @index.add(hash, row / group_size, group => @rows.has_earlier(row, group))
-    if not is_new { fail Repeated { position } }
-  }
-}
-
-// Says whether a row's name is also that of an earlier row in a group.
-fn Rows.has_earlier(self, row: Size, group: Size) -> Bool {
-  @search_group(group, row, @record(@place_of(row)).name) is not none
-}
-
-simd fn Roll.grow(edit self, capacity: Size) {
-  var index = NameIndex.new(capacity, u32(capacity / group_size))
-  @for_each(0, @count(), (row, record) => {
-    _ = index.add(name_index.hash_of(record.name, @seed), row / group_size, _ => false)
-  })
-
-  (@index, @capacity) = (index, capacity)
+  // The row after a full part's last is in another.
+  @is_in_step = @next.row <= place.row < end and (place.row + 1) % max_part_size != 0
+  @next = Place { row: place.row + 1, start: record.end }
+  (place, record.summary)
 }
