@@ -12,7 +12,7 @@ import ./cover { Cover }
 import ./district { District }
 import ./marks { Marks }
 import ./pages { Damaged, Page }
-import ./parts
+import ./printer
 import ./registers
 import ./reports
 import ./revision { Revision }
@@ -96,18 +96,14 @@ inline fn scan_registers(
   }
 }
 
-fn print(report: [u8]) {
-  io.write_stdout(report) catch e { fail write_failure("the report is incomplete: {e}") }
-}
-
-// Some cores write the next parts while one prints.
 inline fn print_parts(
   header: Str,
   count: Size,
   write: concurrent fn(Size) -> Buffer fails Failure,
 ) {
-  print(header)
-  _ = parts.fold(count, 0, part => write(part), (edit _, take rows) => print(rows.written()))
+  printer.print(header, count, part => write(part)) catch printer.Unprinted(e) {
+    fail write_failure("the report is incomplete: {e.reason}")
+  }
 }
 
 fn print_totals(inputs: Inputs) {

@@ -26,6 +26,8 @@ pub fn NameIndex.new(names: Size, group_count: u32) -> NameIndex {
 
 inline fn NameIndex.home(self, hash: Hash) -> Int { (Int(hash) * @buckets.size) >> hash_bits }
 
+pub inline fn NameIndex.prefetch(self, hash: Hash) { @buckets.prefetch(@home(hash)) }
+
 inline fn NameIndex.tag(self, hash: Hash) -> u32 { u32.wrap(u64(hash) << @group_width) }
 
 inline fn NameIndex.group_bits(self) -> u32 { u32((u64(1) << @group_width) - 1) }

@@ -15,5 +15,6 @@ pub inline fn map<R: Copy + Owned, E: Copy>(
   count: Size,
   work: concurrent fn(Size) -> R fails E,
 ) -> List<R> {
-  cores.map(List.filled_by(count, part => part), part => work(part))
+  // `cores.map` would add a check for pauses to every loop that the work shares with other code.
+  fold(count, List<R>(), part => work(part), (edit results, take result) => results.push(result))
 }

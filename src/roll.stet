@@ -4,6 +4,7 @@
 // A record is a name and then a summary, and their sizes are in a list of their own. The low four
 // bits hold the name's, or 0 if that's too large and starts the record as a LEB128. The other
 // twelve hold the summary's.
+import hint
 import leb128
 import masks
 import ./buffer { Buffer }
@@ -138,17 +139,23 @@ simd fn Roll.build_shard(self, shard: u32) -> (NameIndex, Size?) {
   for part in @parts { count += count_in_shard(part.hashes, shard) }
 
   var index = NameIndex.new(count, u32(@row_limit() / group_size))
+  var positions = [u16(0); max_part_size]
   for number, part in @parts {
+    var member_count: Size = 0
     for start in 0..part.hashes.size by 64 {
       var members = members_of_shard(part.hashes[start..], shard)
       while members != 0 {
-        position = start + masks.first_set_bit(members)
+        positions[member_count] = u16(start + masks.first_set_bit(members))
+        index.prefetch(part.hashes[start + masks.first_set_bit(members)] / shard_count)
+        member_count += 1
         members = masks.clear_first_set_bit(members)
-        row = number * max_part_size + position
-        hash = part.hashes[position] / shard_count
-        if not index.add(hash, row / group_size, group => @has_earlier(row, group)) {
-          return (index, row)
-        }
+      }
+    }
+
+    for position in positions[..member_count] {
+      (row, hash) = (first_row(number) + position, part.hashes[position] / shard_count)
+      if not index.add(hash, row / group_size, group => @has_earlier(row, group)) {
+        return (index, row)
       }
     }
   }
@@ -175,6 +182,7 @@ inline fn members_of_shard(hashes: [u32], shard: u32) -> u64 {
 
 // Says whether a row's name is also that of an earlier row in a group.
 fn Roll.has_earlier(self, row: Size, group: Size) -> Bool {
+  hint.no_inline()
   var place = @group_place(row / group_size)
   while place.row < row {
     place = Place { row: place.row + 1, start: @record(place).end }
