@@ -5,8 +5,9 @@ import streams
 import system
 import ./parts
 
-// A batch of a plain file is read a run at a time, into a buffer that stays in the core's cache.
-pub data Sizes { batch: Size where it > 0 = 1 << 21, run: Size where it > 0 = 1 << 18 }
+// `batch` is the least that a batch should have. One of a plain file is read a `run` at a time,
+// into a buffer that stays in the core's cache.
+pub data Sizes { batch: Size where it > 0 = 1 << 20, run: Size where it > 0 = 1 << 18 }
 
 // Passes what `work` makes of each batch to `add`, in the file's order.
 pub inline fn fold<S: Owned, R: Copy + Owned, E: Copy>(
@@ -34,9 +35,10 @@ pub inline fn fold<S: Owned, R: Copy + Owned, E: Copy>(
 
   // Copying from the file is much of the work, so each core does that for itself.
   size = before.size
-  result = parts.fold(size.ceil_div(sizes.batch), initial, part => {
-    limit = min((part + 1) * sizes.batch, size)
-    start = line_start(file, part * sizes.batch, limit)
+  bounds = batch_bounds(size, sizes.batch, cores.count())
+  result = parts.fold(bounds.size - 1, initial, part => {
+    limit = bounds[part + 1]
+    start = line_start(file, bounds[part], limit)
     end = if start < limit { line_start(file, limit, size) } else { start }
     work(:in_file(file, start, end, sizes.run))
   }, add)
@@ -44,6 +46,20 @@ pub inline fn fold<S: Owned, R: Copy + Owned, E: Copy>(
   after = file.stat()
   if after.size != size or after.modified != before.modified { fail file.error(:changed) }
   result
+}
+
+// Each batch has its own buffers, so the first are large. They shrink so that the cores finish
+// together.
+fn batch_bounds(file_size: Size, least: Size, core_count: Size) -> List<Size> {
+  require least > 0, core_count > 0
+
+  var bounds: List<Size> = [0], at: Size = 0
+  while at < file_size {
+    at = min(at + max((file_size - at) / (3 * core_count), least), file_size)
+    bounds.push(at)
+  }
+
+  bounds
 }
 
 pub type Batch = in_memory([u8]) | in_file(read io.File, start: Size, end: Size, run_size: Size)

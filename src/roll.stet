@@ -35,7 +35,7 @@ fn long_name_at(records: [u8], start: Size) -> (Size, Size) {
 
 // The roll is in parts, each written by one core. A student's row is their position in their part,
 // plus this many for each part before, so rows are in order but may have gaps.
-const max_part_size = 4096
+const max_part_size = 2048
 
 // The index leads to a group of this many rows, which are then searched in turn.
 const group_size = 8
