@@ -11,7 +11,7 @@ import ./cells { Dates, Labels }
 import ./cover { Cover }
 import ./district { District }
 import ./marks { Marks }
-import ./pages { Damaged, Page }
+import ./pages { Damaged }
 import ./printer
 import ./registers
 import ./reports
@@ -143,7 +143,7 @@ inline fn reading<T: Owned>(folder: cli.File, read: fn() -> T fails io.Error | D
 
 fn damage(folder: cli.File) -> Failure { refusal("{folder.text()}: the casebook is damaged") }
 
-fn save_casebook(folder: cli.File, book: Casebook, take revised: Revision) {
+fn save_casebook(folder: cli.File, book: Casebook, revised: Revision) {
   revised.save(book, folder.path()) catch e {
     fail match e {
       Damaged(_) => damage(folder)
@@ -160,7 +160,6 @@ fn lock_casebook(folder: cli.File) -> io.Lock {
 
 fn update_cases(options: Update) {
   // If it's interrupted, the next run may list a case again, but none goes unlisted.
-  claim before io.save(_, _) { io.write_stdout returned _ }
   claim before file_changes.save_by_writer(_, _, _) { io.write_stdout returned _ }
 
   as_of = last_day_to_count(options.as_of)
@@ -201,10 +200,7 @@ fn print_cases(folder: cli.File) {
   reading(folder, () => book.check())
   style = reports.Style.new(book.cover)
   print_parts(reports.cases_header, book.page_count(), page => {
-    reading(folder, () => {
-      stored = book.stored_page(page)
-      reports.standing_cases(Page { stored, patch: book.patch(page) }, book.cover, style)
-    })
+    reading(folder, () => reports.standing_cases(book.read_page(page), book.cover, style))
   })
 }
 

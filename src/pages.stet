@@ -43,7 +43,7 @@ pub inline fn student_at(page: [u8], start: Size) -> Student {
 
 // A patch has the students whose cases have changed since the page was stored, in the same order,
 // and then any who have been added.
-pub data Page { stored: [u8], patch: [u8] }
+pub data Page { stored: List<u8>, patch: List<u8> }
 
 // Visits each student as they are now, and says whether that's from the patch.
 pub inline fn Page.for_each_student<E>(self, visit: fn(Student, Bool) fails E | Damaged) {

@@ -6,7 +6,7 @@ import ./casebook { Casebook }
 import ./cases { Case, Change }
 import ./cover { Cover }
 import ./numbering { Numbering }
-import ./pages { PackedCase, Page }
+import ./pages { PackedCase }
 import ./parts
 import ./review { Notice, Opening, Review }
 import ./roll { Record, Roll }
@@ -18,8 +18,8 @@ pub type Revision {
   found: Roll,
   current: Size,  // the position of the district's thresholds in the cover
   numbering: Numbering,
-  notices: List<Notice>,    // the changes for everyone but newcomers, in the registers' order
-  patches: List<List<u8>>,  // one for each page
+  notices: List<Notice>,  // the changes for everyone but newcomers, in the registers' order
+  drafts: List<Draft>,    // one for each page
 }
 
 // `found` has every student in the registers, with their spells that meet a threshold. Other
@@ -30,12 +30,7 @@ pub fn Revision.new(book: Casebook, take found: Roll, thresholds: List<Threshold
   var reviews = parts.fold(
     book.page_count(),
     Reviews { newcomer_cases: found.word_counts() },
-    page => review.of_page(
-      Page { stored: book.stored_page(page), patch: book.patch(page) },
-      found,
-      cover,
-      current,
-    ),
+    page => review.of_page(book.read_page(page), found, cover, current),
     (edit so_far, take review) => so_far.add(review),
   )
 
@@ -55,13 +50,16 @@ pub fn Revision.new(book: Casebook, take found: Roll, thresholds: List<Threshold
     }
   }
 
-  old_count = cover.case_count
   cover.case_count = numbering.total()
-  patches = parts.map(
-    reviews.drafts.size,
-    page => reviews.drafts[page].renumbered(numbering, old_count, cover),
-  )
-  Revision { cover, unchecked: take reviews.unchecked, found, current, numbering, notices, patches }
+  Revision {
+    cover,
+    unchecked: take reviews.unchecked,
+    found,
+    current,
+    numbering,
+    notices,
+    drafts: take reviews.drafts,
+  }
 }
 
 type Reviews {
@@ -81,9 +79,10 @@ fn Reviews.add(edit self, take review: Review) {
 // A patch whose new cases don't have their numbers yet.
 type Draft { patch: Buffer, openings: List<Opening> }
 
-fn Draft.renumbered(self, numbering: Numbering, old_count: Size, cover: Cover) -> List<u8> {
+fn Draft.renumbered(self, numbering: Numbering, cover: Cover) -> Buffer {
+  old_count = numbering.count_before(0)
   draft = @patch.written()
-  var patch = Buffer.new(draft.size), copied: Size = 0
+  var patch = Buffer.new(draft.size + 64), copied: Size = 0
   for opening in @openings {
     student = pages.student_at(draft, opening.start)
     var known = student.case_list(cover)
@@ -98,7 +97,7 @@ fn Draft.renumbered(self, numbering: Numbering, old_count: Size, cover: Cover) -
   }
 
   patch.add(draft[copied..])
-  copy patch.written()
+  patch
 }
 
 pub fn Revision.part_count(self) -> Size { @found.part_count() }
@@ -154,38 +153,15 @@ const likely_case_size = 20
 
 // `book` is the casebook that was revised.
 pub fn Revision.save(
-  take self,
+  self,
   book: Casebook,
   folder: Path,
   page_size: Size = casebook.usual_page_size,
 ) {
-  patch_bytes = @patches.sum(patch => patch.size) + likely_case_size * @numbering.newcomer_total()
-  if book.has_room_for(patch_bytes) {
-    var patches = @patches.take()
-    @add_newcomers(edit patches, page_size)
-    book.save_patches(folder, @cover, patches)
-  } else {
-    casebook.save_whole(
-      folder,
-      @cover,
-      book.page_count() + @part_count(),
-      part => @students(book, part),
-      page_size,
-    )
-  }
-}
-
-// Adds them to the last patch, and to further pages once that's as large as one.
-fn Revision.add_newcomers(self, edit patches: List<List<u8>>, page_size: Size) {
-  for students in parts.map(@part_count(), part => @newcomers(part)) {
-    if students.size == 0 { continue }
-    if (patches.last()?.size else page_size) >= page_size { patches.push([]) }
-    patches[patches.size - 1].extend(students.written())
-  }
-}
-
-// Returns one part of the revised casebook: each of its pages, and then the newcomers.
-fn Revision.students(self, book: Casebook, part: Size) -> Buffer {
-  if part >= book.page_count() { return @newcomers(part - book.page_count()) }
-  Page { stored: book.stored_page(part), patch: @patches[part] }.merged()
+  likely_size =
+    @drafts.sum(draft => draft.patch.size) + likely_case_size * @numbering.newcomer_total()
+  book.save(folder, @cover, @drafts.size + @part_count(), likely_size, part => {
+    draft = @drafts.get(part) else return @newcomers(part - @drafts.size)
+    draft.renumbered(@numbering, @cover)
+  }, page_size)
 }

@@ -39,18 +39,18 @@ fn run_update(tonight: plain.District, batch_size: Size, page_size: Size) -> (Te
     revision.part_count(),
     part => reports.change_list(revision, part, style),
   )
-  unchecked = copy revision.unchecked
   revision.save(book, "book", page_size)
-  (changes, unchecked)
+  (changes, revision.unchecked)
 }
 
 fn standing_cases() -> Text {
   book = casebook.open("book") else panic("nothing was saved")
   style = reports.Style.new(book.cover)
-  report(reports.cases_header, book.page_count(), page => {
-    stored = book.stored_page(page)
-    reports.standing_cases(Page { stored, patch: book.patch(page) }, book.cover, style)
-  })
+  report(
+    reports.cases_header,
+    book.page_count(),
+    page => reports.standing_cases(book.read_page(page), book.cover, style),
+  )
 }
 
 test "small parts and pages give the plain version's reports, night after night" (seed: u64) {
