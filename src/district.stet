@@ -41,11 +41,14 @@ pub Invalid is Shown {
 }
 
 pub fn parse(text: Str) -> District {
-  var draft: Draft? = none
+  var draft: Draft? = none, words = List<Str>()
   for index, line in text.trim_prefix("\u{feff}").lines() {
+    if line.is_blank() { continue }
+    words.clear()
+    for word in line.words() { words.push(word) }
+
     // Only a whole line can be a comment, since # is a common attendance code.
-    if line.is_blank() or line.trim().starts_with("#") { continue }
-    words = line.words().list()
+    if words[0].starts_with("#") { continue }
     {
       if edit draft is some(started) { started.add(words) } else { draft = Draft.new(words) }
     } catch problem {
@@ -68,7 +71,6 @@ pub fn District.stop_after(edit self, day: Date) {
 type Draft {
   district: District,
   common_calendar: Mask,  // what each school's calendar starts as
-  school: Text? = none,   // the school that `open` and `closed` lines now apply to
 }
 
 fn Draft.new(words: [Str]) -> Draft {
@@ -90,7 +92,7 @@ fn Draft.add(edit self, words: [Str]) {
 }
 
 fn Draft.add_codes(edit self, mark: Mark, words: [Str]) {
-  if @school is not none { fail Problem.after_school }
+  if not @district.calendars.is_empty() { fail Problem.after_school }
   for word in words {
     [byte] = word.bytes else fail Problem.bad_code
     code = Code.of(byte) else fail Problem.bad_code
@@ -99,7 +101,7 @@ fn Draft.add_codes(edit self, mark: Mark, words: [Str]) {
 }
 
 fn Draft.add_threshold(edit self, words: [Str]) {
-  if @school is not none { fail Problem.after_school }
+  if not @district.calendars.is_empty() { fail Problem.after_school }
   [name, digits, measure_name] = words else fail Problem.bad_threshold
   if names.parse(name) is none { fail Problem.bad_name }
   if @district.thresholds.any(other => other.name == name) { fail Problem.repeated_name }
@@ -115,42 +117,57 @@ fn Draft.add_school(edit self, words: [Str]) {
   name = names.parse(word) else fail Problem.bad_name
   if @district.calendars.has(name) { fail Problem.repeated_name }
   @district.calendars[name] = @common_calendar
-  @school = name
 }
 
+// Changes the calendar of the last school that was named, if there's been one.
 fn Draft.set_sessions(edit self, words: [Str], is_open: Bool) {
-  halves: List<Half> = match words {
-    [_] => [:am, :pm]
-    [_, half] => [Half.from_name(half) else fail Problem.bad_sessions]
+  only: Half? = match words {
+    [_] => none
+    [_, half] => some(Half.from_name(half) else fail Problem.bad_sessions)
     else => fail Problem.bad_sessions
   }
 
-  year = @district.year
-  edit calendar = if @school is some(school) {
-    @district.calendars.get(school) else panic("a school gets its calendar when it's named")
+  mornings = parse_days(words[0], @district.year)
+  schools = @district.calendars.size
+  edit calendar = if schools > 0 {
+    @district.calendars.value_at(schools - 1)
   } else {
     @common_calendar
   }
 
-  for day in parse_days(words[0], year) {
-    for half in halves {
-      calendar.set(year.session(day, half) else fail Problem.outside_year, is_open)
-    }
+  var morning = mornings.first
+  while morning <= mornings.last {
+    if only != :pm { calendar.set(morning, is_open) }
+    if only != :am { calendar.set(morning + 1, is_open) }
+    morning += mornings.step
   }
 }
 
+// Some days, by the sessions that they start with.
+type Mornings { first: Int, last: Int, step: Int }
+
 const weekdays: [Str; 7] = ["mon", "tue", "wed", "thu", "fri", "sat", "sun"]
 
-fn parse_days(word: Str, year: Year) -> List<Date> {
+fn parse_days(word: Str, year: Year) -> Mornings {
+  if Date.parse(word) is some(day) { return days_from(day, day, year) }
   if weekdays.find(word) is some(index) {
-    return year.first_day.through(year.last_day).filter(day => day.weekday() == index + 1)
+    days_in = (index + 1 - year.first_day.weekday()).floor_mod(7)
+    return Mornings { first: 2 * days_in, last: year.session_count() - 2, step: 14 }
   }
 
-  (start, end) = word.cut_text("..")
+  (start, some(end)) = word.cut_text("..") else fail Problem.bad_sessions
   first = Date.parse(start) else fail Problem.bad_sessions
-  last = Date.parse(end else start) else fail Problem.bad_sessions
+  last = Date.parse(end) else fail Problem.bad_sessions
   if last < first { fail Problem.reversed_dates }
-  first.through(last)
+  days_from(first, last, year)
+}
+
+fn days_from(first: Date, last: Date, year: Year) -> Mornings {
+  Mornings {
+    first: year.session(first, :am) else fail Problem.outside_year,
+    last: year.session(last, :am) else fail Problem.outside_year,
+    step: 2,
+  }
 }
 
 fn parse_date(word: Str) -> Date { Date.parse(word) else fail Problem.bad_date }

@@ -27,6 +27,21 @@ test "each school starts with the district's calendar, and changes only its own"
   expect district.thresholds == [Threshold { name: "call", minimum: 4, measure: :unexplained }]
 }
 
+test "a line of any kind of space is blank" {
+  expect parse(opening + " \t\u{a0}\u{200b}\n").thresholds.size == 1
+}
+
+test "a weekday is closed wherever the year starts and ends" {
+  (start, index) = (each(2..9), each(0..7))
+  district = parse(
+    "year 2024-09-0{start} 2024-09-{start + 8}\nthreshold call 4 absent\nclosed {weekdays[index]}\nschool oak"
+  )
+  for day in district.year.first_day.through(district.year.last_day) {
+    session = district.year.session(day, :pm) else panic("it's in the year")
+    expect district.calendars["oak"].has(session) == (day.weekday() != index + 1)
+  }
+}
+
 test "the days that haven't come yet can be left out" {
   var district = parse(two_schools)
   district.stop_after(Date { year: 2024, month: 9, day: 5 })
@@ -38,6 +53,8 @@ test "a mistake is reported with its line" {
   (lines, problem) = each(
     ("closed 2024-09-09", Problem.outside_year),
     ("closed 2024-09-04..2024-09-03", :reversed_dates),
+    ("closed 2024-09-01..2024-09-03", :outside_year),
+    ("closed 2024-09-03..2024-09-09", :outside_year),
     ("closed sat sun", :bad_sessions),
     ("closed 2024-09-31", :bad_sessions),
     ("open", :bad_sessions),
