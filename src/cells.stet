@@ -80,19 +80,13 @@ pub fn Dates.new(first_day: Date) -> Dates {
 // The thresholds' names, each with a space after it, and cut into cells.
 pub type Labels { pieces: List<Piece> }
 
-// A spell meets the piece's threshold if its sessions, each times its weight, reach the minimum.
-type Piece { cell: Cell, excused_weight: u8, unexplained_weight: u8, minimum: Int }
+type Piece { cell: Cell, threshold: Threshold }
 
 pub fn Labels.new(thresholds: [Threshold]) -> Labels {
   var pieces = List<Piece>()
   for threshold in thresholds {
     for text in "{threshold.name} ".bytes.chunks(max_cell_size) {
-      pieces.push(Piece {
-        cell: Cell.of(text),
-        excused_weight: u8(threshold.measure is not :unexplained),
-        unexplained_weight: u8(threshold.measure is not :excused),
-        minimum: threshold.minimum,
-      })
+      pieces.push(Piece { cell: Cell.of(text), threshold })
     }
   }
 
@@ -118,8 +112,7 @@ pub inline fn put_spell(edit out: Buffer, spell: Spell, dates: Dates, labels: La
   put_small(edit out, unrecorded)
   put(edit out, returned)
   for piece in labels.pieces {
-    sessions = spell.excused * piece.excused_weight + spell.unexplained * piece.unexplained_weight
-    kept = piece.cell.size() * Int(sessions >= piece.minimum)
+    kept = piece.cell.size() * Int(piece.threshold.is_met_by(spell))
     out.put_words(piece.cell.low, piece.cell.high, kept)
   }
 

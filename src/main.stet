@@ -161,6 +161,7 @@ fn lock_casebook(folder: cli.File) -> io.Lock {
 fn update_cases(options: Update) {
   // If it's interrupted, the next run may list a case again, but none goes unlisted.
   claim before file_changes.save_by_writer(_, _, _) { io.write_stdout returned _ }
+  claim before file_changes.save_by_writer(_, _, _) { printer.print returned _ }
 
   as_of = last_day_to_count(options.as_of)
   district = load_district(options.district, as_of)

@@ -17,7 +17,8 @@ test "open sessions past the end of the codes are unrecorded, whatever was there
   slots = List.filled(100, model.Slot { code: '/', is_open: true })
   var marks = fixtures.marks_of(slots)
   expect fixtures.code_table().classify("NNN", fixtures.open_sessions(slots), edit marks)
-  expect marks.unexplained().count() == 3 and marks.unrecorded().count() == 97
+  expect marks.unexplained().count_in(0, max_sessions) == 3
+  expect marks.unrecorded().count_in(0, max_sessions) == 97
 }
 
 test "defining a code lets in that byte and no other" {

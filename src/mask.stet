@@ -1,6 +1,6 @@
 // A set of the year's sessions, with one bit for each.
 import masks
-import ./year { Session, SessionCount, max_sessions }
+import ./year { Session, SessionCount }
 
 // That's two of the widest vectors. The longest year needs twelve, so the last is always empty.
 pub const word_count = 16
@@ -42,8 +42,6 @@ inline fn Mask.combine(self, other: Mask, operation: fn(u64, u64) -> u64) -> Mas
 pub inline fn Mask.union(self, other: Mask) -> Mask { @combine(other, (a, b) => a | b) }
 pub inline fn Mask.intersection(self, other: Mask) -> Mask { @combine(other, (a, b) => a & b) }
 pub inline fn Mask.difference(self, other: Mask) -> Mask { @combine(other, (a, b) => a & ~b) }
-
-pub inline fn Mask.count(self) -> SessionCount { @count_in(0, max_sessions) }
 
 // Counts the members of `start..end`.
 pub inline fn Mask.count_in(self, start: SessionCount, end: SessionCount) -> SessionCount {

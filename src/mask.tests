@@ -3,7 +3,7 @@ fn expect_agreement(members: [Session], start: SessionCount, end: SessionCount) 
   for member in members { mask.set(member, true) }
 
   distinct_members = Set.of(members)
-  expect mask.count() == distinct_members.size
+  expect mask.count_in(0, year.max_sessions) == distinct_members.size
   expect mask.count_in(start, end) == distinct_members.count(member => start <= member < end)
   expect mask.first_from(start) == members.filter(member => member >= start).min()
   expect mask.last_before(end) == members.filter(member => member < end).max()

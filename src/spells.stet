@@ -92,16 +92,33 @@ pub fn Threshold.is_met_by(self, spell: Spell) -> Bool {
 pub type Lowest { absent: Int, excused: Int, unexplained: Int }
 
 pub fn Lowest.of(thresholds: [Threshold]) -> Lowest {
-  var lowest = [Int.max_value(); 3]
-  for threshold in thresholds {
-    lowest[Int(threshold.measure)] = min(lowest[Int(threshold.measure)], threshold.minimum)
+  claim every spell: Spell {
+    result.is_met_by(spell.excused, spell.unexplained)
+      == (any threshold in thresholds { threshold.is_met_by(spell) })
   }
 
   Lowest {
-    absent: lowest[Int(Measure.absent)],
-    excused: lowest[Int(Measure.excused)],
-    unexplained: lowest[Int(Measure.unexplained)],
+    absent: lowest_of(thresholds, :absent),
+    excused: lowest_of(thresholds, :excused),
+    unexplained: lowest_of(thresholds, :unexplained),
   }
+}
+
+// Returns a number that no spell reaches if the measure has no threshold.
+fn lowest_of(thresholds: [Threshold], measure: Measure) -> Int {
+  claim every threshold in thresholds {
+    if threshold.measure == measure { result <= threshold.minimum }
+  }
+
+  claim result == Int.max_value()
+    or any threshold in thresholds { threshold.measure == measure and threshold.minimum == result }
+
+  var lowest = Int.max_value()
+  for threshold in thresholds {
+    if threshold.measure == measure { lowest = min(lowest, threshold.minimum) }
+  }
+
+  lowest
 }
 
 pub inline fn Lowest.is_met_by(self, excused: Int, unexplained: Int) -> Bool {
