@@ -115,3 +115,45 @@ expect_rows("cases --casebook book", cases)
 all_present = "/" * len(SESSIONS)
 write_lines("corrected", for_every_student([[f"{school},{all_present}"] for school, _ in years]))
 expect_rows("update district corrected --casebook book", (f"withdrawn,{case}" for case in cases))
+
+
+def changes(event, chosen):
+    return (f"{event},{case}" for case in cases if chosen(int(case.split(",")[1][1:])))
+
+
+def line(student, n, is_corrected=False):
+    school, codes = years[n % DISTINCT_YEARS]
+    return f"{student},{school},{all_present if is_corrected else codes}"
+
+
+expect_rows("update district registers --casebook book", changes("reopened", lambda n: True))
+
+# A night's small changes are saved as patches. The students come in the opposite order, and some
+# are new to the casebook.
+pages_before = os.stat("book/cases").st_ino
+newcomers = range(0, STUDENTS, 97)
+write_lines("corrected", [
+    *(line(f"s{n}", n, is_corrected=n % 101 == 0) for n in reversed(range(STUDENTS))),
+    *(line(f"a-newcomer-with-a-long-name-{n}", n) for n in newcomers),
+])
+withdrawn = sorted(changes("withdrawn", lambda n: n % 101 == 0),
+                   key=lambda row: -int(row.split(",")[2][1:]))
+new_spells = [
+    f"a-newcomer-with-a-long-name-{n},{row}"
+    for n in newcomers for row in spell_rows(marked_years[n % DISTINCT_YEARS])
+]
+new_cases = [f"{number},{spell}" for number, spell in enumerate(new_spells, start=len(cases) + 1)]
+expect_rows("update district corrected --casebook book",
+            withdrawn + [f"new,{case}" for case in new_cases])
+kept = [row.removeprefix("kept,") for row in changes("kept", lambda n: n % 101 != 0)]
+expect_rows("cases --casebook book", kept + new_cases)
+assert os.stat("book/cases").st_ino == pages_before, "the whole casebook was saved again"
+
+# A repeated name is found however far it is from the first, in a file or a pipe.
+with open("registers", "a") as file:
+    file.write(line("s1", 1) + "\n")
+find = '"$PROGRAM" find district'
+for command in (f"{find} registers", f"cat registers | {find} /dev/stdin"):
+    outcome = subprocess.run(command, shell=True, capture_output=True, text=True)
+    assert (outcome.returncode, outcome.stdout) == (1, ""), command
+    assert outcome.stderr.endswith(f": line {STUDENTS + 1}: the student already has a line\n")
