@@ -1,7 +1,6 @@
 // Bytes that are written a word at a time. Storing a whole word and keeping part of it is much
 // quicker than appending to a list, and it needs no branch on how much is kept.
 
-import hint
 import leb128
 
 // `bytes` has room to spare after the first `size`.
@@ -17,10 +16,7 @@ pub inline fn Buffer.clear(edit self) { @size = 0 }
 
 // The methods that write panic unless this has made room for them. A word needs all eight bytes.
 pub inline fn Buffer.make_room(edit self, more: Size) {
-  if @size + more > @bytes.size {
-    hint.cold_path()
-    @bytes.grow_to(@size + max(more, @size / 2), 0)
-  }
+  if @size + more > @bytes.size { @bytes.grow_to(@size + max(more, @size / 2), 0) }
 }
 
 // Keeps the word's lowest `kept` bytes.

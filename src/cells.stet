@@ -1,6 +1,4 @@
 // Writes the reports' cells, mostly by copying them from tables, along with the comma after each.
-import arrays
-import hint
 import time { Date }
 import ./buffer { Buffer }
 import ./spells { Spell, Threshold }
@@ -24,15 +22,20 @@ inline fn Cell.size(self) -> Size { Int(@high >> 56) }
 
 pub inline fn put(edit out: Buffer, cell: Cell) { out.put_words(cell.low, cell.high, cell.size()) }
 
+fn table_of(cell_for: fn(Size) -> u64) -> [u64; 1000] {
+  var table = [u64(0); 1000]
+  for number in 0..table.size { table[number] = cell_for(number) }
+  table
+}
+
 // Each number below 1,000 and a comma, with their size in the top byte.
-const small_numbers: [u64; 1000] = arrays.filled_by(number => {
+const small_numbers = table_of(number => {
   text = "{number},"
   text.bytes.load_le64_padded() | (u64(text.size) << 56)
 })
 
 // The same, always with three digits.
-const three_digits: [u64; 1000] =
-  arrays.filled_by(number => { "{number.zero_pad(3)},".bytes.load_le64_padded() })
+const three_digits = table_of(number => { "{number.zero_pad(3)},".bytes.load_le64_padded() })
 
 inline fn put_small(edit out: Buffer, cell: u64) { out.put_word(cell, Int(cell >> 56)) }
 
@@ -45,10 +48,7 @@ pub const number_room = 32
 
 pub inline fn put_number(edit out: Buffer, number: Size) {
   if number < 1000 { return put_small(edit out, small_numbers[number]) }
-  if number >= 1_000_000_000 {
-    hint.cold_path()
-    return out.put("{number},")
-  }
+  if number >= 1_000_000_000 { return out.put("{number},") }
 
   last = three_digits[number % 1000]
   if number < 1_000_000 {

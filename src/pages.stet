@@ -2,7 +2,6 @@
 //
 // A student is the size of their name, the name, the size of their cases and the cases. A case is
 // its packed spell, its number, and twice the position of its thresholds, plus one if it stands.
-import hint
 import ./buffer { Buffer, max_leb128_size }
 import ./cases { Case }
 import ./cover { Cover }
@@ -20,7 +19,6 @@ inline fn read_number(bytes: [u8], edit at: Size) -> Size {
     if byte < 128 { return number }
   }
 
-  hint.cold_path()
   fail Damaged {}
 }
 

@@ -4,7 +4,6 @@
 // A record is a name and then a summary, and their sizes are in a list of their own. The low four
 // bits hold the name's, or 0 if that's too large and starts the record as a LEB128. The other
 // twelve hold the summary's.
-import hint
 import leb128
 import masks
 import ./buffer { Buffer }
@@ -182,7 +181,6 @@ inline fn members_of_shard(hashes: [u32], shard: u32) -> u64 {
 
 // Says whether a row's name is also that of an earlier row in a group.
 fn Roll.has_earlier(self, row: Size, group: Size) -> Bool {
-  hint.no_inline()
   var place = @group_place(row / group_size)
   while place.row < row {
     place = Place { row: place.row + 1, start: @record(place).end }

@@ -1,6 +1,5 @@
 // Finds the spells that meet a threshold, with almost no branch that depends on a student's marks.
 // Most spells are too short, so vectors first rule those out, a word of sessions in each lane.
-import hint
 import masks
 import cpu/simd512
 import ./marks { Marks }
@@ -39,7 +38,6 @@ pub simd fn put_found(students: [Marks], lowest: Lowest, edit summaries: Summari
       returns[student].words[word] = later_bits
       words &= words - u64(later_bits == 0)
       if word == the_rest {
-        hint.cold_path()
         put_the_rest(students[student], student, lowest, edit summaries)
       } else {
         spell = ending_at(students[student], 64 * word + bits.trailing_zeros())
@@ -104,10 +102,7 @@ simd fn put_the_rest(marks: Marks, student: Size, lowest: Lowest, edit summaries
 // Does what `spells.ending_at` does, but with no loop if the spell is short.
 inline fn ending_at(marks: Marks, returned: Session) -> Spell {
   window = marks.window_before(returned)
-  if window.present == 0 {
-    hint.cold_path()
-    return spells.ending_at(marks, returned)
-  }
+  if window.present == 0 { return spells.ending_at(marks, returned) }
 
   away = ~(u64.max_value() >> window.present.leading_zeros())
   (excused, unexplained) = (window.excused & away, window.unexplained & away)
