@@ -26,6 +26,7 @@
 - The calendar overrules the register: any mark in a closed session is ignored, even a present one.
 - One wrong line refuses the whole register file. That includes an unknown code, even in a closed
   session, a student's second line, and a last line with no line break, which may have been cut short.
+- A register file that's seen to change while it's read counts as unreadable, with exit code 2.
 - Blank lines, CR LF and byte-order marks are accepted.
 - A name starts with a letter or a digit, and capitals make a different name.
 - `--as-of` can't be in the future. Today is taken from the machine's time zone.
@@ -37,6 +38,8 @@
   still succeeds.
 - `update` makes the casebook's folder if it's missing. A casebook refuses a year that begins on
   another day, and an earlier `--as-of` than its last.
+- A damaged casebook is refused, with exit code 1, and nothing is printed from it. The loss of
+  `patches` alone isn't noticed: the casebook goes back to when `cases` was last written.
 - Updates of one casebook wait for each other. After one is interrupted, the next may list its
   changes again, and its numbers replace the unsaved ones.
 - Rows follow the register file's order, except that `cases` orders students by their first case.
