@@ -38,8 +38,9 @@
   still succeeds.
 - `update` makes the casebook's folder if it's missing. A casebook refuses a year that begins on
   another day, and an earlier `--as-of` than its last.
-- A damaged casebook is refused, with exit code 1, and nothing is printed from it. The loss of
-  `patches` alone isn't noticed: the casebook goes back to when `cases` was last written.
+- A damaged casebook is refused, with exit code 1, and nothing is printed from it. So is one
+  that lacks `cases` or `patches`, or whose `patches` were saved for another `cases`. An older
+  `patches` for the same `cases` is just what a backup of both would hold, so it's believed.
 - Updates of one casebook wait for each other. After one is interrupted, the next may list its
   changes again, and its numbers replace the unsaved ones.
 - Rows follow the register file's order, except that `cases` orders students by their first case.

@@ -1,12 +1,12 @@
 // The whole district's cases for one year, which are saved from each run to the next. Students are
 // in the order of their first case.
 //
-// The file `cases` has the pages, and is rewritten only now and then. In between, the file
-// `patches` has all that has changed since. A save replaces just one of the two, so it's all or
-// nothing.
+// The file `cases` has the pages, and is rewritten only now and then. The file `patches` has all
+// that has changed since, and is there even if that's nothing. Each `cases` gets a random edition,
+// which its `patches` has too, so neither is believed without the other.
 //
-// Each `cases` gets a random edition, and patches count only if theirs is the same. Older ones are
-// left to be replaced, since removing them would be a second change.
+// A save takes effect when it replaces `patches`, so it's all or nothing. New pages are *staged* in
+// `cases.next` before that, and renamed afterwards.
 import io
 import ./buffer { Buffer }
 import ./cover { Cover }
@@ -18,35 +18,57 @@ import ./volume { Layout, Volume }
 // Students are added to a page until it has this many bytes.
 pub const usual_page_size = 1 << 15
 
-pub type Casebook { pub cover: Cover, pages: Pages }
+// `is_staged` says that the last save was interrupted, and left its pages in `cases.next`.
+pub type Casebook { pub cover: Cover, pages: Pages, is_staged: Bool = false }
 
 type Pages = unsaved(List<List<u8>>) | saved(stored: Volume, patches: Volume?)
 
 pub fn Casebook.new(take cover: Cover) -> Casebook { Casebook { cover, pages: :unsaved([]) } }
 
-// Returns none if nothing has been saved in the folder.
+fn Casebook.of(take stored: Volume, take patches: Volume?, is_staged: Bool = false) -> Casebook {
+  cover = copy (patches?.contents.cover else stored.contents.cover)
+  Casebook { cover, pages: :saved(stored, patches), is_staged }
+}
+
+// One of the casebook's files is missing, or is from another time or another casebook.
+pub data Unpaired {}
+
+// Returns none if nothing has been saved in the folder. It may wrongly fail with Unpaired if an
+// update saves meanwhile.
 pub fn open(folder: Path) -> Casebook? {
-  // If an update comes between these two, newer pages include the patches. In the other order,
-  // older pages could lose theirs.
-  patch_file = open_if_there("{folder}/patches")
-  file = try open_if_there("{folder}/cases")
+  patch_file = open_if_there("{folder}/patches") else return open_older(folder, none)
+  patches = Volume.new(patch_file)
+  if not patches.is_paired { return open_older(folder, patches) }
+
+  if take open_if_there("{folder}/cases.next") is some(file) and volume.is_one(file) {
+    staged = Volume.new(file)
+    if are_same_edition(staged, patches) { return Casebook.of(staged, patches, is_staged: true) }
+  }
+
+  stored = Volume.new(open_if_there("{folder}/cases") else fail Unpaired {})
+  if not are_same_edition(stored, patches) { fail Unpaired {} }
+  Casebook.of(stored, patches)
+}
+
+// Earlier releases saved `cases` alone, and left any patches for other pages beside it.
+fn open_older(folder: Path, take patches: Volume?) -> Casebook? {
+  file = open_if_there("{folder}/cases") else {
+    if patches is not none { fail Unpaired {} }
+    return none
+  }
+
   if not volume.is_one(file) {
     (cover, converted) = first_format.read(file.read_all(), usual_page_size)
     return Casebook { cover, pages: :unsaved(converted) }
   }
 
   stored = Volume.new(file)
-  if take patch_file is some(found) {
-    patches = Volume.new(found)
-    if patches.contents.edition == stored.contents.edition {
-      cover = copy patches.contents.cover
-      return Casebook { cover, pages: :saved(stored, patches) }
-    }
-  }
-
-  cover = copy stored.contents.cover
-  Casebook { cover, pages: :saved(stored, none) }
+  if stored.is_paired { fail Unpaired {} }
+  is_patched = patches is some(found) and are_same_edition(stored, found)
+  Casebook.of(stored, if is_patched { patches } else { none })
 }
+
+fn are_same_edition(a: Volume, b: Volume) -> Bool { a.contents.edition == b.contents.edition }
 
 fn open_if_there(path: Path) -> io.File? {
   some(io.open(path)) catch io.Error { reason: :missing, .. } { none }
@@ -87,19 +109,33 @@ pub inline fn Casebook.save(
   write: concurrent fn(Size) -> Buffer fails Damaged,
   page_size: Size = usual_page_size,
 ) {
+  // If the last run was killed, what it saved might not yet outlast a power cut.
+  io.sync(folder)
+  if @is_staged { unstage(folder) }
+
   // Each update saves the patches again, so they're kept to a quarter of the size of the pages.
   if @pages is :saved(stored, _)
+      and stored.is_paired
       and 4 * likely_size <= stored.contents.pages.sum(page => page.size) {
-    // If the run that saved the pages was killed, they might not yet outlast a power cut.
-    io.sync(folder)
     layout = Layout { part_count, page_starts: @page_count(), page_size }
     volume.save("{folder}/patches", stored.contents.edition, cover, layout, part => write(part))
   } else {
-    layout = Layout { part_count, page_starts: 0, page_size }
-    volume.save("{folder}/cases", Random.bytes(16), cover, layout, part => {
+    // The staged file starts empty, so that it gets the permissions that `cases` has.
+    staged: Path = "{folder}/cases.next"
+    io.remove(staged, durable: false)
+    io.stage("{folder}/cases", [], at: staged, durable: false)
+
+    edition = Random.bytes(16)
+    volume.save(staged, edition, cover, Layout { part_count, page_starts: 0, page_size }, part => {
       students = write(part)
       if part >= @page_count() { return students }
       Page { stored: @stored_page(part), patch: copy students.written() }.merged()
     })
+
+    no_patches = Layout { part_count: 0, page_starts: 0, page_size }
+    volume.save("{folder}/patches", edition, cover, no_patches, _ => Buffer.new())
+    unstage(folder)
   }
 }
+
+fn unstage(folder: Path) { io.rename("{folder}/cases.next", "{folder}/cases") }

@@ -6,7 +6,7 @@ import system
 import time { Date }
 import zone
 import ./buffer { Buffer }
-import ./casebook { Casebook }
+import ./casebook { Casebook, Unpaired }
 import ./cells { Dates, Labels }
 import ./cover { Cover }
 import ./district { District }
@@ -131,10 +131,16 @@ fn print_spells(inputs: Inputs) {
   })
 }
 
+const unpaired_advice = "it needs both `cases` and `patches`, from the same update"
+
 // Puts a failure to read the casebook in the user's terms.
-inline fn reading<T: Owned>(folder: cli.File, read: fn() -> T fails io.Error | Damaged) -> T {
+inline fn reading<T: Owned>(
+  folder: cli.File,
+  read: fn() -> T fails io.Error | Damaged | Unpaired,
+) -> T {
   read() catch e {
     fail match e {
+      Unpaired(_) => refusal("{folder.text()}: the casebook is damaged: {unpaired_advice}")
       Damaged(_) => damage(folder)
       io.Error(error) => read_failure(error.unquoted())
     }
@@ -162,6 +168,7 @@ fn update_cases(options: Update) {
   // If it's interrupted, the next run may list a case again, but none goes unlisted.
   claim before file_changes.save_by_writer(_, _, _) { io.write_stdout returned _ }
   claim before file_changes.save_by_writer(_, _, _) { printer.print returned _ }
+  claim before io.rename(_, _, _) { printer.print returned _ }
 
   as_of = last_day_to_count(options.as_of)
   district = load_district(options.district, as_of)
@@ -193,8 +200,16 @@ fn update_cases(options: Update) {
   save_casebook(folder, book, revised)
 }
 
+// Waits for a running update only if that may be why the casebook's files don't agree.
+fn open_without_waiting(folder: Path) -> Casebook? {
+  casebook.open(folder) catch Unpaired(_) {
+    _lock = io.lock("{folder}/", shared: true)
+    casebook.open(folder)
+  }
+}
+
 fn print_cases(folder: cli.File) {
-  book = reading(folder, () => casebook.open(folder.path()))
+  book = reading(folder, () => open_without_waiting(folder.path()))
     else fail read_failure("{folder.text()}: there's no casebook here")
 
   // Nothing is printed from a casebook that's damaged further on.

@@ -1,6 +1,6 @@
 // These tests run the real main on a simulated machine, whose date is 2027-03-01.
 import random
-import server/scenarios { CommandResult, read_file_bytes, run_command, write_file }
+import server/scenarios { CommandResult, read_file_bytes, remove_file, run_command, write_file }
 import ./plain
 
 const sample_district: Str = embed "../sample/district.txt"
@@ -260,12 +260,17 @@ test "night after night, the reports are the plain version's" (seed: u64) with s
 // With this many more cases in the casebook, a correction to the sample's is saved as a patch.
 const many_absent = List.filled_by(40, n => "s{n},oakfield,NNNN/\n").join("")
 
+fn saved_file(name: Str) -> List<u8> {
+  read_file_bytes("book/{name}") else panic("the file wasn't saved")
+}
+
 fn with_patched_book(scene: fn()) {
   with_sample(() => {
     write_file("registers", many_absent + sample_registers)
     expect rows("{update} --as-of 2024-09-13").size == 42
+    pages = saved_file("cases")
     expect rows("{update} --as-of 2024-09-20").size == 2
-    expect read_file_bytes("book/patches") is not none
+    expect saved_file("cases") == pages
     scene()
   })
 }
@@ -291,16 +296,110 @@ test "commands on a patched casebook act as if one ran after the other" with sce
   })
 }
 
-test "patches are refused if they're damaged, and ignored if they're for other pages"
+test "a listing that an update overtakes doesn't mistake the casebook for half of one"
     with scenarios {
+  with_sample(() => {
+    if each(true, false) { expect rows("{update} --as-of 2024-09-13").size == 2 }
+    scenarios.check_concurrent(list_cases, update, reads: [list_cases])
+  })
+}
+
+test "patches are refused if they're damaged" with scenarios {
   with_patched_book(() => {
-    patches = read_file_bytes("book/patches") else panic("they were there")
+    patches = saved_file("patches")
     write_file("book/patches", patches[..each(0, patches.size - 1)])
     expect run_command(list_cases) == failed(1, "book: the casebook is damaged")
+  })
+}
 
-    write_file("book/patches", patches)
+fn expect_unpaired() {
+  for command in [list_cases, update, list_cases] {
+    expect run_command(command) == failed(1, "book: the casebook is damaged: {unpaired_advice}")
+  }
+}
+
+test "half a casebook is refused, until the other half is back" with scenarios {
+  with_patched_book(() => {
+    write_file("registers", each(many_absent.bytes, many_absent_again.bytes) + corrected_registers)
+    expect not rows(update).is_empty()
+    (standing, lost) = (rows(list_cases), each("cases", "patches"))
+    contents = saved_file(lost)
+    remove_file("book/{lost}")
+    expect_unpaired()
+    expect read_file_bytes("book/{lost}") is none
+
+    write_file("book/{lost}", contents)
+    expect rows(update).is_empty() and rows(list_cases) == standing
+  })
+}
+
+test "half a casebook is refused after its very first update" with scenarios {
+  with_sample(() => {
+    expect rows(update).size == 3
+    remove_file(each("book/cases", "book/patches"))
+    expect_unpaired()
+  })
+}
+
+test "a file from before the pages were last saved is refused" with scenarios {
+  with_patched_book(() => {
+    restored = each("cases", "patches")
+    contents = saved_file(restored)
     write_file("registers", many_absent_again + sample_registers)
-    expect rows(update).size == 40 and read_file_bytes("book/patches") == patches
+    expect rows(update).size == 40 and rows(list_cases).size == 83
+    write_file("book/{restored}", contents)
+    expect_unpaired()
+  })
+}
+
+test "a save that was interrupted with its pages staged is finished by the next" with scenarios {
+  with_patched_book(() => {
+    old_pages = saved_file("cases")
+    write_file("registers", many_absent_again + sample_registers)
+    expect rows(update).size == 40
+    write_file("book/cases.next", saved_file("cases"))
+    write_file("book/cases", old_pages)
     expect rows(list_cases).size == 83
+
+    write_file("registers", each(many_absent.bytes, many_absent_again.bytes) + corrected_registers)
+    scenarios.check_all_or_nothing(update, reads: [list_cases])
+  })
+}
+
+test "whatever fails, a first update saves a whole casebook or none" with scenarios {
+  with_sample(() => scenarios.check_all_or_nothing(update, reads: [list_cases]))
+}
+
+// The second format differs only in how its files start.
+fn in_second_format(file: [u8]) -> List<u8> { concat(["spells 2", file[8..]]) }
+
+test "a casebook in the second format is carried on, and then needs both files" with scenarios {
+  with_patched_book(() => {
+    standing = rows(list_cases)
+    for name in ["cases", "patches"] {
+      write_file("book/{name}", in_second_format(saved_file(name)))
+    }
+
+    expect rows(list_cases) == standing
+    expect rows(update).is_empty() and rows(list_cases) == standing
+    remove_file("book/patches")
+    expect_unpaired()
+  })
+}
+
+test "in the second format, patches may be missing or for other pages" with scenarios {
+  with_patched_book(() => {
+    write_file("stale", in_second_format(saved_file("patches")))
+    write_file("registers", many_absent_again + sample_registers)
+    expect rows(update).size == 40
+    write_file("book/cases", in_second_format(saved_file("cases")))
+    remove_file("book/patches")
+    expect rows(list_cases).size == 83
+
+    write_file("book/patches", read_file_bytes("stale") else panic("it was just written"))
+    expect rows(list_cases).size == 83
+    scenarios.check_all_or_nothing(update, reads: [list_cases])
+    remove_file("book/cases")
+    expect_unpaired()
   })
 }

@@ -10,7 +10,10 @@ import ./pages { Damaged }
 import ./parts
 
 // A casebook in the first format starts with a byte that isn't ASCII.
-const magic = "spells 2"
+const magic = "spells 3"
+
+// The second format is laid out in the same way, but its `cases` could do without `patches`.
+const second_magic = "spells 2"
 
 pub data Contents { edition: List<u8>, cover: Cover, pages: List<Extent> }
 
@@ -19,9 +22,14 @@ Contents is Bytes { is_saved = true }
 // Where a page is in the file.
 pub data Extent { start: Size, size: Size, checksum: u32 }
 
-pub type Volume { file: io.File, pub readonly contents: Contents }
+// `is_paired` says that the file means nothing without the casebook's other one.
+pub type Volume { file: io.File, pub readonly contents: Contents, pub readonly is_paired: Bool }
 
-pub fn is_one(file: io.File) -> Bool { file.read_exact(0, magic.size) == copy magic.bytes }
+pub fn is_one(file: io.File) -> Bool { starts_with(file, magic) or starts_with(file, second_magic) }
+
+fn starts_with(file: io.File, text: Str) -> Bool {
+  file.read_exact(0, text.size) == copy text.bytes
+}
 
 pub fn Volume.new(take file: io.File) -> Volume {
   if not is_one(file) { fail Damaged {} }
@@ -35,7 +43,8 @@ pub fn Volume.new(take file: io.File) -> Volume {
   if sealed.load_le32(encoded.size) != crc.crc32c(0, encoded) { fail Damaged {} }
   contents = bytes.try_decode<Contents>(encoded) else fail Damaged {}
   if contents.pages.any(page => page.start + page.size > end) { fail Damaged {} }
-  Volume { file, contents }
+  is_paired = starts_with(file, magic)
+  Volume { file, contents, is_paired }
 }
 
 // A page after the last is empty.
