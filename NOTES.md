@@ -9,6 +9,11 @@
 - **What if a correction splits a spell, or joins two?** The latest part that meets a threshold
   keeps its case, since it may still be running. Any other part that's split off is a spell of its
   own, and gets its own case if it meets a threshold.
+- **Is it the same spell if none of its recorded absences is left?** Here it is, unless the
+  registers now have a present mark between the two. So a case carries on when its days are cleared
+  or declared closed and the child is still away. If a spell could continue several cases, it takes
+  one that stands, then one whose dates it overlaps, and then the latest. Of the others, those that
+  it overlaps are merged, and the rest are withdrawn.
 - **What about a student who changes school?** A student has one line, and so one calendar for the
   whole year. Their cases follow them, but are judged again by the new school's calendar.
 

@@ -1,8 +1,10 @@
 // Brings one student's cases into line with the spells that their register now shows.
 //
 // A case isn't tied to the date when its spell began, since a late or corrected register can move
-// that. It belongs to whichever spell now overlaps the one that it last recorded.
-import ./spells { Spell, Threshold }
+// that. It belongs to whichever spell now *continues* the one that it last recorded, which means
+// that no present mark separates them.
+import ./spells { Finding, Spell, Threshold }
+import ./year { max_sessions }
 
 // A case that no longer stands is kept, so that it can be reopened if the correction is undone.
 // `threshold_set` is the position of the thresholds that it was last judged by.
@@ -17,14 +19,15 @@ pub data Change { event: Event, case: Case }
 // `case_count` is the whole district's, and numbers the new cases.
 pub fn reconcile(
   edit cases: List<Case>,
-  found: [Spell],
+  found: [Finding],
   threshold_sets: [List<Threshold>],
   current: Size,
   edit case_count: Size,
 ) -> List<Change> {
   pairs = pair_up(cases, found)
   var changes = List<Change>(), numbers = List<Int>()
-  for index, spell in found {
+  for index, finding in found {
+    spell = finding.spell
     if pairs[index] is some(position) {
       edit case = cases[position]
       news = case.event_on_becoming(spell, threshold_sets, current)
@@ -43,7 +46,7 @@ pub fn reconcile(
   for edit case in cases {
     if not case.is_standing or numbers.has(case.number) { continue }
     case.is_standing = false
-    joined = found.find_where(spell => overlap(spell, case.spell))
+    joined = found.find_where(finding => overlap(finding.spell, case.spell))
     event = if joined is some(index) { Event.merged(numbers[index]) } else { Event.withdrawn }
     changes.push(Change { event, case })
   }
@@ -77,16 +80,22 @@ fn overlap(a: Spell, b: Spell) -> Bool {
   a.first <= b.last and b.first <= a.last
 }
 
+// Their dates needn't overlap, since the recorded absences may have been cleared or declared
+// closed.
+fn continues(finding: Finding, recorded: Spell) -> Bool {
+  finding.since <= recorded.last and recorded.first < (finding.spell.returned else max_sessions)
+}
+
 // Returns the position of each spell's case, or none if it needs a new one. The latest spell
 // chooses first, so when a correction splits a spell, the part that may still be running keeps the
 // case.
-fn pair_up(cases: [Case], found: [Spell]) -> List<Size?> {
+fn pair_up(cases: [Case], found: [Finding]) -> List<Size?> {
   claim result.size == found.size
 
-  // A spell is only given a case that it overlaps, and no two spells share one.
+  // A spell is only given a case that it continues, and no two spells share one.
   claim every i in 0..found.size {
     if result[i] is some(position) {
-      position < cases.size and overlap(cases[position].spell, found[i])
+      position < cases.size and continues(found[i], cases[position].spell)
     }
   }
 
@@ -94,10 +103,10 @@ fn pair_up(cases: [Case], found: [Spell]) -> List<Size?> {
     every j in 0..i { result[i] is none or result[i] != result[j] }
   }
 
-  // A spell needs a new case only if every case that it overlaps went to another spell.
+  // A spell needs a new case only if every case that it continues went to another spell.
   claim every i in 0..found.size {
     every position in 0..cases.size {
-      if result[i] is none and overlap(cases[position].spell, found[i]) { result.has(position) }
+      if result[i] is none and continues(found[i], cases[position].spell) { result.has(position) }
     }
   }
 
@@ -106,24 +115,27 @@ fn pair_up(cases: [Case], found: [Spell]) -> List<Size?> {
   pairs
 }
 
-// Of the cases that overlap a spell and aren't taken, prefers one that stands, and then the latest.
-fn best_free_case(cases: [Case], spell: Spell, taken: [Size?]) -> Size? {
+// Of the cases that a spell continues and that aren't taken, returns the one with the highest rank.
+fn best_free_case(cases: [Case], finding: Finding, taken: [Size?]) -> Size? {
   claim if result is some(position) {
-    position < cases.size and overlap(cases[position].spell, spell) and not taken.has(position)
+    position < cases.size and continues(finding, cases[position].spell) and not taken.has(position)
   } else {
     every position in 0..cases.size {
-      if overlap(cases[position].spell, spell) { taken.has(position) }
+      if continues(finding, cases[position].spell) { taken.has(position) }
     }
   }
 
   var best: Size? = none
   for position, case in cases {
-    if not overlap(case.spell, spell) or taken.has(position) { continue }
-    if best is some(other) and cases[other].rank() >= case.rank() { continue }
+    if not continues(finding, case.spell) or taken.has(position) { continue }
+    if best is some(other) and cases[other].rank(finding) >= case.rank(finding) { continue }
     best = position
   }
 
   best
 }
 
-fn Case.rank(self) -> (Bool, Int) { (@is_standing, @spell.last) }
+// Prefers a case that stands, then one that shares dates with the spell, and then the latest.
+fn Case.rank(self, finding: Finding) -> (Bool, Bool, Int) {
+  (@is_standing, overlap(@spell, finding.spell), @spell.last)
+}

@@ -10,7 +10,7 @@ const thresholds = [
 type Student { cases: List<Case> = [], case_count: Size = 0 }
 
 fn Student.update(edit self, slots: [Slot]) -> List<Change> {
-  found = fixtures.spells_in(slots, thresholds)
+  found = fixtures.findings_in(slots, thresholds)
   reconcile(edit @cases, found, [copy thresholds], 0, edit @case_count)
 }
 
@@ -32,6 +32,18 @@ test history {
   // A correction moves the start.
   "--NN NNNN /NNN"        => "1 new |  | "
   "NN /NN"                => "1 new | "
+  // Its absences are cleared, and there are others with no present mark between.
+  "NN --NN"               => "1 new | "
+  "--NN NN--"             => "1 new | "
+  "NN /-NN"               => "1 new | "
+  "NN -- --NN"            => "1 new | 1 withdrawn | 1 reopened"
+  "NN/NN NN---"           => "1 new, 2 new | 2 withdrawn"
+  "NN/NN NN/// ---NN"     => "1 new, 2 new | 2 withdrawn | "
+  "NNNN NN/-NN"           => "1 new | 2 new"
+  // The student did come back.
+  "NN --/NN"              => "1 new | 2 new, 1 withdrawn"
+  "NN -/NN"               => "1 new | 2 new, 1 withdrawn"
+  "---NN NN/--"           => "1 new | 2 new, 1 withdrawn"
   // The absence is explained, or was a mistake.
   "NN II II NN"           => "1 new | 1 withdrawn |  | 1 reopened"
   "NN N-"                 => "1 new | 1 withdrawn"
@@ -53,6 +65,19 @@ test "however often it's run, each spell opens one case" (seed: u64, gap: u8) {
   expect opened.map(change => Int(change.case.spell.first))
     == due_spells(slots).map(dates => dates.0)
   expect changes.all(change => change.event is :new | :escalated)
+}
+
+test "a student who is never marked present never has a second case" (seed: u64) {
+  var rng = random.new(seed), student = Student {}
+  for _ in 0..20 {
+    slots = List.filled_by(rng.below(12), _ => Slot {
+      code: "NI--"[rng.below(4)],
+      is_open: rng.below(3) > 0,
+    })
+
+    _ = student.update(slots)
+    expect student.case_count <= 1
+  }
 }
 
 // The first and last sessions of the model's spells that meet the thresholds above.

@@ -3,7 +3,7 @@ import ./marks { CodeTable, Marks }
 import ./mask { Mask }
 import ./model { Slot }
 import ./sifting
-import ./spells { Spell, Threshold }
+import ./spells { Finding, Spell, Threshold }
 import ./summaries { Summaries }
 
 pub fn code_table() -> CodeTable {
@@ -25,8 +25,8 @@ pub fn marks_of(slots: [Slot]) -> Marks {
 }
 
 // Returns each student's spells that meet a threshold.
-pub fn sifted(students: [Marks], thresholds: [Threshold]) -> List<List<Spell>> {
-  var summaries = Summaries.new(), found = List<List<Spell>>()
+pub fn sifted(students: [Marks], thresholds: [Threshold]) -> List<List<Finding>> {
+  var summaries = Summaries.new(), found = List<List<Finding>>()
   sifting.put_found(students, spells.Lowest.of(thresholds), edit summaries)
   summaries.for_each(
     students.size,
@@ -35,6 +35,10 @@ pub fn sifted(students: [Marks], thresholds: [Threshold]) -> List<List<Spell>> {
   found
 }
 
-pub fn spells_in(slots: [Slot], thresholds: [Threshold]) -> List<Spell> {
+pub fn findings_in(slots: [Slot], thresholds: [Threshold]) -> List<Finding> {
   sifted([marks_of(slots)], thresholds)[0]
+}
+
+pub fn spells_in(slots: [Slot], thresholds: [Threshold]) -> List<Spell> {
+  findings_in(slots, thresholds).map(finding => finding.spell)
 }

@@ -114,6 +114,18 @@ test "two cases merge when the mark between them is corrected" with scenarios {
   })
 }
 
+test "a case carries on when its first days are cleared or declared closed" with scenarios {
+  with_sample(() => {
+    write_file("registers", "ada,oakfield,NNNN\n")
+    expect rows(update).size == 1
+    (closure, codes) = each(("", "----NNNN"), ("closed 2024-09-02..2024-09-03\n", "NNNNNNNN"))
+    write_file("district", sample_district.replace("closed sat\n", "closed sat\n{closure}"))
+    write_file("registers", "ada,oakfield,{codes}\n")
+    expect rows(update).is_empty()
+    expect rows(list_cases) == ["1,ada,2024-09-04 am,2024-09-05 pm,0,4,0,,call"]
+  })
+}
+
 test "a student who is left out of the registers keeps their case" with scenarios {
   with_sample(() => {
     expect rows(update).size == 3

@@ -47,6 +47,12 @@ pub fn District.next_night(edit self, edit rng: random.Rng) -> District {
     }
   }
 
+  // A register is lost for a few days.
+  if edit @students.get(rng.below(2 * @students.size + 1)) is some(student) {
+    start = rng.below(student.codes.size)
+    student.codes[start..min(start + 8, student.codes.size)].fill('-')
+  }
+
   if rng.below(4) == 0 { @thresholds = made_up_thresholds(edit rng) }
   if rng.below(4) == 0 { rng.shuffle(edit @students) }
 
@@ -138,6 +144,16 @@ fn Finding.overlaps(self, other: Finding) -> Bool {
   @spell.first <= other.spell.last and other.spell.first <= @spell.last
 }
 
+// Says whether one of the earlier finding's dates can be reached without meeting a present mark.
+fn Finding.continues(self, earlier: Finding, slots: [Slot]) -> Bool {
+  for session in earlier.spell.first..=earlier.spell.last {
+    between = slots[min(session, @spell.first)..=max(session, @spell.first)]
+    if model.total(between, "present") == 0 { return true }
+  }
+
+  false
+}
+
 pub fn District.find(self) -> Text {
   var report = "{spell_columns}\n"
   for student in @students {
@@ -159,7 +175,7 @@ pub fn Casebook.update(edit self, district: District) -> Text {
     found = district.findings(student)
     if found.is_empty() and not @students.has(student.name) { continue }
     edit cases = @students.get_or_insert(student.name, [])
-    for (event, case) in reconcile(edit cases, found, edit @case_count) {
+    for (event, case) in reconcile(edit cases, found, district.slots(student), edit @case_count) {
       report.add("{event},{case.number},{case.finding.row(student.name)}")
     }
   }
@@ -167,12 +183,25 @@ pub fn Casebook.update(edit self, district: District) -> Text {
   report
 }
 
-fn reconcile(edit cases: List<Case>, found: [Finding], edit case_count: Int) -> List<(Text, Case)> {
+fn reconcile(
+  edit cases: List<Case>,
+  found: [Finding],
+  slots: [Slot],
+  edit case_count: Int,
+) -> List<(Text, Case)> {
   var numbers = List.filled(found.size, 0), changes = List<(Text, Case)>()
   for index in reverse 0..found.size {
-    free =
-      cases.filter(case => case.finding.overlaps(found[index]) and not numbers.has(case.number))
-    best = free.min_by(case => (not case.is_standing, -case.finding.spell.last, case.number))
+    free = cases.filter(
+      case => found[index].continues(case.finding, slots) and not numbers.has(case.number)
+    )
+    best = free.min_by(
+      case => (
+        not case.is_standing,
+        not case.finding.overlaps(found[index]),
+        -case.finding.spell.last,
+        case.number,
+      )
+    )
     numbers[index] = best?.number else 0
   }
 

@@ -47,7 +47,7 @@ inline fn is_up_to_date(student: Student, summary: [u8], current: Size) -> Bool 
   var at: Size = 0, is_same = true
   student.for_each_case(case => if case.is_standing {
     is_same = is_same & (summary.le64(at) == case.spell) & (case.threshold_set == current)
-    at += 8
+    at += spells.finding_size
   })
 
   is_same and at == summary.size

@@ -10,7 +10,7 @@ import ./pages { PackedCase }
 import ./parts
 import ./review { Notice, Opening, Review }
 import ./roll { Record, Roll }
-import ./spells { Threshold }
+import ./spells { Threshold, finding_size }
 
 pub type Revision {
   pub readonly cover: Cover,
@@ -29,7 +29,7 @@ pub fn Revision.new(book: Casebook, take found: Roll, thresholds: List<Threshold
   current = cover.adopt(thresholds)
   var reviews = parts.fold(
     book.page_count(),
-    Reviews { newcomer_cases: found.word_counts() },
+    Reviews { newcomer_cases: found.finding_counts() },
     page => review.of_page(book.read_page(page), found, cover, current),
     (edit so_far, take review) => so_far.add(review),
   )
@@ -137,12 +137,17 @@ inline fn Revision.visit_notices(self, edit next: Size, before: Size, visit: fn(
 simd fn Revision.newcomers(self, part: Size) -> Buffer {
   var page = Buffer.new()
   @for_each_newcomer(part, (_, record, first_number) => {
-    pages.put_packed(edit page, record.name, record.summary.size / 8, index => PackedCase {
-      spell: record.summary.load_le64(8 * index),
-      number: first_number + index,
-      threshold_set: @current,
-      is_standing: true,
-    })
+    pages.put_packed(
+      edit page,
+      record.name,
+      record.summary.size / finding_size,
+      index => PackedCase {
+        spell: record.summary.load_le64(finding_size * index),
+        number: first_number + index,
+        threshold_set: @current,
+        is_standing: true,
+      },
+    )
   })
 
   page

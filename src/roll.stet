@@ -10,6 +10,7 @@ import ./buffer { Buffer }
 import ./name_index { NameIndex }
 import ./names
 import ./parts
+import ./spells { finding_size }
 import ./summaries { max_summary_size }
 
 const max_short_name = 15
@@ -202,12 +203,12 @@ pub fn first_row(part: Size) -> Size { part * max_part_size }
 
 pub fn Roll.row_limit(self) -> Size { first_row(@parts.size) }
 
-// Returns the size of each row's summary, in words of eight bytes.
-pub simd fn Roll.word_counts(self) -> List<u16> {
+// Returns how many findings each row's summary has.
+pub simd fn Roll.finding_counts(self) -> List<u16> {
   var counts = List.filled(@row_limit(), u16(0))
   for number, part in @parts {
     edit in_part = counts[first_row(number)..first_row(number) + part.sizes.size]
-    for position, sizes in part.sizes { in_part[position] = sizes / (16 * 8) }
+    for position, sizes in part.sizes { in_part[position] = sizes / (16 * finding_size) }
   }
 
   counts

@@ -4,7 +4,7 @@ import masks
 import cpu/simd512
 import ./marks { Marks }
 import ./mask { Mask, word_count }
-import ./spells { Lowest, Spell }
+import ./spells { Finding, Lowest, Spell, finding_size }
 import ./summaries { Summaries, students_at_once }
 import ./year { Session }
 
@@ -40,16 +40,16 @@ pub simd fn put_found(students: [Marks], lowest: Lowest, edit summaries: Summari
       if word == the_rest {
         put_the_rest(students[student], student, lowest, edit summaries)
       } else {
-        spell = ending_at(students[student], 64 * word + bits.trailing_zeros())
-        put_if_met(spell, student, lowest, edit summaries)
+        finding = ending_at(students[student], 64 * word + bits.trailing_zeros())
+        put_if_met(finding, student, lowest, edit summaries)
       }
     }
   }
 }
 
-inline fn put_if_met(spell: Spell, student: Size, lowest: Lowest, edit summaries: Summaries) {
-  is_met = lowest.is_met_by(spell.excused, spell.unexplained)
-  summaries.put_word(student, spell.pack(), 8 * Int(is_met))
+inline fn put_if_met(finding: Finding, student: Size, lowest: Lowest, edit summaries: Summaries) {
+  is_met = lowest.is_met_by(finding.spell.excused, finding.spell.unexplained)
+  summaries.put_words(student, finding.spell.pack(), u64(finding.since), finding_size * Int(is_met))
 }
 
 // Sets `returns` to the present marks that may have ended a spell that meets a threshold. Returns a
@@ -93,14 +93,14 @@ inline fn has_gap(attended: u16) -> Bool { attended & (attended + 1) != 0 }
 // Adds the spell that's still running, or all of them if they couldn't be sifted.
 simd fn put_the_rest(marks: Marks, student: Size, lowest: Lowest, edit summaries: Summaries) {
   if has_gap(marks.present().occupied_words()) {
-    for spell in spells.all_in(marks) { put_if_met(spell, student, lowest, edit summaries) }
+    for finding in spells.all_in(marks) { put_if_met(finding, student, lowest, edit summaries) }
   } else {
     put_if_met(spells.ending_at(marks, none), student, lowest, edit summaries)
   }
 }
 
 // Does what `spells.ending_at` does, but with no loop if the spell is short.
-inline fn ending_at(marks: Marks, returned: Session) -> Spell {
+inline fn ending_at(marks: Marks, returned: Session) -> Finding {
   window = marks.window_before(returned)
   if window.present == 0 { return spells.ending_at(marks, returned) }
 
@@ -108,7 +108,7 @@ inline fn ending_at(marks: Marks, returned: Session) -> Spell {
   (excused, unexplained) = (window.excused & away, window.unexplained & away)
   absent = excused | unexplained
   (before, after) = (absent.trailing_zeros(), absent.leading_zeros())
-  Spell {
+  spell = Spell {
     first: returned - 64 + before,
     last: returned - 1 - after,
     excused: excused.count_ones(),
@@ -116,4 +116,6 @@ inline fn ending_at(marks: Marks, returned: Session) -> Spell {
     unrecorded: ((window.unrecorded >> before) <<% (before + after)).count_ones(),
     returned,
   }
+
+  Finding { spell, since: returned - window.present.leading_zeros() }
 }

@@ -12,7 +12,7 @@ test "sifting finds just the spells that meet a threshold" (
   thresholds = rules.first_items(4)
     .map(((size, measure)) => Threshold { name: "some", minimum: 1 + Int(size % 80), measure })
   expect fixtures.sifted(students, thresholds) == students.map(marks => {
-    spells.all_in(marks).filter(spell => thresholds.any(threshold => threshold.is_met_by(spell)))
+    spells.all_in(marks).filter(finding => thresholds.any(rule => rule.is_met_by(finding.spell)))
   })
 }
 

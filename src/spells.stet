@@ -37,28 +37,32 @@ pub inline fn Spell.unpack(bits: u64) -> Spell? {
   }
 }
 
+// A spell as today's registers show it. The student hasn't been marked present from `since` until
+// they returned, so `since` is 0 or follows a present mark.
+pub data Finding { spell: Spell, since: Session }
+
 // Returns all the spells, in order of date. `sifting` is the quick way to those that matter.
-pub simd fn all_in(marks: Marks) -> List<Spell> {
+pub simd fn all_in(marks: Marks) -> List<Finding> {
   (present, absent) = (marks.present(), marks.excused().union(marks.unexplained()))
-  var spells = List<Spell>(), searched_to: SessionCount = 0
+  var found = List<Finding>(), searched_to: SessionCount = 0
   while absent.first_from(searched_to) is some(first) {
     returned = present.first_from(first)
-    spells.push(ending_at(marks, returned))
+    found.push(ending_at(marks, returned))
     searched_to = returned else max_sessions
   }
 
-  spells
+  found
 }
 
 // Returns the spell that a present mark ended, or for none, the one that's still running.
-pub simd fn ending_at(marks: Marks, returned: Session?) -> Spell {
+pub simd fn ending_at(marks: Marks, returned: Session?) -> Finding {
   (excused, unexplained) = (marks.excused(), marks.unexplained())
   absent = excused.union(unexplained)
   end = returned else max_sessions
-  start = marks.present().last_before(end) else 0
-  first = absent.first_from(start) else panic("a spell has an absence")
+  since = (marks.present().last_before(end) else -1) + 1
+  first = absent.first_from(since) else panic("a spell has an absence")
   last = absent.last_before(end) else panic("a spell has an absence")
-  Spell {
+  spell = Spell {
     first,
     last,
     excused: excused.count_in(first, last + 1),
@@ -66,6 +70,8 @@ pub simd fn ending_at(marks: Marks, returned: Session?) -> Spell {
     unrecorded: marks.unrecorded().count_in(first, last + 1),
     returned,
   }
+
+  Finding { spell, since }
 }
 
 // Which of a spell's sessions a threshold counts. `absent` is both of the others.
@@ -125,15 +131,20 @@ pub inline fn Lowest.is_met_by(self, excused: Int, unexplained: Int) -> Bool {
   (excused + unexplained >= @absent) | (excused >= @excused) | (unexplained >= @unexplained)
 }
 
-// Visits the spells in a summary from `sifting.put_found`.
-pub inline fn for_each_found<E>(found: [u8], visit: fn(Spell) fails E) {
-  for at in 0..found.size by 8 {
-    visit(Spell.unpack(found.load_le64(at)) else panic("the spell was packed by this run"))
-  }
+// In a summary from `sifting.put_found`, a finding is its packed spell and two bytes for `since`.
+pub const finding_size = 10
+
+pub inline fn for_each_found<E>(summary: [u8], visit: fn(Spell) fails E) {
+  for at in 0..summary.size by finding_size { visit(spell_at(summary, at)) }
 }
 
-pub fn list_found(found: [u8]) -> List<Spell> {
-  var list = List<Spell>()
-  for_each_found(found, spell => list.push(spell))
-  list
+inline fn spell_at(summary: [u8], at: Size) -> Spell {
+  Spell.unpack(summary.load_le64(at)) else panic("the spell was packed by this run")
+}
+
+pub fn list_found(summary: [u8]) -> List<Finding> {
+  List.filled_by(summary.size / finding_size, index => Finding {
+    spell: spell_at(summary, finding_size * index),
+    since: Session(summary.load_le16(finding_size * index + 8)),
+  })
 }
