@@ -82,6 +82,10 @@ pub type Minimum = Int where it >= 1
 pub data Threshold { name: Text, minimum: Minimum, measure: Measure }
 
 pub fn Threshold.is_met_by(self, spell: Spell) -> Bool {
+  claim if @measure is :excused { result == (spell.excused >= @minimum) }
+  claim if @measure is :unexplained { result == (spell.unexplained >= @minimum) }
+  claim if @measure is :absent { result == (spell.excused + spell.unexplained >= @minimum) }
+
   // Neither closures nor missing registers can make up the number.
   claim if result { spell.excused + spell.unexplained >= @minimum }
 
@@ -92,6 +96,13 @@ pub fn Threshold.is_met_by(self, spell: Spell) -> Bool {
   }
 
   sessions >= @minimum
+}
+
+// A family isn't dropped because the child stayed away for longer, or because a register is
+// missing.
+pub proof fn more_absence_still_meets(threshold: Threshold, spell: Spell, longer: Spell) {
+  require longer.excused >= spell.excused, longer.unexplained >= spell.unexplained
+  claim if threshold.is_met_by(spell) { threshold.is_met_by(longer) }
 }
 
 // The lowest threshold for each measure, which is enough to tell whether a spell meets any.
