@@ -1,7 +1,9 @@
 // Turns a student's string of codes into one mask for each kind of mark, 64 sessions at a time.
+part proofs/marks
+
 import masks
 import cpu/simd512
-import ./mask { Mask, word_count }
+import ./mask { Calendar, Mask, word_count }
 import ./summaries { Summaries }
 import ./year { SessionCount, max_sessions }
 
@@ -14,6 +16,23 @@ pub type Code = u8 where ' ' <= it <= '~'
 // A code's low six bits choose an entry, and its seventh chooses a half of that, which has a bit
 // for each kind of mark.
 pub type CodeTable { entries: [u8; 64] }
+  claim every entry in @entries { is_one_mark(entry & 15) and is_one_mark(entry >> 4) }
+  claim @entries[' '] & 15 == 8
+
+spec fn is_one_mark(half: u8) -> Bool { half is 0 | 1 | 2 | 4 | 8 }
+
+// What a byte means in a register, or none if it isn't one of the district's codes.
+pub spec fn CodeTable.mark_of(self, byte: u8) -> Mark? {
+  if byte >= 128 { return none }
+  entry = @entries[byte & 63]
+  match if byte < 64 { entry & 15 } else { entry >> 4 } {
+    1 => :present
+    2 => :excused
+    4 => :unexplained
+    8 => :unrecorded
+    else => none
+  }
+}
 
 // By a byte's high four bits. One that's outside ASCII gets neither half, so it has no meaning.
 const halves: [u8; 16] = [0x0f, 0x0f, 0x0f, 0x0f, 0xf0, 0xf0, 0xf0, 0xf0, 0, 0, 0, 0, 0, 0, 0, 0]
@@ -21,19 +40,33 @@ const halves: [u8; 16] = [0x0f, 0x0f, 0x0f, 0x0f, 0xf0, 0xf0, 0xf0, 0xf0, 0, 0, 
 // The mark's bit in both halves.
 inline fn Mark.bits(self) -> u8 { u8(0x11) << Int(self) }
 
-inline fn CodeTable.meaning(self, byte: u8) -> u8 { @entries[byte & 63] & halves[byte >> 4] }
+inline fn CodeTable.meaning(self, byte: u8) -> u8 {
+  claim (result == 0) == (@mark_of(byte) is none)
+  claim every mark: Mark { (result & mark.bits() != 0) == (@mark_of(byte) == mark) }
+
+  @entries[byte & 63] & halves[byte >> 4]
+}
 
 pub fn CodeTable.has(self, byte: u8) -> Bool { @meaning(byte) != 0 }
 
 // Starts with just a space, which means that nothing was recorded.
 pub fn CodeTable.new() -> CodeTable {
-  var codes = CodeTable { entries: [0; 64] }
-  _ = codes.define(' ', :unrecorded)
-  codes
+  claim every byte: u8 {
+    result.mark_of(byte) == if byte == ' ' { :unrecorded } else { none }
+  }
+
+  var entries = [u8(0); 64]
+  entries[' '] = Mark.unrecorded.bits() & halves[' ' >> 4]
+  CodeTable { entries }
 }
 
 // Returns false if the code already has a meaning.
 pub fn CodeTable.define(edit self, code: Code, mark: Mark) -> Bool {
+  claim result == ((old self).mark_of(code) is none)
+  claim every byte: u8 {
+    @mark_of(byte) == if result and byte == code { mark } else { (old self).mark_of(byte) }
+  }
+
   if @has(code) { return false }
   @entries[code & 63] |= mark.bits() & halves[code >> 4]
   true
@@ -42,7 +75,22 @@ pub fn CodeTable.define(edit self, code: Code, mark: Mark) -> Bool {
 // A student's year. Each session when their school was open is in exactly one of its four masks,
 // and the other sessions are in none. The calendar decides what's closed, whatever the codes say,
 // so the fields are what the codes say, and the methods apply the calendar.
-pub type Marks { open: Mask, coded_present: Mask, coded_excused: Mask, coded_unexplained: Mask }
+pub type Marks { open: Calendar, coded_present: Mask, coded_excused: Mask, coded_unexplained: Mask }
+  claim every s: Int {
+    Int(@coded_present.holds(s)) + Int(@coded_excused.holds(s)) + Int(@coded_unexplained.holds(s))
+      <= 1
+  }
+
+// A session's mark, or none if the school was closed. The claims on counting all go by this.
+pub spec fn Marks.at(self, session: Int) -> Mark? {
+  claim if result is not none { 0 <= session < max_sessions }
+
+  if not @open.holds(session) { return none }
+  if @coded_present.holds(session) { return :present }
+  if @coded_excused.holds(session) { return :excused }
+  if @coded_unexplained.holds(session) { return :unexplained }
+  :unrecorded
+}
 
 pub fn Marks.new() -> Marks {
   Marks {
@@ -53,11 +101,32 @@ pub fn Marks.new() -> Marks {
   }
 }
 
-pub inline fn Marks.present(self) -> Mask { @open.intersection(@coded_present) }
-pub inline fn Marks.excused(self) -> Mask { @open.intersection(@coded_excused) }
-pub inline fn Marks.unexplained(self) -> Mask { @open.intersection(@coded_unexplained) }
+// Says whether a mask has just the sessions with some mark.
+pub spec fn Marks.is_mask_of(self, mark: Mark, mask: Mask) -> Bool {
+  every session: Int { mask.holds(session) == (@at(session) == mark) }
+}
+
+pub inline fn Marks.present(self) -> Mask {
+  claim @is_mask_of(:present, result)
+
+  @open.intersection(@coded_present)
+}
+
+pub inline fn Marks.excused(self) -> Mask {
+  claim @is_mask_of(:excused, result)
+
+  @open.intersection(@coded_excused)
+}
+
+pub inline fn Marks.unexplained(self) -> Mask {
+  claim @is_mask_of(:unexplained, result)
+
+  @open.intersection(@coded_unexplained)
+}
 
 pub inline fn Marks.unrecorded(self) -> Mask {
+  claim @is_mask_of(:unrecorded, result)
+
   @open.difference(@coded_present.union(@coded_excused).union(@coded_unexplained))
 }
 
@@ -73,8 +142,20 @@ pub inline fn Marks.window_before(self, end: SessionCount) -> Window {
 }
 
 // Returns false if any code is unknown. Sessions past the end of `codes` are unrecorded.
-pub inline fn CodeTable.classify(self, codes: [u8], open: Mask, edit marks: Marks) -> Bool {
+pub inline fn CodeTable.classify(self, codes: [u8], open: Calendar, edit marks: Marks) -> Bool {
   require codes.size <= max_sessions
+  claim result == every code in codes { @mark_of(code) is not none }
+
+  // The calendar overrules the register, and a session that has no code is unrecorded.
+  claim every session: Int {
+    if not open.holds(session) {
+      marks.at(session) is none
+    } else if session >= codes.size {
+      marks.at(session) == :unrecorded
+    } else if result {
+      marks.at(session) == @mark_of(codes[session])
+    }
+  }
 
   marks.open = open
   (marks.coded_present, marks.coded_excused, marks.coded_unexplained) = (Mask {}, Mask {}, Mask {})
@@ -83,6 +164,9 @@ pub inline fn CodeTable.classify(self, codes: [u8], open: Mask, edit marks: Mark
   var least = [u8.max_value(); 64]
   whole_words = codes.size / 64
   for i in 0..whole_words {
+    invariant marks.open == open and @has_coded(codes, 64 * i, marks)
+    invariant has_no_zero(least) == every s in 0..64 * i { @mark_of(codes[s]) is not none }
+
     @classify_block(codes[64 * i..], i, 0, edit marks, edit least)
   }
 
@@ -98,6 +182,8 @@ pub inline fn CodeTable.classify(self, codes: [u8], open: Mask, edit marks: Mark
 }
 
 fn padded(codes: [u8]) -> [u8; 64] {
+  claim every k in 0..64 { result[k] == (codes.get(k) else ' ') }
+
   var block = [u8(' '); 64]
   block[..codes.size].copy_from(codes)
   block
@@ -113,6 +199,21 @@ inline fn CodeTable.classify_block(
   edit least: [u8; 64],
 ) {
   require codes.size >= 64, word < word_count
+  claim marks.open == old marks.open
+  claim every s: Int {
+    if 64 * word <= s < 64 * word + 64 {
+      lane = s - 64 * word + skipped
+      marks.coded_as(s, if lane < 64 { @mark_of(codes[lane]) } else { none })
+    } else {
+      marks.coded_present.holds(s) == (old marks).coded_present.holds(s)
+        and marks.coded_excused.holds(s) == (old marks).coded_excused.holds(s)
+        and marks.coded_unexplained.holds(s) == (old marks).coded_unexplained.holds(s)
+    }
+  }
+
+  claim every k in 0..64 {
+    (least[k] == 0) == ((old least)[k] == 0 or @mark_of(codes[k]) is none)
+  }
 
   var meanings = [u8(0); 64]
   for k in 0..64 { meanings[k] = @meaning(codes[k]) }
@@ -123,6 +224,8 @@ inline fn CodeTable.classify_block(
 }
 
 inline fn lanes_with(meanings: [u8; 64], mark: Mark) -> u64 {
+  claim every k in 0..64 { has_bit(result, k) == (meanings[k] & mark.bits() != 0) }
+
   masks.bitmask_x64(k => meanings[k] & mark.bits() != 0)
 }
 

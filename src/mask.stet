@@ -2,13 +2,18 @@
 part proofs/mask
 
 import masks
-import ./year { Session, SessionCount }
+import ./year { Session, SessionCount, max_sessions }
 
 // That's two of the widest vectors. The longest year needs twelve, so the last is always empty.
 pub const word_count = 16
 
 // Session s is bit s % 64 of word s / 64.
 pub data Mask { words: [u64; word_count] = [0; word_count] }
+
+// The sessions when a school is open. None is past the end of the longest year.
+pub type Calendar = Mask
+  where it.words[max_sessions / 64] >> (max_sessions % 64) == 0
+    and (it.words[12] | it.words[13] | it.words[14] | it.words[15]) == 0
 
 // Claims use these two, which go one session at a time.
 pub spec fn Mask.holds(self, session: Int) -> Bool {

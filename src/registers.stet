@@ -4,7 +4,7 @@ import io
 import ./batches
 import ./district { District }
 import ./marks { Marks }
-import ./mask { Mask }
+import ./mask { Calendar, Mask }
 import ./names
 import ./roll { Roll }
 import ./summaries { Summaries, students_at_once }
@@ -146,7 +146,7 @@ type Reader {
   names: [Span; students_at_once] = [Span {}; students_at_once],  // those that were last read
   name_size: Size = 0,
   school_field: Text,  // with the commas on either side
-  calendar: Mask = Mask {},
+  calendar: Calendar = Mask {},
   rest_size: Size = 0,  // what's between that and the LF
 }
 
