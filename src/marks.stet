@@ -101,6 +101,14 @@ pub fn Marks.new() -> Marks {
   }
 }
 
+// Counts the sessions of `start..end` that have some mark, one at a time.
+pub spec fn Marks.tally(self, mark: Mark, start: Int, end: Int) -> Int {
+  claim 0 <= result <= max(end - start, 0)
+  decreases end - start
+
+  if end <= start { 0 } else { @tally(mark, start, end - 1) + Int(@at(end - 1) == mark) }
+}
+
 // Says whether a mask has just the sessions with some mark.
 pub spec fn Marks.is_mask_of(self, mark: Mark, mask: Mask) -> Bool {
   every session: Int { mask.holds(session) == (@at(session) == mark) }
@@ -236,30 +244,74 @@ pub data Totals {
   unrecorded: SessionCount,
 }
 
-// Summarizes each student by their totals, as five bytes that hold ten bits for each count.
+// Summarizes each student by their totals.
 pub simd fn put_totals(students: [Marks], edit summaries: Summaries) {
   simd512.enable()
-  for student, marks in students {
-    (present, excused) = (marks.present(), marks.excused())
-    (unexplained, unrecorded) = (marks.unexplained(), marks.unrecorded())
-    var totals: u64 = 0
-    for i in 0..word_count {
-      totals += u64(present.words[i].count_ones())
-        | (u64(excused.words[i].count_ones()) << 10)
-        | (u64(unexplained.words[i].count_ones()) << 20)
-        | (u64(unrecorded.words[i].count_ones()) << 30)
-    }
+  for student, marks in students { summaries.put_word(student, marks.packed_totals(), 5) }
+}
 
-    summaries.put_word(student, totals, 5)
+// Returns five bytes that hold ten bits for each count.
+inline fn Marks.packed_totals(self) -> u64 {
+  claim result == @packed_tallies(max_sessions)
+
+  (present, excused) = (@present(), @excused())
+  (unexplained, unrecorded) = (@unexplained(), @unrecorded())
+  var totals: u64 = 0
+  for i in 0..word_count {
+    invariant totals == @packed_tallies(64 * i)
+
+    proof word_adds(self, :present, present, i)
+    proof word_adds(self, :excused, excused, i)
+    proof word_adds(self, :unexplained, unexplained, i)
+    proof word_adds(self, :unrecorded, unrecorded, i)
+    totals += pack_counts(
+      present.words[i].count_ones(),
+      excused.words[i].count_ones(),
+      unexplained.words[i].count_ones(),
+      unrecorded.words[i].count_ones(),
+    )
   }
+
+  prove every mark: Mark {
+    @tally(mark, 0, 64 * word_count) == @tally(mark, 0, max_sessions)
+  } by {
+    year_has_all(self, mark)
+  }
+
+  totals
+}
+
+inline fn pack_counts(a: SessionCount, b: SessionCount, c: SessionCount, d: SessionCount) -> u64 {
+  claim result == a + (b << 10) + (c << 20) + (d << 30)
+
+  u64(a) | (u64(b) << 10) | (u64(c) << 20) | (u64(d) << 30)
 }
 
 pub inline fn Totals.read(bytes: [u8]) -> Totals {
-  bits = Int(bytes.load_le32(0)) | (Int(bytes[4]) << 32)
+  Totals.unpack(u64(bytes.load_le32(0)) | (u64(bytes[4]) << 32))
+}
+
+inline fn Totals.unpack(packed: u64) -> Totals {
+  bits = Int(packed)
   Totals {
     present: bits & 1023,
     excused: (bits >> 10) & 1023,
     unexplained: (bits >> 20) & 1023,
     unrecorded: bits >> 30,
   }
+}
+
+// A student's totals agree exactly with a plain count.
+pub proof fn totals_are_tallies(marks: Marks) {
+  spec totals = Totals.unpack(marks.packed_totals())
+  claim totals.present == marks.tally(:present, 0, max_sessions)
+  claim totals.excused == marks.tally(:excused, 0, max_sessions)
+  claim totals.unexplained == marks.tally(:unexplained, 0, max_sessions)
+  claim totals.unrecorded == marks.tally(:unrecorded, 0, max_sessions)
+
+  // Each session when the school was open is counted once, and no other is.
+  claim totals.present + totals.excused + totals.unexplained + totals.unrecorded
+    == marks.open.size_in(0, max_sessions)
+
+  tallies_add_up(marks, max_sessions)
 }
