@@ -101,6 +101,10 @@ pub fn Marks.new() -> Marks {
   }
 }
 
+pub spec fn Marks.is_absence(self, session: Int) -> Bool {
+  @at(session) == :excused or @at(session) == :unexplained
+}
+
 // Counts the sessions of `start..end` that have some mark, one at a time.
 pub spec fn Marks.tally(self, mark: Mark, start: Int, end: Int) -> Int {
   claim 0 <= result <= max(end - start, 0)
@@ -260,10 +264,10 @@ inline fn Marks.packed_totals(self) -> u64 {
   for i in 0..word_count {
     invariant totals == @packed_tallies(64 * i)
 
-    proof word_adds(self, :present, present, i)
-    proof word_adds(self, :excused, excused, i)
-    proof word_adds(self, :unexplained, unexplained, i)
-    proof word_adds(self, :unrecorded, unrecorded, i)
+    proof @word_adds(:present, present, i)
+    proof @word_adds(:excused, excused, i)
+    proof @word_adds(:unexplained, unexplained, i)
+    proof @word_adds(:unrecorded, unrecorded, i)
     totals += pack_counts(
       present.words[i].count_ones(),
       excused.words[i].count_ones(),

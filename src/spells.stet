@@ -2,6 +2,8 @@
 //
 // Only a present mark ends a spell. Closed sessions are in no mask, so they need no handling here:
 // they can neither end a spell nor be counted in one.
+part proofs/spells
+
 import ./marks { Marks }
 import ./year { Session, SessionCount, max_sessions }
 
@@ -20,6 +22,8 @@ const still_away = 1023
 
 // Gives each field ten bits.
 pub inline fn Spell.pack(self) -> u64 {
+  claim Spell.unpack(result) == self
+
   counts = @excused | (@unexplained << 10) | (@unrecorded << 20)
   u64(@first | (@last << 10) | ((@returned else still_away) << 20) | (counts << 30))
 }
@@ -41,14 +45,88 @@ pub inline fn Spell.unpack(bits: u64) -> Spell? {
 // they returned, so `since` is 0 or follows a present mark.
 pub data Finding { spell: Spell, since: Session }
 
+pub spec fn Finding.end(self) -> Int { @spell.returned else max_sessions }
+
+// What a spell is. It has all the absences between one present mark and the next, or an end of the
+// year, and it has at least one.
+pub spec fn is_spell(marks: Marks, finding: Finding) -> Bool {
+  Spell { first, last, excused, unexplained, unrecorded, returned } = finding.spell
+  finding.since <= first <= last < finding.end()
+    and (finding.since == 0 or marks.at(finding.since - 1) == :present)
+    and (returned is none or marks.at(finding.end()) == :present)
+    and marks.is_absence(first)
+    and marks.is_absence(last)
+    and (every session in finding.since..finding.end() {
+      marks.at(session) != :present and (first <= session <= last or not marks.is_absence(session))
+    })
+    and excused == marks.tally(:excused, first, last + 1)
+    and unexplained == marks.tally(:unexplained, first, last + 1)
+    and unrecorded == marks.tally(:unrecorded, first, last + 1)
+}
+
+pub spec fn is_never_present(marks: Marks, start: Int, end: Int) -> Bool {
+  every session in start..end { marks.at(session) != :present }
+}
+
+pub spec fn is_in_order(found: [Finding]) -> Bool {
+  every j in 0..found.size {
+    every i in 0..j { found[i].end() < found[j].end() }
+  }
+}
+
+// Closures and missing registers don't lengthen a spell. Only the absences that were marked while
+// the school was open do.
+pub proof fn only_absences_count(marks: Marks, finding: Finding) {
+  require is_spell(marks, finding)
+
+  spec spell = finding.spell
+  claim spell.excused + spell.unexplained
+    == range_list(spell.first, spell.last + 1).count(session => marks.is_absence(session))
+
+  absences_add_up(marks, spell.first, spell.last + 1)
+}
+
 // Returns all the spells, in order of date. `sifting` is the quick way to those that matter.
 pub simd fn all_in(marks: Marks) -> List<Finding> {
+  claim is_in_order(result)
+  claim every finding in result { is_spell(marks, finding) }
+  claim every finding: Finding {
+    if is_spell(marks, finding) { result.has(finding) }
+  }
+
+  // Every absence is in a spell. Closures and missing registers don't break one, however many come
+  // between two absences.
+  claim every a in 0..max_sessions {
+    every b in a..max_sessions {
+      if marks.is_absence(a) and marks.is_absence(b) and is_never_present(marks, a, b) {
+        any finding in result { finding.spell.first <= a and b <= finding.spell.last }
+      }
+    }
+  }
+
   (present, absent) = (marks.present(), marks.excused().union(marks.unexplained()))
   var found = List<Finding>(), searched_to: SessionCount = 0
   while absent.first_from(searched_to) is some(first) {
+    invariant is_in_order(found)
+    invariant every finding in found { is_spell(marks, finding) and finding.end() <= searched_to }
+    invariant every session in 0..searched_to {
+      if marks.is_absence(session) {
+        any finding in found { finding.spell.first <= session <= finding.spell.last }
+      }
+    }
+
     returned = present.first_from(first)
     found.push(ending_at(marks, returned))
     searched_to = returned else max_sessions
+  }
+
+  prove every finding: Finding {
+    if is_spell(marks, finding) { found.has(finding) }
+  } by {
+    if found.first_where(other => other.spell.first <= finding.spell.first <= other.spell.last)
+        is some(other) {
+      one_spell_there(marks, finding, other)
+    }
   }
 
   found
@@ -56,12 +134,21 @@ pub simd fn all_in(marks: Marks) -> List<Finding> {
 
 // Returns the spell that a present mark ended, or for none, the one that's still running.
 pub simd fn ending_at(marks: Marks, returned: Session?) -> Finding {
+  claim result.spell.returned == returned
+  claim if returned is none or marks.at(result.end()) == :present { is_spell(marks, result) }
+
   (excused, unexplained) = (marks.excused(), marks.unexplained())
   absent = excused.union(unexplained)
   end = returned else max_sessions
   since = (marks.present().last_before(end) else -1) + 1
   first = absent.first_from(since) else panic("a spell has an absence")
   last = absent.last_before(end) else panic("a spell has an absence")
+  proof {
+    marks.size_is_tally(:excused, excused, first, last + 1)
+    marks.size_is_tally(:unexplained, unexplained, first, last + 1)
+    marks.size_is_tally(:unrecorded, marks.unrecorded(), first, last + 1)
+  }
+
   spell = Spell {
     first,
     last,

@@ -25,38 +25,36 @@ spec fn Marks.packed_tallies(self, end: Int) -> Int {
     + (@tally(:unrecorded, 0, end) << 30)
 }
 
-pub proof fn size_is_tally(marks: Marks, mark: Mark, mask: Mask, start: Int, end: Int) {
-  require marks.is_mask_of(mark, mask)
-  claim mask.size_in(start, end) == marks.tally(mark, start, end)
+pub proof fn Marks.size_is_tally(self, mark: Mark, mask: Mask, start: Int, end: Int) {
+  require @is_mask_of(mark, mask)
+  claim mask.size_in(start, end) == @tally(mark, start, end)
 }
 
-pub proof fn tally_splits(marks: Marks, mark: Mark, start: Int, middle: Int, end: Int) {
+pub proof fn Marks.tally_splits(self, mark: Mark, start: Int, middle: Int, end: Int) {
   require start <= middle <= end
-  claim marks.tally(mark, start, end)
-    == marks.tally(mark, start, middle) + marks.tally(mark, middle, end)
+  claim @tally(mark, start, end) == @tally(mark, start, middle) + @tally(mark, middle, end)
 }
 
-pub proof fn tally_is_zero(marks: Marks, mark: Mark, start: Int, end: Int) {
-  require every session in start..end { marks.at(session) != mark }
-  claim marks.tally(mark, start, end) == 0
+pub proof fn Marks.tally_is_zero(self, mark: Mark, start: Int, end: Int) {
+  require every session in start..end { @at(session) != mark }
+  claim @tally(mark, start, end) == 0
 }
 
-pub proof fn word_adds(marks: Marks, mark: Mark, members: Mask, i: Int) {
-  require marks.is_mask_of(mark, members), 0 <= i < word_count
-  claim members.words[i].count_ones() == marks.tally(mark, 64 * i, 64 * i + 64)
-  claim marks.tally(mark, 0, 64 * i + 64)
-    == marks.tally(mark, 0, 64 * i) + members.words[i].count_ones()
+pub proof fn Marks.word_adds(self, mark: Mark, members: Mask, i: Int) {
+  require @is_mask_of(mark, members), 0 <= i < word_count
+  claim members.words[i].count_ones() == @tally(mark, 64 * i, 64 * i + 64)
+  claim @tally(mark, 0, 64 * i + 64) == @tally(mark, 0, 64 * i) + members.words[i].count_ones()
 
   mask.word_counts(members, members.words[i], 64 * i, 64 * i, 64 * i + 64)
-  size_is_tally(marks, mark, members, 64 * i, 64 * i + 64)
-  tally_splits(marks, mark, 0, 64 * i, 64 * i + 64)
+  @size_is_tally(mark, members, 64 * i, 64 * i + 64)
+  @tally_splits(mark, 0, 64 * i, 64 * i + 64)
 }
 
 proof fn year_has_all(marks: Marks, mark: Mark) {
   claim marks.tally(mark, 0, 64 * word_count) == marks.tally(mark, 0, max_sessions)
 
-  tally_splits(marks, mark, 0, max_sessions, 64 * word_count)
-  tally_is_zero(marks, mark, max_sessions, 64 * word_count)
+  marks.tally_splits(mark, 0, max_sessions, 64 * word_count)
+  marks.tally_is_zero(mark, max_sessions, 64 * word_count)
 }
 
 proof fn tallies_add_up(marks: Marks, end: Int) {

@@ -1,0 +1,16 @@
+// Facts about spells that several proofs use.
+part of spells
+
+// Two spells with no present mark between them are the same.
+pub proof fn one_spell_there(marks: Marks, a: Finding, b: Finding) {
+  require is_spell(marks, a), is_spell(marks, b), a.since < b.end(), b.since < a.end()
+  claim a == b
+
+  prove a.end() == b.end()
+  prove a.since == b.since
+}
+
+proof fn absences_add_up(marks: Marks, start: Int, end: Int) {
+  claim marks.tally(:excused, start, end) + marks.tally(:unexplained, start, end)
+    == range_list(start, end).count(session => marks.is_absence(session))
+}
