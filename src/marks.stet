@@ -145,7 +145,16 @@ pub inline fn Marks.unrecorded(self) -> Mask {
 // The masks of 64 sessions in a row, with the latest in the highest bit.
 pub data Window { present: u64, excused: u64, unexplained: u64, unrecorded: u64 }
 
+pub spec fn Marks.is_word_of(self, mark: Mark, word: u64, start: Int) -> Bool {
+  every k in 0..64 { has_bit(word, k) == (@at(start + k) == mark) }
+}
+
 pub inline fn Marks.window_before(self, end: SessionCount) -> Window {
+  claim @is_word_of(:present, result.present, end - 64)
+  claim @is_word_of(:excused, result.excused, end - 64)
+  claim @is_word_of(:unexplained, result.unexplained, end - 64)
+  claim @is_word_of(:unrecorded, result.unrecorded, end - 64)
+
   open = @open.window_before(end)
   present = open & @coded_present.window_before(end)
   excused = open & @coded_excused.window_before(end)

@@ -1,10 +1,12 @@
 // Finds the spells that meet a threshold, with almost no branch that depends on a student's marks.
 // Most spells are too short, so vectors first rule those out, a word of sessions in each lane.
+part proofs/sifting
+
 import masks
 import cpu/simd512
 import ./marks { Marks }
 import ./mask { Mask, word_count }
-import ./spells { Finding, Lowest, Spell, finding_size }
+import ./spells { Finding, Lowest, Spell, finding_size, is_spell }
 import ./summaries { Summaries, students_at_once }
 import ./year { Session }
 
@@ -101,6 +103,9 @@ simd fn put_the_rest(marks: Marks, student: Size, lowest: Lowest, edit summaries
 
 // Does what `spells.ending_at` does, but with no loop if the spell is short.
 inline fn ending_at(marks: Marks, returned: Session) -> Finding {
+  claim result.spell.returned == returned
+  claim if marks.at(returned) == :present { is_spell(marks, result) }
+
   window = marks.window_before(returned)
   if window.present == 0 { return spells.ending_at(marks, returned) }
 
@@ -108,6 +113,27 @@ inline fn ending_at(marks: Marks, returned: Session) -> Finding {
   (excused, unexplained) = (window.excused & away, window.unexplained & away)
   absent = excused | unexplained
   (before, after) = (absent.trailing_zeros(), absent.leading_zeros())
+  spec start = returned - 64
+  spec since = returned - window.present.leading_zeros()
+  proof {
+    highest_bit(window.present)
+    highest_bit(absent)
+    lowest_bit(absent)
+    top_bits(window.present.leading_zeros())
+  }
+
+  prove every session in since..returned {
+    marks.at(session) != :present and marks.is_absence(session) == has_bit(absent, session - start)
+  } by {
+    prove not has_bit(window.present, session - start)
+  }
+
+  proof if absent != 0 {
+    marks.word_tallies(:excused, excused, start, start + before, returned - after)
+    marks.word_tallies(:unexplained, unexplained, start, start + before, returned - after)
+    middle_tallies(marks, window.unrecorded, start, before, after)
+  }
+
   spell = Spell {
     first: returned - 64 + before,
     last: returned - 1 - after,

@@ -40,13 +40,35 @@ pub proof fn Marks.tally_is_zero(self, mark: Mark, start: Int, end: Int) {
   claim @tally(mark, start, end) == 0
 }
 
+// Bit 0 of the word stands for the session `base`, and it has just the marks of `start..end`.
+pub proof fn Marks.word_tallies(self, mark: Mark, word: u64, base: Int, start: Int, end: Int) {
+  require base <= start <= end <= base + 64
+  require every k in 0..64 {
+    has_bit(word, k) == (start <= base + k < end and @at(base + k) == mark)
+  }
+
+  claim word.count_ones() == @tally(mark, start, end)
+
+  members = match mark {
+    :present => @present()
+    :excused => @excused()
+    :unexplained => @unexplained()
+    :unrecorded => @unrecorded()
+  }
+
+  prove @is_mask_of(mark, members)
+  mask.word_counts(members, word, base, start, end)
+  @size_is_tally(mark, members, start, end)
+}
+
 pub proof fn Marks.word_adds(self, mark: Mark, members: Mask, i: Int) {
   require @is_mask_of(mark, members), 0 <= i < word_count
   claim members.words[i].count_ones() == @tally(mark, 64 * i, 64 * i + 64)
   claim @tally(mark, 0, 64 * i + 64) == @tally(mark, 0, 64 * i) + members.words[i].count_ones()
 
-  mask.word_counts(members, members.words[i], 64 * i, 64 * i, 64 * i + 64)
-  @size_is_tally(mark, members, 64 * i, 64 * i + 64)
+  prove every k in 0..64 { has_bit(members.words[i], k) == members.holds(64 * i + k) }
+
+  @word_tallies(mark, members.words[i], 64 * i, 64 * i, 64 * i + 64)
   @tally_splits(mark, 0, 64 * i, 64 * i + 64)
 }
 
