@@ -74,6 +74,7 @@ inline fn Mask.combine(self, other: Mask, operation: fn(u64, u64) -> u64) -> Mas
 
 pub inline fn Mask.union(self, other: Mask) -> Mask {
   claim every s: Int { result.holds(s) == (@holds(s) or other.holds(s)) }
+  claim every i in 0..word_count { result.words[i] == @words[i] | other.words[i] }
 
   @combine(other, (a, b) => a | b)
 }
@@ -145,4 +146,8 @@ pub inline fn Mask.last_before(self, end: SessionCount) -> Session? {
 }
 
 // Returns a bit for each word that isn't empty.
-pub inline fn Mask.occupied_words(self) -> u16 { masks.bitmask_x16(i => @words[i] != 0) }
+pub inline fn Mask.occupied_words(self) -> u16 {
+  claim every i in 0..word_count { has_bit(result, i) == (@words[i] != 0) }
+
+  masks.bitmask_x16(i => @words[i] != 0)
+}

@@ -4,7 +4,7 @@ part proofs/sifting
 
 import masks
 import cpu/simd512
-import ./marks { Marks }
+import ./marks { Mark, Marks }
 import ./mask { Mask, word_count }
 import ./spells { Finding, Lowest, Spell, finding_size, is_spell }
 import ./summaries { Summaries, students_at_once }
@@ -16,6 +16,10 @@ const the_rest = word_count - 1
 
 const students_per_list = 64 / word_count
 
+pub spec fn needs_a_case(marks: Marks, lowest: Lowest, finding: Finding) -> Bool {
+  is_spell(marks, finding) and lowest.is_met_by(finding.spell.excused, finding.spell.unexplained)
+}
+
 // Summarizes each student by their spells that meet a threshold, packed and in order of date.
 pub simd fn put_found(students: [Marks], lowest: Lowest, edit summaries: Summaries) {
   require students.size <= students_at_once
@@ -23,9 +27,9 @@ pub simd fn put_found(students: [Marks], lowest: Lowest, edit summaries: Summari
   simd512.enable()
 
   // The present marks that may have ended such a spell, and lists of the words that have any.
-  var returns = [Mask {}; students_at_once], lists = [u64(0); students_at_once / students_per_list]
+  var ends = [Mask {}; students_at_once], lists = [u64(0); students_at_once / students_per_list]
   for student, marks in students {
-    words = sift(marks, lowest, edit returns[student])
+    words = sift(marks, lowest, edit ends[student])
     lists[student / students_per_list] |= u64(words) << (student % students_per_list * word_count)
   }
 
@@ -35,9 +39,9 @@ pub simd fn put_found(students: [Marks], lowest: Lowest, edit summaries: Summari
       position = masks.first_set_bit(words)
       student = index * students_per_list + position / word_count
       word = position % word_count
-      bits = returns[student].words[word]
+      bits = ends[student].words[word]
       later_bits = masks.clear_first_set_bit(bits)
-      returns[student].words[word] = later_bits
+      ends[student].words[word] = later_bits
       words &= words - u64(later_bits == 0)
       if word == the_rest {
         put_the_rest(students[student], student, lowest, edit summaries)
@@ -54,38 +58,78 @@ inline fn put_if_met(finding: Finding, student: Size, lowest: Lowest, edit summa
   summaries.put_words(student, finding.spell.pack(), u64(finding.since), finding_size * Int(is_met))
 }
 
-// Sets `returns` to the present marks that may have ended a spell that meets a threshold. Returns a
+// Sets `ends` to the present marks that may have ended a spell that meets a threshold. Returns a
 // bit for each word that has one, and for `the_rest` if that's needed.
 //
 // A word's counts, with those of the word before if a spell runs on from it, are at least those of
 // any spell that ends there.
-inline fn sift(marks: Marks, lowest: Lowest, edit returns: Mask) -> u16 {
+inline fn sift(marks: Marks, lowest: Lowest, edit ends: Mask) -> u16 {
+  claim is_plan(marks, result, ends)
+  claim every finding: Finding {
+    if needs_a_case(marks, lowest, finding) { is_to_do(marks, result, ends, finding.end()) }
+  }
+
   (present, excused, unexplained) = (marks.present(), marks.excused(), marks.unexplained())
+  prove present == marks.present()
+    and excused == marks.excused()
+    and unexplained == marks.unexplained()
   absent = excused.union(unexplained)
   var counts = [u64(0); word_count], carried = [u64(0); word_count]
   for i in 0..word_count {
-    counts[i] = u64(excused.words[i].count_ones()) | (u64(unexplained.words[i].count_ones()) << 32)
+    invariant every j in 0..i {
+      counts[j] == both_counts(excused.words[j], unexplained.words[j])
+        and carried[j] == carried_by(present, excused, unexplained, j)
+    }
+
+    counts[i] = both_counts(excused.words[i], unexplained.words[i])
     carried[i] = if absent.words[i] > present.words[i] { counts[i] } else { 0 }
   }
 
   var carried_in = [u64(0); word_count], likely = [u64(0); word_count]
   for i in 0..word_count {
+    invariant every j in 0..i {
+      carried_in[j] == carried_by(present, excused, unexplained, j - 1)
+    }
+
     carried_in[i] = if i == 0 { 0 } else { carried[i - 1] }
   }
 
   for i in 0..word_count {
-    // Subtracting a spell's first absence borrows from the next present mark, and so clears it.
-    cleared = present.words[i] & ~(present.words[i] -% absent.words[i] -% min(carried_in[i], 1))
-    most = counts[i] + carried_in[i]
-    is_likely = lowest.is_met_by(excused: Int(most & 0xffff_ffff), unexplained: Int(most >> 32))
-    likely[i] = if is_likely { cleared } else { 0 }
+    invariant every j in 0..i {
+      likely[j] == sifted_word(present, excused, unexplained, lowest, j)
+    }
+
+    cleared = ends_in(present.words[i], absent.words[i], min(carried_in[i], 1))
+    likely[i] = if meets_any(lowest, counts[i] + carried_in[i]) { cleared } else { 0 }
   }
 
-  for i in 0..word_count { returns.words[i] = likely[i] }
+  for i in 0..word_count { ends.words[i] = likely[i] }
   attended = present.occupied_words()
+  proof sifted_are_present(marks, lowest, ends)
+  prove is_siftable(marks) == not has_gap(attended)
   if has_gap(attended) { return 1 << the_rest }
-  is_still_away = masks.bitmask_x16(i => carried[i] != 0) > attended / 2
-  masks.bitmask_x16(i => likely[i] != 0) | (u16(is_still_away) << the_rest)
+  carrying = masks.bitmask_x16(i => carried[i] != 0)
+  is_still_away = carrying > attended / 2
+  words = masks.bitmask_x16(i => likely[i] != 0) | (u16(is_still_away) << the_rest)
+  proof nothing_is_missed(marks, lowest, carrying, words, ends)
+  words
+}
+
+inline fn both_counts(excused: u64, unexplained: u64) -> u64 {
+  claim result == excused.count_ones() + (unexplained.count_ones() << 32)
+
+  u64(excused.count_ones()) | (u64(unexplained.count_ones()) << 32)
+}
+
+inline fn meets_any(lowest: Lowest, counts: u64) -> Bool {
+  lowest.is_met_by(excused: Int(counts & 0xffff_ffff), unexplained: Int(counts >> 32))
+}
+
+// Returns a word's present marks that end a spell. `runs_on` is 1 if one comes from the word
+// before.
+inline fn ends_in(present: u64, absent: u64, runs_on: u64) -> u64 {
+  // Subtracting a spell's first absence borrows from the next present mark, and so clears it.
+  present & ~(present -% absent -% runs_on)
 }
 
 // Says whether a word with no present mark comes before one that has some. A spell may then cross
