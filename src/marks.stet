@@ -260,6 +260,7 @@ pub data Totals {
 // Summarizes each student by their totals.
 pub simd fn put_totals(students: [Marks], edit summaries: Summaries) {
   simd512.enable()
+  summaries.clear()
   for student, marks in students { summaries.put_word(student, marks.packed_totals(), 5) }
 }
 

@@ -117,7 +117,6 @@ fn read_batch(
     reader.start = 0
     loop {
       count = reader.read(bytes, district, writer.count(), edit marks)
-      summaries.clear()
       summarize(marks[..count], edit summaries)
       add_students(bytes, reader.names[..count], summaries, edit writer)
       if count < students_at_once { break }

@@ -1,12 +1,12 @@
 // Finds the spells that meet a threshold, with almost no branch that depends on a student's marks.
 // Most spells are too short, so vectors first rule those out, a word of sessions in each lane.
-part proofs/sifting
+part proofs/sifting, proofs/sifting_loop
 
 import masks
 import cpu/simd512
 import ./marks { Mark, Marks }
 import ./mask { Mask, word_count }
-import ./spells { Finding, Lowest, Spell, finding_size, is_spell }
+import ./spells { Finding, Lowest, Spell, is_spell }
 import ./summaries { Summaries, students_at_once }
 import ./year { Session }
 
@@ -20,42 +20,79 @@ pub spec fn needs_a_case(marks: Marks, lowest: Lowest, finding: Finding) -> Bool
   is_spell(marks, finding) and lowest.is_met_by(finding.spell.excused, finding.spell.unexplained)
 }
 
+// Says whether a list has just the spells that meet a threshold, once each and in order of date.
+pub spec fn is_all_found(marks: Marks, lowest: Lowest, found: [Finding]) -> Bool {
+  spells.is_in_order(found)
+    and (every finding in found { needs_a_case(marks, lowest, finding) })
+    and every finding: Finding {
+      if needs_a_case(marks, lowest, finding) { found.has(finding) }
+    }
+}
+
 // Summarizes each student by their spells that meet a threshold, packed and in order of date.
 pub simd fn put_found(students: [Marks], lowest: Lowest, edit summaries: Summaries) {
   require students.size <= students_at_once
+  claim every student, marks in students {
+    is_all_found(marks, lowest, summaries.findings[student])
+  }
 
   simd512.enable()
+  summaries.clear()
 
   // The present marks that may have ended such a spell, and lists of the words that have any.
   var ends = [Mask {}; students_at_once], lists = [u64(0); students_at_once / students_per_list]
   for student, marks in students {
+    invariant every s in 0..students_at_once {
+      progress = progress_of(s, lists[s / students_per_list], ends, summaries)
+      if s < student { is_on_track(students[s], lowest, progress) } else { progress.words == 0 }
+    }
+
     words = sift(marks, lowest, edit ends[student])
+    proof list_gains(lists[student / students_per_list], words, student)
     lists[student / students_per_list] |= u64(words) << (student % students_per_list * word_count)
   }
 
   for index, list in lists {
+    invariant is_partway(students, lowest, lists, index - 1, 0, ends, summaries)
+
     var words = list
     while words != 0 {
+      invariant is_partway(students, lowest, lists, index, words, ends, summaries)
+      invariant summaries.has_none_from(
+        index * students_per_list
+          + min(masks.first_set_bit(words) / word_count + 1, students_per_list)
+      )
+
       position = masks.first_set_bit(words)
       student = index * students_per_list + position / word_count
       word = position % word_count
       bits = ends[student].words[word]
       later_bits = masks.clear_first_set_bit(bits)
+      spec (words_before, before) = (words, progress_of(student, words, ends, summaries))
+      prove student < students.size and is_on_track(students[student], lowest, before)
       ends[student].words[word] = later_bits
       words &= words - u64(later_bits == 0)
+      proof list_loses(words_before, words, later_bits == 0, student)
       if word == the_rest {
+        prove bits == 0 and ends[student] == before.ends
         put_the_rest(students[student], student, lowest, edit summaries)
+        spec after = progress_of(student, words, ends, summaries)
+        proof rest_is_done(students[student], lowest, before, after)
       } else {
         finding = ending_at(students[student], 64 * word + bits.trailing_zeros())
         put_if_met(finding, student, lowest, edit summaries)
+        spec after = progress_of(student, words, ends, summaries)
+        proof one_is_done(students[student], lowest, word, finding, before, after)
       }
     }
   }
 }
 
 inline fn put_if_met(finding: Finding, student: Size, lowest: Lowest, edit summaries: Summaries) {
+  proved require student < students_at_once and summaries.has_none_from(student + 1)
+
   is_met = lowest.is_met_by(finding.spell.excused, finding.spell.unexplained)
-  summaries.put_words(student, finding.spell.pack(), u64(finding.since), finding_size * Int(is_met))
+  summaries.put_finding(student, finding, is_met)
 }
 
 // Sets `ends` to the present marks that may have ended a spell that meets a threshold. Returns a
@@ -70,17 +107,9 @@ inline fn sift(marks: Marks, lowest: Lowest, edit ends: Mask) -> u16 {
   }
 
   (present, excused, unexplained) = (marks.present(), marks.excused(), marks.unexplained())
-  prove present == marks.present()
-    and excused == marks.excused()
-    and unexplained == marks.unexplained()
   absent = excused.union(unexplained)
   var counts = [u64(0); word_count], carried = [u64(0); word_count]
   for i in 0..word_count {
-    invariant every j in 0..i {
-      counts[j] == both_counts(excused.words[j], unexplained.words[j])
-        and carried[j] == carried_by(present, excused, unexplained, j)
-    }
-
     counts[i] = both_counts(excused.words[i], unexplained.words[i])
     carried[i] = if absent.words[i] > present.words[i] { counts[i] } else { 0 }
   }
@@ -95,10 +124,6 @@ inline fn sift(marks: Marks, lowest: Lowest, edit ends: Mask) -> u16 {
   }
 
   for i in 0..word_count {
-    invariant every j in 0..i {
-      likely[j] == sifted_word(present, excused, unexplained, lowest, j)
-    }
-
     cleared = ends_in(present.words[i], absent.words[i], min(carried_in[i], 1))
     likely[i] = if meets_any(lowest, counts[i] + carried_in[i]) { cleared } else { 0 }
   }
@@ -138,8 +163,28 @@ inline fn has_gap(attended: u16) -> Bool { attended & (attended + 1) != 0 }
 
 // Adds the spell that's still running, or all of them if they couldn't be sifted.
 simd fn put_the_rest(marks: Marks, student: Size, lowest: Lowest, edit summaries: Summaries) {
+  proved require student < students_at_once and summaries.has_none_from(student + 1)
+  spec before = (old summaries).findings
+  claim every other in 0..students_at_once {
+    other == student or summaries.findings[other] == before[other]
+  }
+
+  claim has_the_rest(marks, lowest, before[student], summaries.findings[student])
+
   if has_gap(marks.present().occupied_words()) {
-    for finding in spells.all_in(marks) { put_if_met(finding, student, lowest, edit summaries) }
+    all = spells.all_in(marks)
+    for at, finding in all {
+      invariant if before[student].size == 0 {
+        is_found_before(
+          marks,
+          lowest,
+          summaries.findings[student],
+          if at == 0 { 0 } else { all[at - 1].end() + 1 },
+        )
+      }
+
+      put_if_met(finding, student, lowest, edit summaries)
+    }
   } else {
     put_if_met(spells.ending_at(marks, none), student, lowest, edit summaries)
   }
@@ -163,13 +208,10 @@ inline fn ending_at(marks: Marks, returned: Session) -> Finding {
     highest_bit(window.present)
     highest_bit(absent)
     lowest_bit(absent)
-    top_bits(window.present.leading_zeros())
   }
 
   prove every session in since..returned {
     marks.at(session) != :present and marks.is_absence(session) == has_bit(absent, session - start)
-  } by {
-    prove not has_bit(window.present, session - start)
   }
 
   proof if absent != 0 {

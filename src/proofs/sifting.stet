@@ -20,11 +20,6 @@ proof fn lowest_bit(word: u64) {
   }
 }
 
-proof fn top_bits(count: Int) {
-  require 0 <= count < 64
-  claim every k in 0..64 { has_bit(~(u64.max_value() >> count), k) == (k >= 64 - count) }
-}
-
 // Shifting a word both ways leaves the sessions in its middle.
 proof fn middle_tallies(marks: Marks, word: u64, start: Int, before: Int, after: Int) {
   require marks.is_word_of(:unrecorded, word, start), before >= 0, after >= 0, before + after < 64
@@ -32,9 +27,6 @@ proof fn middle_tallies(marks: Marks, word: u64, start: Int, before: Int, after:
     == marks.tally(:unrecorded, start + before, start + 64 - after)
 
   middle = (word >> before) <<% (before + after)
-  prove every k in 0..64 {
-    has_bit(middle, k) == (k >= before + after and has_bit(word, k - after))
-  }
 
   marks.word_tallies(:unrecorded, middle, start - after, start + before, start + 64 - after)
 }
@@ -102,12 +94,7 @@ proof fn borrow_reaches(present: u64, absent: u64, runs_on: u64, from: Int, to: 
   claim has_bit(ends_in(present, absent, runs_on), to)
 
   below = (u64(1) <<% to) -% 1
-  prove every k in 0..64 { has_bit(below, k) == (k < to) }
-  if from >= 0 {
-    higher_bit_wins(present & below, absent & below, from)
-  } else {
-    lowest_bit(present & below)
-  }
+  if from >= 0 { higher_bit_wins(present & below, absent & below, from) }
 
   borrow_clears(present, absent, runs_on, to)
 }
@@ -119,7 +106,7 @@ proof fn borrow_clears(present: u64, absent: u64, runs_on: u64, at: Int) {
 
   require absent & below > present & below or (present & below == 0 and runs_on == 1)
 
-  claim has_bit(ends_in(present, absent, runs_on), at) by { cases at }
+  claim has_bit(ends_in(present, absent, runs_on), at)
 }
 
 proof fn higher_bit_wins(present: u64, absent: u64, at: Int) {
@@ -129,11 +116,6 @@ proof fn higher_bit_wins(present: u64, absent: u64, at: Int) {
   }
 
   claim absent > present by bits
-}
-
-proof fn no_gap_before(attended: u16, i: Int) {
-  require not has_gap(attended), 0 < i < word_count, has_bit(attended, i)
-  claim has_bit(attended, i - 1) by bits
 }
 
 proof fn carried_is_late(attended: u16, carried: u16, i: Int) {
@@ -157,7 +139,6 @@ proof fn absence_is_carried(marks: Marks, session: Int) {
   i = session / 64
   present = marks.present()
   prove marks.excused().holds(session) or marks.unexplained().holds(session)
-  prove every k in 0..64 { has_bit(present.words[i], k) == present.holds(64 * i + k) }
   higher_bit_wins(
     present.words[i],
     marks.excused().words[i] | marks.unexplained().words[i],
@@ -178,7 +159,6 @@ proof fn running_spell_is_carried(marks: Marks, finding: Finding, carried: u16) 
   present = marks.present()
   absence_is_carried(marks, last)
   prove every i in last / 64 + 1..word_count { present.words[i] == 0 } by {
-    lowest_bit(present.words[i])
     prove not present.holds(64 * i + present.words[i].trailing_zeros())
   }
 
@@ -193,9 +173,6 @@ proof fn began_nearby(marks: Marks, finding: Finding) {
   i = finding.end() / 64
   present = marks.present()
   if i > 0 {
-    prove present.holds(finding.end())
-    no_gap_before(present.occupied_words(), i)
-    lowest_bit(present.words[i - 1])
     prove present.holds(64 * (i - 1) + present.words[i - 1].trailing_zeros())
   }
 }
@@ -214,9 +191,6 @@ proof fn words_bound(marks: Marks, mark: Mark, members: Mask, start: Int, end: I
   if start < 64 * i {
     marks.word_adds(mark, members, i - 1)
     marks.tally_splits(mark, 64 * i - 64, start, 64 * i + 64)
-    marks.tally_splits(mark, 64 * i - 64, 64 * i, 64 * i + 64)
-  } else {
-    marks.tally_splits(mark, 64 * i, start, 64 * i + 64)
   }
 }
 
@@ -241,8 +215,6 @@ proof fn return_is_sifted(marks: Marks, lowest: Lowest, finding: Finding) {
   prove every k in 0..64 {
     has_bit(present.words[i], k) == (marks.at(64 * i + k) == :present)
       and has_bit(absent, k) == marks.is_absence(64 * i + k)
-  } by {
-    prove has_bit(absent, k) == (excused.holds(64 * i + k) or unexplained.holds(64 * i + k))
   }
 
   lowest_bit(present.words[i] & absent)
@@ -268,7 +240,6 @@ proof fn sifted_are_present(marks: Marks, lowest: Lowest, ends: Mask) {
     if ends.holds(session) { present.holds(session) }
   }
 
-  lowest_bit(ends.words[the_rest])
   prove not ends.holds(64 * the_rest + ends.words[the_rest].trailing_zeros())
 }
 
