@@ -3,6 +3,9 @@
 // A case isn't tied to the date when its spell began, since a late or corrected register can move
 // that. It belongs to whichever spell now *continues* the one that it last recorded, which means
 // that no present mark separates them.
+part proofs/cases
+
+import ./marks { Marks }
 import ./spells { Finding, Spell, Threshold }
 import ./year { max_sessions }
 
@@ -15,6 +18,10 @@ pub type Event = new | reopened | escalated | withdrawn | merged(into: Int)
 // Something that an officer has to be told. A spell that has only grown or ended isn't one.
 pub data Change { event: Event, case: Case }
 
+pub spec fn Case.stands_for(self, finding: Finding, current: Size) -> Bool {
+  @is_standing and @spell == finding.spell and @threshold_set == current
+}
+
 // `found` is the student's spells that meet a threshold of the `current` set, in order of date.
 // `case_count` is the whole district's, and numbers the new cases.
 pub fn reconcile(
@@ -24,34 +31,118 @@ pub fn reconcile(
   current: Size,
   edit case_count: Size,
 ) -> List<Change> {
+  spec before = old cases
+
+  // No case is lost or renumbered, and the new ones take the next numbers.
+  claim is_numbered_on(before, old case_count, cases, case_count)
+
+  // Every spell has a standing case, and every standing case has a spell. No spell has two.
+  claim every finding in found {
+    any case in cases { case.stands_for(finding, current) }
+  }
+
+  claim every case in cases {
+    if case.is_standing {
+      any finding in found { case.stands_for(finding, current) }
+    }
+  }
+
+  claim if spells.are_apart(found) {
+    every j, case in cases {
+      every i in 0..j {
+        if case.is_standing and cases[i].is_standing { cases[i].spell != case.spell }
+      }
+    }
+  }
+
+  // A continuing spell never opens a second case. If a new case's spell continues an old case, then
+  // that spell was split, and the old case stands for another part.
+  claim if spells.are_apart(found) {
+    every finding in found {
+      every position, was in before {
+        if continues(finding, was.spell)
+            and cases[before.size..].any(case => case.spell == finding.spell) {
+          any other in found {
+            other != finding
+              and continues(other, was.spell)
+              and cases[position].stands_for(other, current)
+          }
+        }
+      }
+    }
+  }
+
   pairs = pair_up(cases, found)
-  var changes = List<Change>(), numbers = List<Int>()
+  var changes = List<Change>(), homes = List<Size>()  // the position of each spell's case
   for index, finding in found {
+    invariant is_numbered_on(before, old case_count, cases, case_count)
+    invariant homes.size == index and follows_pairs(before, pairs, homes)
+    invariant are_housed(found, current, homes, cases)
+    invariant every position, case in cases {
+      homes.has(position) or (position < before.size and case == before[position])
+    }
+
     spell = finding.spell
     if pairs[index] is some(position) {
       edit case = cases[position]
       news = case.event_on_becoming(spell, threshold_sets, current)
       case = Case { number: case.number, spell, threshold_set: current, is_standing: true }
       if news is some(event) { changes.push(Change { event, case }) }
-      numbers.push(case.number)
+      homes.push(position)
     } else {
       case_count += 1
       case = Case { number: case_count, spell, threshold_set: current, is_standing: true }
+      homes.push(cases.size)
       cases.push(case)
       changes.push(Change { event: :new, case })
-      numbers.push(case.number)
     }
   }
 
-  for edit case in cases {
-    if not case.is_standing or numbers.has(case.number) { continue }
-    case.is_standing = false
+  spec housed = cases
+  for position in 0..cases.size {
+    invariant cases.size == housed.size
+    invariant every p, case in cases {
+      case
+        == if p < position and not homes.has(p) {
+          Case { ..housed[p], is_standing: false }
+        } else {
+          housed[p]
+        }
+    }
+
+    if not cases[position].is_standing or homes.has(position) { continue }
+    cases[position].is_standing = false
+    case = cases[position]
     joined = found.find_where(finding => overlap(finding.spell, case.spell))
-    event = if joined is some(index) { Event.merged(numbers[index]) } else { Event.withdrawn }
+    event = if joined is some(index) {
+      Event.merged(cases[homes[index]].number)
+    } else {
+      Event.withdrawn
+    }
+
     changes.push(Change { event, case })
   }
 
+  prove are_housed(found, current, homes, cases)
+  prove every position, case in cases {
+    if case.is_standing or position >= before.size { homes.has(position) }
+  }
+
+  proof if spells.are_apart(found) { spells.apart_are_distinct(found) }
   changes
+}
+
+pub spec fn is_numbered_on(before: [Case], old_count: Int, cases: [Case], count: Int) -> Bool {
+  cases.size >= before.size
+    and count == old_count + cases.size - before.size
+    and every position, case in cases {
+      case.number
+        == if position < before.size {
+          before[position].number
+        } else {
+          old_count + 1 + position - before.size
+        }
+    }
 }
 
 fn Case.event_on_becoming(
@@ -84,6 +175,22 @@ fn overlap(a: Spell, b: Spell) -> Bool {
 // closed.
 fn continues(finding: Finding, recorded: Spell) -> Bool {
   finding.since <= recorded.last and recorded.first < (finding.spell.returned else max_sessions)
+}
+
+// A spell continues a case exactly when no present mark separates it from one of the case's dates.
+pub proof fn only_presence_separates(marks: Marks, finding: Finding, recorded: Spell) {
+  require spells.is_spell(marks, finding), recorded.first <= recorded.last
+
+  spec first = finding.spell.first
+  claim continues(finding, recorded)
+    == any session in recorded.first..=recorded.last { is_unbroken(marks, session, first) }
+
+  nearest = max(finding.since, recorded.first)
+  prove if continues(finding, recorded) { is_unbroken(marks, nearest, first) }
+}
+
+spec fn is_unbroken(marks: Marks, a: Int, b: Int) -> Bool {
+  spells.is_never_present(marks, min(a, b), max(a, b) + 1)
 }
 
 // Returns the position of each spell's case, or none if it needs a new one. The latest spell

@@ -74,6 +74,19 @@ pub spec fn is_in_order(found: [Finding]) -> Bool {
   }
 }
 
+// Says whether some findings could be one student's, in order with a present mark between each two.
+pub spec fn are_apart(found: [Finding]) -> Bool {
+  every j, finding in found {
+    finding.since <= finding.spell.first <= finding.spell.last < finding.end()
+      and every i in 0..j { found[i].end() < finding.since }
+  }
+}
+
+pub proof fn spells_are_apart(marks: Marks, found: [Finding]) {
+  require is_in_order(found), every finding in found { is_spell(marks, finding) }
+  claim are_apart(found)
+}
+
 // Closures and missing registers don't lengthen a spell. Only the absences that were marked while
 // the school was open do.
 pub proof fn only_absences_count(marks: Marks, finding: Finding) {

@@ -14,3 +14,10 @@ proof fn absences_add_up(marks: Marks, start: Int, end: Int) {
   claim marks.tally(:excused, start, end) + marks.tally(:unexplained, start, end)
     == range_list(start, end).count(session => marks.is_absence(session))
 }
+
+pub proof fn apart_are_distinct(found: [Finding]) {
+  require are_apart(found)
+  claim every i in 0..found.size {
+    every j in 0..found.size { i == j or found[i].spell != found[j].spell }
+  }
+}
