@@ -72,7 +72,29 @@ pub fn reconcile(
     }
   }
 
+  // Every change that an officer has to be told of is listed, once, and nothing else is.
+  claim every position, case in cases {
+    if is_news(before.get(position), case, threshold_sets) {
+      any change in result { change.case == case }
+    }
+  }
+
+  claim every change in result {
+    any position, case in cases {
+      change.case == case
+        and is_news(before.get(position), case, threshold_sets)
+        and is_event(change.event, before.get(position), case, cases)
+    }
+  }
+
+  claim if have_own_numbers(before, old case_count) {
+    every j, change in result {
+      every i in 0..j { result[i].case.number != change.case.number }
+    }
+  }
+
   pairs = pair_up(cases, found)
+  spec var listed = List<Int>()                       // the position of each change's case
   var changes = List<Change>(), homes = List<Size>()  // the position of each spell's case
   for index, finding in found {
     invariant is_numbered_on(before, old case_count, cases, case_count)
@@ -82,16 +104,22 @@ pub fn reconcile(
       homes.has(position) or (position < before.size and case == before[position])
     }
 
+    invariant lists_the_news(before, cases, threshold_sets, changes, listed)
+    invariant every position in listed { homes.has(position) }
+    invariant every change in changes { change.event is :new | :reopened | :escalated }
+
     spell = finding.spell
     if pairs[index] is some(position) {
       edit case = cases[position]
       news = case.event_on_becoming(spell, threshold_sets, current)
       case = Case { number: case.number, spell, threshold_set: current, is_standing: true }
       if news is some(event) { changes.push(Change { event, case }) }
+      spec listed = if news is none { listed } else { listed + [position] }
       homes.push(position)
     } else {
       case_count += 1
       case = Case { number: case_count, spell, threshold_set: current, is_standing: true }
+      spec listed = listed + [cases.size]
       homes.push(cases.size)
       cases.push(case)
       changes.push(Change { event: :new, case })
@@ -110,6 +138,10 @@ pub fn reconcile(
         }
     }
 
+    invariant lists_the_news(before, cases, threshold_sets, changes, listed)
+    invariant every p in listed { p < position or homes.has(p) }
+    invariant every change in changes { names_the_heir(change, housed, homes) }
+
     if not cases[position].is_standing or homes.has(position) { continue }
     cases[position].is_standing = false
     case = cases[position]
@@ -121,6 +153,7 @@ pub fn reconcile(
     }
 
     changes.push(Change { event, case })
+    spec listed = listed + [position]
   }
 
   prove are_housed(found, current, homes, cases)
@@ -145,12 +178,58 @@ pub spec fn is_numbered_on(before: [Case], old_count: Int, cases: [Case], count:
     }
 }
 
+pub spec fn have_own_numbers(cases: [Case], count: Int) -> Bool {
+  every j, case in cases {
+    case.number <= count and every i in 0..j { cases[i].number != case.number }
+  }
+}
+
+// Says whether an officer has to be told about a case, given what it `was` if it isn't new.
+pub spec fn is_news(was: Case?, case: Case, threshold_sets: [List<Threshold>]) -> Bool {
+  earlier = was else return true
+  if earlier.is_standing != case.is_standing { return true }
+  case.is_standing and any now in (threshold_sets.get(case.threshold_set) else []) {
+    now.is_met_by(case.spell)
+      and every then in (threshold_sets.get(earlier.threshold_set) else []) {
+        then.name != now.name or not then.is_met_by(earlier.spell)
+      }
+  }
+}
+
+// Says whether an event is the word for that news.
+pub spec fn is_event(event: Event, was: Case?, case: Case, cases: [Case]) -> Bool {
+  tells_status(event, was, case) and match event {
+    :withdrawn => every other in cases {
+      not (other.is_standing and overlap(other.spell, case.spell))
+    }
+    :merged(number) => any other in cases {
+      other.number == number and other.is_standing and overlap(other.spell, case.spell)
+    }
+    else => true
+  }
+}
+
+spec fn tells_status(event: Event, was: Case?, case: Case) -> Bool {
+  earlier = was else return event is :new and case.is_standing
+  match event {
+    :new => false
+    :reopened => case.is_standing and not earlier.is_standing
+    :escalated => case.is_standing and earlier.is_standing
+    :withdrawn | :merged(_) => earlier.is_standing
+      and case == Case { ..earlier, is_standing: false }
+  }
+}
+
 fn Case.event_on_becoming(
   self,
   spell: Spell,
   threshold_sets: [List<Threshold>],
   current: Size,
 ) -> Event? {
+  spec case = Case { number: @number, spell, threshold_set: current, is_standing: true }
+  claim (result is not none) == is_news(self, case, threshold_sets)
+  claim if result is some(event) { tells_status(event, self, case) }
+
   if not @is_standing { return :reopened }
   meets_more = threshold_sets[current].any(now => {
     now.is_met_by(spell)
