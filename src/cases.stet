@@ -93,6 +93,11 @@ pub fn reconcile(
     }
   }
 
+  // So a student whose cases are up to date can be passed over.
+  claim if spells.are_apart(found) and are_up_to_date(before, found, current) {
+    result.is_empty() and cases == before
+  }
+
   pairs = pair_up(cases, found)
   spec var listed = List<Int>()                       // the position of each change's case
   var changes = List<Change>(), homes = List<Size>()  // the position of each spell's case
@@ -162,6 +167,19 @@ pub fn reconcile(
   }
 
   proof if spells.are_apart(found) { spells.apart_are_distinct(found) }
+  proof if spells.are_apart(found) and are_up_to_date(before, found, current) {
+    each_keeps_its_own(before, found, current, pairs)
+    prove every index, home in homes { pairs[index] == home and before[home] == cases[home] }
+    prove every position, case in before {
+      if case.is_standing { homes.has(position) }
+    }
+
+    prove cases.size == before.size by { prove cases.size <= before.size or homes.has(before.size) }
+    prove cases == before
+    prove every position, case in cases { not is_news(before.get(position), case, threshold_sets) }
+    prove listed.size == 0 or listed.has(listed[0])
+  }
+
   changes
 }
 
@@ -176,6 +194,12 @@ pub spec fn is_numbered_on(before: [Case], old_count: Int, cases: [Case], count:
           old_count + 1 + position - before.size
         }
     }
+}
+
+// Says whether the standing cases are just the spells, in order and judged by today's thresholds.
+pub spec fn are_up_to_date(cases: [Case], found: [Finding], current: Size) -> Bool {
+  standing = cases.filter(case => case.is_standing)
+  standing.size == found.size and every i, case in standing { case.stands_for(found[i], current) }
 }
 
 pub spec fn have_own_numbers(cases: [Case], count: Int) -> Bool {
@@ -296,6 +320,15 @@ fn pair_up(cases: [Case], found: [Finding]) -> List<Size?> {
     }
   }
 
+  // The same goes for a spell that reopens a case, and the standing cases that it continues.
+  claim every i in 0..found.size {
+    every position, case in cases {
+      if case.is_standing and continues(found[i], case.spell) and not result.has(position) {
+        result[i] is some(own) and cases[own].is_standing
+      }
+    }
+  }
+
   var pairs = List<Size?>.filled(found.size, none)
   for index in reverse 0..found.size { pairs[index] = best_free_case(cases, found[index], pairs) }
   pairs
@@ -308,6 +341,12 @@ fn best_free_case(cases: [Case], finding: Finding, taken: [Size?]) -> Size? {
   } else {
     every position in 0..cases.size {
       if continues(finding, cases[position].spell) { taken.has(position) }
+    }
+  }
+
+  claim every position, case in cases {
+    if case.is_standing and continues(finding, case.spell) and not taken.has(position) {
+      result is some(best) and cases[best].is_standing
     }
   }
 

@@ -48,3 +48,58 @@ spec fn names_the_heir(change: Change, cases: [Case], homes: [Size]) -> Bool {
     else => true
   }
 }
+
+// A standing case's place among the standing ones.
+spec fn rank_of(cases: [Case], position: Int) -> Int {
+  require 0 <= position <= cases.size
+
+  cases[..position].count(case => case.is_standing)
+}
+
+proof fn standing_in_order(cases: [Case]) {
+  spec standing = cases.filter(case => case.is_standing)
+  claim every position, case in cases {
+    if case.is_standing { standing.get(rank_of(cases, position)) == case }
+  }
+
+  claim every later in 0..cases.size {
+    every position in 0..later {
+      if cases[position].is_standing { rank_of(cases, position) < rank_of(cases, later) }
+    }
+  }
+}
+
+// Where the standing cases are just the spells, each is paired with its own.
+proof fn each_keeps_its_own(cases: [Case], found: [Finding], current: Size, pairs: [Size?]) {
+  require spells.are_apart(found),
+    are_up_to_date(cases, found, current),
+    pairs == pair_up(cases, found)
+  claim every i, finding in found {
+    pairs[i] is some(position) and cases[position].stands_for(finding, current)
+  }
+
+  claim every position, case in cases {
+    if case.is_standing { pairs.has(position) }
+  }
+
+  standing = cases.filter(case => case.is_standing)
+  standing_in_order(cases)
+  prove every position, case in cases {
+    every i, finding in found {
+      if case.is_standing {
+        continues(finding, case.spell) == (i == rank_of(cases, position))
+      }
+    }
+  }
+
+  prove every position, case in cases {
+    if case.is_standing { pairs[rank_of(cases, position)] == position }
+  }
+
+  prove every i, finding in found {
+    pairs[i] is some(position) and cases[position].stands_for(finding, current)
+  } by {
+    prove cases.has(standing[i])
+    if cases.find(standing[i]) is some(position) { prove continues(finding, cases[position].spell) }
+  }
+}
