@@ -79,16 +79,41 @@ pub fn Page.merged(self) -> Buffer {
 // A case whose spell hasn't been unpacked, or checked.
 pub data PackedCase { spell: u64, number: Size, threshold_set: Size, is_standing: Bool }
 
+// Returns the case that starts at some byte of the student's, and where the next one does.
+pub inline fn Student.case_at(self, start: Size) -> (PackedCase, Size) {
+  claim if succeeds { start < result.1 <= @cases.size }
+
+  if start + 8 > @cases.size { fail Damaged {} }
+  spell = @cases.load_le64(start)
+  var at: Size = start + 8
+  number = read_number(@cases, edit at)
+  status = read_number(@cases, edit at)
+  (PackedCase { spell, number, threshold_set: status / 2, is_standing: status % 2 == 1 }, at)
+}
+
+pub spec fn Student.cases_from(self, start: Size) -> [PackedCase] {
+  decreases @cases.size - start
+
+  if @case_at(start) returns (case, next) { [case] + @cases_from(next) } else { [] }
+}
+
 pub inline fn Student.for_each_case<E>(self, visit: fn(PackedCase) fails E | Damaged) {
   var at: Size = 0
   while at < @cases.size {
-    if at + 8 > @cases.size { fail Damaged {} }
-    spell = @cases.load_le64(at)
-    at += 8
-    number = read_number(@cases, edit at)
-    status = read_number(@cases, edit at)
-    visit(PackedCase { spell, number, threshold_set: status / 2, is_standing: status % 2 == 1 })
+    (case, next) = @case_at(at)
+    visit(case)
+    at = next
   }
+}
+
+pub spec fn PackedCase.holds(self, case: Case) -> Bool {
+  Spell.unpack(@spell) == case.spell
+    and (@number, @threshold_set, @is_standing)
+      == (case.number, case.threshold_set, case.is_standing)
+}
+
+pub spec fn hold_all(packed: [PackedCase], cases: [Case]) -> Bool {
+  packed.size == cases.size and every i, case in cases { packed[i].holds(case) }
 }
 
 pub inline fn PackedCase.unpack(self, cover: Cover) -> Case {
@@ -98,8 +123,19 @@ pub inline fn PackedCase.unpack(self, cover: Cover) -> Case {
 }
 
 pub fn Student.case_list(self, cover: Cover) -> List<Case> {
-  var list = List<Case>()
-  @for_each_case(case => list.push(case.unpack(cover)))
+  claim if succeeds { hold_all(@cases_from(0), result) }
+
+  var list = List<Case>(), at: Size = 0
+  spec var passed = List<PackedCase>()
+  while at < @cases.size {
+    invariant passed + @cases_from(at) == @cases_from(0) and hold_all(passed, list)
+
+    (case, next) = @case_at(at)
+    list.push(case.unpack(cover))
+    spec passed = passed + [case]
+    at = next
+  }
+
   list
 }
 

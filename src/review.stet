@@ -1,8 +1,10 @@
 // Compares one page of the casebook with the spells in the registers.
+part proofs/review
+
 import ./buffer { Buffer }
-import ./cases { Change }
+import ./cases { Case, Change }
 import ./cover { Cover }
-import ./pages { Page, Student }
+import ./pages { PackedCase, Page, Student }
 import ./roll { Place, Roll }
 import ./spells
 
@@ -44,13 +46,43 @@ pub simd fn of_page(page: Page, found: Roll, cover: Cover, current: Size) -> Rev
 // Says whether a student's standing cases are just their spells, judged by today's thresholds. Most
 // are, and then `cases.reconcile` would change nothing.
 inline fn is_up_to_date(student: Student, summary: [u8], current: Size) -> Bool {
-  var at: Size = 0, is_same = true
-  student.for_each_case(case => if case.is_standing {
-    is_same = is_same & (summary.le64(at) == case.spell) & (case.threshold_set == current)
-    at += spells.finding_size
-  })
+  claim if succeeds and result {
+    match_summary(student.cases_from(0), summary, summary.size, current)
+  }
 
-  is_same and at == summary.size
+  var at: Size = 0, summary_at: Size = 0, is_same = true
+  spec var passed = List<PackedCase>()
+  while at < student.cases.size {
+    invariant passed + student.cases_from(at) == student.cases_from(0)
+    invariant if is_same { match_summary(passed, summary, summary_at, current) }
+
+    (case, next) = student.case_at(at)
+    if case.is_standing {
+      is_same = is_same & (summary.le64(summary_at) == case.spell) & (case.threshold_set == current)
+      summary_at += spells.finding_size
+    }
+
+    spec passed = passed + [case]
+    at = next
+  }
+
+  is_same and summary_at == summary.size
+}
+
+// A student is only passed over if their cases meet `cases.reconcile`'s terms for changing nothing.
+pub proof fn skips_only_the_up_to_date(
+  student: Student,
+  summary: [u8],
+  cover: Cover,
+  current: Size,
+) {
+  claim if student.case_list(cover) returns known and spells.list_found(summary) returns found {
+    if is_up_to_date(student, summary, current) returns true {
+      cases.are_up_to_date(known, found, current)
+    }
+  }
+
+  if student.case_list(cover) returns known { standing_hold(student.cases_from(0), known) }
 }
 
 // Puts the student in the patch, unless their cases turn out not to change. Says whether it did.
