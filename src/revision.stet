@@ -45,9 +45,8 @@ pub fn Revision.new(book: Casebook, take found: Roll, thresholds: List<Threshold
 
   numbering = Numbering.new(cover.case_count, take reviews.newcomer_cases, other_rows)
   for edit notice in notices {
-    if notice.change.event is :new {
-      notice.change.case.number += numbering.count_before(notice.place.row) - cover.case_count
-    }
+    edit number = notice.change.case.number
+    number = numbering.final_number(notice.place.row, number)
   }
 
   cover.case_count = numbering.total()
@@ -70,6 +69,12 @@ type Reviews {
 }
 
 fn Reviews.add(edit self, take review: Review) {
+  // A student who was found on a page is never a newcomer, whatever pages come later.
+  claim @newcomer_cases.size == (old @newcomer_cases).size
+  claim every row, count in @newcomer_cases {
+    count == if (old review).rows.has(row) { 0 } else { (old @newcomer_cases)[row] }
+  }
+
   for row in review.rows { @newcomer_cases[row] = 0 }
   @notices.append(take review.notices)
   @unchecked.append(take review.unchecked)
@@ -80,15 +85,13 @@ fn Reviews.add(edit self, take review: Review) {
 type Draft { patch: Buffer, openings: List<Opening> }
 
 fn Draft.renumbered(self, numbering: Numbering, cover: Cover) -> Buffer {
-  old_count = numbering.count_before(0)
   draft = @patch.written()
   var patch = Buffer.new(draft.size + 64), copied: Size = 0
   for opening in @openings {
     student = pages.student_at(draft, opening.start)
     var known = student.case_list(cover)
-    shift = numbering.count_before(opening.row) - old_count
     for edit case in known {
-      if case.number > old_count { case.number += shift }
+      case.number = numbering.final_number(opening.row, case.number)
     }
 
     patch.add(draft[copied..opening.start])
@@ -105,8 +108,17 @@ pub fn Revision.part_count(self) -> Size { @found.part_count() }
 // Visits the newcomers in a part of the roll, each with the number of their first case.
 inline fn Revision.for_each_newcomer(self, part: Size, visit: fn(Size, Record, Size)) {
   var counter = @numbering.counter_from(roll.first_row(part))
-  @found.for_each_in_part(part, (row, record) => if @numbering.newcomer_cases_at(row) > 0 {
-    visit(row, record, @numbering.advance(edit counter, row) + 1)
+  spec var next_row = roll.first_row(part)
+  @found.for_each_in_part(part, (row, record) => {
+    invariant @numbering.is_at(counter, next_row)
+
+    // No row is skipped, so the counter passes every newcomer.
+    prove row == next_row
+    if @numbering.newcomer_cases_at(row) > 0 {
+      visit(row, record, @numbering.advance(edit counter, row) + 1)
+    }
+
+    spec next_row += 1
   })
 }
 
