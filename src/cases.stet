@@ -3,7 +3,7 @@
 // A case isn't tied to the date when its spell began, since a late or corrected register can move
 // that. It belongs to whichever spell now *continues* the one that it last recorded, which means
 // that no present mark separates them.
-part proofs/cases
+part case_rules, proofs/cases
 
 import ./marks { Marks }
 import ./spells { Finding, Spell, Threshold }
@@ -18,10 +18,6 @@ pub type Event = new | reopened | escalated | withdrawn | merged(into: Int)
 // Something that an officer has to be told. A spell that has only grown or ended isn't one.
 pub data Change { event: Event, case: Case }
 
-pub spec fn Case.stands_for(self, finding: Finding, current: Size) -> Bool {
-  @is_standing and @spell == finding.spell and @threshold_set == current
-}
-
 // `found` is the student's spells that meet a threshold of the `current` set, in order of date.
 // `case_count` is the whole district's, and numbers the new cases.
 pub fn reconcile(
@@ -33,67 +29,31 @@ pub fn reconcile(
 ) -> List<Change> {
   spec before = old cases
 
-  // No case is lost or renumbered, and the new ones take the next numbers.
   claim is_numbered_on(before, old case_count, cases, case_count)
+  claim go_together(cases, found, current)
+  claim if spells.are_apart(found) { opens_no_second_case(before, cases, found, current) }
+  claim are_just_the_news(result, before, cases, threshold_sets)
 
-  // Every spell has a standing case, and every standing case has a spell. No spell has two.
-  claim every finding in found {
-    any case in cases { case.stands_for(finding, current) }
-  }
-
-  claim every case in cases {
-    if case.is_standing {
-      any finding in found { case.stands_for(finding, current) }
-    }
-  }
-
-  claim if spells.are_apart(found) {
-    every j, case in cases {
-      every i in 0..j {
-        if case.is_standing and cases[i].is_standing { cases[i].spell != case.spell }
-      }
-    }
-  }
-
-  // A continuing spell never opens a second case. If a new case's spell continues an old case, then
-  // that spell was split, and the old case stands for another part.
-  claim if spells.are_apart(found) {
-    every finding in found {
-      every position, was in before {
-        if continues(finding, was.spell)
-            and cases[before.size..].any(case => case.spell == finding.spell) {
-          any other in found {
-            other != finding
-              and continues(other, was.spell)
-              and cases[position].stands_for(other, current)
-          }
-        }
-      }
-    }
-  }
-
-  // Every change that an officer has to be told of is listed, once, and nothing else is.
-  claim every position, case in cases {
-    if is_news(before.get(position), case, threshold_sets) {
-      any change in result { change.case == case }
-    }
-  }
-
-  claim every change in result {
-    any position, case in cases {
-      change.case == case
-        and is_news(before.get(position), case, threshold_sets)
-        and is_event(change.event, before.get(position), case, cases)
-    }
-  }
-
+  // No case is listed twice.
   claim if have_own_numbers(before, old case_count) {
     every j, change in result {
       every i in 0..j { result[i].case.number != change.case.number }
     }
   }
 
-  // So a student whose cases are up to date can be passed over.
+  // `numbering` counts the new cases by their changes.
+  claim result.count(change => change.event is :new) == case_count - old case_count
+
+  // The terms on which `update` does without this. A student who has no cases gets one for each
+  // spell, in order, and one whose cases are up to date can be passed over.
+  claim if before.is_empty() {
+    result.size == found.size and every i, change in result {
+      change.event is :new
+        and change.case.number == old case_count + 1 + i
+        and change.case.stands_for(found[i], current)
+    }
+  }
+
   claim if spells.are_apart(found) and are_up_to_date(before, found, current) {
     result.is_empty() and cases == before
   }
@@ -103,15 +63,11 @@ pub fn reconcile(
   var changes = List<Change>(), homes = List<Size>()  // the position of each spell's case
   for index, finding in found {
     invariant is_numbered_on(before, old case_count, cases, case_count)
-    invariant homes.size == index and follows_pairs(before, pairs, homes)
-    invariant are_housed(found, current, homes, cases)
-    invariant every position, case in cases {
-      homes.has(position) or (position < before.size and case == before[position])
-    }
-
+    invariant homes.size == index and are_housed(found, current, homes, cases)
+    invariant follows_pairs(before, pairs, homes, cases)
     invariant lists_the_news(before, cases, threshold_sets, changes, listed)
-    invariant every position in listed { homes.has(position) }
-    invariant every change in changes { change.event is :new | :reopened | :escalated }
+    invariant lists_only_homes(before, homes, changes, listed)
+    invariant changes.count(change => change.event is :new) == case_count - old case_count
 
     spell = finding.spell
     if pairs[index] is some(position) {
@@ -133,19 +89,12 @@ pub fn reconcile(
 
   spec housed = cases
   for position in 0..cases.size {
-    invariant cases.size == housed.size
-    invariant every p, case in cases {
-      case
-        == if p < position and not homes.has(p) {
-          Case { ..housed[p], is_standing: false }
-        } else {
-          housed[p]
-        }
-    }
-
+    invariant are_closed_before(position, housed, homes, cases)
     invariant lists_the_news(before, cases, threshold_sets, changes, listed)
     invariant every p in listed { p < position or homes.has(p) }
     invariant every change in changes { names_the_heir(change, housed, homes) }
+    invariant changes.count(change => change.event is :new) == case_count - old case_count
+    invariant if before.is_empty() { listed == homes }
 
     if not cases[position].is_standing or homes.has(position) { continue }
     cases[position].is_standing = false
@@ -166,82 +115,15 @@ pub fn reconcile(
     if case.is_standing or position >= before.size { homes.has(position) }
   }
 
-  proof if spells.are_apart(found) { spells.apart_are_distinct(found) }
-  proof if spells.are_apart(found) and are_up_to_date(before, found, current) {
-    each_keeps_its_own(before, found, current, pairs)
-    prove every index, home in homes { pairs[index] == home and before[home] == cases[home] }
-    prove every position, case in before {
-      if case.is_standing { homes.has(position) }
+  proof if spells.are_apart(found) {
+    spells.apart_are_distinct(found)
+    if are_up_to_date(before, found, current) {
+      nothing_changes(before, found, current, pairs, homes, cases)
+      no_news(cases, threshold_sets, changes, listed)
     }
-
-    prove cases.size == before.size by { prove cases.size <= before.size or homes.has(before.size) }
-    prove cases == before
-    prove every position, case in cases { not is_news(before.get(position), case, threshold_sets) }
-    prove listed.size == 0 or listed.has(listed[0])
   }
 
   changes
-}
-
-pub spec fn is_numbered_on(before: [Case], old_count: Int, cases: [Case], count: Int) -> Bool {
-  cases.size >= before.size
-    and count == old_count + cases.size - before.size
-    and every position, case in cases {
-      case.number
-        == if position < before.size {
-          before[position].number
-        } else {
-          old_count + 1 + position - before.size
-        }
-    }
-}
-
-// Says whether the standing cases are just the spells, in order and judged by today's thresholds.
-pub spec fn are_up_to_date(cases: [Case], found: [Finding], current: Size) -> Bool {
-  standing = cases.filter(case => case.is_standing)
-  standing.size == found.size and every i, case in standing { case.stands_for(found[i], current) }
-}
-
-pub spec fn have_own_numbers(cases: [Case], count: Int) -> Bool {
-  every j, case in cases {
-    case.number <= count and every i in 0..j { cases[i].number != case.number }
-  }
-}
-
-// Says whether an officer has to be told about a case, given what it `was` if it isn't new.
-pub spec fn is_news(was: Case?, case: Case, threshold_sets: [List<Threshold>]) -> Bool {
-  earlier = was else return true
-  if earlier.is_standing != case.is_standing { return true }
-  case.is_standing and any now in (threshold_sets.get(case.threshold_set) else []) {
-    now.is_met_by(case.spell)
-      and every then in (threshold_sets.get(earlier.threshold_set) else []) {
-        then.name != now.name or not then.is_met_by(earlier.spell)
-      }
-  }
-}
-
-// Says whether an event is the word for that news.
-pub spec fn is_event(event: Event, was: Case?, case: Case, cases: [Case]) -> Bool {
-  tells_status(event, was, case) and match event {
-    :withdrawn => every other in cases {
-      not (other.is_standing and overlap(other.spell, case.spell))
-    }
-    :merged(number) => any other in cases {
-      other.number == number and other.is_standing and overlap(other.spell, case.spell)
-    }
-    else => true
-  }
-}
-
-spec fn tells_status(event: Event, was: Case?, case: Case) -> Bool {
-  earlier = was else return event is :new and case.is_standing
-  match event {
-    :new => false
-    :reopened => case.is_standing and not earlier.is_standing
-    :escalated => case.is_standing and earlier.is_standing
-    :withdrawn | :merged(_) => earlier.is_standing
-      and case == Case { ..earlier, is_standing: false }
-  }
 }
 
 fn Case.event_on_becoming(
@@ -278,22 +160,6 @@ fn overlap(a: Spell, b: Spell) -> Bool {
 // closed.
 fn continues(finding: Finding, recorded: Spell) -> Bool {
   finding.since <= recorded.last and recorded.first < (finding.spell.returned else max_sessions)
-}
-
-// A spell continues a case exactly when no present mark separates it from one of the case's dates.
-pub proof fn only_presence_separates(marks: Marks, finding: Finding, recorded: Spell) {
-  require spells.is_spell(marks, finding), recorded.first <= recorded.last
-
-  spec first = finding.spell.first
-  claim continues(finding, recorded)
-    == any session in recorded.first..=recorded.last { is_unbroken(marks, session, first) }
-
-  nearest = max(finding.since, recorded.first)
-  prove if continues(finding, recorded) { is_unbroken(marks, nearest, first) }
-}
-
-spec fn is_unbroken(marks: Marks, a: Int, b: Int) -> Bool {
-  spells.is_never_present(marks, min(a, b), max(a, b) + 1)
 }
 
 // Returns the position of each spell's case, or none if it needs a new one. The latest spell

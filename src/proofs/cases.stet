@@ -1,9 +1,31 @@
 // How far `reconcile` has got. `homes` has the position of each spell's case.
 part of cases
 
-spec fn follows_pairs(before: [Case], pairs: [Size?], homes: [Size]) -> Bool {
-  homes.size <= pairs.size and every index, home in homes {
-    if pairs[index] is some(position) { home == position } else { home >= before.size }
+// Each spell's case is the one that it was paired with, or a new one. The others are as they were.
+spec fn follows_pairs(before: [Case], pairs: [Size?], homes: [Size], cases: [Case]) -> Bool {
+  homes.size <= pairs.size
+    and (every index, home in homes {
+      if pairs[index] is some(position) { home == position } else { home >= before.size }
+    })
+    and (if before.is_empty() {
+      cases.size == homes.size and every i, home in homes { home == i }
+    })
+    and every position, case in cases {
+      homes.has(position) or (position < before.size and case == before[position])
+    }
+}
+
+spec fn lists_only_homes(before: [Case], homes: [Size], changes: [Change], listed: [Int]) -> Bool {
+  (every position in listed { homes.has(position) })
+    and (if before.is_empty() { listed == homes })
+    and every change in changes { change.event is :new | :reopened | :escalated }
+}
+
+// Up to `end`, the cases that have no spell no longer stand.
+spec fn are_closed_before(end: Int, housed: [Case], homes: [Size], cases: [Case]) -> Bool {
+  cases.size == housed.size and every position, was in housed {
+    is_closed = position < end and not homes.has(position)
+    cases[position] == if is_closed { Case { ..was, is_standing: false } } else { was }
   }
 }
 
@@ -102,4 +124,51 @@ proof fn each_keeps_its_own(cases: [Case], found: [Finding], current: Size, pair
     prove cases.has(standing[i])
     if cases.find(standing[i]) is some(position) { prove continues(finding, cases[position].spell) }
   }
+}
+
+proof fn nothing_changes(
+  before: [Case],
+  found: [Finding],
+  current: Size,
+  pairs: [Size?],
+  homes: [Size],
+  cases: [Case],
+) {
+  require spells.are_apart(found), are_up_to_date(before, found, current)
+  require pairs == pair_up(before, found), homes.size == found.size
+  require every index, home in homes {
+    if pairs[index] is some(position) { home == position }
+  }
+
+  require are_housed(found, current, homes, cases), cases.size >= before.size
+  require every position, case in cases {
+    if homes.has(position) {
+      position >= before.size or case.number == before[position].number
+    } else {
+      position < before.size and case == Case { ..before[position], is_standing: false }
+    }
+  }
+
+  claim cases == before
+
+  each_keeps_its_own(before, found, current, pairs)
+  prove every index, home in homes { pairs[index] == home and before[home] == cases[home] }
+  prove every position, case in before {
+    if case.is_standing { homes.has(position) }
+  }
+
+  prove cases.size <= before.size or homes.has(before.size)
+}
+
+proof fn no_news(
+  cases: [Case],
+  threshold_sets: [List<Threshold>],
+  changes: [Change],
+  listed: [Int],
+) {
+  require lists_the_news(cases, cases, threshold_sets, changes, listed)
+  claim changes.is_empty()
+
+  prove every case in cases { not is_news(case, case, threshold_sets) }
+  prove listed.size == 0 or listed.has(listed[0])
 }
