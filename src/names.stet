@@ -48,6 +48,8 @@ pub fn parse(bytes: [u8]) -> Str? {
 
 // Two words that overlap cover most names, which is quicker than a general loop.
 pub inline fn are_same(a: [u8], b: [u8]) -> Bool {
+  claim result == (a == b)
+
   if a.size != b.size { return false }
   if not (8 <= a.size <= 16) { return a == b }
   (a.load_le64(0) == b.load_le64(0)) & (a.load_le64(a.size - 8) == b.load_le64(a.size - 8))
