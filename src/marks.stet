@@ -257,7 +257,7 @@ pub data Totals {
   unrecorded: SessionCount,
 }
 
-// Summarizes each student by their totals.
+// Replaces the summaries with each student's totals.
 pub simd fn put_totals(students: [Marks], edit summaries: Summaries) {
   simd512.enable()
   summaries.clear()

@@ -117,6 +117,8 @@ pub fn Numbering.newcomer_total(self) -> Size {
 }
 
 pub fn Numbering.total(self) -> Size {
+  claim result == @plain_count(@newcomer_cases.size)
+
   // The next update won't give any of these numbers again.
   claim every row in 0..@newcomer_cases.size { @plain_count(row) + @opened_at(row) <= result } by {
     @count_grows(row + 1, @newcomer_cases.size)

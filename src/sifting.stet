@@ -29,7 +29,7 @@ pub spec fn is_all_found(marks: Marks, lowest: Lowest, found: [Finding]) -> Bool
     }
 }
 
-// Summarizes each student by their spells that meet a threshold, packed and in order of date.
+// Replaces the summaries with each student's spells that meet a threshold, in order of date.
 pub simd fn put_found(students: [Marks], lowest: Lowest, edit summaries: Summaries) {
   require students.size <= students_at_once
   claim every student, marks in students {
