@@ -62,12 +62,11 @@ pub fn reconcile(
   spec var listed = List<Int>()                       // the position of each change's case
   var changes = List<Change>(), homes = List<Size>()  // the position of each spell's case
   for index, finding in found {
+    // The cases are numbered as they're opened, and the spells before `index` have theirs.
     invariant is_numbered_on(before, old case_count, cases, case_count)
     invariant homes.size == index and are_housed(found, current, homes, cases)
     invariant follows_pairs(before, pairs, homes, cases)
     invariant lists_the_news(before, cases, threshold_sets, changes, listed)
-    invariant lists_only_homes(before, homes, changes, listed)
-    invariant changes.count(change => change.event is :new) == case_count - old case_count
 
     spell = finding.spell
     if pairs[index] is some(position) {
@@ -91,10 +90,7 @@ pub fn reconcile(
   for position in 0..cases.size {
     invariant are_closed_before(position, housed, homes, cases)
     invariant lists_the_news(before, cases, threshold_sets, changes, listed)
-    invariant every p in listed { p < position or homes.has(p) }
     invariant every change in changes { names_the_heir(change, housed, homes) }
-    invariant changes.count(change => change.event is :new) == case_count - old case_count
-    invariant if before.is_empty() { listed == homes }
 
     if not cases[position].is_standing or homes.has(position) { continue }
     cases[position].is_standing = false

@@ -104,7 +104,6 @@ pub inline fn Mask.count_in(self, start: SessionCount, end: SessionCount) -> Ses
     }
 
     proof word_counts(self, word, 64 * i, max(start, 64 * i), 64 * i + 64)
-    proof size_splits(self, start, max(start, 64 * i), 64 * i + 64)
     count += word.count_ones()
     word = @words[i + 1]
   }

@@ -47,9 +47,6 @@ pub simd fn Numbering.new(
   size = newcomer_cases.size
   for block in 0..size.ceil_div(block_size) {
     invariant block_totals.size == block + 1 and total == block_totals[block]
-    invariant every b, before in block_totals {
-      before == old_count + newcomer_cases[..min(b * block_size, size)].sum()
-    }
 
     total += sum(newcomer_cases[block * block_size..min((block + 1) * block_size, size)])
     block_totals.push(total)
@@ -107,9 +104,6 @@ pub proof fn Numbering.no_number_twice(
   require (row, nth) < (later_row, later_nth)
   require 1 <= nth <= @opened_at(row), 1 <= later_nth <= @opened_at(later_row)
   claim @old_count() < @plain_count(row) + nth < @plain_count(later_row) + later_nth
-
-  @count_grows(0, row)
-  if row < later_row { @count_grows(row + 1, later_row) }
 }
 
 pub fn Numbering.newcomer_total(self) -> Size {
@@ -120,9 +114,7 @@ pub fn Numbering.total(self) -> Size {
   claim result == @plain_count(@newcomer_cases.size)
 
   // The next update won't give any of these numbers again.
-  claim every row in 0..@newcomer_cases.size { @plain_count(row) + @opened_at(row) <= result } by {
-    @count_grows(row + 1, @newcomer_cases.size)
-  }
+  claim every row in 0..@newcomer_cases.size { @plain_count(row) + @opened_at(row) <= result }
 
   @count_before(@newcomer_cases.size)
 }
@@ -141,7 +133,6 @@ pub spec fn Numbering.is_at(self, counter: Counter, row: Int) -> Bool {
 pub fn Numbering.counter_from(self, row: Size) -> Counter {
   claim @is_at(result, row)
 
-  proof @count_in_parts(row)
   proof @others_before(row, @other_rows.partition_point(other => other < row))
   Counter {
     count: @count_before(row),
@@ -154,8 +145,6 @@ pub inline fn Numbering.advance(self, edit counter: Counter, row: Size) -> Size 
   claim result == @plain_count(row) and @is_at(counter, row + 1)
 
   while @other_rows.get(counter.next_other) is some(other) and other < row {
-    invariant @is_at(counter, row)
-
     counter.next_other += 1
     counter.count += 1
   }

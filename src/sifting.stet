@@ -53,6 +53,7 @@ pub simd fn put_found(students: [Marks], lowest: Lowest, edit summaries: Summari
   }
 
   for index, list in lists {
+    // The earlier lists are done.
     invariant is_partway(students, lowest, lists, index - 1, 0, ends, summaries)
 
     var words = list

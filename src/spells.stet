@@ -95,8 +95,6 @@ pub proof fn only_absences_count(marks: Marks, finding: Finding) {
   spec spell = finding.spell
   claim spell.excused + spell.unexplained
     == range_list(spell.first, spell.last + 1).count(session => marks.is_absence(session))
-
-  absences_add_up(marks, spell.first, spell.last + 1)
 }
 
 // Returns all the spells, in order of date. `sifting` is the quick way to those that matter.
@@ -120,7 +118,6 @@ pub simd fn all_in(marks: Marks) -> List<Finding> {
   (present, absent) = (marks.present(), marks.excused().union(marks.unexplained()))
   var found = List<Finding>(), searched_to: SessionCount = 0
   while absent.first_from(searched_to) is some(first) {
-    invariant is_in_order(found)
     invariant every finding in found { is_spell(marks, finding) and finding.end() <= searched_to }
     invariant every session in 0..searched_to {
       if marks.is_absence(session) {
@@ -131,15 +128,6 @@ pub simd fn all_in(marks: Marks) -> List<Finding> {
     returned = present.first_from(first)
     found.push(ending_at(marks, returned))
     searched_to = returned else max_sessions
-  }
-
-  prove every finding: Finding {
-    if is_spell(marks, finding) { found.has(finding) }
-  } by {
-    if found.first_where(other => other.spell.first <= finding.spell.first <= other.spell.last)
-        is some(other) {
-      one_spell_there(marks, finding, other)
-    }
   }
 
   found
@@ -156,6 +144,8 @@ pub simd fn ending_at(marks: Marks, returned: Session?) -> Finding {
   since = (marks.present().last_before(end) else -1) + 1
   first = absent.first_from(since) else panic("a spell has an absence")
   last = absent.last_before(end) else panic("a spell has an absence")
+
+  // Counting a mask's members counts its marks.
   proof {
     marks.size_is_tally(:excused, excused, first, last + 1)
     marks.size_is_tally(:unexplained, unexplained, first, last + 1)

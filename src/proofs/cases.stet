@@ -15,12 +15,6 @@ spec fn follows_pairs(before: [Case], pairs: [Size?], homes: [Size], cases: [Cas
     }
 }
 
-spec fn lists_only_homes(before: [Case], homes: [Size], changes: [Change], listed: [Int]) -> Bool {
-  (every position in listed { homes.has(position) })
-    and (if before.is_empty() { listed == homes })
-    and every change in changes { change.event is :new | :reopened | :escalated }
-}
-
 // Up to `end`, the cases that have no spell no longer stand.
 spec fn are_closed_before(end: Int, housed: [Case], homes: [Size], cases: [Case]) -> Bool {
   cases.size == housed.size and every position, was in housed {
@@ -104,7 +98,6 @@ proof fn each_keeps_its_own(cases: [Case], found: [Finding], current: Size, pair
     if case.is_standing { pairs.has(position) }
   }
 
-  standing = cases.filter(case => case.is_standing)
   standing_in_order(cases)
   prove every position, case in cases {
     every i, finding in found {
@@ -116,13 +109,6 @@ proof fn each_keeps_its_own(cases: [Case], found: [Finding], current: Size, pair
 
   prove every position, case in cases {
     if case.is_standing { pairs[rank_of(cases, position)] == position }
-  }
-
-  prove every i, finding in found {
-    pairs[i] is some(position) and cases[position].stands_for(finding, current)
-  } by {
-    prove cases.has(standing[i])
-    if cases.find(standing[i]) is some(position) { prove continues(finding, cases[position].spell) }
   }
 }
 
@@ -152,12 +138,6 @@ proof fn nothing_changes(
   claim cases == before
 
   each_keeps_its_own(before, found, current, pairs)
-  prove every index, home in homes { pairs[index] == home and before[home] == cases[home] }
-  prove every position, case in before {
-    if case.is_standing { homes.has(position) }
-  }
-
-  prove cases.size <= before.size or homes.has(before.size)
 }
 
 proof fn no_news(
@@ -168,7 +148,4 @@ proof fn no_news(
 ) {
   require lists_the_news(cases, cases, threshold_sets, changes, listed)
   claim changes.is_empty()
-
-  prove every case in cases { not is_news(case, case, threshold_sets) }
-  prove listed.size == 0 or listed.has(listed[0])
 }

@@ -56,7 +56,6 @@ pub proof fn Marks.word_tallies(self, mark: Mark, word: u64, base: Int, start: I
     :unrecorded => @unrecorded()
   }
 
-  prove @is_mask_of(mark, members)
   mask.word_counts(members, word, base, start, end)
   @size_is_tally(mark, members, start, end)
 }
@@ -66,10 +65,7 @@ pub proof fn Marks.word_adds(self, mark: Mark, members: Mask, i: Int) {
   claim members.words[i].count_ones() == @tally(mark, 64 * i, 64 * i + 64)
   claim @tally(mark, 0, 64 * i + 64) == @tally(mark, 0, 64 * i) + members.words[i].count_ones()
 
-  prove every k in 0..64 { has_bit(members.words[i], k) == members.holds(64 * i + k) }
-
   @word_tallies(mark, members.words[i], 64 * i, 64 * i, 64 * i + 64)
-  @tally_splits(mark, 0, 64 * i, 64 * i + 64)
 }
 
 proof fn year_has_all(marks: Marks, mark: Mark) {

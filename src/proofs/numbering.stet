@@ -8,28 +8,11 @@ proof fn Numbering.count_in_parts(self, row: Int) {
       + @newcomer_cases[..min(row, @newcomer_cases.size)].sum()
       + @other_rows.count(other => other < row)
 
-  if row > 0 {
-    @count_in_parts(row - 1)
-    one_more_row(@other_rows, row - 1)
-  }
-}
-
-proof fn one_more_row(rows: [Size], row: Int) {
-  claim rows.count(other => other < row + 1)
-    == rows.count(other => other < row) + rows.count(other => other == row)
+  if row > 0 { @count_in_parts(row - 1) }
 }
 
 proof fn Numbering.others_before(self, row: Int, count: Int) {
   require 0 <= count <= @other_rows.size,
     every i, other in @other_rows { (i < count) == (other < row) }
   claim @other_rows.count(other => other < row) == count
-
-  prove every n in 0..=@other_rows.size {
-    @other_rows[..n].count(other => other < row) == min(n, count)
-  }
-}
-
-proof fn Numbering.count_grows(self, row: Int, later: Int) {
-  require row <= later
-  claim @plain_count(row) <= @plain_count(later)
 }

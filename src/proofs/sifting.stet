@@ -158,9 +158,7 @@ proof fn running_spell_is_carried(marks: Marks, finding: Finding, carried: u16) 
   last = finding.spell.last
   present = marks.present()
   absence_is_carried(marks, last)
-  prove every i in last / 64 + 1..word_count { present.words[i] == 0 } by {
-    prove not present.holds(64 * i + present.words[i].trailing_zeros())
-  }
+  prove every i in last / 64 + 1..word_count { present.words[i] == 0 }
 
   carried_is_late(present.occupied_words(), carried, last / 64)
 }
@@ -185,9 +183,7 @@ proof fn words_bound(marks: Marks, mark: Mark, members: Mask, start: Int, end: I
     <= members.words[i].count_ones()
       + if start < 64 * i { members.words[i - 1].count_ones() } else { 0 }
 
-  from = start / 64 * 64
   marks.word_adds(mark, members, i)
-  marks.tally_splits(mark, start, end, 64 * i + 64)
   if start < 64 * i {
     marks.word_adds(mark, members, i - 1)
     marks.tally_splits(mark, 64 * i - 64, start, 64 * i + 64)

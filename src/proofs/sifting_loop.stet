@@ -162,9 +162,7 @@ proof fn rest_is_done(marks: Marks, lowest: Lowest, before: Progress, after: Pro
   prove every end: Int { not is_to_do(marks, after.words, after.ends, end) }
   prove is_to_do(marks, before.words, before.ends, year.max_sessions)
 
-  if is_siftable(marks) {
-    prove is_found_before(marks, lowest, before.found, year.max_sessions)
-  } else if before.found.size > 0 {
+  if not is_siftable(marks) and before.found.size > 0 {
     prove not is_to_do(marks, before.words, before.ends, before.found[0].end())
   }
 }

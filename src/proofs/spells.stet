@@ -5,14 +5,6 @@ part of spells
 pub proof fn one_spell_there(marks: Marks, a: Finding, b: Finding) {
   require is_spell(marks, a), is_spell(marks, b), a.since < b.end(), b.since < a.end()
   claim a == b
-
-  prove a.end() == b.end()
-  prove a.since == b.since
-}
-
-proof fn absences_add_up(marks: Marks, start: Int, end: Int) {
-  claim marks.tally(:excused, start, end) + marks.tally(:unexplained, start, end)
-    == range_list(start, end).count(session => marks.is_absence(session))
 }
 
 pub proof fn apart_are_distinct(found: [Finding]) {
