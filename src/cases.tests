@@ -55,6 +55,10 @@ test history {
   "NN/NNNN NNNN/NN"       => "1 new, 2 new | "
 }
 
+test "two spells that have each had a case need no third" {
+  expect history("NNNN/NN NNNN/-- NN/--NN") == "1 new, 2 new | 2 withdrawn | 2 reopened"
+}
+
 test "however often it's run, each spell opens one case" (seed: u64, gap: u8) {
   slots = model.made_up_year(seed, 120)
   var student = Student {}, changes = List<Change>()

@@ -126,6 +126,18 @@ test "a case carries on when its first days are cleared or declared closed" with
   })
 }
 
+test "a case stays with its own absences, and a later spell is listed as new" with scenarios {
+  with_sample(() => {
+    write_file("registers", "ada,oakfield,NNNNNN\n")
+    expect rows(update) == ["new,1,ada,2024-09-02 am,2024-09-04 pm,0,6,0,,call"]
+
+    // She was in on Wednesday morning after all, and that afternoon's mark is cleared.
+    write_file("registers", "ada,oakfield,NNNN/-NNNN\n")
+    expect rows(update) == ["new,2,ada,2024-09-05 am,2024-09-06 pm,0,4,0,,call"]
+    expect rows(list_cases)[0] == "1,ada,2024-09-02 am,2024-09-03 pm,0,4,0,2024-09-04 am,call"
+  })
+}
+
 test "a student who is left out of the registers keeps their case" with scenarios {
   with_sample(() => {
     expect rows(update).size == 3
