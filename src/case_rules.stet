@@ -21,7 +21,8 @@ pub spec fn go_together(cases: [Case], found: [Finding], current: Size) -> Bool 
 }
 
 // A continuing spell never opens a second case. If a new case's spell continues an old case, then a
-// correction has split the spell, and the old case stands for another part.
+// correction has split the spell, and the old case stands for another part. A spell that has some
+// of a case's dates never loses it to one that has none.
 pub spec fn opens_no_second_case(
   before: [Case],
   cases: [Case],
@@ -36,6 +37,7 @@ pub spec fn opens_no_second_case(
           other != finding
             and continues(other, was.spell)
             and cases[position].stands_for(other, current)
+            and if overlap(finding.spell, was.spell) { overlap(other.spell, was.spell) }
         }
       }
     }
