@@ -37,6 +37,8 @@
 - `--as-of` can't be in the future. Today is taken from the machine's time zone.
 - A spell that only grows, shrinks or ends isn't listed as a change. Its case goes on standing, with
   the new dates, after the student returns.
+- A spell that has none of a case's dates doesn't take it, if one that has some would then have to
+  open another case.
 - A mark that's cleared, or dropped from the end of a line, is a correction like any other. So is a
   change to a calendar, a code or a threshold.
 - A student with a standing case who isn't in the registers is named on standard error. The update

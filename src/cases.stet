@@ -162,6 +162,7 @@ fn continues(finding: Finding, recorded: Spell) -> Bool {
 // chooses first, so when a correction splits a spell, the part that may still be running keeps the
 // case.
 fn pair_up(cases: [Case], found: [Finding]) -> List<Size?> {
+  claim terminates
   claim result.size == found.size
 
   // A spell is only given a case that it continues, and no two spells share one.
@@ -191,9 +192,56 @@ fn pair_up(cases: [Case], found: [Finding]) -> List<Size?> {
     }
   }
 
+  // A spell that needs a new case has only lost one that it overlaps to a spell that does too.
+  claim every i in 0..found.size {
+    every j in 0..found.size {
+      if result[i] is none and result[j] is some(position) {
+        recorded = cases[position].spell
+        if continues(found[i], recorded) and overlap(found[i].spell, recorded) {
+          overlap(found[j].spell, recorded)
+        }
+      }
+    }
+  }
+
   var pairs = List<Size?>.filled(found.size, none)
   for index in reverse 0..found.size { pairs[index] = best_free_case(cases, found[index], pairs) }
+
+  // A spell that has been given back a case that it overlaps keeps it.
+  spec var may_change = pairs.map(_ => true)
+  while find_misplaced(cases, found, pairs) is some((owner, holder)) {
+    invariant may_change.size == pairs.size == found.size
+    invariant every i, finding in found {
+      may_change[i]
+        or (pairs[i] is some(own) and own < cases.size and overlap(finding.spell, cases[own].spell))
+    }
+
+    decreases may_change.count(may => may)
+
+    pairs[owner] = pairs[holder]
+    pairs[holder] = best_free_case(cases, found[holder], pairs)
+    spec may_change = may_change.with_item_at(owner, false)
+  }
+
   pairs
+}
+
+// Finds a spell that has no case though it overlaps one, and the spell that holds that case without
+// overlapping it.
+fn find_misplaced(cases: [Case], found: [Finding], pairs: [Size?]) -> (Size, Size)? {
+  for holder, pair in pairs {
+    recorded = cases[pair else continue].spell
+    if overlap(found[holder].spell, recorded) { continue }
+    for owner, finding in reverse found {
+      if pairs[owner] is none
+          and continues(finding, recorded)
+          and overlap(finding.spell, recorded) {
+        return (owner, holder)
+      }
+    }
+  }
+
+  none
 }
 
 // Of the cases that a spell continues and that aren't taken, returns the one with the highest rank.

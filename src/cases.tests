@@ -57,6 +57,7 @@ test history {
 
 test "two spells that have each had a case need no third" {
   expect history("NNNN/NN NNNN/-- NN/--NN") == "1 new, 2 new | 2 withdrawn | 2 reopened"
+  expect history("NN/NNNN NNNN/--NN") == "1 new, 2 new | "
 }
 
 test "however often it's run, each spell opens one case" (seed: u64, gap: u8) {

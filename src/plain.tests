@@ -183,6 +183,20 @@ pub fn Casebook.update(edit self, district: District) -> Text {
   report
 }
 
+// The number of the case that a spell would take, or 0 if there's none.
+fn choice(finding: Finding, cases: [Case], taken: [Int], slots: [Slot]) -> Int {
+  free = cases.filter(case => finding.continues(case.finding, slots) and not taken.has(case.number))
+  best = free.min_by(
+    case => (
+      not case.is_standing,
+      not case.finding.overlaps(finding),
+      -case.finding.spell.last,
+      case.number,
+    )
+  )
+  best?.number else 0
+}
+
 fn reconcile(
   edit cases: List<Case>,
   found: [Finding],
@@ -191,18 +205,24 @@ fn reconcile(
 ) -> List<(Text, Case)> {
   var numbers = List.filled(found.size, 0), changes = List<(Text, Case)>()
   for index in reverse 0..found.size {
-    free = cases.filter(
-      case => found[index].continues(case.finding, slots) and not numbers.has(case.number)
-    )
-    best = free.min_by(
-      case => (
-        not case.is_standing,
-        not case.finding.overlaps(found[index]),
-        -case.finding.spell.last,
-        case.number,
-      )
-    )
-    numbers[index] = best?.number else 0
+    numbers[index] = choice(found[index], cases, numbers, slots)
+  }
+
+  // A spell gives up a case that it doesn't overlap, if one that does would have to open another.
+  var holder = 0
+  while holder < found.size {
+    if cases.first_where(case => case.number == numbers[holder]) is some(held)
+        and not held.finding.overlaps(found[holder])
+        and List
+            .filled_by(found.size, i => numbers[i] == 0 and held.finding.overlaps(found[i]))
+            .find_last_where(is_owner => is_owner)
+          is some(owner) {
+      numbers[owner] = held.number
+      numbers[holder] = choice(found[holder], cases, numbers, slots)
+      holder = 0
+    } else {
+      holder += 1
+    }
   }
 
   for index, finding in found {

@@ -121,7 +121,7 @@ proof fn nothing_changes(
   cases: [Case],
 ) {
   require spells.are_apart(found), are_up_to_date(before, found, current)
-  require pairs == pair_up(before, found), homes.size == found.size
+  require pairs == pair_up(before, found), homes.size == pairs.size == found.size
   require every index, home in homes {
     if pairs[index] is some(position) { home == position }
   }
