@@ -253,6 +253,40 @@ test "two commands at once act as if one ran after the other" with scenarios {
   })
 }
 
+// Starts an update while the casebook is in use, and returns its rows once it has had its turn.
+fn rows_after_waiting(meanwhile: fn()) -> List<Text> {
+  var lock = some(scenarios.main_host().run_function(() => io.lock("book/")))
+  process = scenarios.start_command(update)
+  expect process.wait_for_exit(1s) is none
+  meanwhile()
+  scenarios.main_host().run_function(() => { _ = lock.take() })
+  expect process.wait_for_exit(1m) == 0
+  process.stdout().lines()[1..].map(line => copy line)
+}
+
+test "an update that has waited its turn doesn't undo a correction to the calendar" with scenarios {
+  with_sample(() => {
+    write_file("registers", "ada,oakfield,NNNN\n")
+    expect rows(update).size == 1
+    corrected = sample_district.replace("closed sat\n", "closed sat\nclosed 2024-09-02\n")
+    expect rows_after_waiting(() => write_file("district", corrected))
+      == ["withdrawn,1,ada,2024-09-02 am,2024-09-03 pm,0,4,0,,call"]
+  })
+}
+
+test "an update that has waited past midnight counts the new day" with scenarios {
+  with_sample(() => {
+    write_file(
+      "district",
+      "year 2027-03-01 2027-03-05\nexcused I\nthreshold call 4 absent\nschool oak",
+    )
+    write_file("registers", "ada,oak,IIII\n")
+    expect rows(update).is_empty()
+    expect rows_after_waiting(() => scenarios.move_clock(24h))
+      == ["new,1,ada,2027-03-01 am,2027-03-02 pm,4,0,0,,call"]
+  })
+}
+
 test "whatever fails, the casebook is the old one or the new one" with scenarios {
   with_sample(() => {
     expect rows("{update} --as-of 2024-09-13").size == 2
