@@ -170,6 +170,11 @@ fn update_cases(options: Update) {
   claim before file_changes.save_by_writer(_, _, _) { printer.print returned _ }
   claim before io.rename(_, _, _) { printer.print returned _ }
 
+  // Nothing is read until it has the lock, so a run that has waited can't undo a later correction.
+  claim before io.open(_) { io.lock returned _ }
+  claim before io.read_text(_, _) { io.lock returned _ }
+  claim before Clock.now() { io.lock returned _ }
+
   as_of = last_day_to_count(options.as_of)
   district = load_district(options.district, as_of)
 
