@@ -43,11 +43,12 @@
   change to a calendar, a code or a threshold.
 - A student with a standing case who isn't in the registers is named on standard error. The update
   still succeeds.
-- `update` makes the casebook's folder if it's missing. A casebook refuses a year that begins on
-  another day, and an earlier `--as-of` than its last.
+- `update` makes the casebook's folder if it's missing, even if it then refuses an input. A casebook
+  refuses a year that begins on another day, and an earlier `--as-of` than its last.
 - A damaged casebook is refused, with exit code 1, and nothing is printed from it. So is one
   that lacks `cases` or `patches`, or whose `patches` were saved for another `cases`. An older
   `patches` for the same `cases` is just what a backup of both would hold, so it's believed.
-- Updates of one casebook wait for each other. After one is interrupted, the next may list its
-  changes again, and its numbers replace the unsaved ones.
+- Updates of one casebook wait for each other, and each reads its files and today's date when its
+  turn comes. After one is interrupted, the next may list its changes again, and its numbers replace
+  the unsaved ones.
 - Rows follow the register file's order, except that `cases` orders students by their first case.

@@ -175,12 +175,10 @@ fn update_cases(options: Update) {
   claim before io.read_text(_, _) { io.lock returned _ }
   claim before Clock.now() { io.lock returned _ }
 
-  as_of = last_day_to_count(options.as_of)
-  district = load_district(options.district, as_of)
-
-  // The registers are read under the lock, so that a slow run can't undo a later correction.
   folder = options.casebook
   _lock = lock_casebook(folder)
+  as_of = last_day_to_count(options.as_of)
+  district = load_district(options.district, as_of)
   var book = reading(folder, () => casebook.open(folder.path()))
     else Casebook.new(Cover { first_day: district.year.first_day, as_of })
   book.cover.advance(district.year, as_of) catch e { fail refusal("{folder.text()}: {e}") }
