@@ -1,4 +1,5 @@
 // These tests run the real main on a simulated machine, whose date is 2027-03-01.
+import file_details
 import random
 import server/scenarios { CommandResult, read_file_bytes, remove_file, run_command, write_file }
 import ./plain
@@ -459,5 +460,22 @@ test "in the second format, patches may be missing or for other pages" with scen
     scenarios.check_all_or_nothing(update, reads: [list_cases])
     remove_file("book/cases")
     expect_unpaired()
+  })
+}
+
+fn set_mode(name: Str, mode: Int) {
+  scenarios.main_host().run_function(() => file_details.chmod("book/{name}", mode))
+}
+
+fn mode_of(name: Str) -> Int? {
+  scenarios.main_host().run_function(() => file_details.metadata("book/{name}", true)?.mode)
+}
+
+test "a private casebook is still private once it's converted" with scenarios {
+  with_sample(() => {
+    write_file("book/cases", first_format_book)
+    set_mode("cases", 0o600)
+    expect rows(update).size == 1
+    expect mode_of("patches") == 0o600
   })
 }
