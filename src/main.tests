@@ -479,3 +479,27 @@ test "a private casebook is still private once it's converted" with scenarios {
     expect mode_of("patches") == 0o600
   })
 }
+
+test "no kind of save changes who may read a casebook, whatever its format" with scenarios {
+  with_patched_book(() => {
+    (format, has_patches) = each((1, false), (2, false), (2, true), (3, true))
+    for name in ["cases", "patches"] {
+      if format == 2 {
+        write_file("book/{name}", in_second_format(saved_file(name)))
+      }
+    }
+
+    if format == 1 { write_file("book/cases", first_format_book) }
+    mode = each(0o600, 0o664)
+    set_mode("cases", mode)
+    if has_patches { set_mode("patches", 0o640) } else { remove_file("book/patches") }
+
+    for others in [many_absent.bytes, many_absent.bytes, many_absent_again.bytes] {
+      write_file("registers", others + corrected_registers)
+      _ = rows(update)
+      expect mode_of("cases") == mode
+      expect mode_of("patches") == if has_patches { 0o640 } else { mode }
+      expect scenarios.main_host().run_function(() => io.list_names("book")).size == 2
+    }
+  })
+}
