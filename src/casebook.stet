@@ -120,10 +120,8 @@ pub inline fn Casebook.save(
     layout = Layout { part_count, page_starts: @page_count(), page_size }
     volume.save("{folder}/patches", stored.contents.edition, cover, layout, part => write(part))
   } else {
-    // The staged file starts empty, so that it gets the permissions that `cases` has.
     staged: Path = "{folder}/cases.next"
-    io.remove(staged, durable: false)
-    io.stage("{folder}/cases", [], at: staged, durable: false)
+    start_staging(folder, staged)
 
     edition = Random.bytes(16)
     volume.save(staged, edition, cover, Layout { part_count, page_starts: 0, page_size }, part => {
@@ -132,10 +130,25 @@ pub inline fn Casebook.save(
       Page { stored: @stored_page(part), patch: copy students.written() }.merged()
     })
 
-    no_patches = Layout { part_count: 0, page_starts: 0, page_size }
-    volume.save("{folder}/patches", edition, cover, no_patches, _ => Buffer.new())
+    save_no_patches(folder, edition, cover)
     unstage(folder)
   }
+}
+
+// Makes an empty file with the permissions that `cases` has. Saving it keeps them.
+fn start_staging(folder: Path, staged: Path) {
+  io.remove(staged, durable: false)
+  io.stage("{folder}/cases", [], at: staged, durable: false)
+}
+
+// A casebook's first `patches` is staged too, so that it's as private as `cases` from the start.
+fn save_no_patches(folder: Path, edition: List<u8>, cover: Cover) {
+  is_first = not io.exists("{folder}/patches")
+  path: Path = if is_first { "{folder}/patches.next" } else { "{folder}/patches" }
+  if is_first { start_staging(folder, path) }
+  no_pages = Layout { part_count: 0, page_starts: 0, page_size: usual_page_size }
+  volume.save(path, edition, cover, no_pages, _ => Buffer.new())
+  if is_first { io.rename(path, "{folder}/patches") }
 }
 
 fn unstage(folder: Path) { io.rename("{folder}/cases.next", "{folder}/cases") }

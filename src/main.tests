@@ -503,3 +503,11 @@ test "no kind of save changes who may read a casebook, whatever its format" with
     }
   })
 }
+
+test "whatever fails, a casebook in the first format is converted or left as it was"
+    with scenarios {
+  with_sample(() => {
+    write_file("book/cases", first_format_book)
+    scenarios.check_all_or_nothing(update, reads: [list_cases])
+  })
+}
