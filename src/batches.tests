@@ -47,3 +47,15 @@ test "a file that changes while it's read is refused" {
     (edit _, take _) => { writer.resize(new_size) },
   ) fails io.Error { reason: :changed, .. }
 }
+
+test "a small file that's rewritten while it's read isn't taken half old and half new" {
+  Fs.files["file"] = copy "old\n".repeat(5000).bytes
+  writer = io.open_to_write("file")
+  expect fold(
+    io.open("file"),
+    Sizes { batch: 100 },
+    0,
+    _ => 0,
+    (edit _, take _) => { writer.write_at(0, "new\n".repeat(5001)) },
+  ) fails io.Error { reason: :changed, .. }
+}
