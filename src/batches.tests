@@ -37,14 +37,16 @@ test "a line can be far longer than a batch" {
 
 test "a file that changes while it's read is refused" {
   Fs.files["file"] = copy "a\nb\nc\n".bytes
-  new_size = each(2, 8)
+  new_size = each(2, 6, 8)
   writer = io.open_to_write("file")
   expect fold(
     io.open("file"),
-    Sizes { batch: 2, run: 2 },
+    Sizes { batch: each(2, 6, 100), run: each(2, 5, 6, 100) },
     0,
     _ => 0,
-    (edit _, take _) => { writer.resize(new_size) },
+    (edit _, take _) => {
+      if new_size == 6 { writer.write_at(0, "z") } else { writer.resize(new_size) }
+    },
   ) fails io.Error { reason: :changed, .. }
 }
 
