@@ -18,12 +18,13 @@ pub inline fn fold<S: Owned, R: Copy + Owned, E: Copy>(
   add: concurrent fn(edit S, take R) fails E | io.Error,
 ) -> S {
   before = file.stat()
+  (is_plain, size) = (before.kind is :file, before.size)
 
   // A pipe can only be read in order, and a file that seems small may not know its size.
-  if before.kind is not :file or before.size <= sizes.run {
+  result = if not is_plain or size <= sizes.run {
     lines = streams.LineReader.new_batching(system.no_limit, sizes.batch)
-    stream = Stream { reader: file.into_reader(), lines }
-    return cores.fold_stream(
+    stream = Stream { reader: file.reader(), lines }
+    cores.fold_stream(
       stream,
       Stream.next,
       :in_order,
@@ -31,20 +32,22 @@ pub inline fn fold<S: Owned, R: Copy + Owned, E: Copy>(
       bytes => work(:in_memory(bytes)),
       add,
     ).0
+  } else {
+    // Copying from the file is much of the work, so each core does that for itself.
+    bounds = batch_bounds(size, sizes.batch, cores.count())
+    parts.fold(bounds.size - 1, initial, part => {
+      limit = bounds[part + 1]
+      start = line_start(file, bounds[part], limit)
+      end = if start < limit { line_start(file, limit, size) } else { start }
+      work(:in_file(file, start, end, sizes.run))
+    }, add)
   }
 
-  // Copying from the file is much of the work, so each core does that for itself.
-  size = before.size
-  bounds = batch_bounds(size, sizes.batch, cores.count())
-  result = parts.fold(bounds.size - 1, initial, part => {
-    limit = bounds[part + 1]
-    start = line_start(file, bounds[part], limit)
-    end = if start < limit { line_start(file, limit, size) } else { start }
-    work(:in_file(file, start, end, sizes.run))
-  }, add)
-
   after = file.stat()
-  if after.size != size or after.modified != before.modified { fail file.error(:changed) }
+  if is_plain and (after.size != size or after.modified != before.modified) {
+    fail file.error(:changed)
+  }
+
   result
 }
 

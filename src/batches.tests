@@ -1,3 +1,4 @@
+import file_details
 import system { FakeDisk }
 
 with Fs, Disk, FileInfo, FileControl = FakeDisk.new()
@@ -38,6 +39,10 @@ test "a line can be far longer than a batch" {
 test "a file that changes while it's read is refused" {
   Fs.files["file"] = copy "a\nb\nc\n".bytes
   new_size = each(2, 6, 8)
+
+  // The fake disk's clock stands still, so a write only shows in the time of an older file.
+  long_ago = system.FileTime { seconds: 0, subsecond_nanos: 0 }
+  file_details.set_times("file", long_ago, long_ago)
   writer = io.open_to_write("file")
   expect fold(
     io.open("file"),
