@@ -246,6 +246,25 @@ test "cases that couldn't be listed are still new next time" with scenarios {
   })
 }
 
+// Does to the disk what `> report` and printing a row would, since a simulated command's output
+// doesn't go there.
+fn print_to_a_file(row: Str) {
+  scenarios.main_host().run_function(() => {
+    io.open_to_write("report").add(row)
+    file_details.make_symlink("/here/report", "/dev/stdout")
+  })
+}
+
+test "a power cut can't lose the report of cases that were saved" with scenarios {
+  with_sample(() => {
+    print_to_a_file("new,1,ada")
+    expect rows(update).size == 3
+    scenarios.main_host().edit_disk(disk => disk.restart(each(0..10)))
+    expect rows(update).is_empty()
+    expect scenarios.read_file("report") == "new,1,ada"
+  })
+}
+
 test "two commands at once act as if one ran after the other" with scenarios {
   with_sample(() => {
     write_file("corrected", corrected_registers)
