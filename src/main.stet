@@ -170,6 +170,18 @@ fn update_cases(options: Update) {
   claim before file_changes.save_by_writer(_, _, _) { printer.print returned _ }
   claim before io.rename(_, _, _) { printer.print returned _ }
 
+  // Nor can a power cut keep the cases and lose their report, if that's a file that may be opened.
+  claim before file_changes.save_by_writer(_, _, _) {
+    after printer.print returned _ {
+      io.sync(printer.destination()) returned _
+        or (any io.stat(path) returned found {
+          path == printer.destination() and found?.kind != :file
+        })
+        or io.stat(printer.destination()) failed io.Error { reason: :denied, .. }
+        or io.sync(printer.destination()) failed io.Error { reason: :denied, .. }
+    }
+  }
+
   // Nothing is read until it has the lock, so a run that has waited can't undo a later correction.
   claim before io.open(_) { io.lock returned _ }
   claim before io.read_text(_, _) { io.lock returned _ }

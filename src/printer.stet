@@ -44,3 +44,6 @@ pub data Unprinted { reason: io.Error }
 fn print_now(bytes: [u8]) {
   io.write_stdout(bytes) catch reason { fail Unprinted { reason } }
 }
+
+// Leads to whatever standard output is.
+pub fn destination() -> Path { "/dev/stdout" }
