@@ -45,6 +45,8 @@
   still succeeds.
 - `update` makes the casebook's folder if it's missing, even if it then refuses an input. A casebook
   refuses a year that begins on another day, and an earlier `--as-of` than its last.
+- If `update` prints to a file that its user may open, it syncs that before it saves the casebook.
+  Whoever reads its report from a pipe has to keep it safe.
 - A damaged casebook is refused, with exit code 1, and nothing is printed from it. So is one
   that lacks `cases` or `patches`, or whose `patches` were saved for another `cases`. An older
   `patches` for the same `cases` is just what a backup of both would hold, so it's believed.

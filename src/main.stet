@@ -102,8 +102,12 @@ inline fn print_parts(
   write: concurrent fn(Size) -> Buffer fails Failure,
 ) {
   printer.print(header, count, part => write(part)) catch printer.Unprinted(e) {
-    fail write_failure("the report is incomplete: {e.reason}")
+    fail incomplete(e)
   }
+}
+
+fn incomplete(e: printer.Unprinted) -> Failure {
+  write_failure("the report is incomplete: {e.reason}")
 }
 
 fn print_totals(inputs: Inputs) {
@@ -208,6 +212,7 @@ fn update_cases(options: Update) {
     revised.part_count(),
     part => reports.change_list(revised, part, style),
   )
+  printer.sync() catch e { fail incomplete(e) }
   for student in revised.unchecked {
     io.print_error("spells: {student} isn't in the registers, so their cases stay as they were")
   }

@@ -265,6 +265,14 @@ test "a power cut can't lose the report of cases that were saved" with scenarios
   })
 }
 
+test "a report in a file that this user may not open doesn't stop an update" with scenarios {
+  with_sample(() => {
+    print_to_a_file("new,1,ada")
+    scenarios.main_host().run_function(() => file_details.chmod("report", 0))
+    expect rows(update).size == 3 and rows(update).is_empty()
+  })
+}
+
 test "two commands at once act as if one ran after the other" with scenarios {
   with_sample(() => {
     write_file("corrected", corrected_registers)

@@ -47,3 +47,13 @@ fn print_now(bytes: [u8]) {
 
 // Leads to whatever standard output is.
 pub fn destination() -> Path { "/dev/stdout" }
+
+// Makes what was printed outlast a power cut, if it went to a file. One that this user may not
+// open, as under sudo, is left to whoever opened it.
+pub fn sync() {
+  {
+    if io.stat(destination())?.kind == :file { io.sync(destination()) }
+  } catch error {
+    if error.reason is not :denied { fail Unprinted { reason: error } }
+  }
+}
