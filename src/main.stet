@@ -172,7 +172,19 @@ fn update_cases(options: Update) {
   // If it's interrupted, the next run may list a case again, but none goes unlisted.
   claim before file_changes.save_by_writer(_, _, _) { io.write_stdout returned _ }
   claim before file_changes.save_by_writer(_, _, _) { printer.print returned _ }
+  claim before file_changes.save_by_writer(_, _, _) { io.write_stdout never failed }
   claim before io.rename(_, _, _) { printer.print returned _ }
+  claim never uses files except [
+    files.read,
+    io.make_folders,
+    io.lock,
+    io.sync,
+    io.remove,
+    io.stage,
+    io.rename,
+    file_changes.save_by_writer,
+    file_changes.Writer.add,
+  ]
 
   // Nor can a power cut keep the cases and lose their report, if that's a file that may be opened.
   claim before file_changes.save_by_writer(_, _, _) {
