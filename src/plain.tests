@@ -197,34 +197,38 @@ fn choice(finding: Finding, cases: [Case], taken: [Int], slots: [Slot]) -> Int {
   best?.number else 0
 }
 
+fn choices(found: [Finding], cases: [Case], slots: [Slot]) -> List<Int> {
+  latest_first = List.filled_by(found.size, index => index).reversed()
+  var numbers = List.filled(found.size, 0)
+  for index in latest_first { numbers[index] = choice(found[index], cases, numbers, slots) }
+
+  // A spell gives up a case that it doesn't overlap, if one that does would have to open another.
+  var holder = 0
+  while holder < found.size {
+    if cases.first_where(case => case.number == numbers[holder]) is some(held) {
+      overlapping = latest_first.filter(index => found[index].overlaps(held.finding))
+      if not overlapping.has(holder)
+          and overlapping.first_where(index => numbers[index] == 0) is some(owner) {
+        numbers[owner] = held.number
+        numbers[holder] = choice(found[holder], cases, numbers, slots)
+        holder = 0
+        continue
+      }
+    }
+
+    holder += 1
+  }
+
+  numbers
+}
+
 fn reconcile(
   edit cases: List<Case>,
   found: [Finding],
   slots: [Slot],
   edit case_count: Int,
 ) -> List<(Text, Case)> {
-  var numbers = List.filled(found.size, 0), changes = List<(Text, Case)>()
-  for index in reverse 0..found.size {
-    numbers[index] = choice(found[index], cases, numbers, slots)
-  }
-
-  // A spell gives up a case that it doesn't overlap, if one that does would have to open another.
-  var holder = 0
-  while holder < found.size {
-    if cases.first_where(case => case.number == numbers[holder]) is some(held)
-        and not held.finding.overlaps(found[holder])
-        and List
-            .filled_by(found.size, i => numbers[i] == 0 and held.finding.overlaps(found[i]))
-            .find_last_where(is_owner => is_owner)
-          is some(owner) {
-      numbers[owner] = held.number
-      numbers[holder] = choice(found[holder], cases, numbers, slots)
-      holder = 0
-    } else {
-      holder += 1
-    }
-  }
-
+  var numbers = choices(found, cases, slots), changes = List<(Text, Case)>()
   for index, finding in found {
     if edit cases.first_where(case => case.number == numbers[index]) is some(case) {
       was_standing = case.is_standing

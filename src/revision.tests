@@ -91,3 +91,18 @@ test "small changes are saved as patches, until they add up" (seed: u64) {
 
   expect saves.starts_with("Wpp") and saves.contains("pW")
 }
+
+test "registers that are redrawn every night give the plain version's cases" (seed: u64) {
+  var rng = random.new(seed), expected = plain.Casebook.new()
+  var tonight = plain.made_up_district(edit rng, student_count: 10, days: 6)
+  tonight.thresholds = [plain.Threshold { name: "call", minimum: 1, measure: "absent" }]
+  io.make_folders("book")
+  for _ in 0..4 {
+    for edit student in tonight.students {
+      for edit code in student.codes { code = "/N-"[rng.below(3)] }
+    }
+
+    (changes, _) = run_update(tonight, batch_size: 1000, page_size: 1000)
+    expect changes == expected.update(tonight)
+  }
+}
