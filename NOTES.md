@@ -8,14 +8,24 @@
   missing registers make one spell. Each spell shows how many unrecorded sessions it crosses.
 - **What if a correction splits a spell, or joins two?** The latest part that meets a threshold
   keeps its case, since it may still be running. Any other part that's split off is a spell of its
-  own, and gets its own case if it meets a threshold.
+  own, and gets its own case if it meets a threshold. So after nights of `NNNN`, `NNNN--NN` and
+  `NNNN//NNNN`, the first absence is listed as new twice, and the second never is. If the earliest
+  part kept the case, a child who is still away would get the new one instead. Two cases whose
+  spells are joined carry on as the later one.
 - **Is it the same spell if none of its recorded absences is left?** Here it is, unless the
   registers now have a present mark between the two. So a case carries on when its days are cleared
   or declared closed and the child is still away. If a spell could continue several cases, it takes
   one that stands, then one whose dates it overlaps, and then the latest. Of the others, those that
   it overlaps are merged, and the rest are withdrawn.
 - **What about a student who changes school?** A student has one line, and so one calendar for the
-  whole year. Their cases follow them, but are judged again by the new school's calendar.
+  whole year. Their cases follow them, but are judged again by the new school's calendar. So a case
+  is withdrawn if the new school was closed on its days. Keeping it would need the date of the move.
+- **May a case's number ever go to another student?** It does if an update lists its changes and
+  then can't save them, or if an older `patches` is restored. Nor is a case that was lost in that
+  way ever listed as withdrawn. Ruling that out would need a record of each report, kept apart from
+  the casebook.
+- **Should registers with nobody in them be refused?** They're accepted, and every case stays as it
+  was. So an export that failed before its first line still gives exit code 0.
 
 ## Rules that must always hold
 1. A closure neither lengthens nor breaks a spell.
@@ -49,7 +59,8 @@
   Whoever reads its report from a pipe has to keep it safe.
 - A damaged casebook is refused, with exit code 1, and nothing is printed from it. So is one
   that lacks `cases` or `patches`, or whose `patches` were saved for another `cases`. An older
-  `patches` for the same `cases` is just what a backup of both would hold, so it's believed.
+  `patches` for the same `cases` is just what a backup of both would hold, so it's believed. A
+  casebook in the first format has no checksum, so its damage may go unnoticed.
 - Updates of one casebook wait for each other, and each reads its files and today's date when its
   turn comes. After one is interrupted, the next may list its changes again, and its numbers replace
   the unsaved ones.
