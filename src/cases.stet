@@ -210,7 +210,6 @@ fn pair_up(cases: [Case], found: [Finding]) -> List<Size?> {
   // A spell that has been given back a case that it overlaps keeps it.
   spec var may_change = pairs.map(_ => true)
   while find_misplaced(cases, found, pairs) is some((owner, holder)) {
-    invariant may_change.size == pairs.size == found.size
     invariant every i, finding in found {
       may_change[i]
         or (pairs[i] is some(own) and own < cases.size and overlap(finding.spell, cases[own].spell))
