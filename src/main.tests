@@ -139,6 +139,73 @@ test "a case stays with its own absences, and a later spell is listed as new" wi
   })
 }
 
+const open_every_day = """
+  year 2024-09-02 2025-07-18
+  present / L
+  excused I
+  unexplained N
+  unrecorded -
+  threshold call 4 unexplained
+  threshold welfare 10 absent
+  school oak
+  """
+
+// Updates the casebook with the codes of Ada, Ben, Cleo, Dev and Eli, on a day in September.
+fn night(day: Int, codes: Str) -> List<Text> {
+  var lines = ""
+  for index, marks in codes.words().list() {
+    lines.add("{["ada", "ben", "cleo", "dev", "eli"][index]},oak,{marks}\n")
+  }
+
+  write_file("district", open_every_day)
+  write_file("registers", lines)
+  rows("{update} --as-of 2024-09-{day}")
+}
+
+test "a split spell's case stays with its earliest part, and the later ones are new"
+    with scenarios {
+  with_sample(() => {
+    expect night(10, "NNNN NNNNNNNNNNNNNNNN NNNN//NNNN NNNNNNNN ----NNNN") == [
+      "new,1,ada,2024-09-02 am,2024-09-03 pm,0,4,0,,call",
+      "new,2,ben,2024-09-02 am,2024-09-09 pm,0,16,0,,call welfare",
+      "new,3,cleo,2024-09-02 am,2024-09-03 pm,0,4,0,2024-09-04 am,call",
+      "new,4,cleo,2024-09-05 am,2024-09-06 pm,0,4,0,,call",
+      "new,5,dev,2024-09-02 am,2024-09-05 pm,0,8,0,,call",
+      "new,6,eli,2024-09-04 am,2024-09-05 pm,0,4,0,,call",
+    ]
+
+    expect night(11, "NNNN--NN NNNNNNNNNNNNNNNN NNNNNNNNNN NNNNNNNN ----NNNN") == [
+      "escalated,4,cleo,2024-09-02 am,2024-09-06 pm,0,10,0,,call welfare",
+      "merged into 4,3,cleo,2024-09-02 am,2024-09-03 pm,0,4,0,2024-09-04 am,call",
+    ]
+
+    // Cleo's join is undone. Dev's first part meets no threshold, and Eli's has none of the dates.
+    expect night(12, "NNNN//NNNN NNNN//NNNN//NNNN NNNN//NNNN NN//NNNN NNNN-/NNNN") == [
+      "new,7,ada,2024-09-05 am,2024-09-06 pm,0,4,0,,call",
+      "new,8,ben,2024-09-05 am,2024-09-06 pm,0,4,0,2024-09-07 am,call",
+      "new,9,ben,2024-09-08 am,2024-09-09 pm,0,4,0,,call",
+      "reopened,3,cleo,2024-09-02 am,2024-09-03 pm,0,4,0,2024-09-04 am,call",
+      "new,10,eli,2024-09-02 am,2024-09-03 pm,0,4,0,2024-09-04 pm,call",
+    ]
+
+    expect rows(list_cases) == [
+      "1,ada,2024-09-02 am,2024-09-03 pm,0,4,0,2024-09-04 am,call",
+      "7,ada,2024-09-05 am,2024-09-06 pm,0,4,0,,call",
+      "2,ben,2024-09-02 am,2024-09-03 pm,0,4,0,2024-09-04 am,call",
+      "8,ben,2024-09-05 am,2024-09-06 pm,0,4,0,2024-09-07 am,call",
+      "9,ben,2024-09-08 am,2024-09-09 pm,0,4,0,,call",
+      "3,cleo,2024-09-02 am,2024-09-03 pm,0,4,0,2024-09-04 am,call",
+      "4,cleo,2024-09-05 am,2024-09-06 pm,0,4,0,,call",
+      "5,dev,2024-09-04 am,2024-09-05 pm,0,4,0,,call",
+      "6,eli,2024-09-05 am,2024-09-06 pm,0,4,0,,call",
+      "10,eli,2024-09-02 am,2024-09-03 pm,0,4,0,2024-09-04 pm,call",
+    ]
+
+    expect night(13, "NNNN//NNNNNNNNNN NNNN//NNNN//NNNN NNNN//NNNN NN//NNNN NNNN-/NNNN")
+      == ["escalated,7,ada,2024-09-05 am,2024-09-09 pm,0,10,0,,call welfare"]
+  })
+}
+
 test "a student who is left out of the registers keeps their case" with scenarios {
   with_sample(() => {
     expect rows(update).size == 3
