@@ -21,8 +21,8 @@ pub spec fn go_together(cases: [Case], found: [Finding], current: Size) -> Bool 
 }
 
 // A continuing spell never opens a second case. If a new case's spell continues an old case, then a
-// correction has split the spell, and the old case stands for another part. A spell that has some
-// of a case's dates never loses it to one that has none.
+// correction has split the spell, and the old case stands for another part. That part is an earlier
+// one, except that a spell which has some of the case's dates goes before one that has none.
 pub spec fn opens_no_second_case(
   before: [Case],
   cases: [Case],
@@ -37,11 +37,15 @@ pub spec fn opens_no_second_case(
           other != finding
             and continues(other, was.spell)
             and cases[position].stands_for(other, current)
-            and if overlap(finding.spell, was.spell) { overlap(other.spell, was.spell) }
+            and goes_before(other.spell, finding.spell, was.spell)
         }
       }
     }
   }
+}
+
+spec fn goes_before(a: Spell, b: Spell, recorded: Spell) -> Bool {
+  if overlap(a, recorded) == overlap(b, recorded) { a.last < b.first } else { overlap(a, recorded) }
 }
 
 // Every change that an officer has to be told of is listed, and nothing else is.

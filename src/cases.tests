@@ -85,6 +85,27 @@ test "a student who is never marked present never has a second case" (seed: u64)
   }
 }
 
+fn random_slots(edit rng: random.Rng, count: Size) -> List<Slot> {
+  List.filled_by(count, _ => Slot { code: "/NNN-"[rng.below(5)], is_open: true })
+}
+
+test "an absence that had a case isn't listed as new while a later spell has that case" (
+  seed: u64,
+) {
+  var rng = random.new(seed), student = Student {}
+  for _ in 0..10 {
+    before = copy student.cases
+    for change in student.update(random_slots(edit rng, 20)) {
+      if change.event is not :new { continue }
+      listed = change.case.spell
+      for position, was in before {
+        if was.spell.last < listed.first or listed.last < was.spell.first { continue }
+        expect student.cases[position].spell.last < listed.first
+      }
+    }
+  }
+}
+
 // The first and last sessions of the model's spells that meet the thresholds above.
 fn due_spells(slots: [Slot]) -> List<(Int, Int)> {
   model.plain_spells(slots)
