@@ -6,12 +6,6 @@
   register is never taken could be away for weeks without a case, and one missing register in a long
   absence would open a second case. The cost is that absences on either side of a long run of
   missing registers make one spell. Each spell shows how many unrecorded sessions it crosses.
-- **What if a correction splits a spell, or joins two?** The latest part that meets a threshold
-  keeps its case, since it may still be running. Any other part that's split off is a spell of its
-  own, and gets its own case if it meets a threshold. So after nights of `NNNN`, `NNNN--NN` and
-  `NNNN//NNNN`, the first absence is listed as new twice, and the second never is. If the earliest
-  part kept the case, a child who is still away would get the new one instead. Two cases whose
-  spells are joined carry on as the later one.
 - **Is it the same spell if none of its recorded absences is left?** Here it is, unless the
   registers now have a present mark between the two. So a case carries on when its days are cleared
   or declared closed and the child is still away. If a spell could continue several cases, it takes
@@ -36,6 +30,8 @@
    having been listed.
 6. A case is withdrawn when the registers no longer support it, and never just because its student
    was left out of the file.
+7. A spell with some of a case's dates is never listed as new while a later spell keeps that case.
+8. Undoing a join opens no new case.
 
 ## Other rules
 - The calendar overrules the register: any mark in a closed session is ignored, even a present one.
@@ -47,8 +43,8 @@
 - `--as-of` can't be in the future. Today is taken from the machine's time zone.
 - A spell that only grows, shrinks or ends isn't listed as a change. Its case goes on standing, with
   the new dates, after the student returns.
-- A spell that has none of a case's dates doesn't take it, if one that has some would then have to
-  open another case.
+- A case only goes to the earlier part of a split spell, or to the part that has its dates, if that
+  part would otherwise be new. One that can carry on or reopen another case does so.
 - A mark that's cleared, or dropped from the end of a line, is a correction like any other. So is a
   change to a calendar, a code or a threshold.
 - A student with a standing case who isn't in the registers is named on standard error. The update

@@ -159,8 +159,8 @@ fn continues(finding: Finding, recorded: Spell) -> Bool {
 }
 
 // Returns the position of each spell's case, or none if it needs a new one. The latest spell
-// chooses first, so when a correction splits a spell, the part that may still be running keeps the
-// case.
+// chooses first, so when a join is undone, each part has the case that it had before. Then a spell
+// that's left without one takes any that it has a better right to, and the loser chooses again.
 fn pair_up(cases: [Case], found: [Finding]) -> List<Size?> {
   claim terminates
   claim result.size == found.size
@@ -192,13 +192,13 @@ fn pair_up(cases: [Case], found: [Finding]) -> List<Size?> {
     }
   }
 
-  // A spell that needs a new case has only lost one that it overlaps to a spell that does too.
+  // A spell that needs a new case has only lost one to a spell that goes before it.
   claim every i in 0..found.size {
     every j in 0..found.size {
       if result[i] is none and result[j] is some(position) {
         recorded = cases[position].spell
-        if continues(found[i], recorded) and overlap(found[i].spell, recorded) {
-          overlap(found[j].spell, recorded)
+        if continues(found[i], recorded) {
+          turn_of(j, found, recorded) < turn_of(i, found, recorded)
         }
       }
     }
@@ -207,19 +207,23 @@ fn pair_up(cases: [Case], found: [Finding]) -> List<Size?> {
   var pairs = List<Size?>.filled(found.size, none)
   for index in reverse 0..found.size { pairs[index] = best_free_case(cases, found[index], pairs) }
 
-  // A spell that has been given back a case that it overlaps keeps it.
-  spec var may_change = pairs.map(_ => true)
-  while find_misplaced(cases, found, pairs) is some((owner, holder)) {
-    invariant every i, finding in found {
-      may_change[i]
-        or (pairs[i] is some(own) and own < cases.size and overlap(finding.spell, cases[own].spell))
-    }
+  // A case only ever passes to a spell whose turn for it is earlier.
+  spec var turns = cases.map(_ => 2 * found.size)
+  while (find_misplaced(cases, found, pairs) else find_overtaken(cases, found, pairs))
+      is some((owner, holder)) {
+    invariant bound_the_turns(turns, cases, found, pairs)
+    invariant take_all_they_can(cases, found, pairs)
+    decreases turns.sum()
 
-    decreases may_change.count(may => may)
-
+    spec earlier = pairs
+    spec passed = pairs[holder] else 0
     pairs[owner] = pairs[holder]
     pairs[holder] = best_free_case(cases, found[holder], pairs)
-    spec may_change = may_change.with_item_at(owner, false)
+    prove every position in 0..cases.size {
+      if earlier.has(position) { pairs.has(position) }
+    }
+
+    spec turns = turns.with_item_at(passed, turn_of(owner, found, cases[passed].spell))
   }
 
   pairs
@@ -228,6 +232,15 @@ fn pair_up(cases: [Case], found: [Finding]) -> List<Size?> {
 // Finds a spell that has no case though it overlaps one, and the spell that holds that case without
 // overlapping it.
 fn find_misplaced(cases: [Case], found: [Finding], pairs: [Size?]) -> (Size, Size)? {
+  claim if result is some((owner, holder)) { has_better_right(owner, holder, cases, found, pairs) }
+  claim if result is none {
+    every holder in 0..pairs.size {
+      every owner in 0..found.size {
+        if has_better_right(owner, holder, cases, found, pairs) { owner < holder }
+      }
+    }
+  }
+
   for holder, pair in pairs {
     recorded = cases[pair else continue].spell
     if overlap(found[holder].spell, recorded) { continue }
@@ -235,6 +248,32 @@ fn find_misplaced(cases: [Case], found: [Finding], pairs: [Size?]) -> (Size, Siz
       if pairs[owner] is none
           and continues(finding, recorded)
           and overlap(finding.spell, recorded) {
+        return (owner, holder)
+      }
+    }
+  }
+
+  none
+}
+
+// Finds the earliest spell that has no case though it continues one that a later spell holds, and
+// that later spell. It passes over a case that only the later one overlaps.
+fn find_overtaken(cases: [Case], found: [Finding], pairs: [Size?]) -> (Size, Size)? {
+  claim if result is some((owner, holder)) { has_better_right(owner, holder, cases, found, pairs) }
+  claim if result is none {
+    every owner in 0..found.size {
+      every holder in owner + 1..found.size {
+        not has_better_right(owner, holder, cases, found, pairs)
+      }
+    }
+  }
+
+  for owner, finding in found {
+    if pairs[owner] is not none { continue }
+    for holder in owner + 1..found.size {
+      recorded = cases[pairs[holder] else continue].spell
+      if continues(finding, recorded)
+          and (overlap(finding.spell, recorded) or not overlap(found[holder].spell, recorded)) {
         return (owner, holder)
       }
     }

@@ -14,11 +14,13 @@ fn Student.update(edit self, slots: [Slot]) -> List<Change> {
   reconcile(edit @cases, found, [copy thresholds], 0, edit @case_count)
 }
 
+fn slots_of(codes: Str) -> List<Slot> { codes.bytes.map(code => Slot { code, is_open: true }) }
+
 // Updates a student's cases with each version of their register, and says what each run reported.
 fn history(versions: Str) -> Text {
   var student = Student {}, runs = List<Text>()
   for codes in versions.words() {
-    changes = student.update(codes.bytes.map(code => Slot { code, is_open: true }))
+    changes = student.update(slots_of(codes))
     runs.push(changes.map(change => "{change.case.number} {change.event}").join(", "))
   }
 
@@ -50,7 +52,7 @@ test history {
   "NN/// ///NN"           => "1 new | 2 new, 1 withdrawn"
   // Two spells turn out to be one, or one to be two.
   "NN/NN NNNNN NN/NN"     => "1 new, 2 new | 1 merged(2) | 1 reopened"
-  "NNNNN NN/NN NN/NNIIII" => "1 new | 2 new | 1 escalated"
+  "NNNNN NN/NN NN/NNIIII" => "1 new | 2 new | 2 escalated"
   "NNNN/NN NN/NNNN"       => "1 new, 2 new | "
   "NN/NNNN NNNN/NN"       => "1 new, 2 new | "
 }
@@ -58,6 +60,33 @@ test history {
 test "two spells that have each had a case need no third" {
   expect history("NNNN/NN NNNN/-- NN/--NN") == "1 new, 2 new | 2 withdrawn | 2 reopened"
   expect history("NN/NNNN NNNN/--NN") == "1 new, 2 new | "
+}
+
+// Returns the number of each spell's case after the last version of a register, in order of date.
+fn final_numbers(versions: Str) -> List<Int> {
+  var student = Student {}
+  for codes in versions.words() { _ = student.update(slots_of(codes)) }
+  student.cases
+    .filter(case => case.is_standing)
+    .sorted_by(case => case.spell.first)
+    .map(case => case.number)
+}
+
+test final_numbers {
+  // The earliest part that meets a threshold keeps the case, even one that has grown backwards.
+  "NN NN-N NN/NN"              => [1, 2]
+  "NNNNNNNN NN/NN/NN"          => [1, 2, 3]
+  "NNNNNNNN N/NN/NNN"          => [1, 2]
+  "---NN NNNNN NN/NN"          => [1, 2]
+  "NNNNN ----- NN/NN"          => [1, 2]
+  // A part with some of the case's dates goes before one with none.
+  "--NNN NN-/NN"               => [2, 1]
+  "--NNNNNN NN-/NN/NN"         => [2, 1, 3]
+  "--NNN NN-/-NN"              => [1, 2]
+  // A part that has had a case of its own takes that again.
+  "NN/NN NN/-- NNNNN NN/NN"    => [1, 2]
+  "NN/NN NNNNNNNN NN/NN/NN"    => [1, 2, 3]
+  "NNNNN/NN NNNNNNNN NN/NN/NN" => [1, 2, 3]
 }
 
 test "however often it's run, each spell opens one case" (seed: u64, gap: u8) {

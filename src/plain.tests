@@ -197,29 +197,39 @@ fn choice(finding: Finding, cases: [Case], taken: [Int], slots: [Slot]) -> Int {
   best?.number else 0
 }
 
-fn choices(found: [Finding], cases: [Case], slots: [Slot]) -> List<Int> {
-  latest_first = List.filled_by(found.size, index => index).reversed()
-  var numbers = List.filled(found.size, 0)
-  for index in latest_first { numbers[index] = choice(found[index], cases, numbers, slots) }
+// A spell that would open a case, and one that has to give up its own to it.
+data Handover { owner: Int, holder: Int, is_by_dates: Bool }
 
-  // A spell gives up a case that it doesn't overlap, if one that does would have to open another.
-  var holder = 0
-  while holder < found.size {
-    if cases.first_where(case => case.number == numbers[holder]) is some(held) {
-      overlapping = latest_first.filter(index => found[index].overlaps(held.finding))
-      if not overlapping.has(holder)
-          and overlapping.first_where(index => numbers[index] == 0) is some(owner) {
-        numbers[owner] = held.number
-        numbers[holder] = choice(found[holder], cases, numbers, slots)
-        holder = 0
-        continue
-      }
+// A spell that has some of a case's dates goes before one that has none, and otherwise the earlier.
+fn handovers(found: [Finding], cases: [Case], numbers: [Int], slots: [Slot]) -> List<Handover> {
+  var due = List<Handover>()
+  for holder, number in numbers {
+    held = (cases.first_where(case => case.number == number) else continue).finding
+    for owner, finding in found {
+      if numbers[owner] != 0 or not finding.continues(held, slots) { continue }
+      is_by_dates = finding.overlaps(held) != found[holder].overlaps(held)
+      goes_first = if is_by_dates { finding.overlaps(held) } else { owner < holder }
+      if goes_first { due.push(Handover { owner, holder, is_by_dates }) }
     }
-
-    holder += 1
   }
 
-  numbers
+  due
+}
+
+fn choices(found: [Finding], cases: [Case], slots: [Slot]) -> List<Int> {
+  var numbers = List.filled(found.size, 0)
+  for index in reverse 0..found.size {
+    numbers[index] = choice(found[index], cases, numbers, slots)
+  }
+
+  loop {
+    due = handovers(found, cases, numbers, slots)
+    next = due.filter(one => one.is_by_dates).min_by(one => (one.holder, -one.owner))
+      else due.min_by(one => (one.owner, one.holder))
+      else return numbers
+    numbers[next.owner] = numbers[next.holder]
+    numbers[next.holder] = choice(found[next.holder], cases, numbers, slots)
+  }
 }
 
 fn reconcile(

@@ -65,6 +65,57 @@ spec fn names_the_heir(change: Change, cases: [Case], homes: [Size]) -> Bool {
   }
 }
 
+// A spell that continues a free case has one too, which stands if the free one does.
+spec fn take_all_they_can(cases: [Case], found: [Finding], pairs: [Size?]) -> Bool {
+  pairs.size == found.size and every i, finding in found {
+    every position, case in cases {
+      if continues(finding, case.spell) and not pairs.has(position) {
+        pairs[i] is some(own)
+          and own < cases.size
+          and (cases[own].is_standing or not case.is_standing)
+      }
+    }
+  }
+}
+
+// A spell's place in the queue for a case. Those that overlap it come first, in order of date.
+spec fn turn_of(index: Int, found: [Finding], recorded: Spell) -> Int {
+  require 0 <= index < found.size
+
+  if overlap(found[index].spell, recorded) { index } else { found.size + index }
+}
+
+// Says whether a spell has no case, and should have the one that another holds.
+spec fn has_better_right(
+  owner: Int,
+  holder: Int,
+  cases: [Case],
+  found: [Finding],
+  pairs: [Size?],
+) -> Bool {
+  0 <= owner < min(found.size, pairs.size)
+    and 0 <= holder < min(found.size, pairs.size)
+    and pairs[owner] is none
+    and pairs[holder] is some(position)
+    and position < cases.size
+    and continues(found[owner], cases[position].spell)
+    and turn_of(owner, found, cases[position].spell) < turn_of(holder, found, cases[position].spell)
+}
+
+// Each case's number in `turns` is at least its spell's turn, or any spell's if it's free.
+spec fn bound_the_turns(turns: [Int], cases: [Case], found: [Finding], pairs: [Size?]) -> Bool {
+  turns.size == cases.size
+    and pairs.size == found.size
+    and (every position, turn in turns {
+      turn >= 0 and (pairs.has(position) or turn == 2 * found.size)
+    })
+    and every index, pair in pairs {
+      if pair is some(position) {
+        position < cases.size and turn_of(index, found, cases[position].spell) <= turns[position]
+      }
+    }
+}
+
 // A standing case's place among the standing ones.
 spec fn rank_of(cases: [Case], position: Int) -> Int {
   require 0 <= position <= cases.size
