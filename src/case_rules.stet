@@ -48,6 +48,17 @@ spec fn goes_before(a: Spell, b: Spell, recorded: Spell) -> Bool {
   if overlap(a, recorded) == overlap(b, recorded) { a.last < b.first } else { overlap(a, recorded) }
 }
 
+// Says whether each spell continues a case that no later one does. That's so when a join is undone:
+// the last part continues the joined case, and each of the others the one that was merged into it.
+pub spec fn have_a_case_each(cases: [Case], found: [Finding]) -> Bool {
+  every i, finding in found {
+    any case in cases {
+      continues(finding, case.spell)
+        and every later in i + 1..found.size { not continues(found[later], case.spell) }
+    }
+  }
+}
+
 // Every change that an officer has to be told of is listed, and nothing else is.
 pub spec fn are_just_the_news(
   changes: [Change],

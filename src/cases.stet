@@ -34,6 +34,9 @@ pub fn reconcile(
   claim if spells.are_apart(found) { opens_no_second_case(before, cases, found, current) }
   claim are_just_the_news(result, before, cases, threshold_sets)
 
+  // Undoing a join opens no new case.
+  claim if have_a_case_each(before, found) { cases.size == before.size }
+
   // No case is listed twice.
   claim if have_own_numbers(before, old case_count) {
     every j, change in result {
@@ -202,6 +205,10 @@ fn pair_up(cases: [Case], found: [Finding]) -> List<Size?> {
         }
       }
     }
+  }
+
+  claim if have_a_case_each(cases, found) {
+    every pair in result { pair is not none }
   }
 
   var pairs = List<Size?>.filled(found.size, none)

@@ -135,6 +135,22 @@ test "an absence that had a case isn't listed as new while a later spell has tha
   }
 }
 
+test "undoing a join opens no new case, whatever came before" (seed: u64) {
+  var rng = random.new(seed), student = Student {}
+  for _ in 0..10 {
+    apart = random_slots(edit rng, 20)
+    _ = student.update(apart)
+
+    var joined = copy apart
+    for edit slot in joined {
+      if slot.code == '/' { slot.code = "/N-"[rng.below(3)] }
+    }
+
+    _ = student.update(joined)
+    expect student.update(apart).all(change => change.event is not :new)
+  }
+}
+
 // The first and last sessions of the model's spells that meet the thresholds above.
 fn due_spells(slots: [Slot]) -> List<(Int, Int)> {
   model.plain_spells(slots)
