@@ -250,6 +250,16 @@ test "an update that's refused leaves the casebook alone" with scenarios {
 
 const list_cases = "cases --casebook book"
 
+test "an empty register file is refused, and doesn't move the casebook's date on" with scenarios {
+  with_sample(() => {
+    expect rows("{update} --as-of 2024-09-12").size == 1
+    write_file("empty", "")
+    expect run_command("update district empty --casebook book --as-of 2024-09-20")
+      == failed(1, "empty: there are no students in the file")
+    expect rows("{update} --as-of 2024-09-13").size == 1
+  })
+}
+
 test "the standing cases are listed as the last update left them" with scenarios {
   with_sample(() => {
     expect run_command(list_cases) == failed(2, "book: there's no casebook here")
