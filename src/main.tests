@@ -260,6 +260,34 @@ test "an empty register file is refused, and doesn't move the casebook's date on
   })
 }
 
+test "whatever blank lines they have, registers are accepted just if they have a student" (
+  seed: u64,
+) with scenarios {
+  with_sample(() => {
+    expect rows("{update} --as-of 2024-09-13").size == 2
+    saved = (saved_file("cases"), saved_file("patches"))
+    var rng = random.new(seed)
+    blanks = List
+      .filled_by(rng.below(4), _ => {
+        ["", "\u{feff}"][rng.below(2)] + ["\n", "\r\n"][rng.below(2)]
+      })
+      .join("")
+
+    for ending in ["", "\u{feff}", "\r"] {
+      write_file("registers", blanks + ending)
+      for command in [update, "find district registers", "totals district registers"] {
+        expect run_command(command) == failed(1, "registers: there are no students in the file")
+      }
+    }
+
+    expect (saved_file("cases"), saved_file("patches")) == saved
+    write_file("registers", "{blanks}ada,oakfield,\n{blanks}")
+    expect rows("totals district registers --as-of 2024-09-03") == ["ada,4,0,0,0,4"]
+    expect rows("find district registers").is_empty()
+    expect run_command(update).exit_code == 0
+  })
+}
+
 test "the standing cases are listed as the last update left them" with scenarios {
   with_sample(() => {
     expect run_command(list_cases) == failed(2, "book: there's no casebook here")

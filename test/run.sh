@@ -16,6 +16,17 @@ END
 echo 'ada,oak,NN    NN//' | "$PROGRAM" totals district /dev/stdin > out
 grep -qx 'ada,12,2,0,4,6' out
 
+# A pipe with no student in it is refused.
+for command in totals find 'update --casebook book'; do
+  for blanks in '' '\n\r\n' '\357\273\277'; do
+    status=0
+    printf "$blanks" | "$PROGRAM" $command district /dev/stdin > out 2> errors || status=$?
+    test $status = 1
+    test ! -s out
+    grep -q '/dev/stdin: .*no students' errors
+  done
+done
+
 # Saving the pages again keeps the permissions that they were given.
 echo 'ada,oak,NN    NN//' > registers
 "$PROGRAM" update district registers --casebook book > out
