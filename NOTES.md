@@ -18,8 +18,6 @@
   then can't save them, or if an older `patches` is restored. Nor is a case that was lost in that
   way ever listed as withdrawn. Ruling that out would need a record of each report, kept apart from
   the casebook.
-- **Should registers with nobody in them be refused?** They're accepted, and every case stays as it
-  was. So an export that failed before its first line still gives exit code 0.
 
 ## Rules that must always hold
 1. A closure neither lengthens nor breaks a spell.
@@ -32,6 +30,7 @@
    was left out of the file.
 7. A spell with some of a case's dates is never listed as new while a later spell keeps that case.
 8. Undoing a join opens no new case.
+9. A refused update changes no saved case.
 
 ## Other rules
 - The calendar overrules the register: any mark in a closed session is ignored, even a present one.

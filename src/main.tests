@@ -436,6 +436,10 @@ test "night after night, the reports are the plain version's" (seed: u64) with s
       tonight = made_up.next_night(edit rng)
       write_file("district", tonight.file())
       write_file("registers", tonight.registers())
+      if tonight.students.is_empty() {
+        expect run_command(update) == failed(1, "registers: there are no students in the file")
+        continue
+      }
 
       stdout = book.update(tonight)
       warnings = book.unchecked(tonight)

@@ -11,7 +11,8 @@ import ./summaries { Summaries, students_at_once }
 import ./year
 
 pub type Problem =
-  | cut_short
+  | no_students
+  | cut_short(is_blank: Bool)
   | missing_field
   | bad_name
   | unknown_school
@@ -19,12 +20,14 @@ pub type Problem =
   | unknown_code(session_name: Text)
   | repeated_student
 
-pub data Invalid { line: Int, problem: Problem }
+// `line` is none if the problem is with the file as a whole.
+pub data Invalid { line: Int?, problem: Problem }
 
 pub Invalid is Shown {
   fn text(self) -> Text {
     message = match @problem {
-      :cut_short => "the line has no line break, so the file may have been cut short"
+      :no_students => "there are no students in the file"
+      :cut_short(_) => "the line has no line break, so the file may have been cut short"
       :missing_field => "expected STUDENT,SCHOOL,CODES"
       :bad_name => "a student's name {names.rule}"
       :unknown_school => "the school isn't in the district file"
@@ -33,12 +36,12 @@ pub Invalid is Shown {
       :repeated_student => "the student already has a line"
     }
 
-    "line {@line}: {message}"
+    if @line is some(line) { "line {line}: {message}" } else { message }
   }
 }
 
 // Returns the students in the file's order, each with what `summarize` makes of their marks. Fails
-// for the first line that's wrong.
+// for the first line that's wrong, or if there's nobody, as when an export has failed.
 pub inline fn scan(
   take file: io.File,
   district: District,
@@ -65,6 +68,10 @@ pub inline fn scan(
       line: line_number(all.blanks, repeated.students_before),
       problem: :repeated_student,
     }
+  }
+
+  if all.count == 0 and all.problem is none | some(:cut_short(true)) {
+    fail Invalid { line: none, problem: :no_students }
   }
 
   if all.problem is some(problem) {
@@ -223,9 +230,10 @@ fn Reader.find_school(edit self, bytes: [u8], district: District) -> Bool {
 
 // Says what's wrong with the line that `bytes` starts with.
 fn problem_in(bytes: [u8], district: District) -> Problem {
-  (whole_line, some(_)) = bytes.cut('\n') else return :cut_short
+  (whole_line, after) = bytes.cut('\n')
   unmarked = without_mark(whole_line)
   line = unmarked.strip_suffix("\r") else unmarked
+  if after is none { return :cut_short(line.is_empty()) }
   (name, some(rest)) = line.cut(',') else return :missing_field
   (school, some(codes)) = rest.cut(',') else return :missing_field
   if names.parse(name) is none { return :bad_name }

@@ -32,7 +32,15 @@ fn absences(text: Str, district_text: Str = two_days) -> Text {
 
 test "students keep the file's order" {
   expect absences("c,oak,NN\na,oak,\nb,oak,N/ N\nd,oak,/N\n") == "c=2 a=0 b=2 d=1"
-  expect absences("") == ""
+}
+
+test "a file with nobody in it is refused, but one whose first line is wrong says so" {
+  expect absences(each("", "\u{feff}", "\u{feff}\r\n\n".repeat(9))) fails Invalid {
+    line: none,
+    problem: :no_students,
+  }
+
+  expect absences("\na,elm,N\n") fails Invalid { line: 2, problem: :unknown_school }
 }
 
 test "blank lines, CR LF and byte-order marks are passed over" {
@@ -64,7 +72,9 @@ test "the first wrong line is reported, whichever batch it's in" {
 }
 
 test "a file that stops in the middle of a line is refused" {
-  expect absences("a,oak,NNNN\nb,oak,NN") fails Invalid { line: 2, problem: :cut_short }
+  expect absences("a,oak,NNNN\nb,oak,NN") fails Invalid { line: 2, problem: :cut_short(false) }
+  expect absences("a,oak,NN") fails Invalid { line: 1, problem: :cut_short(false) }
+  expect absences("a,oak,NN\n\u{feff}") fails Invalid { line: 2, problem: :cut_short(true) }
 }
 
 test "a short line isn't joined to the next, though they end where the one before would" {
