@@ -561,6 +561,19 @@ test "a save that was interrupted with its pages staged is finished by the next"
   })
 }
 
+test "a leftover that was cut short doesn't lock anyone out of a good casebook" with scenarios {
+  with_sample(() => {
+    expect rows(update).size == 3
+    standing = rows(list_cases)
+    write_file(
+      "book/cases.next",
+      each(copy saved_file("cases")[..40], copy "spells 3 and then it was cut short".bytes),
+    )
+    expect rows(list_cases) == standing
+    expect rows(update).is_empty() and rows(list_cases) == standing
+  })
+}
+
 test "whatever fails, a first update saves a whole casebook or none" with scenarios {
   with_sample(() => scenarios.check_all_or_nothing(update, reads: [list_cases]))
 }
