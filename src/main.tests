@@ -574,6 +574,69 @@ test "a leftover that was cut short doesn't lock anyone out of a good casebook" 
   })
 }
 
+// Cuts a file short, or inverts one of its bytes.
+fn spoiled(file: [u8], edit rng: random.Rng) -> List<u8> {
+  var bytes = copy file
+  at = rng.below(bytes.size)
+  if rng.below(2) == 0 { bytes.truncate(at) } else { bytes[at] ^= 0xff }
+  bytes
+}
+
+test "a sound casebook works as usual, whatever is left in cases.next" (seed: u64) with scenarios {
+  with_patched_book(() => {
+    var rng = random.new(seed)
+    standing = rows(list_cases)
+    set_mode("cases", 0o600)
+    source = [saved_file("cases"), saved_file("patches"), copy first_format_book][rng.below(3)]
+    write_file(
+      "book/cases.next",
+      if rng.below(4) == 0 { source } else { spoiled(source, edit rng) },
+    )
+    expect rows(list_cases) == standing
+
+    // The first of these saves patches, and the second saves the pages.
+    expect rows(update).is_empty() and rows(list_cases) == standing
+    write_file("registers", many_absent_again + sample_registers)
+    expect rows(update).size == 40 and rows(list_cases).size == 83
+    expect mode_of("cases") == 0o600
+  })
+}
+
+test "if cases won't do, the casebook opens just when cases.next is sound" (seed: u64)
+    with scenarios {
+  with_sample(() => {
+    var rng = random.new(seed)
+    expect rows("{update} --as-of 2024-09-13").size == 2
+    older = saved_file("cases")
+    expect rows(update).size == 2
+    (current, standing) = (saved_file("cases"), rows(list_cases))
+    write_file(
+      "book/cases",
+      [older, spoiled(current, edit rng), copy first_format_book][rng.below(3)],
+    )
+    if rng.below(4) == 0 { remove_file("book/cases") }
+
+    write_file("book/cases.next", spoiled(current, edit rng))
+    for command in [list_cases, update] {
+      outcome = run_command(command)
+      expect outcome.exit_code == 1 and outcome.stdout == ""
+      expect outcome.stderr.starts_with("spells: book: the casebook is damaged")
+    }
+
+    write_file("book/cases.next", current)
+    expect rows(list_cases) == standing
+    expect rows(update).is_empty() and rows(list_cases) == standing
+  })
+}
+
+test "a listing doesn't mistake a casebook that's being converted for a damaged one"
+    with scenarios {
+  with_sample(() => {
+    write_file("book/cases", first_format_book)
+    scenarios.check_concurrent(list_cases, update, reads: [list_cases])
+  })
+}
+
 test "whatever fails, a first update saves a whole casebook or none" with scenarios {
   with_sample(() => scenarios.check_all_or_nothing(update, reads: [list_cases]))
 }
