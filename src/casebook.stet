@@ -33,21 +33,36 @@ fn Casebook.of(take stored: Volume, take patches: Volume?, is_staged: Bool = fal
 // One of the casebook's files is missing, or is from another time or another casebook.
 pub data Unpaired {}
 
-// Returns none if nothing has been saved in the folder. It may wrongly fail with Unpaired if an
-// update saves meanwhile.
+// Returns none if nothing has been saved in the folder. It may wrongly fail with Unpaired or
+// Damaged if an update saves meanwhile.
 pub fn open(folder: Path) -> Casebook? {
   patch_file = open_if_there("{folder}/patches") else return open_older(folder, none)
   patches = Volume.new(patch_file)
   if not patches.is_paired { return open_older(folder, patches) }
 
-  if take open_if_there("{folder}/cases.next") is some(file) and volume.is_one(file) {
-    staged = Volume.new(file)
-    if are_same_edition(staged, patches) { return Casebook.of(staged, patches, is_staged: true) }
+  // `cases.next` may be any leftover, so it's only read if `cases` won't do.
+  stored = open_stored(folder, patches) catch e {
+    if take open_if_there("{folder}/cases.next") is some(file) and volume.is_one(file) {
+      staged = Volume.new(file)
+      if are_same_edition(staged, patches) { return Casebook.of(staged, patches, is_staged: true) }
+    }
+
+    fail e
   }
 
+  Casebook.of(stored, patches)
+}
+
+fn open_stored(folder: Path, patches: Volume) -> Volume {
   stored = Volume.new(open_if_there("{folder}/cases") else fail Unpaired {})
   if not are_same_edition(stored, patches) { fail Unpaired {} }
-  Casebook.of(stored, patches)
+
+  // A damaged page is otherwise only found when it's needed, too late to turn to a sound copy.
+  if io.exists("{folder}/cases.next") {
+    for page in 0..stored.contents.pages.size { _ = stored.read_page(page) }
+  }
+
+  stored
 }
 
 // Earlier releases saved `cases` alone, and left any patches for other pages beside it.

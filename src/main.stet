@@ -234,7 +234,8 @@ fn update_cases(options: Update) {
 
 // Waits for a running update only if that may be why the casebook's files don't agree.
 fn open_without_waiting(folder: Path) -> Casebook? {
-  casebook.open(folder) catch Unpaired(_) {
+  casebook.open(folder) catch e {
+    if e is io.Error(error) { fail error }
     _lock = io.lock("{folder}/", shared: true)
     casebook.open(folder)
   }

@@ -386,10 +386,10 @@ test "two commands at once act as if one ran after the other" with scenarios {
   })
 }
 
-// Starts an update while the casebook is in use, and returns its rows once it has had its turn.
-fn rows_after_waiting(meanwhile: fn()) -> List<Text> {
+// Starts a command while the casebook is in use, and returns its rows once it has had its turn.
+fn rows_after_waiting(command: Str, meanwhile: fn()) -> List<Text> {
   var lock = some(scenarios.main_host().run_function(() => io.lock("book/")))
-  process = scenarios.start_command(update)
+  process = scenarios.start_command(command)
   expect process.wait_for_exit(1s) is none
   meanwhile()
   scenarios.main_host().run_function(() => { _ = lock.take() })
@@ -402,7 +402,7 @@ test "an update that has waited its turn doesn't undo a correction to the calend
     write_file("registers", "ada,oakfield,NNNN\n")
     expect rows(update).size == 1
     corrected = sample_district.replace("closed sat\n", "closed sat\nclosed 2024-09-02\n")
-    expect rows_after_waiting(() => write_file("district", corrected))
+    expect rows_after_waiting(update, () => write_file("district", corrected))
       == ["withdrawn,1,ada,2024-09-02 am,2024-09-03 pm,0,4,0,,call"]
   })
 }
@@ -415,7 +415,7 @@ test "an update that has waited past midnight counts the new day" with scenarios
     )
     write_file("registers", "ada,oak,IIII\n")
     expect rows(update).is_empty()
-    expect rows_after_waiting(() => scenarios.move_clock(24h))
+    expect rows_after_waiting(update, () => scenarios.move_clock(24h))
       == ["new,1,ada,2027-03-01 am,2027-03-02 pm,4,0,0,,call"]
   })
 }
@@ -634,6 +634,16 @@ test "a listing doesn't mistake a casebook that's being converted for a damaged 
   with_sample(() => {
     write_file("book/cases", first_format_book)
     scenarios.check_concurrent(list_cases, update, reads: [list_cases])
+  })
+}
+
+test "a listing that sees the old cases and misses the staged ones waits for the update"
+    with scenarios {
+  with_sample(() => {
+    expect rows(update).size == 3
+    (current, standing) = (saved_file("cases"), rows(list_cases))
+    write_file("book/cases", first_format_book)
+    expect rows_after_waiting(list_cases, () => write_file("book/cases", current)) == standing
   })
 }
 
