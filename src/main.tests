@@ -79,6 +79,15 @@ test "a file that's wrong or missing is named, and nothing is printed" with scen
   })
 }
 
+test "a district file that isn't UTF-8 is refused" with scenarios {
+  with_sample(() => {
+    in_utf16 = concat([[0xff, 0xfe], sample_district.bytes.flat_map(byte => [byte, 0])])
+    write_file("district", each(concat(["# St Mary", [0x92], "s\n", sample_district]), in_utf16))
+    expect run_command(each(update, "find district registers", "totals district registers"))
+      == failed(1, "district: it isn't UTF-8 text")
+  })
+}
+
 const update = "update district registers --casebook book"
 
 // Ada's absence on the Friday turns out to have been an illness.
