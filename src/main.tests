@@ -88,6 +88,20 @@ test "a district file that isn't UTF-8 is refused" with scenarios {
   })
 }
 
+test "a district file gives exit code 2 only if it can't be read, whatever is in it" (
+  bytes: List<u8>,
+) with scenarios {
+  with_sample(() => {
+    write_file("district", concat([bytes, "\nnonsense\n"]))
+    outcome = run_command("totals district registers")
+    expect outcome.exit_code == 1 and outcome.stdout == ""
+    expect outcome.stderr.starts_with("spells: district: ")
+
+    scenarios.main_host().run_function(() => file_details.chmod("district", 0))
+    expect run_command("totals district registers").exit_code == 2
+  })
+}
+
 const update = "update district registers --casebook book"
 
 // Ada's absence on the Friday turns out to have been an illness.
