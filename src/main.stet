@@ -76,7 +76,10 @@ fn last_day_to_count(as_of: Date?) -> Date {
 }
 
 fn load_district(file: cli.File, as_of: Date) -> District {
-  text = io.read_text(file.path()) catch e { fail read_failure(e.unquoted()) }
+  text = io.read_text(file.path()) catch e {
+    fail if e.reason is :not_utf8 { refusal(e.unquoted()) } else { read_failure(e.unquoted()) }
+  }
+
   var loaded = district.parse(text) catch e { fail refusal("{file.text()}: {e}") }
   loaded.stop_after(as_of)
   loaded
