@@ -456,7 +456,8 @@ test "night after night, the reports are the plain version's" (seed: u64) with s
     var rng = random.new(seed), book = plain.Casebook.new()
     var made_up = plain.made_up_district(edit rng, student_count: 6, days: 1 + rng.below(40))
     for _ in 0..4 {
-      tonight = made_up.next_night(edit rng)
+      var tonight = made_up.next_night(edit rng)
+      if rng.below(16) == 0 { tonight.students.clear() }
       write_file("district", tonight.file())
       write_file("registers", tonight.registers())
       if tonight.students.is_empty() {
