@@ -1,23 +1,11 @@
 # Notes
 
 ## Open questions
-- **Does a missing register break a spell?** SPEC.md says only that it's kept separate and is never
-  an absence. Here it doesn't break one: only a present mark does. Otherwise a child whose afternoon
-  register is never taken could be away for weeks without a case, and one missing register in a long
-  absence would open a second case. The cost is that absences on either side of a long run of
-  missing registers make one spell. Each spell shows how many unrecorded sessions it crosses.
-- **Is it the same spell if none of its recorded absences is left?** Here it is, unless the
-  registers now have a present mark between the two. So a case carries on when its days are cleared
-  or declared closed and the child is still away. If a spell could continue several cases, it takes
-  one that stands, then one whose dates it overlaps, and then the latest. Of the others, those that
-  it overlaps are merged, and the rest are withdrawn.
-- **What about a student who changes school?** A student has one line, and so one calendar for the
-  whole year. Their cases follow them, but are judged again by the new school's calendar. So a case
-  is withdrawn if the new school was closed on its days. Keeping it would need the date of the move.
-- **May a case's number ever go to another student?** It does if an update lists its changes and
-  then can't save them, or if an older `patches` is restored. Nor is a case that was lost in that
-  way ever listed as withdrawn. Ruling that out would need a record of each report, kept apart from
-  the casebook.
+- **Which case should reopen when a join is undone, if the earlier part has had several?** The
+  casebook doesn't say which was merged last, so the part takes one as any spell does, and a tie
+  goes to the lowest number. Where 2 sessions meet a threshold, nights of `NN/NN/NN`, `NNNNN/NN`,
+  `NN////NN`, `NNNNNNNN` and `NN////NN` merge case 2 into 3, and then reopen case 1. No new case
+  opens. Reopening case 2 would need the casebook to record its merges.
 
 ## Rules that must always hold
 1. A closure neither lengthens nor breaks a spell.
@@ -34,6 +22,9 @@
 
 ## Other rules
 - The calendar overrules the register: any mark in a closed session is ignored, even a present one.
+- A missing register never breaks a spell, however many there are. Only a present mark does.
+- A student has one school's calendar for the whole year. If they change school, their cases are
+  judged again by the new one's, and may be withdrawn.
 - One wrong line refuses the whole register file. That includes an unknown code, even in a closed
   session, a student's second line, and a last line with no line break, which may have been cut short.
 - A register file that's seen to change while it's read counts as unreadable, with exit code 2.
@@ -42,6 +33,11 @@
 - `--as-of` can't be in the future. Today is taken from the machine's time zone.
 - A spell that only grows, shrinks or ends isn't listed as a change. Its case goes on standing, with
   the new dates, after the student returns.
+- A case carries on when its days are cleared or closed, unless a present mark separates them from
+  the spell.
+- If a spell could continue several cases, it takes one that stands, then one whose dates it
+  overlaps, and then the latest. Of the others, those that it overlaps are merged, and the rest are
+  withdrawn.
 - A case only goes to the earlier part of a split spell, or to the part that has its dates, if that
   part would otherwise be new. One that can carry on or reopen another case does so.
 - A mark that's cleared, or dropped from the end of a line, is a correction like any other. So is a
@@ -54,8 +50,9 @@
   Whoever reads its report from a pipe has to keep it safe.
 - A damaged casebook is refused, with exit code 1, and nothing is printed from it. So is one
   that lacks `cases` or `patches`, or whose `patches` were saved for another `cases`. An older
-  `patches` for the same `cases` is just what a backup of both would hold, so it's believed. A
-  casebook in the first format has no checksum, so its damage may go unnoticed.
+  `patches` for the same `cases` is just what a backup of both would hold, so it's believed, and
+  the numbers since then may be used again. A casebook in the first format has no checksum, so its
+  damage may go unnoticed.
 - Updates of one casebook wait for each other, and each reads its files and today's date when its
   turn comes. After one is interrupted, the next may list its changes again, and its numbers replace
   the unsaved ones.
