@@ -62,6 +62,20 @@ pub fn reconcile(
   }
 
   pairs = pair_up(cases, found)
+
+  // The spells are in order of date, so an earlier turn for a case is a better right to it.
+  prove if spells.are_apart(found) {
+    every i, finding in found {
+      every j, pair in pairs {
+        if pairs[i] is none
+            and pair is some(position)
+            and continues(finding, before[position].spell) {
+          goes_before(found[j].spell, finding.spell, before[position].spell)
+        }
+      }
+    }
+  }
+
   spec var listed = List<Int>()                       // the position of each change's case
   var changes = List<Change>(), homes = List<Size>()  // the position of each spell's case
   for index, finding in found {
@@ -220,14 +234,28 @@ fn pair_up(cases: [Case], found: [Finding]) -> List<Size?> {
       is some((owner, holder)) {
     invariant bound_the_turns(turns, cases, found, pairs)
     invariant take_all_they_can(cases, found, pairs)
+    invariant every i in 0..found.size {
+      every j in 0..found.size { i == j or pairs[i] is none or pairs[i] != pairs[j] }
+    }
+
     decreases turns.sum()
 
     spec earlier = pairs
     spec passed = pairs[holder] else 0
     pairs[owner] = pairs[holder]
     pairs[holder] = best_free_case(cases, found[holder], pairs)
+
+    // No case is freed, and the one that the loser takes was free.
     prove every position in 0..cases.size {
       if earlier.has(position) { pairs.has(position) }
+    }
+
+    prove if pairs[holder] is some(position) {
+      position != passed and turns[position] == 2 * found.size
+    }
+
+    prove every i in 0..found.size {
+      if i != owner { pairs[i] != passed }
     }
 
     spec turns = turns.with_item_at(passed, turn_of(owner, found, cases[passed].spell))

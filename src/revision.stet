@@ -110,6 +110,7 @@ inline fn Revision.for_each_newcomer(self, part: Size, visit: fn(Size, Record, S
   var counter = @numbering.counter_from(roll.first_row(part))
   spec var next_row = roll.first_row(part)
   @found.for_each_in_part(part, (row, record) => {
+    // The counter has counted the cases of all the rows before this one.
     invariant @numbering.is_at(counter, next_row)
 
     // No row is skipped, so the counter passes every newcomer.

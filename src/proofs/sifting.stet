@@ -184,10 +184,7 @@ proof fn words_bound(marks: Marks, mark: Mark, members: Mask, start: Int, end: I
       + if start < 64 * i { members.words[i - 1].count_ones() } else { 0 }
 
   marks.word_adds(mark, members, i)
-  if start < 64 * i {
-    marks.word_adds(mark, members, i - 1)
-    marks.tally_splits(mark, 64 * i - 64, start, 64 * i + 64)
-  }
+  if start < 64 * i { marks.word_adds(mark, members, i - 1) }
 }
 
 proof fn return_is_sifted(marks: Marks, lowest: Lowest, finding: Finding) {
