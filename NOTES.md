@@ -1,11 +1,7 @@
 # Notes
 
 ## Open questions
-- **Which case should reopen when a join is undone, if the earlier part has had several?** The
-  casebook doesn't say which was merged last, so the part takes one as any spell does, and a tie
-  goes to the lowest number. Where 2 sessions meet a threshold, nights of `NN/NN/NN`, `NNNNN/NN`,
-  `NN////NN`, `NNNNNNNN` and `NN////NN` merge case 2 into 3, and then reopen case 1. No new case
-  opens. Reopening case 2 would need the casebook to record its merges.
+None.
 
 ## Rules that must always hold
 1. A closure neither lengthens nor breaks a spell.
@@ -19,6 +15,10 @@
 7. A spell with some of a case's dates is never listed as new while a later spell keeps that case.
 8. Undoing a join opens no new case.
 9. A refused update changes no saved case.
+10. A call never settles an absence that began on a later day, or another student's.
+11. No update loses or changes an entry, and recording changes no case.
+12. Recording a file twice is the same as recording it once.
+13. Lost or damaged entries are refused, and never read as none.
 
 ## Other rules
 - The calendar overrules the register: any mark in a closed session is ignored, even a present one.
@@ -36,8 +36,9 @@
 - A case carries on when its days are cleared or closed, unless a present mark separates them from
   the spell.
 - If a spell could continue several cases, it takes one that stands, then one whose dates it
-  overlaps, and then the latest. Of the others, those that it overlaps are merged, and the rest are
-  withdrawn.
+  overlaps, then the one that stood most recently, then the one that ends latest, and then the
+  lowest number. Of the others that stand, those that it overlaps are merged, and the rest are
+  withdrawn. "Most recently" goes by updates, even those with the same `--as-of`.
 - A case only goes to the earlier part of a split spell, or to the part that has its dates, if that
   part would otherwise be new. One that can carry on or reopen another case does so.
 - A mark that's cleared, or dropped from the end of a line, is a correction like any other. So is a
@@ -56,4 +57,14 @@
 - Updates of one casebook wait for each other, and each reads its files and today's date when its
   turn comes. After one is interrupted, the next may list its changes again, and its numbers replace
   the unsaved ones.
+- A file of calls is refused if it has no header or a second one, if its last line has no line
+  break, or if a field that isn't quoted has a double quote. Spaces are part of a field.
+- An entry's case is a number in digits, so `06` is the same as `6`. Its date may be after the last
+  update or the year's end. A tab is a control character, and so are U+007F to U+009F.
+- Through a chain of merges, an entry's date is only compared with the first day of the case that
+  stands at the end of it.
+- `record` reads its file before it waits for the casebook, so a slow pipe holds up no update. It
+  reads the cases and today's date when its turn comes.
+- Every command refuses a casebook whose file of entries is missing, cut short or from another time.
+  Only `record`, `history` and `due` read the entries themselves, so only they notice other damage.
 - Rows follow the register file's order, except that `cases` orders students by their first case.
