@@ -2,7 +2,7 @@
 part of cases
 
 pub spec fn Case.stands_for(self, finding: Finding, current: Size) -> Bool {
-  @is_standing and @spell == finding.spell and @threshold_set == current
+  @is_standing() and @spell == finding.spell and @threshold_set == current
 }
 
 // Every spell has a standing case, and every standing case has a spell. No spell has two.
@@ -11,10 +11,10 @@ pub spec fn go_together(cases: [Case], found: [Finding], current: Size) -> Bool 
     any case in cases { case.stands_for(finding, current) }
   })
     and every j, case in cases {
-      if case.is_standing {
+      if case.is_standing() {
         (any finding in found { case.stands_for(finding, current) })
           and if spells.are_apart(found) {
-            every i in 0..j { not cases[i].is_standing or cases[i].spell != case.spell }
+            every i in 0..j { not cases[i].is_standing() or cases[i].spell != case.spell }
           }
       }
     }
@@ -96,7 +96,7 @@ pub spec fn is_numbered_on(before: [Case], old_count: Int, cases: [Case], count:
 
 // Says whether the standing cases are just the spells, in order and judged by today's thresholds.
 pub spec fn are_up_to_date(cases: [Case], found: [Finding], current: Size) -> Bool {
-  standing = cases.filter(case => case.is_standing)
+  standing = cases.filter(case => case.is_standing())
   standing.size == found.size and every i, case in standing { case.stands_for(found[i], current) }
 }
 
@@ -109,8 +109,8 @@ pub spec fn have_own_numbers(cases: [Case], count: Int) -> Bool {
 // Says whether an officer has to be told about a case, given what it `was` if it isn't new.
 pub spec fn is_news(was: Case?, case: Case, threshold_sets: [List<Threshold>]) -> Bool {
   earlier = was else return true
-  if earlier.is_standing != case.is_standing { return true }
-  case.is_standing and any now in (threshold_sets.get(case.threshold_set) else []) {
+  if earlier.is_standing() != case.is_standing() { return true }
+  case.is_standing() and any now in (threshold_sets.get(case.threshold_set) else []) {
     now.is_met_by(case.spell)
       and every then in (threshold_sets.get(earlier.threshold_set) else []) {
         then.name != now.name or not then.is_met_by(earlier.spell)
@@ -122,24 +122,28 @@ pub spec fn is_news(was: Case?, case: Case, threshold_sets: [List<Threshold>]) -
 pub spec fn is_event(event: Event, was: Case?, case: Case, cases: [Case]) -> Bool {
   tells_status(event, was, case) and match event {
     :withdrawn => every other in cases {
-      not (other.is_standing and overlap(other.spell, case.spell))
+      not (other.is_standing() and overlap(other.spell, case.spell))
     }
     :merged(number) => any other in cases {
-      other.number == number and other.is_standing and overlap(other.spell, case.spell)
+      other.number == number and other.is_standing() and overlap(other.spell, case.spell)
     }
     else => true
   }
 }
 
 spec fn tells_status(event: Event, was: Case?, case: Case) -> Bool {
-  earlier = was else return event is :new and case.is_standing
+  earlier = was else return event is :new and case.is_standing()
   match event {
     :new => false
-    :reopened => case.is_standing and not earlier.is_standing
-    :escalated => case.is_standing and earlier.is_standing
-    :withdrawn | :merged(_) => earlier.is_standing
-      and case == Case { ..earlier, is_standing: false }
+    :reopened => case.is_standing() and not earlier.is_standing()
+    :escalated => case.is_standing() and earlier.is_standing()
+    :withdrawn => has_just_ended(earlier, case) and case.ending?.merged_into is none
+    :merged(number) => has_just_ended(earlier, case) and case.ending?.merged_into == number
   }
+}
+
+spec fn has_just_ended(was: Case, case: Case) -> Bool {
+  was.is_standing() and not case.is_standing() and case == Case { ..was, ending: case.ending }
 }
 
 // A spell continues a case exactly when no present mark separates it from one of the case's dates.

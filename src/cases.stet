@@ -11,7 +11,15 @@ import ./year { max_sessions }
 
 // A case that no longer stands is kept, so that it can be reopened if the correction is undone.
 // `threshold_set` is the position of the thresholds that it was last judged by.
-pub data Case { number: Size, spell: Spell, threshold_set: Size, is_standing: Bool }
+pub data Case { number: Size, spell: Spell, threshold_set: Size, ending: Ending? = none }
+
+// How a case stopped standing. `order` is higher for those of a student's cases that a later update
+// ended, and is 0 if the casebook is too old to say. A withdrawn case has no `merged_into`.
+pub data Ending { order: Size = 0, merged_into: Size? = none }
+
+pub inline fn Case.is_standing(self) -> Bool { @ending is none }
+
+fn Case.ending_order(self) -> Size { @ending?.order else 0 }
 
 pub type Event = new | reopened | escalated | withdrawn | merged(into: Int)
 
@@ -61,6 +69,7 @@ pub fn reconcile(
     result.is_empty() and cases == before
   }
 
+  order: Size = (cases.map(case => case.ending_order()).max() else 0) + 1
   pairs = pair_up(cases, found)
 
   // The spells are in order of date, so an earlier turn for a case is a better right to it.
@@ -89,13 +98,13 @@ pub fn reconcile(
     if pairs[index] is some(position) {
       edit case = cases[position]
       news = case.event_on_becoming(spell, threshold_sets, current)
-      case = Case { number: case.number, spell, threshold_set: current, is_standing: true }
+      case = Case { number: case.number, spell, threshold_set: current }
       if news is some(event) { changes.push(Change { event, case }) }
       spec listed = if news is none { listed } else { listed + [position] }
       homes.push(position)
     } else {
       case_count += 1
-      case = Case { number: case_count, spell, threshold_set: current, is_standing: true }
+      case = Case { number: case_count, spell, threshold_set: current }
       spec listed = listed + [cases.size]
       homes.push(cases.size)
       cases.push(case)
@@ -109,23 +118,18 @@ pub fn reconcile(
     invariant lists_the_news(before, cases, threshold_sets, changes, listed)
     invariant every change in changes { names_the_heir(change, housed, homes) }
 
-    if not cases[position].is_standing or homes.has(position) { continue }
-    cases[position].is_standing = false
-    case = cases[position]
-    joined = found.find_where(finding => overlap(finding.spell, case.spell))
-    event = if joined is some(index) {
-      Event.merged(cases[homes[index]].number)
-    } else {
-      Event.withdrawn
-    }
-
-    changes.push(Change { event, case })
+    if not cases[position].is_standing() or homes.has(position) { continue }
+    joined = found.find_where(finding => overlap(finding.spell, cases[position].spell))
+    merged_into = joined.map(index => cases[homes[index]].number)
+    cases[position].ending = Ending { order, merged_into }
+    event = if merged_into is some(number) { Event.merged(number) } else { Event.withdrawn }
+    changes.push(Change { event, case: cases[position] })
     spec listed = listed + [position]
   }
 
   prove are_housed(found, current, homes, cases)
   prove every position, case in cases {
-    if case.is_standing or position >= before.size { homes.has(position) }
+    if case.is_standing() or position >= before.size { homes.has(position) }
   }
 
   proof if spells.are_apart(found) {
@@ -145,11 +149,11 @@ fn Case.event_on_becoming(
   threshold_sets: [List<Threshold>],
   current: Size,
 ) -> Event? {
-  spec case = Case { number: @number, spell, threshold_set: current, is_standing: true }
+  spec case = Case { number: @number, spell, threshold_set: current }
   claim (result is not none) == is_news(self, case, threshold_sets)
   claim if result is some(event) { tells_status(event, self, case) }
 
-  if not @is_standing { return :reopened }
+  if not @is_standing() { return :reopened }
   meets_more = threshold_sets[current].any(now => {
     now.is_met_by(spell)
       and not threshold_sets[@threshold_set].any(
@@ -203,8 +207,8 @@ fn pair_up(cases: [Case], found: [Finding]) -> List<Size?> {
   // The same goes for a spell that reopens a case, and the standing cases that it continues.
   claim every i in 0..found.size {
     every position, case in cases {
-      if case.is_standing and continues(found[i], case.spell) and not result.has(position) {
-        result[i] is some(own) and cases[own].is_standing
+      if case.is_standing() and continues(found[i], case.spell) and not result.has(position) {
+        result[i] is some(own) and cases[own].is_standing()
       }
     }
   }
@@ -328,8 +332,8 @@ fn best_free_case(cases: [Case], finding: Finding, taken: [Size?]) -> Size? {
   }
 
   claim every position, case in cases {
-    if case.is_standing and continues(finding, case.spell) and not taken.has(position) {
-      result is some(best) and cases[best].is_standing
+    if case.is_standing() and continues(finding, case.spell) and not taken.has(position) {
+      result is some(best) and cases[best].is_standing()
     }
   }
 
@@ -343,7 +347,8 @@ fn best_free_case(cases: [Case], finding: Finding, taken: [Size?]) -> Size? {
   best
 }
 
-// Prefers a case that stands, then one that shares dates with the spell, and then the latest.
-fn Case.rank(self, finding: Finding) -> (Bool, Bool, Int) {
-  (@is_standing, overlap(@spell, finding.spell), @spell.last)
+// Prefers a case that stands, then one that shares dates with the spell, then the one that stood
+// most recently, and then the latest.
+fn Case.rank(self, finding: Finding) -> (Bool, Bool, Int, Int) {
+  (@is_standing(), overlap(@spell, finding.spell), @ending_order(), @spell.last)
 }

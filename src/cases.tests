@@ -62,12 +62,22 @@ test "two spells that have each had a case need no third" {
   expect history("NN/NNNN NNNN/--NN") == "1 new, 2 new | "
 }
 
+test "of the cases that don't stand, a spell takes one that it overlaps, and then the last to stand" {
+  expect history("NN/NN/NN NNNNN/NN NN////NN NNNNNNNN NN////NN")
+    == "1 new, 2 new, 3 new | 1 merged(2) |  | 3 escalated, 2 merged(3) | 2 reopened"
+  expect history("NN/NN NN/// ///// NNNNN")
+    == "1 new, 2 new | 2 withdrawn | 1 withdrawn | 1 reopened"
+  expect history("NN/NN NN/// ///// ---NN")
+    == "1 new, 2 new | 2 withdrawn | 1 withdrawn | 2 reopened"
+  expect history("NN/NN ///// NNNNN") == "1 new, 2 new | 1 withdrawn, 2 withdrawn | 2 reopened"
+}
+
 // Returns the number of each spell's case after the last version of a register, in order of date.
 fn final_numbers(versions: Str) -> List<Int> {
   var student = Student {}
   for codes in versions.words() { _ = student.update(slots_of(codes)) }
   student.cases
-    .filter(case => case.is_standing)
+    .filter(case => case.is_standing())
     .sorted_by(case => case.spell.first)
     .map(case => case.number)
 }
@@ -173,7 +183,7 @@ test "after any corrections, the reports add up to one case for each spell" (see
       }
     }
 
-    standing = student.cases.filter(case => case.is_standing)
+    standing = student.cases.filter(case => case.is_standing())
     expect officers_list.keys().sorted() == standing.map(case => case.number)
     expect standing.map(case => (Int(case.spell.first), Int(case.spell.last))).sorted()
       == due_spells(slots)

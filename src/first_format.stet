@@ -28,7 +28,7 @@ pub fn read(saved: [u8], page_size: Size) -> (Cover, List<List<u8>>) {
         number,
         spell,
         threshold_set: sets.get_or_insert(thresholds_met, sets.size),
-        is_standing,
+        ending: if is_standing { none } else { some(cases.Ending {}) },
       }
     })
 

@@ -229,6 +229,42 @@ test "a split spell's case stays with its earliest part, and the later ones are 
   })
 }
 
+// Ada's codes, and four spells for each of the others, so that a change to hers is saved as a
+// patch.
+fn night_for_ada(codes: Str) -> List<Text> { night(12, codes + " NNNN/NNNN/NNNN/NNNN".repeat(4)) }
+
+// Case 1 is merged into 2, which shrinks to the dates of case 1 and is then merged into 3.
+const twice_merged = "NNNN/NNNN/NNNN NNNNNNNNN/NNNN NNNN//////NNNN NNNNNNNNNNNNNN"
+
+test "undoing a join reopens the case that it merged, even if all that was on one day"
+    with scenarios {
+  with_sample(() => {
+    for codes in twice_merged.words() { _ = night_for_ada(codes) }
+    expect night_for_ada("NNNN//////NNNN")
+      == ["reopened,2,ada,2024-09-02 am,2024-09-03 pm,0,4,0,2024-09-04 am,call"]
+  })
+}
+
+// This is what the third release saved after the nights of `twice_merged`.
+const third_format_cases: [u8] = embed "../sample/third-format-cases.casebook"
+const third_format_patches: [u8] = embed "../sample/third-format-patches.casebook"
+
+fn write_third_format_book() {
+  write_file("book/cases", third_format_cases)
+  write_file("book/patches", third_format_patches)
+}
+
+test "in the third format, the cases that don't stand all ended at the same time" with scenarios {
+  with_sample(() => {
+    write_third_format_book()
+    expect rows(list_cases).size == 17
+    expect night_for_ada("NNNN//////NNNN")
+      == ["reopened,1,ada,2024-09-02 am,2024-09-03 pm,0,4,0,2024-09-04 am,call"]
+    expect night_for_ada("NNNNNNNNNNNNNN").size == 2
+    expect rows(list_cases).size == 17 and saved_file("cases") == third_format_cases
+  })
+}
+
 test "a student who is left out of the registers keeps their case" with scenarios {
   with_sample(() => {
     expect rows(update).size == 3

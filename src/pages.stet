@@ -2,8 +2,10 @@
 //
 // A student is the size of their name, the name, the size of their cases and the cases. A case is
 // its packed spell, its number, and twice the position of its thresholds, plus one if it stands.
+// If the spell has `ending_flag`, the order of its ending follows, and then one more than the
+// number that it was merged into, or 0. No case had the flag before the fourth format.
 import ./buffer { Buffer, max_leb128_size }
-import ./cases { Case }
+import ./cases { Case, Ending }
 import ./cover { Cover }
 import ./names
 import ./spells { Spell }
@@ -77,18 +79,36 @@ pub fn Page.merged(self) -> Buffer {
 }
 
 // A case whose spell hasn't been unpacked, or checked.
-pub data PackedCase { spell: u64, number: Size, threshold_set: Size, is_standing: Bool }
+pub data PackedCase { spell: u64, number: Size, threshold_set: Size, ending: Ending? = none }
+
+pub inline fn PackedCase.is_standing(self) -> Bool { @ending is none }
+
+// A packed spell doesn't use this bit.
+const ending_flag = u64(1) << 63
 
 // Returns the case that starts at some byte of the student's, and where the next one does.
 pub inline fn Student.case_at(self, start: Size) -> (PackedCase, Size) {
   claim if succeeds { start < result.1 <= @cases.size }
 
   if start + 8 > @cases.size { fail Damaged {} }
-  spell = @cases.load_le64(start)
+  word = @cases.load_le64(start)
   var at: Size = start + 8
   number = read_number(@cases, edit at)
   status = read_number(@cases, edit at)
-  (PackedCase { spell, number, threshold_set: status / 2, is_standing: status % 2 == 1 }, at)
+  ending: Ending? = if status % 2 == 1 {
+    none
+  } else if word & ending_flag == 0 {
+    Ending {}
+  } else {
+    read_ending(@cases, edit at)
+  }
+
+  (PackedCase { spell: word & ~ending_flag, number, threshold_set: status / 2, ending }, at)
+}
+
+inline fn read_ending(bytes: [u8], edit at: Size) -> Ending {
+  order = read_number(bytes, edit at)
+  Ending { order, merged_into: Size.of(read_number(bytes, edit at) - 1) }
 }
 
 pub spec fn Student.cases_from(self, start: Size) -> [PackedCase] {
@@ -108,8 +128,7 @@ pub inline fn Student.for_each_case<E>(self, visit: fn(PackedCase) fails E | Dam
 
 pub spec fn PackedCase.holds(self, case: Case) -> Bool {
   Spell.unpack(@spell) == case.spell
-    and (@number, @threshold_set, @is_standing)
-      == (case.number, case.threshold_set, case.is_standing)
+    and (@number, @threshold_set, @ending) == (case.number, case.threshold_set, case.ending)
 }
 
 pub spec fn hold_all(packed: [PackedCase], cases: [Case]) -> Bool {
@@ -119,7 +138,7 @@ pub spec fn hold_all(packed: [PackedCase], cases: [Case]) -> Bool {
 pub inline fn PackedCase.unpack(self, cover: Cover) -> Case {
   if @threshold_set >= cover.threshold_sets.size or @number > cover.case_count { fail Damaged {} }
   spell = Spell.unpack(@spell) else fail Damaged {}
-  Case { number: @number, spell, threshold_set: @threshold_set, is_standing: @is_standing }
+  Case { number: @number, spell, threshold_set: @threshold_set, ending: @ending }
 }
 
 pub fn Student.case_list(self, cover: Cover) -> List<Case> {
@@ -141,7 +160,9 @@ pub fn Student.case_list(self, cover: Cover) -> List<Case> {
 
 inline fn number_size(number: Size) -> Size { (u64(number | 1).bit_width() + 6) / 7 }
 
-inline fn PackedCase.status(self) -> Size { 2 * @threshold_set + Int(@is_standing) }
+inline fn PackedCase.status(self) -> Size { 2 * @threshold_set + Int(@is_standing()) }
+
+inline fn merge_code(ending: Ending) -> Size { (ending.merged_into else -1) + 1 }
 
 // Appends a student with `count` cases.
 pub inline fn put_packed(
@@ -154,6 +175,9 @@ pub inline fn put_packed(
   for index in 0..count {
     case = case_at(index)
     size += 8 + number_size(case.number) + number_size(case.status())
+    if case.ending is some(ending) {
+      size += number_size(ending.order) + number_size(merge_code(ending))
+    }
   }
 
   page.make_room(2 * max_leb128_size + name.size + size)
@@ -162,15 +186,19 @@ pub inline fn put_packed(
   page.put_leb128(size)
   for index in 0..count {
     case = case_at(index)
-    page.put_word(case.spell, 8)
+    page.put_word(if case.is_standing() { case.spell } else { case.spell | ending_flag }, 8)
     page.put_leb128(case.number)
     page.put_leb128(case.status())
+    if case.ending is some(ending) {
+      page.put_leb128(ending.order)
+      page.put_leb128(merge_code(ending))
+    }
   }
 }
 
 pub fn put_student(edit page: Buffer, name: [u8], cases: [Case]) {
   put_packed(edit page, name, cases.size, index => {
-    Case { number, spell, threshold_set, is_standing } = cases[index]
-    PackedCase { spell: spell.pack(), number, threshold_set, is_standing }
+    Case { number, spell, threshold_set, ending } = cases[index]
+    PackedCase { spell: spell.pack(), number, threshold_set, ending }
   })
 }

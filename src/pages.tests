@@ -12,15 +12,20 @@ fn students_in(stored: [u8], set_count: Size) -> List<(List<u8>, List<Case>)> {
   found
 }
 
-test "a page reads back as it was written" (given: List<(List<u8>, List<(u32, Spell, u8, Bool)>)>) {
+test "a page reads back as it was written" (
+  given: List<(List<u8>, List<(u32, Spell, u8, (u32, u32?)?)>)>,
+) {
   students = given.map(((name, cases)) => {
     (
       name,
-      cases.map(((number, spell, threshold_set, is_standing)) => Case {
+      cases.map(((number, spell, threshold_set, ending)) => Case {
         number,
         spell,
         threshold_set,
-        is_standing,
+        ending: ending.map(((order, into)) => Ending {
+          order,
+          merged_into: into.map(n => Size(n)),
+        }),
       }),
     )
   })
@@ -37,7 +42,7 @@ test "any bytes are either read or refused" (bytes: List<u8>) {
 test "a case is refused if it's cut short or out of range" {
   var page = Buffer.new()
   spell = Spell { first: 0, last: 3, excused: 4 }
-  put_student(edit page, "ada", [Case { number: 1, spell, threshold_set: 1, is_standing: true }])
+  put_student(edit page, "ada", [Case { number: 1, spell, threshold_set: 1 }])
   var bytes = copy page.written()
   expect students_in(bytes, 2).size == 1
   expect students_in(bytes, 1) fails Damaged {}
@@ -49,7 +54,7 @@ test "a case is refused if it's cut short or out of range" {
 // Each student has as many cases as the digit after their name.
 fn page_of(students: Str) -> List<u8> {
   var page = Buffer.new()
-  case = Case { number: 1, spell: Spell { first: 0, last: 0 }, threshold_set: 0, is_standing: true }
+  case = Case { number: 1, spell: Spell { first: 0, last: 0 }, threshold_set: 0 }
   for word in students.words() {
     put_student(edit page, word[..1], List.filled(word[1] - '0', case))
   }

@@ -163,9 +163,10 @@ pub fn District.find(self) -> Text {
   report
 }
 
-data Case { number: Int, finding: Finding, is_standing: Bool = true }
+// `last_stood` is the last night after which it stood.
+data Case { number: Int, finding: Finding, is_standing: Bool = true, last_stood: Int = 0 }
 
-pub type Casebook { students: Map<Text, List<Case>>, case_count: Int }
+pub type Casebook { students: Map<Text, List<Case>>, case_count: Int, night: Int = 0 }
 
 pub fn Casebook.new() -> Casebook { Casebook { students: Map(), case_count: 0 } }
 
@@ -180,6 +181,13 @@ pub fn Casebook.update(edit self, district: District) -> Text {
     }
   }
 
+  @night += 1
+  for _, edit cases in @students {
+    for edit case in cases {
+      if case.is_standing { case.last_stood = @night }
+    }
+  }
+
   report
 }
 
@@ -190,6 +198,7 @@ fn choice(finding: Finding, cases: [Case], taken: [Int], slots: [Slot]) -> Int {
     case => (
       not case.is_standing,
       not case.finding.overlaps(finding),
+      -case.last_stood,
       -case.finding.spell.last,
       case.number,
     )

@@ -76,7 +76,7 @@ pub const cases_header = "case,student,{spell_columns}\n"
 pub fn standing_cases(page: Page, cover: Cover, style: Style) -> Buffer {
   var out = Buffer.new(4 * (page.stored.size + page.patch.size))
   page.for_each_student((student, _) => student.for_each_case(case => {
-    if case.is_standing { put_case(edit out, student.name, case.unpack(cover), style) }
+    if case.is_standing() { put_case(edit out, student.name, case.unpack(cover), style) }
   }))
 
   out

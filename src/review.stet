@@ -57,7 +57,7 @@ inline fn is_up_to_date(student: Student, summary: [u8], current: Size) -> Bool 
     invariant if is_same { match_summary(passed, summary, summary_at, current) }
 
     (case, next) = student.case_at(at)
-    if case.is_standing {
+    if case.is_standing() {
       is_same = is_same & (summary.le64(summary_at) == case.spell) & (case.threshold_set == current)
       summary_at += spells.finding_size
     }
@@ -111,7 +111,7 @@ fn Review.revise(
 }
 
 fn Review.note_absence(edit self, student: Student, cover: Cover) {
-  if student.case_list(cover).any(case => case.is_standing) {
+  if student.case_list(cover).any(case => case.is_standing()) {
     @unchecked.push(student.name.utf8_lossy())
   }
 }

@@ -130,7 +130,7 @@ pub inline fn Revision.for_each_change(self, part: Size, visit: fn([u8], Change)
     @visit_notices(edit next, before: row, visit)
     var number = first_number
     spells.for_each_found(record.summary, spell => {
-      case = Case { number, spell, threshold_set: @current, is_standing: true }
+      case = Case { number, spell, threshold_set: @current }
       visit(record.name, Change { event: :new, case })
       number += 1
     })
@@ -158,7 +158,6 @@ simd fn Revision.newcomers(self, part: Size) -> Buffer {
         spell: record.summary.load_le64(finding_size * index),
         number: first_number + index,
         threshold_set: @current,
-        is_standing: true,
       },
     )
   })

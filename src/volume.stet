@@ -10,7 +10,10 @@ import ./pages { Damaged }
 import ./parts
 
 // A casebook in the first format starts with a byte that isn't ASCII.
-const magic = "spells 3"
+const magic = "spells 4"
+
+// The third format is read in the same way, but its release would misread the fourth.
+const third_magic = "spells 3"
 
 // The second format is laid out in the same way, but its `cases` could do without `patches`.
 const second_magic = "spells 2"
@@ -25,7 +28,9 @@ pub data Extent { start: Size, size: Size, checksum: u32 }
 // `is_paired` says that the file means nothing without the casebook's other one.
 pub type Volume { file: io.File, pub readonly contents: Contents, pub readonly is_paired: Bool }
 
-pub fn is_one(file: io.File) -> Bool { starts_with(file, magic) or starts_with(file, second_magic) }
+pub fn is_one(file: io.File) -> Bool {
+  [magic, third_magic, second_magic].any(known => starts_with(file, known))
+}
 
 fn starts_with(file: io.File, text: Str) -> Bool {
   file.read_exact(0, text.size) == copy text.bytes
@@ -43,7 +48,7 @@ pub fn Volume.new(take file: io.File) -> Volume {
   if sealed.load_le32(encoded.size) != crc.crc32c(0, encoded) { fail Damaged {} }
   contents = bytes.try_decode<Contents>(encoded) else fail Damaged {}
   if contents.pages.any(page => page.start + page.size > end) { fail Damaged {} }
-  is_paired = starts_with(file, magic)
+  is_paired = not starts_with(file, second_magic)
   Volume { file, contents, is_paired }
 }
 

@@ -18,8 +18,8 @@ spec fn follows_pairs(before: [Case], pairs: [Size?], homes: [Size], cases: [Cas
 // Up to `end`, the cases that have no spell no longer stand.
 spec fn are_closed_before(end: Int, housed: [Case], homes: [Size], cases: [Case]) -> Bool {
   cases.size == housed.size and every position, was in housed {
-    is_closed = position < end and not homes.has(position)
-    cases[position] == if is_closed { Case { ..was, is_standing: false } } else { was }
+    is_closed = position < end and was.is_standing() and not homes.has(position)
+    if is_closed { has_just_ended(was, cases[position]) } else { cases[position] == was }
   }
 }
 
@@ -72,7 +72,7 @@ spec fn take_all_they_can(cases: [Case], found: [Finding], pairs: [Size?]) -> Bo
       if continues(finding, case.spell) and not pairs.has(position) {
         pairs[i] is some(own)
           and own < cases.size
-          and (cases[own].is_standing or not case.is_standing)
+          and (cases[own].is_standing() or not case.is_standing())
       }
     }
   }
@@ -120,18 +120,18 @@ spec fn bound_the_turns(turns: [Int], cases: [Case], found: [Finding], pairs: [S
 spec fn rank_of(cases: [Case], position: Int) -> Int {
   require 0 <= position <= cases.size
 
-  cases[..position].count(case => case.is_standing)
+  cases[..position].count(case => case.is_standing())
 }
 
 proof fn standing_in_order(cases: [Case]) {
-  spec standing = cases.filter(case => case.is_standing)
+  spec standing = cases.filter(case => case.is_standing())
   claim every position, case in cases {
-    if case.is_standing { standing.get(rank_of(cases, position)) == case }
+    if case.is_standing() { standing.get(rank_of(cases, position)) == case }
   }
 
   claim every later in 0..cases.size {
     every position in 0..later {
-      if cases[position].is_standing { rank_of(cases, position) < rank_of(cases, later) }
+      if cases[position].is_standing() { rank_of(cases, position) < rank_of(cases, later) }
     }
   }
 }
@@ -146,20 +146,20 @@ proof fn each_keeps_its_own(cases: [Case], found: [Finding], current: Size, pair
   }
 
   claim every position, case in cases {
-    if case.is_standing { pairs.has(position) }
+    if case.is_standing() { pairs.has(position) }
   }
 
   standing_in_order(cases)
   prove every position, case in cases {
     every i, finding in found {
-      if case.is_standing {
+      if case.is_standing() {
         continues(finding, case.spell) == (i == rank_of(cases, position))
       }
     }
   }
 
   prove every position, case in cases {
-    if case.is_standing { pairs[rank_of(cases, position)] == position }
+    if case.is_standing() { pairs[rank_of(cases, position)] == position }
   }
 }
 
@@ -182,7 +182,7 @@ proof fn nothing_changes(
     if homes.has(position) {
       position >= before.size or case.number == before[position].number
     } else {
-      position < before.size and case == Case { ..before[position], is_standing: false }
+      position < before.size and (before[position].is_standing() or case == before[position])
     }
   }
 

@@ -3,7 +3,7 @@ part of review
 
 // The standing cases have the spells in the first `size` bytes of a summary.
 spec fn match_summary(packed: [PackedCase], summary: [u8], size: Int, current: Size) -> Bool {
-  standing = packed.filter(case => case.is_standing)
+  standing = packed.filter(case => case.is_standing())
   size == spells.finding_size * standing.size and every i, case in standing {
     at = spells.finding_size * i
     at + 8 <= summary.size and summary.load_le64(at) == case.spell and case.threshold_set == current
@@ -13,8 +13,8 @@ spec fn match_summary(packed: [PackedCase], summary: [u8], size: Int, current: S
 proof fn standing_hold(packed: [PackedCase], known: [Case]) {
   require pages.hold_all(packed, known)
   claim pages.hold_all(
-    packed.filter(case => case.is_standing),
-    known.filter(case => case.is_standing),
+    packed.filter(case => case.is_standing()),
+    known.filter(case => case.is_standing()),
   )
 
   if known.size > 0 {
