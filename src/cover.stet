@@ -1,5 +1,6 @@
 // What a casebook says about the year as a whole.
 import time { Date }
+import ./cases { Case }
 import ./spells { Threshold }
 import ./year { Year }
 
@@ -34,4 +35,11 @@ pub fn Cover.adopt(edit self, thresholds: List<Threshold>) -> Size {
   if @threshold_sets.find(thresholds) is some(position) { return position }
   @threshold_sets.push(thresholds)
   @threshold_sets.size - 1
+}
+
+// Returns the names of the thresholds in a case's row.
+pub fn Cover.thresholds_met(self, case: Case) -> List<Text> {
+  @threshold_sets[case.threshold_set]
+    .filter(threshold => threshold.is_met_by(case.spell))
+    .map(threshold => threshold.name)
 }

@@ -1,5 +1,7 @@
-// What officers have done about the cases.
+// What officers have done about the cases, and which of it may be recorded.
 import time { Date }
+import ./cases { Case }
+import ./cover { Cover }
 
 // `tried` means that nobody was reached, and `again` that it needs doing again.
 pub type Outcome = done | tried | again
@@ -11,4 +13,47 @@ pub data Entry {
   threshold: Text,
   outcome: Outcome,
   note: Text,
+}
+
+// Says whether a case's spell begins on a later day than the entry's.
+pub fn Entry.is_before(self, case: Case, cover: Cover) -> Bool {
+  time.days_between(cover.first_day, @date) < case.spell.first / 2
+}
+
+pub table Problem   | message: Str {
+  unknown_case      | "the student has no such case"
+  unknown_threshold | "the case doesn't meet that threshold"
+  in_the_future     | "the date is in the future"
+  too_early         | "the date is before the case's first day"
+}
+
+// Each student's cases, standing or not.
+pub type CasesByStudent = Map<Text, List<Case>>
+
+fn Entry.problem(self, known: CasesByStudent, cover: Cover, today: Date) -> Problem? {
+  own = known.get(@student) else return :unknown_case
+  case = own.first_where(one => one.number == @case) else return :unknown_case
+  if not cover.thresholds_met(case).has(@threshold) { return :unknown_threshold }
+  if @date > today { return :in_the_future }
+  if @is_before(case, cover) { :too_early } else { none }
+}
+
+// `index` is the entry's position among those that were given.
+pub data Refused { index: Size, problem: Problem }
+
+// Returns the saved entries followed by the new ones, or fails for the first that's wrong.
+pub fn record(
+  take saved: Set<Entry>,
+  given: [Entry],
+  known: CasesByStudent,
+  cover: Cover,
+  today: Date,
+) -> Set<Entry> {
+  for index, entry in given {
+    if saved.has(entry) { continue }
+    if entry.problem(known, cover, today) is some(problem) { fail Refused { index, problem } }
+    saved.add(entry)
+  }
+
+  saved
 }
