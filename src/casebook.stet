@@ -18,20 +18,32 @@ import ./volume { Layout, Volume }
 // Students are added to a page until it has this many bytes.
 pub const usual_page_size = 1 << 15
 
-// `is_staged` says that the last save was interrupted, and left its pages in `cases.next`.
-pub type Casebook { pub cover: Cover, pages: Pages, is_staged: Bool = false }
+// A file that's only believed if it has the edition that `patches` gives for it.
+pub table Partner | advice: Str {
+  cases           | "it needs both `cases` and `patches`, from the same update"
+}
+
+fn Partner.path(self, folder: Path) -> Path { "{folder}/{@name}" }
+fn Partner.staged_path(self, folder: Path) -> Path { "{folder}/{@name}.next" }
+
+// `staged` has the files that an interrupted save didn't get to rename.
+pub type Casebook { pub cover: Cover, pages: Pages, staged: List<Partner> = [] }
 
 type Pages = unsaved(List<List<u8>>) | saved(stored: Volume, patches: Volume?)
 
 pub fn Casebook.new(take cover: Cover) -> Casebook { Casebook { cover, pages: :unsaved([]) } }
 
-fn Casebook.of(take stored: Volume, take patches: Volume?, is_staged: Bool = false) -> Casebook {
+fn Casebook.of(
+  take stored: Volume,
+  take patches: Volume?,
+  take staged: List<Partner> = [],
+) -> Casebook {
   cover = copy (patches?.contents.cover else stored.contents.cover)
-  Casebook { cover, pages: :saved(stored, patches), is_staged }
+  Casebook { cover, pages: :saved(stored, patches), staged }
 }
 
 // One of the casebook's files is missing, or is from another time or another casebook.
-pub data Unpaired {}
+pub data Unpaired { partner: Partner = :cases }
 
 // Returns none if nothing has been saved in the folder. It may wrongly fail with Unpaired or
 // Damaged if an update saves meanwhile.
@@ -40,25 +52,37 @@ pub fn open(folder: Path) -> Casebook? {
   patches = Volume.new(patch_file)
   if not patches.is_paired { return open_older(folder, patches) }
 
-  // `cases.next` may be any leftover, so it's only read if `cases` won't do.
-  stored = open_stored(folder, patches) catch e {
-    if take open_if_there("{folder}/cases.next") is some(file) and volume.is_one(file) {
-      staged = Volume.new(file)
-      if are_same_edition(staged, patches) { return Casebook.of(staged, patches, is_staged: true) }
+  var staged = List<Partner>()
+  stored = open_partner(folder, :cases, patches.contents.edition, edit staged)
+  Casebook.of(stored, patches, staged)
+}
+
+// A staged file may be any leftover, so it's only read if the one in place won't do.
+fn open_partner(
+  folder: Path,
+  partner: Partner,
+  edition: [u8],
+  edit staged: List<Partner>,
+) -> Volume {
+  open_in_place(folder, partner, edition) catch e {
+    if take open_if_there(partner.staged_path(folder)) is some(file) and volume.is_one(file) {
+      found = Volume.new(file)
+      if found.contents.edition == edition {
+        staged.push(partner)
+        return found
+      }
     }
 
     fail e
   }
-
-  Casebook.of(stored, patches)
 }
 
-fn open_stored(folder: Path, patches: Volume) -> Volume {
-  stored = Volume.new(open_if_there("{folder}/cases") else fail Unpaired {})
-  if not are_same_edition(stored, patches) { fail Unpaired {} }
+fn open_in_place(folder: Path, partner: Partner, edition: [u8]) -> Volume {
+  stored = Volume.new(open_if_there(partner.path(folder)) else fail Unpaired { partner })
+  if stored.contents.edition != edition { fail Unpaired { partner } }
 
   // A damaged page is otherwise only found when it's needed, too late to turn to a sound copy.
-  if io.exists("{folder}/cases.next") {
+  if io.exists(partner.staged_path(folder)) {
     for page in 0..stored.contents.pages.size { _ = stored.read_page(page) }
   }
 
@@ -79,11 +103,9 @@ fn open_older(folder: Path, take patches: Volume?) -> Casebook? {
 
   stored = Volume.new(file)
   if stored.is_paired { fail Unpaired {} }
-  is_patched = patches is some(found) and are_same_edition(stored, found)
+  is_patched = patches is some(found) and found.contents.edition == stored.contents.edition
   Casebook.of(stored, if is_patched { patches } else { none })
 }
-
-fn are_same_edition(a: Volume, b: Volume) -> Bool { a.contents.edition == b.contents.edition }
 
 fn open_if_there(path: Path) -> io.File? {
   some(io.open(path)) catch io.Error { reason: :missing, .. } { none }
@@ -113,6 +135,12 @@ pub fn Casebook.check(self) {
   _ = parts.fold(@page_count(), 0, page => @read_page(page).stored.size, (edit _, take _) => {})
 }
 
+// If the last run was killed, what it saved might not yet be in place, or outlast a power cut.
+fn Casebook.finish_last_save(self, folder: Path) {
+  io.sync(folder)
+  for partner in @staged { unstage(folder, partner) }
+}
+
 // `write` gives a new patch for each page, and then the students to be added, in `part_count` parts
 // in all. They come to about `likely_size` bytes.
 pub inline fn Casebook.save(
@@ -124,9 +152,7 @@ pub inline fn Casebook.save(
   write: concurrent fn(Size) -> Buffer fails Damaged,
   page_size: Size = usual_page_size,
 ) {
-  // If the last run was killed, what it saved might not yet outlast a power cut.
-  io.sync(folder)
-  if @is_staged { unstage(folder) }
+  @finish_last_save(folder)
 
   // Each update saves the patches again, so they're kept to a quarter of the size of the pages.
   if @pages is :saved(stored, _)
@@ -135,7 +161,7 @@ pub inline fn Casebook.save(
     layout = Layout { part_count, page_starts: @page_count(), page_size }
     volume.save("{folder}/patches", stored.contents.edition, cover, layout, part => write(part))
   } else {
-    staged: Path = "{folder}/cases.next"
+    staged = Partner.cases.staged_path(folder)
     start_staging(folder, staged)
 
     edition = Random.bytes(16)
@@ -146,7 +172,7 @@ pub inline fn Casebook.save(
     })
 
     save_no_patches(folder, edition, cover)
-    unstage(folder)
+    unstage(folder, :cases)
   }
 }
 
@@ -166,4 +192,6 @@ fn save_no_patches(folder: Path, edition: List<u8>, cover: Cover) {
   if is_first { io.rename(path, "{folder}/patches") }
 }
 
-fn unstage(folder: Path) { io.rename("{folder}/cases.next", "{folder}/cases") }
+fn unstage(folder: Path, partner: Partner) {
+  io.rename(partner.staged_path(folder), partner.path(folder))
+}

@@ -138,8 +138,6 @@ fn print_spells(inputs: Inputs) {
   })
 }
 
-const unpaired_advice = "it needs both `cases` and `patches`, from the same update"
-
 // Puts a failure to read the casebook in the user's terms.
 inline fn reading<T: Owned>(
   folder: cli.File,
@@ -147,7 +145,7 @@ inline fn reading<T: Owned>(
 ) -> T {
   read() catch e {
     fail match e {
-      Unpaired(_) => refusal("{folder.text()}: the casebook is damaged: {unpaired_advice}")
+      Unpaired(file) => refusal("{folder.text()}: the casebook is damaged: {file.partner.advice}")
       Damaged(_) => damage(folder)
       io.Error(error) => read_failure(error.unquoted())
     }

@@ -567,6 +567,8 @@ test "patches are refused if they're damaged" with scenarios {
   })
 }
 
+const unpaired_advice = "it needs both `cases` and `patches`, from the same update"
+
 fn expect_unpaired() {
   for command in [list_cases, update, list_cases] {
     expect run_command(command) == failed(1, "book: the casebook is damaged: {unpaired_advice}")
