@@ -8,6 +8,8 @@ pub type Buffer { bytes: List<u8>, pub readonly size: Size }
 
 pub fn Buffer.new(room: Size = 0) -> Buffer { Buffer { bytes: List.filled(room, u8(0)), size: 0 } }
 
+pub fn Buffer.of(take bytes: List<u8>) -> Buffer { Buffer { size: bytes.size, bytes } }
+
 pub inline fn Buffer.written(self) -> [u8] { @bytes[..@size] }
 
 pub inline fn Buffer.with_spare(self) -> [u8] { @bytes }

@@ -7,9 +7,14 @@
 //
 // A save takes effect when it replaces `patches`, so it's all or nothing. New pages are *staged* in
 // `cases.next` before that, and renamed afterwards.
+//
+// The file `entries` has the calls, once there are any. It's saved whole each time, and staged in
+// the same way. Its edition is in the cover, so an update passes that on and leaves the file alone.
+import bytes { Bytes }
 import io
 import ./buffer { Buffer }
 import ./cover { Cover }
+import ./entries { CasesByStudent, Entry }
 import ./first_format
 import ./pages { Damaged, Page }
 import ./parts
@@ -21,13 +26,19 @@ pub const usual_page_size = 1 << 15
 // A file that's only believed if it has the edition that `patches` gives for it.
 pub table Partner | advice: Str {
   cases           | "it needs both `cases` and `patches`, from the same update"
+  entries         | "it needs the `entries` and `patches` that were saved together"
 }
 
 fn Partner.path(self, folder: Path) -> Path { "{folder}/{@name}" }
 fn Partner.staged_path(self, folder: Path) -> Path { "{folder}/{@name}.next" }
 
 // `staged` has the files that an interrupted save didn't get to rename.
-pub type Casebook { pub cover: Cover, pages: Pages, staged: List<Partner> = [] }
+pub type Casebook {
+  pub cover: Cover,
+  pages: Pages,
+  entries: Volume? = none,
+  staged: List<Partner> = [],
+}
 
 type Pages = unsaved(List<List<u8>>) | saved(stored: Volume, patches: Volume?)
 
@@ -46,8 +57,19 @@ fn Casebook.of(
 pub data Unpaired { partner: Partner = :cases }
 
 // Returns none if nothing has been saved in the folder. It may wrongly fail with Unpaired or
-// Damaged if an update saves meanwhile.
+// Damaged if another run saves meanwhile.
 pub fn open(folder: Path) -> Casebook? {
+  var found = open_cases(folder)
+  if edit found is some(book) and book.cover.entries_edition is some(edition) {
+    book.entries = open_partner(folder, :entries, edition, edit book.staged)
+  } else if io.exists(Partner.entries.path(folder)) {
+    fail Unpaired { partner: :entries }
+  }
+
+  found
+}
+
+fn open_cases(folder: Path) -> Casebook? {
   patch_file = open_if_there("{folder}/patches") else return open_older(folder, none)
   patches = Volume.new(patch_file)
   if not patches.is_paired { return open_older(folder, patches) }
@@ -135,8 +157,36 @@ pub fn Casebook.check(self) {
   _ = parts.fold(@page_count(), 0, page => @read_page(page).stored.size, (edit _, take _) => {})
 }
 
+pub fn Casebook.cases_by_student(self) -> CasesByStudent {
+  var known: CasesByStudent = Map()
+  for page in 0..@page_count() {
+    @read_page(page).for_each_student((student, _) => {
+      known[student.name.utf8_lossy()] = student.case_list(@cover)
+    })
+  }
+
+  known
+}
+
+data EntryPage { entries: List<Entry> }
+
+EntryPage is Bytes { is_saved = true }
+
+const entries_per_page = 1024
+
+// Returns every entry, in the order recorded.
+pub fn Casebook.read_entries(self) -> List<Entry> {
+  file = @entries else return []
+  parts.fold(
+    file.contents.pages.size,
+    List<Entry>(),
+    page => bytes.try_decode<EntryPage>(file.read_page(page)) else fail Damaged {},
+    (edit all, take page) => all.append(take page.entries),
+  )
+}
+
 // If the last run was killed, what it saved might not yet be in place, or outlast a power cut.
-fn Casebook.finish_last_save(self, folder: Path) {
+pub fn Casebook.finish_last_save(self, folder: Path) {
   io.sync(folder)
   for partner in @staged { unstage(folder, partner) }
 }
@@ -149,7 +199,7 @@ pub inline fn Casebook.save(
   cover: Cover,
   part_count: Size,
   likely_size: Size,
-  write: concurrent fn(Size) -> Buffer fails Damaged,
+  write: concurrent fn(Size) -> Buffer fails io.Error | Damaged,
   page_size: Size = usual_page_size,
 ) {
   @finish_last_save(folder)
@@ -162,7 +212,7 @@ pub inline fn Casebook.save(
     volume.save("{folder}/patches", stored.contents.edition, cover, layout, part => write(part))
   } else {
     staged = Partner.cases.staged_path(folder)
-    start_staging(folder, staged)
+    start_staging(folder, staged, like: :cases)
 
     edition = Random.bytes(16)
     volume.save(staged, edition, cover, Layout { part_count, page_starts: 0, page_size }, part => {
@@ -176,17 +226,38 @@ pub inline fn Casebook.save(
   }
 }
 
-// Makes an empty file with the permissions that `cases` has. Saving it keeps them.
-fn start_staging(folder: Path, staged: Path) {
+// Replaces the entries, and saves the cases just as they are.
+pub fn Casebook.save_entries(edit self, folder: Path, all: [Entry]) {
+  @finish_last_save(folder)
+  @staged.clear()
+
+  staged = Partner.entries.staged_path(folder)
+  start_staging(folder, staged, like: if @entries is none { :cases } else { :entries })
+  edition = Random.bytes(16)
+  @cover.entries_edition = edition
+  count = all.size.ceil_div(entries_per_page)
+  layout = Layout { part_count: count, page_starts: count, page_size: usual_page_size }
+  volume.save(staged, edition, @cover, layout, page => {
+    on_page = copy all[page * entries_per_page..].first_items(entries_per_page)
+    Buffer.of(bytes.encode(EntryPage { entries: on_page }))
+  })
+
+  // The patches don't grow, so their size is no reason to save the pages again.
+  @save(folder, @cover, @page_count(), likely_size: 0, page => Buffer.of(@read_page(page).patch))
+  unstage(folder, :entries)
+}
+
+// Makes an empty file with the permissions that another has. Saving it keeps them.
+fn start_staging(folder: Path, staged: Path, like: Partner) {
   io.remove(staged, durable: false)
-  io.stage("{folder}/cases", [], at: staged, durable: false)
+  io.stage(like.path(folder), [], at: staged, durable: false)
 }
 
 // A casebook's first `patches` is staged too, so that it's as private as `cases` from the start.
 fn save_no_patches(folder: Path, edition: List<u8>, cover: Cover) {
   is_first = not io.exists("{folder}/patches")
   path: Path = if is_first { "{folder}/patches.next" } else { "{folder}/patches" }
-  if is_first { start_staging(folder, path) }
+  if is_first { start_staging(folder, path, like: :cases) }
   no_pages = Layout { part_count: 0, page_starts: 0, page_size: usual_page_size }
   volume.save(path, edition, cover, no_pages, _ => Buffer.new())
   if is_first { io.rename(path, "{folder}/patches") }

@@ -9,6 +9,7 @@ pub data Cover {
   as_of: Date,      // the last day that it has counted
   case_count: Size = 0,
   threshold_sets: List<List<Threshold>> = [],  // each set that the district has had
+  entries_edition: List<u8>? = none,           // none until an entry has been recorded
 }
 
 pub type Mismatch = other_year(first_day: Date) | already_later(as_of: Date)

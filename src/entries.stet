@@ -41,19 +41,18 @@ fn Entry.problem(self, known: CasesByStudent, cover: Cover, today: Date) -> Prob
 // `index` is the entry's position among those that were given.
 pub data Refused { index: Size, problem: Problem }
 
-// Returns the saved entries followed by the new ones, or fails for the first that's wrong.
+// Appends the given entries that aren't there yet, or fails for the first of those that's wrong.
 pub fn record(
-  take saved: Set<Entry>,
+  edit all: List<Entry>,
   given: [Entry],
   known: CasesByStudent,
   cover: Cover,
   today: Date,
-) -> Set<Entry> {
+) {
+  var seen = Set.of(all)
   for index, entry in given {
-    if saved.has(entry) { continue }
+    if not seen.add(entry) { continue }
     if entry.problem(known, cover, today) is some(problem) { fail Refused { index, problem } }
-    saved.add(entry)
+    all.push(entry)
   }
-
-  saved
 }

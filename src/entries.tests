@@ -46,9 +46,12 @@ test "an entry is skipped unchecked if it's there already, and the rest go last"
   (wrong, right) = (entry_of("2024-09-04,eli,9,call"), entry_of("2024-09-04,ada,1,call"))
   noted = Entry { ..right, note: "twice" }
   given = [right, wrong, right, noted]
-  expect record(Set.of([wrong]), given, known_cases, september, today).keys()
-    == [wrong, right, noted]
-  expect record(Set(), given, known_cases, september, today) fails Refused {
+  var all: List<Entry> = [wrong]
+  record(edit all, given, known_cases, september, today)
+  expect all == [wrong, right, noted]
+
+  all.clear()
+  expect record(edit all, given, known_cases, september, today) fails Refused {
     index: 1,
     problem: :unknown_case,
   }

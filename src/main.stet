@@ -6,10 +6,12 @@ import system
 import time { Date }
 import zone
 import ./buffer { Buffer }
+import ./call_file
 import ./casebook { Casebook, Unpaired }
 import ./cells { Dates, Labels }
 import ./cover { Cover }
 import ./district { District }
+import ./entries
 import ./marks { Marks }
 import ./pages { Damaged }
 import ./printer
@@ -23,10 +25,12 @@ import ./summaries { Summaries }
 
 // Finds unbroken spells of absence in a district's attendance registers.
 type Command =
-  | totals(Inputs)  // count each student's sessions
-  | find(Inputs)    // list the spells that meet a threshold
-  | update(Update)  // list the cases that are new or withdrawn, and save them
-  | cases(Listing)  // list the cases that stood after the last update
+  | totals(Inputs)     // count each student's sessions
+  | find(Inputs)       // list the spells that meet a threshold
+  | update(Update)     // list the cases that are new or withdrawn, and save them
+  | cases(Listing)     // list the cases that stood after the last update
+  | record(Recording)  // save a file of calls
+  | history(History)   // list the calls that have been recorded
 
 data Inputs {
   district: cli.File,   // the year, codes, thresholds and calendars
@@ -45,6 +49,16 @@ data Listing {
   casebook: cli.File,  // the folder that keeps the year's cases
 }
 
+data Recording {
+  calls: cli.File,     // CSV with the header date,student,case,threshold,outcome,note
+  casebook: cli.File,  // the folder that keeps the year's cases
+}
+
+data History {
+  casebook: cli.File,  // the folder that keeps the year's cases
+  student: Text?,      // list only this student's
+}
+
 Command is cli.Cli
 
 Inputs is cli.Cli {
@@ -59,6 +73,8 @@ Update is cli.Cli {
 }
 
 Listing is cli.Cli { casebook as "--casebook FOLDER" }
+Recording is cli.Cli { calls as "CALLS", casebook as "--casebook FOLDER" }
+History is cli.Cli { casebook as "--casebook FOLDER", student as "--student NAME" }
 
 data Failure { exit_code: u8, message: Text }
 
@@ -66,10 +82,14 @@ fn refusal(message: Str) -> Failure { Failure { exit_code: 1, message } }
 fn read_failure(message: Str) -> Failure { Failure { exit_code: 2, message } }
 fn write_failure(message: Str) -> Failure { Failure { exit_code: 3, message } }
 
+fn local_date() -> Date {
+  local = zone.local(system.time_zone()) catch e { fail read_failure("{e}") }
+  local.to_local(Clock.now()).date
+}
+
 // Schools enter some absences in advance, and those mustn't count until they've happened.
 fn last_day_to_count(as_of: Date?) -> Date {
-  local = zone.local(system.time_zone()) catch e { fail read_failure("{e}") }
-  today = local.to_local(Clock.now()).date
+  today = local_date()
   day = as_of else today
   if day > today { fail refusal("--as-of {day} is in the future") }
   day
@@ -152,10 +172,9 @@ inline fn reading<T: Owned>(
   }
 }
 
-fn damage(folder: cli.File) -> Failure { refusal("{folder.text()}: the casebook is damaged") }
-
-fn save_casebook(folder: cli.File, book: Casebook, revised: Revision) {
-  revised.save(book, folder.path()) catch e {
+// Does the same for a failure to save it.
+inline fn saving(folder: cli.File, save: fn() fails io.Error | Damaged) {
+  save() catch e {
     fail match e {
       Damaged(_) => damage(folder)
       io.Error(error) => write_failure(error.unquoted())
@@ -163,7 +182,13 @@ fn save_casebook(folder: cli.File, book: Casebook, revised: Revision) {
   }
 }
 
-// Waits until no other update is using the casebook.
+fn damage(folder: cli.File) -> Failure { refusal("{folder.text()}: the casebook is damaged") }
+
+fn no_casebook(folder: cli.File) -> Failure {
+  read_failure("{folder.text()}: there's no casebook here")
+}
+
+// Waits until no other run is changing the casebook.
 fn lock_casebook(folder: cli.File) -> io.Lock {
   io.make_folders(folder.path()) catch e { fail write_failure(e.unquoted()) }
   io.lock("{folder.path()}/") catch e { fail write_failure(e.unquoted()) }
@@ -230,10 +255,47 @@ fn update_cases(options: Update) {
     io.print_error("spells: {student} isn't in the registers, so their cases stay as they were")
   }
 
-  save_casebook(folder, book, revised)
+  saving(folder, () => revised.save(book, folder.path()))
 }
 
-// Waits for a running update only if that may be why the casebook's files don't agree.
+fn load_calls(file: cli.File) -> call_file.CallFile {
+  call_file.parse(io.read(file.path())) catch e { fail read_failure(e.unquoted()) }
+}
+
+// Like `lock_casebook`, but it doesn't make the folder.
+fn lock_existing(folder: cli.File) -> io.Lock {
+  io.lock("{folder.path()}/") catch e {
+    fail if e.reason is :missing { no_casebook(folder) } else { read_failure(e.unquoted()) }
+  }
+}
+
+fn wrong_line(file: cli.File, line: Size, message: Str) -> Failure {
+  refusal("{file.text()}: line {line}: {message}")
+}
+
+fn record_calls(options: Recording) {
+  // The file is read first, since it may be a pipe that's slow, or whose writer needs the lock.
+  calls = load_calls(options.calls)
+
+  folder = options.casebook
+  _lock = lock_existing(folder)
+  today = local_date()
+  var book = reading(folder, () => casebook.open(folder.path())) else fail no_casebook(folder)
+  known = reading(folder, () => book.cases_by_student())
+  var all = reading(folder, () => book.read_entries())
+  saved_count = all.size
+  entries.record(edit all, calls.entries, known, book.cover, today) catch e {
+    fail wrong_line(options.calls, calls.lines[e.index], e.problem.message)
+  }
+
+  if calls.invalid is some(e) { fail wrong_line(options.calls, e.line, e.problem.message) }
+  saving(folder, () => {
+    if all.size == saved_count { return book.finish_last_save(folder.path()) }
+    book.save_entries(folder.path(), all)
+  })
+}
+
+// Waits for another run only if that may be why the casebook's files don't agree.
 fn open_without_waiting(folder: Path) -> Casebook? {
   casebook.open(folder) catch e {
     if e is io.Error(error) { fail error }
@@ -242,15 +304,28 @@ fn open_without_waiting(folder: Path) -> Casebook? {
   }
 }
 
-fn print_cases(folder: cli.File) {
-  book = reading(folder, () => open_without_waiting(folder.path()))
-    else fail read_failure("{folder.text()}: there's no casebook here")
+fn open_to_print(folder: cli.File) -> Casebook {
+  book = reading(folder, () => open_without_waiting(folder.path())) else fail no_casebook(folder)
 
   // Nothing is printed from a casebook that's damaged further on.
   reading(folder, () => book.check())
+  book
+}
+
+fn print_cases(folder: cli.File) {
+  book = open_to_print(folder)
   style = reports.Style.new(book.cover)
   print_parts(reports.cases_header, book.page_count(), page => {
     reading(folder, () => reports.standing_cases(book.read_page(page), book.cover, style))
+  })
+}
+
+fn print_history(options: History) {
+  book = open_to_print(options.casebook)
+  var listed = reading(options.casebook, () => book.read_entries())
+  if options.student is some(name) { listed.retain(entry => entry.student == name) }
+  print_parts(call_file.header, listed.size.ceil_div(reports.history_part_size), part => {
+    reports.history(listed, part)
   })
 }
 
@@ -260,6 +335,8 @@ fn run(command: Command) {
     :find(inputs) => print_spells(inputs)
     :update(options) => update_cases(options)
     :cases(listing) => print_cases(listing.casebook)
+    :record(options) => record_calls(options)
+    :history(options) => print_history(options)
   }
 }
 

@@ -795,3 +795,94 @@ test "whatever fails, a casebook in the first format is converted or left as it 
     scenarios.check_all_or_nothing(update, reads: [list_cases])
   })
 }
+
+const record = "record calls --casebook book"
+const history = "history --casebook book"
+
+fn write_calls(lines: Str) { write_file("calls", "{call_file.header}{lines}\n") }
+
+fn record_lines(lines: Str) {
+  write_calls(lines)
+  expect run_command(record) == CommandResult {}
+}
+
+// The last line repeats the fifth.
+const first_calls = """
+  2024-09-04,ada,1,call,done,"Rang home, ""back soon""\"
+  2024-09-04,ben,2,call,done,
+  2024-09-04,cleo,4,call,done,
+  2024-09-04,dev,5,call,done,
+  2024-09-06,eli,6,call,tried,no answer
+  2024-09-05,eli,6,call,tried,
+  2024-09-06,"eli",6,call,tried,"no answer"
+  """
+
+const later_calls = """
+  2024-09-11,ada,1,welfare,tried,nobody in
+  2024-09-03,ada,1,call,tried,
+  2024-09-11,dev,5,call,again,
+  2024-09-10,eli,6,call,again,wrong number
+  2024-09-09,eli,6,call,done,
+  """
+
+test "a growing file of calls is recorded each night, as the registers are corrected"
+    with scenarios {
+  with_sample(() => {
+    expect night(10, "NNNN NNNN//NNNN// NNNN----NNNN NNNN// //NNNN") == [
+      "new,1,ada,2024-09-02 am,2024-09-03 pm,0,4,0,,call",
+      "new,2,ben,2024-09-02 am,2024-09-03 pm,0,4,0,2024-09-04 am,call",
+      "new,3,ben,2024-09-05 am,2024-09-06 pm,0,4,0,2024-09-07 am,call",
+      "new,4,cleo,2024-09-02 am,2024-09-07 pm,0,8,4,,call",
+      "new,5,dev,2024-09-02 am,2024-09-03 pm,0,4,0,2024-09-04 am,call",
+      "new,6,eli,2024-09-03 am,2024-09-04 pm,0,4,0,,call",
+    ]
+
+    record_lines(first_calls)
+    expect night(11, "NNNNNNNNNN// NNNNI-NNNN// IIII////NNNN IIII// //NNNN") == [
+      "escalated,1,ada,2024-09-02 am,2024-09-06 pm,0,10,0,2024-09-07 am,call welfare",
+      "merged into 3,2,ben,2024-09-02 am,2024-09-03 pm,0,4,0,2024-09-04 am,call",
+      "withdrawn,5,dev,2024-09-02 am,2024-09-03 pm,0,4,0,2024-09-04 am,call",
+    ]
+
+    write_calls("2024-09-11,ada,1,welfare,done,\n2024-09-11,eli,4,call,done,")
+    expect run_command(record) == failed(1, "calls: line 3: the student has no such case")
+
+    saved = call_file.header + first_calls.cut_last('\n').0
+    write_file("calls", "\u{feff}{saved}\n\n{later_calls}\n".replace("\n", "\r\n"))
+    expect run_command(record) == CommandResult {}
+    expect run_command(history) == printed("{saved}\n{later_calls}")
+    expect rows("{history} --student dev")
+      == ["2024-09-04,dev,5,call,done,", "2024-09-11,dev,5,call,again,"]
+    expect rows("{history} --student de").is_empty()
+  })
+}
+
+test "calls need a casebook, and don't make one" with scenarios {
+  with_sample(() => {
+    write_calls("")
+    command = each(record, history)
+    expect run_command(command) == failed(2, "book: there's no casebook here")
+    expect not scenarios.main_host().run_function(() => io.exists("book"))
+
+    write_file("book/other", "")
+    expect run_command(command) == failed(2, "book: there's no casebook here")
+  })
+}
+
+test "a file of calls is refused for its first wrong line, whatever is wrong with it"
+    with scenarios {
+  with_sample(() => {
+    expect night(10, "NNNN").size == 1
+    write_calls("2027-03-01,ada,1,call,done,\n\n2027-03-02,ada,1,call,done,\nnonsense")
+    expect run_command(record) == failed(1, "calls: line 4: the date is in the future")
+    write_calls(
+      "2027-03-01,ada,1,call,done,\n2027-03-01,ada,,call,done,\n2027-03-02,ada,1,call,done,"
+    )
+    expect run_command(record) == failed(1, "calls: line 3: expected a case's number")
+    remove_file("calls")
+    expect run_command(record) == failed(2, "calls: no such file or folder")
+
+    record_lines("")
+    expect rows(history).is_empty()
+  })
+}

@@ -1,8 +1,10 @@
-// Writes the reports, as CSV. No cell needs quoting, since each holds names, dates or a number.
+// Writes the reports, as CSV. Only a note can need quoting, and `call_file` sees to that.
 import ./buffer { Buffer }
+import ./call_file
 import ./cases { Case, Change }
 import ./cells { Dates, Labels }
 import ./cover { Cover }
+import ./entries { Entry }
 import ./marks { Totals }
 import ./pages { Page }
 import ./revision { Revision }
@@ -78,6 +80,17 @@ pub fn standing_cases(page: Page, cover: Cover, style: Style) -> Buffer {
   page.for_each_student((student, _) => student.for_each_case(case => {
     if case.is_standing() { put_case(edit out, student.name, case.unpack(cover), style) }
   }))
+
+  out
+}
+
+pub const history_part_size = 2048
+
+pub fn history(listed: [Entry], part: Size) -> Buffer {
+  var out = Buffer.new()
+  for entry in listed[part * history_part_size..].first_items(history_part_size) {
+    out.add(call_file.row(entry))
+  }
 
   out
 }
