@@ -886,3 +886,156 @@ test "a file of calls is refused for its first wrong line, whatever is wrong wit
     expect rows(history).is_empty()
   })
 }
+
+const cleo_rung = "2024-09-20,cleo,2,call,done,"
+const cleo_tried = "2024-09-20,cleo,2,welfare,tried,"
+
+// Makes a casebook in which Cleo has case 2, in any format but the third, and a file to record.
+fn prepare_to_record(format: Int) {
+  write_calls(cleo_rung)
+  if format == 1 { return write_file("book/cases", first_format_book) }
+  expect rows(update).size == 3
+  if format == 2 {
+    write_file("book/cases", in_second_format(saved_file("cases")))
+    remove_file("book/patches")
+  }
+}
+
+// The casebook has one entry, and the file has another.
+fn with_entries(scene: fn()) {
+  with_sample(() => {
+    expect rows(update).size == 3
+    record_lines(cleo_rung)
+    write_calls(cleo_tried)
+    scene()
+  })
+}
+
+test "a casebook in any format starts with no entries, and recording changes no case"
+    with scenarios {
+  with_sample(() => {
+    format = each(1..=4)
+    if format == 3 { write_third_format_book() } else { prepare_to_record(format) }
+    standing = rows(list_cases)
+    expect rows(history).is_empty()
+
+    entry: Text = if format == 3 { "2024-09-12,ada,3,welfare,done," } else { cleo_rung }
+    for _ in 0..2 {
+      record_lines(entry)
+      expect rows(history) == [entry] and rows(list_cases) == standing
+    }
+  })
+}
+
+test "whatever fails, a first recording saves all or nothing" with scenarios {
+  with_sample(() => {
+    prepare_to_record(each(1, 4))
+    scenarios.check_all_or_nothing(record, reads: [history, list_cases])
+  })
+}
+
+test "whatever fails in a later recording or an update, no entry is lost" with scenarios {
+  with_entries(() => {
+    // The last recording may have been interrupted with its entries staged.
+    if each(true, false) {
+      write_file("book/entries.next", saved_file("entries"))
+      remove_file("book/entries")
+    }
+
+    write_file("registers", corrected_registers)
+    scenarios.check_all_or_nothing(each(record, update), reads: [history, list_cases])
+  })
+}
+
+test "a recording and any other command act as if one ran after the other" with scenarios {
+  with_sample(() => {
+    prepare_to_record(4)
+    if each(true, false) { record_lines(cleo_rung) }
+    write_calls(cleo_tried)
+    write_file("more", "{call_file.header}2024-09-20,ada,1,call,done,\n")
+    write_file("registers", corrected_registers)
+    other = each(update, "record more --casebook book", history, list_cases)
+    (first, second) = each((record, other), (other, record))
+    scenarios.check_concurrent(first, second, reads: [history, list_cases])
+  })
+}
+
+test "a recording that can't write exits with 3" with scenarios {
+  with_entries(() => {
+    scenarios.main_host().edit_disk(disk => { disk.free_bytes = 0 })
+    expect run_command(record).exit_code == 3
+    expect rows(history) == [cleo_rung]
+  })
+}
+
+fn expect_entries_unpaired() {
+  advice = "it needs the `entries` and `patches` that were saved together"
+  for command in [update, record, list_cases, history] {
+    expect run_command(command) == failed(1, "book: the casebook is damaged: {advice}")
+  }
+}
+
+test "lost entries are refused, until they're back" with scenarios {
+  with_entries(() => {
+    write_file("registers", each(sample_registers.bytes, corrected_registers.bytes))
+    _ = rows(update)
+    contents = saved_file("entries")
+    remove_file("book/entries")
+    expect_entries_unpaired()
+
+    write_file("book/entries", contents)
+    expect rows(history) == [cleo_rung]
+  })
+}
+
+test "entries that have lost their cases don't start a new casebook" with scenarios {
+  with_entries(() => {
+    for name in ["cases", "patches"] { remove_file("book/{name}") }
+    expect_entries_unpaired()
+  })
+}
+
+test "a file from before the last recording is refused" with scenarios {
+  with_sample(() => {
+    prepare_to_record(4)
+    (restored, had_entries) = each(("patches", false), ("patches", true), ("entries", true))
+    if had_entries { record_lines(cleo_rung) }
+    contents = saved_file(restored)
+    record_lines(cleo_tried)
+    write_file("book/{restored}", contents)
+    expect_entries_unpaired()
+  })
+}
+
+test "damaged entries are refused, unless a sound copy is staged or in place" (seed: u64)
+    with scenarios {
+  with_entries(() => {
+    var rng = random.new(seed)
+    sound = saved_file("entries")
+    for name in ["entries", "entries.next"] {
+      write_file("book/{name}", spoiled(sound, edit rng))
+      for command in [record, history, "{history} --student ada"] {
+        expect run_command(command) == failed(1, "book: the casebook is damaged")
+      }
+    }
+
+    write_file(["book/entries", "book/entries.next"][rng.below(2)], sound)
+    record_lines(cleo_tried)
+    expect rows(history) == [cleo_rung, cleo_tried]
+  })
+}
+
+test "the entries start as private as the cases, and then keep their own permissions"
+    with scenarios {
+  with_sample(() => {
+    prepare_to_record(each(1, 2, 4))
+    set_mode("cases", 0o640)
+    record_lines(cleo_rung)
+    expect mode_of("entries") == 0o640
+
+    set_mode("entries", 0o600)
+    record_lines(cleo_tried)
+    expect mode_of("entries") == 0o600 and mode_of("cases") == 0o640
+    expect scenarios.main_host().run_function(() => io.list_names("book")).size == 3
+  })
+}

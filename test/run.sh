@@ -35,3 +35,13 @@ echo 'bo,oak,NN    NN//' >> registers
 "$PROGRAM" update district registers --casebook book > out
 test "$(echo $(ls book))" = 'cases patches'
 ls -l book/cases | grep -q '^-rw-------'
+
+# Calls may come from a pipe, even one whose writer needs the casebook first.
+cat > calls <<'END'
+date,student,case,threshold,outcome,note
+2024-09-09,ada,1,call,done,"café, then home"
+END
+{ "$PROGRAM" update district registers --casebook book > out; cat calls; } |
+  "$PROGRAM" record /dev/stdin --casebook book
+"$PROGRAM" history --casebook book | cmp - calls
+ls -l book/entries | grep -q '^-rw-------'
