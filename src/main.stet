@@ -11,6 +11,7 @@ import ./casebook { Casebook, Unpaired }
 import ./cells { Dates, Labels }
 import ./cover { Cover }
 import ./district { District }
+import ./due
 import ./entries
 import ./marks { Marks }
 import ./pages { Damaged }
@@ -31,6 +32,7 @@ type Command =
   | cases(Listing)     // list the cases that stood after the last update
   | record(Recording)  // save a file of calls
   | history(History)   // list the calls that have been recorded
+  | due(Listing)       // list the cases that still need a call
 
 data Inputs {
   district: cli.File,   // the year, codes, thresholds and calendars
@@ -329,6 +331,18 @@ fn print_history(options: History) {
   })
 }
 
+fn print_due(folder: cli.File) {
+  book = open_to_print(folder)
+  calls = due.Calls.new(reading(folder, () => book.read_entries()))
+  (style, count) = (reports.Style.new(book.cover), book.page_count())
+
+  // The pages are gone through twice, first for the students who are still away.
+  print_parts(reports.due_header, 2 * count, part => reading(folder, () => {
+    page = book.read_page(part % count)
+    reports.due_cases(page, has_returned: part >= count, calls, book.cover, style)
+  }))
+}
+
 fn run(command: Command) {
   match command {
     :totals(inputs) => print_totals(inputs)
@@ -337,6 +351,7 @@ fn run(command: Command) {
     :cases(listing) => print_cases(listing.casebook)
     :record(options) => record_calls(options)
     :history(options) => print_history(options)
+    :due(listing) => print_due(listing.casebook)
   }
 }
 

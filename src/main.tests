@@ -798,6 +798,7 @@ test "whatever fails, a casebook in the first format is converted or left as it 
 
 const record = "record calls --casebook book"
 const history = "history --casebook book"
+const list_due = "due --casebook book"
 
 fn write_calls(lines: Str) { write_file("calls", "{call_file.header}{lines}\n") }
 
@@ -838,6 +839,12 @@ test "a growing file of calls is recorded each night, as the registers are corre
     ]
 
     record_lines(first_calls)
+    expect run_command(list_due) == printed("""
+      case,student,first,last,excused,unexplained,unrecorded,returned,thresholds,due,tries,last_try
+      6,eli,2024-09-03 am,2024-09-04 pm,0,4,0,,call,call,2,2024-09-06
+      3,ben,2024-09-05 am,2024-09-06 pm,0,4,0,2024-09-07 am,call,call,0,
+      """)
+
     expect night(11, "NNNNNNNNNN// NNNNI-NNNN// IIII////NNNN IIII// //NNNN") == [
       "escalated,1,ada,2024-09-02 am,2024-09-06 pm,0,10,0,2024-09-07 am,call welfare",
       "merged into 3,2,ben,2024-09-02 am,2024-09-03 pm,0,4,0,2024-09-04 am,call",
@@ -850,6 +857,12 @@ test "a growing file of calls is recorded each night, as the registers are corre
     saved = call_file.header + first_calls.cut_last('\n').0
     write_file("calls", "\u{feff}{saved}\n\n{later_calls}\n".replace("\n", "\r\n"))
     expect run_command(record) == CommandResult {}
+    expect rows(list_due) == [
+      "4,cleo,2024-09-06 am,2024-09-07 pm,0,4,0,,call,call,0,",
+      "6,eli,2024-09-03 am,2024-09-04 pm,0,4,0,,call,call,2,2024-09-06",
+      "1,ada,2024-09-02 am,2024-09-06 pm,0,10,0,2024-09-07 am,call welfare,welfare,1,2024-09-11",
+    ]
+
     expect run_command(history) == printed("{saved}\n{later_calls}")
     expect rows("{history} --student dev")
       == ["2024-09-04,dev,5,call,done,", "2024-09-11,dev,5,call,again,"]
@@ -860,7 +873,7 @@ test "a growing file of calls is recorded each night, as the registers are corre
 test "calls need a casebook, and don't make one" with scenarios {
   with_sample(() => {
     write_calls("")
-    command = each(record, history)
+    command = each(record, history, list_due)
     expect run_command(command) == failed(2, "book: there's no casebook here")
     expect not scenarios.main_host().run_function(() => io.exists("book"))
 
@@ -954,7 +967,7 @@ test "a recording and any other command act as if one ran after the other" with 
     write_calls(cleo_tried)
     write_file("more", "{call_file.header}2024-09-20,ada,1,call,done,\n")
     write_file("registers", corrected_registers)
-    other = each(update, "record more --casebook book", history, list_cases)
+    other = each(update, "record more --casebook book", list_due, list_cases)
     (first, second) = each((record, other), (other, record))
     scenarios.check_concurrent(first, second, reads: [history, list_cases])
   })
@@ -970,7 +983,7 @@ test "a recording that can't write exits with 3" with scenarios {
 
 fn expect_entries_unpaired() {
   advice = "it needs the `entries` and `patches` that were saved together"
-  for command in [update, record, list_cases, history] {
+  for command in [update, record, list_cases, history, list_due] {
     expect run_command(command) == failed(1, "book: the casebook is damaged: {advice}")
   }
 }
@@ -1014,7 +1027,7 @@ test "damaged entries are refused, unless a sound copy is staged or in place" (s
     sound = saved_file("entries")
     for name in ["entries", "entries.next"] {
       write_file("book/{name}", spoiled(sound, edit rng))
-      for command in [record, history, "{history} --student ada"] {
+      for command in [record, history, "{history} --student ada", list_due] {
         expect run_command(command) == failed(1, "book: the casebook is damaged")
       }
     }
@@ -1037,5 +1050,61 @@ test "the entries start as private as the cases, and then keep their own permiss
     record_lines(cleo_tried)
     expect mode_of("entries") == 0o600 and mode_of("cases") == 0o640
     expect scenarios.main_host().run_function(() => io.list_names("book")).size == 3
+  })
+}
+
+// Gives each waiting case of Ada's as its number and the last three columns.
+fn due_for_ada() -> List<Text> {
+  rows(list_due).filter(row => row.contains(",ada,")).map(row => {
+    columns = row.split(',').list()
+    "{columns[0]}: {columns[9..].join(",")}"
+  })
+}
+
+test "the latest entry decides, by date and then by the order recorded" with scenarios {
+  with_sample(() => {
+    _ = night_for_ada("NNNN")
+    record_lines("2024-09-05,ada,1,call,again,\n2024-09-05,ada,1,call,done,")
+    record_lines("2024-09-04,ada,1,call,again,\n2024-09-06,ada,1,call,tried,")
+    expect due_for_ada().is_empty()
+    record_lines("2024-09-05,ada,1,call,again,once more\n2024-09-05,ada,1,call,done,")
+    expect due_for_ada() == ["1: call,1,2024-09-06"]
+  })
+}
+
+test "entries follow a chain of merges, until their case is reopened" with scenarios {
+  with_sample(() => {
+    for codes in twice_merged.words() { _ = night_for_ada(codes) }
+    record_lines("2024-09-10,ada,1,call,done,\n2024-09-10,ada,2,call,tried,")
+    expect due_for_ada() == ["3: welfare,0,"]
+    _ = night_for_ada("NNNNNNNNN/NNNN")
+    expect due_for_ada() == ["3: call,0,"]
+    _ = night_for_ada("NNNN/NNNN/NNNN")
+    expect due_for_ada() == ["3: call,0,", "2: call,1,2024-09-10"]
+  })
+}
+
+test "a case that an earlier release merged counts as withdrawn" with scenarios {
+  with_sample(() => {
+    write_third_format_book()
+    record_lines("2024-09-10,ada,2,call,done,")
+    expect due_for_ada() == ["3: call welfare,0,"]
+  })
+}
+
+test "entries stay with their case's number, and count unless its spell begins on a later day"
+    with scenarios {
+  with_sample(() => {
+    _ = night_for_ada("NNNNNNNNNN")
+    record_lines("2024-09-02,ada,1,call,done,\n2024-09-10,ada,1,welfare,done,")
+    for codes in ["NNNN", "////", "-NNNNNNNNNN"] {
+      _ = night_for_ada(codes)
+      expect due_for_ada().is_empty()
+    }
+
+    _ = night_for_ada("--NNNNNNNNNN")
+    expect due_for_ada() == ["1: call,0,"]
+    _ = night_for_ada("NNNN/NNNNNNNNNN")
+    expect due_for_ada() == ["18: call welfare,0,"]
   })
 }

@@ -4,6 +4,7 @@ import ./call_file
 import ./cases { Case, Change }
 import ./cells { Dates, Labels }
 import ./cover { Cover }
+import ./due { Calls }
 import ./entries { Entry }
 import ./marks { Totals }
 import ./pages { Page }
@@ -80,6 +81,30 @@ pub fn standing_cases(page: Page, cover: Cover, style: Style) -> Buffer {
   page.for_each_student((student, _) => student.for_each_case(case => {
     if case.is_standing() { put_case(edit out, student.name, case.unpack(cover), style) }
   }))
+
+  out
+}
+
+pub const due_header = "case,student,{spell_columns},due,tries,last_try\n"
+
+// Lists either the waiting cases whose student has returned, or the others.
+pub fn due_cases(
+  page: Page,
+  has_returned: Bool,
+  calls: Calls,
+  cover: Cover,
+  style: Style,
+) -> Buffer {
+  var out = Buffer.new()
+  page.for_each_student((student, _) => {
+    for waiting in calls.waiting(student.name.utf8_lossy(), student.case_list(cover), cover) {
+      if (waiting.case.spell.returned is not none) != has_returned { continue }
+      put_case(edit out, student.name, waiting.case, style)
+      out.replace_last(',')
+      last_try = waiting.tries.max().map(date => "{date}") else ""
+      out.add("{waiting.due.join(" ")},{waiting.tries.size},{last_try}\n")
+    }
+  })
 
   out
 }
