@@ -508,6 +508,19 @@ test "night after night, the reports are the plain version's" (seed: u64) with s
       expect run_command(list_cases) == CommandResult { stdout: book.cases() }
       expect run_command("find district registers") == CommandResult { stdout: tonight.find() }
       expect run_command("totals district registers") == CommandResult { stdout: tonight.totals() }
+
+      expect run_command(list_due) == CommandResult { stdout: book.due() }
+      calls = book.made_up_calls(edit rng)
+      write_file("calls", plain.calls_file(calls))
+      outcome = run_command(record)
+      if book.record(calls) is some(index) {
+        expect outcome.exit_code == 1
+          and outcome.stderr.starts_with("spells: calls: line {index + 2}: ")
+      } else {
+        expect outcome == CommandResult {}
+      }
+
+      expect run_command(history) == CommandResult { stdout: book.history() }
     }
   })
 }

@@ -1,4 +1,4 @@
-// The four commands, done the plain way, and made-up districts to try them on. The program has to
+// The commands, done the plain way, and made-up districts to try them on. The program has to
 // print just what these do. They call none of its code.
 import random
 import time { Date }
@@ -164,9 +164,20 @@ pub fn District.find(self) -> Text {
 }
 
 // `last_stood` is the last night after which it stood.
-data Case { number: Int, finding: Finding, is_standing: Bool = true, last_stood: Int = 0 }
+data Case {
+  number: Int,
+  finding: Finding,
+  is_standing: Bool = true,
+  last_stood: Int = 0,
+  merged_into: Int? = none,
+}
 
-pub type Casebook { students: Map<Text, List<Case>>, case_count: Int, night: Int = 0 }
+pub type Casebook {
+  students: Map<Text, List<Case>>,
+  case_count: Int,
+  night: Int = 0,
+  calls: List<Call> = [],
+}
 
 pub fn Casebook.new() -> Casebook { Casebook { students: Map(), case_count: 0 } }
 
@@ -267,6 +278,7 @@ fn reconcile(
     if not case.is_standing or numbers.has(case.number) { continue }
     case.is_standing = false
     joined = found.find_where(finding => finding.overlaps(case.finding))
+    case.merged_into = joined.map(index => numbers[index])
     changes.push((joined.map(index => "merged into {numbers[index]}") else "withdrawn", case))
   }
 
@@ -291,4 +303,104 @@ pub fn Casebook.cases(self) -> Text {
   }
 
   report
+}
+
+// `day` counts from the year's first.
+pub data Call { day: Int, student: Text, case: Int, threshold: Text, outcome: Text, note: Text }
+
+pub fn calls_file(calls: [Call]) -> Text {
+  var file = "date,student,case,threshold,outcome,note\n"
+  for Call { day, student, case, threshold, outcome, note } in calls {
+    file.add("{day_of(2 * day)},{student},{case},{threshold},{outcome},{note}\n")
+  }
+
+  file
+}
+
+// Repeats some of the recorded calls, and adds others from the cases' first days. Now and then one
+// is altered, which may make it wrong.
+pub fn Casebook.made_up_calls(self, edit rng: random.Rng) -> List<Call> {
+  var calls = @calls.filter(_ => rng.below(4) == 0)
+  for student, cases in @students {
+    for case in cases {
+      met = case.finding.thresholds_met
+      for _ in 0..[0, 0, 1, 3][rng.below(4)] {
+        calls.push(Call {
+          day: case.finding.spell.first / 2 + rng.below(2),
+          student,
+          case: case.number,
+          threshold: met[rng.below(met.size)],
+          outcome: ["done", "tried", "again"][rng.below(3)],
+          note: ["", `"at home, ""ill"""`][rng.below(2)],
+        })
+      }
+    }
+  }
+
+  rng.shuffle(edit calls)
+  if edit calls.get(rng.below(4 * calls.size + 1)) is some(call) {
+    match rng.below(3) {
+      0 => call.day -= 1
+      1 => call.case += 1
+      else => call.threshold = "t1"
+    }
+  }
+
+  calls
+}
+
+// Returns the position of the first wrong call, if there's one.
+pub fn Casebook.record(edit self, given: [Call]) -> Int? {
+  var calls = copy @calls
+  for index, call in given {
+    if calls.has(call) { continue }
+    is_right = @students[call.student].any(case => {
+      case.number == call.case
+        and case.finding.thresholds_met.has(call.threshold)
+        and day_of(case.finding.spell.first) <= day_of(2 * call.day)
+    })
+
+    if not is_right { return index }
+    calls.push(call)
+  }
+
+  @calls = calls
+  none
+}
+
+pub fn Casebook.history(self) -> Text { calls_file(@calls) }
+
+// A case's number, and those of the cases that were merged into it, and so on.
+fn numbers_within(number: Int, cases: [Case]) -> List<Int> {
+  var numbers: List<Int> = [number]
+  for case in cases {
+    if case.merged_into == number { numbers.append(numbers_within(case.number, cases)) }
+  }
+
+  numbers
+}
+
+pub fn Casebook.due(self) -> Text {
+  var away = "", back = ""
+  for student, cases in @students {
+    for case in cases.filter(one => one.is_standing) {
+      numbers = numbers_within(case.number, cases)
+      calls = @calls
+        .filter(call => numbers.has(call.case) and case.finding.spell.first <= 2 * call.day + 1)
+        .sorted_by(call => call.day)
+      due = case.finding.thresholds_met.filter(name => {
+        calls.last_where(call => call.threshold == name and call.outcome != "tried")?.outcome
+          != "done"
+      })
+
+      if due.is_empty() { continue }
+      tries = calls.filter(call => call.outcome == "tried" and due.has(call.threshold))
+      last_try = tries.last().map(call => "{day_of(2 * call.day)}") else ""
+      edit group = if case.finding.spell.returned is none { away } else { back }
+      group.add("{case.number},{case.finding.row(student).trim_end()},")
+      group.add("{due.join(" ")},{tries.size},{last_try}\n")
+    }
+  }
+
+  "case,{spell_columns},due,tries,last_try\n{away}{back}"
 }

@@ -2,7 +2,10 @@ import io
 import random
 import system { FakeDisk }
 import ./batches
+import ./call_file
 import ./district
+import ./due
+import ./entries
 import ./plain
 import ./registers
 import ./reports
@@ -104,5 +107,55 @@ test "registers that are redrawn every night give the plain version's cases" (se
 
     (changes, _) = run_update(tonight, batch_size: 1000, page_size: 1000)
     expect changes == expected.update(tonight)
+  }
+}
+
+// Returns the position of the first wrong call, if there's one.
+fn run_record(calls: [plain.Call]) -> Int? {
+  var book = casebook.open("book") else panic("nothing was saved")
+  var all = book.read_entries()
+  given = call_file.parse(plain.calls_file(calls)).entries
+  today = book.cover.first_day.plus_days(100) else panic("that's a date")
+  entries.record(
+    edit all,
+    given,
+    book.cases_by_student(),
+    book.cover,
+    today,
+  ) catch entries.Refused(e) {
+    return e.index
+  }
+
+  book.save_entries("book", all)
+  none
+}
+
+fn due_cases() -> Text {
+  book = casebook.open("book") else panic("nothing was saved")
+  (calls, style) = (due.Calls.new(book.read_entries()), reports.Style.new(book.cover))
+  groups = [false, true].map(has_returned => report("", book.page_count(), page => {
+    reports.due_cases(book.read_page(page), has_returned, calls, book.cover, style)
+  }))
+
+  reports.due_header + groups.join("")
+}
+
+test "as spells are joined and split, the same cases are due as in the plain version" (seed: u64) {
+  var rng = random.new(seed), expected = plain.Casebook.new()
+  var tonight = plain.made_up_district(edit rng, student_count: 4, days: 6)
+  tonight.thresholds[0] = plain.Threshold { name: "call", minimum: 1, measure: "absent" }
+  for edit student in tonight.students { student.codes = copy "N/N/N/N/N/N/".bytes }
+  io.make_folders("book")
+  for _ in 0..8 {
+    (changes, _) = run_update(tonight, batch_size: 1000, page_size: 1 + rng.below(200))
+    expect changes == expected.update(tonight)
+    expect due_cases() == expected.due()
+
+    calls = expected.made_up_calls(edit rng)
+    expect run_record(calls) == expected.record(calls)
+    expect standing_cases() == expected.cases()
+    for edit student in tonight.students {
+      for _ in 0..rng.below(5) { student.codes[rng.below(12)] = "/NI-"[rng.below(4)] }
+    }
   }
 }

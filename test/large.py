@@ -149,6 +149,29 @@ kept = [row.removeprefix("kept,") for row in changes("kept", lambda n: n % 101 !
 expect_rows("cases --casebook book", kept + new_cases)
 assert os.stat("book/cases").st_ino == pages_before, "the whole casebook was saved again"
 
+# Each case gets a try on its first day. A second file repeats those, and settles the first
+# threshold of every third case.
+standing = [row.split(",") for row in kept + new_cases]
+called = [f"{row[2][:10]},{row[1]},{row[0]},{row[8].split()[0]}" for row in standing]
+calls = [f'{call},tried,"no answer, twice"' for call in called]
+for more in ([], [f"{call},done," for call in called[::3]]):
+    calls += more
+    write_lines("calls", ["date,student,case,threshold,outcome,note", *calls])
+    expect_rows("record calls --casebook book", [])
+
+
+def due_rows(has_returned):
+    for n, row in enumerate(standing):
+        due, tries = (row[8].partition(" ")[2], "0,") if n % 3 == 0 else (row[8], f"1,{row[2][:10]}")
+        if due and bool(row[7]) == has_returned:
+            yield ",".join([*row, due, tries])
+
+
+expect_rows("update district corrected --casebook book", [])
+expect_rows("cases --casebook book", kept + new_cases)
+expect_rows("history --casebook book", calls)
+expect_rows("due --casebook book", [*due_rows(False), *due_rows(True)])
+
 # A repeated name is found however far it is from the first, in a file or a pipe.
 with open("registers", "a") as file:
     file.write(line("s1", 1) + "\n")
