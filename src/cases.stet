@@ -69,7 +69,7 @@ pub fn reconcile(
     result.is_empty() and cases == before
   }
 
-  order: Size = (cases.map(case => case.ending_order()).max() else 0) + 1
+  order = next_order(cases)
   pairs = pair_up(cases, found)
 
   // The spells are in order of date, so an earlier turn for a case is a better right to it.
@@ -117,13 +117,13 @@ pub fn reconcile(
     invariant are_closed_before(position, housed, homes, cases)
     invariant lists_the_news(before, cases, threshold_sets, changes, listed)
     invariant every change in changes { names_the_heir(change, housed, homes) }
+    invariant changes.count(change => change.event is :new) == case_count - old case_count
 
     if not cases[position].is_standing() or homes.has(position) { continue }
     joined = found.find_where(finding => overlap(finding.spell, cases[position].spell))
-    merged_into = joined.map(index => cases[homes[index]].number)
-    cases[position].ending = Ending { order, merged_into }
-    event = if merged_into is some(number) { Event.merged(number) } else { Event.withdrawn }
-    changes.push(Change { event, case: cases[position] })
+    ending = Ending { order, merged_into: joined.map(index => cases[homes[index]].number) }
+    cases[position].ending = ending
+    changes.push(Change { event: ending.event(), case: cases[position] })
     spec listed = listed + [position]
   }
 
@@ -131,6 +131,9 @@ pub fn reconcile(
   prove every position, case in cases {
     if case.is_standing() or position >= before.size { homes.has(position) }
   }
+
+  prove every change in changes { names_the_heir(change, cases, homes) }
+  proof news_is_listed(before, cases, threshold_sets, changes, listed, homes)
 
   proof if spells.are_apart(found) {
     spells.apart_are_distinct(found)
@@ -141,6 +144,16 @@ pub fn reconcile(
   }
 
   changes
+}
+
+fn next_order(cases: [Case]) -> Size {
+  claim every case in cases { case.ending_order() < result }
+
+  (cases.map(case => case.ending_order()).max() else 0) + 1
+}
+
+fn Ending.event(self) -> Event {
+  if @merged_into is some(number) { :merged(number) } else { :withdrawn }
 }
 
 fn Case.event_on_becoming(

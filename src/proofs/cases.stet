@@ -65,6 +65,24 @@ spec fn names_the_heir(change: Change, cases: [Case], homes: [Size]) -> Bool {
   }
 }
 
+proof fn news_is_listed(
+  before: [Case],
+  cases: [Case],
+  threshold_sets: [List<Threshold>],
+  changes: [Change],
+  listed: [Int],
+  homes: [Size],
+) {
+  require lists_the_news(before, cases, threshold_sets, changes, listed)
+  require every change in changes { names_the_heir(change, cases, homes) }
+  require every position, case in cases { case.is_standing() == homes.has(position) }
+  claim are_just_the_news(changes, before, cases, threshold_sets)
+
+  prove every j, position in listed {
+    is_event(changes[j].event, before.get(position), cases[position], cases)
+  }
+}
+
 // A spell that continues a free case has one too, which stands if the free one does.
 spec fn take_all_they_can(cases: [Case], found: [Finding], pairs: [Size?]) -> Bool {
   pairs.size == found.size and every i, finding in found {
