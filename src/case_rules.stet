@@ -80,6 +80,14 @@ pub spec fn are_just_the_news(
     }
 }
 
+// The cases that end now share one order, and those that had ended are reopened or left alone.
+pub spec fn end_together(before: [Case], cases: [Case], order: Size) -> Bool {
+  before.size <= cases.size and every position, was in before {
+    case = cases[position]
+    case.is_standing() or if was.is_standing() { case.ending_order() == order } else { case == was }
+  }
+}
+
 // No case is lost or renumbered, and the new ones take the next numbers.
 pub spec fn is_numbered_on(before: [Case], old_count: Int, cases: [Case], count: Int) -> Bool {
   cases.size >= before.size

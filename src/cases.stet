@@ -41,6 +41,7 @@ pub fn reconcile(
   claim go_together(cases, found, current)
   claim if spells.are_apart(found) { opens_no_second_case(before, cases, found, current) }
   claim are_just_the_news(result, before, cases, threshold_sets)
+  claim end_together(before, cases, next_order(before))
 
   // Undoing a join opens no new case.
   claim if have_a_case_each(before, found) { cases.size == before.size }
@@ -114,7 +115,7 @@ pub fn reconcile(
 
   spec housed = cases
   for position in 0..cases.size {
-    invariant are_closed_before(position, housed, homes, cases)
+    invariant are_closed_before(position, housed, homes, cases, order)
     invariant lists_the_news(before, cases, threshold_sets, changes, listed)
     invariant every change in changes { names_the_heir(change, housed, homes) }
     invariant changes.count(change => change.event is :new) == case_count - old case_count
@@ -347,6 +348,20 @@ fn best_free_case(cases: [Case], finding: Finding, taken: [Size?]) -> Size? {
   claim every position, case in cases {
     if case.is_standing() and continues(finding, case.spell) and not taken.has(position) {
       result is some(best) and cases[best].is_standing()
+    }
+  }
+
+  // Otherwise it's one that the spell overlaps if it can be, and then the one that ended last.
+  claim every position, case in cases {
+    if result is some(best)
+        and not cases[best].is_standing()
+        and continues(finding, case.spell)
+        and not taken.has(position) {
+      if overlap(case.spell, finding.spell) == overlap(cases[best].spell, finding.spell) {
+        case.ending_order() <= cases[best].ending_order()
+      } else {
+        overlap(cases[best].spell, finding.spell)
+      }
     }
   }
 

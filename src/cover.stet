@@ -38,8 +38,16 @@ pub fn Cover.adopt(edit self, thresholds: List<Threshold>) -> Size {
   @threshold_sets.size - 1
 }
 
+pub spec fn Cover.meets(self, case: Case, name: Str) -> Bool {
+  any threshold in (@threshold_sets.get(case.threshold_set) else []) {
+    threshold.name == name and threshold.is_met_by(case.spell)
+  }
+}
+
 // Returns the names of the thresholds in a case's row.
 pub fn Cover.thresholds_met(self, case: Case) -> List<Text> {
+  claim every name: Text { result.has(name) == @meets(case, name) }
+
   @threshold_sets[case.threshold_set]
     .filter(threshold => threshold.is_met_by(case.spell))
     .map(threshold => threshold.name)

@@ -17,6 +17,9 @@ pub data Entry {
 
 // Says whether a case's spell begins on a later day than the entry's.
 pub fn Entry.is_before(self, case: Case, cover: Cover) -> Bool {
+  // That's when it begins after the afternoon of the entry's day.
+  claim result == (case.spell.first > 2 * time.days_between(cover.first_day, @date) + 1)
+
   time.days_between(cover.first_day, @date) < case.spell.first / 2
 }
 
@@ -31,6 +34,12 @@ pub table Problem   | message: Str {
 pub type CasesByStudent = Map<Text, List<Case>>
 
 fn Entry.problem(self, known: CasesByStudent, cover: Cover, today: Date) -> Problem? {
+  claim if result is none {
+    @date <= today and known.get(@student) is some(own) and any case in own {
+      case.number == @case and cover.meets(case, @threshold) and not @is_before(case, cover)
+    }
+  }
+
   own = known.get(@student) else return :unknown_case
   case = own.first_where(one => one.number == @case) else return :unknown_case
   if not cover.thresholds_met(case).has(@threshold) { return :unknown_threshold }
@@ -49,8 +58,27 @@ pub fn record(
   cover: Cover,
   today: Date,
 ) {
+  spec saved = old all
+
+  // The saved entries stay as they are, and only given ones are added, once each.
+  claim all.size >= saved.size and all[..saved.size] == saved
+  claim every i in saved.size..all.size { given.has(all[i]) and not all[..i].has(all[i]) }
+  claim succeeds == every entry in given {
+    saved.has(entry) or entry.problem(known, cover, today) is none
+  }
+
+  // Afterwards they're all there, so recording them again changes nothing, on any day.
+  claim if succeeds {
+    every entry in given { all.has(entry) }
+  }
+
+  claim if (every entry in given { saved.has(entry) }) { all == saved }
+
   var seen = Set.of(all)
   for index, entry in given {
+    invariant every one: Entry { seen.has(one) == all.has(one) }
+    invariant every i in saved.size..all.size { given.has(all[i]) and not all[..i].has(all[i]) }
+
     if not seen.add(entry) { continue }
     if entry.problem(known, cover, today) is some(problem) { fail Refused { index, problem } }
     all.push(entry)

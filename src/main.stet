@@ -276,6 +276,10 @@ fn wrong_line(file: cli.File, line: Size, message: Str) -> Failure {
 }
 
 fn record_calls(options: Recording) {
+  // It saves the cases and entries that it has read, so nobody else may have saved since.
+  claim before casebook.open(_) { io.lock returned _ }
+  claim before Clock.now() { io.lock returned _ }
+
   // The file is read first, since it may be a pipe that's slow, or whose writer needs the lock.
   calls = load_calls(options.calls)
 

@@ -16,10 +16,20 @@ spec fn follows_pairs(before: [Case], pairs: [Size?], homes: [Size], cases: [Cas
 }
 
 // Up to `end`, the cases that have no spell no longer stand.
-spec fn are_closed_before(end: Int, housed: [Case], homes: [Size], cases: [Case]) -> Bool {
+spec fn are_closed_before(
+  end: Int,
+  housed: [Case],
+  homes: [Size],
+  cases: [Case],
+  order: Size,
+) -> Bool {
   cases.size == housed.size and every position, was in housed {
     is_closed = position < end and was.is_standing() and not homes.has(position)
-    if is_closed { has_just_ended(was, cases[position]) } else { cases[position] == was }
+    if is_closed {
+      has_just_ended(was, cases[position]) and cases[position].ending_order() == order
+    } else {
+      cases[position] == was
+    }
   }
 }
 
