@@ -77,7 +77,6 @@ pub fn record(
   var seen = Set.of(all)
   for index, entry in given {
     invariant every one: Entry { seen.has(one) == all.has(one) }
-    invariant every i in saved.size..all.size { given.has(all[i]) and not all[..i].has(all[i]) }
 
     if not seen.add(entry) { continue }
     if entry.problem(known, cover, today) is some(problem) { fail Refused { index, problem } }

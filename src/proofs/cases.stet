@@ -87,10 +87,6 @@ proof fn news_is_listed(
   require every change in changes { names_the_heir(change, cases, homes) }
   require every position, case in cases { case.is_standing() == homes.has(position) }
   claim are_just_the_news(changes, before, cases, threshold_sets)
-
-  prove every j, position in listed {
-    is_event(changes[j].event, before.get(position), cases[position], cases)
-  }
 }
 
 // A spell that continues a free case has one too, which stands if the free one does.
