@@ -1,7 +1,9 @@
 # Notes
 
 ## Open questions
-None.
+- **Should `history` guard notes from spreadsheets?** A note that starts with `=`, `+`, `-` or `@` is
+  printed as it was recorded, since only a comma or a quote may change it. A spreadsheet that opens
+  the report may run it as a formula, which no other cell of any report can be.
 
 ## Rules that must always hold
 1. A closure neither lengthens nor breaks a spell.
