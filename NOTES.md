@@ -1,9 +1,10 @@
 # Notes
 
 ## Open questions
-- **Should `history` guard notes from spreadsheets?** A note that starts with `=`, `+`, `-` or `@` is
-  printed as it was recorded, since only a comma or a quote may change it. A spreadsheet that opens
-  the report may run it as a formula, which no other cell of any report can be.
+- **Who updates a school that no officer asks for?** `update --school` can't list another school's
+  changes, so by rule 5 it can't save them either. That school's spells get their cases, and its
+  cases are withdrawn, at its own next update or the whole district's. Until then `cases` and `due`
+  show it as it was, and nothing warns that it has fallen behind.
 
 ## Rules that must always hold
 1. A closure neither lengthens nor breaks a spell.
@@ -21,6 +22,9 @@
 11. No update loses or changes an entry, and recording changes no case.
 12. Recording a file twice is the same as recording it once.
 13. Lost or damaged entries are refused, and never read as none.
+14. A report for one school never has a row for another school's student.
+15. An update for one school changes no case of another school's student, so their changes are still
+    there to be listed.
 
 ## Other rules
 - The calendar overrules the register: any mark in a closed session is ignored, even a present one.
@@ -49,6 +53,10 @@
   still succeeds.
 - `update` makes the casebook's folder if it's missing, even if it then refuses an input. A casebook
   refuses a year that begins on another day, and an earlier `--as-of` than its last.
+- The casebook has one last `--as-of` for all schools. An update for any school moves it on, even if
+  that school has no students.
+- An update for one school gives its new cases the next numbers, and keeps none back for other
+  schools. So a case's number depends on the order in which the schools are updated.
 - If `update` prints to a file that its user may open, it syncs that before it saves the casebook.
   Whoever reads its report from a pipe has to keep it safe.
 - A damaged casebook is refused, with exit code 1, and nothing is printed from it. So is one
