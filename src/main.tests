@@ -883,6 +883,16 @@ test "a growing file of calls is recorded each night, as the registers are corre
   })
 }
 
+test "a note that a spreadsheet would take for a formula is printed as it was recorded"
+    with scenarios {
+  with_sample(() => {
+    expect night(10, "NNNN").size == 1
+    lines = ["=1+1", "+44 20", "-none-", "@home"].map(note => "2024-09-04,ada,1,call,tried,{note}")
+    record_lines(lines.join("\n"))
+    expect rows(history) == lines
+  })
+}
+
 test "calls need a casebook, and don't make one" with scenarios {
   with_sample(() => {
     write_calls("")
