@@ -12,6 +12,7 @@ pub data District {
   codes: CodeTable,
   thresholds: List<Threshold> = [],
   calendars: Map<Text, Mask> = Map(),  // the sessions when each school is open
+  chosen_school: Text? = none,         // the one that this run is for, if not all
 }
 
 pub table Problem | message: Str {
@@ -65,6 +66,10 @@ pub fn parse(text: Str) -> District {
 pub fn District.stop_after(edit self, day: Date) {
   end = @year.sessions_through(day)
   for _, edit calendar in @calendars { calendar.truncate(end) }
+}
+
+pub fn District.leaves_out(self, school: Str) -> Bool {
+  @chosen_school is some(chosen) and chosen != school
 }
 
 // A district whose file has been read up to some line.

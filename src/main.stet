@@ -38,6 +38,7 @@ data Inputs {
   district: cli.File,   // the year, codes, thresholds and calendars
   registers: cli.File,  // a line of STUDENT,SCHOOL,CODES for each student
   as_of: Date?,         // the last day to count, if not today
+  school: Text?,        // list only this school's students
 }
 
 data Update {
@@ -64,7 +65,10 @@ data History {
 Command is cli.Cli
 
 Inputs is cli.Cli {
-  district as "DISTRICT", registers as "REGISTERS", as_of as "--as-of DATE"
+  district as "DISTRICT",
+  registers as "REGISTERS",
+  as_of as "--as-of DATE",
+  school as "--school NAME"
 }
 
 Update is cli.Cli {
@@ -97,12 +101,17 @@ fn last_day_to_count(as_of: Date?) -> Date {
   day
 }
 
-fn load_district(file: cli.File, as_of: Date) -> District {
+fn load_district(file: cli.File, as_of: Date, school: Text?) -> District {
   text = io.read_text(file.path()) catch e {
     fail if e.reason is :not_utf8 { refusal(e.unquoted()) } else { read_failure(e.unquoted()) }
   }
 
   var loaded = district.parse(text) catch e { fail refusal("{file.text()}: {e}") }
+  if school is some(name) and not loaded.calendars.has(name) {
+    fail refusal("{file.text()}: there's no school called {name}")
+  }
+
+  loaded.chosen_school = school
   loaded.stop_after(as_of)
   loaded
 }
@@ -136,7 +145,7 @@ fn incomplete(e: printer.Unprinted) -> Failure {
 }
 
 fn print_totals(inputs: Inputs) {
-  district = load_district(inputs.district, last_day_to_count(inputs.as_of))
+  district = load_district(inputs.district, last_day_to_count(inputs.as_of), inputs.school)
   students = scan_registers(inputs.registers, district, marks.put_totals)
   print_parts(reports.totals_header, students.part_count(), part => reports.totals(students, part))
 }
@@ -152,7 +161,7 @@ fn find_spells(file: cli.File, district: District, keeps_index: Bool = false) ->
 }
 
 fn print_spells(inputs: Inputs) {
-  district = load_district(inputs.district, last_day_to_count(inputs.as_of))
+  district = load_district(inputs.district, last_day_to_count(inputs.as_of), inputs.school)
   students = find_spells(inputs.registers, district)
   (dates, labels) = (Dates.new(district.year.first_day), Labels.new(district.thresholds))
   print_parts(reports.spells_header, students.part_count(), part => {
@@ -234,7 +243,7 @@ fn update_cases(options: Update) {
   folder = options.casebook
   _lock = lock_casebook(folder)
   as_of = last_day_to_count(options.as_of)
-  district = load_district(options.district, as_of)
+  district = load_district(options.district, as_of, school: none)
   var book = reading(folder, () => casebook.open(folder.path()))
     else Casebook.new(Cover { first_day: district.year.first_day, as_of })
   book.cover.advance(district.year, as_of) catch e { fail refusal("{folder.text()}: {e}") }

@@ -1131,3 +1131,86 @@ test "entries stay with their case's number, and count unless its spell begins o
     expect due_for_ada() == ["18: call welfare,0,"]
   })
 }
+
+const three_schools = "{open_every_day}\nschool elm\nclosed 2024-09-03\nschool ash\n"
+const first_night = "ada,oak,NNNN//\nben,elm,NN//NN//\ncleo,oak,//II--\ndev,elm,//////\n"
+
+fn with_three_schools(scene: fn()) {
+  with_sample(() => {
+    write_file("district", three_schools)
+    write_file("registers", first_night)
+    scene()
+  })
+}
+
+test "totals and spells can be listed for one school" with scenarios {
+  with_three_schools(() => {
+    expect run_command("totals district registers --school elm --as-of 2024-09-05") == printed("""
+      student,possible,present,excused,unexplained,unrecorded
+      ben,6,2,0,4,0
+      dev,6,4,0,0,2
+      """)
+    expect run_command("find district registers --as-of 2024-09-05 --school oak") == printed("""
+      student,first,last,excused,unexplained,unrecorded,returned,thresholds
+      ada,2024-09-02 am,2024-09-03 pm,0,4,0,2024-09-04 am,call
+      """)
+  })
+}
+
+// Those that take `--school`, each with its header.
+const school_commands: List<(Text, Text)> = [
+  ("totals district registers", reports.totals_header),
+  ("find district registers", reports.spells_header),
+]
+
+test "a school with no students gives the header alone" with scenarios {
+  with_three_schools(() => {
+    (command, header) = each(school_commands)
+    expect run_command("{command} --as-of 2024-09-05 --school ash")
+      == CommandResult { stdout: header }
+  })
+}
+
+test "a school has to be named just as it is in the district file" with scenarios {
+  with_three_schools(() => {
+    for (command, _) in school_commands {
+      for name in ["Oak", "oa", "oaks", "oak,elm"] {
+        expect run_command("{command} --school {name}")
+          == failed(1, "district: there's no school called {name}")
+      }
+    }
+
+    expect run_command(list_cases) == failed(2, "book: there's no casebook here")
+  })
+}
+
+test "for one school, the whole register file is still checked" with scenarios {
+  with_three_schools(() => {
+    (lines, message) = each(
+      (
+        "ada,oak,NNNN//\nben,elm,NN//N?//\n",
+        "line 2: the code for 2024-09-04 pm isn't in the district file",
+      ),
+      ("ada,oak,NNNN\nben,fir,\n", "line 2: the school isn't in the district file"),
+      ("ada,elm,\nada,oak,NNNN\n", "line 2: the student already has a line"),
+      ("ada,oak,NNNN\nben,elm,\nben,ash,\n", "line 3: the student already has a line"),
+      ("\n", "there are no students in the file"),
+    )
+
+    write_file("registers", lines)
+    for (command, _) in school_commands {
+      expect run_command("{command} --school oak") == failed(1, "registers: {message}")
+    }
+
+    expect run_command(list_cases) == failed(2, "book: there's no casebook here")
+  })
+}
+
+test "the commands that don't read the registers don't take a school" with scenarios {
+  with_entries(() => {
+    for command in [list_cases, record, history, list_due] {
+      outcome = run_command("{command} --school oakfield")
+      expect outcome.exit_code == 2 and outcome.stdout == "" and outcome.stderr.contains("--school")
+    }
+  })
+}

@@ -40,8 +40,9 @@ pub Invalid is Shown {
   }
 }
 
-// Returns the students in the file's order, each with what `summarize` makes of their marks. Fails
-// for the first line that's wrong, or if there's nobody, as when an export has failed.
+// Returns the students in the file's order, each with what `summarize` makes of their marks, unless
+// their school is left out. Fails for the first line that's wrong, whichever school it's for, or if
+// there's nobody, as when an export has failed.
 pub inline fn scan(
   take file: io.File,
   district: District,
@@ -136,12 +137,13 @@ fn read_batch(
   Lines { students: writer.finish(), count, blanks: take reader.blanks, problem }
 }
 
-type Span { start: Size = 0, size: Size = 0 }
+type Span { start: Size = 0, size: Size = 0, is_left_out: Bool = false }
 
 simd fn add_students(bytes: [u8], spans: [Span], summaries: Summaries, edit students: roll.Writer) {
   summaries.for_each(spans.size, (student, size, summary) => {
     span = spans[student]
-    students.add(bytes[span.start..span.start + span.size], size, summary)
+    name = bytes[span.start..span.start + span.size]
+    if span.is_left_out { students.add_left_out(name) } else { students.add(name, size, summary) }
   })
 }
 
@@ -153,7 +155,8 @@ type Reader {
   name_size: Size = 0,
   school_field: Text,  // with the commas on either side
   calendar: Calendar = Mask {},
-  rest_size: Size = 0,  // what's between that and the LF
+  is_left_out: Bool = false,
+  rest_size: Size = 0,  // what's between the school's field and the LF
 }
 
 // Reads the next `students_at_once` students. Returns how many there were, which is fewer at the
@@ -197,7 +200,7 @@ simd fn Reader.read(
       continue
     }
 
-    @names[count] = Span { start, size: @name_size }
+    @names[count] = Span { start, size: @name_size, is_left_out: @is_left_out }
     count += 1
     start = bytes.size - rest.size + @rest_size + 1
     @start = start
@@ -222,7 +225,9 @@ fn Reader.find_school(edit self, bytes: [u8], district: District) -> Bool {
   size = names.size_at_start(rest)
   if rest.get(size) != ',' { return false }
   field = bytes[..size + 2].utf8() else panic("a name is ASCII")
-  @calendar = district.calendars.get(field[1..size + 1]) else return false
+  school = field[1..size + 1]
+  @calendar = district.calendars.get(school) else return false
+  @is_left_out = district.leaves_out(school)
   @school_field.clear()
   @school_field.add(field)
   true

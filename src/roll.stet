@@ -4,6 +4,9 @@
 // A record is a name and then a summary, and their sizes are in a list of their own. The low four
 // bits hold the name's, or 0 if that's too large and starts the record as a LEB128. The other
 // twelve hold the summary's.
+//
+// In a run for one school, the other schools' students are *left out*. They can be found by name,
+// but their summaries are empty.
 import leb128
 import masks
 import ./buffer { Buffer }
@@ -40,7 +43,18 @@ const max_part_size = 2048
 // The index leads to a group of this many rows, which are then searched in turn.
 const group_size = 8
 
-pub type Part { records: List<u8>, sizes: List<u16>, group_starts: List<Size>, hashes: List<u32> }
+// Has a bit for each position in a part.
+type Positions = [u64; max_part_size / 64]
+
+const no_positions: Positions = [0; max_part_size / 64]
+
+pub type Part {
+  records: List<u8>,
+  sizes: List<u16>,
+  group_starts: List<Size>,
+  hashes: List<u32>,
+  left_out: Positions,
+}
 
 pub fn Part.count(self) -> Size { @sizes.size }
 
@@ -51,6 +65,7 @@ pub type Writer {
   sizes: [u16; max_part_size],
   hashes: [u32; max_part_size],
   group_starts: [Size; max_part_size / group_size],
+  left_out: Positions,
   position: Size,
   seed: u64,
 }
@@ -62,6 +77,7 @@ pub fn Writer.new(seed: u64) -> Writer {
     sizes: [0; max_part_size],
     hashes: [0; max_part_size],
     group_starts: [0; max_part_size / group_size],
+    left_out: no_positions,
     position: 0,
     seed,
   }
@@ -85,6 +101,12 @@ pub inline fn Writer.add(edit self, name: [u8], summary_size: Size, summary: [u8
   @records.put_first(summary, summary_size)
 }
 
+pub fn Writer.add_left_out(edit self, name: [u8]) {
+  @add(name, 0, [])
+  position = @position - 1
+  @left_out[position / 64] |= u64(1) << (position % 64)
+}
+
 // A part is copied out, so that it takes no more memory than it needs.
 fn Writer.end_part(edit self) {
   @parts.push(Part {
@@ -92,9 +114,11 @@ fn Writer.end_part(edit self) {
     sizes: copy @sizes[..@position],
     group_starts: copy @group_starts[..@position.ceil_div(group_size)],
     hashes: copy @hashes[..@position],
+    left_out: @left_out,
   })
 
   @records.clear()
+  @left_out = no_positions
   @position = 0
 }
 
@@ -202,6 +226,11 @@ pub fn Roll.part_size(self, part: Size) -> Size { @parts[part].count() }
 pub fn first_row(part: Size) -> Size { part * max_part_size }
 
 pub fn Roll.row_limit(self) -> Size { first_row(@parts.size) }
+
+pub inline fn Roll.is_left_out(self, row: Size) -> Bool {
+  position = row % max_part_size
+  (@parts[row / max_part_size].left_out[position / 64] >> (position % 64)) & 1 == 1
+}
 
 // Returns how many findings each row's summary has.
 pub simd fn Roll.finding_counts(self) -> List<u16> {

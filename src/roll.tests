@@ -73,3 +73,18 @@ test "a finder agrees with the index, whatever order it's asked in" (steps: List
     expect finder.find(roll, name).map(((place, _)) => place) == roll.find(name)
   }
 }
+
+test "students who are left out are found with no summary, wherever they come in a part" {
+  step = each(1, 3, 65)
+  var writer = Writer.new(0x1234_5678_9abc_def1)
+  for n in 0..max_part_size + 70 {
+    if n % step == 0 { writer.add_left_out("s{n}") } else { writer.add("s{n}", 1, [7]) }
+  }
+
+  roll = Roll.new(writer.finish(), 0x1234_5678_9abc_def1, keeps_index: true)
+  for n in 0..max_part_size + 70 {
+    place = roll.find("s{n}") else panic("they were added")
+    expect roll.is_left_out(place.row) == (n % step == 0)
+    expect roll.record(place).summary.is_empty() == (n % step == 0)
+  }
+}
