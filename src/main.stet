@@ -46,6 +46,7 @@ data Update {
   registers: cli.File,  // a line of STUDENT,SCHOOL,CODES for each student
   casebook: cli.File,   // the folder that keeps the year's cases
   as_of: Date?,         // the last day to count, if not today
+  school: Text?,        // list and save only this school's changes
 }
 
 data Listing {
@@ -75,7 +76,8 @@ Update is cli.Cli {
   district as "DISTRICT",
   registers as "REGISTERS",
   casebook as "--casebook FOLDER",
-  as_of as "--as-of DATE"
+  as_of as "--as-of DATE",
+  school as "--school NAME"
 }
 
 Listing is cli.Cli { casebook as "--casebook FOLDER" }
@@ -243,7 +245,7 @@ fn update_cases(options: Update) {
   folder = options.casebook
   _lock = lock_casebook(folder)
   as_of = last_day_to_count(options.as_of)
-  district = load_district(options.district, as_of, school: none)
+  district = load_district(options.district, as_of, options.school)
   var book = reading(folder, () => casebook.open(folder.path()))
     else Casebook.new(Cover { first_day: district.year.first_day, as_of })
   book.cover.advance(district.year, as_of) catch e { fail refusal("{folder.text()}: {e}") }

@@ -1161,6 +1161,7 @@ test "totals and spells can be listed for one school" with scenarios {
 const school_commands: List<(Text, Text)> = [
   ("totals district registers", reports.totals_header),
   ("find district registers", reports.spells_header),
+  (update, reports.changes_header),
 ]
 
 test "a school with no students gives the header alone" with scenarios {
@@ -1212,5 +1213,85 @@ test "the commands that don't read the registers don't take a school" with scena
       outcome = run_command("{command} --school oakfield")
       expect outcome.exit_code == 2 and outcome.stdout == "" and outcome.stderr.contains("--school")
     }
+  })
+}
+
+const second_night = "ada,oak,NNNN//\nben,elm,II//II//\ncleo,oak,//II--\ndev,elm,//////NNNN\n"
+
+test "an update for one school lists and saves its changes" with scenarios {
+  with_three_schools(() => {
+    expect rows("{update} --as-of 2024-09-05") == [
+      "new,1,ada,2024-09-02 am,2024-09-03 pm,0,4,0,2024-09-04 am,call",
+      "new,2,ben,2024-09-02 am,2024-09-04 pm,0,4,0,2024-09-05 am,call",
+    ]
+
+    write_file("registers", second_night)
+    expect run_command("{update} --as-of 2024-09-06 --school elm") == printed("""
+      change,case,student,first,last,excused,unexplained,unrecorded,returned,thresholds
+      withdrawn,2,ben,2024-09-02 am,2024-09-04 pm,0,4,0,2024-09-05 am,call
+      new,3,dev,2024-09-05 am,2024-09-06 pm,0,4,0,,call
+      """)
+    expect rows(list_cases) == [
+      "1,ada,2024-09-02 am,2024-09-03 pm,0,4,0,2024-09-04 am,call",
+      "3,dev,2024-09-05 am,2024-09-06 pm,0,4,0,,call",
+    ]
+  })
+}
+
+test "another school's changes wait for an update that lists them" with scenarios {
+  with_three_schools(() => {
+    write_file("registers", "ada,oak,NNNN\nben,oak,NNNN\ncleo,oak,NNNN\n")
+    expect rows(update).size == 3
+    standing = rows(list_cases)
+
+    write_file(
+      "registers",
+      "ada,oak,////\nben,oak,NNNNNNNNNN\ncleo,oak,NNNN/NNNN\ndev,oak,NNNN\neli,elm,NN//NN\n",
+    )
+    eli: Text = "4,eli,2024-09-02 am,2024-09-04 pm,0,4,0,,call"
+    expect rows("{update} --school elm") == ["new,{eli}"]
+    expect rows("{update} --school ash").is_empty()
+    expect rows(list_cases) == standing + [eli]
+
+    expect rows(each("{update} --school oak", update)) == [
+      "withdrawn,1,ada,2024-09-02 am,2024-09-03 pm,0,4,0,,call",
+      "escalated,2,ben,2024-09-02 am,2024-09-06 pm,0,10,0,,call welfare",
+      "new,5,cleo,2024-09-04 pm,2024-09-06 am,0,4,0,,call",
+      "new,6,dev,2024-09-02 am,2024-09-03 pm,0,4,0,,call",
+    ]
+
+    expect rows(update).is_empty()
+  })
+}
+
+test "a student who has moved is their new school's, and isn't missing" with scenarios {
+  with_three_schools(() => {
+    expect rows(update).size == 2
+
+    // Elm was shut on one of Ada's two days, and Ben has gone from the file.
+    write_file("registers", "ada,elm,NNNN//\n")
+    stderr = "spells: ben isn't in the registers, so their cases stay as they were\n"
+    expect run_command("{update} --school oak")
+      == CommandResult { stdout: reports.changes_header, stderr }
+    withdrawn = "withdrawn,1,ada,2024-09-02 am,2024-09-03 pm,0,4,0,2024-09-04 am,call\n"
+    expect run_command("{update} --school elm")
+      == CommandResult { stdout: reports.changes_header + withdrawn, stderr }
+  })
+}
+
+test "all schools share the casebook's date, which an unknown one doesn't move on" with scenarios {
+  with_three_schools(() => {
+    expect rows("{update} --as-of 2024-09-05 --school oak").size == 1
+    expect run_command("{update} --school Elm").exit_code == 1
+    expect rows("{update} --as-of 2024-09-06 --school ash").is_empty()
+    expect run_command("{update} --as-of 2024-09-05 --school elm")
+      == failed(1, "book: the casebook already runs to 2024-09-06, and can't go back")
+  })
+}
+
+test "officers who update at once act as if one came after the other" with scenarios {
+  with_three_schools(() => {
+    other = each("{update} --school elm", update)
+    scenarios.check_concurrent("{update} --school oak", other, reads: [list_cases])
   })
 }

@@ -29,7 +29,10 @@ pub simd fn of_page(page: Page, found: Roll, cover: Cover, current: Size) -> Rev
   page.for_each_student((student, is_patched) => {
     if finder.find(found, student.name) is some((place, summary)) {
       review.rows.push(place.row)
+
+      // The changes of a student who is left out wouldn't be listed, so they mustn't be saved.
       if not is_up_to_date(student, summary, current)
+          and not found.is_left_out(place.row)
           and review.revise(student, place, summary, cover, current) {
         return
       }

@@ -23,7 +23,7 @@ pub type Revision {
 }
 
 // `found` has every student in the registers, with their spells that meet a threshold. Other
-// students' cases are left as they are.
+// students' cases stay as they are, and so do those of the students who are left out.
 pub fn Revision.new(book: Casebook, take found: Roll, thresholds: List<Threshold>) -> Revision {
   var cover = book.cover
   current = cover.adopt(thresholds)
