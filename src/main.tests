@@ -487,6 +487,12 @@ test "whatever fails, the casebook is the old one or the new one" with scenarios
   })
 }
 
+fn warnings(missing: [Text]) -> Text {
+  missing
+    .map(name => "spells: {name} isn't in the registers, so their cases stay as they were\n")
+    .join("")
+}
+
 test "night after night, the reports are the plain version's" (seed: u64) with scenarios {
   with_sample(() => {
     var rng = random.new(seed), book = plain.Casebook.new()
@@ -502,9 +508,8 @@ test "night after night, the reports are the plain version's" (seed: u64) with s
       }
 
       stdout = book.update(tonight)
-      warnings = book.unchecked(tonight)
-        .map(name => "spells: {name} isn't in the registers, so their cases stay as they were\n")
-      expect run_command(update) == CommandResult { stdout, stderr: warnings.join("") }
+      stderr = warnings(book.unchecked(tonight))
+      expect run_command(update) == CommandResult { stdout, stderr }
       expect run_command(list_cases) == CommandResult { stdout: book.cases() }
       expect run_command("find district registers") == CommandResult { stdout: tonight.find() }
       expect run_command("totals district registers") == CommandResult { stdout: tonight.totals() }
@@ -1293,5 +1298,62 @@ test "officers who update at once act as if one came after the other" with scena
   with_three_schools(() => {
     other = each("{update} --school elm", update)
     scenarios.check_concurrent("{update} --school oak", other, reads: [list_cases])
+  })
+}
+
+test "night after night, one school's reports are the plain version's" (seed: u64) with scenarios {
+  with_sample(() => {
+    var rng = random.new(seed), book = plain.Casebook.new()
+    var made_up = plain.made_up_district(edit rng, student_count: 6, days: 1 + rng.below(40))
+    for _ in 0..4 {
+      made_up.move_a_student(edit rng)
+      (tonight, school) = (made_up.next_night(edit rng), rng.below(3))
+      if tonight.students.is_empty() { continue }
+      write_file("district", tonight.file())
+      write_file("registers", tonight.registers())
+
+      (own, inputs) = (tonight.only(school), "district registers --school s{school}")
+      expect run_command("totals {inputs}") == CommandResult { stdout: own.totals() }
+      expect run_command("find {inputs}") == CommandResult { stdout: own.find() }
+      expect run_command("update {inputs} --casebook book")
+        == CommandResult { stdout: book.update(own), stderr: warnings(book.unchecked(tonight)) }
+      expect run_command(list_cases) == CommandResult { stdout: book.cases() }
+    }
+  })
+}
+
+// This doesn't use the plain version's cases, so it can't share a mistake with them.
+test "once every school has been updated, each spell has a case that its own officer was told of" (
+  seed: u64,
+) with scenarios {
+  with_sample(() => {
+    var rng = random.new(seed), told = Map<Text, Text>()  // each standing case's student
+    var made_up = plain.made_up_district(edit rng, student_count: 6, days: 3 + rng.below(10))
+    for _ in 0..2 {
+      _ = made_up.next_night(edit rng)
+      made_up.move_a_student(edit rng)
+      write_file("district", made_up.file())
+      write_file("registers", made_up.registers())
+      for school in 0..3 {
+        for row in rows("{update} --school s{school}") {
+          [change, number, name, ..] = row.split(',').list() else panic("the row is too short")
+          expect made_up.students.any(student => student.name == name and student.school == school)
+          match change {
+            "new" | "reopened" => {
+              expect not told.has(number)
+              told[number] = name
+            }
+            "escalated" => expect told[number] == name
+            else => expect told.swap_remove(number) == name
+          }
+        }
+      }
+
+      standing = rows(list_cases)
+      expect standing.size == told.size
+      expect told.all((number, name) => standing.any(row => row.starts_with("{number},{name},")))
+      expect standing.map(row => "{row.cut(',').1 else ""}").sorted()
+        == rows("find district registers").sorted()
+    }
   })
 }

@@ -64,6 +64,15 @@ pub fn District.next_night(edit self, edit rng: random.Rng) -> District {
   District { ..self, students }
 }
 
+// Returns the district with just one school's students.
+pub fn District.only(self, school: Size) -> District {
+  District { ..self, students: @students.filter(student => student.school == school) }
+}
+
+pub fn District.move_a_student(edit self, edit rng: random.Rng) {
+  @students[rng.below(@students.size)].school = rng.below(@calendars.size)
+}
+
 pub fn District.file(self) -> Text {
   var file = "year {first_day} {day_of(@calendars[0].size - 1)}\n"
   file.add("present /\nexcused I\nunexplained N\nunrecorded -\n")

@@ -21,8 +21,14 @@ fn report(
   header + List.filled_by(count, part => write(part).written().utf8_lossy()).join("")
 }
 
-fn run_update(tonight: plain.District, batch_size: Size, page_size: Size) -> (Text, List<Text>) {
-  settings = district.parse(tonight.file())
+fn run_update(
+  tonight: plain.District,
+  batch_size: Size,
+  page_size: Size,
+  school: Size? = none,
+) -> (Text, List<Text>) {
+  var settings = district.parse(tonight.file())
+  settings.chosen_school = school.map(number => "s{number}")
   lowest = spells.Lowest.of(settings.thresholds)
   Fs.files["registers"] = copy tonight.registers().bytes
   found = registers.scan(
@@ -67,6 +73,24 @@ test "small parts and pages give the plain version's reports, night after night"
     expect changes == expected.update(tonight)
     expect unchecked == expected.unchecked(tonight)
     expect standing_cases() == expected.cases()
+  }
+}
+
+test "updates for one school or all, in any order, give the plain version's reports" (seed: u64) {
+  var rng = random.new(seed), expected = plain.Casebook.new()
+  var made_up = plain.made_up_district(edit rng, student_count: 20, days: 3 + rng.below(10))
+  io.make_folders("book")
+  for _ in 0..4 {
+    made_up.move_a_student(edit rng)
+    tonight = made_up.next_night(edit rng)
+    for _ in 0..1 + rng.below(3) {
+      school: Size? = if rng.below(4) == 0 { none } else { rng.below(3) }
+      (changes, unchecked) =
+        run_update(tonight, batch_size: 100 + rng.below(600), page_size: 1 + rng.below(200), school)
+      expect changes == expected.update(school.map(number => tonight.only(number)) else tonight)
+      expect unchecked == expected.unchecked(tonight)
+      expect standing_cases() == expected.cases()
+    }
   }
 }
 

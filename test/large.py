@@ -104,7 +104,8 @@ marked_years = [open_marks(school, codes) for school, codes in years]
 spells = list(for_every_student([list(spell_rows(marked)) for marked in marked_years]))
 assert spells
 
-expect_rows("totals district registers", for_every_student(list(map(totals_rows, marked_years))))
+totals = list(for_every_student(list(map(totals_rows, marked_years))))
+expect_rows("totals district registers", totals)
 expect_rows("find district registers", spells)
 
 cases = [f"{number},{spell}" for number, spell in enumerate(spells, start=1)]
@@ -171,6 +172,39 @@ expect_rows("update district corrected --casebook book", [])
 expect_rows("cases --casebook book", kept + new_cases)
 expect_rows("history --casebook book", calls)
 expect_rows("due --casebook book", [*due_rows(False), *due_rows(True)])
+
+
+
+def of_school(school, rows, column=0):
+    return [
+        row for row in rows if years[int(row.split(",")[column][1:]) % DISTINCT_YEARS][0] == school
+    ]
+
+
+# Two schools start another casebook. The rest of the district's cases are still new after that.
+listed = []
+for school in ("school10", "school1"):
+    inputs = f"district registers --school {school}"
+    own = of_school(school, spells)
+    assert own
+    expect_rows(f"totals {inputs}", of_school(school, totals))
+    expect_rows(f"find {inputs}", own)
+    expect_rows(f"update {inputs} --casebook shared",
+                (f"new,{number},{spell}" for number, spell in enumerate(own, len(listed) + 1)))
+    listed += own
+
+already_listed = set(listed)
+rest = [spell for spell in spells if spell not in already_listed]
+expect_rows("update district registers --casebook shared",
+            (f"new,{number},{spell}" for number, spell in enumerate(rest, len(listed) + 1)))
+
+# Every school's registers are corrected, but only one school's cases are withdrawn.
+cases = [f"{number},{spell}" for number, spell in enumerate(listed + rest, start=1)]
+write_lines("corrected", (line(f"s{n}", n, is_corrected=True) for n in range(STUDENTS)))
+own = of_school("school10", cases, column=1)
+expect_rows("update district corrected --casebook shared --school school10",
+            (f"withdrawn,{case}" for case in own))
+expect_rows("cases --casebook shared", cases[len(own):])
 
 # A repeated name is found however far it is from the first, in a file or a pipe.
 with open("registers", "a") as file:
