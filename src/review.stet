@@ -25,8 +25,17 @@ pub data Review {
 
 // `current` is the position of the district's thresholds in the cover.
 pub simd fn of_page(page: Page, found: Roll, cover: Cover, current: Size) -> Review {
+  // A student who is left out has no change listed, and their cases aren't revised.
+  claim if succeeds {
+    every notice in result.notices { not found.is_left_out(notice.place.row) }
+  }
+
+  claim before Review.revise(place: revised) { not found.is_left_out(revised.row) }
+
   var review = Review {}, finder = roll.Finder.new()
   page.for_each_student((student, is_patched) => {
+    invariant every notice in review.notices { not found.is_left_out(notice.place.row) }
+
     if finder.find(found, student.name) is some((place, summary)) {
       review.rows.push(place.row)
 
@@ -97,6 +106,8 @@ fn Review.revise(
   cover: Cover,
   current: Size,
 ) -> Bool {
+  claim every notice in @notices { notice.place == place or (old @notices).has(notice) }
+
   before = student.case_list(cover)
   var known = copy before, case_count = cover.case_count
   found = spells.list_found(summary)
