@@ -68,10 +68,6 @@ pub fn District.stop_after(edit self, day: Date) {
   for _, edit calendar in @calendars { calendar.truncate(end) }
 }
 
-pub fn District.leaves_out(self, school: Str) -> Bool {
-  @chosen_school is some(chosen) and chosen != school
-}
-
 // A district whose file has been read up to some line.
 type Draft {
   district: District,

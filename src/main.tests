@@ -1177,6 +1177,16 @@ test "a school with no students gives the header alone" with scenarios {
   })
 }
 
+test "a school isn't confused with one whose name starts the same, or with a student"
+    with scenarios {
+  with_three_schools(() => {
+    write_file("district", "{three_schools}school oakley\nschool Oak\nschool oa\n")
+    write_file("registers", "oak,oakley,\r\n\u{feff}ada,oak,\r\n\nben,Oak,\ncleo,oa,\ndev,oak,\n")
+    expect rows("totals district registers --as-of 2024-09-02 --school oak")
+      == ["ada,2,0,0,0,2", "dev,2,0,0,0,2"]
+  })
+}
+
 test "a school has to be named just as it is in the district file" with scenarios {
   with_three_schools(() => {
     for (command, _) in school_commands {

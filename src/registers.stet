@@ -121,12 +121,18 @@ fn read_batch(
   var reader = Reader { school_field: "" }, writer = roll.Writer.new(seed)
   var marks = List.filled(students_at_once, Marks.new()), summaries = Summaries.new()
   var problem: Problem? = none
+  chosen_field = district.chosen_school.map(school => ",{school},")
   batch.for_each_run(bytes => if problem is none {
     reader.start = 0
     loop {
       count = reader.read(bytes, district, writer.count(), edit marks)
       summarize(marks[..count], edit summaries)
-      add_students(bytes, reader.names[..count], summaries, edit writer)
+      if chosen_field is some(field) {
+        add_one_school(bytes, reader.names[..count], summaries, field, edit writer)
+      } else {
+        add_students(bytes, reader.names[..count], summaries, edit writer)
+      }
+
       if count < students_at_once { break }
     }
 
@@ -137,13 +143,32 @@ fn read_batch(
   Lines { students: writer.finish(), count, blanks: take reader.blanks, problem }
 }
 
-type Span { start: Size = 0, size: Size = 0, is_left_out: Bool = false }
+type Span { start: Size = 0, size: Size = 0 }
 
 simd fn add_students(bytes: [u8], spans: [Span], summaries: Summaries, edit students: roll.Writer) {
   summaries.for_each(spans.size, (student, size, summary) => {
     span = spans[student]
-    name = bytes[span.start..span.start + span.size]
-    if span.is_left_out { students.add_left_out(name) } else { students.add(name, size, summary) }
+    students.add(bytes[span.start..span.start + span.size], size, summary)
+  })
+}
+
+// Leaves out the students whose names aren't followed by that ",SCHOOL,". It's apart from
+// `add_students` so that a run for the whole district has no test to make for each student.
+simd fn add_one_school(
+  bytes: [u8],
+  spans: [Span],
+  summaries: Summaries,
+  school_field: Str,
+  edit students: roll.Writer,
+) {
+  summaries.for_each(spans.size, (student, size, summary) => {
+    Span { start, size: name_size } = spans[student]
+    name = bytes[start..start + name_size]
+    if bytes[start + name_size..].starts_with(school_field) {
+      students.add(name, size, summary)
+    } else {
+      students.add_left_out(name)
+    }
   })
 }
 
@@ -155,8 +180,7 @@ type Reader {
   name_size: Size = 0,
   school_field: Text,  // with the commas on either side
   calendar: Calendar = Mask {},
-  is_left_out: Bool = false,
-  rest_size: Size = 0,  // what's between the school's field and the LF
+  rest_size: Size = 0,  // what's between that and the LF
 }
 
 // Reads the next `students_at_once` students. Returns how many there were, which is fewer at the
@@ -200,7 +224,7 @@ simd fn Reader.read(
       continue
     }
 
-    @names[count] = Span { start, size: @name_size, is_left_out: @is_left_out }
+    @names[count] = Span { start, size: @name_size }
     count += 1
     start = bytes.size - rest.size + @rest_size + 1
     @start = start
@@ -225,9 +249,7 @@ fn Reader.find_school(edit self, bytes: [u8], district: District) -> Bool {
   size = names.size_at_start(rest)
   if rest.get(size) != ',' { return false }
   field = bytes[..size + 2].utf8() else panic("a name is ASCII")
-  school = field[1..size + 1]
-  @calendar = district.calendars.get(school) else return false
-  @is_left_out = district.leaves_out(school)
+  @calendar = district.calendars.get(field[1..size + 1]) else return false
   @school_field.clear()
   @school_field.add(field)
   true

@@ -16,8 +16,8 @@ pub const totals_header = "student,possible,present,excused,unexplained,unrecord
 
 pub fn totals(students: Roll, part: Size) -> Buffer {
   var out = Buffer.new(36 * students.part_size(part))
-  students.for_each_in_part(part, (row, record) => {
-    if students.is_left_out(row) { return }
+  students.for_each_in_part(part, (_, record) => {
+    if record.summary.is_empty() { return }  // The student is left out.
     Totals { present, excused, unexplained, unrecorded } = Totals.read(record.summary)
     out.make_room(record.name.size + 32)
     cells.put_name(edit out, record.name)
