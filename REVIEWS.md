@@ -83,3 +83,94 @@ Each of these was seen, and is allowed by README.md or NOTES.md, but could hurt 
   and the casebook's mode and group after saves.
 
 Not tried: a processor without AVX-512, a second user, and casebooks in the earlier formats.
+
+## 2027-01-08, second review, at 26d5f85
+
+Three more bugs, worst first. The code hasn't changed since the review above, and the first two
+examples use its district, its `--as-of` and its one line of registers.
+
+### Bug 1: undoing two joins in the order they were made opens a new case
+
+Each night corrects just one mark. After night 1, record `2024-09-06,ada,2,call,done,`, which is
+about the middle spell.
+
+| Night | Codes | Right answer | What `update` listed |
+|-|-|-|-|
+| 1 | `NNNN/NNNN/NNNN/` | new 1, 2 and 3 | the same |
+| 2 | `NNNNNNNNN/NNNN/` | 1 merged into 2 | the same |
+| 3 | `NNNNNNNNNNNNNN/` | 2 merged into 3 | the same |
+| 4 | `NNNN/NNNNNNNNN/` | 1 reopened | 2 reopened, with the first spell's dates |
+| 5 | `NNNN/NNNN/NNNN/` | 2 reopened | `new,4,ada,2024-09-07 am,2024-09-08 pm,…` |
+
+Night 5 only undoes a join, so by rule 8 of NOTES.md it opens no new case. Instead the last spell is
+listed as new a second time. `due` should list the first and last spells, as it did after night 1.
+It lists the middle and last, so **the first, which nobody called about, stays off the list.**
+
+The harm is that of the bug above, but no update here has two corrections. So README.md's warning
+about "other corrections" that come with the undoing doesn't cover it. Night 4 follows the rule that
+a spell prefers the case that stood most recently, which can't hold together with rule 8 here.
+
+### Bug 2: after an earlier join, a split never lists the running absence
+
+No join is undone here. After night 3, record `2024-09-08,ada,2,call,done,`.
+
+| Night | Codes | Right answer | What `update` listed |
+|-|-|-|-|
+| 1 | `NNNN/NNNN` | new 1 and 2 | the same |
+| 2 | `NNNNNNNNN` | 1 merged into 2 | the same |
+| 3 | `NNNNNNNNN--NN` | nothing | the same |
+| 4 | `NNNNNNNNN//NNNN` | new 3, from 2024-09-07 pm | `reopened,1,ada,2024-09-02 am,2024-09-06 am,…` |
+
+On night 4 a late register splits case 2's spell. README.md says that the earliest part keeps the
+case, and that a later one with no case is listed as new, with no entries. Instead the running
+absence becomes case 2 with no row to say so, and takes the call with it. **`due` lists the old
+absence again, and leaves off the one that's still running.** Without night 1, and with the call
+recorded for case 1, the program lists the running absence as new, and `due` has just that.
+
+This is the fault that the ticket at ba2f184 asked to have mended. NOTES.md allows it, since an
+earlier part that can "reopen another case does so", but README.md gives no such exception.
+
+### Bug 3: an update can fail after saving, and README.md says to discard its only report
+
+With a new folder, this makes the save's last rename meet a full disk:
+
+    strace -f -o /dev/null -e inject=renameat:error=ENOSPC:when=4 tmp/main update \
+      sample/district.txt sample/registers.csv --casebook tmp/book --as-of 2024-09-13
+
+It lists Ada and Cleo as new, says "cases.next: the disk is full", and exits with 3. README.md says
+"Discard the report of an update that fails, and run it again". The second run should then list
+them, or else the first should say that its report has to be kept (rule 5). But the second prints
+the header alone and exits with 0, so **no report that's kept ever lists them.** `cases` and `due`
+do have them.
+
+An error in one of the last syncs does the same, whether patches or the whole casebook are saved,
+and so does a signal at that moment. It's rare: 500 SIGTERMs at random times never hit it.
+
+### For the owner to decide
+
+These were seen too, and are allowed by README.md or NOTES.md.
+1. **An out-of-date register file withdraws cases.** After `////NNNN`, an update from the older
+   `////` withdraws the case and empties `due`, though the child is still away. An earlier `--as-of`
+   is refused for that reason, but an earlier file isn't.
+2. **A move can withdraw a real absence.** `NNNN/` has a case at one school. If the student moves to
+   one that was closed on 2024-09-03, it's withdrawn. With `--school`, only the new school's officer
+   is told.
+3. **Damage in the earlier formats can be believed.** Of 1,200 one-bit changes to a first-format
+   casebook, 313 made `cases` print something else, with exit code 0. A second-format one that had
+   lost `patches` listed Ada as new again, and gave her number to Ben.
+
+### Tried, with nothing wrong found
+- Which case a spell takes, against NOTES.md's order of preference and rule 7, on 100,000 random
+  histories of eight nights. Also a one-mark join that's undone by the very next update, on over
+  100,000 more.
+- Casebooks written by builds of the three earlier formats, on 150 random districts, and then
+  converted by `update` or `record`. The earlier builds refuse them afterwards.
+- A build with `--no-avx512` against the usual one on those districts, and on 400,000 students.
+- An error, SIGTERM or SIGKILL at each write, sync, rename and lock of `update` and `record`, from
+  each format, in about 1,400 runs. The casebook was always the old one or the new one, and the next
+  run left no stray file.
+- Speed without `--school`, which is within 5% of the build before it for each command.
+- Access control lists on the casebook's files, standard error that's full or closed, empty
+  options, and years from 0000 to 9999.
+
+Not tried: a second user, and a real power cut.
