@@ -1,10 +1,7 @@
 # Notes
 
 ## Open questions
-- **Who updates a school that no officer asks for?** `update --school` can't list another school's
-  changes, so by rule 5 it can't save them either. That school's spells get their cases, and its
-  cases are withdrawn, at its own next update or the whole district's. Until then `cases` and `due`
-  show it as it was, and nothing warns that it has fallen behind.
+None.
 
 ## Rules that must always hold
 1. A closure neither lengthens nor breaks a spell.
@@ -55,6 +52,7 @@
   refuses a year that begins on another day, and an earlier `--as-of` than its last.
 - The casebook has one last `--as-of` for all schools. An update for any school moves it on, even if
   that school has no students.
+- Nothing warns that a school has gone without an update.
 - An update for one school gives its new cases the next numbers, and keeps none back for other
   schools. So a case's number depends on the order in which the schools are updated.
 - If `update` prints to a file that its user may open, it syncs that before it saves the casebook.
