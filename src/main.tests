@@ -1231,6 +1231,29 @@ test "the commands that don't read the registers don't take a school" with scena
   })
 }
 
+test "an option that's given twice is refused by name, and nothing is printed or saved"
+    with scenarios {
+  with_three_schools(() => {
+    for (command, option) in [
+      ("find district registers --school oak --school elm", "--school"),
+      ("totals district registers --school oak --school=oak", "--school"),
+      ("update --school oak district registers --casebook book --school elm", "--school"),
+      ("{update} --as-of 2024-09-05 --as-of 2024-09-06", "--as-of"),
+      ("{update} --casebook book", "--casebook"),
+      ("{list_cases} --casebook other", "--casebook"),
+      ("{record} --casebook other", "--casebook"),
+      ("{list_due} --casebook other", "--casebook"),
+      ("{history} --student ada --student ben", "--student"),
+    ] {
+      outcome = run_command(command)
+      expect outcome.exit_code == 2 and outcome.stdout == ""
+      expect outcome.stderr.contains("{option} was given twice")
+    }
+
+    expect not scenarios.main_host().run_function(() => io.exists("book"))
+  })
+}
+
 const second_night = "ada,oak,NNNN//\nben,elm,II//II//\ncleo,oak,//II--\ndev,elm,//////NNNN\n"
 
 test "an update for one school lists and saves its changes" with scenarios {
