@@ -371,7 +371,7 @@ fn run(command: Command) {
 }
 
 fn main() -> u8 {
-  command = cli.read<Command>("spells") catch e { return cli.report(e) }
+  command = cli.read<Command>("spells", reject_repeats: true) catch e { return cli.report(e) }
   run(command) catch failure {
     return io.report(failure.exit_code, "spells: {system.unquoted_line(failure.message)}")
   }
