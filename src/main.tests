@@ -814,6 +814,25 @@ test "whatever fails, a casebook in the first format is converted or left as it 
   })
 }
 
+fn fail_change(after: Int) {
+  scenarios.main_host().edit_disk(disk => { disk.failing_changes = [after] })
+}
+
+test "a first update that fails as it finishes saving says to keep the report" with scenarios {
+  with_sample(() => {
+    start = scenarios.main_host().edit_disk(disk => disk.changes_tried)
+    expect rows("update district registers --casebook trial").size == 3
+    change_count = scenarios.main_host().edit_disk(disk => disk.changes_tried) - start
+
+    // The last two are the renaming of `cases.next`, and a sync.
+    fail_change(after: change_count - each(1, 2))
+    outcome = run_command(update)
+    expect outcome.exit_code == 3 and outcome.stdout.lines().size == 4
+    expect rows(update).is_empty()
+    expect outcome.stderr.contains("keep the report")
+  })
+}
+
 const record = "record calls --casebook book"
 const history = "history --casebook book"
 const list_due = "due --casebook book"
