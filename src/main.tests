@@ -833,6 +833,59 @@ test "a first update that fails as it finishes saving says to keep the report" w
   })
 }
 
+// Runs the update on the same casebook again and again, and fails another of its calls each time.
+fn check_advice_on_each_failure() {
+  files = ["cases", "patches", "cases.next"].filter_map(
+    name => read_file_bytes("book/{name}").map(contents => (name, contents))
+  )
+  report = run_command(update).stdout
+  expect report != reports.changes_header
+
+  var was_saved = Set<Bool>()
+  for calls_before in 0..1000 {
+    scenarios.main_host().run_function(() => io.remove_tree("book"))
+    for (name, contents) in files { write_file("book/{name}", contents) }
+    scenarios.main_host().edit_disk(disk => { disk.failing_calls = [calls_before] })
+    outcome = run_command(update)
+    if scenarios.main_host().edit_disk(disk => disk.failing_calls.pop()) is not none {
+      expect was_saved.size == 2
+      return
+    }
+
+    again = run_command(update)
+    expect again.exit_code == 0
+    if outcome.exit_code != 0 { was_saved.add(again.stdout != report) }
+    if outcome.exit_code == 0 or outcome.stderr.contains("keep the report") {
+      expect outcome.exit_code is 0 | 3
+      expect outcome.stdout == report and again.stdout == reports.changes_header
+    } else {
+      expect again.stdout == report
+    }
+  }
+
+  panic("the update makes too many calls")
+}
+
+test "whatever fails, a new or converted casebook's report is kept or listed again, never both"
+    with scenarios {
+  with_sample(() => {
+    if each(true, false) { write_file("book/cases", first_format_book) }
+    check_advice_on_each_failure()
+  })
+}
+
+test "whatever fails, a later update's report is kept or listed again, never both" with scenarios {
+  with_patched_book(() => {
+    if each(true, false) {
+      write_file("book/cases.next", saved_file("cases"))
+      remove_file("book/cases")
+    }
+
+    write_file("registers", each(many_absent.bytes, many_absent_again.bytes) + corrected_registers)
+    check_advice_on_each_failure()
+  })
+}
+
 const record = "record calls --casebook book"
 const history = "history --casebook book"
 const list_due = "due --casebook book"
