@@ -57,6 +57,8 @@ None.
   schools. So a case's number depends on the order in which the schools are updated.
 - If `update` prints to a file that its user may open, it syncs that before it saves the casebook.
   Whoever reads its report from a pipe has to keep it safe.
+- An update that fails as it saves also says "keep the report" if it can't then read the casebook
+  to tell whether its changes are there.
 - A damaged casebook is refused, with exit code 1, and nothing is printed from it. So is one
   that lacks `cases` or `patches`, or whose `patches` were saved for another `cases`. An older
   `patches` for the same `cases` is just what a backup of both would hold, so it's believed, and

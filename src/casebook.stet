@@ -191,6 +191,17 @@ pub fn Casebook.finish_last_save(self, folder: Path) {
   for partner in @staged { unstage(folder, partner) }
 }
 
+// Says whether a save has taken effect since this was opened, or if that can't be ruled out. A save
+// that fails may have, since there's more to do after it has replaced `patches`.
+pub fn Casebook.may_be_replaced(self, folder: Path) -> Bool {
+  now = open_cases(folder) catch _ { return true }
+  now?.patch_contents() != @patch_contents()
+}
+
+fn Casebook.patch_contents(self) -> volume.Contents? {
+  if @pages is :saved(_, some(patches)) { patches.contents } else { none }
+}
+
 // `write` gives a new patch for each page, and then the students to be added, in `part_count` parts
 // in all. They come to about `likely_size` bytes.
 pub inline fn Casebook.save(

@@ -268,7 +268,14 @@ fn update_cases(options: Update) {
     io.print_error("spells: {student} isn't in the registers, so their cases stay as they were")
   }
 
-  saving(folder, () => revised.save(book, folder.path()))
+  save_revision(revised, book, folder)
+}
+
+fn save_revision(revised: Revision, book: Casebook, folder: cli.File) {
+  saving(folder, () => revised.save(book, folder.path())) catch failure {
+    if not book.may_be_replaced(folder.path()) { fail failure }
+    fail write_failure("{failure.message}, but the changes may be saved, so keep the report")
+  }
 }
 
 fn load_calls(file: cli.File) -> call_file.CallFile {
