@@ -1209,6 +1209,24 @@ test "entries stay with their case's number, and count unless its spell begins o
   })
 }
 
+test "a call can be recorded after a correction has taken its threshold or its day from the case"
+    with scenarios {
+  with_sample(() => {
+    expect night(10, "NNNNNNNN NNNN----NNNN").size == 2
+    expect night(11, "IIIIIIIIII IIII////NNNN").size == 1
+    record_lines("2024-09-06,ada,1,call,done,has flu\n2024-09-04,ben,2,call,done,")
+
+    // Ben's call came before the absence that his case has now.
+    expect rows(list_due) == [
+      "1,ada,2024-09-02 am,2024-09-06 pm,10,0,0,,welfare,welfare,0,",
+      "2,ben,2024-09-06 am,2024-09-07 pm,0,4,0,,call,call,0,",
+    ]
+
+    write_calls(each("2024-09-01,ben,2,call,done,", "2024-09-06,ben,2,welfare,done,"))
+    expect run_command(record).exit_code == 1
+  })
+}
+
 const three_schools = "{open_every_day}\nschool elm\nclosed 2024-09-03\nschool ash\n"
 const first_night = "ada,oak,NNNN//\nben,elm,NN//NN//\ncleo,oak,//II--\ndev,elm,//////\n"
 
