@@ -1227,6 +1227,29 @@ test "a call can be recorded after a correction has taken its threshold or its d
   })
 }
 
+// This doesn't use the plain version's cases, so it can't share a mistake with them.
+test "a call about any row that has ever stood can be recorded after every later update" (seed: u64)
+    with scenarios {
+  with_sample(() => {
+    var rng = random.new(seed), calls = Set<Text>()
+    var made_up = plain.made_up_district(edit rng, student_count: 6, days: 3 + rng.below(10))
+    for night in 0..4 {
+      _ = made_up.next_night(edit rng)
+      write_file("district", made_up.file())
+      write_file("registers", made_up.registers())
+      _ = rows(update)
+      for row in rows(list_cases) {
+        [case, student, first, _, _, _, _, _, met] =
+          row.split(',').list() else panic("the row has other columns")
+        for threshold in met.words() { calls.add("{first[..10]},{student},{case},{threshold}") }
+      }
+
+      // With a new note, none is skipped as a repeat.
+      record_lines(calls.map(call => "{call},tried,{night}").join("\n"))
+    }
+  })
+}
+
 const three_schools = "{open_every_day}\nschool elm\nclosed 2024-09-03\nschool ash\n"
 const first_night = "ada,oak,NNNN//\nben,elm,NN//NN//\ncleo,oak,//II--\ndev,elm,//////\n"
 
