@@ -22,6 +22,7 @@ None.
 14. A report for one school never has a row for another school's student.
 15. An update for one school changes no case of another school's student, so their changes are still
     there to be listed.
+16. A call that could be recorded before an update can still be recorded after it.
 
 ## Other rules
 - The calendar overrules the register: any mark in a closed session is ignored, even a present one.
@@ -71,6 +72,8 @@ None.
   break, or if a field that isn't quoted has a double quote. Spaces are part of a field.
 - An entry's case is a number in digits, so `06` is the same as `6`. Its date may be after the last
   update or the year's end. A tab is a control character, and so are U+007F to U+009F.
+- An entry's threshold and its date needn't come from the same row of its case. A case doesn't
+  inherit the thresholds or first days of those that are merged into it.
 - Through a chain of merges, an entry's date is only compared with the first day of the case that
   stands at the end of it.
 - `record` reads its file before it waits for the casebook, so a slow pipe holds up no update. It

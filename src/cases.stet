@@ -5,17 +5,36 @@
 // that no present mark separates them.
 part case_rules, proofs/cases
 
+import bytes { Bytes }
 import ./marks { Marks }
 import ./spells { Finding, Spell, Threshold }
-import ./year { max_sessions }
+import ./year { Session, max_sessions }
 
 // A case that no longer stands is kept, so that it can be reopened if the correction is undone.
 // `threshold_set` is the position of the thresholds that it was last judged by.
-pub data Case { number: Size, spell: Spell, threshold_set: Size, ending: Ending? = none }
+pub data Case {
+  number: Size,
+  spell: Spell,
+  threshold_set: Size,
+  ending: Ending? = none,
+  past: Past? = none,
+}
 
 // How a case stopped standing. `order` is higher for those of a student's cases that a later update
 // ended, and is 0 if the casebook is too old to say. A withdrawn case has no `merged_into`.
 pub data Ending { order: Size = 0, merged_into: Size? = none }
+
+// What updates have taken from a case's row, which a call may still be about: the earliest `first`
+// that it has had, and the names of the thresholds that it has ever stopped meeting.
+pub data Past { first: Session, thresholds: List<Text> }
+
+pub Past is Bytes { is_saved = true }
+
+pub fn Case.earliest_first(self) -> Session { min(@past?.first else @spell.first, @spell.first) }
+
+pub fn Case.has_dropped(self, threshold: Str) -> Bool {
+  @past is some(past) and past.thresholds.has(threshold)
+}
 
 pub inline fn Case.is_standing(self) -> Bool { @ending is none }
 
@@ -99,7 +118,8 @@ pub fn reconcile(
     if pairs[index] is some(position) {
       edit case = cases[position]
       news = case.event_on_becoming(spell, threshold_sets, current)
-      case = Case { number: case.number, spell, threshold_set: current }
+      past = case.past_on_becoming(spell, threshold_sets, current)
+      case = Case { number: case.number, spell, threshold_set: current, past }
       if news is some(event) { changes.push(Change { event, case }) }
       spec listed = if news is none { listed } else { listed + [position] }
       homes.push(position)
@@ -176,6 +196,25 @@ fn Case.event_on_becoming(
   })
 
   if meets_more { :escalated } else { none }
+}
+
+fn Case.past_on_becoming(
+  self,
+  spell: Spell,
+  threshold_sets: [List<Threshold>],
+  current: Size,
+) -> Past? {
+  var dropped = List<Text>()
+  for then in threshold_sets[@threshold_set] {
+    if then.is_met_by(@spell)
+        and not threshold_sets[current].any(now => now.name == then.name and now.is_met_by(spell))
+        and not @has_dropped(then.name) {
+      dropped.push(then.name)
+    }
+  }
+
+  if dropped.is_empty() and spell.first <= @spell.first { return @past }
+  Past { first: @earliest_first(), thresholds: (@past?.thresholds else []) + dropped }
 }
 
 fn overlap(a: Spell, b: Spell) -> Bool {

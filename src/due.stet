@@ -44,7 +44,9 @@ pub fn Calls.waiting(self, student: Str, known: [Case], cover: Cover) -> List<Wa
 
 spec fn was_done(own: [Entry], threshold: Str, case: Case, cover: Cover) -> Bool {
   any entry in own {
-    entry.outcome is :done and entry.threshold == threshold and not entry.is_before(case, cover)
+    entry.outcome is :done
+      and entry.threshold == threshold
+      and not entry.is_before(case.spell.first, cover)
   }
 }
 
@@ -75,7 +77,7 @@ fn waiting_for(case: Case, inherited: [Entry], cover: Cover) -> Waiting? {
     }
   }
 
-  counted = inherited.filter(entry => not entry.is_before(case, cover))
+  counted = inherited.filter(entry => not entry.is_before(case.spell.first, cover))
   due = cover.thresholds_met(case).filter(threshold => not is_settled(threshold, counted))
   if due.is_empty() { return none }
 

@@ -2,6 +2,7 @@
 import time { Date }
 import ./cases { Case }
 import ./cover { Cover }
+import ./year { Session }
 
 // `tried` means that nobody was reached, and `again` that it needs doing again.
 pub type Outcome = done | tried | again
@@ -15,17 +16,17 @@ pub data Entry {
   note: Text,
 }
 
-// Says whether a case's spell begins on a later day than the entry's.
-pub fn Entry.is_before(self, case: Case, cover: Cover) -> Bool {
-  // That's when it begins after the afternoon of the entry's day.
-  claim result == (case.spell.first > 2 * time.days_between(cover.first_day, @date) + 1)
+// Says whether a session is on a later day than the entry's.
+pub fn Entry.is_before(self, session: Session, cover: Cover) -> Bool {
+  // That's when it comes after the afternoon of the entry's day.
+  claim result == (session > 2 * time.days_between(cover.first_day, @date) + 1)
 
-  time.days_between(cover.first_day, @date) < case.spell.first / 2
+  time.days_between(cover.first_day, @date) < session / 2
 }
 
 pub table Problem   | message: Str {
   unknown_case      | "the student has no such case"
-  unknown_threshold | "the case doesn't meet that threshold"
+  unknown_threshold | "the case has never met that threshold"
   in_the_future     | "the date is in the future"
   too_early         | "the date is before the case's first day"
 }
@@ -36,15 +37,18 @@ pub type CasesByStudent = Map<Text, List<Case>>
 fn Entry.problem(self, known: CasesByStudent, cover: Cover, today: Date) -> Problem? {
   claim if result is none {
     @date <= today and known.get(@student) is some(own) and any case in own {
-      case.number == @case and cover.meets(case, @threshold) and not @is_before(case, cover)
+      case.number == @case
+        and (cover.meets(case, @threshold) or case.has_dropped(@threshold))
+        and not @is_before(case.earliest_first(), cover)
     }
   }
 
   own = known.get(@student) else return :unknown_case
   case = own.first_where(one => one.number == @case) else return :unknown_case
-  if not cover.thresholds_met(case).has(@threshold) { return :unknown_threshold }
+  has_met = cover.thresholds_met(case).has(@threshold) or case.has_dropped(@threshold)
+  if not has_met { return :unknown_threshold }
   if @date > today { return :in_the_future }
-  if @is_before(case, cover) { :too_early } else { none }
+  if @is_before(case.earliest_first(), cover) { :too_early } else { none }
 }
 
 // `index` is the entry's position among those that were given.

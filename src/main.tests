@@ -260,8 +260,9 @@ test "in the third format, the cases that don't stand all ended at the same time
     expect rows(list_cases).size == 17
     expect night_for_ada("NNNN//////NNNN")
       == ["reopened,1,ada,2024-09-02 am,2024-09-03 pm,0,4,0,2024-09-04 am,call"]
+    expect rows(list_cases).size == 18 and saved_file("cases") == third_format_cases
     expect night_for_ada("NNNNNNNNNNNNNN").size == 2
-    expect rows(list_cases).size == 17 and saved_file("cases") == third_format_cases
+    expect rows(list_cases).size == 17
   })
 }
 
@@ -1224,6 +1225,35 @@ test "a call can be recorded after a correction has taken its threshold or its d
 
     write_calls(each("2024-09-01,ben,2,call,done,", "2024-09-06,ben,2,welfare,done,"))
     expect run_command(record).exit_code == 1
+  })
+}
+
+// This is what the fourth release saved after these nights, of which the last is `fourth_night`:
+//   Ada   NNNN/NNNN/NNNN  NNNNNNNNN/NNNN  NNNNNNNNNNNNNN
+//   Ben   NNNN/NNNN/NNNN  NNNNNNNNNNNNNN  NNNNNNNNN/NNNN
+//   Cleo  NNNN/NNNN/NNNN  NNNNNNNNN/NNNN  NNNN//////NNNN  NNNNNNNNNNNNNN
+//   Dev   NNNN/NNNN       NNNNNNNNN       NNNNNNNNN--NN
+//   Eli   NNNNNNNN        --IIIIIIIIII
+const fourth_format_cases: [u8] = embed "../sample/fourth-format-cases.casebook"
+const fourth_format_patches: [u8] = embed "../sample/fourth-format-patches.casebook"
+const fourth_night = "NNNNNNNNNNNNNN NNNNNNNNN/NNNN NNNNNNNNNNNNNN NNNNNNNNN--NN --IIIIIIIIII"
+
+fn write_fourth_format_book() {
+  write_file("book/cases", fourth_format_cases)
+  write_file("book/patches", fourth_format_patches)
+}
+
+test "in the fourth format, a case's past begins with its saved row" with scenarios {
+  with_sample(() => {
+    write_fourth_format_book()
+    expect night(12, fourth_night).is_empty()
+    expect night(12, fourth_night.replace("--IIIIIIIIII", "------IIII")).size == 1
+    record_lines("2024-09-03,eli,12,welfare,done,")
+    write_calls("2024-09-03,eli,12,call,done,")
+    expect run_command(record) == failed(1, "calls: line 2: the case has never met that threshold")
+    write_calls("2024-09-02,eli,12,welfare,done,")
+    expect run_command(record)
+      == failed(1, "calls: line 2: the date is before the case's first day")
   })
 }
 

@@ -4,8 +4,11 @@
 // its packed spell, its number, and twice the position of its thresholds, plus one if it stands.
 // If the spell has `ending_flag`, the order of its ending follows, and then one more than the
 // number that it was merged into, or 0. No case had the flag before the fourth format.
+// If it has `past_flag`, the size of its encoded past comes last, and then that. It's new in the
+// fifth.
+import bytes as encoding
 import ./buffer { Buffer, max_leb128_size }
-import ./cases { Case, Ending }
+import ./cases { Case, Ending, Past }
 import ./cover { Cover }
 import ./names
 import ./spells { Spell }
@@ -78,13 +81,21 @@ pub fn Page.merged(self) -> Buffer {
   page
 }
 
-// A case whose spell hasn't been unpacked, or checked.
-pub data PackedCase { spell: u64, number: Size, threshold_set: Size, ending: Ending? = none }
+// A case whose spell and past haven't been unpacked, or checked.
+pub data PackedCase {
+  spell: u64,
+  number: Size,
+  threshold_set: Size,
+  ending: Ending? = none,
+  past: [u8] = [],
+}
 
 pub inline fn PackedCase.is_standing(self) -> Bool { @ending is none }
 
-// A packed spell doesn't use this bit.
+// A packed spell doesn't use these bits.
 const ending_flag = u64(1) << 63
+const past_flag = u64(1) << 62
+const flags = ending_flag | past_flag
 
 // Returns the case that starts at some byte of the student's, and where the next one does.
 pub inline fn Student.case_at(self, start: Size) -> (PackedCase, Size) {
@@ -103,7 +114,8 @@ pub inline fn Student.case_at(self, start: Size) -> (PackedCase, Size) {
     read_ending(@cases, edit at)
   }
 
-  (PackedCase { spell: word & ~ending_flag, number, threshold_set: status / 2, ending }, at)
+  past: [u8] = if word & past_flag == 0 { [] } else { read_sized(@cases, edit at) }
+  (PackedCase { spell: word & ~flags, number, threshold_set: status / 2, ending, past }, at)
 }
 
 inline fn read_ending(bytes: [u8], edit at: Size) -> Ending {
@@ -138,8 +150,11 @@ pub spec fn hold_all(packed: [PackedCase], cases: [Case]) -> Bool {
 pub inline fn PackedCase.unpack(self, cover: Cover) -> Case {
   if @threshold_set >= cover.threshold_sets.size or @number > cover.case_count { fail Damaged {} }
   spell = Spell.unpack(@spell) else fail Damaged {}
-  Case { number: @number, spell, threshold_set: @threshold_set, ending: @ending }
+  past = if @past.is_empty() { none } else { some(decode_past(@past)) }
+  Case { number: @number, spell, threshold_set: @threshold_set, ending: @ending, past }
 }
+
+fn decode_past(encoded: [u8]) -> Past { encoding.try_decode<Past>(encoded) else fail Damaged {} }
 
 pub fn Student.case_list(self, cover: Cover) -> List<Case> {
   claim if succeeds { hold_all(@cases_from(0), result) }
@@ -162,6 +177,13 @@ inline fn number_size(number: Size) -> Size { (u64(number | 1).bit_width() + 6) 
 
 inline fn PackedCase.status(self) -> Size { 2 * @threshold_set + Int(@is_standing()) }
 
+inline fn PackedCase.flagged_spell(self) -> u64 {
+  var word = @spell
+  if not @is_standing() { word |= ending_flag }
+  if not @past.is_empty() { word |= past_flag }
+  word
+}
+
 inline fn merge_code(ending: Ending) -> Size { (ending.merged_into else -1) + 1 }
 
 // Appends a student with `count` cases.
@@ -178,6 +200,8 @@ pub inline fn put_packed(
     if case.ending is some(ending) {
       size += number_size(ending.order) + number_size(merge_code(ending))
     }
+
+    if not case.past.is_empty() { size += number_size(case.past.size) + case.past.size }
   }
 
   page.make_room(2 * max_leb128_size + name.size + size)
@@ -186,19 +210,25 @@ pub inline fn put_packed(
   page.put_leb128(size)
   for index in 0..count {
     case = case_at(index)
-    page.put_word(if case.is_standing() { case.spell } else { case.spell | ending_flag }, 8)
+    page.put_word(case.flagged_spell(), 8)
     page.put_leb128(case.number)
     page.put_leb128(case.status())
     if case.ending is some(ending) {
       page.put_leb128(ending.order)
       page.put_leb128(merge_code(ending))
     }
+
+    if not case.past.is_empty() {
+      page.put_leb128(case.past.size)
+      page.put(case.past)
+    }
   }
 }
 
 pub fn put_student(edit page: Buffer, name: [u8], cases: [Case]) {
+  pasts = cases.map(case => case.past.map(past => encoding.encode(past)) else [])
   put_packed(edit page, name, cases.size, index => {
-    Case { number, spell, threshold_set, ending } = cases[index]
-    PackedCase { spell: spell.pack(), number, threshold_set, ending }
+    Case { number, spell, threshold_set, ending, .. } = cases[index]
+    PackedCase { spell: spell.pack(), number, threshold_set, ending, past: pasts[index] }
   })
 }

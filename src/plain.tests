@@ -172,10 +172,11 @@ pub fn District.find(self) -> Text {
   report
 }
 
-// `last_stood` is the last night after which it stood.
+// `last_stood` is the last night after which it stood, and `rows` has all that it was saved with.
 data Case {
   number: Int,
   finding: Finding,
+  rows: List<Finding> = [],
   is_standing: Bool = true,
   last_stood: Int = 0,
   merged_into: Int? = none,
@@ -205,6 +206,7 @@ pub fn Casebook.update(edit self, district: District) -> Text {
   for _, edit cases in @students {
     for edit case in cases {
       if case.is_standing { case.last_stood = @night }
+      case.rows.push_unique(case.finding)
     }
   }
 
@@ -272,7 +274,7 @@ fn reconcile(
     if edit cases.first_where(case => case.number == numbers[index]) is some(case) {
       was_standing = case.is_standing
       meets_more = finding.thresholds_met.any(name => not case.finding.thresholds_met.has(name))
-      case = Case { number: case.number, finding }
+      case = Case { number: case.number, finding, rows: case.rows }
       if not was_standing { changes.push(("reopened", case)) }
       if was_standing and meets_more { changes.push(("escalated", case)) }
     } else {
@@ -326,16 +328,17 @@ pub fn calls_file(calls: [Call]) -> Text {
   file
 }
 
-// Repeats some of the recorded calls, and adds others from the cases' first days. Now and then one
-// is altered, which may make it wrong.
+// Repeats some of the recorded calls, and adds others from the first days of the cases' rows. Now
+// and then one is altered, which may make it wrong.
 pub fn Casebook.made_up_calls(self, edit rng: random.Rng) -> List<Call> {
   var calls = @calls.filter(_ => rng.below(4) == 0)
   for student, cases in @students {
     for case in cases {
-      met = case.finding.thresholds_met
+      row = case.rows[rng.below(case.rows.size)]
+      met = row.thresholds_met
       for _ in 0..[0, 0, 1, 3][rng.below(4)] {
         calls.push(Call {
-          day: case.finding.spell.first / 2 + rng.below(2),
+          day: row.spell.first / 2 + rng.below(2),
           student,
           case: case.number,
           threshold: met[rng.below(met.size)],
@@ -365,8 +368,8 @@ pub fn Casebook.record(edit self, given: [Call]) -> Int? {
     if calls.has(call) { continue }
     is_right = @students[call.student].any(case => {
       case.number == call.case
-        and case.finding.thresholds_met.has(call.threshold)
-        and day_of(case.finding.spell.first) <= day_of(2 * call.day)
+        and case.rows.any(row => row.thresholds_met.has(call.threshold))
+        and case.rows.any(row => day_of(row.spell.first) <= day_of(2 * call.day))
     })
 
     if not is_right { return index }

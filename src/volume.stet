@@ -10,9 +10,10 @@ import ./pages { Damaged }
 import ./parts
 
 // A casebook in the first format starts with a byte that isn't ASCII.
-const magic = "spells 4"
+const magic = "spells 5"
 
-// The third format is read in the same way, but its release would misread the fourth.
+// The third and fourth formats are read in the same way, but their releases would misread this one.
+const fourth_magic = "spells 4"
 const third_magic = "spells 3"
 
 // The second format is laid out in the same way, but its `cases` could do without `patches`.
@@ -29,7 +30,7 @@ pub data Extent { start: Size, size: Size, checksum: u32 }
 pub type Volume { file: io.File, pub readonly contents: Contents, pub readonly is_paired: Bool }
 
 pub fn is_one(file: io.File) -> Bool {
-  [magic, third_magic, second_magic].any(known => starts_with(file, known))
+  [magic, fourth_magic, third_magic, second_magic].any(known => starts_with(file, known))
 }
 
 fn starts_with(file: io.File, text: Str) -> Bool {
