@@ -72,6 +72,20 @@ test "of the cases that don't stand, a spell takes one that it overlaps, and the
   expect history("NN/NN ///// NNNNN") == "1 new, 2 new | 1 withdrawn, 2 withdrawn | 2 reopened"
 }
 
+test "after a join, a split lists the running absence" {
+  expect history("NN/NN NNNNN NNNNN--NN NNNNN//NN")
+    == "1 new, 2 new | 1 merged(2) | 2 escalated | 3 new"
+}
+
+test "joins are undone in any order, and along with other corrections" {
+  expect history("NN/NN/NN/ NNNNN/NN/ NN/NNNNN/ NN/NN/NN/")
+    == "1 new, 2 new, 3 new | 1 merged(2) | 1 reopened, 2 merged(3) | 2 reopened"
+  expect history("NN/NN/NN/ NNNNN/NN/ NNNNNNNN/ NN/NNNNN/ NN/NN/NN/")
+    == "1 new, 2 new, 3 new | 1 merged(2) | 3 escalated, 2 merged(3) | 1 reopened | 2 reopened"
+  expect history("NN/NN/ NNNNN/ NN/II/ NN/NN/")
+    == "1 new, 2 new | 1 merged(2) | 1 reopened, 2 withdrawn | 2 reopened"
+}
+
 // Returns the number of each spell's case after the last version of a register, in order of date.
 fn final_numbers(versions: Str) -> List<Int> {
   var student = Student {}

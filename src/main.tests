@@ -173,14 +173,14 @@ const open_every_day = """
   school oak
   """
 
-// Updates the casebook with the codes of Ada, Ben, Cleo, Dev and Eli, on a day in September.
-fn night(day: Int, codes: Str) -> List<Text> {
-  var lines = ""
-  for index, marks in codes.words().list() {
-    lines.add("{["ada", "ben", "cleo", "dev", "eli"][index]},oak,{marks}\n")
-  }
+const students: List<Text> = ["ada", "ben", "cleo", "dev", "eli", "fay", "gus"]
 
-  write_file("district", open_every_day)
+// Updates the casebook with the codes of the first few of those students, on a day in September.
+fn night(day: Int, codes: Str, district: Str = open_every_day) -> List<Text> {
+  var lines = ""
+  for index, marks in codes.words().list() { lines.add("{students[index]},oak,{marks}\n") }
+
+  write_file("district", district)
   write_file("registers", lines)
   rows("{update} --as-of 2024-09-{day}")
 }
@@ -1277,6 +1277,77 @@ test "a call about any row that has ever stood can be recorded after every later
       // With a new note, none is skipped as a repeat.
       record_lines(calls.map(call => "{call},tried,{night}").join("\n"))
     }
+  })
+}
+
+const with_illness = open_every_day.replace("welfare 10 absent", "illness 10 excused")
+
+test "as spells are joined, split and explained, each keeps its own case and calls" with scenarios {
+  with_sample(() => {
+    three = "NNNN/NNNN/NNNN/"
+    first = "NNNN/NNNN {three} {three} NNNN/NNNN/ NNNNNNNN NNNN----NNNN {three}"
+    expect night(10, first, with_illness).size == 15
+
+    second = """
+      NNNNNNNNN--NN NNNNNNNNN/NNNN/ NNNNNNNNN/NNNN/ NNNNNNNNN/ IIIIIIIIII IIII////NNNN
+      NNNNNNNNNNNNNN/
+      """
+    expect night(11, second, with_illness) == [
+      "merged into 2,1,ada,2024-09-02 am,2024-09-03 pm,0,4,0,2024-09-04 am,call",
+      "merged into 4,3,ben,2024-09-02 am,2024-09-03 pm,0,4,0,2024-09-04 am,call",
+      "merged into 7,6,cleo,2024-09-02 am,2024-09-03 pm,0,4,0,2024-09-04 am,call",
+      "merged into 10,9,dev,2024-09-02 am,2024-09-03 pm,0,4,0,2024-09-04 am,call",
+      "escalated,11,eli,2024-09-02 am,2024-09-06 pm,10,0,0,,illness",
+      "merged into 15,13,gus,2024-09-02 am,2024-09-03 pm,0,4,0,2024-09-04 am,call",
+      "merged into 15,14,gus,2024-09-04 pm,2024-09-06 am,0,4,0,2024-09-06 pm,call",
+    ]
+
+    record_lines("""
+      2024-09-09,ada,2,call,done,
+      2024-09-09,ben,4,call,done,
+      2024-09-09,cleo,7,call,done,
+      2024-09-09,dev,10,call,done,
+      2024-09-06,eli,11,call,done,has flu
+      2024-09-04,fay,12,call,done,
+      2024-09-09,gus,13,call,done,
+      """)
+
+    others = "IIIIIIIIII IIII////NNNN NNNNNNNNN/NNNN/"
+    third = "NNNNNNNNN//NNNN NNNN/NNNNNNNNN/ NNNNNNNNNNNNNN/ NNNN/IIII/ {others}"
+    expect night(12, third, with_illness) == [
+      "new,16,ada,2024-09-07 pm,2024-09-09 am,0,4,0,,call",
+      "reopened,3,ben,2024-09-02 am,2024-09-03 pm,0,4,0,2024-09-04 am,call",
+      "merged into 5,4,ben,2024-09-02 am,2024-09-06 am,0,9,0,2024-09-06 pm,call",
+      "merged into 8,7,cleo,2024-09-02 am,2024-09-06 am,0,9,0,2024-09-06 pm,call",
+      "reopened,9,dev,2024-09-02 am,2024-09-03 pm,0,4,0,2024-09-04 am,call",
+      "withdrawn,10,dev,2024-09-02 am,2024-09-06 am,0,9,0,2024-09-06 pm,call",
+      "reopened,14,gus,2024-09-02 am,2024-09-06 am,0,9,0,2024-09-06 pm,call",
+    ]
+
+    fourth = "NNNNNNNNN//NNNN {three} NNNN/NNNNNNNNN/ NNNN/NNNN/ {others}"
+    expect night(13, fourth, with_illness) == [
+      "reopened,4,ben,2024-09-04 pm,2024-09-06 am,0,4,0,2024-09-06 pm,call",
+      "reopened,6,cleo,2024-09-02 am,2024-09-03 pm,0,4,0,2024-09-04 am,call",
+      "reopened,10,dev,2024-09-04 pm,2024-09-06 am,0,4,0,2024-09-06 pm,call",
+    ]
+
+    expect rows(list_due) == [
+      "16,ada,2024-09-07 pm,2024-09-09 am,0,4,0,,call,call,0,",
+      "11,eli,2024-09-02 am,2024-09-06 pm,10,0,0,,illness,illness,0,",
+      "12,fay,2024-09-06 am,2024-09-07 pm,0,4,0,,call,call,0,",
+      "3,ben,2024-09-02 am,2024-09-03 pm,0,4,0,2024-09-04 am,call,call,0,",
+      "5,ben,2024-09-07 am,2024-09-08 pm,0,4,0,2024-09-09 am,call,call,0,",
+      "6,cleo,2024-09-02 am,2024-09-03 pm,0,4,0,2024-09-04 am,call,call,0,",
+      "9,dev,2024-09-02 am,2024-09-03 pm,0,4,0,2024-09-04 am,call,call,0,",
+      "15,gus,2024-09-07 am,2024-09-08 pm,0,4,0,2024-09-09 am,call,call,0,",
+    ]
+
+    write_calls("""
+      2024-09-02,fay,12,call,tried,
+      2024-09-05,eli,11,call,tried,
+      2024-09-09,ada,2,illness,done,
+      """)
+    expect run_command(record) == failed(1, "calls: line 4: the case has never met that threshold")
   })
 }
 
