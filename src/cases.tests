@@ -175,6 +175,23 @@ test "undoing a join opens no new case, whatever came before" (seed: u64) {
   }
 }
 
+test "whatever came before, an absence that's split off a running spell is listed as new" (
+  seed: u64,
+) {
+  var rng = random.new(seed), student = Student {}
+  for _ in 0..10 { _ = student.update(random_slots(edit rng, 20)) }
+
+  so_far = random_slots(edit rng, 18) + slots_of("NN")
+  _ = student.update(so_far)
+  standing = student.cases.filter_map(case => if case.is_standing() { case.number } else { none })
+  _ = student.update(so_far + slots_of("--NN"))
+  [change] = student.update(so_far + slots_of("//NN")) else panic("there isn't just one change")
+  expect change.event is :new and change.case.spell.first == 22
+  expect student.cases.all(case => {
+    case == change.case or case.is_standing() == standing.has(case.number)
+  })
+}
+
 // The first and last sessions of the model's spells that meet the thresholds above.
 fn due_spells(slots: [Slot]) -> List<(Int, Int)> {
   model.plain_spells(slots)

@@ -1351,6 +1351,43 @@ test "as spells are joined, split and explained, each keeps its own case and cal
   })
 }
 
+// Ada has five spells, and each night any of the gaps between them may be marked absent.
+test "however spells are joined and parted, each has its own case, and its call goes with it" (
+  seed: u64,
+) with scenarios {
+  with_sample(() => {
+    var rng = random.new(seed)
+    spell_codes = List.filled_by(5, _ => "N".repeat(4 + rng.below(3)))
+    var gaps = List.filled_by(5, _ => "/".repeat(1 + rng.below(2)))
+    called = List.filled_by(5, _ => rng.below(2) == 0)
+    for round in 0..8 {
+      codes = List.filled_by(5, i => spell_codes[i] + gaps[i]).join("")
+      listed = night(30, codes, with_illness)
+      expect listed.count(row => row.starts_with("new,")) == if round == 0 { 5 } else { 0 }
+      if round == 0 {
+        calls = [0, 1, 2, 3, 4].filter(i => called[i]).map(i => "2024-09-30,ada,{i + 1},call,done,")
+        record_lines(calls.join("\n"))
+      }
+
+      // Spells that are joined have the last one's case, and are due unless one had a call.
+      var standing = List<Text>(), waiting = List<Text>(), first = 0, end = 0, has_call = false
+      for i in 0..5 {
+        end += spell_codes[i].size + gaps[i].size
+        has_call = has_call or called[i]
+        if i < 4 and not gaps[i].has('/') { continue }
+        case = "{i + 1},ada,2024-09-{(2 + first / 2).zero_pad(2)} {["am", "pm"][first % 2]},"
+        standing.push(case)
+        if not has_call { waiting.push(case) }
+        (first, has_call) = (end, false)
+      }
+
+      expect rows(list_cases).map(row => copy row[..20]) == standing
+      expect rows(list_due).map(row => copy row[..20]) == waiting
+      for edit gap in gaps[..4] { gap = ["/", "/", "N", "-"][rng.below(4)].repeat(gap.size) }
+    }
+  })
+}
+
 const three_schools = "{open_every_day}\nschool elm\nclosed 2024-09-03\nschool ash\n"
 const first_night = "ada,oak,NNNN//\nben,elm,NN//NN//\ncleo,oak,//II--\ndev,elm,//////\n"
 
