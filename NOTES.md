@@ -1,7 +1,13 @@
 # Notes
 
 ## Open questions
-None.
+- **Should a split list the running absence when the earlier part can reopen a withdrawn case?** A
+  case with none merged into it "is treated as now", so it doesn't. After `NNNN/NNNN`, `IIII/NNNN`,
+  `NNNNNNNNN--NN` and `NNNNNNNNN//NNNN`, case 1 is reopened, and the running absence takes case 2 and
+  its call, which can keep it off `due`. That's the harm that own dates rule out after a join.
+- **Is a withdrawn case still joined if others are merged into it?** The rule names only standing and
+  merged ones. It's taken to be, so that when a joined spell is cleared and then restored, it gets
+  back the case that it had, with all its calls. Otherwise the earlier case would reopen without them.
 
 ## Rules that must always hold
 1. A closure neither lengthens nor breaks a spell.
@@ -12,8 +18,9 @@ None.
    having been listed.
 6. A case is withdrawn when the registers no longer support it, and never just because its student
    was left out of the file.
-7. A spell with some of a case's dates is never listed as new while a later spell keeps that case.
-8. Undoing a join opens no new case.
+7. A spell with some of a case's own dates is never listed as new while a later spell keeps that case.
+8. Joining spells and undoing the joins, in any order, opens no new case, and gives each spell back
+   its own case and calls.
 9. A refused update changes no saved case.
 10. A call never settles an absence that began on a later day, or another student's.
 11. No update loses or changes an entry, and recording changes no case.
@@ -39,10 +46,17 @@ None.
   the new dates, after the student returns.
 - A case carries on when its days are cleared or closed, unless a present mark separates them from
   the spell.
-- If a spell could continue several cases, it takes one that stands, then one whose dates it
-  overlaps, then the one that stood most recently, then the one that ends latest, and then the
-  lowest number. Of the others that stand, those that it overlaps are merged, and the rest are
-  withdrawn. "Most recently" goes by updates, even those with the same `--as-of`.
+- A spell that gets no joined case chooses among the others that it continues. It takes one that
+  stands, then one whose own dates it overlaps, then the one that stood most recently, then the one
+  that ends latest, and then the lowest number. "Most recently" goes by updates, even those with the
+  same `--as-of`. A standing case that isn't chosen goes with the earliest spell that overlaps it, or
+  else is withdrawn.
+- The latest of a spell's cases is the one whose own dates begin last, and then the one that stood
+  most recently. It may be a merged one, which is then reopened.
+- If a joined spell shrinks to end before its case's own dates began, that case owns just the session
+  where they did. A withdrawn case keeps its own dates.
+- A withdrawn case that has others merged into it goes with a spell as they do. If it isn't the
+  latest there, it counts as merged, and gets no row.
 - A case only goes to the earlier part of a split spell, or to the part that has its dates, if that
   part would otherwise be new. One that can carry on or reopen another case does so.
 - A mark that's cleared, or dropped from the end of a line, is a correction like any other. So is a

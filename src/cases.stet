@@ -3,7 +3,7 @@
 // A case isn't tied to the date when its spell began, since a late or corrected register can move
 // that. It belongs to whichever spell now *continues* the one that it last recorded, which means
 // that no present mark separates them.
-part case_rules, proofs/cases
+part case_rules, joins, proofs/cases
 
 import bytes { Bytes }
 import ./marks { Marks }
@@ -11,12 +11,14 @@ import ./spells { Finding, Spell, Threshold }
 import ./year { Session, max_sessions }
 
 // A case that no longer stands is kept, so that it can be reopened if the correction is undone.
-// `threshold_set` is the position of the thresholds that it was last judged by.
+// `threshold_set` is the position of the thresholds that it was last judged by. `owns_from` is
+// where its own dates begin, if others have been merged into it.
 pub data Case {
   number: Size,
   spell: Spell,
   threshold_set: Size,
   ending: Ending? = none,
+  owns_from: Session? = none,
   past: Past? = none,
 }
 
@@ -90,7 +92,7 @@ pub fn reconcile(
   }
 
   order = next_order(cases)
-  pairs = pair_up(cases, found)
+  Plan { pairs, heirs } = Plan.new(cases, found)
 
   // The spells are in order of date, so an earlier turn for a case is a better right to it.
   prove if spells.are_apart(found) {
@@ -116,10 +118,11 @@ pub fn reconcile(
 
     spell = finding.spell
     if pairs[index] is some(position) {
+      owns_from = cases[position].owns_from_on_becoming(finding, cases, heirs)
       edit case = cases[position]
       news = case.event_on_becoming(spell, threshold_sets, current)
       past = case.past_on_becoming(spell, threshold_sets, current)
-      case = Case { number: case.number, spell, threshold_set: current, past }
+      case = Case { number: case.number, spell, threshold_set: current, owns_from, past }
       if news is some(event) { changes.push(Change { event, case }) }
       spec listed = if news is none { listed } else { listed + [position] }
       homes.push(position)
@@ -140,9 +143,15 @@ pub fn reconcile(
     invariant every change in changes { names_the_heir(change, housed, homes) }
     invariant changes.count(change => change.event is :new) == case_count - old case_count
 
-    if not cases[position].is_standing() or homes.has(position) { continue }
-    joined = found.find_where(finding => overlap(finding.spell, cases[position].spell))
-    ending = Ending { order, merged_into: joined.map(index => cases[homes[index]].number) }
+    if homes.has(position) { continue }
+
+    // A case that had already ended isn't listed again, even if it now counts for another.
+    if edit cases[position].ending is some(earlier) {
+      earlier.merged_into = heirs[position]
+      continue
+    }
+
+    ending = Ending { order, merged_into: heirs[position] }
     cases[position].ending = ending
     changes.push(Change { event: ending.event(), case: cases[position] })
     spec listed = listed + [position]
@@ -232,67 +241,85 @@ fn continues(finding: Finding, recorded: Spell) -> Bool {
   finding.since <= recorded.last and recorded.first < (finding.spell.returned else max_sessions)
 }
 
-// Returns the position of each spell's case, or none if it needs a new one. The latest spell
-// chooses first, so when a join is undone, each part has the case that it had before. Then a spell
-// that's left without one takes any that it has a better right to, and the loser chooses again.
-fn pair_up(cases: [Case], found: [Finding]) -> List<Size?> {
+fn Case.is_continued_by(self, finding: Finding) -> Bool {
+  continues(finding, @spell) or continues(finding, @own_dates())
+}
+
+// A student's cases and spells, with which of the cases are on offer, and to which of the spells.
+data Offer { cases: [Case], found: [Finding], is_free: [Bool], is_wanting: [Bool] }
+  where is_free.size == cases.size and is_wanting.size == found.size
+
+fn Offer.suits(self, index: Size, position: Size) -> Bool {
+  index < @found.size
+    and position < @cases.size
+    and @is_wanting[index]
+    and @is_free[position]
+    and @cases[position].is_continued_by(@found[index])
+}
+
+fn Offer.shares_dates(self, index: Size, position: Size) -> Bool {
+  index < @found.size
+    and position < @cases.size
+    and overlap(@found[index].spell, @cases[position].own_dates())
+}
+
+// Returns the position of each spell's case, or none if it gets none. The latest spell chooses
+// first. Then a spell that's left without one takes any that it has a better right to, and the
+// loser chooses again.
+fn Offer.pair_up(self) -> List<Size?> {
   claim terminates
-  claim result.size == found.size
+  claim result.size == @found.size
 
   // A spell is only given a case that it continues, and no two spells share one.
-  claim every i in 0..found.size {
-    if result[i] is some(position) {
-      position < cases.size and continues(found[i], cases[position].spell)
-    }
+  claim every i in 0..@found.size {
+    if result[i] is some(position) { @suits(i, position) }
   }
 
-  claim every i in 0..found.size {
+  claim every i in 0..@found.size {
     every j in 0..i { result[i] is none or result[i] != result[j] }
   }
 
-  // A spell needs a new case only if every case that it continues went to another spell.
-  claim every i in 0..found.size {
-    every position in 0..cases.size {
-      if result[i] is none and continues(found[i], cases[position].spell) { result.has(position) }
+  // A spell gets none only if every case that it continues went to another spell.
+  claim every i in 0..@found.size {
+    every position in 0..@cases.size {
+      if result[i] is none and @suits(i, position) { result.has(position) }
     }
   }
 
   // The same goes for a spell that reopens a case, and the standing cases that it continues.
-  claim every i in 0..found.size {
-    every position, case in cases {
-      if case.is_standing() and continues(found[i], case.spell) and not result.has(position) {
-        result[i] is some(own) and cases[own].is_standing()
+  claim every i in 0..@found.size {
+    every position, case in @cases {
+      if case.is_standing() and @suits(i, position) and not result.has(position) {
+        result[i] is some(own) and @cases[own].is_standing()
       }
     }
   }
 
-  // A spell that needs a new case has only lost one to a spell that goes before it.
-  claim every i in 0..found.size {
-    every j in 0..found.size {
-      if result[i] is none and result[j] is some(position) {
-        recorded = cases[position].spell
-        if continues(found[i], recorded) {
-          turn_of(j, found, recorded) < turn_of(i, found, recorded)
-        }
+  // A spell that gets none has only lost one to a spell that goes before it.
+  claim every i in 0..@found.size {
+    every j in 0..@found.size {
+      if result[i] is none and result[j] is some(position) and @suits(i, position) {
+        @turn_of(j, position) < @turn_of(i, position)
       }
     }
   }
 
-  claim if have_a_case_each(cases, found) {
-    every pair in result { pair is not none }
+  claim if @has_a_case_each() {
+    every i, pair in result { pair is not none or not @is_wanting[i] }
   }
 
-  var pairs = List<Size?>.filled(found.size, none)
-  for index in reverse 0..found.size { pairs[index] = best_free_case(cases, found[index], pairs) }
+  var pairs = List<Size?>.filled(@found.size, none)
+  for index in reverse 0..@found.size {
+    if @is_wanting[index] { pairs[index] = @best_free_case(index, pairs) }
+  }
 
   // A case only ever passes to a spell whose turn for it is earlier.
-  spec var turns = cases.map(_ => 2 * found.size)
-  while (find_misplaced(cases, found, pairs) else find_overtaken(cases, found, pairs))
-      is some((owner, holder)) {
-    invariant bound_the_turns(turns, cases, found, pairs)
-    invariant take_all_they_can(cases, found, pairs)
-    invariant every i in 0..found.size {
-      every j in 0..found.size { i == j or pairs[i] is none or pairs[i] != pairs[j] }
+  spec var turns = @cases.map(_ => 2 * @found.size)
+  while (@find_misplaced(pairs) else @find_overtaken(pairs)) is some((owner, holder)) {
+    invariant @bounds_the_turns(turns, pairs)
+    invariant @take_all_they_can(pairs)
+    invariant every i in 0..@found.size {
+      every j in 0..@found.size { i == j or pairs[i] is none or pairs[i] != pairs[j] }
     }
 
     decreases turns.sum()
@@ -300,22 +327,22 @@ fn pair_up(cases: [Case], found: [Finding]) -> List<Size?> {
     spec earlier = pairs
     spec passed = pairs[holder] else 0
     pairs[owner] = pairs[holder]
-    pairs[holder] = best_free_case(cases, found[holder], pairs)
+    pairs[holder] = @best_free_case(holder, pairs)
 
     // No case is freed, and the one that the loser takes was free.
-    prove every position in 0..cases.size {
+    prove every position in 0..@cases.size {
       if earlier.has(position) { pairs.has(position) }
     }
 
     prove if pairs[holder] is some(position) {
-      position != passed and turns[position] == 2 * found.size
+      position != passed and turns[position] == 2 * @found.size
     }
 
-    prove every i in 0..found.size {
+    prove every i in 0..@found.size {
       if i != owner { pairs[i] != passed }
     }
 
-    spec turns = turns.with_item_at(passed, turn_of(owner, found, cases[passed].spell))
+    spec turns = turns.with_item_at(passed, @turn_of(owner, passed))
   }
 
   pairs
@@ -323,23 +350,21 @@ fn pair_up(cases: [Case], found: [Finding]) -> List<Size?> {
 
 // Finds a spell that has no case though it overlaps one, and the spell that holds that case without
 // overlapping it.
-fn find_misplaced(cases: [Case], found: [Finding], pairs: [Size?]) -> (Size, Size)? {
-  claim if result is some((owner, holder)) { has_better_right(owner, holder, cases, found, pairs) }
+fn Offer.find_misplaced(self, pairs: [Size?]) -> (Size, Size)? {
+  claim if result is some((owner, holder)) { @has_better_right(owner, holder, pairs) }
   claim if result is none {
     every holder in 0..pairs.size {
-      every owner in 0..found.size {
-        if has_better_right(owner, holder, cases, found, pairs) { owner < holder }
+      every owner in 0..@found.size {
+        if @has_better_right(owner, holder, pairs) { owner < holder }
       }
     }
   }
 
-  for holder, pair in pairs {
-    recorded = cases[pair else continue].spell
-    if overlap(found[holder].spell, recorded) { continue }
-    for owner, finding in reverse found {
-      if pairs[owner] is none
-          and continues(finding, recorded)
-          and overlap(finding.spell, recorded) {
+  for holder in 0..@found.size {
+    position = pairs[holder] else continue
+    if @shares_dates(holder, position) { continue }
+    for owner in reverse 0..@found.size {
+      if pairs[owner] is none and @suits(owner, position) and @shares_dates(owner, position) {
         return (owner, holder)
       }
     }
@@ -350,22 +375,20 @@ fn find_misplaced(cases: [Case], found: [Finding], pairs: [Size?]) -> (Size, Siz
 
 // Finds the earliest spell that has no case though it continues one that a later spell holds, and
 // that later spell. It passes over a case that only the later one overlaps.
-fn find_overtaken(cases: [Case], found: [Finding], pairs: [Size?]) -> (Size, Size)? {
-  claim if result is some((owner, holder)) { has_better_right(owner, holder, cases, found, pairs) }
+fn Offer.find_overtaken(self, pairs: [Size?]) -> (Size, Size)? {
+  claim if result is some((owner, holder)) { @has_better_right(owner, holder, pairs) }
   claim if result is none {
-    every owner in 0..found.size {
-      every holder in owner + 1..found.size {
-        not has_better_right(owner, holder, cases, found, pairs)
-      }
+    every owner in 0..@found.size {
+      every holder in owner + 1..@found.size { not @has_better_right(owner, holder, pairs) }
     }
   }
 
-  for owner, finding in found {
-    if pairs[owner] is not none { continue }
-    for holder in owner + 1..found.size {
-      recorded = cases[pairs[holder] else continue].spell
-      if continues(finding, recorded)
-          and (overlap(finding.spell, recorded) or not overlap(found[holder].spell, recorded)) {
+  for owner in 0..@found.size {
+    if pairs[owner] is not none or not @is_wanting[owner] { continue }
+    for holder in owner + 1..@found.size {
+      position = pairs[holder] else continue
+      if @suits(owner, position)
+          and (@shares_dates(owner, position) or not @shares_dates(holder, position)) {
         return (owner, holder)
       }
     }
@@ -374,40 +397,40 @@ fn find_overtaken(cases: [Case], found: [Finding], pairs: [Size?]) -> (Size, Siz
   none
 }
 
-// Of the cases that a spell continues and that aren't taken, returns the one with the highest rank.
-fn best_free_case(cases: [Case], finding: Finding, taken: [Size?]) -> Size? {
+// Of the cases that suit a spell and that aren't taken, returns the one with the highest rank.
+fn Offer.best_free_case(self, index: Size, taken: [Size?]) -> Size? {
   claim if result is some(position) {
-    position < cases.size and continues(finding, cases[position].spell) and not taken.has(position)
+    @suits(index, position) and not taken.has(position)
   } else {
-    every position in 0..cases.size {
-      if continues(finding, cases[position].spell) { taken.has(position) }
+    every position in 0..@cases.size {
+      if @suits(index, position) { taken.has(position) }
     }
   }
 
-  claim every position, case in cases {
-    if case.is_standing() and continues(finding, case.spell) and not taken.has(position) {
-      result is some(best) and cases[best].is_standing()
+  claim every position, case in @cases {
+    if case.is_standing() and @suits(index, position) and not taken.has(position) {
+      result is some(best) and @cases[best].is_standing()
     }
   }
 
   // Otherwise it's one that the spell overlaps if it can be, and then the one that ended last.
-  claim every position, case in cases {
+  claim every position, case in @cases {
     if result is some(best)
-        and not cases[best].is_standing()
-        and continues(finding, case.spell)
+        and not @cases[best].is_standing()
+        and @suits(index, position)
         and not taken.has(position) {
-      if overlap(case.spell, finding.spell) == overlap(cases[best].spell, finding.spell) {
-        case.ending_order() <= cases[best].ending_order()
+      if @shares_dates(index, position) == @shares_dates(index, best) {
+        case.ending_order() <= @cases[best].ending_order()
       } else {
-        overlap(cases[best].spell, finding.spell)
+        @shares_dates(index, best)
       }
     }
   }
 
   var best: Size? = none
-  for position, case in cases {
-    if not continues(finding, case.spell) or taken.has(position) { continue }
-    if best is some(other) and cases[other].rank(finding) >= case.rank(finding) { continue }
+  for position in 0..@cases.size {
+    if not @suits(index, position) or taken.has(position) { continue }
+    if best is some(other) and @rank(index, other) >= @rank(index, position) { continue }
     best = position
   }
 
@@ -416,6 +439,7 @@ fn best_free_case(cases: [Case], finding: Finding, taken: [Size?]) -> Size? {
 
 // Prefers a case that stands, then one that shares dates with the spell, then the one that stood
 // most recently, and then the latest.
-fn Case.rank(self, finding: Finding) -> (Bool, Bool, Int, Int) {
-  (@is_standing(), overlap(@spell, finding.spell), @ending_order(), @spell.last)
+fn Offer.rank(self, index: Size, position: Size) -> (Bool, Bool, Int, Int) {
+  case = @cases[position]
+  (case.is_standing(), @shares_dates(index, position), case.ending_order(), case.spell.last)
 }

@@ -64,7 +64,8 @@ test "two spells that have each had a case need no third" {
 
 test "of the cases that don't stand, a spell takes one that it overlaps, and then the last to stand" {
   expect history("NN/NN/NN NNNNN/NN NN////NN NNNNNNNN NN////NN")
-    == "1 new, 2 new, 3 new | 1 merged(2) |  | 3 escalated, 2 merged(3) | 2 reopened"
+    == "1 new, 2 new, 3 new | 1 merged(2) | 1 reopened, 2 withdrawn | 3 escalated, 1 merged(3)"
+      + " | 1 reopened"
   expect history("NN/NN NN/// ///// NNNNN")
     == "1 new, 2 new | 2 withdrawn | 1 withdrawn | 1 reopened"
   expect history("NN/NN NN/// ///// ---NN")
@@ -84,6 +85,24 @@ test "joins are undone in any order, and along with other corrections" {
     == "1 new, 2 new, 3 new | 1 merged(2) | 3 escalated, 2 merged(3) | 1 reopened | 2 reopened"
   expect history("NN/NN/ NNNNN/ NN/II/ NN/NN/")
     == "1 new, 2 new | 1 merged(2) | 1 reopened, 2 withdrawn | 2 reopened"
+}
+
+test "a joined case with no spell is only taken by one that would be new" {
+  expect history("NN////NN NNNNNNNN NN/NN///")
+    == "1 new, 2 new | 2 escalated, 1 merged(2) | 1 reopened"
+  expect history("NN/NN/NN NN////NN NNNNNNNN NN/NN///")
+    == "1 new, 2 new, 3 new | 2 withdrawn | 3 escalated, 1 merged(3)"
+      + " | 1 reopened, 2 reopened, 3 withdrawn"
+}
+
+test "a join is remembered while its spell shrinks, or is withdrawn" {
+  expect history("NN/NN NNNNN NN--- NN/NN") == "1 new, 2 new | 1 merged(2) |  | 1 reopened"
+  expect history("NN/NN NNNNN NN--- NN/// NN/NN")
+    == "1 new, 2 new | 1 merged(2) |  | 1 reopened, 2 withdrawn | 2 reopened"
+  expect history("NN/NN NNNNN ///// NNNNN NN/NN")
+    == "1 new, 2 new | 1 merged(2) | 2 withdrawn | 2 reopened | 1 reopened"
+  expect history("NN/NN NNNNN ///// NN/II")
+    == "1 new, 2 new | 1 merged(2) | 2 withdrawn | 1 reopened"
 }
 
 // Returns the number of each spell's case after the last version of a register, in order of date.
@@ -110,7 +129,10 @@ test final_numbers {
   // A part that has had a case of its own takes that again.
   "NN/NN NN/-- NNNNN NN/NN"    => [1, 2]
   "NN/NN NNNNNNNN NN/NN/NN"    => [1, 2, 3]
-  "NNNNN/NN NNNNNNNN NN/NN/NN" => [1, 2, 3]
+  // After a join, a split goes by own dates.
+  "NNNNN/NN NNNNNNNN NN/NN/NN" => [1, 3, 2]
+  "NN/NN NNNNNNN NNNN/NN"      => [2, 3]
+  "NN//NN NNNNNN NNN/NN"       => [1, 2]
 }
 
 test "however often it's run, each spell opens one case" (seed: u64, gap: u8) {
@@ -152,8 +174,10 @@ test "an absence that had a case isn't listed as new while a later spell has tha
       if change.event is not :new { continue }
       listed = change.case.spell
       for position, was in before {
-        if was.spell.last < listed.first or listed.last < was.spell.first { continue }
-        expect student.cases[position].spell.last < listed.first
+        own_first = max(was.spell.first, was.owns_from else 0)
+        if was.spell.last < listed.first or listed.last < own_first { continue }
+        number = student.cases[position].ending?.merged_into else was.number
+        expect student.cases[number - 1].spell.last < listed.first
       }
     }
   }
@@ -175,7 +199,7 @@ test "undoing a join opens no new case, whatever came before" (seed: u64) {
   }
 }
 
-test "whatever came before, an absence that's split off a running spell is listed as new" (
+test "whatever was joined before, an absence that's split off a running spell is listed as new" (
   seed: u64,
 ) {
   var rng = random.new(seed), student = Student {}
@@ -185,7 +209,17 @@ test "whatever came before, an absence that's split off a running spell is liste
   _ = student.update(so_far)
   standing = student.cases.filter_map(case => if case.is_standing() { case.number } else { none })
   _ = student.update(so_far + slots_of("--NN"))
+  before = copy student.cases
   [change] = student.update(so_far + slots_of("//NN")) else panic("there isn't just one change")
+
+  // Only with no join may the earlier part reopen a withdrawn case, and leave its own to the later.
+  if change.event is :reopened {
+    running = before.first_where(case => case.spell.last == 23) else panic("it has no case")
+    expect before.all(case => case.ending?.merged_into != running.number)
+    expect before[change.case.number - 1].ending?.merged_into is none
+    return
+  }
+
   expect change.event is :new and change.case.spell.first == 22
   expect student.cases.all(case => {
     case == change.case or case.is_standing() == standing.has(case.number)
@@ -218,6 +252,8 @@ test "after any corrections, the reports add up to one case for each spell" (see
     expect officers_list.keys().sorted() == standing.map(case => case.number)
     expect standing.map(case => (Int(case.spell.first), Int(case.spell.last))).sorted()
       == due_spells(slots)
-    expect student.update(slots).is_empty()
+
+    before = copy student.cases
+    expect student.update(slots).is_empty() and student.cases == before
   }
 }

@@ -233,7 +233,7 @@ test "a split spell's case stays with its earliest part, and the later ones are 
 // patch.
 fn night_for_ada(codes: Str) -> List<Text> { night(12, codes + " NNNN/NNNN/NNNN/NNNN".repeat(4)) }
 
-// Case 1 is merged into 2, which shrinks to the dates of case 1 and is then merged into 3.
+// Case 1 is merged into 2, is reopened when the dates of case 2 are gone, and is merged into 3.
 const twice_merged = "NNNN/NNNN/NNNN NNNNNNNNN/NNNN NNNN//////NNNN NNNNNNNNNNNNNN"
 
 test "undoing a join reopens the case that it merged, even if all that was on one day"
@@ -241,11 +241,12 @@ test "undoing a join reopens the case that it merged, even if all that was on on
   with_sample(() => {
     for codes in twice_merged.words() { _ = night_for_ada(codes) }
     expect night_for_ada("NNNN//////NNNN")
-      == ["reopened,2,ada,2024-09-02 am,2024-09-03 pm,0,4,0,2024-09-04 am,call"]
+      == ["reopened,1,ada,2024-09-02 am,2024-09-03 pm,0,4,0,2024-09-04 am,call"]
   })
 }
 
-// This is what the third release saved after the nights of `twice_merged`.
+// This is what the third release saved after the nights of `twice_merged`. It merged case 1 into 2,
+// which shrank to the dates of case 1 and was then merged into 3.
 const third_format_cases: [u8] = embed "../sample/third-format-cases.casebook"
 const third_format_patches: [u8] = embed "../sample/third-format-patches.casebook"
 
@@ -1175,7 +1176,8 @@ test "the latest entry decides, by date and then by the order recorded" with sce
 
 test "entries follow a chain of merges, until their case is reopened" with scenarios {
   with_sample(() => {
-    for codes in twice_merged.words() { _ = night_for_ada(codes) }
+    // Case 1 is merged into 2 and loses its dates, and then case 2 is merged into 3.
+    for codes in "NNNN/NNNN/NNNN NNNNNNNNN/NNNN ////NNNNNNNNNN".words() { _ = night_for_ada(codes) }
     record_lines("2024-09-10,ada,1,call,done,\n2024-09-10,ada,2,call,tried,")
     expect due_for_ada() == ["3: welfare,0,"]
     _ = night_for_ada("NNNNNNNNN/NNNN")
@@ -1254,6 +1256,25 @@ test "in the fourth format, a case's past begins with its saved row" with scenar
     write_calls("2024-09-02,eli,12,welfare,done,")
     expect run_command(record)
       == failed(1, "calls: line 2: the date is before the case's first day")
+  })
+}
+
+test "a join that was saved in the fourth format can be undone" with scenarios {
+  with_sample(() => {
+    write_fourth_format_book()
+    if each(true, false) { expect night(12, fourth_night).is_empty() }
+    three = "NNNN/NNNN/NNNN"
+    expect night(13, "NNNN/NNNNNNNNN {three} NNNN//////NNNN NNNNNNNNN//NNNN --IIIIIIIIII") == [
+      "reopened,1,ada,2024-09-02 am,2024-09-03 pm,0,4,0,2024-09-04 am,call",
+      "reopened,4,ben,2024-09-02 am,2024-09-03 pm,0,4,0,2024-09-04 am,call",
+      "reopened,8,cleo,2024-09-02 am,2024-09-03 pm,0,4,0,2024-09-04 am,call",
+      "new,13,dev,2024-09-07 pm,2024-09-09 am,0,4,0,,call",
+    ]
+
+    expect night(13, "{three} {three} NNNN//////NNNN NNNN/NNNN//NNNN --IIIIIIIIII") == [
+      "reopened,2,ada,2024-09-04 pm,2024-09-06 am,0,4,0,2024-09-06 pm,call",
+      "reopened,10,dev,2024-09-02 am,2024-09-03 pm,0,4,0,2024-09-04 am,call",
+    ]
   })
 }
 

@@ -4,14 +4,15 @@
 // its packed spell, its number, and twice the position of its thresholds, plus one if it stands.
 // If the spell has `ending_flag`, the order of its ending follows, and then one more than the
 // number that it was merged into, or 0. No case had the flag before the fourth format.
-// If it has `past_flag`, the size of its encoded past comes last, and then that. It's new in the
-// fifth.
+// With `own_flag`, the session that it owns from comes next. With `past_flag`, the size of its
+// encoded past comes last, and then that. Both are new in the fifth.
 import bytes as encoding
 import ./buffer { Buffer, max_leb128_size }
 import ./cases { Case, Ending, Past }
 import ./cover { Cover }
 import ./names
 import ./spells { Spell }
+import ./year { Session }
 
 pub data Damaged {}
 
@@ -87,6 +88,7 @@ pub data PackedCase {
   number: Size,
   threshold_set: Size,
   ending: Ending? = none,
+  owns_from: Session? = none,
   past: [u8] = [],
 }
 
@@ -95,7 +97,8 @@ pub inline fn PackedCase.is_standing(self) -> Bool { @ending is none }
 // A packed spell doesn't use these bits.
 const ending_flag = u64(1) << 63
 const past_flag = u64(1) << 62
-const flags = ending_flag | past_flag
+const own_flag = u64(1) << 61
+const flags = ending_flag | past_flag | own_flag
 
 // Returns the case that starts at some byte of the student's, and where the next one does.
 pub inline fn Student.case_at(self, start: Size) -> (PackedCase, Size) {
@@ -114,8 +117,16 @@ pub inline fn Student.case_at(self, start: Size) -> (PackedCase, Size) {
     read_ending(@cases, edit at)
   }
 
+  owns_from = if word & own_flag == 0 { none } else { some(read_session(@cases, edit at)) }
   past: [u8] = if word & past_flag == 0 { [] } else { read_sized(@cases, edit at) }
-  (PackedCase { spell: word & ~flags, number, threshold_set: status / 2, ending, past }, at)
+  (
+    PackedCase { spell: word & ~flags, number, threshold_set: status / 2, ending, owns_from, past },
+    at,
+  )
+}
+
+inline fn read_session(bytes: [u8], edit at: Size) -> Session {
+  Session.of(read_number(bytes, edit at)) else fail Damaged {}
 }
 
 inline fn read_ending(bytes: [u8], edit at: Size) -> Ending {
@@ -141,6 +152,7 @@ pub inline fn Student.for_each_case<E>(self, visit: fn(PackedCase) fails E | Dam
 pub spec fn PackedCase.holds(self, case: Case) -> Bool {
   Spell.unpack(@spell) == case.spell
     and (@number, @threshold_set, @ending) == (case.number, case.threshold_set, case.ending)
+    and @owns_from == case.owns_from
 }
 
 pub spec fn hold_all(packed: [PackedCase], cases: [Case]) -> Bool {
@@ -151,7 +163,14 @@ pub inline fn PackedCase.unpack(self, cover: Cover) -> Case {
   if @threshold_set >= cover.threshold_sets.size or @number > cover.case_count { fail Damaged {} }
   spell = Spell.unpack(@spell) else fail Damaged {}
   past = if @past.is_empty() { none } else { some(decode_past(@past)) }
-  Case { number: @number, spell, threshold_set: @threshold_set, ending: @ending, past }
+  Case {
+    number: @number,
+    spell,
+    threshold_set: @threshold_set,
+    ending: @ending,
+    owns_from: @owns_from,
+    past,
+  }
 }
 
 fn decode_past(encoded: [u8]) -> Past { encoding.try_decode<Past>(encoded) else fail Damaged {} }
@@ -180,6 +199,7 @@ inline fn PackedCase.status(self) -> Size { 2 * @threshold_set + Int(@is_standin
 inline fn PackedCase.flagged_spell(self) -> u64 {
   var word = @spell
   if not @is_standing() { word |= ending_flag }
+  if @owns_from is not none { word |= own_flag }
   if not @past.is_empty() { word |= past_flag }
   word
 }
@@ -201,6 +221,7 @@ pub inline fn put_packed(
       size += number_size(ending.order) + number_size(merge_code(ending))
     }
 
+    if case.owns_from is some(session) { size += number_size(session) }
     if not case.past.is_empty() { size += number_size(case.past.size) + case.past.size }
   }
 
@@ -218,6 +239,7 @@ pub inline fn put_packed(
       page.put_leb128(merge_code(ending))
     }
 
+    if case.owns_from is some(session) { page.put_leb128(session) }
     if not case.past.is_empty() {
       page.put_leb128(case.past.size)
       page.put(case.past)
@@ -228,7 +250,7 @@ pub inline fn put_packed(
 pub fn put_student(edit page: Buffer, name: [u8], cases: [Case]) {
   pasts = cases.map(case => case.past.map(past => encoding.encode(past)) else [])
   put_packed(edit page, name, cases.size, index => {
-    Case { number, spell, threshold_set, ending, .. } = cases[index]
-    PackedCase { spell: spell.pack(), number, threshold_set, ending, past: pasts[index] }
+    Case { number, spell, threshold_set, ending, owns_from, .. } = cases[index]
+    PackedCase { spell: spell.pack(), number, threshold_set, ending, owns_from, past: pasts[index] }
   })
 }

@@ -13,12 +13,12 @@ fn students_in(stored: [u8], set_count: Size) -> List<(List<u8>, List<Case>)> {
 }
 
 test "a page reads back as it was written" (
-  given: List<(List<u8>, List<(u32, Spell, u8, (u32, u32?)?, Past?)>)>,
+  given: List<(List<u8>, List<(u32, Spell, u8, (u32, u32?)?, Session?, Past?)>)>,
 ) {
   students = given.map(((name, cases)) => {
     (
       name,
-      cases.map(((number, spell, threshold_set, ending, past)) => Case {
+      cases.map(((number, spell, threshold_set, ending, owns_from, past)) => Case {
         number,
         spell,
         threshold_set,
@@ -26,6 +26,7 @@ test "a page reads back as it was written" (
           order,
           merged_into: into.map(n => Size(n)),
         }),
+        owns_from,
         past,
       }),
     )

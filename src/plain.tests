@@ -149,18 +149,17 @@ fn Finding.row(self, student: Str) -> Text {
   "{student},{dates},{excused},{unexplained},{unrecorded},{back},{@thresholds_met.join(" ")}\n"
 }
 
-fn Finding.overlaps(self, other: Finding) -> Bool {
-  @spell.first <= other.spell.last and other.spell.first <= @spell.last
+fn Finding.dates(self) -> List<Int> {
+  List.filled_by(@spell.last + 1 - @spell.first, n => @spell.first + n)
 }
 
-// Says whether one of the earlier finding's dates can be reached without meeting a present mark.
-fn Finding.continues(self, earlier: Finding, slots: [Slot]) -> Bool {
-  for session in earlier.spell.first..=earlier.spell.last {
-    between = slots[min(session, @spell.first)..=max(session, @spell.first)]
-    if model.total(between, "present") == 0 { return true }
-  }
+fn Finding.overlaps(self, dates: [Int]) -> Bool { @dates().any(session => dates.has(session)) }
 
-  false
+// Says whether one of the dates can be reached without meeting a present mark.
+fn Finding.continues(self, dates: [Int], slots: [Slot]) -> Bool {
+  dates.any(session => {
+    model.total(slots[min(session, @spell.first)..=max(session, @spell.first)], "present") == 0
+  })
 }
 
 pub fn District.find(self) -> Text {
@@ -180,7 +179,15 @@ data Case {
   is_standing: Bool = true,
   last_stood: Int = 0,
   merged_into: Int? = none,
+  own_start: Int = 0,
 }
+
+fn Case.own_dates(self) -> List<Int> {
+  own = @finding.dates().filter(session => session >= @own_start)
+  if own.is_empty() { [@own_start] } else { own }
+}
+
+fn Case.all_dates(self) -> List<Int> { @finding.dates() + @own_dates() }
 
 pub type Casebook {
   students: Map<Text, List<Case>>,
@@ -215,11 +222,14 @@ pub fn Casebook.update(edit self, district: District) -> Text {
 
 // The number of the case that a spell would take, or 0 if there's none.
 fn choice(finding: Finding, cases: [Case], taken: [Int], slots: [Slot]) -> Int {
-  free = cases.filter(case => finding.continues(case.finding, slots) and not taken.has(case.number))
+  free = cases.filter(case => {
+    finding.continues(case.all_dates(), slots) and not taken.has(case.number)
+  })
+
   best = free.min_by(
     case => (
       not case.is_standing,
-      not case.finding.overlaps(finding),
+      not finding.overlaps(case.own_dates()),
       -case.last_stood,
       -case.finding.spell.last,
       case.number,
@@ -235,11 +245,12 @@ data Handover { owner: Int, holder: Int, is_by_dates: Bool }
 fn handovers(found: [Finding], cases: [Case], numbers: [Int], slots: [Slot]) -> List<Handover> {
   var due = List<Handover>()
   for holder, number in numbers {
-    held = (cases.first_where(case => case.number == number) else continue).finding
+    held = cases.first_where(case => case.number == number) else continue
+    own = held.own_dates()
     for owner, finding in found {
-      if numbers[owner] != 0 or not finding.continues(held, slots) { continue }
-      is_by_dates = finding.overlaps(held) != found[holder].overlaps(held)
-      goes_first = if is_by_dates { finding.overlaps(held) } else { owner < holder }
+      if numbers[owner] != 0 or not finding.continues(held.all_dates(), slots) { continue }
+      is_by_dates = finding.overlaps(own) != found[holder].overlaps(own)
+      goes_first = if is_by_dates { finding.overlaps(own) } else { owner < holder }
       if goes_first { due.push(Handover { owner, holder, is_by_dates }) }
     }
   }
@@ -263,34 +274,82 @@ fn choices(found: [Finding], cases: [Case], slots: [Slot]) -> List<Int> {
   }
 }
 
+// Returns the cases that each spell gets.
+fn share_out(found: [Finding], cases: [Case], slots: [Slot]) -> List<List<Case>> {
+  var got = List.filled(found.size, List<Case>()), single = List<Case>(), spare = List<Case>()
+  for case in cases {
+    if case.merged_into is none and not cases.any(other => other.merged_into == case.number) {
+      single.push(case)
+      continue
+    }
+
+    index = found.find_where(finding => finding.overlaps(case.own_dates()))
+      else found.find_where(finding => finding.continues(case.own_dates(), slots))
+    if index is some(i) { got[i].push(case) } else { spare.push(case) }
+  }
+
+  var taken = List<Int>()
+  for offered in [single, spare] {
+    without = List.filled_by(found.size, i => i).filter(i => got[i].is_empty())
+    for n, number in choices(without.map(i => found[i]), offered, slots) {
+      got[without[n]].append(offered.filter(case => case.number == number))
+      taken.push(number)
+    }
+  }
+
+  for case in single.filter(one => one.is_standing and not taken.has(one.number)) {
+    got[found.find_where(finding => finding.overlaps(case.own_dates())) else continue].push(case)
+  }
+
+  got
+}
+
 fn reconcile(
   edit cases: List<Case>,
   found: [Finding],
   slots: [Slot],
   edit case_count: Int,
 ) -> List<(Text, Case)> {
-  var numbers = choices(found, cases, slots), changes = List<(Text, Case)>()
-  for index, finding in found {
-    if edit cases.first_where(case => case.number == numbers[index]) is some(case) {
-      was_standing = case.is_standing
-      meets_more = finding.thresholds_met.any(name => not case.finding.thresholds_met.has(name))
-      case = Case { number: case.number, finding, rows: case.rows }
-      if not was_standing { changes.push(("reopened", case)) }
-      if was_standing and meets_more { changes.push(("escalated", case)) }
-    } else {
+  var changes = List<(Text, Case)>(), carried_on = List<Int>(), heirs = Map<Int, Int>()
+  for index, group in share_out(found, cases, slots) {
+    finding = found[index]
+    was = group.max_by(case => (case.own_dates()[0], case.last_stood, -case.number)) else {
       case_count += 1
-      numbers[index] = case_count
+      carried_on.push(case_count)
       cases.push(Case { number: case_count, finding })
       changes.push(("new", Case { number: case_count, finding }))
+      continue
     }
+
+    carried_on.push(was.number)
+    rest = group.filter(case => case.number != was.number)
+    for case in rest { heirs[case.number] = was.number }
+    own_start = if not finding.continues(was.own_dates(), slots) {
+      finding.spell.first
+    } else if rest.any(case => case.merged_into != was.number) {
+      was.own_dates()[0]
+    } else {
+      was.own_start
+    }
+
+    edit case = cases.first_where(one => one.number == was.number) else panic("it's one of them")
+    case = Case { number: was.number, finding, rows: was.rows, own_start }
+    meets_more = finding.thresholds_met.any(name => not was.finding.thresholds_met.has(name))
+    if not was.is_standing { changes.push(("reopened", case)) }
+    if was.is_standing and meets_more { changes.push(("escalated", case)) }
   }
 
   for edit case in cases {
-    if not case.is_standing or numbers.has(case.number) { continue }
+    if carried_on.has(case.number) { continue }
+    if heirs.get(case.number) is some(heir) { case.merged_into = heir }
+    if not case.is_standing { continue }
     case.is_standing = false
-    joined = found.find_where(finding => finding.overlaps(case.finding))
-    case.merged_into = joined.map(index => numbers[index])
-    changes.push((joined.map(index => "merged into {numbers[index]}") else "withdrawn", case))
+    changes.push((case.merged_into.map(heir => "merged into {heir}") else "withdrawn", case))
+  }
+
+  still_heirs = cases.filter_map(case => case.merged_into)
+  for edit case in cases {
+    if case.is_standing and not still_heirs.has(case.number) { case.own_start = 0 }
   }
 
   changes

@@ -55,8 +55,9 @@ pub simd fn of_page(page: Page, found: Roll, cover: Cover, current: Size) -> Rev
   review
 }
 
-// Says whether a student's standing cases are just their spells, judged by today's thresholds. Most
-// are, and then `cases.reconcile` would change nothing.
+// Says whether a student's standing cases are just their spells, judged by today's thresholds, and
+// none of their cases is joined. That's so for most, and then `cases.reconcile` would change
+// nothing.
 inline fn is_up_to_date(student: Student, summary: [u8], current: Size) -> Bool {
   claim if succeeds and result {
     match_summary(student.cases_from(0), summary, summary.size, current)
@@ -71,7 +72,10 @@ inline fn is_up_to_date(student: Student, summary: [u8], current: Size) -> Bool 
     (case, next) = student.case_at(at)
     if case.is_standing() {
       is_same = is_same & (summary.le64(summary_at) == case.spell) & (case.threshold_set == current)
+      is_same = is_same & (case.owns_from is none)
       summary_at += spells.finding_size
+    } else {
+      is_same = is_same & (case.ending?.merged_into is none)
     }
 
     spec passed = passed + [case]
@@ -110,6 +114,7 @@ fn Review.revise(
 
   before = student.case_list(cover)
   var known = copy before, case_count = cover.case_count
+  cases.infer_own_dates(edit known)
   found = spells.list_found(summary)
   for change in cases.reconcile(edit known, found, cover.threshold_sets, current, edit case_count) {
     @notices.push(Notice { place, change })

@@ -89,53 +89,55 @@ proof fn news_is_listed(
   claim are_just_the_news(changes, before, cases, threshold_sets)
 }
 
+// Says whether each spell that wants a case is suited by one that suits no later spell.
+spec fn Offer.has_a_case_each(self) -> Bool {
+  every i in 0..@found.size {
+    if @is_wanting[i] {
+      any position in 0..@cases.size {
+        @suits(i, position) and every later in i + 1..@found.size { not @suits(later, position) }
+      }
+    }
+  }
+}
+
 // A spell that continues a free case has one too, which stands if the free one does.
-spec fn take_all_they_can(cases: [Case], found: [Finding], pairs: [Size?]) -> Bool {
-  pairs.size == found.size and every i, finding in found {
-    every position, case in cases {
-      if continues(finding, case.spell) and not pairs.has(position) {
+spec fn Offer.take_all_they_can(self, pairs: [Size?]) -> Bool {
+  pairs.size == @found.size and every i in 0..@found.size {
+    every position, case in @cases {
+      if @suits(i, position) and not pairs.has(position) {
         pairs[i] is some(own)
-          and own < cases.size
-          and (cases[own].is_standing() or not case.is_standing())
+          and own < @cases.size
+          and (@cases[own].is_standing() or not case.is_standing())
       }
     }
   }
 }
 
 // A spell's place in the queue for a case. Those that overlap it come first, in order of date.
-spec fn turn_of(index: Int, found: [Finding], recorded: Spell) -> Int {
-  require 0 <= index < found.size
-
-  if overlap(found[index].spell, recorded) { index } else { found.size + index }
+spec fn Offer.turn_of(self, index: Size, position: Size) -> Int {
+  if @shares_dates(index, position) { index } else { @found.size + index }
 }
 
 // Says whether a spell has no case, and should have the one that another holds.
-spec fn has_better_right(
-  owner: Int,
-  holder: Int,
-  cases: [Case],
-  found: [Finding],
-  pairs: [Size?],
-) -> Bool {
-  0 <= owner < min(found.size, pairs.size)
-    and 0 <= holder < min(found.size, pairs.size)
+spec fn Offer.has_better_right(self, owner: Int, holder: Int, pairs: [Size?]) -> Bool {
+  0 <= owner < min(@found.size, pairs.size)
+    and 0 <= holder < min(@found.size, pairs.size)
     and pairs[owner] is none
     and pairs[holder] is some(position)
-    and position < cases.size
-    and continues(found[owner], cases[position].spell)
-    and turn_of(owner, found, cases[position].spell) < turn_of(holder, found, cases[position].spell)
+    and @suits(owner, position)
+    and @turn_of(owner, position) < @turn_of(holder, position)
 }
 
 // Each case's number in `turns` is at least its spell's turn, or any spell's if it's free.
-spec fn bound_the_turns(turns: [Int], cases: [Case], found: [Finding], pairs: [Size?]) -> Bool {
-  turns.size == cases.size
-    and pairs.size == found.size
+spec fn Offer.bounds_the_turns(self, turns: [Int], pairs: [Size?]) -> Bool {
+  turns.size == @cases.size
+    and pairs.size == @found.size
     and (every position, turn in turns {
-      turn >= 0 and (pairs.has(position) or turn == 2 * found.size)
+      turn >= 0 and (pairs.has(position) or turn == 2 * @found.size)
     })
     and every index, pair in pairs {
       if pair is some(position) {
-        position < cases.size and turn_of(index, found, cases[position].spell) <= turns[position]
+        position < @cases.size and @turn_of(index, position) <= turns[position]
       }
     }
 }
@@ -164,7 +166,7 @@ proof fn standing_in_order(cases: [Case]) {
 proof fn each_keeps_its_own(cases: [Case], found: [Finding], current: Size, pairs: [Size?]) {
   require spells.are_apart(found),
     are_up_to_date(cases, found, current),
-    pairs == pair_up(cases, found)
+    pairs == Plan.new(cases, found).pairs
   claim every i, finding in found {
     pairs[i] is some(position) and cases[position].stands_for(finding, current)
   }
@@ -196,7 +198,7 @@ proof fn nothing_changes(
   cases: [Case],
 ) {
   require spells.are_apart(found), are_up_to_date(before, found, current)
-  require pairs == pair_up(before, found), homes.size == pairs.size == found.size
+  require pairs == Plan.new(before, found).pairs, homes.size == pairs.size == found.size
   require every index, home in homes {
     if pairs[index] is some(position) { home == position }
   }
