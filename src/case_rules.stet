@@ -21,8 +21,7 @@ pub spec fn go_together(cases: [Case], found: [Finding], current: Size) -> Bool 
 }
 
 // A continuing spell never opens a second case. If a new case's spell continues an old case, then a
-// correction has split the spell, and the old case stands for another part. That part is an earlier
-// one, except that a spell which has some of the case's dates goes before one that has none.
+// correction has split the spell, and the old case has gone to another part.
 pub spec fn opens_no_second_case(
   before: [Case],
   cases: [Case],
@@ -32,29 +31,84 @@ pub spec fn opens_no_second_case(
   before.size <= cases.size and every finding in found {
     is_new = cases[before.size..].any(case => case.spell == finding.spell)
     every position, was in before {
-      if is_new and continues(finding, was.spell) {
+      if is_new and was.is_continued_by(finding) {
         any other in found {
-          other != finding
-            and continues(other, was.spell)
-            and cases[position].stands_for(other, current)
-            and goes_before(other.spell, finding.spell, was.spell)
+          goes_before(other, finding, was, was.is_joined(before))
+            and (cases[position].stands_for(other, current)
+              or (was.is_joined(before) and is_merged_for(other, cases[position], cases, current)))
         }
       }
     }
   }
 }
 
-spec fn goes_before(a: Spell, b: Spell, recorded: Spell) -> Bool {
-  if overlap(a, recorded) == overlap(b, recorded) { a.last < b.first } else { overlap(a, recorded) }
+// The earlier part has the better right to a case, except that one with some of its own dates goes
+// before one with none. For a joined case, one that continues those goes before one that doesn't.
+spec fn goes_before(a: Finding, b: Finding, case: Case, is_joined: Bool) -> Bool {
+  own = case.own_dates()
+  a != b
+    and case.is_continued_by(a)
+    and if overlap(a.spell, own) != overlap(b.spell, own) {
+      overlap(a.spell, own)
+    } else if is_joined and continues(a, own) != continues(b, own) {
+      continues(a, own)
+    } else {
+      a.spell.last < b.spell.first
+    }
 }
 
-// Says whether each spell continues a case that no later one does. That's so when a join is undone:
-// the last part continues the joined case, and each of the others the one that was merged into it.
+spec fn is_merged_for(finding: Finding, case: Case, cases: [Case], current: Size) -> Bool {
+  any heir in cases {
+    heir.stands_for(finding, current) and case.heir() == heir.number
+  }
+}
+
+// Says whether a spell is the earliest that has some of a case's own dates, or failing that the
+// earliest that continues them.
+pub spec fn is_own_spell(index: Int, case: Case, found: [Finding]) -> Bool {
+  own = case.own_dates()
+  0 <= index < found.size
+    and if overlap(found[index].spell, own) {
+      every earlier in 0..index { not overlap(found[earlier].spell, own) }
+    } else {
+      continues(found[index], own)
+        and (every other in found { not overlap(other.spell, own) })
+        and every earlier in 0..index { not continues(found[earlier], own) }
+    }
+}
+
+// Each joined case stands for its own spell, or is merged into the case that does. That one's own
+// dates began no earlier.
+pub spec fn go_with_own_spells(
+  before: [Case],
+  cases: [Case],
+  found: [Finding],
+  current: Size,
+) -> Bool {
+  before.size <= cases.size and every position, was in before {
+    every index, finding in found {
+      if was.is_joined(before) and is_own_spell(index, was, found) {
+        any home, latest in before {
+          cases[home].stands_for(finding, current)
+            and (home == position or cases[position].heir() == latest.number)
+            and was.own_dates().first <= latest.own_dates().first
+        }
+      }
+    }
+  }
+}
+
+// Says whether each spell is a joined case's own, or continues another case that no later spell
+// does.
 pub spec fn have_a_case_each(cases: [Case], found: [Finding]) -> Bool {
   every i, finding in found {
     any case in cases {
-      continues(finding, case.spell)
-        and every later in i + 1..found.size { not continues(found[later], case.spell) }
+      if case.is_joined(cases) {
+        is_own_spell(i, case, found)
+      } else {
+        case.is_continued_by(finding)
+          and every later in i + 1..found.size { not case.is_continued_by(found[later]) }
+      }
     }
   }
 }
@@ -75,16 +129,59 @@ pub spec fn are_just_the_news(
       any position, case in cases {
         change.case == case
           and is_news(before.get(position), case, threshold_sets)
-          and is_event(change.event, before.get(position), case, cases)
+          and is_event(change.event, before.get(position), case, before, cases)
       }
     }
 }
 
-// The cases that end now share one order, and those that had ended are reopened or left alone.
+// The cases that end now share one order, and those that had ended are reopened or left alone,
+// except that a joined one may now be merged into another case.
 pub spec fn end_together(before: [Case], cases: [Case], order: Size) -> Bool {
   before.size <= cases.size and every position, was in before {
     case = cases[position]
-    case.is_standing() or if was.is_standing() { case.ending_order() == order } else { case == was }
+    case.is_standing()
+      or if was.is_standing() {
+        case.ending_order() == order
+      } else {
+        case == was or (was.is_joined(before) and is_merged_anew(was, case))
+      }
+  }
+}
+
+spec fn is_merged_anew(was: Case, case: Case) -> Bool {
+  case.heir() is not none
+    and case.ending_order() == was.ending_order()
+    and case == Case { ..was, ending: case.ending }
+}
+
+// Each case remembers just the thresholds and first days that it had, and those that it has now.
+pub spec fn keep_their_pasts(
+  before: [Case],
+  cases: [Case],
+  threshold_sets: [List<Threshold>],
+) -> Bool {
+  before.size <= cases.size
+    and every position, was in before { keeps_its_past(was, cases[position], threshold_sets) }
+}
+
+pub spec fn keeps_its_past(was: Case, case: Case, threshold_sets: [List<Threshold>]) -> Bool {
+  case.earliest_first() == min(was.earliest_first(), case.spell.first)
+    and (if (case.spell, case.threshold_set) == (was.spell, was.threshold_set) {
+      case.past == was.past
+    })
+    and every name: Text {
+      case.has_met(name, threshold_sets)
+        == (was.has_met(name, threshold_sets) or case.meets(name, threshold_sets))
+    }
+}
+
+pub spec fn Case.has_met(self, name: Str, threshold_sets: [List<Threshold>]) -> Bool {
+  @has_dropped(name) or @meets(name, threshold_sets)
+}
+
+pub spec fn Case.meets(self, name: Str, threshold_sets: [List<Threshold>]) -> Bool {
+  any threshold in (threshold_sets.get(@threshold_set) else []) {
+    threshold.name == name and threshold.is_met_by(@spell)
   }
 }
 
@@ -102,10 +199,15 @@ pub spec fn is_numbered_on(before: [Case], old_count: Int, cases: [Case], count:
     }
 }
 
-// Says whether the standing cases are just the spells, in order and judged by today's thresholds.
+// Says whether the standing cases are just the spells, in order and judged by today's thresholds,
+// and no case is joined.
 pub spec fn are_up_to_date(cases: [Case], found: [Finding], current: Size) -> Bool {
   standing = cases.filter(case => case.is_standing())
-  standing.size == found.size and every i, case in standing { case.stands_for(found[i], current) }
+  standing.size == found.size
+    and (every case in cases { case.heir() is none })
+    and every i, case in standing {
+      case.stands_for(found[i], current) and case.owns_from is none
+    }
 }
 
 pub spec fn have_own_numbers(cases: [Case], count: Int) -> Bool {
@@ -127,13 +229,15 @@ pub spec fn is_news(was: Case?, case: Case, threshold_sets: [List<Threshold>]) -
 }
 
 // Says whether an event is the word for that news.
-pub spec fn is_event(event: Event, was: Case?, case: Case, cases: [Case]) -> Bool {
+pub spec fn is_event(event: Event, was: Case?, case: Case, before: [Case], cases: [Case]) -> Bool {
   tells_status(event, was, case) and match event {
     :withdrawn => every other in cases {
-      not (other.is_standing() and overlap(other.spell, case.spell))
+      not (other.is_standing() and overlap(other.spell, case.own_dates()))
     }
     :merged(number) => any other in cases {
-      other.number == number and other.is_standing() and overlap(other.spell, case.spell)
+      other.number == number
+        and other.is_standing()
+        and (overlap(other.spell, case.own_dates()) or case.has_merged(before))
     }
     else => true
   }

@@ -3,7 +3,7 @@
 // A case isn't tied to the date when its spell began, since a late or corrected register can move
 // that. It belongs to whichever spell now *continues* the one that it last recorded, which means
 // that no present mark separates them.
-part case_rules, joins, proofs/cases
+part case_rules, joins, proofs/cases, proofs/joins
 
 import bytes { Bytes }
 import ./marks { Marks }
@@ -61,6 +61,8 @@ pub fn reconcile(
   claim is_numbered_on(before, old case_count, cases, case_count)
   claim go_together(cases, found, current)
   claim if spells.are_apart(found) { opens_no_second_case(before, cases, found, current) }
+  claim go_with_own_spells(before, cases, found, current)
+  claim keep_their_pasts(before, cases, threshold_sets)
   claim are_just_the_news(result, before, cases, threshold_sets)
   claim end_together(before, cases, next_order(before))
 
@@ -92,20 +94,8 @@ pub fn reconcile(
   }
 
   order = next_order(cases)
-  Plan { pairs, heirs } = Plan.new(cases, found)
-
-  // The spells are in order of date, so an earlier turn for a case is a better right to it.
-  prove if spells.are_apart(found) {
-    every i, finding in found {
-      every j, pair in pairs {
-        if pairs[i] is none
-            and pair is some(position)
-            and continues(finding, before[position].spell) {
-          goes_before(found[j].spell, finding.spell, before[position].spell)
-        }
-      }
-    }
-  }
+  plan = Plan.new(cases, found)
+  Plan { pairs, heirs } = plan
 
   spec var listed = List<Int>()                       // the position of each change's case
   var changes = List<Change>(), homes = List<Size>()  // the position of each spell's case
@@ -114,6 +104,11 @@ pub fn reconcile(
     invariant is_numbered_on(before, old case_count, cases, case_count)
     invariant homes.size == index and are_housed(found, current, homes, cases)
     invariant follows_pairs(before, pairs, homes, cases)
+    invariant keep_their_pasts(before, cases, threshold_sets)
+    invariant every home in homes {
+      heirs.has(cases[home].number) or cases[home].owns_from is none
+    }
+
     invariant lists_the_news(before, cases, threshold_sets, changes, listed)
 
     spell = finding.spell
@@ -138,9 +133,9 @@ pub fn reconcile(
 
   spec housed = cases
   for position in 0..cases.size {
-    invariant are_closed_before(position, housed, homes, cases, order)
+    invariant are_closed_before(position, housed, homes, heirs, cases, order)
     invariant lists_the_news(before, cases, threshold_sets, changes, listed)
-    invariant every change in changes { names_the_heir(change, housed, homes) }
+    invariant every change in changes { names_the_heir(change, before, housed, homes) }
     invariant changes.count(change => change.event is :new) == case_count - old case_count
 
     if homes.has(position) { continue }
@@ -162,13 +157,18 @@ pub fn reconcile(
     if case.is_standing() or position >= before.size { homes.has(position) }
   }
 
-  prove every change in changes { names_the_heir(change, cases, homes) }
+  prove every change in changes { names_the_heir(change, before, cases, homes) }
   proof news_is_listed(before, cases, threshold_sets, changes, listed, homes)
 
+  prove plan.is_followed(before, cases, found, current)
+  proof plan.keeps_own_spells(before, cases, found, current)
   proof if spells.are_apart(found) {
     spells.apart_are_distinct(found)
+    plan.opens_none_again(before, cases, found, current)
     if are_up_to_date(before, found, current) {
-      nothing_changes(before, found, current, pairs, homes, cases)
+      prove every case in before { not case.is_joined(before) }
+      prove every heir in heirs { heir is none }
+      nothing_changes(before, found, current, plan, homes, cases)
       no_news(cases, threshold_sets, changes, listed)
     }
   }
@@ -213,17 +213,22 @@ fn Case.past_on_becoming(
   threshold_sets: [List<Threshold>],
   current: Size,
 ) -> Past? {
-  var dropped = List<Text>()
-  for then in threshold_sets[@threshold_set] {
-    if then.is_met_by(@spell)
-        and not threshold_sets[current].any(now => now.name == then.name and now.is_met_by(spell))
-        and not @has_dropped(then.name) {
-      dropped.push(then.name)
-    }
-  }
+  claim keeps_its_past(
+    self,
+    Case { number: @number, spell, threshold_set: current, past: result },
+    threshold_sets,
+  )
+
+  dropped = threshold_sets[@threshold_set].filter(then => {
+    then.is_met_by(@spell)
+      and not threshold_sets[current].any(now => now.name == then.name and now.is_met_by(spell))
+      and not @has_dropped(then.name)
+  })
 
   if dropped.is_empty() and spell.first <= @spell.first { return @past }
-  Past { first: @earliest_first(), thresholds: (@past?.thresholds else []) + dropped }
+  var past = Past { first: @earliest_first(), thresholds: @past?.thresholds else [] }
+  for threshold in dropped { past.thresholds.push(threshold.name) }
+  past
 }
 
 fn overlap(a: Spell, b: Spell) -> Bool {

@@ -20,13 +20,18 @@ spec fn are_closed_before(
   end: Int,
   housed: [Case],
   homes: [Size],
+  heirs: [Size?],
   cases: [Case],
   order: Size,
 ) -> Bool {
   cases.size == housed.size and every position, was in housed {
-    is_closed = position < end and was.is_standing() and not homes.has(position)
-    if is_closed {
-      has_just_ended(was, cases[position]) and cases[position].ending_order() == order
+    if position < end and not homes.has(position) {
+      ending = Ending {
+        order: was.ending?.order else order,
+        merged_into: heirs.get(position) else none,
+      }
+
+      cases[position] == Case { ..was, ending }
     } else {
       cases[position] == was
     }
@@ -61,15 +66,15 @@ spec fn lists_the_news(
     }
 }
 
-spec fn names_the_heir(change: Change, cases: [Case], homes: [Size]) -> Bool {
+spec fn names_the_heir(change: Change, before: [Case], cases: [Case], homes: [Size]) -> Bool {
   match change.event {
     :withdrawn => every home in homes {
-      home < cases.size and not overlap(cases[home].spell, change.case.spell)
+      home < cases.size and not overlap(cases[home].spell, change.case.own_dates())
     }
     :merged(number) => any home in homes {
       home < cases.size
         and cases[home].number == number
-        and overlap(cases[home].spell, change.case.spell)
+        and (overlap(cases[home].spell, change.case.own_dates()) or change.case.has_merged(before))
     }
     else => true
   }
@@ -84,7 +89,7 @@ proof fn news_is_listed(
   homes: [Size],
 ) {
   require lists_the_news(before, cases, threshold_sets, changes, listed)
-  require every change in changes { names_the_heir(change, cases, homes) }
+  require every change in changes { names_the_heir(change, before, cases, homes) }
   require every position, case in cases { case.is_standing() == homes.has(position) }
   claim are_just_the_news(changes, before, cases, threshold_sets)
 }
@@ -163,10 +168,11 @@ proof fn standing_in_order(cases: [Case]) {
 }
 
 // Where the standing cases are just the spells, each is paired with its own.
-proof fn each_keeps_its_own(cases: [Case], found: [Finding], current: Size, pairs: [Size?]) {
-  require spells.are_apart(found),
-    are_up_to_date(cases, found, current),
-    pairs == Plan.new(cases, found).pairs
+proof fn each_keeps_its_own(cases: [Case], found: [Finding], current: Size, plan: Plan) {
+  require spells.are_apart(found), are_up_to_date(cases, found, current)
+  require are_distinct(plan.pairs, cases.size), plan.prefers_standing(cases, found)
+
+  spec pairs = plan.pairs
   claim every i, finding in found {
     pairs[i] is some(position) and cases[position].stands_for(finding, current)
   }
@@ -179,7 +185,7 @@ proof fn each_keeps_its_own(cases: [Case], found: [Finding], current: Size, pair
   prove every position, case in cases {
     every i, finding in found {
       if case.is_standing() {
-        continues(finding, case.spell) == (i == rank_of(cases, position))
+        case.is_continued_by(finding) == (i == rank_of(cases, position))
       }
     }
   }
@@ -193,20 +199,27 @@ proof fn nothing_changes(
   before: [Case],
   found: [Finding],
   current: Size,
-  pairs: [Size?],
+  plan: Plan,
   homes: [Size],
   cases: [Case],
 ) {
   require spells.are_apart(found), are_up_to_date(before, found, current)
-  require pairs == Plan.new(before, found).pairs, homes.size == pairs.size == found.size
+  require are_distinct(plan.pairs, before.size), plan.prefers_standing(before, found)
+  require homes.size == plan.pairs.size == found.size
   require every index, home in homes {
-    if pairs[index] is some(position) { home == position }
+    if plan.pairs[index] is some(position) { home == position }
   }
 
   require are_housed(found, current, homes, cases), cases.size >= before.size
   require every position, case in cases {
     if homes.has(position) {
-      position >= before.size or case.number == before[position].number
+      position >= before.size
+        or (case.number == before[position].number
+          and case.owns_from is none
+          and (if (case.spell, case.threshold_set)
+              == (before[position].spell, before[position].threshold_set) {
+                case.past == before[position].past
+              }))
     } else {
       position < before.size and (before[position].is_standing() or case == before[position])
     }
@@ -214,7 +227,7 @@ proof fn nothing_changes(
 
   claim cases == before
 
-  each_keeps_its_own(before, found, current, pairs)
+  each_keeps_its_own(before, found, current, plan)
 }
 
 proof fn no_news(

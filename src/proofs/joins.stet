@@ -1,0 +1,266 @@
+// What each stage of making a plan does, and why the plan then keeps the rules.
+part of cases
+
+spec fn are_distinct(pairs: [Size?], case_count: Int) -> Bool {
+  every i, pair in pairs {
+    if pair is some(position) {
+      position < case_count and every j in 0..i { pairs[j] != pair }
+    }
+  }
+}
+
+// The spell that a case goes with, unless it's chosen by another.
+spec fn Case.place(self, cases: [Case], found: [Finding]) -> Size? {
+  if @is_joined(cases) {
+    @own_spell(found)
+  } else if @is_standing() {
+    @spell_on_own_dates(found)
+  } else {
+    none
+  }
+}
+
+spec fn Plan.has_the_heirs(self, cases: [Case], found: [Finding]) -> Bool {
+  @heirs.size == cases.size and every position, case in cases {
+    if @pairs.has(position) {
+      @heirs[position] is none
+    } else if case.place(cases, found) is some(index) {
+      @pairs.get(index) is some(some(home))
+        and home < cases.size
+        and @heirs[position] == cases[home].number
+    } else {
+      @heirs[position] == case.heir()
+    }
+  }
+}
+
+spec fn Plan.puts_joins_first(self, cases: [Case], found: [Finding]) -> Bool {
+  every position, case in cases {
+    if case.is_joined(cases) and case.own_spell(found) is some(index) {
+      @pairs.get(index) is some(some(home))
+        and home < cases.size
+        and (home == position or not @pairs.has(position))
+        and case.own_dates().first <= cases[home].own_dates().first
+    }
+  }
+}
+
+// A spell is only left without a case that it continues if that has its own spell, or was chosen by
+// one with an earlier turn.
+spec fn Plan.loses_fairly(self, cases: [Case], found: [Finding]) -> Bool {
+  @pairs.size == found.size and every i, pair in @pairs {
+    every position, case in cases {
+      if pair is none and case.is_continued_by(found[i]) {
+        if case.is_joined(cases) and case.own_spell(found) is some(index) {
+          index != i
+        } else {
+          any j, other in @pairs { other == position and takes_turn_before(j, i, case, found) }
+        }
+      }
+    }
+  }
+}
+
+spec fn takes_turn_before(a: Int, b: Int, case: Case, found: [Finding]) -> Bool {
+  0 <= a < found.size and 0 <= b < found.size and case.is_continued_by(found[a]) and {
+    has_dates = overlap(found[a].spell, case.own_dates())
+    if has_dates == overlap(found[b].spell, case.own_dates()) { a < b } else { has_dates }
+  }
+}
+
+// A spell takes a standing case that it continues, unless another spell has that.
+spec fn Plan.prefers_standing(self, cases: [Case], found: [Finding]) -> Bool {
+  @pairs.size == found.size and every i, finding in found {
+    (if @pairs[i] is some(own) {
+      own < cases.size
+        and (cases[own].is_continued_by(finding) or overlap(finding.spell, cases[own].own_dates()))
+    })
+      and every position, case in cases {
+        if case.is_standing() and case.is_continued_by(finding) and not @pairs.has(position) {
+          @pairs[i] is some(own) and own < cases.size and cases[own].is_standing()
+        }
+      }
+  }
+}
+
+spec fn has_joined_case(index: Int, cases: [Case], found: [Finding]) -> Bool {
+  any case in cases {
+    case.is_joined(cases) and case.own_spell(found) is some(own) and own == index
+  }
+}
+
+spec fn are_chosen(chosen: [Size?], cases: [Case], found: [Finding]) -> Bool {
+  chosen.size == found.size and are_distinct(chosen, cases.size) and every i, finding in found {
+    (if chosen[i] is some(own) {
+      not has_joined_case(i, cases, found)
+        and not cases[own].is_joined(cases)
+        and cases[own].is_continued_by(finding)
+    })
+      and every position, case in cases {
+        if not has_joined_case(i, cases, found)
+            and not case.is_joined(cases)
+            and case.is_continued_by(finding) {
+          if chosen[i] is some(own) {
+            cases[own].is_standing() or not case.is_standing() or chosen.has(position)
+          } else {
+            any j, other in chosen { other == position and takes_turn_before(j, i, case, found) }
+          }
+        }
+      }
+  }
+}
+
+spec fn are_places(places: [Size?], chosen: [Size?], cases: [Case], found: [Finding]) -> Bool {
+  places.size == cases.size and every position, case in cases {
+    places[position] == if chosen.has(position) { none } else { case.place(cases, found) }
+  }
+}
+
+spec fn is_filled_in(
+  pairs: [Size?],
+  chosen: [Size?],
+  places: [Size?],
+  cases: [Case],
+  found: [Finding],
+) -> Bool {
+  pairs.size == chosen.size == found.size and places.size == cases.size and every i, pair in pairs {
+    if chosen[i] is not none {
+      pair == chosen[i]
+    } else if places.has(i) {
+      pair is some(home)
+        and home < cases.size
+        and places[home] == i
+        and every position, place in places {
+          if place == i {
+            cases[position].own_dates().first <= cases[home].own_dates().first
+          }
+        }
+    } else if pair is some(home) {
+      home < cases.size
+        and cases[home].is_spare(cases, found)
+        and every j in 0..i { chosen[j] is not none or places.has(j) or pairs[j] != pair }
+    } else {
+      every position, case in cases {
+        if case.is_spare(cases, found) and case.is_continued_by(found[i]) {
+          any j, other in pairs { other == position and takes_turn_before(j, i, case, found) }
+        }
+      }
+    }
+  }
+}
+
+proof fn Plan.is_sound(self, chosen: [Size?], places: [Size?], cases: [Case], found: [Finding]) {
+  require are_chosen(chosen, cases, found), are_places(places, chosen, cases, found)
+  require is_filled_in(@pairs, chosen, places, cases, found)
+  claim are_distinct(@pairs, cases.size)
+  claim every position, case in cases {
+    if not @pairs.has(position) {
+      places[position] == case.place(cases, found)
+        and if places[position] is some(index) {
+          @pairs.get(index) is some(some(home)) and home < cases.size
+        }
+    }
+  }
+
+  claim every i, pair in @pairs {
+    if chosen[i] is not none or has_joined_case(i, cases, found) { pair is not none }
+  }
+
+  claim @puts_joins_first(cases, found)
+  claim @loses_fairly(cases, found)
+  claim if (every case in cases { case.heir() is none }) { @prefers_standing(cases, found) }
+
+  prove every position in 0..cases.size {
+    if chosen.has(position) { @pairs.has(position) }
+  }
+
+  prove every position, case in cases {
+    if case.is_joined(cases) {
+      not chosen.has(position) and places[position] == case.own_spell(found)
+    }
+  }
+
+  prove every i in 0..found.size {
+    if has_joined_case(i, cases, found) { chosen[i] is none and places.has(i) }
+  }
+}
+
+// Says whether some cases are what a plan makes of those `before`.
+spec fn Plan.is_followed(
+  self,
+  before: [Case],
+  cases: [Case],
+  found: [Finding],
+  current: Size,
+) -> Bool {
+  @pairs.size == found.size
+    and @heirs.size == before.size <= cases.size
+    and (every index, pair in @pairs {
+      if pair is some(home) {
+        home < before.size
+          and cases[home].stands_for(found[index], current)
+          and cases[home].number == before[home].number
+      }
+    })
+    and every position in 0..before.size {
+      @pairs.has(position) or cases[position].heir() == @heirs[position]
+    }
+}
+
+proof fn Plan.keeps_own_spells(
+  self,
+  before: [Case],
+  cases: [Case],
+  found: [Finding],
+  current: Size,
+) {
+  require @is_followed(before, cases, found, current)
+  require @has_the_heirs(before, found), @puts_joins_first(before, found)
+  claim go_with_own_spells(before, cases, found, current)
+
+  prove every position, was in before {
+    every index in 0..found.size {
+      if was.is_joined(before) and is_own_spell(index, was, found) {
+        was.own_spell(found) == index
+          and @pairs[index] is some(home)
+          and cases[home].stands_for(found[index], current)
+          and (home == position or cases[position].heir() == before[home].number)
+          and was.own_dates().first <= before[home].own_dates().first
+      }
+    }
+  }
+}
+
+proof fn Plan.opens_none_again(
+  self,
+  before: [Case],
+  cases: [Case],
+  found: [Finding],
+  current: Size,
+) {
+  require spells.are_apart(found), @is_followed(before, cases, found, current)
+  require @has_the_heirs(before, found),
+    @puts_joins_first(before, found),
+    @loses_fairly(before, found)
+  require every index, finding in found {
+    if cases[before.size..].any(case => case.spell == finding.spell) { @pairs[index] is none }
+  }
+
+  claim opens_no_second_case(before, cases, found, current)
+
+  prove every position, was in before {
+    every i, finding in found {
+      if @pairs[i] is none and was.is_continued_by(finding) {
+        if was.is_joined(before) and was.own_spell(found) is some(j) {
+          goes_before(found[j], finding, was, true)
+            and (cases[position].stands_for(found[j], current)
+              or is_merged_for(found[j], cases[position], cases, current))
+        } else {
+          any j, other in found {
+            @pairs[j] == position and goes_before(other, finding, was, was.is_joined(before))
+          }
+        }
+      }
+    }
+  }
+}
