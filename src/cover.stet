@@ -38,11 +38,7 @@ pub fn Cover.adopt(edit self, thresholds: List<Threshold>) -> Size {
   @threshold_sets.size - 1
 }
 
-pub spec fn Cover.meets(self, case: Case, name: Str) -> Bool {
-  any threshold in (@threshold_sets.get(case.threshold_set) else []) {
-    threshold.name == name and threshold.is_met_by(case.spell)
-  }
-}
+pub spec fn Cover.meets(self, case: Case, name: Str) -> Bool { case.meets(name, @threshold_sets) }
 
 // Returns the names of the thresholds in a case's row.
 pub fn Cover.thresholds_met(self, case: Case) -> List<Text> {

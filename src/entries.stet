@@ -34,14 +34,24 @@ pub table Problem   | message: Str {
 // Each student's cases, standing or not.
 pub type CasesByStudent = Map<Text, List<Case>>
 
+// Says whether a case has met the entry's threshold, and has had a first day no later than its
+// date.
+spec fn Entry.fits(self, case: Case, cover: Cover) -> Bool {
+  case.has_met(@threshold, cover.threshold_sets) and not @is_before(case.earliest_first(), cover)
+}
+
+// A call that could be recorded before a case was reconciled can still be recorded afterwards.
+pub proof fn Entry.still_fits(self, was: Case, case: Case, cover: Cover) {
+  require cases.keeps_its_past(was, case, cover.threshold_sets)
+  claim if @fits(was, cover) { @fits(case, cover) }
+}
+
 fn Entry.problem(self, known: CasesByStudent, cover: Cover, today: Date) -> Problem? {
-  claim if result is none {
-    @date <= today and known.get(@student) is some(own) and any case in own {
-      case.number == @case
-        and (cover.meets(case, @threshold) or case.has_dropped(@threshold))
-        and not @is_before(case.earliest_first(), cover)
-    }
-  }
+  claim (result is none)
+    == (@date <= today
+      and known.get(@student) is some(own)
+      and own.first_where(one => one.number == @case) is some(case)
+      and @fits(case, cover))
 
   own = known.get(@student) else return :unknown_case
   case = own.first_where(one => one.number == @case) else return :unknown_case
