@@ -206,6 +206,35 @@ expect_rows("update district corrected --casebook shared --school school10",
             (f"withdrawn,{case}" for case in own))
 expect_rows("cases --casebook shared", cases[len(own):])
 
+# Each student's three spells are joined and parted in turn. The middle one has had its call.
+write_lines("short", [f"year {DAYS[0]} {DAYS[9]}", "present /", "unexplained N",
+                      "threshold call 2 unexplained", "school oak"])
+
+
+def joined_row(n, case, first, last):
+    dates = [" ".join(map(str, SESSIONS[session])) for session in (first, last, last + 1)]
+    return f"{3 * n + case},s{n},{dates[0]},{dates[1]},0,{last + 1 - first},0,{dates[2]},call"
+
+
+def expect_night(codes, *listed):
+    write_lines("joins", (f"s{n},oak,{codes}" for n in range(STUDENTS)))
+    expect_rows("update short joins --casebook joined", (
+        f"{event.format(second=3 * n + 2, third=3 * n + 3)},{joined_row(n, *case)}"
+        for n in range(STUDENTS) for event, *case in listed
+    ))
+
+
+expect_night("NN/NN/NN/", ("new", 1, 0, 1), ("new", 2, 3, 4), ("new", 3, 6, 7))
+expect_night("NNNNN/NN/", ("merged into {second}", 1, 0, 1))
+expect_night("NN/NNNNN/", ("reopened", 1, 0, 1), ("merged into {third}", 2, 0, 4))
+write_lines("calls", ["date,student,case,threshold,outcome,note",
+                      *(f"{DAYS[9]},s{n},{3 * n + 2},call,done," for n in range(STUDENTS))])
+expect_rows("record calls --casebook joined", [])
+expect_night("NN/NN/NN/", ("reopened", 2, 3, 4))
+expect_rows("due --casebook joined", (
+    f"{joined_row(n, *case)},call,0," for n in range(STUDENTS) for case in [(1, 0, 1), (3, 6, 7)]
+))
+
 # A repeated name is found however far it is from the first, in a file or a pipe.
 with open("registers", "a") as file:
     file.write(line("s1", 1) + "\n")
