@@ -339,14 +339,6 @@ fn Offer.pair_up(self) -> List<Size?> {
       if earlier.has(position) { pairs.has(position) }
     }
 
-    prove if pairs[holder] is some(position) {
-      position != passed and turns[position] == 2 * @found.size
-    }
-
-    prove every i in 0..@found.size {
-      if i != owner { pairs[i] != passed }
-    }
-
     spec turns = turns.with_item_at(passed, @turn_of(owner, passed))
   }
 

@@ -78,19 +78,7 @@ fn choose_singles(cases: [Case], found: [Finding]) -> (List<Size?>, List<Size?>)
   chosen = offer.pair_up()
   prove are_chosen(chosen, cases, found)
 
-  spec joined_places = places
   for position, case in cases {
-    invariant places.size == cases.size and every p, place in places {
-      place
-        == if p >= position {
-          joined_places[p]
-        } else if chosen.has(p) {
-          none
-        } else {
-          cases[p].place(cases, found)
-        }
-    }
-
     if case.is_standing() and is_single[position] and not chosen.has(position) {
       places[position] = case.spell_on_own_dates(found)
     }

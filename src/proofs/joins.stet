@@ -169,20 +169,6 @@ proof fn Plan.is_sound(self, chosen: [Size?], places: [Size?], cases: [Case], fo
   claim @puts_joins_first(cases, found)
   claim @loses_fairly(cases, found)
   claim if (every case in cases { case.heir() is none }) { @prefers_standing(cases, found) }
-
-  prove every position in 0..cases.size {
-    if chosen.has(position) { @pairs.has(position) }
-  }
-
-  prove every position, case in cases {
-    if case.is_joined(cases) {
-      not chosen.has(position) and places[position] == case.own_spell(found)
-    }
-  }
-
-  prove every i in 0..found.size {
-    if has_joined_case(i, cases, found) { chosen[i] is none and places.has(i) }
-  }
 }
 
 // Says whether some cases are what a plan makes of those `before`.
@@ -217,18 +203,6 @@ proof fn Plan.keeps_own_spells(
   require @is_followed(before, cases, found, current)
   require @has_the_heirs(before, found), @puts_joins_first(before, found)
   claim go_with_own_spells(before, cases, found, current)
-
-  prove every position, was in before {
-    every index in 0..found.size {
-      if was.is_joined(before) and is_own_spell(index, was, found) {
-        was.own_spell(found) == index
-          and @pairs[index] is some(home)
-          and cases[home].stands_for(found[index], current)
-          and (home == position or cases[position].heir() == before[home].number)
-          and was.own_dates().first <= before[home].own_dates().first
-      }
-    }
-  }
 }
 
 proof fn Plan.opens_none_again(
@@ -247,20 +221,4 @@ proof fn Plan.opens_none_again(
   }
 
   claim opens_no_second_case(before, cases, found, current)
-
-  prove every position, was in before {
-    every i, finding in found {
-      if @pairs[i] is none and was.is_continued_by(finding) {
-        if was.is_joined(before) and was.own_spell(found) is some(j) {
-          goes_before(found[j], finding, was, true)
-            and (cases[position].stands_for(found[j], current)
-              or is_merged_for(found[j], cases[position], cases, current))
-        } else {
-          any j, other in found {
-            @pairs[j] == position and goes_before(other, finding, was, was.is_joined(before))
-          }
-        }
-      }
-    }
-  }
 }
