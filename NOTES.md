@@ -3,11 +3,12 @@
 ## Open questions
 - **Should a split list the running absence when the earlier part can reopen a withdrawn case?** A
   case with none merged into it "is treated as now", so it doesn't. After `NNNN/NNNN`, `IIII/NNNN`,
-  `NNNNNNNNN--NN` and `NNNNNNNNN//NNNN`, case 1 is reopened, and the running absence takes case 2 and
-  its call, which can keep it off `due`. That's the harm that own dates rule out after a join.
-- **Is a withdrawn case still joined if others are merged into it?** The rule names only standing and
-  merged ones. It's taken to be, so that when a joined spell is cleared and then restored, it gets
-  back the case that it had, with all its calls. Otherwise the earlier case would reopen without them.
+  `NNNNNNNNN--NN` and `NNNNNNNNN//NNNN`, case 1 is reopened, and the running absence takes case 2
+  and its call, which can keep it off `due`. That's the harm that own dates rule out after a join.
+- **Is a withdrawn case still joined if others are merged into it?** The rule names only standing
+  and merged ones. It's taken to be, so that when a joined spell is cleared and then restored, it
+  gets back the case that it had, with all its calls. Otherwise the earlier case would reopen
+  without them.
 
 ## Rules that must always hold
 1. A closure neither lengthens nor breaks a spell.
@@ -18,7 +19,8 @@
    having been listed.
 6. A case is withdrawn when the registers no longer support it, and never just because its student
    was left out of the file.
-7. A spell with some of a case's own dates is never listed as new while a later spell keeps that case.
+7. A spell with some of a case's own dates is never listed as new while a later spell keeps that
+   case.
 8. Joining spells and undoing the joins, in any order, opens no new case, and gives each spell back
    its own case and calls.
 9. A refused update changes no saved case.
@@ -37,7 +39,8 @@
 - A student has one school's calendar for the whole year. If they change school, their cases are
   judged again by the new one's, and may be withdrawn.
 - One wrong line refuses the whole register file. That includes an unknown code, even in a closed
-  session, a student's second line, and a last line with no line break, which may have been cut short.
+  session, a student's second line, and a last line with no line break, which may have been cut
+  short.
 - A register file that's seen to change while it's read counts as unreadable, with exit code 2.
 - Blank lines, CR LF and byte-order marks are accepted.
 - A name starts with a letter or a digit, and capitals make a different name.
@@ -49,12 +52,12 @@
 - A spell that gets no joined case chooses among the others that it continues. It takes one that
   stands, then one whose own dates it overlaps, then the one that stood most recently, then the one
   that ends latest, and then the lowest number. "Most recently" goes by updates, even those with the
-  same `--as-of`. A standing case that isn't chosen goes with the earliest spell that overlaps it, or
-  else is withdrawn.
+  same `--as-of`. A standing case that isn't chosen goes with the earliest spell that overlaps it,
+  or else is withdrawn.
 - The latest of a spell's cases is the one whose own dates begin last, and then the one that stood
   most recently. It may be a merged one, which is then reopened.
-- If a joined spell shrinks to end before its case's own dates began, that case owns just the session
-  where they did. A withdrawn case keeps its own dates.
+- If a joined spell shrinks to end before its case's own dates began, that case owns just the
+  session where they did. A withdrawn case keeps its own dates.
 - A withdrawn case that has others merged into it goes with a spell as they do. If it isn't the
   latest there, it counts as merged, and gets no row.
 - A case only goes to the earlier part of a split spell, or to the part that has its dates, if that

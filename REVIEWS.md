@@ -1,5 +1,7 @@
 # Reviews
 
+The four bugs below have since been mended, and their examples are among the tests.
+
 ## 2027-01-08, at 2a8d4d9
 
 One bug. In the examples, `--as-of` is 2024-09-13, each night's registers are one line of
