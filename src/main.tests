@@ -1662,3 +1662,49 @@ test "once every school has been updated, each spell has a case that its own off
     }
   })
 }
+
+const with_one_threshold = open_every_day.replace("threshold welfare 10 absent\n", "")
+
+test "a split may reopen a withdrawn case, and a joined case is still joined once it's withdrawn"
+    with scenarios {
+  with_sample(() => {
+    expect night(10, "NNNN/NNNN NNNN/NNNN/ NNNN", with_one_threshold) == [
+      "new,1,ada,2024-09-02 am,2024-09-03 pm,0,4,0,2024-09-04 am,call",
+      "new,2,ada,2024-09-04 pm,2024-09-06 am,0,4,0,,call",
+      "new,3,ben,2024-09-02 am,2024-09-03 pm,0,4,0,2024-09-04 am,call",
+      "new,4,ben,2024-09-04 pm,2024-09-06 am,0,4,0,2024-09-06 pm,call",
+      "new,5,cleo,2024-09-02 am,2024-09-03 pm,0,4,0,,call",
+    ]
+
+    expect night(11, "IIII/NNNN NNNNNNNNN/ NNNN", with_one_threshold) == [
+      "withdrawn,1,ada,2024-09-02 am,2024-09-03 pm,0,4,0,2024-09-04 am,call",
+      "merged into 4,3,ben,2024-09-02 am,2024-09-03 pm,0,4,0,2024-09-04 am,call",
+    ]
+
+    record_lines("""
+      2024-09-11,ben,04,call,done,=spoke to father
+      2024-09-06,ada,2,call,done,
+      2024-09-03,ben,3,call,tried,
+      """)
+
+    write_file("registers", "ada,oak,IIIIINNNN--NN\nben,oak,//////////\n")
+    withdrawn = "withdrawn,4,ben,2024-09-02 am,2024-09-06 am,0,9,0,2024-09-06 pm,call\n"
+    expect run_command("{update} --as-of 2024-09-12")
+      == CommandResult { stdout: reports.changes_header + withdrawn, stderr: warnings(["cleo"]) }
+
+    expect night(13, "IIIIINNNN//NNNN NNNNNNNNN/ NNNN", with_one_threshold) == [
+      "reopened,1,ada,2024-09-02 am,2024-09-06 am,5,4,0,2024-09-06 pm,call",
+      "reopened,4,ben,2024-09-02 am,2024-09-06 am,0,9,0,2024-09-06 pm,call",
+    ]
+
+    // Ada's running absence keeps case 2, but it began after her call. Ben's call counts again.
+    expect rows(list_due) == [
+      "2,ada,2024-09-07 pm,2024-09-09 am,0,4,0,,call,call,0,",
+      "5,cleo,2024-09-02 am,2024-09-03 pm,0,4,0,,call,call,0,",
+      "1,ada,2024-09-02 am,2024-09-06 am,5,4,0,2024-09-06 pm,call,call,0,",
+    ]
+
+    expect rows("{history} --student ben")
+      == ["2024-09-11,ben,4,call,done,=spoke to father", "2024-09-03,ben,3,call,tried,"]
+  })
+}
