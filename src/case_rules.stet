@@ -58,8 +58,8 @@ spec fn goes_before(a: Finding, b: Finding, case: Case, is_joined: Bool) -> Bool
 }
 
 spec fn is_merged_for(finding: Finding, case: Case, cases: [Case], current: Size) -> Bool {
-  any heir in cases {
-    heir.stands_for(finding, current) and case.heir() == heir.number
+  any other in cases {
+    other.stands_for(finding, current) and case.merged_into() == other.number
   }
 }
 
@@ -90,7 +90,7 @@ pub spec fn go_with_own_spells(
       if was.is_joined(before) and is_own_spell(index, was, found) {
         any home, latest in before {
           cases[home].stands_for(finding, current)
-            and (home == position or cases[position].heir() == latest.number)
+            and (home == position or cases[position].merged_into() == latest.number)
             and was.own_dates().first <= latest.own_dates().first
         }
       }
@@ -149,7 +149,7 @@ pub spec fn end_together(before: [Case], cases: [Case], order: Size) -> Bool {
 }
 
 spec fn is_merged_anew(was: Case, case: Case) -> Bool {
-  case.heir() is not none
+  case.merged_into() is not none
     and case.ending_order() == was.ending_order()
     and case == Case { ..was, ending: case.ending }
 }
@@ -204,7 +204,7 @@ pub spec fn is_numbered_on(before: [Case], old_count: Int, cases: [Case], count:
 pub spec fn are_up_to_date(cases: [Case], found: [Finding], current: Size) -> Bool {
   standing = cases.filter(case => case.is_standing())
   standing.size == found.size
-    and (every case in cases { case.heir() is none })
+    and (every case in cases { case.merged_into() is none })
     and every i, case in standing {
       case.stands_for(found[i], current) and case.owns_from is none
     }

@@ -70,7 +70,8 @@ pub fn reconcile(
   claim are_just_the_news(result, before, cases, threshold_sets)
   claim end_together(before, cases, next_order(before))
 
-  // Undoing a join opens no new case.
+  // No case is new if each spell is a joined case's own, or continues another that no later one
+  // does.
   claim if have_a_case_each(before, found) { cases.size == before.size }
 
   // No case is listed twice.
@@ -139,7 +140,7 @@ pub fn reconcile(
   for position in 0..cases.size {
     invariant are_closed_before(position, housed, homes, heirs, cases, order)
     invariant lists_the_news(before, cases, threshold_sets, changes, listed)
-    invariant every change in changes { names_the_heir(change, before, housed, homes) }
+    invariant every change in changes { tells_the_fate(change, before, housed, homes) }
     invariant changes.count(change => change.event is :new) == case_count - old case_count
 
     if homes.has(position) { continue }
@@ -161,7 +162,7 @@ pub fn reconcile(
     if case.is_standing() or position >= before.size { homes.has(position) }
   }
 
-  prove every change in changes { names_the_heir(change, before, cases, homes) }
+  prove every change in changes { tells_the_fate(change, before, cases, homes) }
   proof news_is_listed(before, cases, threshold_sets, changes, listed, homes)
 
   prove plan.is_followed(before, cases, found, current)
@@ -215,12 +216,19 @@ fn Case.event_on_becoming(
 fn Case.owns_from_on_becoming(self, finding: Finding, cases: [Case], heirs: [Size?]) -> Session? {
   claim heirs.has(@number) or result is none
 
+  // With none merged into it, there's no join left to undo.
   if not heirs.has(@number) { return none }
+
+  // It was taken as a spare, for dates that weren't its own. Its own have to move to this spell, or
+  // the next update would find that it has none.
   if not continues(finding, @own_dates()) { return finding.spell.first }
+
+  // Its spell is taking in another case's dates, which have to stay that case's own.
   for position, heir in heirs {
-    if heir == @number and cases[position].heir() != heir { return @own_dates().first }
+    if heir == @number and cases[position].merged_into() != heir { return @own_dates().first }
   }
 
+  // No join is new, so the boundary stays where it is, however the spell grows or shrinks.
   @owns_from
 }
 

@@ -8,11 +8,15 @@ fn Case.own_dates(self) -> Spell {
   Spell { first: max(@spell.first, from), last: max(@spell.last, from) }
 }
 
-fn Case.heir(self) -> Size? { @ending?.merged_into }
+// That case may since have been merged into another.
+fn Case.merged_into(self) -> Size? { @ending?.merged_into }
 
-fn Case.has_merged(self, cases: [Case]) -> Bool { cases.any(other => other.heir() == @number) }
+// Says whether any of the cases is merged into this one.
+fn Case.has_merged(self, cases: [Case]) -> Bool {
+  cases.any(other => other.merged_into() == @number)
+}
 
-fn Case.is_joined(self, cases: [Case]) -> Bool { @heir() is not none or @has_merged(cases) }
+fn Case.is_joined(self, cases: [Case]) -> Bool { @merged_into() is not none or @has_merged(cases) }
 
 fn overlap(a: Spell, b: Spell) -> Bool {
   // Two spells overlap exactly when some session is within both.
@@ -48,7 +52,7 @@ fn Case.own_spell(self, found: [Finding]) -> Size? {
 // The fourth format saved merges, but no own dates. There, a case's are taken to begin after those
 // that were merged while it stood, leaving it at least its last session.
 pub fn infer_own_dates(edit cases: List<Case>) {
-  claim if (every case in old cases { case.heir() is none }) { cases == old cases }
+  claim if (every case in old cases { case.merged_into() is none }) { cases == old cases }
 
   if cases.all(case => case.owns_from is not none or not case.has_merged(cases)) { return }
   for position in 0..cases.size {
@@ -56,7 +60,7 @@ pub fn infer_own_dates(edit cases: List<Case>) {
     var from = case.spell.first
     for merged in cases {
       is_earlier = case.is_standing() or merged.ending_order() < case.ending_order()
-      if merged.heir() is none or not is_earlier or merged.spell.first > case.spell.last {
+      if merged.merged_into() is none or not is_earlier or merged.spell.first > case.spell.last {
         continue
       }
 

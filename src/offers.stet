@@ -2,14 +2,14 @@
 part of cases
 
 // A student's cases and spells, with which of the cases are on offer, and to which of the spells.
-data Offer { cases: [Case], found: [Finding], is_free: [Bool], is_wanting: [Bool] }
-  where is_free.size == cases.size and is_wanting.size == found.size
+data Offer { cases: [Case], found: [Finding], is_offered: [Bool], is_wanting: [Bool] }
+  where is_offered.size == cases.size and is_wanting.size == found.size
 
 fn Offer.suits(self, index: Size, position: Size) -> Bool {
   index < @found.size
     and position < @cases.size
     and @is_wanting[index]
-    and @is_free[position]
+    and @is_offered[position]
     and @cases[position].is_continued_by(@found[index])
 }
 
@@ -66,7 +66,7 @@ fn Offer.pair_up(self) -> List<Size?> {
 
   var pairs = List<Size?>.filled(@found.size, none)
   for index in reverse 0..@found.size {
-    if @is_wanting[index] { pairs[index] = @best_free_case(index, pairs) }
+    if @is_wanting[index] { pairs[index] = @best_untaken_case(index, pairs) }
   }
 
   // A case only ever passes to a spell whose turn for it is earlier.
@@ -83,9 +83,9 @@ fn Offer.pair_up(self) -> List<Size?> {
     spec earlier = pairs
     spec passed = pairs[holder] else 0
     pairs[owner] = pairs[holder]
-    pairs[holder] = @best_free_case(holder, pairs)
+    pairs[holder] = @best_untaken_case(holder, pairs)
 
-    // No case is freed, and the one that the loser takes was free.
+    // Every case that was taken still is.
     prove every position in 0..@cases.size {
       if earlier.has(position) { pairs.has(position) }
     }
@@ -146,7 +146,7 @@ fn Offer.find_overtaken(self, pairs: [Size?]) -> (Size, Size)? {
 }
 
 // Of the cases that suit a spell and that aren't taken, returns the one with the highest rank.
-fn Offer.best_free_case(self, index: Size, taken: [Size?]) -> Size? {
+fn Offer.best_untaken_case(self, index: Size, taken: [Size?]) -> Size? {
   claim if result is some(position) {
     @suits(index, position) and not taken.has(position)
   } else {

@@ -310,7 +310,7 @@ fn reconcile(
   slots: [Slot],
   edit case_count: Int,
 ) -> List<(Text, Case)> {
-  var changes = List<(Text, Case)>(), carried_on = List<Int>(), heirs = Map<Int, Int>()
+  var changes = List<(Text, Case)>(), carried_on = List<Int>(), merges = Map<Int, Int>()
   for index, group in share_out(found, cases, slots) {
     finding = found[index]
     was = group.max_by(case => (case.own_dates()[0], case.last_stood, -case.number)) else {
@@ -323,7 +323,7 @@ fn reconcile(
 
     carried_on.push(was.number)
     rest = group.filter(case => case.number != was.number)
-    for case in rest { heirs[case.number] = was.number }
+    for case in rest { merges[case.number] = was.number }
     own_start = if not finding.continues(was.own_dates(), slots) {
       finding.spell.first
     } else if rest.any(case => case.merged_into != was.number) {
@@ -341,15 +341,15 @@ fn reconcile(
 
   for edit case in cases {
     if carried_on.has(case.number) { continue }
-    if heirs.get(case.number) is some(heir) { case.merged_into = heir }
+    if merges.get(case.number) is some(into) { case.merged_into = into }
     if not case.is_standing { continue }
     case.is_standing = false
-    changes.push((case.merged_into.map(heir => "merged into {heir}") else "withdrawn", case))
+    changes.push((case.merged_into.map(into => "merged into {into}") else "withdrawn", case))
   }
 
-  still_heirs = cases.filter_map(case => case.merged_into)
+  still_joined = cases.filter_map(case => case.merged_into)
   for edit case in cases {
-    if case.is_standing and not still_heirs.has(case.number) { case.own_start = 0 }
+    if case.is_standing and not still_joined.has(case.number) { case.own_start = 0 }
   }
 
   changes

@@ -16,13 +16,15 @@ fn Plan.new(cases: [Case], found: [Finding]) -> Plan {
   claim result.puts_joins_first(cases, found)
   claim result.loses_fairly(cases, found)
   claim if have_a_case_each(cases, found) { not result.pairs.has(none) }
-  claim if (every case in cases { case.heir() is none }) { result.prefers_standing(cases, found) }
+  claim if (every case in cases { case.merged_into() is none }) {
+    result.prefers_standing(cases, found)
+  }
 
   (chosen, places) = choose_singles(cases, found)
   pairs = fill_in(chosen, places, cases, found)
   heirs = List.filled_by(cases.size, position => {
     if pairs.has(position) { return none }
-    index = places[position] else return cases[position].heir()
+    index = places[position] else return cases[position].merged_into()
     pairs[index].map(home => cases[home].number)
   })
 
@@ -48,7 +50,7 @@ fn choose_singles(cases: [Case], found: [Finding]) -> (List<Size?>, List<Size?>)
 
   is_wanting = List.filled_by(found.size, index => not places.has(index))
   prove every i in 0..found.size { is_wanting[i] == not has_joined_case(i, cases, found) }
-  offer = Offer { cases, found, is_free: is_single, is_wanting }
+  offer = Offer { cases, found, is_offered: is_single, is_wanting }
   prove if have_a_case_each(cases, found) { offer.has_a_case_each() }
   chosen = offer.pair_up()
   prove are_chosen(chosen, cases, found)
@@ -70,10 +72,10 @@ fn fill_in(chosen: [Size?], places: [Size?], cases: [Case], found: [Finding]) ->
 
   pairs = List.filled_by(found.size, index => chosen[index] else latest_at(index, places, cases))
   prove every i, pair in pairs { (pair is none) == (chosen[i] is none and not places.has(i)) }
-  if not pairs.has(none) or cases.all(case => case.heir() is none) { return pairs }
+  if not pairs.has(none) or cases.all(case => case.merged_into() is none) { return pairs }
 
-  is_free = cases.map(case => case.is_spare(cases, found))
-  spares = Offer { cases, found, is_free, is_wanting: pairs.map(pair => pair is none) }.pair_up()
+  is_offered = cases.map(case => case.is_spare(cases, found))
+  spares = Offer { cases, found, is_offered, is_wanting: pairs.map(pair => pair is none) }.pair_up()
   List.filled_by(found.size, index => pairs[index] else spares[index])
 }
 

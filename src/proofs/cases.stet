@@ -66,7 +66,7 @@ spec fn lists_the_news(
     }
 }
 
-spec fn names_the_heir(change: Change, before: [Case], cases: [Case], homes: [Size]) -> Bool {
+spec fn tells_the_fate(change: Change, before: [Case], cases: [Case], homes: [Size]) -> Bool {
   match change.event {
     :withdrawn => every home in homes {
       home < cases.size and not overlap(cases[home].spell, change.case.own_dates())
@@ -89,7 +89,7 @@ proof fn news_is_listed(
   homes: [Size],
 ) {
   require lists_the_news(before, cases, threshold_sets, changes, listed)
-  require every change in changes { names_the_heir(change, before, cases, homes) }
+  require every change in changes { tells_the_fate(change, before, cases, homes) }
   require every position, case in cases { case.is_standing() == homes.has(position) }
   claim are_just_the_news(changes, before, cases, threshold_sets)
 }

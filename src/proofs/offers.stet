@@ -12,7 +12,7 @@ spec fn Offer.has_a_case_each(self) -> Bool {
   }
 }
 
-// A spell that continues a free case has one too, which stands if the free one does.
+// A spell that's suited by an untaken case has another, which stands if the untaken one does.
 spec fn Offer.take_all_they_can(self, pairs: [Size?]) -> Bool {
   pairs.size == @found.size and every i in 0..@found.size {
     every position, case in @cases {
@@ -40,7 +40,7 @@ spec fn Offer.has_better_right(self, owner: Int, holder: Int, pairs: [Size?]) ->
     and @turn_of(owner, position) < @turn_of(holder, position)
 }
 
-// Each case's number in `turns` is at least its spell's turn, or any spell's if it's free.
+// Each case's number in `turns` is at least its spell's turn, or any spell's if it's untaken.
 spec fn Offer.bounds_the_turns(self, turns: [Int], pairs: [Size?]) -> Bool {
   turns.size == @cases.size
     and pairs.size == @found.size

@@ -29,7 +29,7 @@ spec fn Plan.has_the_heirs(self, cases: [Case], found: [Finding]) -> Bool {
         and home < cases.size
         and @heirs[position] == cases[home].number
     } else {
-      @heirs[position] == case.heir()
+      @heirs[position] == case.merged_into()
     }
   }
 }
@@ -168,7 +168,7 @@ proof fn Plan.is_sound(self, chosen: [Size?], places: [Size?], cases: [Case], fo
 
   claim @puts_joins_first(cases, found)
   claim @loses_fairly(cases, found)
-  claim if (every case in cases { case.heir() is none }) { @prefers_standing(cases, found) }
+  claim if (every case in cases { case.merged_into() is none }) { @prefers_standing(cases, found) }
 }
 
 // Says whether some cases are what a plan makes of those `before`.
@@ -189,7 +189,7 @@ spec fn Plan.is_followed(
       }
     })
     and every position in 0..before.size {
-      @pairs.has(position) or cases[position].heir() == @heirs[position]
+      @pairs.has(position) or cases[position].merged_into() == @heirs[position]
     }
 }
 
