@@ -100,7 +100,7 @@ pub fn reconcile(
 
   order = next_order(cases)
   plan = Plan.new(cases, found)
-  Plan { pairs, heirs } = plan
+  Plan { pairs, fates } = plan
 
   spec var listed = List<Int>()                       // the position of each change's case
   var changes = List<Change>(), homes = List<Size>()  // the position of each spell's case
@@ -111,14 +111,14 @@ pub fn reconcile(
     invariant follows_pairs(before, pairs, homes, cases)
     invariant keep_their_pasts(before, cases, threshold_sets)
     invariant every home in homes {
-      heirs.has(cases[home].number) or cases[home].owns_from is none
+      fates.has(:merged(cases[home].number)) or cases[home].owns_from is none
     }
 
     invariant lists_the_news(before, cases, threshold_sets, changes, listed)
 
     spell = finding.spell
     if pairs[index] is some(position) {
-      owns_from = cases[position].owns_from_on_becoming(finding, cases, heirs)
+      owns_from = cases[position].owns_from_on_becoming(finding, cases, fates)
       edit case = cases[position]
       news = case.event_on_becoming(spell, threshold_sets, current)
       past = case.past_on_becoming(spell, threshold_sets, current)
@@ -138,7 +138,7 @@ pub fn reconcile(
 
   spec housed = cases
   for position in 0..cases.size {
-    invariant are_closed_before(position, housed, homes, heirs, cases, order)
+    invariant are_closed_before(position, housed, homes, fates, cases, order)
     invariant lists_the_news(before, cases, threshold_sets, changes, listed)
     invariant every change in changes { tells_the_fate(change, before, housed, homes) }
     invariant changes.count(change => change.event is :new) == case_count - old case_count
@@ -147,11 +147,11 @@ pub fn reconcile(
 
     // A case that had already ended isn't listed again, even if it now counts for another.
     if edit cases[position].ending is some(earlier) {
-      earlier.merged_into = heirs[position]
+      earlier.merged_into = fates[position].merged_into()
       continue
     }
 
-    ending = Ending { order, merged_into: heirs[position] }
+    ending = Ending { order, merged_into: fates[position].merged_into() }
     cases[position].ending = ending
     changes.push(Change { event: ending.event(), case: cases[position] })
     spec listed = listed + [position]
@@ -171,8 +171,7 @@ pub fn reconcile(
     spells.apart_are_distinct(found)
     plan.opens_none_again(before, cases, found, current)
     if are_up_to_date(before, found, current) {
-      prove every case in before { not case.is_joined(before) }
-      prove every heir in heirs { heir is none }
+      nothing_merges(before, found, current, plan)
       nothing_changes(before, found, current, plan, homes, cases)
       no_news(cases, threshold_sets, changes, listed)
     }
@@ -213,19 +212,21 @@ fn Case.event_on_becoming(
 }
 
 // Returns where a case's own dates begin once it stands for a spell, or none if it owns them all.
-fn Case.owns_from_on_becoming(self, finding: Finding, cases: [Case], heirs: [Size?]) -> Session? {
-  claim heirs.has(@number) or result is none
+fn Case.owns_from_on_becoming(self, finding: Finding, cases: [Case], fates: [Fate]) -> Session? {
+  claim fates.has(:merged(@number)) or result is none
 
   // With none merged into it, there's no join left to undo.
-  if not heirs.has(@number) { return none }
+  if not fates.has(:merged(@number)) { return none }
 
   // It was taken as a spare, for dates that weren't its own. Its own have to move to this spell, or
   // the next update would find that it has none.
   if not continues(finding, @own_dates()) { return finding.spell.first }
 
   // Its spell is taking in another case's dates, which have to stay that case's own.
-  for position, heir in heirs {
-    if heir == @number and cases[position].merged_into() != heir { return @own_dates().first }
+  for position, fate in fates {
+    if fate == :merged(@number) and cases[position].merged_into() != @number {
+      return @own_dates().first
+    }
   }
 
   // No join is new, so the boundary stays where it is, however the spell grows or shrinks.

@@ -1,6 +1,9 @@
 // Shares out some cases among the spells that continue them, at most one to each.
 part of cases
 
+// The position of a spell's case, or none if it has none. A list of these has one for each spell.
+type Pair = Size?
+
 // A student's cases and spells, with which of the cases are on offer, and to which of the spells.
 data Offer { cases: [Case], found: [Finding], is_offered: [Bool], is_wanting: [Bool] }
   where is_offered.size == cases.size and is_wanting.size == found.size
@@ -19,10 +22,9 @@ fn Offer.shares_dates(self, index: Size, position: Size) -> Bool {
     and overlap(@found[index].spell, @cases[position].own_dates())
 }
 
-// Returns the position of each spell's case, or none if it gets none. The latest spell chooses
-// first. Then a spell that's left without one takes any that it has a better right to, and the
-// loser chooses again.
-fn Offer.pair_up(self) -> List<Size?> {
+// The latest spell chooses first. Then a spell that's left without a case takes any that it has a
+// better right to, and the loser chooses again.
+fn Offer.pair_up(self) -> List<Pair> {
   claim terminates
   claim result.size == @found.size
 
@@ -64,7 +66,7 @@ fn Offer.pair_up(self) -> List<Size?> {
     every i, pair in result { pair is not none or not @is_wanting[i] }
   }
 
-  var pairs = List<Size?>.filled(@found.size, none)
+  var pairs = List<Pair>.filled(@found.size, none)
   for index in reverse 0..@found.size {
     if @is_wanting[index] { pairs[index] = @best_untaken_case(index, pairs) }
   }
@@ -98,7 +100,7 @@ fn Offer.pair_up(self) -> List<Size?> {
 
 // Finds a spell that has no case though it overlaps one, and the spell that holds that case without
 // overlapping it.
-fn Offer.find_misplaced(self, pairs: [Size?]) -> (Size, Size)? {
+fn Offer.find_misplaced(self, pairs: [Pair]) -> (Size, Size)? {
   claim if result is some((owner, holder)) { @has_better_right(owner, holder, pairs) }
   claim if result is none {
     every holder in 0..pairs.size {
@@ -123,7 +125,7 @@ fn Offer.find_misplaced(self, pairs: [Size?]) -> (Size, Size)? {
 
 // Finds the earliest spell that has no case though it continues one that a later spell holds, and
 // that later spell. It passes over a case that only the later one overlaps.
-fn Offer.find_overtaken(self, pairs: [Size?]) -> (Size, Size)? {
+fn Offer.find_overtaken(self, pairs: [Pair]) -> (Size, Size)? {
   claim if result is some((owner, holder)) { @has_better_right(owner, holder, pairs) }
   claim if result is none {
     every owner in 0..@found.size {
@@ -146,7 +148,7 @@ fn Offer.find_overtaken(self, pairs: [Size?]) -> (Size, Size)? {
 }
 
 // Of the cases that suit a spell and that aren't taken, returns the one with the highest rank.
-fn Offer.best_untaken_case(self, index: Size, taken: [Size?]) -> Size? {
+fn Offer.best_untaken_case(self, index: Size, taken: [Pair]) -> Pair {
   claim if result is some(position) {
     @suits(index, position) and not taken.has(position)
   } else {
@@ -175,7 +177,7 @@ fn Offer.best_untaken_case(self, index: Size, taken: [Size?]) -> Size? {
     }
   }
 
-  var best: Size? = none
+  var best: Pair = none
   for position in 0..@cases.size {
     if not @suits(index, position) or taken.has(position) { continue }
     if best is some(other) and @rank(index, other) >= @rank(index, position) { continue }

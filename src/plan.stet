@@ -1,18 +1,26 @@
-// Decides what becomes of each of a student's cases.
+// Decides what becomes of each of a student's cases. `Plan.new` has the steps, in order.
 part of cases
 
-fn Case.is_spare(self, cases: [Case], found: [Finding]) -> Bool {
-  @is_joined(cases) and @own_spell(found) is none
+// Where a case has been put so far.
+type Place =
+  | with_spell(index: Size)  // It will stand for that spell, or be merged into the case that does.
+  | single                   // It isn't joined, so a spell may choose it.
+  | spare                    // It's joined, but no spell is its own.
+
+// What a case will be after the update, whatever it is now.
+type Fate = standing | merged(number: Size) | withdrawn
+
+fn Fate.merged_into(self) -> Size? {
+  if self is :merged(number) { number } else { none }
 }
 
-// `pairs` has the position of each spell's case, or none if it needs a new one. `heirs` has the
-// number that each case will be merged into, if any.
-data Plan { pairs: List<Size?>, heirs: List<Size?> }
+// A spell that isn't paired needs a new case. There's a fate for each of the old cases.
+data Plan { pairs: List<Pair>, fates: List<Fate> }
 
 fn Plan.new(cases: [Case], found: [Finding]) -> Plan {
-  claim result.pairs.size == found.size and result.heirs.size == cases.size
+  claim result.pairs.size == found.size and result.fates.size == cases.size
   claim are_distinct(result.pairs, cases.size)
-  claim result.has_the_heirs(cases, found)
+  claim result.has_the_fates(cases, found)
   claim result.puts_joins_first(cases, found)
   claim result.loses_fairly(cases, found)
   claim if have_a_case_each(cases, found) { not result.pairs.has(none) }
@@ -20,78 +28,84 @@ fn Plan.new(cases: [Case], found: [Finding]) -> Plan {
     result.prefers_standing(cases, found)
   }
 
-  (chosen, places) = choose_singles(cases, found)
-  pairs = fill_in(chosen, places, cases, found)
-  heirs = List.filled_by(cases.size, position => {
-    if pairs.has(position) { return none }
-    index = places[position] else return cases[position].merged_into()
-    pairs[index].map(home => cases[home].number)
-  })
+  // 1. Each joined case goes with its own spell.
+  var places = place_joined(cases, found)
 
-  plan = Plan { pairs, heirs }
-  proof plan.is_sound(chosen, places, cases, found)
+  // 2. The spells that got none choose among the cases that aren't joined.
+  var pairs = choose_singles(places, cases, found)
+  spec chosen = pairs
+
+  // 3. A standing case that wasn't chosen goes with the spell that has its dates.
+  place_unchosen(edit places, pairs, cases, found)
+
+  // 4. A spell that chose no case carries on as the latest that goes with it.
+  carry_on_latest(edit pairs, places, cases)
+  spec carried = pairs
+
+  // 5. Only a spell that would otherwise be new may take a spare.
+  choose_spares(edit pairs, places, cases, found)
+
+  // 6. The cases that no spell has are merged or withdrawn.
+  fates = List.filled_by(cases.size, position => fate_of(position, pairs, places, cases))
+  plan = Plan { pairs, fates }
+  proof plan.is_sound(chosen, carried, places, cases, found)
   plan
 }
 
-// The joined cases go with their own spells, and the other spells choose among the other cases. A
-// standing case that isn't chosen goes with the spell that has its dates. Returns each spell's
-// choice, and the spell that each of the other cases goes with.
-fn choose_singles(cases: [Case], found: [Finding]) -> (List<Size?>, List<Size?>) {
-  claim are_chosen(result.0, cases, found)
-  claim are_places(result.1, result.0, cases, found)
-  claim if have_a_case_each(cases, found) {
-    every i, choice in result.0 { choice is not none or has_joined_case(i, cases, found) }
-  }
+fn place_joined(cases: [Case], found: [Finding]) -> List<Place> {
+  claim are_first_places(result, cases, found)
 
-  is_single = cases.map(case => not case.is_joined(cases))
-  var places = List.filled_by(cases.size, position => {
-    if is_single[position] { none } else { cases[position].own_spell(found) }
+  cases.map(case => {
+    if not case.is_joined(cases) { return Place.single }
+    if case.own_spell(found) is some(index) { :with_spell(index) } else { :spare }
   })
-
-  is_wanting = List.filled_by(found.size, index => not places.has(index))
-  prove every i in 0..found.size { is_wanting[i] == not has_joined_case(i, cases, found) }
-  offer = Offer { cases, found, is_offered: is_single, is_wanting }
-  prove if have_a_case_each(cases, found) { offer.has_a_case_each() }
-  chosen = offer.pair_up()
-  prove are_chosen(chosen, cases, found)
-
-  for position, case in cases {
-    if case.is_standing() and is_single[position] and not chosen.has(position) {
-      places[position] = case.spell_on_own_dates(found)
-    }
-  }
-
-  (chosen, places)
 }
 
-// A spell that chose no case carries on as the latest that goes with it. Only if there's none may
-// it take a joined case that has no spell.
-fn fill_in(chosen: [Size?], places: [Size?], cases: [Case], found: [Finding]) -> List<Size?> {
-  require chosen.size == found.size and places.size == cases.size
-  claim is_filled_in(result, chosen, places, cases, found)
+fn choose_singles(places: [Place], cases: [Case], found: [Finding]) -> List<Pair> {
+  proved require are_first_places(places, cases, found)
+  claim are_chosen(result, cases, found)
+  claim if have_a_case_each(cases, found) {
+    every i, choice in result { choice is not none or has_joined_case(i, cases, found) }
+  }
 
-  pairs = List.filled_by(found.size, index => chosen[index] else latest_at(index, places, cases))
-  prove every i, pair in pairs { (pair is none) == (chosen[i] is none and not places.has(i)) }
-  if not pairs.has(none) or cases.all(case => case.merged_into() is none) { return pairs }
+  is_offered = places.map(place => place is :single)
+  is_wanting = List.filled_by(found.size, index => not places.has(:with_spell(index)))
+  prove every position, case in cases { is_offered[position] == not case.is_joined(cases) }
+  prove every i in 0..found.size { is_wanting[i] == not has_joined_case(i, cases, found) }
+  offer = Offer { cases, found, is_offered, is_wanting }
+  prove if have_a_case_each(cases, found) { offer.has_a_case_each() }
+  offer.pair_up()
+}
 
-  is_offered = cases.map(case => case.is_spare(cases, found))
-  spares = Offer { cases, found, is_offered, is_wanting: pairs.map(pair => pair is none) }.pair_up()
-  List.filled_by(found.size, index => pairs[index] else spares[index])
+fn place_unchosen(edit places: List<Place>, chosen: [Pair], cases: [Case], found: [Finding]) {
+  proved require are_first_places(places, cases, found) and are_chosen(chosen, cases, found)
+  claim are_places(places, chosen, cases, found)
+
+  for position, case in cases {
+    is_unchosen = case.is_standing() and places[position] is :single and not chosen.has(position)
+    if is_unchosen and case.spell_on_own_dates(found) is some(index) {
+      places[position] = :with_spell(index)
+    }
+  }
+}
+
+fn carry_on_latest(edit pairs: List<Pair>, places: [Place], cases: [Case]) {
+  require places.size == cases.size
+  claim are_carried_on(pairs, old pairs, places, cases)
+
+  for index in 0..pairs.size {
+    if pairs[index] is none { pairs[index] = latest_at(index, places, cases) }
+  }
 }
 
 // Of the cases that go with a spell, returns the one whose own dates begin last.
-fn latest_at(index: Size, places: [Size?], cases: [Case]) -> Size? {
+fn latest_at(index: Size, places: [Place], cases: [Case]) -> Pair {
   require places.size == cases.size
-  claim if result is some(position) { places.get(position) == some(some(index)) }
-  claim every position, place in places {
-    if place == index {
-      result is some(best) and cases[position].own_dates().first <= cases[best].own_dates().first
-    }
-  }
+  claim is_latest_at(result, index, places, cases)
 
-  var latest: Size? = none
+  var latest: Pair = none
   for position, place in places {
-    if place != index { continue }
+    if place != :with_spell(index) { continue }
     if latest is some(other) and cases[other].lateness() >= cases[position].lateness() { continue }
     latest = position
   }
@@ -101,3 +115,23 @@ fn latest_at(index: Size, places: [Size?], cases: [Case]) -> Size? {
 
 // A tie goes to the case that stood most recently.
 fn Case.lateness(self) -> (Int, Bool, Int) { (@own_dates().first, @is_standing(), @ending_order()) }
+
+fn choose_spares(edit pairs: List<Pair>, places: [Place], cases: [Case], found: [Finding]) {
+  require pairs.size == found.size and places.size == cases.size
+  claim have_spares(pairs, old pairs, places, cases, found)
+
+  if not pairs.has(none) or not places.has(:spare) { return }
+  is_offered = places.map(place => place is :spare)
+  spares = Offer { cases, found, is_offered, is_wanting: pairs.map(pair => pair is none) }.pair_up()
+  pairs = List.filled_by(found.size, index => pairs[index] else spares[index])
+}
+
+fn fate_of(position: Size, pairs: [Pair], places: [Place], cases: [Case]) -> Fate {
+  if pairs.has(position) { return :standing }
+  if places[position] is :with_spell(index) and pairs[index] is some(home) {
+    return :merged(cases[home].number)
+  }
+
+  // A merged case that has no spell stays merged, so that its entries still count.
+  if cases[position].merged_into() is some(number) { :merged(number) } else { :withdrawn }
+}

@@ -2,7 +2,7 @@
 part of cases
 
 // Each spell's case is the one that it was paired with, or a new one. The others are as they were.
-spec fn follows_pairs(before: [Case], pairs: [Size?], homes: [Size], cases: [Case]) -> Bool {
+spec fn follows_pairs(before: [Case], pairs: [Pair], homes: [Size], cases: [Case]) -> Bool {
   homes.size <= pairs.size
     and (every index, home in homes {
       if pairs[index] is some(position) { home == position } else { home >= before.size }
@@ -20,7 +20,7 @@ spec fn are_closed_before(
   end: Int,
   housed: [Case],
   homes: [Size],
-  heirs: [Size?],
+  fates: [Fate],
   cases: [Case],
   order: Size,
 ) -> Bool {
@@ -28,7 +28,7 @@ spec fn are_closed_before(
     if position < end and not homes.has(position) {
       ending = Ending {
         order: was.ending?.order else order,
-        merged_into: heirs.get(position) else none,
+        merged_into: (fates.get(position) else :withdrawn).merged_into(),
       }
 
       cases[position] == Case { ..was, ending }
@@ -140,6 +140,16 @@ proof fn each_keeps_its_own(cases: [Case], found: [Finding], current: Size, plan
   prove every position, case in cases {
     if case.is_standing() { pairs[rank_of(cases, position)] == position }
   }
+}
+
+proof fn nothing_merges(cases: [Case], found: [Finding], current: Size, plan: Plan) {
+  require spells.are_apart(found), are_up_to_date(cases, found, current)
+  require are_distinct(plan.pairs, cases.size), plan.prefers_standing(cases, found)
+  require plan.has_the_fates(cases, found)
+  claim every fate in plan.fates { fate.merged_into() is none }
+
+  each_keeps_its_own(cases, found, current, plan)
+  prove every case in cases { not case.is_joined(cases) }
 }
 
 proof fn nothing_changes(

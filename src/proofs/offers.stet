@@ -13,7 +13,7 @@ spec fn Offer.has_a_case_each(self) -> Bool {
 }
 
 // A spell that's suited by an untaken case has another, which stands if the untaken one does.
-spec fn Offer.take_all_they_can(self, pairs: [Size?]) -> Bool {
+spec fn Offer.take_all_they_can(self, pairs: [Pair]) -> Bool {
   pairs.size == @found.size and every i in 0..@found.size {
     every position, case in @cases {
       if @suits(i, position) and not pairs.has(position) {
@@ -31,7 +31,7 @@ spec fn Offer.turn_of(self, index: Size, position: Size) -> Int {
 }
 
 // Says whether a spell has no case, and should have the one that another holds.
-spec fn Offer.has_better_right(self, owner: Int, holder: Int, pairs: [Size?]) -> Bool {
+spec fn Offer.has_better_right(self, owner: Int, holder: Int, pairs: [Pair]) -> Bool {
   0 <= owner < min(@found.size, pairs.size)
     and 0 <= holder < min(@found.size, pairs.size)
     and pairs[owner] is none
@@ -41,7 +41,7 @@ spec fn Offer.has_better_right(self, owner: Int, holder: Int, pairs: [Size?]) ->
 }
 
 // Each case's number in `turns` is at least its spell's turn, or any spell's if it's untaken.
-spec fn Offer.bounds_the_turns(self, turns: [Int], pairs: [Size?]) -> Bool {
+spec fn Offer.bounds_the_turns(self, turns: [Int], pairs: [Pair]) -> Bool {
   turns.size == @cases.size
     and pairs.size == @found.size
     and (every position, turn in turns {

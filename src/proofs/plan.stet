@@ -1,7 +1,7 @@
-// What each stage of making a plan does, and why the plan then keeps the rules.
+// What each step of making a plan does, and why the plan then keeps the rules.
 part of cases
 
-spec fn are_distinct(pairs: [Size?], case_count: Int) -> Bool {
+spec fn are_distinct(pairs: [Pair], case_count: Int) -> Bool {
   every i, pair in pairs {
     if pair is some(position) {
       position < case_count and every j in 0..i { pairs[j] != pair }
@@ -9,27 +9,27 @@ spec fn are_distinct(pairs: [Size?], case_count: Int) -> Bool {
   }
 }
 
-// The spell that a case goes with, unless it's chosen by another.
-spec fn Case.place(self, cases: [Case], found: [Finding]) -> Size? {
+// Where a case goes, unless a spell chooses it.
+spec fn Case.place(self, cases: [Case], found: [Finding]) -> Place {
   if @is_joined(cases) {
-    @own_spell(found)
-  } else if @is_standing() {
-    @spell_on_own_dates(found)
+    if @own_spell(found) is some(index) { :with_spell(index) } else { :spare }
+  } else if @is_standing() and @spell_on_own_dates(found) is some(index) {
+    :with_spell(index)
   } else {
-    none
+    :single
   }
 }
 
-spec fn Plan.has_the_heirs(self, cases: [Case], found: [Finding]) -> Bool {
-  @heirs.size == cases.size and every position, case in cases {
+spec fn Plan.has_the_fates(self, cases: [Case], found: [Finding]) -> Bool {
+  @fates.size == cases.size and every position, case in cases {
     if @pairs.has(position) {
-      @heirs[position] is none
-    } else if case.place(cases, found) is some(index) {
+      @fates[position] is :standing
+    } else if case.place(cases, found) is :with_spell(index) {
       @pairs.get(index) is some(some(home))
         and home < cases.size
-        and @heirs[position] == cases[home].number
+        and @fates[position] == :merged(cases[home].number)
     } else {
-      @heirs[position] == case.merged_into()
+      @fates[position].merged_into() == case.merged_into()
     }
   }
 }
@@ -83,13 +83,19 @@ spec fn Plan.prefers_standing(self, cases: [Case], found: [Finding]) -> Bool {
   }
 }
 
+spec fn are_first_places(places: [Place], cases: [Case], found: [Finding]) -> Bool {
+  places.size == cases.size and every position, case in cases {
+    places[position] == if case.is_joined(cases) { case.place(cases, found) } else { :single }
+  }
+}
+
 spec fn has_joined_case(index: Int, cases: [Case], found: [Finding]) -> Bool {
   any case in cases {
     case.is_joined(cases) and case.own_spell(found) is some(own) and own == index
   }
 }
 
-spec fn are_chosen(chosen: [Size?], cases: [Case], found: [Finding]) -> Bool {
+spec fn are_chosen(chosen: [Pair], cases: [Case], found: [Finding]) -> Bool {
   chosen.size == found.size and are_distinct(chosen, cases.size) and every i, finding in found {
     (if chosen[i] is some(own) {
       not has_joined_case(i, cases, found)
@@ -110,53 +116,70 @@ spec fn are_chosen(chosen: [Size?], cases: [Case], found: [Finding]) -> Bool {
   }
 }
 
-spec fn are_places(places: [Size?], chosen: [Size?], cases: [Case], found: [Finding]) -> Bool {
+spec fn are_places(places: [Place], chosen: [Pair], cases: [Case], found: [Finding]) -> Bool {
   places.size == cases.size and every position, case in cases {
-    places[position] == if chosen.has(position) { none } else { case.place(cases, found) }
+    places[position] == if chosen.has(position) { :single } else { case.place(cases, found) }
   }
 }
 
-spec fn is_filled_in(
-  pairs: [Size?],
-  chosen: [Size?],
-  places: [Size?],
+spec fn is_latest_at(pair: Pair, index: Size, places: [Place], cases: [Case]) -> Bool {
+  places.size == cases.size
+    and (if pair is some(home) { home < cases.size and places[home] == :with_spell(index) })
+    and every position, place in places {
+      if place == :with_spell(index) {
+        pair is some(home) and cases[position].own_dates().first <= cases[home].own_dates().first
+      }
+    }
+}
+
+spec fn are_carried_on(pairs: [Pair], chosen: [Pair], places: [Place], cases: [Case]) -> Bool {
+  pairs.size == chosen.size and every i, pair in pairs {
+    if chosen[i] is none { is_latest_at(pair, i, places, cases) } else { pair == chosen[i] }
+  }
+}
+
+spec fn have_spares(
+  pairs: [Pair],
+  carried: [Pair],
+  places: [Place],
   cases: [Case],
   found: [Finding],
 ) -> Bool {
-  pairs.size == chosen.size == found.size and places.size == cases.size and every i, pair in pairs {
-    if chosen[i] is not none {
-      pair == chosen[i]
-    } else if places.has(i) {
-      pair is some(home)
-        and home < cases.size
-        and places[home] == i
-        and every position, place in places {
-          if place == i {
-            cases[position].own_dates().first <= cases[home].own_dates().first
+  pairs.size == carried.size == found.size
+    and places.size == cases.size
+    and every i, pair in pairs {
+      if carried[i] is not none {
+        pair == carried[i]
+      } else if pair is some(home) {
+        home < cases.size
+          and places[home] is :spare
+          and every j in 0..i { carried[j] is not none or pairs[j] != pair }
+      } else {
+        every position, case in cases {
+          if places[position] is :spare and case.is_continued_by(found[i]) {
+            any j, other in pairs { other == position and takes_turn_before(j, i, case, found) }
           }
-        }
-    } else if pair is some(home) {
-      home < cases.size
-        and cases[home].is_spare(cases, found)
-        and every j in 0..i { chosen[j] is not none or places.has(j) or pairs[j] != pair }
-    } else {
-      every position, case in cases {
-        if case.is_spare(cases, found) and case.is_continued_by(found[i]) {
-          any j, other in pairs { other == position and takes_turn_before(j, i, case, found) }
         }
       }
     }
-  }
 }
 
-proof fn Plan.is_sound(self, chosen: [Size?], places: [Size?], cases: [Case], found: [Finding]) {
+proof fn Plan.is_sound(
+  self,
+  chosen: [Pair],
+  carried: [Pair],
+  places: [Place],
+  cases: [Case],
+  found: [Finding],
+) {
   require are_chosen(chosen, cases, found), are_places(places, chosen, cases, found)
-  require is_filled_in(@pairs, chosen, places, cases, found)
+  require are_carried_on(carried, chosen, places, cases)
+  require have_spares(@pairs, carried, places, cases, found)
   claim are_distinct(@pairs, cases.size)
   claim every position, case in cases {
     if not @pairs.has(position) {
       places[position] == case.place(cases, found)
-        and if places[position] is some(index) {
+        and if places[position] is :with_spell(index) {
           @pairs.get(index) is some(some(home)) and home < cases.size
         }
     }
@@ -180,7 +203,7 @@ spec fn Plan.is_followed(
   current: Size,
 ) -> Bool {
   @pairs.size == found.size
-    and @heirs.size == before.size <= cases.size
+    and @fates.size == before.size <= cases.size
     and (every index, pair in @pairs {
       if pair is some(home) {
         home < before.size
@@ -189,7 +212,7 @@ spec fn Plan.is_followed(
       }
     })
     and every position in 0..before.size {
-      @pairs.has(position) or cases[position].merged_into() == @heirs[position]
+      @pairs.has(position) or cases[position].merged_into() == @fates[position].merged_into()
     }
 }
 
@@ -201,7 +224,7 @@ proof fn Plan.keeps_own_spells(
   current: Size,
 ) {
   require @is_followed(before, cases, found, current)
-  require @has_the_heirs(before, found), @puts_joins_first(before, found)
+  require @has_the_fates(before, found), @puts_joins_first(before, found)
   claim go_with_own_spells(before, cases, found, current)
 }
 
@@ -213,7 +236,7 @@ proof fn Plan.opens_none_again(
   current: Size,
 ) {
   require spells.are_apart(found), @is_followed(before, cases, found, current)
-  require @has_the_heirs(before, found),
+  require @has_the_fates(before, found),
     @puts_joins_first(before, found),
     @loses_fairly(before, found)
   require every index, finding in found {
