@@ -7,6 +7,9 @@ import ./plain
 const sample_district: Str = embed "../sample/district.txt"
 const sample_registers: Str = embed "../sample/registers.csv"
 
+// Ada's absence on the Friday turns out to have been an illness.
+const corrected_registers = sample_registers.replace("NN########NN", "II########NN")
+
 fn with_sample(scene: fn()) {
   scenarios.run(
     main,
@@ -16,10 +19,22 @@ fn with_sample(scene: fn()) {
   )
 }
 
+const update = "update district registers --casebook book"
+const list_cases = "cases --casebook book"
+const record = "record calls --casebook book"
+const history = "history --casebook book"
+const list_due = "due --casebook book"
+
 fn printed(lines: Str) -> CommandResult { CommandResult { stdout: "{lines}\n" } }
 
 fn failed(exit_code: u8, message: Str) -> CommandResult {
   CommandResult { exit_code, stderr: "spells: {message}\n" }
+}
+
+fn warnings(missing: [Text]) -> Text {
+  missing
+    .map(name => "spells: {name} isn't in the registers, so their cases stay as they were\n")
+    .join("")
 }
 
 // Runs a command that has to succeed, and returns its report without the header.
@@ -27,6 +42,112 @@ fn rows(command: Str) -> List<Text> {
   outcome = run_command(command)
   expect outcome.exit_code == 0 and outcome.stderr == ""
   outcome.stdout.lines()[1..].map(line => copy line)
+}
+
+const open_every_day = """
+  year 2024-09-02 2025-07-18
+  present / L
+  excused I
+  unexplained N
+  unrecorded -
+  threshold call 4 unexplained
+  threshold welfare 10 absent
+  school oak
+  """
+
+const students: List<Text> = ["ada", "ben", "cleo", "dev", "eli", "fay", "gus"]
+
+// Updates the casebook with the codes of the first few of those students, on a day in September.
+fn night(day: Int, codes: Str, district: Str = open_every_day) -> List<Text> {
+  var lines = ""
+  for index, marks in codes.words().list() { lines.add("{students[index]},oak,{marks}\n") }
+
+  write_file("district", district)
+  write_file("registers", lines)
+  rows("{update} --as-of 2024-09-{day}")
+}
+
+// Ada's codes, and four spells for each of the others, so that a change to hers is saved as a
+// patch.
+fn night_for_ada(codes: Str) -> List<Text> { night(12, codes + " NNNN/NNNN/NNNN/NNNN".repeat(4)) }
+
+// Case 1 is merged into 2, is reopened when the dates of case 2 are gone, and is merged into 3.
+const twice_merged = "NNNN/NNNN/NNNN NNNNNNNNN/NNNN NNNN//////NNNN NNNNNNNNNNNNNN"
+
+// Gives each waiting case of Ada's as its number and the last three columns.
+fn due_for_ada() -> List<Text> {
+  rows(list_due).filter(row => row.contains(",ada,")).map(row => {
+    columns = row.split(',').list()
+    "{columns[0]}: {columns[9..].join(",")}"
+  })
+}
+
+const three_schools = "{open_every_day}\nschool elm\nclosed 2024-09-03\nschool ash\n"
+const first_night = "ada,oak,NNNN//\nben,elm,NN//NN//\ncleo,oak,//II--\ndev,elm,//////\n"
+
+fn with_three_schools(scene: fn()) {
+  with_sample(() => {
+    write_file("district", three_schools)
+    write_file("registers", first_night)
+    scene()
+  })
+}
+
+fn write_calls(lines: Str) { write_file("calls", "{call_file.header}{lines}\n") }
+
+fn record_lines(lines: Str) {
+  write_calls(lines)
+  expect run_command(record) == CommandResult {}
+}
+
+const cleo_rung = "2024-09-20,cleo,2,call,done,"
+const cleo_tried = "2024-09-20,cleo,2,welfare,tried,"
+
+// The casebook has one entry, and the file has another.
+fn with_entries(scene: fn()) {
+  with_sample(() => {
+    expect rows(update).size == 3
+    record_lines(cleo_rung)
+    write_calls(cleo_tried)
+    scene()
+  })
+}
+
+fn saved_file(name: Str) -> List<u8> {
+  read_file_bytes("book/{name}") else panic("the file wasn't saved")
+}
+
+fn set_mode(name: Str, mode: Int) {
+  scenarios.main_host().run_function(() => file_details.chmod("book/{name}", mode))
+}
+
+fn mode_of(name: Str) -> Int? {
+  scenarios.main_host().run_function(() => file_details.metadata("book/{name}", true)?.mode)
+}
+
+const unpaired_advice = "it needs both `cases` and `patches`, from the same update"
+
+fn expect_unpaired() {
+  for command in [list_cases, update, list_cases] {
+    expect run_command(command) == failed(1, "book: the casebook is damaged: {unpaired_advice}")
+  }
+}
+
+// With this many more cases in the casebook, a correction to the sample's is saved as a patch.
+const many_absent = List.filled_by(40, n => "s{n},oakfield,NNNN/\n").join("")
+
+// Gives each of those students a second case, so that the pages are saved again.
+const many_absent_again = many_absent.replace("NNNN/", "NNNN/NNNNN")
+
+fn with_patched_book(scene: fn()) {
+  with_sample(() => {
+    write_file("registers", many_absent + sample_registers)
+    expect rows("{update} --as-of 2024-09-13").size == 42
+    pages = saved_file("cases")
+    expect rows("{update} --as-of 2024-09-20").size == 2
+    expect saved_file("cases") == pages
+    scene()
+  })
 }
 
 test "totals follow each school's calendar" with scenarios {
@@ -102,11 +223,6 @@ test "a district file gives exit code 2 only if it can't be read, whatever is in
   })
 }
 
-const update = "update district registers --casebook book"
-
-// Ada's absence on the Friday turns out to have been an illness.
-const corrected_registers = sample_registers.replace("NN########NN", "II########NN")
-
 test "a case is listed when it opens, escalates, is withdrawn or reopens" with scenarios {
   with_sample(() => {
     expect run_command("{update} --as-of 2024-09-13") == printed("""
@@ -162,29 +278,6 @@ test "a case stays with its own absences, and a later spell is listed as new" wi
   })
 }
 
-const open_every_day = """
-  year 2024-09-02 2025-07-18
-  present / L
-  excused I
-  unexplained N
-  unrecorded -
-  threshold call 4 unexplained
-  threshold welfare 10 absent
-  school oak
-  """
-
-const students: List<Text> = ["ada", "ben", "cleo", "dev", "eli", "fay", "gus"]
-
-// Updates the casebook with the codes of the first few of those students, on a day in September.
-fn night(day: Int, codes: Str, district: Str = open_every_day) -> List<Text> {
-  var lines = ""
-  for index, marks in codes.words().list() { lines.add("{students[index]},oak,{marks}\n") }
-
-  write_file("district", district)
-  write_file("registers", lines)
-  rows("{update} --as-of 2024-09-{day}")
-}
-
 test "a split spell's case stays with its earliest part, and the later ones are new"
     with scenarios {
   with_sample(() => {
@@ -228,13 +321,6 @@ test "a split spell's case stays with its earliest part, and the later ones are 
       == ["escalated,7,ada,2024-09-05 am,2024-09-09 pm,0,10,0,,call welfare"]
   })
 }
-
-// Ada's codes, and four spells for each of the others, so that a change to hers is saved as a
-// patch.
-fn night_for_ada(codes: Str) -> List<Text> { night(12, codes + " NNNN/NNNN/NNNN/NNNN".repeat(4)) }
-
-// Case 1 is merged into 2, is reopened when the dates of case 2 are gone, and is merged into 3.
-const twice_merged = "NNNN/NNNN/NNNN NNNNNNNNN/NNNN NNNN//////NNNN NNNNNNNNNNNNNN"
 
 test "undoing a join reopens the case that it merged, even if all that was on one day"
     with scenarios {
@@ -308,8 +394,6 @@ test "an update that's refused leaves the casebook alone" with scenarios {
     expect run_command(update) == failed(1, "book: the casebook is damaged")
   })
 }
-
-const list_cases = "cases --casebook book"
 
 test "an empty register file is refused, and doesn't move the casebook's date on" with scenarios {
   with_sample(() => {
@@ -489,12 +573,6 @@ test "whatever fails, the casebook is the old one or the new one" with scenarios
   })
 }
 
-fn warnings(missing: [Text]) -> Text {
-  missing
-    .map(name => "spells: {name} isn't in the registers, so their cases stay as they were\n")
-    .join("")
-}
-
 test "night after night, the reports are the plain version's" (seed: u64) with scenarios {
   with_sample(() => {
     var rng = random.new(seed), book = plain.Casebook.new()
@@ -532,27 +610,6 @@ test "night after night, the reports are the plain version's" (seed: u64) with s
   })
 }
 
-// With this many more cases in the casebook, a correction to the sample's is saved as a patch.
-const many_absent = List.filled_by(40, n => "s{n},oakfield,NNNN/\n").join("")
-
-fn saved_file(name: Str) -> List<u8> {
-  read_file_bytes("book/{name}") else panic("the file wasn't saved")
-}
-
-fn with_patched_book(scene: fn()) {
-  with_sample(() => {
-    write_file("registers", many_absent + sample_registers)
-    expect rows("{update} --as-of 2024-09-13").size == 42
-    pages = saved_file("cases")
-    expect rows("{update} --as-of 2024-09-20").size == 2
-    expect saved_file("cases") == pages
-    scene()
-  })
-}
-
-// Gives each of those students a second case, so that the pages are saved again.
-const many_absent_again = many_absent.replace("NNNN/", "NNNN/NNNNN")
-
 test "whatever fails, a patched casebook is the old one or the new one" with scenarios {
   with_patched_book(() => {
     write_file("registers", each(many_absent.bytes, many_absent_again.bytes) + corrected_registers)
@@ -585,14 +642,6 @@ test "patches are refused if they're damaged" with scenarios {
     write_file("book/patches", patches[..each(0, patches.size - 1)])
     expect run_command(list_cases) == failed(1, "book: the casebook is damaged")
   })
-}
-
-const unpaired_advice = "it needs both `cases` and `patches`, from the same update"
-
-fn expect_unpaired() {
-  for command in [list_cases, update, list_cases] {
-    expect run_command(command) == failed(1, "book: the casebook is damaged: {unpaired_advice}")
-  }
 }
 
 test "half a casebook is refused, until the other half is back" with scenarios {
@@ -767,14 +816,6 @@ test "in the second format, patches may be missing or for other pages" with scen
   })
 }
 
-fn set_mode(name: Str, mode: Int) {
-  scenarios.main_host().run_function(() => file_details.chmod("book/{name}", mode))
-}
-
-fn mode_of(name: Str) -> Int? {
-  scenarios.main_host().run_function(() => file_details.metadata("book/{name}", true)?.mode)
-}
-
 test "a private casebook is still private once it's converted" with scenarios {
   with_sample(() => {
     write_file("book/cases", first_format_book)
@@ -888,17 +929,6 @@ test "whatever fails, a later update's report is kept or listed again, never bot
   })
 }
 
-const record = "record calls --casebook book"
-const history = "history --casebook book"
-const list_due = "due --casebook book"
-
-fn write_calls(lines: Str) { write_file("calls", "{call_file.header}{lines}\n") }
-
-fn record_lines(lines: Str) {
-  write_calls(lines)
-  expect run_command(record) == CommandResult {}
-}
-
 // The last line repeats the fifth.
 const first_calls = """
   2024-09-04,ada,1,call,done,"Rang home, ""back soon""\"
@@ -1002,9 +1032,6 @@ test "a file of calls is refused for its first wrong line, whatever is wrong wit
   })
 }
 
-const cleo_rung = "2024-09-20,cleo,2,call,done,"
-const cleo_tried = "2024-09-20,cleo,2,welfare,tried,"
-
 // Makes a casebook in which Cleo has case 2, in any format but the third, and a file to record.
 fn prepare_to_record(format: Int) {
   write_calls(cleo_rung)
@@ -1014,16 +1041,6 @@ fn prepare_to_record(format: Int) {
     write_file("book/cases", in_second_format(saved_file("cases")))
     remove_file("book/patches")
   }
-}
-
-// The casebook has one entry, and the file has another.
-fn with_entries(scene: fn()) {
-  with_sample(() => {
-    expect rows(update).size == 3
-    record_lines(cleo_rung)
-    write_calls(cleo_tried)
-    scene()
-  })
 }
 
 test "a casebook in any format starts with no entries, and recording changes no case"
@@ -1152,14 +1169,6 @@ test "the entries start as private as the cases, and then keep their own permiss
     record_lines(cleo_tried)
     expect mode_of("entries") == 0o600 and mode_of("cases") == 0o640
     expect scenarios.main_host().run_function(() => io.list_names("book")).size == 3
-  })
-}
-
-// Gives each waiting case of Ada's as its number and the last three columns.
-fn due_for_ada() -> List<Text> {
-  rows(list_due).filter(row => row.contains(",ada,")).map(row => {
-    columns = row.split(',').list()
-    "{columns[0]}: {columns[9..].join(",")}"
   })
 }
 
@@ -1406,17 +1415,6 @@ test "however spells are joined and parted, each has its own case, and its call 
       expect rows(list_due).map(row => copy row[..20]) == waiting
       for edit gap in gaps[..4] { gap = ["/", "/", "N", "-"][rng.below(4)].repeat(gap.size) }
     }
-  })
-}
-
-const three_schools = "{open_every_day}\nschool elm\nclosed 2024-09-03\nschool ash\n"
-const first_night = "ada,oak,NNNN//\nben,elm,NN//NN//\ncleo,oak,//II--\ndev,elm,//////\n"
-
-fn with_three_schools(scene: fn()) {
-  with_sample(() => {
-    write_file("district", three_schools)
-    write_file("registers", first_night)
-    scene()
   })
 }
 
