@@ -3,14 +3,15 @@ import file_details
 import random
 import server/scenarios { CommandResult, read_file_bytes, remove_file, run_command, write_file }
 import ./plain
+import ./end_to_end/old_formats { first_format_book, in_second_format, prepare_to_record }
 
 const sample_district: Str = embed "../sample/district.txt"
-const sample_registers: Str = embed "../sample/registers.csv"
+pub const sample_registers: Str = embed "../sample/registers.csv"
 
 // Ada's absence on the Friday turns out to have been an illness.
 const corrected_registers = sample_registers.replace("NN########NN", "II########NN")
 
-fn with_sample(scene: fn()) {
+pub fn with_sample(scene: fn()) {
   scenarios.run(
     main,
     autostart: false,
@@ -19,15 +20,15 @@ fn with_sample(scene: fn()) {
   )
 }
 
-const update = "update district registers --casebook book"
-const list_cases = "cases --casebook book"
-const record = "record calls --casebook book"
-const history = "history --casebook book"
+pub const update = "update district registers --casebook book"
+pub const list_cases = "cases --casebook book"
+pub const record = "record calls --casebook book"
+pub const history = "history --casebook book"
 const list_due = "due --casebook book"
 
 fn printed(lines: Str) -> CommandResult { CommandResult { stdout: "{lines}\n" } }
 
-fn failed(exit_code: u8, message: Str) -> CommandResult {
+pub fn failed(exit_code: u8, message: Str) -> CommandResult {
   CommandResult { exit_code, stderr: "spells: {message}\n" }
 }
 
@@ -38,7 +39,7 @@ fn warnings(missing: [Text]) -> Text {
 }
 
 // Runs a command that has to succeed, and returns its report without the header.
-fn rows(command: Str) -> List<Text> {
+pub fn rows(command: Str) -> List<Text> {
   outcome = run_command(command)
   expect outcome.exit_code == 0 and outcome.stderr == ""
   outcome.stdout.lines()[1..].map(line => copy line)
@@ -58,7 +59,7 @@ const open_every_day = """
 const students: List<Text> = ["ada", "ben", "cleo", "dev", "eli", "fay", "gus"]
 
 // Updates the casebook with the codes of the first few of those students, on a day in September.
-fn night(day: Int, codes: Str, district: Str = open_every_day) -> List<Text> {
+pub fn night(day: Int, codes: Str, district: Str = open_every_day) -> List<Text> {
   var lines = ""
   for index, marks in codes.words().list() { lines.add("{students[index]},oak,{marks}\n") }
 
@@ -69,13 +70,15 @@ fn night(day: Int, codes: Str, district: Str = open_every_day) -> List<Text> {
 
 // Ada's codes, and four spells for each of the others, so that a change to hers is saved as a
 // patch.
-fn night_for_ada(codes: Str) -> List<Text> { night(12, codes + " NNNN/NNNN/NNNN/NNNN".repeat(4)) }
+pub fn night_for_ada(codes: Str) -> List<Text> {
+  night(12, codes + " NNNN/NNNN/NNNN/NNNN".repeat(4))
+}
 
 // Case 1 is merged into 2, is reopened when the dates of case 2 are gone, and is merged into 3.
 const twice_merged = "NNNN/NNNN/NNNN NNNNNNNNN/NNNN NNNN//////NNNN NNNNNNNNNNNNNN"
 
 // Gives each waiting case of Ada's as its number and the last three columns.
-fn due_for_ada() -> List<Text> {
+pub fn due_for_ada() -> List<Text> {
   rows(list_due).filter(row => row.contains(",ada,")).map(row => {
     columns = row.split(',').list()
     "{columns[0]}: {columns[9..].join(",")}"
@@ -93,14 +96,14 @@ fn with_three_schools(scene: fn()) {
   })
 }
 
-fn write_calls(lines: Str) { write_file("calls", "{call_file.header}{lines}\n") }
+pub fn write_calls(lines: Str) { write_file("calls", "{call_file.header}{lines}\n") }
 
-fn record_lines(lines: Str) {
+pub fn record_lines(lines: Str) {
   write_calls(lines)
   expect run_command(record) == CommandResult {}
 }
 
-const cleo_rung = "2024-09-20,cleo,2,call,done,"
+pub const cleo_rung = "2024-09-20,cleo,2,call,done,"
 const cleo_tried = "2024-09-20,cleo,2,welfare,tried,"
 
 // The casebook has one entry, and the file has another.
@@ -113,7 +116,7 @@ fn with_entries(scene: fn()) {
   })
 }
 
-fn saved_file(name: Str) -> List<u8> {
+pub fn saved_file(name: Str) -> List<u8> {
   read_file_bytes("book/{name}") else panic("the file wasn't saved")
 }
 
@@ -127,7 +130,7 @@ fn mode_of(name: Str) -> Int? {
 
 const unpaired_advice = "it needs both `cases` and `patches`, from the same update"
 
-fn expect_unpaired() {
+pub fn expect_unpaired() {
   for command in [list_cases, update, list_cases] {
     expect run_command(command) == failed(1, "book: the casebook is damaged: {unpaired_advice}")
   }
@@ -137,9 +140,9 @@ fn expect_unpaired() {
 const many_absent = List.filled_by(40, n => "s{n},oakfield,NNNN/\n").join("")
 
 // Gives each of those students a second case, so that the pages are saved again.
-const many_absent_again = many_absent.replace("NNNN/", "NNNN/NNNNN")
+pub const many_absent_again = many_absent.replace("NNNN/", "NNNN/NNNNN")
 
-fn with_patched_book(scene: fn()) {
+pub fn with_patched_book(scene: fn()) {
   with_sample(() => {
     write_file("registers", many_absent + sample_registers)
     expect rows("{update} --as-of 2024-09-13").size == 42
@@ -331,28 +334,6 @@ test "undoing a join reopens the case that it merged, even if all that was on on
   })
 }
 
-// This is what the third release saved after the nights of `twice_merged`. It merged case 1 into 2,
-// which shrank to the dates of case 1 and was then merged into 3.
-const third_format_cases: [u8] = embed "../sample/third-format-cases.casebook"
-const third_format_patches: [u8] = embed "../sample/third-format-patches.casebook"
-
-fn write_third_format_book() {
-  write_file("book/cases", third_format_cases)
-  write_file("book/patches", third_format_patches)
-}
-
-test "in the third format, the cases that don't stand all ended at the same time" with scenarios {
-  with_sample(() => {
-    write_third_format_book()
-    expect rows(list_cases).size == 17
-    expect night_for_ada("NNNN//////NNNN")
-      == ["reopened,1,ada,2024-09-02 am,2024-09-03 pm,0,4,0,2024-09-04 am,call"]
-    expect rows(list_cases).size == 18 and saved_file("cases") == third_format_cases
-    expect night_for_ada("NNNNNNNNNNNNNN").size == 2
-    expect rows(list_cases).size == 17
-  })
-}
-
 test "a student who is left out of the registers keeps their case" with scenarios {
   with_sample(() => {
     expect rows(update).size == 3
@@ -443,32 +424,6 @@ test "the standing cases are listed as the last update left them" with scenarios
       case,student,first,last,excused,unexplained,unrecorded,returned,thresholds
       2,cleo,2024-09-12 am,2024-09-16 pm,0,6,0,,call
       """)
-  })
-}
-
-// This is what the first release saved after README.md's two updates.
-const first_format_book: [u8] = embed "../sample/first-format.casebook"
-
-test "a casebook in the first format is listed, and carried on" with scenarios {
-  with_sample(() => {
-    write_file("book/cases", first_format_book)
-    standing: List<Text> = [
-      "2,cleo,2024-09-12 am,2024-09-20 pm,0,12,2,,call welfare",
-      "3,eli,2024-09-14 am,2024-09-17 pm,0,5,0,2024-09-18 am,call",
-    ]
-
-    expect rows(list_cases) == standing
-
-    // Cleo is left out, so hers keeps the thresholds that were saved by name.
-    write_file("registers", sample_registers.replace("cleo", "fay"))
-    expect run_command(update).stdout.lines()[1..] == [
-      "reopened,1,ada,2024-09-06 am,2024-09-11 pm,0,4,0,2024-09-12 am,call",
-      "new,4,fay,2024-09-12 am,2024-09-20 pm,0,12,2,,call welfare",
-    ]
-
-    expect rows(list_cases)[1..3] == standing
-    write_file("book/cases", first_format_book[..first_format_book.size - 1])
-    expect run_command(list_cases) == failed(1, "book: the casebook is damaged")
   })
 }
 
@@ -782,40 +737,6 @@ test "whatever fails, a first update saves a whole casebook or none" with scenar
   with_sample(() => scenarios.check_all_or_nothing(update, reads: [list_cases]))
 }
 
-// The second format differs only in how its files start.
-fn in_second_format(file: [u8]) -> List<u8> { concat(["spells 2", file[8..]]) }
-
-test "a casebook in the second format is carried on, and then needs both files" with scenarios {
-  with_patched_book(() => {
-    standing = rows(list_cases)
-    for name in ["cases", "patches"] {
-      write_file("book/{name}", in_second_format(saved_file(name)))
-    }
-
-    expect rows(list_cases) == standing
-    expect rows(update).is_empty() and rows(list_cases) == standing
-    remove_file("book/patches")
-    expect_unpaired()
-  })
-}
-
-test "in the second format, patches may be missing or for other pages" with scenarios {
-  with_patched_book(() => {
-    write_file("stale", in_second_format(saved_file("patches")))
-    write_file("registers", many_absent_again + sample_registers)
-    expect rows(update).size == 40
-    write_file("book/cases", in_second_format(saved_file("cases")))
-    remove_file("book/patches")
-    expect rows(list_cases).size == 83
-
-    write_file("book/patches", read_file_bytes("stale") else panic("it was just written"))
-    expect rows(list_cases).size == 83
-    scenarios.check_all_or_nothing(update, reads: [list_cases])
-    remove_file("book/cases")
-    expect_unpaired()
-  })
-}
-
 test "a private casebook is still private once it's converted" with scenarios {
   with_sample(() => {
     write_file("book/cases", first_format_book)
@@ -1032,33 +953,6 @@ test "a file of calls is refused for its first wrong line, whatever is wrong wit
   })
 }
 
-// Makes a casebook in which Cleo has case 2, in any format but the third, and a file to record.
-fn prepare_to_record(format: Int) {
-  write_calls(cleo_rung)
-  if format == 1 { return write_file("book/cases", first_format_book) }
-  expect rows(update).size == 3
-  if format == 2 {
-    write_file("book/cases", in_second_format(saved_file("cases")))
-    remove_file("book/patches")
-  }
-}
-
-test "a casebook in any format starts with no entries, and recording changes no case"
-    with scenarios {
-  with_sample(() => {
-    format = each(1..=4)
-    if format == 3 { write_third_format_book() } else { prepare_to_record(format) }
-    standing = rows(list_cases)
-    expect rows(history).is_empty()
-
-    entry: Text = if format == 3 { "2024-09-12,ada,3,welfare,done," } else { cleo_rung }
-    for _ in 0..2 {
-      record_lines(entry)
-      expect rows(history) == [entry] and rows(list_cases) == standing
-    }
-  })
-}
-
 test "whatever fails, a first recording saves all or nothing" with scenarios {
   with_sample(() => {
     prepare_to_record(each(1, 4))
@@ -1196,14 +1090,6 @@ test "entries follow a chain of merges, until their case is reopened" with scena
   })
 }
 
-test "a case that an earlier release merged counts as withdrawn" with scenarios {
-  with_sample(() => {
-    write_third_format_book()
-    record_lines("2024-09-10,ada,2,call,done,")
-    expect due_for_ada() == ["3: call welfare,0,"]
-  })
-}
-
 test "entries stay with their case's number, and count unless its spell begins on a later day"
     with scenarios {
   with_sample(() => {
@@ -1236,54 +1122,6 @@ test "a call can be recorded after a correction has taken its threshold or its d
 
     write_calls(each("2024-09-01,ben,2,call,done,", "2024-09-06,ben,2,welfare,done,"))
     expect run_command(record).exit_code == 1
-  })
-}
-
-// This is what the fourth release saved after these nights, of which the last is `fourth_night`:
-//   Ada   NNNN/NNNN/NNNN  NNNNNNNNN/NNNN  NNNNNNNNNNNNNN
-//   Ben   NNNN/NNNN/NNNN  NNNNNNNNNNNNNN  NNNNNNNNN/NNNN
-//   Cleo  NNNN/NNNN/NNNN  NNNNNNNNN/NNNN  NNNN//////NNNN  NNNNNNNNNNNNNN
-//   Dev   NNNN/NNNN       NNNNNNNNN       NNNNNNNNN--NN
-//   Eli   NNNNNNNN        --IIIIIIIIII
-const fourth_format_cases: [u8] = embed "../sample/fourth-format-cases.casebook"
-const fourth_format_patches: [u8] = embed "../sample/fourth-format-patches.casebook"
-const fourth_night = "NNNNNNNNNNNNNN NNNNNNNNN/NNNN NNNNNNNNNNNNNN NNNNNNNNN--NN --IIIIIIIIII"
-
-fn write_fourth_format_book() {
-  write_file("book/cases", fourth_format_cases)
-  write_file("book/patches", fourth_format_patches)
-}
-
-test "in the fourth format, a case's past begins with its saved row" with scenarios {
-  with_sample(() => {
-    write_fourth_format_book()
-    expect night(12, fourth_night).is_empty()
-    expect night(12, fourth_night.replace("--IIIIIIIIII", "------IIII")).size == 1
-    record_lines("2024-09-03,eli,12,welfare,done,")
-    write_calls("2024-09-03,eli,12,call,done,")
-    expect run_command(record) == failed(1, "calls: line 2: the case has never met that threshold")
-    write_calls("2024-09-02,eli,12,welfare,done,")
-    expect run_command(record)
-      == failed(1, "calls: line 2: the date is before the case's first day")
-  })
-}
-
-test "a join that was saved in the fourth format can be undone" with scenarios {
-  with_sample(() => {
-    write_fourth_format_book()
-    if each(true, false) { expect night(12, fourth_night).is_empty() }
-    three = "NNNN/NNNN/NNNN"
-    expect night(13, "NNNN/NNNNNNNNN {three} NNNN//////NNNN NNNNNNNNN//NNNN --IIIIIIIIII") == [
-      "reopened,1,ada,2024-09-02 am,2024-09-03 pm,0,4,0,2024-09-04 am,call",
-      "reopened,4,ben,2024-09-02 am,2024-09-03 pm,0,4,0,2024-09-04 am,call",
-      "reopened,8,cleo,2024-09-02 am,2024-09-03 pm,0,4,0,2024-09-04 am,call",
-      "new,13,dev,2024-09-07 pm,2024-09-09 am,0,4,0,,call",
-    ]
-
-    expect night(13, "{three} {three} NNNN//////NNNN NNNN/NNNN//NNNN --IIIIIIIIII") == [
-      "reopened,2,ada,2024-09-04 pm,2024-09-06 am,0,4,0,2024-09-06 pm,call",
-      "reopened,10,dev,2024-09-02 am,2024-09-03 pm,0,4,0,2024-09-04 am,call",
-    ]
   })
 }
 
