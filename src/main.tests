@@ -5,11 +5,11 @@ import server/scenarios { CommandResult, read_file_bytes, remove_file, run_comma
 import ./plain
 import ./end_to_end/old_formats { first_format_book, in_second_format, prepare_to_record }
 
-const sample_district: Str = embed "../sample/district.txt"
+pub const sample_district: Str = embed "../sample/district.txt"
 pub const sample_registers: Str = embed "../sample/registers.csv"
 
 // Ada's absence on the Friday turns out to have been an illness.
-const corrected_registers = sample_registers.replace("NN########NN", "II########NN")
+pub const corrected_registers = sample_registers.replace("NN########NN", "II########NN")
 
 pub fn with_sample(scene: fn()) {
   scenarios.run(
@@ -24,7 +24,7 @@ pub const update = "update district registers --casebook book"
 pub const list_cases = "cases --casebook book"
 pub const record = "record calls --casebook book"
 pub const history = "history --casebook book"
-const list_due = "due --casebook book"
+pub const list_due = "due --casebook book"
 
 fn printed(lines: Str) -> CommandResult { CommandResult { stdout: "{lines}\n" } }
 
@@ -88,7 +88,7 @@ pub fn due_for_ada() -> List<Text> {
 const three_schools = "{open_every_day}\nschool elm\nclosed 2024-09-03\nschool ash\n"
 const first_night = "ada,oak,NNNN//\nben,elm,NN//NN//\ncleo,oak,//II--\ndev,elm,//////\n"
 
-fn with_three_schools(scene: fn()) {
+pub fn with_three_schools(scene: fn()) {
   with_sample(() => {
     write_file("district", three_schools)
     write_file("registers", first_night)
@@ -104,10 +104,10 @@ pub fn record_lines(lines: Str) {
 }
 
 pub const cleo_rung = "2024-09-20,cleo,2,call,done,"
-const cleo_tried = "2024-09-20,cleo,2,welfare,tried,"
+pub const cleo_tried = "2024-09-20,cleo,2,welfare,tried,"
 
 // The casebook has one entry, and the file has another.
-fn with_entries(scene: fn()) {
+pub fn with_entries(scene: fn()) {
   with_sample(() => {
     expect rows(update).size == 3
     record_lines(cleo_rung)
@@ -137,7 +137,7 @@ pub fn expect_unpaired() {
 }
 
 // With this many more cases in the casebook, a correction to the sample's is saved as a patch.
-const many_absent = List.filled_by(40, n => "s{n},oakfield,NNNN/\n").join("")
+pub const many_absent = List.filled_by(40, n => "s{n},oakfield,NNNN/\n").join("")
 
 // Gives each of those students a second case, so that the pages are saved again.
 pub const many_absent_again = many_absent.replace("NNNN/", "NNNN/NNNNN")
@@ -442,92 +442,6 @@ test "a casebook with any byte changed is refused, and nothing is printed" with 
   })
 }
 
-test "cases that couldn't be listed are still new next time" with scenarios {
-  with_sample(() => {
-    process = scenarios.start_command(update)
-    process.close_output()
-    expect process.wait_for_exit(1m) == 3
-    expect rows(update).size == 3
-  })
-}
-
-// Does to the disk what `> report` and printing a row would, since a simulated command's output
-// doesn't go there.
-fn print_to_a_file(row: Str) {
-  scenarios.main_host().run_function(() => {
-    io.open_to_write("report").add(row)
-    file_details.make_symlink("/here/report", "/dev/stdout")
-  })
-}
-
-test "a power cut can't lose the report of cases that were saved" with scenarios {
-  with_sample(() => {
-    print_to_a_file("new,1,ada")
-    expect rows(update).size == 3
-    scenarios.main_host().edit_disk(disk => disk.restart(each(0..10)))
-    expect rows(update).is_empty()
-    expect scenarios.read_file("report") == "new,1,ada"
-  })
-}
-
-test "a report in a file that this user may not open doesn't stop an update" with scenarios {
-  with_sample(() => {
-    print_to_a_file("new,1,ada")
-    scenarios.main_host().run_function(() => file_details.chmod("report", 0))
-    expect rows(update).size == 3 and rows(update).is_empty()
-  })
-}
-
-test "two commands at once act as if one ran after the other" with scenarios {
-  with_sample(() => {
-    write_file("corrected", corrected_registers)
-    other = each(update, "update district corrected --casebook book", list_cases)
-    scenarios.check_concurrent(update, other, reads: [list_cases])
-  })
-}
-
-// Starts a command while the casebook is in use, and returns its rows once it has had its turn.
-fn rows_after_waiting(command: Str, meanwhile: fn()) -> List<Text> {
-  var lock = some(scenarios.main_host().run_function(() => io.lock("book/")))
-  process = scenarios.start_command(command)
-  expect process.wait_for_exit(1s) is none
-  meanwhile()
-  scenarios.main_host().run_function(() => { _ = lock.take() })
-  expect process.wait_for_exit(1m) == 0
-  process.stdout().lines()[1..].map(line => copy line)
-}
-
-test "an update that has waited its turn doesn't undo a correction to the calendar" with scenarios {
-  with_sample(() => {
-    write_file("registers", "ada,oakfield,NNNN\n")
-    expect rows(update).size == 1
-    corrected = sample_district.replace("closed sat\n", "closed sat\nclosed 2024-09-02\n")
-    expect rows_after_waiting(update, () => write_file("district", corrected))
-      == ["withdrawn,1,ada,2024-09-02 am,2024-09-03 pm,0,4,0,,call"]
-  })
-}
-
-test "an update that has waited past midnight counts the new day" with scenarios {
-  with_sample(() => {
-    write_file(
-      "district",
-      "year 2027-03-01 2027-03-05\nexcused I\nthreshold call 4 absent\nschool oak",
-    )
-    write_file("registers", "ada,oak,IIII\n")
-    expect rows(update).is_empty()
-    expect rows_after_waiting(update, () => scenarios.move_clock(24h))
-      == ["new,1,ada,2027-03-01 am,2027-03-02 pm,4,0,0,,call"]
-  })
-}
-
-test "whatever fails, the casebook is the old one or the new one" with scenarios {
-  with_sample(() => {
-    expect rows("{update} --as-of 2024-09-13").size == 2
-    write_file("registers", corrected_registers)
-    scenarios.check_all_or_nothing(update, reads: [list_cases])
-  })
-}
-
 test "night after night, the reports are the plain version's" (seed: u64) with scenarios {
   with_sample(() => {
     var rng = random.new(seed), book = plain.Casebook.new()
@@ -562,32 +476,6 @@ test "night after night, the reports are the plain version's" (seed: u64) with s
 
       expect run_command(history) == CommandResult { stdout: book.history() }
     }
-  })
-}
-
-test "whatever fails, a patched casebook is the old one or the new one" with scenarios {
-  with_patched_book(() => {
-    write_file("registers", each(many_absent.bytes, many_absent_again.bytes) + corrected_registers)
-    scenarios.check_all_or_nothing(update, reads: [list_cases])
-  })
-}
-
-test "commands on a patched casebook act as if one ran after the other" with scenarios {
-  with_patched_book(() => {
-    write_file("corrected", each(many_absent.bytes, many_absent_again.bytes) + corrected_registers)
-    scenarios.check_concurrent(
-      "update district corrected --casebook book",
-      each(update, list_cases),
-      reads: [list_cases],
-    )
-  })
-}
-
-test "a listing that an update overtakes doesn't mistake the casebook for half of one"
-    with scenarios {
-  with_sample(() => {
-    if each(true, false) { expect rows("{update} --as-of 2024-09-13").size == 2 }
-    scenarios.check_concurrent(list_cases, update, reads: [list_cases])
   })
 }
 
@@ -630,20 +518,6 @@ test "a file from before the pages were last saved is refused" with scenarios {
     expect rows(update).size == 40 and rows(list_cases).size == 83
     write_file("book/{restored}", contents)
     expect_unpaired()
-  })
-}
-
-test "a save that was interrupted with its pages staged is finished by the next" with scenarios {
-  with_patched_book(() => {
-    old_pages = saved_file("cases")
-    write_file("registers", many_absent_again + sample_registers)
-    expect rows(update).size == 40
-    write_file("book/cases.next", saved_file("cases"))
-    write_file("book/cases", old_pages)
-    expect rows(list_cases).size == 83
-
-    write_file("registers", each(many_absent.bytes, many_absent_again.bytes) + corrected_registers)
-    scenarios.check_all_or_nothing(update, reads: [list_cases])
   })
 }
 
@@ -715,28 +589,6 @@ test "if cases won't do, the casebook opens just when cases.next is sound" (seed
   })
 }
 
-test "a listing doesn't mistake a casebook that's being converted for a damaged one"
-    with scenarios {
-  with_sample(() => {
-    write_file("book/cases", first_format_book)
-    scenarios.check_concurrent(list_cases, update, reads: [list_cases])
-  })
-}
-
-test "a listing that sees the old cases and misses the staged ones waits for the update"
-    with scenarios {
-  with_sample(() => {
-    expect rows(update).size == 3
-    (current, standing) = (saved_file("cases"), rows(list_cases))
-    write_file("book/cases", first_format_book)
-    expect rows_after_waiting(list_cases, () => write_file("book/cases", current)) == standing
-  })
-}
-
-test "whatever fails, a first update saves a whole casebook or none" with scenarios {
-  with_sample(() => scenarios.check_all_or_nothing(update, reads: [list_cases]))
-}
-
 test "a private casebook is still private once it's converted" with scenarios {
   with_sample(() => {
     write_file("book/cases", first_format_book)
@@ -767,86 +619,6 @@ test "no kind of save changes who may read a casebook, whatever its format" with
       expect mode_of("patches") == if has_patches { 0o640 } else { mode }
       expect scenarios.main_host().run_function(() => io.list_names("book")).size == 2
     }
-  })
-}
-
-test "whatever fails, a casebook in the first format is converted or left as it was"
-    with scenarios {
-  with_sample(() => {
-    write_file("book/cases", first_format_book)
-    scenarios.check_all_or_nothing(update, reads: [list_cases])
-  })
-}
-
-fn fail_change(after: Int) {
-  scenarios.main_host().edit_disk(disk => { disk.failing_changes = [after] })
-}
-
-test "a first update that fails as it finishes saving says to keep the report" with scenarios {
-  with_sample(() => {
-    start = scenarios.main_host().edit_disk(disk => disk.changes_tried)
-    expect rows("update district registers --casebook trial").size == 3
-    change_count = scenarios.main_host().edit_disk(disk => disk.changes_tried) - start
-
-    // The last two are the renaming of `cases.next`, and a sync.
-    fail_change(after: change_count - each(1, 2))
-    outcome = run_command(update)
-    expect outcome.exit_code == 3 and outcome.stdout.lines().size == 4
-    expect rows(update).is_empty()
-    expect outcome.stderr.contains("keep the report")
-  })
-}
-
-// Runs the update on the same casebook again and again, and fails another of its calls each time.
-fn check_advice_on_each_failure() {
-  files = ["cases", "patches", "cases.next"].filter_map(
-    name => read_file_bytes("book/{name}").map(contents => (name, contents))
-  )
-  report = run_command(update).stdout
-  expect report != reports.changes_header
-
-  var was_saved = Set<Bool>()
-  for calls_before in 0..1000 {
-    scenarios.main_host().run_function(() => io.remove_tree("book"))
-    for (name, contents) in files { write_file("book/{name}", contents) }
-    scenarios.main_host().edit_disk(disk => { disk.failing_calls = [calls_before] })
-    outcome = run_command(update)
-    if scenarios.main_host().edit_disk(disk => disk.failing_calls.pop()) is not none {
-      expect was_saved.size == 2
-      return
-    }
-
-    again = run_command(update)
-    expect again.exit_code == 0
-    if outcome.exit_code != 0 { was_saved.add(again.stdout != report) }
-    if outcome.exit_code == 0 or outcome.stderr.contains("keep the report") {
-      expect outcome.exit_code is 0 | 3
-      expect outcome.stdout == report and again.stdout == reports.changes_header
-    } else {
-      expect again.stdout == report
-    }
-  }
-
-  panic("the update makes too many calls")
-}
-
-test "whatever fails, a new or converted casebook's report is kept or listed again, never both"
-    with scenarios {
-  with_sample(() => {
-    if each(true, false) { write_file("book/cases", first_format_book) }
-    check_advice_on_each_failure()
-  })
-}
-
-test "whatever fails, a later update's report is kept or listed again, never both" with scenarios {
-  with_patched_book(() => {
-    if each(true, false) {
-      write_file("book/cases.next", saved_file("cases"))
-      remove_file("book/cases")
-    }
-
-    write_file("registers", each(many_absent.bytes, many_absent_again.bytes) + corrected_registers)
-    check_advice_on_each_failure()
   })
 }
 
@@ -950,47 +722,6 @@ test "a file of calls is refused for its first wrong line, whatever is wrong wit
 
     record_lines("")
     expect rows(history).is_empty()
-  })
-}
-
-test "whatever fails, a first recording saves all or nothing" with scenarios {
-  with_sample(() => {
-    prepare_to_record(each(1, 4))
-    scenarios.check_all_or_nothing(record, reads: [history, list_cases])
-  })
-}
-
-test "whatever fails in a later recording or an update, no entry is lost" with scenarios {
-  with_entries(() => {
-    // The last recording may have been interrupted with its entries staged.
-    if each(true, false) {
-      write_file("book/entries.next", saved_file("entries"))
-      remove_file("book/entries")
-    }
-
-    write_file("registers", corrected_registers)
-    scenarios.check_all_or_nothing(each(record, update), reads: [history, list_cases])
-  })
-}
-
-test "a recording and any other command act as if one ran after the other" with scenarios {
-  with_sample(() => {
-    prepare_to_record(4)
-    if each(true, false) { record_lines(cleo_rung) }
-    write_calls(cleo_tried)
-    write_file("more", "{call_file.header}2024-09-20,ada,1,call,done,\n")
-    write_file("registers", corrected_registers)
-    other = each(update, "record more --casebook book", list_due, list_cases)
-    (first, second) = each((record, other), (other, record))
-    scenarios.check_concurrent(first, second, reads: [history, list_cases])
-  })
-}
-
-test "a recording that can't write exits with 3" with scenarios {
-  with_entries(() => {
-    scenarios.main_host().edit_disk(disk => { disk.free_bytes = 0 })
-    expect run_command(record).exit_code == 3
-    expect rows(history) == [cleo_rung]
   })
 }
 
@@ -1432,13 +1163,6 @@ test "all schools share the casebook's date, which an unknown one doesn't move o
     expect rows("{update} --as-of 2024-09-06 --school ash").is_empty()
     expect run_command("{update} --as-of 2024-09-05 --school elm")
       == failed(1, "book: the casebook already runs to 2024-09-06, and can't go back")
-  })
-}
-
-test "officers who update at once act as if one came after the other" with scenarios {
-  with_three_schools(() => {
-    other = each("{update} --school elm", update)
-    scenarios.check_concurrent("{update} --school oak", other, reads: [list_cases])
   })
 }
 
