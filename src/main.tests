@@ -1,7 +1,7 @@
 // These tests run the real main on a simulated machine, whose date is 2027-03-01.
 import file_details
 import random
-import server/scenarios { CommandResult, read_file_bytes, remove_file, run_command, write_file }
+import server/scenarios { CommandResult, read_file_bytes, run_command, write_file }
 import ./plain
 
 pub const sample_district: Str = embed "../sample/district.txt"
@@ -25,7 +25,7 @@ pub const record = "record calls --casebook book"
 pub const history = "history --casebook book"
 pub const list_due = "due --casebook book"
 
-fn printed(lines: Str) -> CommandResult { CommandResult { stdout: "{lines}\n" } }
+pub fn printed(lines: Str) -> CommandResult { CommandResult { stdout: "{lines}\n" } }
 
 pub fn failed(exit_code: u8, message: Str) -> CommandResult {
   CommandResult { exit_code, stderr: "spells: {message}\n" }
@@ -84,7 +84,7 @@ pub fn due_for_ada() -> List<Text> {
   })
 }
 
-const three_schools = "{open_every_day}\nschool elm\nclosed 2024-09-03\nschool ash\n"
+pub const three_schools = "{open_every_day}\nschool elm\nclosed 2024-09-03\nschool ash\n"
 const first_night = "ada,oak,NNNN//\nben,elm,NN//NN//\ncleo,oak,//II--\ndev,elm,//////\n"
 
 pub fn with_three_schools(scene: fn()) {
@@ -400,155 +400,6 @@ test "night after night, the reports are the plain version's" (seed: u64) with s
   })
 }
 
-// The last line repeats the fifth.
-const first_calls = """
-  2024-09-04,ada,1,call,done,"Rang home, ""back soon""\"
-  2024-09-04,ben,2,call,done,
-  2024-09-04,cleo,4,call,done,
-  2024-09-04,dev,5,call,done,
-  2024-09-06,eli,6,call,tried,no answer
-  2024-09-05,eli,6,call,tried,
-  2024-09-06,"eli",6,call,tried,"no answer"
-  """
-
-const later_calls = """
-  2024-09-11,ada,1,welfare,tried,nobody in
-  2024-09-03,ada,1,call,tried,
-  2024-09-11,dev,5,call,again,
-  2024-09-10,eli,6,call,again,wrong number
-  2024-09-09,eli,6,call,done,
-  """
-
-test "a growing file of calls is recorded each night, as the registers are corrected"
-    with scenarios {
-  with_sample(() => {
-    expect night(10, "NNNN NNNN//NNNN// NNNN----NNNN NNNN// //NNNN") == [
-      "new,1,ada,2024-09-02 am,2024-09-03 pm,0,4,0,,call",
-      "new,2,ben,2024-09-02 am,2024-09-03 pm,0,4,0,2024-09-04 am,call",
-      "new,3,ben,2024-09-05 am,2024-09-06 pm,0,4,0,2024-09-07 am,call",
-      "new,4,cleo,2024-09-02 am,2024-09-07 pm,0,8,4,,call",
-      "new,5,dev,2024-09-02 am,2024-09-03 pm,0,4,0,2024-09-04 am,call",
-      "new,6,eli,2024-09-03 am,2024-09-04 pm,0,4,0,,call",
-    ]
-
-    record_lines(first_calls)
-    expect run_command(list_due) == printed("""
-      case,student,first,last,excused,unexplained,unrecorded,returned,thresholds,due,tries,last_try
-      6,eli,2024-09-03 am,2024-09-04 pm,0,4,0,,call,call,2,2024-09-06
-      3,ben,2024-09-05 am,2024-09-06 pm,0,4,0,2024-09-07 am,call,call,0,
-      """)
-
-    expect night(11, "NNNNNNNNNN// NNNNI-NNNN// IIII////NNNN IIII// //NNNN") == [
-      "escalated,1,ada,2024-09-02 am,2024-09-06 pm,0,10,0,2024-09-07 am,call welfare",
-      "merged into 3,2,ben,2024-09-02 am,2024-09-03 pm,0,4,0,2024-09-04 am,call",
-      "withdrawn,5,dev,2024-09-02 am,2024-09-03 pm,0,4,0,2024-09-04 am,call",
-    ]
-
-    write_calls("2024-09-11,ada,1,welfare,done,\n2024-09-11,eli,4,call,done,")
-    expect run_command(record) == failed(1, "calls: line 3: the student has no such case")
-
-    saved = call_file.header + first_calls.cut_last('\n').0
-    write_file("calls", "\u{feff}{saved}\n\n{later_calls}\n".replace("\n", "\r\n"))
-    expect run_command(record) == CommandResult {}
-    expect rows(list_due) == [
-      "4,cleo,2024-09-06 am,2024-09-07 pm,0,4,0,,call,call,0,",
-      "6,eli,2024-09-03 am,2024-09-04 pm,0,4,0,,call,call,2,2024-09-06",
-      "1,ada,2024-09-02 am,2024-09-06 pm,0,10,0,2024-09-07 am,call welfare,welfare,1,2024-09-11",
-    ]
-
-    expect run_command(history) == printed("{saved}\n{later_calls}")
-    expect rows("{history} --student dev")
-      == ["2024-09-04,dev,5,call,done,", "2024-09-11,dev,5,call,again,"]
-    expect rows("{history} --student de").is_empty()
-  })
-}
-
-test "a note that a spreadsheet would take for a formula is printed as it was recorded"
-    with scenarios {
-  with_sample(() => {
-    expect night(10, "NNNN").size == 1
-    lines = ["=1+1", "+44 20", "-none-", "@home"].map(note => "2024-09-04,ada,1,call,tried,{note}")
-    record_lines(lines.join("\n"))
-    expect rows(history) == lines
-  })
-}
-
-test "calls need a casebook, and don't make one" with scenarios {
-  with_sample(() => {
-    write_calls("")
-    command = each(record, history, list_due)
-    expect run_command(command) == failed(2, "book: there's no casebook here")
-    expect not scenarios.main_host().run_function(() => io.exists("book"))
-
-    write_file("book/other", "")
-    expect run_command(command) == failed(2, "book: there's no casebook here")
-  })
-}
-
-test "a file of calls is refused for its first wrong line, whatever is wrong with it"
-    with scenarios {
-  with_sample(() => {
-    expect night(10, "NNNN").size == 1
-    write_calls("2027-03-01,ada,1,call,done,\n\n2027-03-02,ada,1,call,done,\nnonsense")
-    expect run_command(record) == failed(1, "calls: line 4: the date is in the future")
-    write_calls(
-      "2027-03-01,ada,1,call,done,\n2027-03-01,ada,,call,done,\n2027-03-02,ada,1,call,done,"
-    )
-    expect run_command(record) == failed(1, "calls: line 3: expected a case's number")
-    remove_file("calls")
-    expect run_command(record) == failed(2, "calls: no such file or folder")
-
-    record_lines("")
-    expect rows(history).is_empty()
-  })
-}
-
-test "the latest entry decides, by date and then by the order recorded" with scenarios {
-  with_sample(() => {
-    _ = night_for_ada("NNNN")
-    record_lines("2024-09-05,ada,1,call,again,\n2024-09-05,ada,1,call,done,")
-    record_lines("2024-09-04,ada,1,call,again,\n2024-09-06,ada,1,call,tried,")
-    expect due_for_ada().is_empty()
-    record_lines("2024-09-05,ada,1,call,again,once more\n2024-09-05,ada,1,call,done,")
-    expect due_for_ada() == ["1: call,1,2024-09-06"]
-  })
-}
-
-test "entries stay with their case's number, and count unless its spell begins on a later day"
-    with scenarios {
-  with_sample(() => {
-    _ = night_for_ada("NNNNNNNNNN")
-    record_lines("2024-09-02,ada,1,call,done,\n2024-09-10,ada,1,welfare,done,")
-    for codes in ["NNNN", "////", "-NNNNNNNNNN"] {
-      _ = night_for_ada(codes)
-      expect due_for_ada().is_empty()
-    }
-
-    _ = night_for_ada("--NNNNNNNNNN")
-    expect due_for_ada() == ["1: call,0,"]
-    _ = night_for_ada("NNNN/NNNNNNNNNN")
-    expect due_for_ada() == ["18: call welfare,0,"]
-  })
-}
-
-test "a call can be recorded after a correction has taken its threshold or its day from the case"
-    with scenarios {
-  with_sample(() => {
-    expect night(10, "NNNNNNNN NNNN----NNNN").size == 2
-    expect night(11, "IIIIIIIIII IIII////NNNN").size == 1
-    record_lines("2024-09-06,ada,1,call,done,has flu\n2024-09-04,ben,2,call,done,")
-
-    // Ben's call came before the absence that his case has now.
-    expect rows(list_due) == [
-      "1,ada,2024-09-02 am,2024-09-06 pm,10,0,0,,welfare,welfare,0,",
-      "2,ben,2024-09-06 am,2024-09-07 pm,0,4,0,,call,call,0,",
-    ]
-
-    write_calls(each("2024-09-01,ben,2,call,done,", "2024-09-06,ben,2,welfare,done,"))
-    expect run_command(record).exit_code == 1
-  })
-}
-
 // This doesn't use the plain version's cases, so it can't share a mistake with them.
 test "a call about any row that has ever stood can be recorded after every later update" (seed: u64)
     with scenarios {
@@ -568,89 +419,6 @@ test "a call about any row that has ever stood can be recorded after every later
 
       // With a new note, none is skipped as a repeat.
       record_lines(calls.map(call => "{call},tried,{night}").join("\n"))
-    }
-  })
-}
-
-test "totals and spells can be listed for one school" with scenarios {
-  with_three_schools(() => {
-    expect run_command("totals district registers --school elm --as-of 2024-09-05") == printed("""
-      student,possible,present,excused,unexplained,unrecorded
-      ben,6,2,0,4,0
-      dev,6,4,0,0,2
-      """)
-    expect run_command("find district registers --as-of 2024-09-05 --school oak") == printed("""
-      student,first,last,excused,unexplained,unrecorded,returned,thresholds
-      ada,2024-09-02 am,2024-09-03 pm,0,4,0,2024-09-04 am,call
-      """)
-  })
-}
-
-// Those that take `--school`, each with its header.
-const school_commands: List<(Text, Text)> = [
-  ("totals district registers", reports.totals_header),
-  ("find district registers", reports.spells_header),
-  (update, reports.changes_header),
-]
-
-test "a school with no students gives the header alone" with scenarios {
-  with_three_schools(() => {
-    (command, header) = each(school_commands)
-    expect run_command("{command} --as-of 2024-09-05 --school ash")
-      == CommandResult { stdout: header }
-  })
-}
-
-test "a school isn't confused with one whose name starts the same, or with a student"
-    with scenarios {
-  with_three_schools(() => {
-    write_file("district", "{three_schools}school oakley\nschool Oak\nschool oa\n")
-    write_file("registers", "oak,oakley,\r\n\u{feff}ada,oak,\r\n\nben,Oak,\ncleo,oa,\ndev,oak,\n")
-    expect rows("totals district registers --as-of 2024-09-02 --school oak")
-      == ["ada,2,0,0,0,2", "dev,2,0,0,0,2"]
-  })
-}
-
-test "a school has to be named just as it is in the district file" with scenarios {
-  with_three_schools(() => {
-    for (command, _) in school_commands {
-      for name in ["Oak", "oa", "oaks", "oak,elm"] {
-        expect run_command("{command} --school {name}")
-          == failed(1, "district: there's no school called {name}")
-      }
-    }
-
-    expect run_command(list_cases) == failed(2, "book: there's no casebook here")
-  })
-}
-
-test "for one school, the whole register file is still checked" with scenarios {
-  with_three_schools(() => {
-    (lines, message) = each(
-      (
-        "ada,oak,NNNN//\nben,elm,NN//N?//\n",
-        "line 2: the code for 2024-09-04 pm isn't in the district file",
-      ),
-      ("ada,oak,NNNN\nben,fir,\n", "line 2: the school isn't in the district file"),
-      ("ada,elm,\nada,oak,NNNN\n", "line 2: the student already has a line"),
-      ("ada,oak,NNNN\nben,elm,\nben,ash,\n", "line 3: the student already has a line"),
-      ("\n", "there are no students in the file"),
-    )
-
-    write_file("registers", lines)
-    for (command, _) in school_commands {
-      expect run_command("{command} --school oak") == failed(1, "registers: {message}")
-    }
-
-    expect run_command(list_cases) == failed(2, "book: there's no casebook here")
-  })
-}
-
-test "the commands that don't read the registers don't take a school" with scenarios {
-  with_entries(() => {
-    for command in [list_cases, record, history, list_due] {
-      outcome = run_command("{command} --school oakfield")
-      expect outcome.exit_code == 2 and outcome.stdout == "" and outcome.stderr.contains("--school")
     }
   })
 }
@@ -675,79 +443,6 @@ test "an option that's given twice is refused by name, and nothing is printed or
     }
 
     expect not scenarios.main_host().run_function(() => io.exists("book"))
-  })
-}
-
-const second_night = "ada,oak,NNNN//\nben,elm,II//II//\ncleo,oak,//II--\ndev,elm,//////NNNN\n"
-
-test "an update for one school lists and saves its changes" with scenarios {
-  with_three_schools(() => {
-    expect rows("{update} --as-of 2024-09-05") == [
-      "new,1,ada,2024-09-02 am,2024-09-03 pm,0,4,0,2024-09-04 am,call",
-      "new,2,ben,2024-09-02 am,2024-09-04 pm,0,4,0,2024-09-05 am,call",
-    ]
-
-    write_file("registers", second_night)
-    expect run_command("{update} --as-of 2024-09-06 --school elm") == printed("""
-      change,case,student,first,last,excused,unexplained,unrecorded,returned,thresholds
-      withdrawn,2,ben,2024-09-02 am,2024-09-04 pm,0,4,0,2024-09-05 am,call
-      new,3,dev,2024-09-05 am,2024-09-06 pm,0,4,0,,call
-      """)
-    expect rows(list_cases) == [
-      "1,ada,2024-09-02 am,2024-09-03 pm,0,4,0,2024-09-04 am,call",
-      "3,dev,2024-09-05 am,2024-09-06 pm,0,4,0,,call",
-    ]
-  })
-}
-
-test "another school's changes wait for an update that lists them" with scenarios {
-  with_three_schools(() => {
-    write_file("registers", "ada,oak,NNNN\nben,oak,NNNN\ncleo,oak,NNNN\n")
-    expect rows(update).size == 3
-    standing = rows(list_cases)
-
-    write_file(
-      "registers",
-      "ada,oak,////\nben,oak,NNNNNNNNNN\ncleo,oak,NNNN/NNNN\ndev,oak,NNNN\neli,elm,NN//NN\n",
-    )
-    eli: Text = "4,eli,2024-09-02 am,2024-09-04 pm,0,4,0,,call"
-    expect rows("{update} --school elm") == ["new,{eli}"]
-    expect rows("{update} --school ash").is_empty()
-    expect rows(list_cases) == standing + [eli]
-
-    expect rows(each("{update} --school oak", update)) == [
-      "withdrawn,1,ada,2024-09-02 am,2024-09-03 pm,0,4,0,,call",
-      "escalated,2,ben,2024-09-02 am,2024-09-06 pm,0,10,0,,call welfare",
-      "new,5,cleo,2024-09-04 pm,2024-09-06 am,0,4,0,,call",
-      "new,6,dev,2024-09-02 am,2024-09-03 pm,0,4,0,,call",
-    ]
-
-    expect rows(update).is_empty()
-  })
-}
-
-test "a student who has moved is their new school's, and isn't missing" with scenarios {
-  with_three_schools(() => {
-    expect rows(update).size == 2
-
-    // Elm was shut on one of Ada's two days, and Ben has gone from the file.
-    write_file("registers", "ada,elm,NNNN//\n")
-    stderr = "spells: ben isn't in the registers, so their cases stay as they were\n"
-    expect run_command("{update} --school oak")
-      == CommandResult { stdout: reports.changes_header, stderr }
-    withdrawn = "withdrawn,1,ada,2024-09-02 am,2024-09-03 pm,0,4,0,2024-09-04 am,call\n"
-    expect run_command("{update} --school elm")
-      == CommandResult { stdout: reports.changes_header + withdrawn, stderr }
-  })
-}
-
-test "all schools share the casebook's date, which an unknown one doesn't move on" with scenarios {
-  with_three_schools(() => {
-    expect rows("{update} --as-of 2024-09-05 --school oak").size == 1
-    expect run_command("{update} --school Elm").exit_code == 1
-    expect rows("{update} --as-of 2024-09-06 --school ash").is_empty()
-    expect run_command("{update} --as-of 2024-09-05 --school elm")
-      == failed(1, "book: the casebook already runs to 2024-09-06, and can't go back")
   })
 }
 
