@@ -62,29 +62,19 @@ fn standing_cases() -> Text {
   )
 }
 
-test "small parts and pages give the plain version's reports, night after night" (seed: u64) {
+// Each night has an update for each school that's drawn, where none means the whole district.
+fn check_drawn_nights(
+  seed: u64,
+  night_count: Size,
+  draw_schools: fn(edit random.Rng) -> List<Size?>,
+) {
   var rng = random.new(seed), expected = plain.Casebook.new()
   var made_up = plain.made_up_district(edit rng, student_count: 20, days: 3 + rng.below(10))
   io.make_folders("book")
-  for _ in 0..6 {
-    tonight = made_up.next_night(edit rng)
-    (changes, unchecked) =
-      run_update(tonight, batch_size: 100 + rng.below(600), page_size: 1 + rng.below(200))
-    expect changes == expected.update(tonight)
-    expect unchecked == expected.unchecked(tonight)
-    expect standing_cases() == expected.cases()
-  }
-}
-
-test "updates for one school or all, in any order, give the plain version's reports" (seed: u64) {
-  var rng = random.new(seed), expected = plain.Casebook.new()
-  var made_up = plain.made_up_district(edit rng, student_count: 20, days: 3 + rng.below(10))
-  io.make_folders("book")
-  for _ in 0..4 {
+  for _ in 0..night_count {
     made_up.move_a_student(edit rng)
     tonight = made_up.next_night(edit rng)
-    for _ in 0..1 + rng.below(3) {
-      school: Size? = if rng.below(4) == 0 { none } else { rng.below(3) }
+    for school in draw_schools(edit rng) {
       (changes, unchecked) =
         run_update(tonight, batch_size: 100 + rng.below(600), page_size: 1 + rng.below(200), school)
       expect changes == expected.update(school.map(number => tonight.only(number)) else tonight)
@@ -92,6 +82,16 @@ test "updates for one school or all, in any order, give the plain version's repo
       expect standing_cases() == expected.cases()
     }
   }
+}
+
+test "small parts and pages give the plain version's reports, night after night" (seed: u64) {
+  check_drawn_nights(seed, night_count: 6, (edit _) => [none])
+}
+
+test "updates for one school or all, in any order, give the plain version's reports" (seed: u64) {
+  check_drawn_nights(seed, night_count: 4, (edit rng) => {
+    List.filled_by(1 + rng.below(3), _ => if rng.below(4) == 0 { none } else { rng.below(3) })
+  })
 }
 
 test "small changes are saved as patches, until they add up" (seed: u64) {
