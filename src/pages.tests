@@ -1,3 +1,4 @@
+import codec
 import time { Date }
 
 fn students_in(stored: [u8], set_count: Size) -> List<(List<u8>, List<Case>)> {
@@ -74,4 +75,25 @@ test "a patch replaces some students, and adds others at the end" {
 
   expect Page { stored: page_of(stored), patch: page_of(patch) }.merged().written()
     == page_of(merged)
+}
+
+test "a case with every field is saved in just these bytes" {
+  case = Case {
+    number: 300,
+    spell: Spell { first: 1, last: 2, excused: 2 },
+    threshold_set: 1,
+    ending: Ending { order: 3, merged_into: 200 },
+    owns_from: 130,
+    past: Past { first: 0, thresholds: ["call"] },
+  }
+
+  var page = Buffer.new()
+  put_student(edit page, "ada", [case, Case { number: 7, spell: case.spell, threshold_set: 2 }])
+  expect codec.hex(page.written())
+    == [
+      "0361646127",                        // the name, and the size of the cases
+      "0108f0bf000000e0ac020203c9018201",  // the first case
+      "0c82c090ebb200614463616c6c",        // its past
+      "0108f0bf000000000705",              // the second case
+    ].join("")
 }
