@@ -192,7 +192,28 @@ pub fn Student.case_list(self, cover: Cover) -> List<Case> {
   list
 }
 
+type Field = word(u64) | number(Size) | sized([u8])
+
+inline fn Field.size(self) -> Size {
+  match self {
+    :word(_) => 8
+    :number(number) => number_size(number)
+    :sized(bytes) => number_size(bytes.size) + bytes.size
+  }
+}
+
 inline fn number_size(number: Size) -> Size { (u64(number | 1).bit_width() + 6) / 7 }
+
+inline fn put_field(edit page: Buffer, field: Field) {
+  match field {
+    :word(word) => page.put_word(word, 8)
+    :number(number) => page.put_leb128(number)
+    :sized(bytes) => {
+      page.put_leb128(bytes.size)
+      page.put(bytes)
+    }
+  }
+}
 
 inline fn PackedCase.status(self) -> Size { 2 * @threshold_set + Int(@is_standing()) }
 
@@ -204,7 +225,19 @@ inline fn PackedCase.flagged_spell(self) -> u64 {
   word
 }
 
-inline fn merge_code(ending: Ending) -> Size { (ending.merged_into else -1) + 1 }
+// Visits what's saved for a case, in order. `Student.case_at` reads it back.
+inline fn PackedCase.for_each_field(self, visit: fn(Field)) {
+  visit(:word(@flagged_spell()))
+  visit(:number(@number))
+  visit(:number(@status()))
+  if @ending is some(ending) {
+    visit(:number(ending.order))
+    visit(:number((ending.merged_into else -1) + 1))
+  }
+
+  if @owns_from is some(session) { visit(:number(session)) }
+  if not @past.is_empty() { visit(:sized(@past)) }
+}
 
 // Appends a student with `count` cases.
 pub inline fn put_packed(
@@ -215,35 +248,14 @@ pub inline fn put_packed(
 ) {
   var size = 0
   for index in 0..count {
-    case = case_at(index)
-    size += 8 + number_size(case.number) + number_size(case.status())
-    if case.ending is some(ending) {
-      size += number_size(ending.order) + number_size(merge_code(ending))
-    }
-
-    if case.owns_from is some(session) { size += number_size(session) }
-    if not case.past.is_empty() { size += number_size(case.past.size) + case.past.size }
+    case_at(index).for_each_field(field => { size += field.size() })
   }
 
   page.make_room(2 * max_leb128_size + name.size + size)
-  page.put_leb128(name.size)
-  page.put(name)
-  page.put_leb128(size)
+  put_field(edit page, :sized(name))
+  put_field(edit page, :number(size))
   for index in 0..count {
-    case = case_at(index)
-    page.put_word(case.flagged_spell(), 8)
-    page.put_leb128(case.number)
-    page.put_leb128(case.status())
-    if case.ending is some(ending) {
-      page.put_leb128(ending.order)
-      page.put_leb128(merge_code(ending))
-    }
-
-    if case.owns_from is some(session) { page.put_leb128(session) }
-    if not case.past.is_empty() {
-      page.put_leb128(case.past.size)
-      page.put(case.past)
-    }
+    case_at(index).for_each_field(field => put_field(edit page, field))
   }
 }
 
