@@ -16,6 +16,7 @@ import ./buffer { Buffer }
 import ./cover { Cover }
 import ./entries { CasesByStudent, Entry }
 import ./first_format
+import ./formats
 import ./pages { Damaged, Page }
 import ./parts
 import ./volume { Layout, Volume }
@@ -70,9 +71,9 @@ pub fn open(folder: Path) -> Casebook? {
 }
 
 fn open_cases(folder: Path) -> Casebook? {
-  patch_file = open_if_there("{folder}/patches") else return open_older(folder, none)
+  patch_file = open_if_there("{folder}/patches") else return open_from_cases(folder, none)
   patches = Volume.new(patch_file)
-  if not patches.is_paired { return open_older(folder, patches) }
+  if not patches.format.needs_patches { return open_from_cases(folder, patches) }
 
   var staged = List<Partner>()
   stored = open_partner(folder, :cases, patches.contents.edition, edit staged)
@@ -87,7 +88,8 @@ fn open_partner(
   edit staged: List<Partner>,
 ) -> Volume {
   open_in_place(folder, partner, edition) catch e {
-    if take open_if_there(partner.staged_path(folder)) is some(file) and volume.is_one(file) {
+    if take open_if_there(partner.staged_path(folder)) is some(file)
+        and formats.of_file(file) is not :first {
       found = Volume.new(file)
       if found.contents.edition == edition {
         staged.push(partner)
@@ -111,20 +113,21 @@ fn open_in_place(folder: Path, partner: Partner, edition: [u8]) -> Volume {
   stored
 }
 
-// Earlier releases saved `cases` alone, and left any patches for other pages beside it.
-fn open_older(folder: Path, take patches: Volume?) -> Casebook? {
+// With no `patches` that can say which `cases` is current, that has to be in a format that doesn't
+// need them. Any that are for other pages are then ignored.
+fn open_from_cases(folder: Path, take patches: Volume?) -> Casebook? {
   file = open_if_there("{folder}/cases") else {
     if patches is not none { fail Unpaired {} }
     return none
   }
 
-  if not volume.is_one(file) {
+  if formats.of_file(file) is :first {
     (cover, converted) = first_format.read(file.read_all(), usual_page_size)
     return Casebook { cover, pages: :unsaved(converted) }
   }
 
   stored = Volume.new(file)
-  if stored.is_paired { fail Unpaired {} }
+  if stored.format.needs_patches { fail Unpaired {} }
   is_patched = patches is some(found) and found.contents.edition == stored.contents.edition
   Casebook.of(stored, if is_patched { patches } else { none })
 }
@@ -217,7 +220,7 @@ pub inline fn Casebook.save(
 
   // Each update saves the patches again, so they're kept to a quarter of the size of the pages.
   if @pages is :saved(stored, _)
-      and stored.is_paired
+      and stored.format.needs_patches
       and 4 * likely_size <= stored.contents.pages.sum(page => page.size) {
     layout = Layout { part_count, page_starts: @page_count(), page_size }
     volume.save("{folder}/patches", stored.contents.edition, cover, layout, part => write(part))

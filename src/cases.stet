@@ -27,7 +27,7 @@ pub data Case {
 }
 
 // How a case stopped standing. `order` is higher for those of a student's cases that a later update
-// ended, and is 0 if the casebook is too old to say. A withdrawn case has no `merged_into`.
+// ended. A withdrawn case has no `merged_into`.
 pub data Ending { order: Size = 0, merged_into: Size? = none }
 
 // What updates have taken from a case's row, which a call may still be about: the earliest `first`
@@ -44,7 +44,7 @@ pub fn Case.has_dropped(self, threshold: Str) -> Bool {
 
 pub inline fn Case.is_standing(self) -> Bool { @ending is none }
 
-fn Case.ending_order(self) -> Size { @ending?.order else 0 }
+pub fn Case.ending_order(self) -> Size { @ending?.order else 0 }
 
 pub type Event = new | reopened | escalated | withdrawn | merged(into: Int)
 

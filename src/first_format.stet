@@ -1,9 +1,10 @@
-// Reads a casebook that an earlier release saved, as one value. It's saved again in pages.
+// Reads a casebook in the first of the `formats`.
 import bytes { Bytes }
 import time { Date }
 import ./buffer { Buffer }
 import ./cases
 import ./cover { Cover }
+import ./formats
 import ./pages { Damaged }
 import ./spells { Spell, Threshold }
 
@@ -28,7 +29,7 @@ pub fn read(saved: [u8], page_size: Size) -> (Cover, List<List<u8>>) {
         number,
         spell,
         threshold_set: sets.get_or_insert(thresholds_met, sets.size),
-        ending: if is_standing { none } else { some(cases.Ending {}) },
+        ending: if is_standing { none } else { some(formats.unsaved_ending) },
       }
     })
 

@@ -9,10 +9,10 @@ fn Case.own_dates(self) -> Spell {
 }
 
 // That case may since have been merged into another.
-fn Case.merged_into(self) -> Size? { @ending?.merged_into }
+pub fn Case.merged_into(self) -> Size? { @ending?.merged_into }
 
 // Says whether any of the cases is merged into this one.
-fn Case.has_merged(self, cases: [Case]) -> Bool {
+pub fn Case.has_merged(self, cases: [Case]) -> Bool {
   cases.any(other => other.merged_into() == @number)
 }
 
@@ -47,26 +47,4 @@ fn Case.own_spell(self, found: [Finding]) -> Size? {
   claim every index in 0..found.size { (result == index) == is_own_spell(index, self, found) }
 
   @spell_on_own_dates(found) else found.find_where(finding => continues(finding, @own_dates()))
-}
-
-// The fourth format saved merges, but no own dates. There, a case's are taken to begin after those
-// that were merged while it stood, leaving it at least its last session.
-pub fn infer_own_dates(edit cases: List<Case>) {
-  claim if (every case in old cases { case.merged_into() is none }) { cases == old cases }
-
-  if cases.all(case => case.owns_from is not none or not case.has_merged(cases)) { return }
-  for position in 0..cases.size {
-    case = cases[position]
-    var from = case.spell.first
-    for merged in cases {
-      is_earlier = case.is_standing() or merged.ending_order() < case.ending_order()
-      if merged.merged_into() is none or not is_earlier or merged.spell.first > case.spell.last {
-        continue
-      }
-
-      from = max(from, min((merged.spell.returned else merged.spell.last) + 1, case.spell.last))
-    }
-
-    if from > case.spell.first or case.has_merged(cases) { cases[position].owns_from = from }
-  }
 }

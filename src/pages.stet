@@ -3,13 +3,13 @@
 // A student is the size of their name, the name, the size of their cases and the cases. A case is
 // its packed spell, its number, and twice the position of its thresholds, plus one if it stands.
 // If the spell has `ending_flag`, the order of its ending follows, and then one more than the
-// number that it was merged into, or 0. No case had the flag before the fourth format.
-// With `own_flag`, the session that it owns from comes next. With `past_flag`, the size of its
-// encoded past comes last, and then that. Both are new in the fifth.
+// number that it was merged into, or 0. With `own_flag`, the session that it owns from comes next.
+// With `past_flag`, the size of its encoded past comes last, and then that.
 import bytes as encoding
 import ./buffer { Buffer, max_leb128_size }
 import ./cases { Case, Ending, Past }
 import ./cover { Cover }
+import ./formats
 import ./names
 import ./spells { Spell }
 import ./year { Session }
@@ -112,7 +112,7 @@ pub inline fn Student.case_at(self, start: Size) -> (PackedCase, Size) {
   ending: Ending? = if status % 2 == 1 {
     none
   } else if word & ending_flag == 0 {
-    Ending {}
+    formats.unsaved_ending
   } else {
     read_ending(@cases, edit at)
   }

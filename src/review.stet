@@ -4,6 +4,7 @@ part proofs/review
 import ./buffer { Buffer }
 import ./cases { Case, Change }
 import ./cover { Cover }
+import ./formats
 import ./pages { PackedCase, Page, Student }
 import ./roll { Place, Roll }
 import ./spells
@@ -114,7 +115,10 @@ fn Review.revise(
 
   before = student.case_list(cover)
   var known = copy before, case_count = cover.case_count
-  cases.infer_own_dates(edit known)
+
+  // Any student's joins may still be as the fourth format saved them. Later ones are left alone.
+  formats.convert_fourth_format_joins(edit known)
+
   found = spells.list_found(summary)
   for change in cases.reconcile(edit known, found, cover.threshold_sets, current, edit case_count) {
     @notices.push(Notice { place, change })

@@ -1,23 +1,14 @@
-// A file of pages, which stay on disk until a core needs one. It has `magic`, the pages, the
-// contents with their checksum, and the size of those.
+// A file of pages, which stay on disk until a core needs one. It has its format's magic, the pages,
+// the contents with their checksum, and the size of those.
 import bytes { Bytes }
 import crc
 import file_changes
 import io
 import ./buffer { Buffer }
 import ./cover { Cover }
+import ./formats { Format }
 import ./pages { Damaged }
 import ./parts
-
-// A casebook in the first format starts with a byte that isn't ASCII.
-const magic = "spells 5"
-
-// The third and fourth formats are read in the same way, but their releases would misread this one.
-const fourth_magic = "spells 4"
-const third_magic = "spells 3"
-
-// The second format is laid out in the same way, but its `cases` could do without `patches`.
-const second_magic = "spells 2"
 
 pub data Contents { edition: List<u8>, cover: Cover, pages: List<Extent> }
 
@@ -26,31 +17,22 @@ Contents is Bytes { is_saved = true }
 // Where a page is in the file.
 pub data Extent { start: Size, size: Size, checksum: u32 }
 
-// `is_paired` says that the file means nothing without the casebook's other one.
-pub type Volume { file: io.File, pub readonly contents: Contents, pub readonly is_paired: Bool }
-
-pub fn is_one(file: io.File) -> Bool {
-  [magic, fourth_magic, third_magic, second_magic].any(known => starts_with(file, known))
-}
-
-fn starts_with(file: io.File, text: Str) -> Bool {
-  file.read_exact(0, text.size) == copy text.bytes
-}
+pub type Volume { file: io.File, pub readonly contents: Contents, pub readonly format: Format }
 
 pub fn Volume.new(take file: io.File) -> Volume {
-  if not is_one(file) { fail Damaged {} }
+  format = formats.of_file(file)
+  if format is :first { fail Damaged {} }
   end = file.size() - 8
   trailer = file.read_exact(end, 8) else fail Damaged {}
   size = Size.of(trailer.load_le64(0)) else fail Damaged {}
-  if not (4 <= size <= end - magic.size) { fail Damaged {} }
+  if not (4 <= size <= end - format.magic.size) { fail Damaged {} }
 
   sealed = file.read_exact(end - size, size) else fail Damaged {}
   encoded = sealed[..size - 4]
   if sealed.load_le32(encoded.size) != crc.crc32c(0, encoded) { fail Damaged {} }
   contents = bytes.try_decode<Contents>(encoded) else fail Damaged {}
   if contents.pages.any(page => page.start + page.size > end) { fail Damaged {} }
-  is_paired = not starts_with(file, second_magic)
-  Volume { file, contents, is_paired }
+  Volume { file, contents, format }
 }
 
 // A page after the last is empty.
@@ -74,7 +56,7 @@ pub inline fn save(
   write: concurrent fn(Size) -> Buffer fails io.Error | Damaged,
 ) {
   file_changes.save_by_writer(path, (edit out) => {
-    out.add(magic)
+    out.add(formats.latest.magic)
     var binder = parts.fold(
       layout.part_count,
       Binder { out: out.take(), layout },
