@@ -7,7 +7,7 @@ import ../main {
   many_absent_again, record, record_lines, rows, sample_district, saved_file, update,
   with_patched_book, with_sample, with_three_schools, write_calls,
 }
-import ./old_formats { first_format_book, prepare_to_record }
+import ./old_formats { first_format_book, write_book }
 
 test "two commands at once act as if one ran after the other" with scenarios {
   with_sample(() => {
@@ -37,7 +37,7 @@ test "officers who update at once act as if one came after the other" with scena
 
 test "a recording and any other command act as if one ran after the other" with scenarios {
   with_sample(() => {
-    prepare_to_record(4)
+    expect rows(update).size == 3
     if each(true, false) { record_lines(cleo_rung) }
     write_calls(cleo_tried)
     write_file("more", "{call_file.header}2024-09-20,ada,1,call,done,\n")
@@ -59,7 +59,7 @@ test "a listing that an update overtakes doesn't mistake the casebook for half o
 test "a listing doesn't mistake a casebook that's being converted for a damaged one"
     with scenarios {
   with_sample(() => {
-    write_file("book/cases", first_format_book)
+    write_book(:first)
     scenarios.check_concurrent(list_cases, update, reads: [list_cases])
   })
 }

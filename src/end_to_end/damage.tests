@@ -6,7 +6,7 @@ import ../main {
   list_due, many_absent, many_absent_again, mode_of, record, record_lines, rows, sample_registers,
   saved_file, set_mode, update, with_entries, with_patched_book, with_sample,
 }
-import ./old_formats { first_format_book, prepare_to_record }
+import ./old_formats { first_format_book }
 
 // Cuts a file short, or inverts one of its bytes.
 fn spoiled(file: [u8], edit rng: random.Rng) -> List<u8> {
@@ -162,7 +162,7 @@ test "entries that have lost their cases don't start a new casebook" with scenar
 
 test "a file from before the last recording is refused" with scenarios {
   with_sample(() => {
-    prepare_to_record(4)
+    expect rows(update).size == 3
     (restored, had_entries) = each(("patches", false), ("patches", true), ("entries", true))
     if had_entries { record_lines(cleo_rung) }
     contents = saved_file(restored)

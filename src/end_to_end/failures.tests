@@ -4,10 +4,10 @@ import io
 import server/scenarios { read_file_bytes, remove_file, run_command, write_file }
 import ../main {
   cleo_rung, corrected_registers, history, list_cases, many_absent, many_absent_again, record, rows,
-  sample_registers, saved_file, update, with_entries, with_patched_book, with_sample,
+  sample_registers, saved_file, update, with_entries, with_patched_book, with_sample, write_calls,
 }
 import ../reports
-import ./old_formats { first_format_book, prepare_to_record }
+import ./old_formats { write_book }
 
 test "cases that couldn't be listed are still new next time" with scenarios {
   with_sample(() => {
@@ -81,7 +81,7 @@ test "a save that was interrupted with its pages staged is finished by the next"
 test "whatever fails, a casebook in the first format is converted or left as it was"
     with scenarios {
   with_sample(() => {
-    write_file("book/cases", first_format_book)
+    write_book(:first)
     scenarios.check_all_or_nothing(update, reads: [list_cases])
   })
 }
@@ -141,7 +141,7 @@ fn check_advice_on_each_failure() {
 test "whatever fails, a new or converted casebook's report is kept or listed again, never both"
     with scenarios {
   with_sample(() => {
-    if each(true, false) { write_file("book/cases", first_format_book) }
+    if each(true, false) { write_book(:first) }
     check_advice_on_each_failure()
   })
 }
@@ -160,7 +160,8 @@ test "whatever fails, a later update's report is kept or listed again, never bot
 
 test "whatever fails, a first recording saves all or nothing" with scenarios {
   with_sample(() => {
-    prepare_to_record(each(1, 4))
+    write_book(each(:first, :fifth))
+    write_calls(cleo_rung)
     scenarios.check_all_or_nothing(record, reads: [history, list_cases])
   })
 }

@@ -1,5 +1,7 @@
 // Casebooks that earlier releases saved.
+import io
 import server/scenarios { read_file_bytes, remove_file, run_command, write_file }
+import ../formats { Format }
 import ../main {
   cleo_rung, due_for_ada, expect_unpaired, failed, history, list_cases, many_absent_again, night,
   night_for_ada, record, record_lines, rows, sample_registers, saved_file, update,
@@ -17,11 +19,6 @@ pub fn in_second_format(file: [u8]) -> List<u8> { concat(["spells 2", file[8..]]
 const third_format_cases: [u8] = embed "../../sample/third-format-cases.casebook"
 const third_format_patches: [u8] = embed "../../sample/third-format-patches.casebook"
 
-fn write_third_format_book() {
-  write_file("book/cases", third_format_cases)
-  write_file("book/patches", third_format_patches)
-}
-
 // This is what the fourth release saved after these nights, of which the last is `fourth_night`:
 //   Ada   NNNN/NNNN/NNNN  NNNNNNNNN/NNNN  NNNNNNNNNNNNNN
 //   Ben   NNNN/NNNN/NNNN  NNNNNNNNNNNNNN  NNNNNNNNN/NNNN
@@ -32,25 +29,39 @@ const fourth_format_cases: [u8] = embed "../../sample/fourth-format-cases.casebo
 const fourth_format_patches: [u8] = embed "../../sample/fourth-format-patches.casebook"
 const fourth_night = "NNNNNNNNNNNNNN NNNNNNNNN/NNNN NNNNNNNNNNNNNN NNNNNNNNN--NN --IIIIIIIIII"
 
-fn write_fourth_format_book() {
-  write_file("book/cases", fourth_format_cases)
-  write_file("book/patches", fourth_format_patches)
+// In the third and fourth formats, it's the casebook above. The others have the sample's cases.
+pub fn write_book(format: Format) {
+  match format {
+    :first => write_file("book/cases", first_format_book)
+    :second => {
+      expect rows(update).size == 3
+      write_file("book/cases", in_second_format(saved_file("cases")))
+      remove_file("book/patches")
+    }
+    :third => {
+      write_file("book/cases", third_format_cases)
+      write_file("book/patches", third_format_patches)
+    }
+    :fourth => {
+      write_file("book/cases", fourth_format_cases)
+      write_file("book/patches", fourth_format_patches)
+    }
+    :fifth => expect rows(update).size == 3
+  }
 }
 
-// Makes a casebook in which Cleo has case 2, in any format but the third, and a file to record.
-pub fn prepare_to_record(format: Int) {
-  write_calls(cleo_rung)
-  if format == 1 { return write_file("book/cases", first_format_book) }
-  expect rows(update).size == 3
-  if format == 2 {
-    write_file("book/cases", in_second_format(saved_file("cases")))
-    remove_file("book/patches")
-  }
+test "each of those casebooks is in the format that was asked for" with scenarios {
+  with_sample(() => {
+    format = each(Format.all)
+    write_book(format)
+    expect scenarios.main_host().run_function(() => formats.of_file(io.open("book/cases")))
+      == format
+  })
 }
 
 test "a casebook in the first format is listed, and carried on" with scenarios {
   with_sample(() => {
-    write_file("book/cases", first_format_book)
+    write_book(:first)
     standing: List<Text> = [
       "2,cleo,2024-09-12 am,2024-09-20 pm,0,12,2,,call welfare",
       "3,eli,2024-09-14 am,2024-09-17 pm,0,5,0,2024-09-18 am,call",
@@ -104,7 +115,7 @@ test "in the second format, patches may be missing or for other pages" with scen
 
 test "in the third format, the cases that don't stand all ended at the same time" with scenarios {
   with_sample(() => {
-    write_third_format_book()
+    write_book(:third)
     expect rows(list_cases).size == 17
     expect night_for_ada("NNNN//////NNNN")
       == ["reopened,1,ada,2024-09-02 am,2024-09-03 pm,0,4,0,2024-09-04 am,call"]
@@ -116,7 +127,7 @@ test "in the third format, the cases that don't stand all ended at the same time
 
 test "a case that an earlier release merged counts as withdrawn" with scenarios {
   with_sample(() => {
-    write_third_format_book()
+    write_book(:third)
     record_lines("2024-09-10,ada,2,call,done,")
     expect due_for_ada() == ["3: call welfare,0,"]
   })
@@ -124,7 +135,7 @@ test "a case that an earlier release merged counts as withdrawn" with scenarios 
 
 test "in the fourth format, a case's past begins with its saved row" with scenarios {
   with_sample(() => {
-    write_fourth_format_book()
+    write_book(:fourth)
     expect night(12, fourth_night).is_empty()
     expect night(12, fourth_night.replace("--IIIIIIIIII", "------IIII")).size == 1
     record_lines("2024-09-03,eli,12,welfare,done,")
@@ -138,7 +149,7 @@ test "in the fourth format, a case's past begins with its saved row" with scenar
 
 test "a join that was saved in the fourth format can be undone" with scenarios {
   with_sample(() => {
-    write_fourth_format_book()
+    write_book(:fourth)
     if each(true, false) { expect night(12, fourth_night).is_empty() }
     three = "NNNN/NNNN/NNNN"
     expect night(13, "NNNN/NNNNNNNNN {three} NNNN//////NNNN NNNNNNNNN//NNNN --IIIIIIIIII") == [
@@ -158,12 +169,16 @@ test "a join that was saved in the fourth format can be undone" with scenarios {
 test "a casebook in any format starts with no entries, and recording changes no case"
     with scenarios {
   with_sample(() => {
-    format = each(1..=4)
-    if format == 3 { write_third_format_book() } else { prepare_to_record(format) }
+    format = each(Format.all)
+    write_book(format)
     standing = rows(list_cases)
     expect rows(history).is_empty()
 
-    entry: Text = if format == 3 { "2024-09-12,ada,3,welfare,done," } else { cleo_rung }
+    entry: Text = match format {
+      :third | :fourth => "2024-09-12,ada,3,welfare,done,"
+      :first | :second | :fifth => cleo_rung
+    }
+
     for _ in 0..2 {
       record_lines(entry)
       expect rows(history) == [entry] and rows(list_cases) == standing
