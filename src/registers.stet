@@ -41,7 +41,7 @@ pub Invalid is Shown {
 }
 
 // Returns the students in the file's order, each with what `summarize` makes of their marks, unless
-// their school is left out. Fails for the first line that's wrong, whichever school it's for, or if
+// they're another school's. Fails for the first line that's wrong, whichever school it's for, or if
 // there's nobody, as when an export has failed.
 pub inline fn scan(
   take file: io.File,
@@ -152,8 +152,8 @@ simd fn add_students(bytes: [u8], spans: [Span], summaries: Summaries, edit stud
   })
 }
 
-// Leaves out the students whose names aren't followed by that ",SCHOOL,". It's apart from
-// `add_students` so that a run for the whole district has no test to make for each student.
+// A student is another school's unless their name is followed by that ",SCHOOL,". This is apart
+// from `add_students` so that a run for the whole district has no test to make for each student.
 simd fn add_one_school(
   bytes: [u8],
   spans: [Span],
@@ -167,7 +167,7 @@ simd fn add_one_school(
     if bytes[start + name_size..].starts_with(school_field) {
       students.add(name, size, summary)
     } else {
-      students.add_left_out(name)
+      students.add_from_other_school(name)
     }
   })
 }

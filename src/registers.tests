@@ -23,7 +23,8 @@ fn absences(text: Str, district_text: Str = two_days) -> Text {
   var found = List<Text>()
   for part in 0..students.part_count() {
     students.for_each_in_part(part, (_, record) => {
-      found.push("{record.name.utf8_lossy()}={marks.Totals.read(record.summary).unexplained}")
+      summary = record.summary else panic("no school was chosen")
+      found.push("{record.name.utf8_lossy()}={marks.Totals.read(summary).unexplained}")
     })
   }
 

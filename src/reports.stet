@@ -17,8 +17,8 @@ pub const totals_header = "student,possible,present,excused,unexplained,unrecord
 pub fn totals(students: Roll, part: Size) -> Buffer {
   var out = Buffer.new(36 * students.part_size(part))
   students.for_each_in_part(part, (_, record) => {
-    if record.summary.is_empty() { return }  // The student is left out.
-    Totals { present, excused, unexplained, unrecorded } = Totals.read(record.summary)
+    summary = record.summary else return  // Another school's student gets no row.
+    Totals { present, excused, unexplained, unrecorded } = Totals.read(summary)
     out.make_room(record.name.size + 32)
     cells.put_name(edit out, record.name)
     for count in [
@@ -42,7 +42,8 @@ pub const spells_header = "student,{spell_columns}\n"
 pub fn spell_list(students: Roll, part: Size, dates: Dates, labels: Labels) -> Buffer {
   var out = Buffer.new(96 * students.part_size(part))
   students.for_each_in_part(part, (_, record) => {
-    spells.for_each_found(record.summary, spell => {
+    summary = record.summary else return  // Another school's student gets no row.
+    spells.for_each_found(summary, spell => {
       out.make_room(record.name.size + 1 + labels.spell_room())
       cells.put_name(edit out, record.name)
       cells.put_spell(edit out, spell, dates, labels)

@@ -26,25 +26,27 @@ pub data Review {
 
 // `current` is the position of the district's thresholds in the cover.
 pub simd fn of_page(page: Page, found: Roll, cover: Cover, current: Size) -> Review {
-  // A student who is left out has no change listed, and their cases aren't revised.
+  // Another school's student has no change listed, and their cases aren't revised.
   claim if succeeds {
-    every notice in result.notices { not found.is_left_out(notice.place.row) }
+    every notice in result.notices { not found.is_from_other_school(notice.place.row) }
   }
 
-  claim before Review.revise(place: revised) { not found.is_left_out(revised.row) }
+  claim before Review.revise(place: revised) { not found.is_from_other_school(revised.row) }
 
   var review = Review {}, finder = roll.Finder.new()
   page.for_each_student((student, is_patched) => {
-    invariant every notice in review.notices { not found.is_left_out(notice.place.row) }
+    invariant every notice in review.notices { not found.is_from_other_school(notice.place.row) }
 
-    if finder.find(found, student.name) is some((place, summary)) {
+    if finder.find(found, student.name) is some((place, record)) {
       review.rows.push(place.row)
-
-      // The changes of a student who is left out wouldn't be listed, so they mustn't be saved.
-      if not is_up_to_date(student, summary, current)
-          and not found.is_left_out(place.row)
-          and review.revise(student, place, summary, cover, current) {
-        return
+      if record.summary is some(summary) {
+        if not is_up_to_date(student, summary, current)
+            and review.revise(student, place, summary, cover, current) {
+          return
+        }
+      } else {
+        // Another school's changes wouldn't be listed, so its cases are only checked for damage.
+        student.for_each_case(_ => {})
       }
     } else {
       review.note_absence(student, cover)

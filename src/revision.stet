@@ -9,7 +9,7 @@ import ./numbering { Numbering }
 import ./pages { PackedCase }
 import ./parts
 import ./review { Notice, Opening, Review }
-import ./roll { Record, Roll }
+import ./roll { Roll }
 import ./spells { Threshold, finding_size }
 
 pub type Revision {
@@ -22,8 +22,8 @@ pub type Revision {
   drafts: List<Draft>,    // one for each page
 }
 
-// `found` has every student in the registers, with their spells that meet a threshold. Other
-// students' cases stay as they are, and so do those of the students who are left out.
+// `found` has every student in the registers, with their spells that meet a threshold. The cases of
+// a student who is missing from it, or is another school's, stay as they are.
 pub fn Revision.new(book: Casebook, take found: Roll, thresholds: List<Threshold>) -> Revision {
   var cover = book.cover
   current = cover.adopt(thresholds)
@@ -105,8 +105,10 @@ fn Draft.renumbered(self, numbering: Numbering, cover: Cover) -> Buffer {
 
 pub fn Revision.part_count(self) -> Size { @found.part_count() }
 
-// Visits the newcomers in a part of the roll, each with the number of their first case.
-inline fn Revision.for_each_newcomer(self, part: Size, visit: fn(Size, Record, Size)) {
+data Newcomer { row: Size, name: [u8], summary: [u8], first_number: Size }
+
+// Visits those in a part of the roll.
+inline fn Revision.for_each_newcomer(self, part: Size, visit: fn(Newcomer)) {
   var counter = @numbering.counter_from(roll.first_row(part))
   spec var next_row = roll.first_row(part)
   @found.for_each_in_part(part, (row, record) => {
@@ -116,7 +118,9 @@ inline fn Revision.for_each_newcomer(self, part: Size, visit: fn(Size, Record, S
     // No row is skipped, so the counter passes every newcomer.
     prove row == next_row
     if @numbering.newcomer_cases_at(row) > 0 {
-      visit(row, record, @numbering.advance(edit counter, row) + 1)
+      summary = record.summary else panic("no case is counted for another school's student")
+      first_number = @numbering.advance(edit counter, row) + 1
+      visit(Newcomer { row, name: record.name, summary, first_number })
     }
 
     spec next_row += 1
@@ -126,12 +130,12 @@ inline fn Revision.for_each_newcomer(self, part: Size, visit: fn(Size, Record, S
 // Visits the changes for a part of the roll in order, each with its student's name.
 pub inline fn Revision.for_each_change(self, part: Size, visit: fn([u8], Change)) {
   var next: Size = @notices.partition_point(notice => notice.place.row < roll.first_row(part))
-  @for_each_newcomer(part, (row, record, first_number) => {
-    @visit_notices(edit next, before: row, visit)
-    var number = first_number
-    spells.for_each_found(record.summary, spell => {
+  @for_each_newcomer(part, newcomer => {
+    @visit_notices(edit next, before: newcomer.row, visit)
+    var number = newcomer.first_number
+    spells.for_each_found(newcomer.summary, spell => {
       case = Case { number, spell, threshold_set: @current }
-      visit(record.name, Change { event: :new, case })
+      visit(newcomer.name, Change { event: :new, case })
       number += 1
     })
   })
@@ -149,14 +153,14 @@ inline fn Revision.visit_notices(self, edit next: Size, before: Size, visit: fn(
 // Returns the newcomers in a part of the roll, as a page has them.
 simd fn Revision.newcomers(self, part: Size) -> Buffer {
   var page = Buffer.new()
-  @for_each_newcomer(part, (_, record, first_number) => {
+  @for_each_newcomer(part, newcomer => {
     pages.put_packed(
       edit page,
-      record.name,
-      record.summary.size / finding_size,
+      newcomer.name,
+      newcomer.summary.size / finding_size,
       index => PackedCase {
-        spell: record.summary.load_le64(finding_size * index),
-        number: first_number + index,
+        spell: newcomer.summary.load_le64(finding_size * index),
+        number: newcomer.first_number + index,
         threshold_set: @current,
       },
     )

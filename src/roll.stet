@@ -3,10 +3,10 @@
 //
 // A record is a name and then a summary, and their sizes are in a list of their own. The low four
 // bits hold the name's, or 0 if that's too large and starts the record as a LEB128. The other
-// twelve hold the summary's.
+// twelve hold the summary's, or `no_summary`.
 //
-// In a run for one school, the other schools' students are *left out*. They can be found by name,
-// but their summaries are empty.
+// In a run for one school, another school's student has no summary. They're still in the roll, so
+// that they aren't taken to be missing from the file.
 import leb128
 import masks
 import ./buffer { Buffer }
@@ -17,16 +17,25 @@ import ./spells { finding_size }
 import ./summaries { max_summary_size }
 
 const max_short_name = 15
+const no_summary = 4095
 
-// `end` is where the next record starts.
-pub data Record { name: [u8], summary: [u8], end: Size }
+claim max_summary_size < no_summary
+
+// `summary` is none for another school's student. `end` is where the next record starts.
+pub data Record { name: [u8], summary: [u8]?, end: Size }
+
+inline fn size_of_summary(sizes: u16) -> u16? {
+  if sizes / 16 == no_summary { none } else { sizes / 16 }
+}
 
 inline fn record_at(records: [u8], start: Size, sizes: u16) -> Record {
   var at = start, name_size = Int(sizes % 16)
   if name_size == 0 { (name_size, at) = long_name_at(records, start) }
   name_end = at + name_size
-  end = name_end + Int(sizes / 16)
-  Record { name: records[at..name_end], summary: records[name_end..end], end }
+  name = records[at..name_end]
+  size = size_of_summary(sizes) else return Record { name, summary: none, end: name_end }
+  end = name_end + Int(size)
+  Record { name, summary: records[name_end..end], end }
 }
 
 // Returns the name's size and where it starts.
@@ -43,18 +52,7 @@ const max_part_size = 2048
 // The index leads to a group of this many rows, which are then searched in turn.
 const group_size = 8
 
-// Has a bit for each position in a part.
-type Positions = [u64; max_part_size / 64]
-
-const no_positions: Positions = [0; max_part_size / 64]
-
-pub type Part {
-  records: List<u8>,
-  sizes: List<u16>,
-  group_starts: List<Size>,
-  hashes: List<u32>,
-  left_out: Positions,
-}
+pub type Part { records: List<u8>, sizes: List<u16>, group_starts: List<Size>, hashes: List<u32> }
 
 pub fn Part.count(self) -> Size { @sizes.size }
 
@@ -65,7 +63,6 @@ pub type Writer {
   sizes: [u16; max_part_size],
   hashes: [u32; max_part_size],
   group_starts: [Size; max_part_size / group_size],
-  left_out: Positions,
   position: Size,
   seed: u64,
 }
@@ -77,7 +74,6 @@ pub fn Writer.new(seed: u64) -> Writer {
     sizes: [0; max_part_size],
     hashes: [0; max_part_size],
     group_starts: [0; max_part_size / group_size],
-    left_out: no_positions,
     position: 0,
     seed,
   }
@@ -101,10 +97,9 @@ pub inline fn Writer.add(edit self, name: [u8], summary_size: Size, summary: [u8
   @records.put_first(summary, summary_size)
 }
 
-pub fn Writer.add_left_out(edit self, name: [u8]) {
+pub fn Writer.add_from_other_school(edit self, name: [u8]) {
   @add(name, 0, [])
-  position = @position - 1
-  @left_out[position / 64] |= u64(1) << (position % 64)
+  @sizes[@position - 1] |= 16 * no_summary
 }
 
 // A part is copied out, so that it takes no more memory than it needs.
@@ -114,11 +109,9 @@ fn Writer.end_part(edit self) {
     sizes: copy @sizes[..@position],
     group_starts: copy @group_starts[..@position.ceil_div(group_size)],
     hashes: copy @hashes[..@position],
-    left_out: @left_out,
   })
 
   @records.clear()
-  @left_out = no_positions
   @position = 0
 }
 
@@ -227,17 +220,21 @@ pub fn first_row(part: Size) -> Size { part * max_part_size }
 
 pub fn Roll.row_limit(self) -> Size { first_row(@parts.size) }
 
-pub inline fn Roll.is_left_out(self, row: Size) -> Bool {
-  position = row % max_part_size
-  (@parts[row / max_part_size].left_out[position / 64] >> (position % 64)) & 1 == 1
+pub spec fn Roll.is_from_other_school(self, row: Size) -> Bool {
+  @parts.get(row / max_part_size) is some(part)
+    and part.sizes.get(row % max_part_size) is some(sizes)
+    and sizes / 16 == no_summary
 }
 
-// Returns how many findings each row's summary has.
+// Returns how many findings each row's summary has. Another school's student counts as having none,
+// so that no case is opened for them.
 pub simd fn Roll.finding_counts(self) -> List<u16> {
   var counts = List.filled(@row_limit(), u16(0))
   for number, part in @parts {
     edit in_part = counts[first_row(number)..first_row(number) + part.sizes.size]
-    for position, sizes in part.sizes { in_part[position] = sizes / (16 * finding_size) }
+    for position, sizes in part.sizes {
+      in_part[position] = (size_of_summary(sizes) else 0) / finding_size
+    }
   }
 
   counts
@@ -247,6 +244,8 @@ pub simd fn Roll.finding_counts(self) -> List<u16> {
 pub data Place { row: Size, start: Size }
 
 pub inline fn Roll.record(self, place: Place) -> Record {
+  claim (result.summary is none) == @is_from_other_school(place.row)
+
   part = @parts[place.row / max_part_size]
   record_at(part.records, place.start, part.sizes[place.row % max_part_size])
 }
@@ -306,8 +305,8 @@ pub fn Finder.new() -> Finder {
   Finder { next: Place { row: 0, start: 0 }, is_in_step: false }
 }
 
-// Returns the student's place and their summary.
-pub inline fn Finder.find(edit self, roll: Roll, name: [u8]) -> (Place, [u8])? {
+// Returns none if the student is missing from the file.
+pub inline fn Finder.find(edit self, roll: Roll, name: [u8]) -> (Place, Record)? {
   end = @next.row + max_step
   nearby = if @is_in_step { roll.search(@next, end, name) } else { none }
   place = try (nearby else roll.find(name))
@@ -316,5 +315,5 @@ pub inline fn Finder.find(edit self, roll: Roll, name: [u8]) -> (Place, [u8])? {
   // The row after a full part's last is in another.
   @is_in_step = @next.row <= place.row < end and (place.row + 1) % max_part_size != 0
   @next = Place { row: place.row + 1, start: record.end }
-  (place, record.summary)
+  (place, record)
 }

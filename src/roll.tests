@@ -20,10 +20,10 @@ fn expect_students(roll: Roll, students: [Text]) {
   for part in 0..roll.part_count() {
     roll.for_each_in_part(part, (row, record) => {
       expect first_row(part) <= row < first_row(part + 1)
-        and record.summary == record.name.reversed()
-      expect finder.find(roll, record.name) is some((place, summary))
+        and record.summary == record.name.reversed()[..]
+      expect finder.find(roll, record.name) is some((place, found))
         and place.row == row
-        and summary == record.summary
+        and found == record
       seen.push(record.name.utf8_lossy())
     })
   }
@@ -60,7 +60,7 @@ test "a summary can be empty, or as long as the limit" {
   var writer = Writer.new(1)
   writer.add("x".repeat(max_short_name), size, List.filled(size + 1, u8(7)))
   roll = Roll.new(writer.finish(), 1, keeps_index: false)
-  expect roll.record(Place { row: 0, start: 0 }).summary == List.filled(size, u8(7))
+  expect roll.record(Place { row: 0, start: 0 }).summary == List.filled(size, u8(7))[..]
 }
 
 test "a finder agrees with the index, whatever order it's asked in" (steps: List<i8>) {
@@ -74,17 +74,17 @@ test "a finder agrees with the index, whatever order it's asked in" (steps: List
   }
 }
 
-test "students who are left out are found with no summary, wherever they come in a part" {
+test "another school's students are found with no summary, wherever they come in a part" {
   step = each(1, 3, 65)
   var writer = Writer.new(0x1234_5678_9abc_def1)
   for n in 0..max_part_size + 70 {
-    if n % step == 0 { writer.add_left_out("s{n}") } else { writer.add("s{n}", 1, [7]) }
+    if n % step == 0 { writer.add_from_other_school("s{n}") } else { writer.add("s{n}", 1, [7]) }
   }
 
   roll = Roll.new(writer.finish(), 0x1234_5678_9abc_def1, keeps_index: true)
   for n in 0..max_part_size + 70 {
     place = roll.find("s{n}") else panic("they were added")
-    expect roll.is_left_out(place.row) == (n % step == 0)
-    expect roll.record(place).summary.is_empty() == (n % step == 0)
+    summary = roll.record(place).summary
+    expect if n % step == 0 { summary is none } else { summary is some([7]) }
   }
 }

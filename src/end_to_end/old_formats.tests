@@ -69,7 +69,7 @@ test "a casebook in the first format is listed, and carried on" with scenarios {
 
     expect rows(list_cases) == standing
 
-    // Cleo is left out, so hers keeps the thresholds that were saved by name.
+    // Cleo is missing from the file, so hers keeps the thresholds that were saved by name.
     write_file("registers", sample_registers.replace("cleo", "fay"))
     expect run_command(update).stdout.lines()[1..] == [
       "reopened,1,ada,2024-09-06 am,2024-09-11 pm,0,4,0,2024-09-12 am,call",

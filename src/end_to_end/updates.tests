@@ -63,7 +63,7 @@ test "a case stays with its own absences, and a later spell is listed as new" wi
   })
 }
 
-test "a student who is left out of the registers keeps their case" with scenarios {
+test "a student who is missing from the registers keeps their case" with scenarios {
   with_sample(() => {
     expect rows(update).size == 3
     write_file("fewer", sample_registers.cut('\n').1 else "")
