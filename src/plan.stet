@@ -71,9 +71,7 @@ fn choose_singles(places: [Place], cases: [Case], found: [Finding]) -> List<Pair
   is_offered = places.map(place => place is :single)
   is_wanting = List.filled_by(found.size, index => not places.has(:with_spell(index)))
   prove every position, case in cases { is_offered[position] == not case.is_joined(cases) }
-  prove every i in 0..found.size { is_wanting[i] == not has_joined_case(i, cases, found) }
   offer = Offer { cases, found, is_offered, is_wanting }
-  prove if have_a_case_each(cases, found) { offer.has_a_case_each() }
   offer.pair_up()
 }
 

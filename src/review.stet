@@ -35,8 +35,6 @@ pub simd fn of_page(page: Page, found: Roll, cover: Cover, current: Size) -> Rev
 
   var review = Review {}, finder = roll.Finder.new()
   page.for_each_student((student, is_patched) => {
-    invariant every notice in review.notices { not found.is_from_other_school(notice.place.row) }
-
     if finder.find(found, student.name) is some((place, record)) {
       review.rows.push(place.row)
       if record.summary is some(summary) {

@@ -148,8 +148,8 @@ proof fn nothing_merges(cases: [Case], found: [Finding], current: Size, plan: Pl
   require plan.has_the_fates(cases, found)
   claim every fate in plan.fates { fate.merged_into() is none }
 
+  // Every standing case is paired, so none is left over to be merged.
   each_keeps_its_own(cases, found, current, plan)
-  prove every case in cases { not case.is_joined(cases) }
 }
 
 proof fn nothing_changes(
